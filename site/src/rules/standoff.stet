@@ -1,0 +1,96 @@
+// A standoff is a contest of wills. The ewe's resolve and the dog's courage both drain, and
+// whoever runs out first backs down.
+import ./dog { Dog, Level }
+import ./ewe { Ewe }
+import ./ticks { ticks_a_second }
+
+pub const full_will = 10_000
+pub const widest_mood = 5
+
+const even_drain = 62
+const widest_edge = 28
+const lie_down_edge = 8
+const wariness = 5
+
+// The urge to dive in shows for a good second before she does.
+const urge_that_shows = 6_000
+
+pub type Will = Int where 0 <= it <= full_will
+
+pub type Outcome = ewe_gave_way | dog_backed_down | called_off
+
+pub data Standoff {
+  ewe: Ewe,
+  // How much the stronger the dog is. It's negative if the ewe is stronger.
+  edge: Int,
+  resolve: Will = full_will,
+  courage: Will = full_will,
+  urge: Will = 0,
+  age: Int = 0,
+}
+
+// The dog's edge over a ewe on an ordinary day.
+pub fn edge_over(dog: Dog, ewe: Ewe, defiance: Level) -> Int {
+  presence = dog.training.nerve + dog.instincts.eye / 5
+  presence - defiance - (if dog.wary_of.has(ewe) { wariness } else { 0 })
+}
+
+pub table Odds | label: Str {
+  meek         | "Won't argue"
+  easy         | "An easy win"
+  even         | "A fair match"
+  hard         | "Needs your help"
+  hopeless     | "Too much for her"
+}
+
+pub fn odds_of(edge: Int) -> Odds {
+  if edge > 30 { return :meek }
+  if edge > widest_mood { return :easy }
+  if edge >= 0 { return :even }
+  if edge >= -lie_down_edge { return :hard }
+  :hopeless
+}
+
+fn will(amount: Int) -> Will { amount.clamp(0, full_will) }
+
+pub fn Standoff.is_itching(self) -> Bool { @urge >= urge_that_shows }
+
+// For its first moments, a whistle that was meant for something else doesn't break it off.
+pub fn Standoff.has_set_in(self) -> Bool { @age >= ticks_a_second }
+
+// Plays one tick, and returns the outcome if that ends it. A dog who is told to lie down holds the
+// ewe better and can't dive in, and a steady one does some of that for herself.
+pub fn Standoff.advance(edit self, dog: Dog, is_told_to_lie: Bool) -> Outcome? {
+  claim @ewe == old @ewe
+  claim result != some(:called_off)
+  claim result is not none or @resolve < old @resolve
+
+  help = if is_told_to_lie { lie_down_edge } else { lie_down_edge * dog.training.steadiness / 100 }
+  edge = (@edge + help).clamp(-widest_edge, widest_edge)
+  @resolve = will(@resolve - even_drain - edge)
+  @courage = will(@courage - even_drain + edge)
+  @urge = if is_told_to_lie { 0 } else { will(@urge + impatience(dog)) }
+  @age += 1
+
+  if @resolve == 0 { return :ewe_gave_way }
+  if @courage == 0 { return :dog_backed_down }
+  if @urge == full_will { return @outcome_of_diving(dog) }
+  none
+}
+
+fn impatience(dog: Dog) -> Int {
+  (30 + dog.instincts.rush) * (120 - dog.training.steadiness) / 110
+}
+
+// Diving in shifts a ewe who is already wavering. Any other butts her.
+fn Standoff.outcome_of_diving(self, dog: Dog) -> Outcome {
+  if @resolve <= 1_500 + 25 * dog.instincts.rush { :ewe_gave_way } else { :dog_backed_down }
+}
+
+// Leaving early settles nothing, but a ewe who has seen the dog falter counts it as a win.
+pub fn Standoff.outcome_of_leaving(self) -> Outcome {
+  claim result != :ewe_gave_way
+  claim (result == :called_off) == (@courage * 2 >= full_will)
+
+  if @courage >= full_will / 2 { :called_off } else { :dog_backed_down }
+}

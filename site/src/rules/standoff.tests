@@ -1,0 +1,45 @@
+import ./dog { Instincts, Training }
+import ./helpers { pup }
+
+const patient = Instincts { width: 50, eye: 50, rush: 0 }
+const hasty = Instincts { width: 50, eye: 50, rush: 100 }
+
+fn play_out(dog: Dog, edge: Int, is_told_to_lie: Bool = false) -> Outcome {
+  var standoff = Standoff { ewe: :mabel, edge }
+  loop {
+    if standoff.advance(dog, is_told_to_lie) is some(outcome) { return outcome }
+  }
+}
+
+test "the stronger will wins" {
+  expect play_out(pup(patient), 1) == :ewe_gave_way
+  expect play_out(pup(patient), -1) == :dog_backed_down
+}
+
+test "lying her down wins a standoff that she would just have lost" {
+  expect play_out(pup(patient), -8, is_told_to_lie: true) == :ewe_gave_way
+  expect play_out(pup(patient), -9, is_told_to_lie: true) == :dog_backed_down
+}
+
+test "a hasty pup throws away a won standoff, unless she's held or has learned steadiness" {
+  expect play_out(pup(hasty), 6) == :dog_backed_down
+  expect play_out(pup(hasty), 6, is_told_to_lie: true) == :ewe_gave_way
+  expect play_out(pup(hasty, Training { steadiness: 70 }), 6) == :ewe_gave_way
+}
+
+test "a hard stare adds to her edge, and a remembered defeat takes from it" {
+  var dog = pup(Instincts { width: 50, eye: 90, rush: 50 })
+  expect edge_over(dog, :mabel, 36) == -3
+  dog.wary_of.add(:mabel)
+  expect edge_over(dog, :mabel, 36) == -8 and edge_over(dog, :pansy, 26) == 7
+}
+
+test "a ewe who is called an easy win loses to any dog who lies down, whatever her mood" (
+  dog: Dog,
+) {
+  edge = each(-40..40)
+  mood = each(-widest_mood, widest_mood)
+  if odds_of(edge) is :easy | :even {
+    expect play_out(dog, edge + mood, is_told_to_lie: true) == :ewe_gave_way
+  }
+}
