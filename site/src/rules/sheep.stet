@@ -1,0 +1,135 @@
+// How a sheep moves: away from the dog, toward the others, and clear of the walls.
+import math { tau }
+import random { Rng }
+import ./ewe { Ewe }
+import ./field { Field, gate, is_in_pen, pen_depth, pen_half_width }
+import ./ticks { tick_seconds, ticks_in }
+import ./vector { Vector, at, center_of, toward_angle }
+
+const top_speed = 7.0
+const elbow_room = 2.9
+
+pub type Mood = calm | facing | planted | defiant | hurrying
+
+pub data Sheep {
+  ewe: Ewe,
+  position: Vector,
+  velocity: Vector = Vector {},
+  heading: Vector = Vector { x: 1.0 },
+  // How far she has walked, which times her legs.
+  stride: F64 = 0.0,
+  fear: F64 = 0.0,
+  wander: Vector = Vector {},
+  mood: Mood = :calm,
+  mood_ticks: Int = 0,
+  // She starts no standoff until this has run out, and none at all once she has given way.
+  truce_ticks: Int = 0,
+  has_given_way: Bool = false,
+}
+
+// The dog as a sheep sees her: where she is, and from how far off she's frightening.
+pub data Threat { position: Vector, reach: F64 }
+
+pub fn Sheep.is_penned(self) -> Bool { is_in_pen(@position) }
+
+pub fn Sheep.set_mood(edit self, mood: Mood, seconds: F64) {
+  @mood = mood
+  @mood_ticks = ticks_in(seconds)
+}
+
+// The sheep start in a loose spiral, so that none overlaps another.
+pub fn turn_out(ewes: [Ewe], center: Vector, edit dice: Rng) -> List<Sheep> {
+  claim result.size == ewes.size
+
+  var flock = List<Sheep>()
+  for i, ewe in ewes {
+    position = center + toward_angle(F64(i) * 2.4) * (2.3 * (F64(i) + 0.5).sqrt())
+    flock.push(Sheep { ewe, position, heading: toward_angle(dice.float() * tau) })
+  }
+
+  flock
+}
+
+pub fn move_flock(edit flock: [Sheep], field: Field, threat: Threat, edit dice: Rng) {
+  places = flock.map(sheep => sheep.position)
+  for edit sheep in flock {
+    sheep.pass_time(edit dice)
+    sheep.fear = (1.0 - sheep.position.distance_to(threat.position) / threat.reach).clamp(0.0, 1.0)
+    sheep.walk(sheep.wish(field, threat, places), field, threat)
+  }
+}
+
+fn Sheep.pass_time(edit self, edit dice: Rng) {
+  @truce_ticks = max(@truce_ticks - 1, 0)
+  @mood_ticks = max(@mood_ticks - 1, 0)
+  if @mood_ticks == 0 and @mood != :facing { @mood = :calm }
+  if dice.chance(0.4 * tick_seconds) {
+    @wander = if dice.chance(0.5) { Vector {} } else { toward_angle(dice.float() * tau) * 0.6 }
+  }
+}
+
+// The velocity that she'd like to have.
+fn Sheep.wish(self, field: Field, threat: Threat, places: [Vector]) -> Vector {
+  room = @wish_for_room(places)
+  if @is_past_gate() {
+    return room + at(0.0, (2.0 - pen_depth - @position.y) * 0.45)
+  }
+
+  away = (@position - threat.position).unit()
+  walls =
+    (field.nearest_inside(@position, 6.0) - @position) * (if @is_at_gate() { 0.0 } else { 0.7 })
+  match @mood {
+    :facing | :planted => Vector {}
+    :defiant => room + walls + (field.grazing() - @position).limited_to(2.4)
+    :hurrying => room + walls + away * 3.5 + (gate - @position).unit() * 1.5
+    :calm => room + walls + @wish_when_calm(field, away, places)
+  }
+}
+
+fn Sheep.wish_when_calm(self, field: Field, away: Vector, places: [Vector]) -> Vector {
+  // Stubborn ewes hang back, so they're the ones that the dog meets.
+  flight = away * (@fear * (11.0 - F64(@ewe.stubbornness) / 35.0))
+  to_others = center_of(places) - @position
+  company = to_others.unit() * ((to_others.length() - 2.5) * 0.45).clamp(0.0, 1.1 + 2.5 * @fear)
+  alarm = min(@fear * 5.0, 1.0)
+  pull = at(field.draw, 0.0) * alarm + @wander * (1.0 - alarm)
+
+  // No sheep likes the look of a gateway.
+  from_gate = @position - gate
+  balk = from_gate.unit() * (1.3 * (1.0 - from_gate.length() / 12.0).clamp(0.0, 1.0))
+  flight + company + pull + balk
+}
+
+fn Sheep.wish_for_room(self, places: [Vector]) -> Vector {
+  var push = Vector {}
+  for other in places {
+    apart = @position - other
+    push += apart.unit() * (max(elbow_room - apart.length(), 0.0) * 3.5)
+  }
+
+  push
+}
+
+fn Sheep.is_at_gate(self) -> Bool {
+  @position.x.abs() < pen_half_width + 1.0 and @position.y < 8.0
+}
+
+fn Sheep.is_past_gate(self) -> Bool { @position.y < 0.5 }
+
+fn Sheep.walk(edit self, wish: Vector, field: Field, threat: Threat) {
+  wanted = field.steer_round(@position, wish.limited_to(top_speed))
+  next = field.step(@position, @velocity.blend(wanted, 0.14) * tick_seconds)
+  @velocity = (next - @position) / tick_seconds
+  @stride += next.distance_to(@position)
+  @position = next
+
+  if @mood is :facing | :planted {
+    @heading = turned_toward(@heading, threat.position - @position, 0.25)
+  } else if @velocity.length() > 0.35 {
+    @heading = turned_toward(@heading, @velocity, 0.14)
+  }
+}
+
+pub fn turned_toward(heading: Vector, goal: Vector, most: F64) -> Vector {
+  toward_angle(heading.angle() + heading.turn_to(goal).clamp(-most, most))
+}
