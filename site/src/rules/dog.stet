@@ -55,3 +55,17 @@ pub fn Training.of(self, skill: Skill) -> Level {
     :range => @range
   }
 }
+
+// Changes a skill, and returns by how much it really changed.
+pub fn Training.add(edit self, skill: Skill, amount: Int) -> Int {
+  before = @of(skill)
+  after = level(before + amount)
+  match skill {
+    :nerve => @nerve = after
+    :balance => @balance = after
+    :steadiness => @steadiness = after
+    :range => @range = after
+  }
+
+  after - before
+}

@@ -1,7 +1,34 @@
 import ./dog { Dog, Instincts, Training }
+import ./ewe { Ewe }
+import ./field { Field }
+import ./memory { Flock }
+import ./run { Run }
+import ./scene { Scene }
 
 pub const middling = Instincts { width: 50, eye: 50, rush: 50 }
 
 pub fn pup(instincts: Instincts = middling, training: Training = Training {}) -> Dog {
   Dog { year: 1, name: "Fly", coat: :black, instincts, training }
+}
+
+pub const schooled = Training { nerve: 100, balance: 90, steadiness: 90, range: 90 }
+
+pub fn start(field: Field, dog: Dog, ewes: [Ewe], seed: Int = 1) -> Run {
+  Run(Scene(field, dog, Flock(), ewes, seed))
+}
+
+pub fn left_alone(take run: Run) -> Run {
+  while run.ending is none { run.advance() }
+  run
+}
+
+pub fn advance_until(edit run: Run, condition: fn(Run) -> Bool) {
+  while not condition(run) {
+    if run.ending is not none { panic("the fetch ended first") }
+    run.advance()
+  }
+}
+
+pub fn advance_by(edit run: Run, ticks: Int) {
+  for _ in 0..ticks { run.advance() }
 }

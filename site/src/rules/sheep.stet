@@ -8,6 +8,7 @@ import ./vector { Vector, at, center_of, toward_angle }
 
 const top_speed = 7.0
 const elbow_room = 2.9
+const neighborhood = 9.0
 
 pub type Mood = calm | facing | planted | defiant | hurrying
 
@@ -18,7 +19,6 @@ pub data Sheep {
   heading: Vector = Vector { x: 1.0 },
   // How far she has walked, which times her legs.
   stride: F64 = 0.0,
-  fear: F64 = 0.0,
   wander: Vector = Vector {},
   mood: Mood = :calm,
   mood_ticks: Int = 0,
@@ -54,9 +54,12 @@ pub fn move_flock(edit flock: [Sheep], field: Field, threat: Threat, edit dice: 
   places = flock.map(sheep => sheep.position)
   for edit sheep in flock {
     sheep.pass_time(edit dice)
-    sheep.fear = (1.0 - sheep.position.distance_to(threat.position) / threat.reach).clamp(0.0, 1.0)
     sheep.walk(sheep.wish(field, threat, places), field, threat)
   }
+}
+
+fn fear_at(place: Vector, threat: Threat) -> F64 {
+  (1.0 - place.distance_to(threat.position) / threat.reach).clamp(0.0, 1.0)
 }
 
 fn Sheep.pass_time(edit self, edit dice: Rng) {
@@ -76,28 +79,37 @@ fn Sheep.wish(self, field: Field, threat: Threat, places: [Vector]) -> Vector {
   }
 
   away = (@position - threat.position).unit()
-  walls =
-    (field.nearest_inside(@position, 6.0) - @position) * (if @is_at_gate() { 0.0 } else { 0.7 })
-  match @mood {
-    :facing | :planted => Vector {}
-    :defiant => room + walls + (field.grazing() - @position).limited_to(2.4)
-    :hurrying => room + walls + away * 3.5 + (gate - @position).unit() * 1.5
-    :calm => room + walls + @wish_when_calm(field, away, places)
+  own_wish = match @mood {
+    :facing | :planted => return Vector {}
+    :defiant => (field.grazing() - @position).limited_to(2.4)
+    :hurrying => away * 2.5 + (gate - @position).unit() * 2.0
+    :calm => @wish_when_calm(field, threat, places)
   }
+
+  own_wish + room + @wish_near_walls(field)
 }
 
-fn Sheep.wish_when_calm(self, field: Field, away: Vector, places: [Vector]) -> Vector {
-  // Stubborn ewes hang back, so they're the ones that the dog meets.
-  flight = away * (@fear * (11.0 - F64(@ewe.stubbornness) / 35.0))
-  to_others = center_of(places) - @position
-  company = to_others.unit() * ((to_others.length() - 2.5) * 0.45).clamp(0.0, 1.1 + 2.5 * @fear)
-  alarm = min(@fear * 5.0, 1.0)
-  pull = at(field.draw, 0.0) * alarm + @wander * (1.0 - alarm)
+fn Sheep.wish_when_calm(self, field: Field, threat: Threat, places: [Vector]) -> Vector {
+  neighbors = places.filter(place => place.distance_to(@position) < neighborhood)
 
-  // No sheep likes the look of a gateway.
-  from_gate = @position - gate
-  balk = from_gate.unit() * (1.3 * (1.0 - from_gate.length() / 12.0).clamp(0.0, 1.0))
-  flight + company + pull + balk
+  // Fright is catching, and a bunch runs mostly as one. Stubborn ewes hang back in it.
+  caught = neighbors.map(place => fear_at(place, threat)).max() else 0.0
+  fear = 0.35 * fear_at(@position, threat) + 0.65 * caught
+  away = (center_of(neighbors).blend(@position, 0.4) - threat.position).unit()
+  flight = away * (fear * (13.0 - F64(@ewe.stubbornness) / 40.0))
+
+  to_others = center_of(places) - @position
+  company = to_others.unit() * ((to_others.length() - 2.0) * 0.6).clamp(0.0, 1.4 + 2.5 * fear)
+  alarm = min(fear * 5.0, 1.0)
+  flight + company + @wander.blend(at(field.draw, 0.0), alarm)
+}
+
+// She keeps off the walls, which leads her along the top one toward the gap in it.
+fn Sheep.wish_near_walls(self, field: Field) -> Vector {
+  push = (field.nearest_inside(@position, 6.0) - @position) * 0.7
+  if push.y <= 0.0 { return push }
+  aside = ((@position.x.abs() - pen_half_width + 2.0) / 8.0).clamp(0.0, 1.0)
+  at(push.x - @position.x.sign() * push.y * min(aside * 3.0, 0.6), push.y * max(aside, 0.2))
 }
 
 fn Sheep.wish_for_room(self, places: [Vector]) -> Vector {
@@ -108,10 +120,6 @@ fn Sheep.wish_for_room(self, places: [Vector]) -> Vector {
   }
 
   push
-}
-
-fn Sheep.is_at_gate(self) -> Bool {
-  @position.x.abs() < pen_half_width + 1.0 and @position.y < 8.0
 }
 
 fn Sheep.is_past_gate(self) -> Bool { @position.y < 0.5 }

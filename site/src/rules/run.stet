@@ -1,0 +1,69 @@
+// One fetch, from sending the dog to shutting the gate. Whistles reach the dog only through this
+// file, and only this file can say how the fetch ended.
+import ./field { is_in_earshot }
+import ./scene { Scene }
+import ./ticks { ticks_a_second, ticks_in }
+import ./whistle { Whistle }
+
+pub type Ending = complete | out_of_time | called_home
+
+pub data Order { whistle: Whistle, until_tick: Int }
+
+pub type Run {
+  pub readonly scene: Scene,
+  // The whistle that she's obeying. While there's none, she chooses every move herself.
+  pub readonly order: Order? = none,
+  pub readonly ending: Ending? = none,
+}
+  // A fetch counts as complete only when every sheep is inside the pen.
+  claim if @ending == some(:complete) { @scene.sheep.all(sheep => sheep.is_penned()) }
+  // Out of earshot she's under no order, not even one that she heard on her way there.
+  claim @order is none or is_in_earshot(@scene.runner.position)
+
+pub fn Run.new(scene: Scene) -> Run { Run { scene } }
+
+pub fn Run.penned_count(self) -> Int { @scene.sheep.count(sheep => sheep.is_penned()) }
+
+pub fn Run.ticks_left(self) -> Int { @scene.field.seconds * ticks_a_second - @scene.tick }
+
+pub fn Run.can_hear(self) -> Bool { is_in_earshot(@scene.runner.position) }
+
+pub fn Run.whistle(edit self, whistle: Whistle) {
+  // A whistle that she can't hear changes nothing at all.
+  claim if not old @can_hear() or old @ending is not none { identical(self, old self) }
+  claim if old @can_hear() and old @ending is none { @order?.whistle == some(whistle) }
+
+  if @ending is not none or not @can_hear() { return }
+  @scene.hear(whistle)
+  @order = Order { whistle, until_tick: @scene.tick + ticks_in(whistle.seconds) }
+}
+
+pub fn Run.advance(edit self) {
+  claim if old @ending is not none { identical(self, old self) }
+  claim if old @ending is none and @scene.sheep.all(sheep => sheep.is_penned()) {
+    @ending == some(:complete)
+  }
+
+  // No sheep can be left out of the count.
+  claim @scene.sheep.size == old @scene.sheep.size
+
+  if @ending is not none { return }
+  @scene.advance(@order?.whistle)
+  if @order is some(order) {
+    if @scene.tick >= order.until_tick or not is_in_earshot(@scene.runner.position) {
+      @order = none
+    }
+  }
+
+  if @scene.sheep.all(sheep => sheep.is_penned()) {
+    @ending = :complete
+  } else if @ticks_left() <= 0 {
+    @ending = :out_of_time
+  }
+}
+
+pub fn Run.call_home(edit self) {
+  claim @ending == some(old @ending else :called_home)
+
+  if @ending is none { @ending = :called_home }
+}

@@ -1,0 +1,74 @@
+import ./dog { Instincts, Training }
+import ./helpers { advance_by, advance_until, left_alone, pup, start }
+import ./run { Run }
+
+fn off_balance(run: Run) -> F64 { run.scene.sight()?.off_balance else 0.0 }
+
+fn is_behind_sheep(run: Run) -> Bool {
+  run.scene.runner.move == :walk_up and off_balance(run).abs() < 0.2
+}
+
+test "from behind the sheep, left and right send her to that side of the screen" {
+  var run = start(:paddock, pup(training: Training { balance: 100 }), [:clover])
+  advance_until(edit run, is_behind_sheep)
+  from = run.scene.runner.position.x
+  (whistle, sign) = each((Whistle.left, -1.0), (Whistle.right, 1.0))
+  run.whistle(whistle)
+  advance_by(edit run, 21)
+  expect (run.scene.runner.position.x - from) * sign > 3.0
+  expect run.order is none
+}
+
+test "lying her down when she's about to rush stops it, and teaches steadiness" {
+  var run = start(:paddock, pup(Instincts { width: 50, eye: 0, rush: 100 }), [:clover])
+  advance_until(edit run, it => it.scene.is_about_to_rush())
+  run.whistle(:lie_down)
+  advance_by(edit run, 50)
+  expect not run.scene.events.any(event => event.what == :rushed)
+  expect run.scene.dog.training.steadiness == 16
+}
+
+test "lying her down for no reason teaches nothing" {
+  var run = start(:paddock, pup(), [:clover])
+  run.whistle(:lie_down)
+  expect run.scene.dog.training == Training {}
+}
+
+test "a whistle toward the spot behind the sheep teaches balance, and one away from it muddles her" {
+  var run = start(:paddock, pup(), [:clover])
+  advance_until(edit run, it => 0.5 < off_balance(it) < 1.5)
+  (whistle, balance, lean) = each((Whistle.left, 14, 48), (Whistle.right, 9, 52))
+  for _ in 0..5 { run.whistle(whistle) }
+  expect run.scene.dog.training == Training { balance, lean }
+}
+
+test "on her own, she sets off on the side that she has been sent to most" {
+  (lean, side) = each((20, Move.flank(:left)), (80, Move.flank(:right)))
+  var run = start(:trial, pup(training: Training { lean }), [:clover], seed: each(0..5))
+  advance_by(edit run, 40)
+  expect run.scene.runner.move == side
+}
+
+test "working far out stretches her range, and the paddock doesn't" {
+  expect left_alone(start(:fell, pup(), [:clover])).scene.dog.training.range == 34
+  expect left_alone(start(:paddock, pup(training: Training { range: 25 }), [
+    :clover,
+  ])).scene.dog.training.range == 25
+}
+
+test "whatever is whistled out of earshot, she does just what she'd have done in silence" (
+  whistles: List<Whistle>,
+  seed: u8,
+) {
+  var silent = start(:trial, pup(), [:clover, :agnes], seed: seed)
+  advance_until(edit silent, it => not it.can_hear())
+  var noisy = copy silent
+  for whistle in whistles {
+    if noisy.can_hear() { break }
+    noisy.whistle(whistle)
+    advance_by(edit noisy, 10)
+    advance_by(edit silent, 10)
+  }
+
+  expect noisy.scene.runner == silent.scene.runner and noisy.scene.dog == silent.scene.dog
+}
