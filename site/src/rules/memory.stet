@@ -46,6 +46,14 @@ pub spec fn are_other_records_alike(a: Flock, b: Flock, ewe: Ewe, year: Int) -> 
   }
 }
 
+pub spec fn is_alike_for_other_dogs(a: Flock, b: Flock, year: Int) -> Bool {
+  every ewe: Ewe {
+    every other: Int {
+      other == year or identical(a.record(ewe, other), b.record(ewe, other))
+    }
+  }
+}
+
 pub spec fn is_same_dog(a: Dog, b: Dog) -> Bool { a.year == b.year and a.instincts == b.instincts }
 
 pub fn Flock.remember_giving_way(edit self, ewe: Ewe, edit dog: Dog) {

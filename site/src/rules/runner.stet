@@ -60,7 +60,8 @@ fn Runner.wish(self, dog: Dog, sight: Sight, field: Field) -> Vector {
     :rush => if @move_is_committed() { @velocity.unit() * 12.0 } else { inward * 12.0 }
     :retreat => inward * -4.5
     :hesitate => inward * -0.8
-    :wait | :stare | :look_back | :lie_down | :face => Vector {}
+    :face => inward * ((sight.gap - 6.0) * 1.5).clamp(0.0, 3.0)
+    :wait | :stare | :look_back | :lie_down => Vector {}
   }
 }
 

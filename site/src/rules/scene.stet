@@ -1,20 +1,22 @@
 // Everything that's out in the field, and how it all moves on by one tick.
 import random { Rng }
 import ./dog { Dog, Training, level }
-import ./event { Event, Happening }
+import ./event { Event, Happening, Verdict }
 import ./ewe { Ewe }
 import ./field { Field, post }
-import ./memory { Flock }
+import ./memory { Flock, is_alike_for_other_dogs, is_same_dog }
 import ./mind { Intent, Move, Situation, choose, intend, misjudge, sure_distance }
 import ./runner { Runner }
 import ./sheep { Sheep, move_flock, turn_out }
 import ./sight { Sight, look }
+import ./standoff { Outcome, Standoff, edge_over, full_will, odds_of, widest_mood }
 import ./ticks { ticks_a_second }
 import ./vector { at }
 import ./whistle { Lesson, Whistle }
 
 // She takes in one lesson at a time, so a flurry of whistles teaches no more than one does.
 const ticks_between_lessons = 2 * ticks_a_second
+const ticks_between_standoffs = 2 * ticks_a_second
 const most_range_in_an_outing = 24
 
 pub data Scene {
@@ -26,10 +28,18 @@ pub data Scene {
   dice: Rng,
   intent: Intent,
   misjudgment: F64 = 0.0,
+  standoff: Standoff? = none,
+  next_standoff_tick: Int = 0,
   tick: Int = 0,
   training_at_start: Training,
   next_lesson_tick: Int = 0,
   events: List<Event> = [],
+}
+
+// Whatever happens, the dog keeps her instincts, and no ewe's record with another dog is touched.
+pub spec fn leaves_others_alone(now: Scene, before: Scene) -> Bool {
+  is_same_dog(now.dog, before.dog)
+    and is_alike_for_other_dogs(now.flock, before.flock, before.dog.year)
 }
 
 pub fn Scene.new(field: Field, dog: Dog, flock: Flock, ewes: [Ewe], seed: Int) -> Scene {
@@ -55,13 +65,22 @@ fn Scene.note(edit self, what: Happening) {
   @events.push(Event { tick: @tick, place: @runner.position, what })
 }
 
-pub fn Scene.is_about_to_rush(self) -> Bool { @runner.move == :itch }
+pub fn Scene.is_about_to_rush(self) -> Bool {
+  if @standoff is some(standoff) { standoff.is_itching() } else { @runner.move == :itch }
+}
 
 // Drops whatever she had in mind, and learns what she can from the whistle.
 pub fn Scene.hear(edit self, whistle: Whistle) {
+  claim leaves_others_alone(self, old self)
+
   sight = @sight() else return
   @note(:heard(whistle))
   @intent.ticks = 0
+  if whistle != :lie_down and @standoff is some(standoff) {
+    if standoff.has_set_in() { @leave_standoff() }
+    return
+  }
+
   if @tick < @next_lesson_tick { return }
   if whistle.lesson(sight, @is_about_to_rush()) is some(lesson) { @learn(lesson) }
   if whistle != :lie_down {
@@ -81,14 +100,95 @@ fn Scene.learn(edit self, lesson: Lesson) {
 
 // With no whistle to obey, she chooses for herself.
 pub fn Scene.advance(edit self, obeying: Whistle?) {
+  claim leaves_others_alone(self, old self)
+
   @tick += 1
   sight = @sight() else return
+  if @standoff is none {
+    @work(sight, obeying)
+  } else {
+    @hold_standoff(sight, is_told_to_lie: obeying == some(:lie_down))
+  }
+
+  move_flock(edit @sheep, @field, @runner.threat(@dog), edit @dice)
+  @stretch_range()
+}
+
+fn Scene.work(edit self, sight: Sight, obeying: Whistle?) {
   move = if obeying is some(whistle) { whistle.move() } else { @own_move(sight) }
   if move != @runner.move and move == :rush { @note(:rushed) }
   if move != @runner.move and move == :look_back { @note(:looked_back) }
   @runner.make(move, @dog, sight, @field)
-  move_flock(edit @sheep, @field, @runner.threat(@dog), edit @dice)
-  @stretch_range()
+  if move is :walk_up | :stare and @tick >= @next_standoff_tick { @meet_challenge() }
+}
+
+fn Scene.edge_over(self, ewe: Ewe) -> Int { edge_over(@dog, ewe, @flock.defiance(ewe, @dog)) }
+
+fn Scene.meet_challenge(edit self) {
+  index = @sheep.find_where(
+    sheep => sheep.is_ready_to_turn(@runner.position) and odds_of(@edge_over(sheep.ewe)) != :meek
+  ) else return
+  ewe = @sheep[index].ewe
+  mood = @dice.below(2 * widest_mood + 1) - widest_mood
+  @sheep[index].mood = :facing
+  @standoff = Standoff { ewe, edge: @edge_over(ewe) + mood }
+  @note(:challenged(ewe))
+}
+
+fn Scene.hold_standoff(edit self, sight: Sight, is_told_to_lie: Bool) {
+  claim leaves_others_alone(self, old self)
+
+  var standoff = @standoff else return
+  rival = @sheep.first_where(sheep => sheep.ewe == standoff.ewe) else panic("the ewe is out here")
+  move: Move = if is_told_to_lie { :lie_down } else { :face }
+  @runner.make(move, @dog, sight.fixed_on(rival, @runner.position), @field)
+
+  outcome = standoff.advance(@dog, is_told_to_lie)
+  @standoff = standoff
+  if standoff.urge == full_will { @note(:rushed) }
+  if outcome is some(how) { @settle(standoff.ewe, how) }
+}
+
+pub fn Scene.leave_standoff(edit self) {
+  claim leaves_others_alone(self, old self)
+
+  if @standoff is some(standoff) { @settle(standoff.ewe, standoff.outcome_of_leaving()) }
+}
+
+// Every standoff ends here, where both animals learn from it.
+fn Scene.settle(edit self, ewe: Ewe, outcome: Outcome) {
+  claim leaves_others_alone(self, old self)
+  claim if outcome == :ewe_gave_way {
+    @dog.training.nerve > old @dog.training.nerve or @dog.training.nerve == 100
+  }
+
+  claim if outcome == :dog_backed_down {
+    @flock.defiance(ewe, @dog) > old @flock.defiance(ewe, @dog) or @flock.defiance(ewe, @dog) == 100
+  }
+
+  claim if outcome == :called_off { identical(@flock, old @flock) and identical(@dog, old @dog) }
+
+  (nerve, defiance) = (@dog.training.nerve, @flock.defiance(ewe, @dog))
+  match outcome {
+    :ewe_gave_way => @flock.remember_giving_way(ewe, edit @dog)
+    :dog_backed_down => @flock.remember_standing_firm(ewe, edit @dog)
+    :called_off => {}
+  }
+
+  @note(:settled(Verdict {
+    ewe,
+    outcome,
+    nerve: @dog.training.nerve - nerve,
+    defiance: @flock.defiance(ewe, @dog) - defiance,
+  }))
+
+  for edit sheep in @sheep {
+    if sheep.ewe == ewe { sheep.leave_standoff(outcome) }
+  }
+
+  @intent = if outcome == :dog_backed_down { intend(:retreat, 1.5) } else { intend(:wait, 0.0) }
+  @standoff = none
+  @next_standoff_tick = @tick + ticks_between_standoffs
 }
 
 // She gets used to a distance by working at it.

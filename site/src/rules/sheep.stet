@@ -1,8 +1,10 @@
 // How a sheep moves: away from the dog, toward the others, and clear of the walls.
 import math { tau }
 import random { Rng }
+import ./dog { share }
 import ./ewe { Ewe }
 import ./field { Field, gate, is_in_pen, pen_depth, pen_half_width }
+import ./standoff { Outcome }
 import ./ticks { tick_seconds, ticks_in }
 import ./vector { Vector, at, center_of, toward_angle }
 
@@ -22,6 +24,8 @@ pub data Sheep {
   wander: Vector = Vector {},
   mood: Mood = :calm,
   mood_ticks: Int = 0,
+  // She puts up with being driven until she's this near to the gate.
+  turns_within: F64 = 0.0,
   // She starts no standoff until this has run out, and none at all once she has given way.
   truce_ticks: Int = 0,
   has_given_way: Bool = false,
@@ -37,6 +41,32 @@ pub fn Sheep.set_mood(edit self, mood: Mood, seconds: F64) {
   @mood_ticks = ticks_in(seconds)
 }
 
+pub fn Sheep.is_ready_to_turn(self, dog_at: Vector) -> Bool {
+  @mood == :calm
+    and @truce_ticks == 0
+    and not @has_given_way
+    and not @is_past_gate()
+    and @position.distance_to(gate) < @turns_within
+    and @position.distance_to(dog_at) < 12.5
+}
+
+pub fn Sheep.leave_standoff(edit self, outcome: Outcome) {
+  match outcome {
+    :ewe_gave_way => {
+      @has_given_way = true
+      @set_mood(:hurrying, 1.6)
+    }
+    :dog_backed_down => {
+      @truce_ticks = ticks_in(16.0)
+      @set_mood(:defiant, 6.0)
+    }
+    :called_off => {
+      @truce_ticks = ticks_in(7.0)
+      @set_mood(:planted, 4.0)
+    }
+  }
+}
+
 // The sheep start in a loose spiral, so that none overlaps another.
 pub fn turn_out(ewes: [Ewe], center: Vector, edit dice: Rng) -> List<Sheep> {
   claim result.size == ewes.size
@@ -44,7 +74,9 @@ pub fn turn_out(ewes: [Ewe], center: Vector, edit dice: Rng) -> List<Sheep> {
   var flock = List<Sheep>()
   for i, ewe in ewes {
     position = center + toward_angle(F64(i) * 2.4) * (2.3 * (F64(i) + 0.5).sqrt())
-    flock.push(Sheep { ewe, position, heading: toward_angle(dice.float() * tau) })
+    heading = toward_angle(dice.float() * tau)
+    turns_within = center.length() * (0.3 + 0.85 * share(ewe.stubbornness) + 0.3 * dice.float())
+    flock.push(Sheep { ewe, position, heading, turns_within })
   }
 
   flock

@@ -42,6 +42,16 @@ pub fn look(from: Vector, flock: [Sheep]) -> Sight? {
   }
 }
 
+// In a standoff, she has eyes only for the one ewe.
+pub fn Sight.fixed_on(self, sheep: Sheep, from: Vector) -> Sight {
+  Sight {
+    ..self,
+    center: sheep.position,
+    nearest: sheep.ewe,
+    gap: sheep.position.distance_to(from),
+  }
+}
+
 // Sheep who are off to one side have to be brought in front of the gate before they can go in.
 fn aim_from(center: Vector) -> Vector {
   at(0.0, ((center.x.abs() - pen_half_width) * 1.5).clamp(-6.0, 4.0))

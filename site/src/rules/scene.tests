@@ -1,0 +1,81 @@
+import ./dog { Instincts }
+import ./helpers { advance_by, advance_until, left_alone, pup, start }
+import ./memory { Record }
+import ./run { Run }
+
+const patient = Instincts { width: 50, eye: 50, rush: 0 }
+
+fn facing(ewe: Ewe) -> Run {
+  var run = start(:paddock, pup(patient), [ewe])
+  advance_until(edit run, it => it.scene.standoff is not none)
+  run
+}
+
+fn verdicts(run: Run) -> List<Verdict> {
+  run.scene.events.filter_map(event => if event.what is :settled(verdict) { verdict } else { none })
+}
+
+test "a ewe who gives way builds the pup's nerve, and gives no more trouble that evening" {
+  run = left_alone(facing(:button))
+  expect verdicts(run) == [Verdict { ewe: :button, outcome: :ewe_gave_way, nerve: 5, defiance: -5 }]
+  expect run.scene.flock.record(:button, 1) == Record { gave_way: 1, defiance: 11 }
+}
+
+test "a ewe who wins learns to defy the pup, and marches back down the field" {
+  var run = facing(:agnes)
+  advance_until(edit run, it => it.scene.standoff is none)
+  expect run.scene.flock.record(:agnes, 1) == Record { stood_firm: 1, defiance: 66 }
+  expect run.scene.intent.move == :retreat and run.scene.sheep[0].mood == :defiant
+}
+
+test "calling her off in time leaves no mark on either of them" {
+  var run = facing(:agnes)
+  advance_by(edit run, 35)
+  run.whistle(each(Whistle.left, Whistle.right))
+  expect verdicts(run) == [Verdict { ewe: :agnes, outcome: :called_off, nerve: 0, defiance: 0 }]
+}
+
+test "a whistle in a standoff's first second doesn't break it off" {
+  var run = facing(:agnes)
+  run.whistle(:left)
+  advance_by(edit run, 5)
+  expect run.scene.standoff is not none
+}
+
+test "calling her off or home once she has faltered counts as backing down" {
+  var run = facing(:agnes)
+  advance_by(edit run, 70)
+  if each(true, false) { run.whistle(:left) } else { run.call_home() }
+  expect run.scene.flock.record(:agnes, 1).stood_firm == 1
+}
+
+test "a ewe doesn't argue with a dog who has far outgrown her" {
+  run = left_alone(start(:paddock, pup(training: Training { nerve: 60 }), [:clover, :button]))
+  expect verdicts(run).is_empty()
+}
+
+data Turn { whistle: Whistle, then_ticks: u8 }
+
+test "however she's whistled, each ewe's record is the tally of her standoffs, and nobody escapes" (
+  field: Field,
+  instincts: Instincts,
+  turns: List<Turn>,
+  seed: u8,
+) {
+  var run = start(field, pup(instincts), [:button, :pansy, :bramble], seed: seed)
+  for turn in turns {
+    run.whistle(turn.whistle)
+    advance_by(edit run, turn.then_ticks)
+    expect field.is_within_walls(run.scene.runner.position)
+    expect run.scene.sheep.all(sheep => field.is_within_walls(sheep.position))
+  }
+
+  run.call_home()
+  for ewe in Ewe.all {
+    record = run.scene.flock.record(ewe, 1)
+    own = verdicts(run).filter(verdict => verdict.ewe == ewe)
+    expect own.size == run.scene.events.count(event => event.what == :challenged(ewe))
+    expect record.gave_way == own.count(verdict => verdict.outcome == :ewe_gave_way)
+    expect record.stood_firm == own.count(verdict => verdict.outcome == :dog_backed_down)
+  }
+}
