@@ -20,7 +20,7 @@ pub table Field | label: Str | half_width: F64 | length: F64 | draw: F64 | secon
   orchard | "The orchard"      | 36.0 | 66.0  | -0.7 | 90  | 16
   tarn    | "Tarn pasture"     | 44.0 | 92.0  | 0.7  | 110 | 12
   fell    | "The high fell"    | 50.0 | 122.0 | -0.6 | 130 | 8
-  trial   | "The trial ground" | 52.0 | 130.0 | 0.6  | 180 | 8
+  trial   | "The trial ground" | 52.0 | 130.0 | 0.6  | 150 | 8
 }
 
 pub Field is Json

@@ -11,13 +11,16 @@ import ./sheep { Sheep, move_flock, turn_out }
 import ./sight { Sight, look }
 import ./standoff { Outcome, Standoff, edge_over, full_will, odds_of, widest_mood }
 import ./ticks { ticks_a_second }
-import ./vector { at }
+import ./vector { Vector, at }
 import ./whistle { Lesson, Whistle }
 
 // She takes in one lesson at a time, so a flurry of whistles teaches no more than one does.
 const ticks_between_lessons = 2 * ticks_a_second
 const ticks_between_standoffs = 2 * ticks_a_second
 const most_range_in_an_outing = 24
+
+// Where the dog and her sheep were at one moment.
+pub data Footprint { dog: Vector, sheep: Vector }
 
 pub data Scene {
   field: Field,
@@ -34,6 +37,7 @@ pub data Scene {
   training_at_start: Training,
   next_lesson_tick: Int = 0,
   events: List<Event> = [],
+  trail: List<Footprint> = [],
 }
 
 // Whatever happens, the dog keeps her instincts, and no ewe's record with another dog is touched.
@@ -60,6 +64,14 @@ pub fn Scene.new(field: Field, dog: Dog, flock: Flock, ewes: [Ewe], seed: Int) -
 }
 
 pub fn Scene.sight(self) -> Sight? { look(@runner.position, @sheep) }
+
+pub fn Scene.verdicts(self) -> List<Verdict> {
+  @events.filter_map(event => if event.what is :settled(verdict) { verdict } else { none })
+}
+
+pub fn Scene.count_of(self, outcome: Outcome) -> Int {
+  @verdicts().count(verdict => verdict.outcome == outcome)
+}
 
 fn Scene.note(edit self, what: Happening) {
   @events.push(Event { tick: @tick, place: @runner.position, what })
@@ -104,6 +116,10 @@ pub fn Scene.advance(edit self, obeying: Whistle?) {
 
   @tick += 1
   sight = @sight() else return
+  if @tick % 6 == 1 {
+    @trail.push(Footprint { dog: @runner.position, sheep: sight.center })
+  }
+
   if @standoff is none {
     @work(sight, obeying)
   } else {

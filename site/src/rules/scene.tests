@@ -11,13 +11,10 @@ fn facing(ewe: Ewe) -> Run {
   run
 }
 
-fn verdicts(run: Run) -> List<Verdict> {
-  run.scene.events.filter_map(event => if event.what is :settled(verdict) { verdict } else { none })
-}
-
 test "a ewe who gives way builds the pup's nerve, and gives no more trouble that evening" {
   run = left_alone(facing(:button))
-  expect verdicts(run) == [Verdict { ewe: :button, outcome: :ewe_gave_way, nerve: 5, defiance: -5 }]
+  expect run.scene.verdicts()
+    == [Verdict { ewe: :button, outcome: :ewe_gave_way, nerve: 5, defiance: -5 }]
   expect run.scene.flock.record(:button, 1) == Record { gave_way: 1, defiance: 11 }
 }
 
@@ -32,7 +29,8 @@ test "calling her off in time leaves no mark on either of them" {
   var run = facing(:agnes)
   advance_by(edit run, 35)
   run.whistle(each(Whistle.left, Whistle.right))
-  expect verdicts(run) == [Verdict { ewe: :agnes, outcome: :called_off, nerve: 0, defiance: 0 }]
+  expect run.scene.verdicts()
+    == [Verdict { ewe: :agnes, outcome: :called_off, nerve: 0, defiance: 0 }]
 }
 
 test "a whistle in a standoff's first second doesn't break it off" {
@@ -51,7 +49,7 @@ test "calling her off or home once she has faltered counts as backing down" {
 
 test "a ewe doesn't argue with a dog who has far outgrown her" {
   run = left_alone(start(:paddock, pup(training: Training { nerve: 60 }), [:clover, :button]))
-  expect verdicts(run).is_empty()
+  expect run.scene.verdicts().is_empty()
 }
 
 data Turn { whistle: Whistle, then_ticks: u8 }
@@ -73,7 +71,7 @@ test "however she's whistled, each ewe's record is the tally of her standoffs, a
   run.call_home()
   for ewe in Ewe.all {
     record = run.scene.flock.record(ewe, 1)
-    own = verdicts(run).filter(verdict => verdict.ewe == ewe)
+    own = run.scene.verdicts().filter(verdict => verdict.ewe == ewe)
     expect own.size == run.scene.events.count(event => event.what == :challenged(ewe))
     expect record.gave_way == own.count(verdict => verdict.outcome == :ewe_gave_way)
     expect record.stood_firm == own.count(verdict => verdict.outcome == :dog_backed_down)

@@ -1,0 +1,69 @@
+// The judge at the autumn trial, and the dogs that she's up against.
+import random
+import ./run { Run }
+import ./scene { Scene }
+import ./ticks { ticks_a_second }
+
+pub const full_marks = 20
+const par_seconds = 75
+
+pub type Marks = Int where 0 <= it <= full_marks
+
+pub table Heading | label: Str  | wants: Str {
+  outrun          | "Outrun"    | "never looks back"
+  line            | "Line"      | "brings them straight"
+  manner          | "Manner"    | "never dives in"
+  authority       | "Authority" | "never backs down"
+  time            | "Time"      | "pens them briskly"
+}
+
+pub fn marks(scene: Scene, heading: Heading) -> Marks {
+  lost = match heading {
+    :outrun => 3 * scene.events.count(event => event.what == :looked_back)
+    :line => (1.5 * drift(scene)).to_int_clamped(0, full_marks)
+    :manner => 4 * scene.events.count(event => event.what == :rushed)
+    :authority => 7 * scene.count_of(:dog_backed_down) + 3 * scene.count_of(:called_off)
+    :time => (scene.tick / ticks_a_second - par_seconds) / 3
+  }
+
+  (full_marks - lost).clamp(0, full_marks)
+}
+
+// How far the sheep strayed, on average, from the straight line to the gate.
+fn drift(scene: Scene) -> F64 {
+  start = scene.trail.first() else return 0.0
+  across = start.sheep.unit().turned()
+  scene.trail.sum(footprint => footprint.sheep.dot(across).abs()) / F64(scene.trail.size)
+}
+
+pub fn score(run: Run) -> Int? {
+  // However well she worked, there are no points for a fetch that leaves a sheep outside.
+  claim result is none or run.scene.sheep.all(sheep => sheep.is_penned())
+  claim (result is none) == (run.ending != some(:complete))
+
+  if run.ending != some(:complete) { return none }
+  Heading.all.sum(heading => Int(marks(run.scene, heading)))
+}
+
+pub data Rival { dog: Text, farm: Text, score: Int }
+
+const usual_rivals: List<Rival> = [
+  Rival { dog: "Sweep", farm: "Cold Keld", score: 88 },
+  Rival { dog: "Old Hemp", farm: "Raven Crag", score: 79 },
+  Rival { dog: "Wisp", farm: "Birk Howe", score: 68 },
+  Rival { dog: "Cap", farm: "Low Snab", score: 54 },
+  Rival { dog: "Biscuit", farm: "The Vicarage", score: 36 },
+]
+
+// Each has a better or a worse day from one year to the next.
+pub fn rivals(seed: Int) -> List<Rival> {
+  var dice = random.new(seed)
+  usual_rivals.map(rival => Rival { ..rival, score: rival.score + dice.between(-3, 3) })
+}
+
+// Dogs with the same score share a place.
+pub fn place_of(points: Int, others: [Rival]) -> Int {
+  claim (result == 1) == others.all(rival => rival.score <= points)
+
+  1 + others.count(rival => rival.score > points)
+}
