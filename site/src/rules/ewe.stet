@@ -9,8 +9,8 @@ pub table Ewe | label: Str | stubbornness: Level | about: Str {
   mabel       | "Mabel"    | 36                  | "Slow to start, and slower to hurry."
   thistle     | "Thistle"  | 47                  | "Prickly, and quick to turn."
   agnes       | "Agnes"    | 58                  | "Has raised twins, and fears little."
-  bramble     | "Bramble"  | 70                  | "Once put the vet over a gate."
-  duchess     | "Duchess"  | 82                  | "Has never thought much of dogs."
+  bramble     | "Bramble"  | 68                  | "Once put the vet over a gate."
+  duchess     | "Duchess"  | 79                  | "Has never thought much of dogs."
 }
 
 pub Ewe is Json

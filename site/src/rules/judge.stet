@@ -5,7 +5,7 @@ import ./scene { Scene }
 import ./ticks { ticks_a_second }
 
 pub const full_marks = 20
-const par_seconds = 75
+const par_seconds = 65
 
 pub type Marks = Int where 0 <= it <= full_marks
 
@@ -20,7 +20,7 @@ pub table Heading | label: Str  | wants: Str {
 pub fn marks(scene: Scene, heading: Heading) -> Marks {
   lost = match heading {
     :outrun => 3 * scene.events.count(event => event.what == :looked_back)
-    :line => (1.5 * drift(scene)).to_int_clamped(0, full_marks)
+    :line => (drift(scene) - 1.0).to_int_clamped(0, full_marks)
     :manner => 4 * scene.events.count(event => event.what == :rushed)
     :authority => 7 * scene.count_of(:dog_backed_down) + 3 * scene.count_of(:called_off)
     :time => (scene.tick / ticks_a_second - par_seconds) / 3

@@ -19,7 +19,7 @@ test "each fault comes off its own line of the card" {
   scene.trail =
     [at(0.0, 100.0), at(-6.0, 50.0), at(0.0, 0.0)].map(sheep => Footprint { dog: sheep, sheep })
   scene.tick = 90 * 30
-  expect Heading.all.map(heading => marks(scene, heading)) == [14, 17, 16, 10, 15]
+  expect Heading.all.map(heading => marks(scene, heading)) == [14, 19, 16, 10, 12]
 }
 
 test "a schooled dog scores well, and one who's called home doesn't score" {

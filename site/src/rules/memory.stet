@@ -30,7 +30,7 @@ pub fn Flock.defiance(self, ewe: Ewe, dog: Dog) -> Level { @record(ewe, dog.year
 pub fn nerve_to_gain(nerve: Level, defiance: Level) -> Int {
   claim 1 <= result <= 10
 
-  ((defiance - nerve + 15) / 3).clamp(1, 10)
+  ((defiance - nerve + 18) / 3).clamp(1, 10)
 }
 
 pub proof fn a_harder_ewe_never_teaches_less(nerve: Level, easier: Level, harder: Level) {

@@ -4,7 +4,7 @@ test "moving a stubborn ewe builds more nerve than moving a meek one" {
   var flock = Flock(), bold = pup(), cautious = pup()
   flock.remember_giving_way(:pansy, edit bold)
   flock.remember_giving_way(:clover, edit cautious)
-  expect bold.training.nerve == 23 and cautious.training.nerve == 17
+  expect bold.training.nerve == 24 and cautious.training.nerve == 18
 }
 
 test "a ewe who wins defies that dog, and no other ewe or dog is affected" {

@@ -140,8 +140,9 @@ fn Scene.work(edit self, sight: Sight, obeying: Whistle?) {
 
 fn Scene.edge_over(self, ewe: Ewe) -> Int { edge_over(@dog, ewe, @flock.defiance(ewe, @dog)) }
 
+// The ewes are in order of stubbornness, so the most stubborn who is ready gets the first turn.
 fn Scene.meet_challenge(edit self) {
-  index = @sheep.find_where(
+  index = @sheep.find_last_where(
     sheep => sheep.is_ready_to_turn(@runner.position) and odds_of(@edge_over(sheep.ewe)) != :meek
   ) else return
   ewe = @sheep[index].ewe

@@ -14,7 +14,7 @@ fn facing(ewe: Ewe) -> Run {
 test "a ewe who gives way builds the pup's nerve, and gives no more trouble that evening" {
   run = left_alone(facing(:button))
   expect run.scene.verdicts()
-    == [Verdict { ewe: :button, outcome: :ewe_gave_way, nerve: 5, defiance: -5 }]
+    == [Verdict { ewe: :button, outcome: :ewe_gave_way, nerve: 6, defiance: -5 }]
   expect run.scene.flock.record(:button, 1) == Record { gave_way: 1, defiance: 11 }
 }
 

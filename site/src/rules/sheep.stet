@@ -26,9 +26,10 @@ pub data Sheep {
   mood_ticks: Int = 0,
   // She puts up with being driven until she's this near to the gate.
   turns_within: F64 = 0.0,
-  // She starts no standoff until this has run out, and none at all once she has given way.
+  // She starts no standoff until this has run out.
   truce_ticks: Int = 0,
-  has_given_way: Bool = false,
+  // She stops for the day once she has given way, or has made her point twice.
+  stands_left: Int = 2,
 }
 
 // The dog as a sheep sees her: where she is, and from how far off she's frightening.
@@ -44,7 +45,7 @@ pub fn Sheep.set_mood(edit self, mood: Mood, seconds: F64) {
 pub fn Sheep.is_ready_to_turn(self, dog_at: Vector) -> Bool {
   @mood == :calm
     and @truce_ticks == 0
-    and not @has_given_way
+    and @stands_left > 0
     and not @is_past_gate()
     and @position.distance_to(gate) < @turns_within
     and @position.distance_to(dog_at) < 12.5
@@ -53,10 +54,11 @@ pub fn Sheep.is_ready_to_turn(self, dog_at: Vector) -> Bool {
 pub fn Sheep.leave_standoff(edit self, outcome: Outcome) {
   match outcome {
     :ewe_gave_way => {
-      @has_given_way = true
+      @stands_left = 0
       @set_mood(:hurrying, 1.6)
     }
     :dog_backed_down => {
+      @stands_left -= 1
       @truce_ticks = ticks_in(16.0)
       @set_mood(:defiant, 6.0)
     }

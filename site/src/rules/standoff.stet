@@ -31,7 +31,7 @@ pub data Standoff {
 
 // The dog's edge over a ewe on an ordinary day.
 pub fn edge_over(dog: Dog, ewe: Ewe, defiance: Level) -> Int {
-  presence = dog.training.nerve + dog.instincts.eye / 5
+  presence = dog.training.nerve + 6 + dog.instincts.eye / 8
   presence - defiance - (if dog.wary_of.has(ewe) { wariness } else { 0 })
 }
 

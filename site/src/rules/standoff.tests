@@ -29,9 +29,9 @@ test "a hasty pup throws away a won standoff, unless she's held or has learned s
 
 test "a hard stare adds to her edge, and a remembered defeat takes from it" {
   var dog = pup(Instincts { width: 50, eye: 90, rush: 50 })
-  expect edge_over(dog, :mabel, 36) == -3
+  expect edge_over(dog, :mabel, 36) == -4
   dog.wary_of.add(:mabel)
-  expect edge_over(dog, :mabel, 36) == -8 and edge_over(dog, :pansy, 26) == 7
+  expect edge_over(dog, :mabel, 36) == -9 and edge_over(dog, :pansy, 26) == 6
 }
 
 test "a ewe who is called an easy win loses to any dog who lies down, whatever her mood" (

@@ -1,0 +1,108 @@
+// The farm from year to year: a pup, six practices, a trial, and then a litter of her own. This is
+// all that's saved.
+import json { Json }
+import ./dog { Dog }
+import ./ewe { Ewe }
+import ./field { Field }
+import ./judge { Rival, place_of, rivals, score }
+import ./litter { Litter, Parent, litter_of, old_nell }
+import ./memory { Flock, is_alike_for_other_dogs }
+import ./outing { Outing, is_allowed }
+import ./run { Run }
+
+pub table Month | label: Str {
+  april         | "April"
+  may           | "May"
+  june          | "June"
+  july          | "July"
+  august        | "August"
+  september     | "September"
+  october       | "October"
+}
+
+pub Month is Json
+
+// A dog who has run her trial. She has no score unless she penned every sheep.
+pub data Career { dog: Dog, score: Int? }
+pub Career is Json
+
+pub type Seed = Int where 0 <= it < 1_000_000
+
+pub type Farm {
+  seed: Seed,
+  pub readonly careers: List<Career> = [],
+  pub readonly pup: Dog? = none,
+  pub readonly month: Month = :april,
+  // The pup and the flock are kept as they were before this outing, until it's closed.
+  pub readonly outing: Outing? = none,
+  pub readonly flock: Flock = Flock(),
+}
+  // No two dogs share a year, so a ewe never takes one for another.
+  claim every i, career in @careers { career.dog.year == i + 1 }
+  claim if @pup is some(pup) {
+    pup.year == @careers.size + 1
+  } else {
+    @outing is none and @month == :april
+  }
+  // The trial is in October, and nothing else is.
+  claim if @outing is some(outing) { (outing.field == :trial) == (@month == :october) }
+
+pub Farm is Json
+
+pub fn Farm.new(seed: Seed) -> Farm { Farm { seed } }
+
+pub fn Farm.year(self) -> Int { @careers.size + 1 }
+
+// Each month of each year has its own luck.
+pub fn Farm.luck(self) -> Int { @seed + 1_000_000 * (@year() * Month.all.size + Int(@month)) }
+
+pub fn Farm.litter(self) -> Litter {
+  mother = @careers.last().map(it => Parent { name: it.dog.name, instincts: it.dog.instincts })
+  litter_of(mother else old_nell, @year(), @luck())
+}
+
+pub fn Farm.rivals_in(self, year: Int) -> List<Rival> { rivals(@seed + year) }
+
+pub fn Farm.place_in(self, year: Int, points: Int) -> Int { place_of(points, @rivals_in(year)) }
+
+pub fn Farm.keep_pup(edit self, index: Int) {
+  if @pup is none { @pup = @litter().pups.get(index) }
+}
+
+pub fn Farm.skip_to_trial(edit self) {
+  if @pup is not none and @outing is none { @month = :october }
+}
+
+pub fn Farm.set_out(edit self, field: Field, ewes: Set<Ewe>) {
+  if @pup is none or @outing is not none { return }
+  if not is_allowed(field, ewes) or (field == :trial) != (@month == :october) { return }
+  @outing = Outing { field, ewes, seed: @luck() }
+}
+
+// Saves how far the outing has got. Any other outing, or an earlier state of this one, is stale.
+pub fn Farm.note_progress(edit self, progress: Outing) {
+  saved = @outing else return
+  if progress.seed != saved.seed or progress.field != saved.field { return }
+  if progress.ticks >= saved.ticks and not saved.is_called_home { @outing = progress }
+}
+
+pub fn Farm.run(self) -> Run? { (try @outing).replay(try @pup, @flock) }
+
+// Takes in what was learned on an outing that has ended, and turns the calendar.
+pub fn Farm.close_outing(edit self) {
+  // What the flock knows of earlier dogs, and of those to come, is never disturbed.
+  claim is_alike_for_other_dogs(@flock, old @flock, old @year())
+
+  run = @run() else return
+  if run.ending is none { return }
+  @outing = none
+  @flock = run.scene.flock
+  if Month.all.get(Int(@month) + 1) is some(next) {
+    @pup = run.scene.dog
+    @month = next
+  } else {
+    @careers.push(Career { dog: run.scene.dog, score: score(run) })
+    @pup = none
+    @month = :april
+  }
+}

@@ -1,0 +1,54 @@
+// An outing is kept as its plan and the whistles that were given. Playing those again gives the
+// very same fetch, so a reload neither loses one nor lets anyone take back a standoff.
+import json { Json }
+import ./dog { Dog }
+import ./ewe { Ewe }
+import ./field { Field }
+import ./memory { Flock, is_alike_for_other_dogs, is_same_dog }
+import ./run { Run }
+import ./scene { Scene, leaves_others_alone }
+import ./whistle { Whistle }
+
+pub const fewest_practice_sheep = 2
+pub const most_practice_sheep = 4
+
+// Practice is with a few sheep, and the trial is with all of them.
+pub fn is_allowed(field: Field, ewes: Set<Ewe>) -> Bool {
+  if field == :trial { return Ewe.all.all(ewe => ewes.has(ewe)) }
+  fewest_practice_sheep <= ewes.size <= most_practice_sheep
+}
+
+pub data Call { tick: Int, whistle: Whistle }
+pub Call is Json
+
+pub data Outing {
+  field: Field,
+  ewes: Set<Ewe>,
+  seed: Int,
+  calls: List<Call> = [],
+  ticks: Int = 0,
+  is_called_home: Bool = false,
+} where is_allowed(field, ewes)
+
+pub Outing is Json
+
+pub fn Outing.replay(self, dog: Dog, flock: Flock) -> Run {
+  claim is_same_dog(result.scene.dog, dog)
+  claim is_alike_for_other_dogs(result.scene.flock, flock, dog.year)
+
+  var run = Run(Scene(@field, dog, flock, Ewe.all.filter(ewe => @ewes.has(ewe)), @seed))
+  for call in @calls {
+    advance_to(edit run, call.tick)
+    run.whistle(call.whistle)
+  }
+
+  advance_to(edit run, @ticks)
+  if @is_called_home { run.call_home() }
+  run
+}
+
+fn advance_to(edit run: Run, tick: Int) {
+  claim leaves_others_alone(run.scene, old run.scene)
+
+  while run.scene.tick < tick and run.ending is none { run.advance() }
+}
