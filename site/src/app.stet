@@ -1,10 +1,16 @@
-import ./portrait { DogPortrait, EwePortrait }
-import ./rules/dog { Coat }
-import ./rules/ewe { Ewe }
+// The frame of the page: the field, and the panel beside it.
+import ./home
+import ./panels/choosing { Choosing }
+import ./stage { Stage }
 
 view Page() {
-  <main class="row">
-    for coat in Coat.all { <DogPortrait coat={coat}/> }
-    for ewe in Ewe.all { <EwePortrait ewe={ewe}/> }
-  </main>
+  <div class="game light">
+    <header class="top"><h1>"A Pup Among Sheep"</h1></header>
+    <main>
+      <div class="stage"><Stage/></div>
+      <aside>
+        if home.farm.pup is none { <Choosing/> }
+      </aside>
+    </main>
+  </div>
 }

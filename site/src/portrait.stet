@@ -20,12 +20,12 @@ fn brush_for(canvas: HTMLCanvasElement, meters: F64) -> Brush? {
 }
 
 fn draw_dog(canvas: HTMLCanvasElement, coat: Coat) {
-  brush = brush_for(canvas, 4.2) else return
+  brush = brush_for(canvas, 4.6) else return
   paint_dog(brush, Runner { position: Vector {}, heading: toward_angle(0.6) }, coat, 0.0)
 }
 
 fn draw_ewe(canvas: HTMLCanvasElement, ewe: Ewe) {
-  brush = brush_for(canvas, 4.3) else return
+  brush = brush_for(canvas, 4.7) else return
   sheep = Sheep { ewe, position: Vector {}, heading: toward_angle(0.6) }
   paint_sheep(brush, sheep, 0.0, can_graze: false)
 }

@@ -32,7 +32,7 @@ table pose_for(move: Move) -> Pose {
 pub fn paint_dog(brush: Brush, runner: Runner, coat: Coat, clock: F64) {
   (fur, points) = colors_of(coat)
   pose = pose_for(runner.move)
-  var figure = Figure(runner.position, runner.heading, 1.2)
+  var figure = Figure(runner.position, runner.heading, 1.32)
   add_legs(edit figure, runner, pose.back, points)
 
   figure.rod((-0.62, 0.0, pose.back), (-0.1, 0.0, pose.back), 0.37, fur)

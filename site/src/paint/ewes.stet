@@ -29,7 +29,7 @@ pub fn paint_sheep(brush: Brush, sheep: Sheep, clock: F64, can_graze: Bool = tru
   stamp = if is_bristling { max((clock * 9.0).sin(), 0.0) * 0.45 } else { 0.0 }
   bounce = (sheep.stride * 3.0).sin().abs() * 0.1 * pace
 
-  var figure = Figure(sheep.position, sheep.heading, look.size)
+  var figure = Figure(sheep.position, sheep.heading, 1.12 * look.size)
   add_legs(edit figure, look, sheep.stride, pace, stamp)
   add_fleece(edit figure, look, 1.2 + bounce)
   add_head(

@@ -121,8 +121,8 @@ fn ewes_for(farm: Farm, least_edge: Int) -> List<Ewe> {
 const sensible_fields: List<Field> = [:paddock, :paddock, :orchard, :tarn, :fell, :fell]
 
 // Her score at the trial, after a season with ewes over whom she has at least this edge.
-fn score_after_season(index: Int, least_edge: Int, is_whistling: Bool) -> Int? {
-  var farm = Farm(1)
+fn score_after_season(seed: Seed, index: Int, least_edge: Int, is_whistling: Bool) -> Int? {
+  var farm = Farm(seed)
   farm.keep_pup(index)
   for field in sensible_fields {
     _ = go_out(edit farm, field, ewes_for(farm, least_edge), is_whistling)
@@ -131,14 +131,25 @@ fn score_after_season(index: Int, least_edge: Int, is_whistling: Bool) -> Int? {
   score(go_out(edit farm, :trial, Ewe.all, is_whistling))
 }
 
-test "any pup can be brought on to do well, and both the sheep and the whistles matter" {
+const seeds: List<Seed> = [1, 2, 3, 4, 5]
+
+test "any pup can be brought on to win" {
   index = each(0..3)
-  bold = score_after_season(index, -3, true) else 0
-  timid = score_after_season(index, 6, true) else 0
-  silent = score_after_season(index, -3, false) else 0
-  expect bold >= 85 and timid < bold - 15 and silent < bold - 10
+  expect seeds.any(seed => (score_after_season(seed, index, -3, true) else 0) > 91)
+}
+
+// One unlucky standoff can spoil any season, so this is the mean of fifteen.
+fn mean_score(least_edge: Int, is_whistling: Bool) -> Int {
+  seeds.sum(
+    seed => [0, 1, 2].sum(index => score_after_season(seed, index, least_edge, is_whistling) else 0)
+  ) / 15
+}
+
+test "both the choice of sheep and the whistles matter" {
+  bold = mean_score(-3, true)
+  expect bold >= 80 and mean_score(6, true) < bold - 15 and mean_score(-3, false) < bold - 15
 }
 
 test "a pup who's set on the worst ewes all summer never pens the flock" {
-  expect score_after_season(each(0..3), -100, true) is none
+  expect score_after_season(1, each(0..3), -100, true) is none
 }

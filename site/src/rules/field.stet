@@ -6,7 +6,7 @@ import ./vector { Vector, at }
 pub const pen_half_width = 6.0
 pub const pen_depth = 10.0
 pub const gate = Vector { x: 0.0, y: 0.0 }
-pub const post = Vector { x: 10.0, y: 3.0 }
+pub const post = Vector { x: 13.5, y: 4.0 }
 pub const earshot = 50.0
 
 // Half the length of a sheep, which is how far an animal's middle stays from any wall.

@@ -1,0 +1,36 @@
+// What's in the field between outings. Nothing that happens here is remembered.
+import ./home
+import ./pace { Pace }
+import ./rules/dog { Dog, Training }
+import ./rules/ewe { Ewe }
+import ./rules/memory { Flock }
+import ./rules/run { Run }
+import ./rules/scene { Scene }
+
+// The pup that's being looked at shows off her instincts, over and over.
+pub var audition: Run? = none
+pub var pace = Pace()
+
+// She's lent enough nerve that none of the sheep argues.
+fn audition_of(pup: Dog) -> Run {
+  fearless = Dog { ..pup, training: Training { nerve: 100, range: 100 } }
+  Run(Scene(:paddock, fearless, Flock(), Ewe.all[..3], Random.below(1_000)))
+}
+
+task show_instincts {
+  run while home.farm.pup is none
+  restart on home.candidate, home.litter
+
+  loop {
+    @audition = audition_of(home.litter.pups[home.candidate])
+    @pace = Pace()
+    while @audition is some(run) and run.ending is none {
+      ticks = @pace.ticks_due(await Window.next_frame())
+      if edit @audition is some(working) {
+        for _ in 0..ticks { working.advance() }
+      }
+    }
+
+    await sleep(2s)
+  }
+}

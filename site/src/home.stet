@@ -1,0 +1,24 @@
+// The saved farm, and the choices that are made between outings.
+import storage
+import ./rules/farm { Farm, Seed }
+
+fn new_seed() -> Seed {
+  Seed.of(Random.below(1_000_000)) else panic("that's in range")
+}
+
+var first_seed = new_seed()
+
+live saved = storage.slot("farm", Farm(@first_seed))
+
+pub live farm = @saved.value
+pub live litter = @farm.litter()
+
+// The pup that's being looked at, before one is kept.
+pub var candidate = 0
+
+pub fn consider(index: Int) { @candidate = index }
+
+pub fn keep_candidate() {
+  index = @candidate
+  @saved.change(it => it.keep_pup(index))
+}
