@@ -33,7 +33,7 @@ aside > footer { display: flex; gap: 0.5rem; padding: 0.7rem 1.1rem; border-top:
 aside > footer button { flex: 1; min-height: 2.75rem; font-size: 1rem; }
 .sheet { display: grid; align-content: start; gap: 0.8rem; padding: 1rem 1.1rem; overflow-y: auto; }
 .sheet h2 { font-size: 1.55rem; }
-.sheet h3 { font-size: 1.1rem; }
+.sheet h3 { font-size: 1.1rem; text-wrap: wrap; }
 .sheet p { margin: 0; }
 .sheet hgroup p, .hint { color: var(--faded); }
 .hint { font-size: 0.85rem; }
@@ -47,7 +47,7 @@ aside > footer button { flex: 1; min-height: 2.75rem; font-size: 1rem; }
   font-weight: 400; text-align: start; white-space: normal;
 }
 .choice > div { flex: 1; min-width: 0; }
-.choice:hover { border-color: var(--leaf); }
+button.choice:hover { border-color: var(--leaf); }
 .choice[aria-pressed="true"] { border-color: var(--leaf); background: #eef4dc; box-shadow: 0 0 0 1.5px var(--leaf); }
 .portrait { flex: none; width: 5.5rem; height: 5.5rem; }
 .pup p { margin-bottom: 0.25rem; font-size: 0.85rem; color: var(--faded); }
@@ -60,6 +60,36 @@ aside > footer button { flex: 1; min-height: 2.75rem; font-size: 1rem; }
 .bar { display: block; height: 0.45rem; overflow: hidden; border-radius: 1rem; background: rgb(90 75 30 / 0.15); }
 .bar > span { display: block; height: 100%; border-radius: inherit; background: var(--leaf); }
 .instincts .bar > span { background: #b9853a; }
+
+/* The calendar */
+
+.calendar { display: flex; gap: 0.2rem; margin: 0; padding: 0; list-style: none; font-size: 0.8rem; }
+.calendar li { margin: 0; padding: 0.15rem 0.6rem; border-radius: 1rem; color: #c9d6bd; }
+.calendar .past { background: rgb(255 255 255 / 0.12); }
+.calendar [aria-current="true"] { background: var(--gold); color: #2e2508; font-weight: 700; }
+
+/* Planning */
+
+.sheet h3 small { font: 400 0.8rem var(--font-sans); color: var(--faded); letter-spacing: 0; }
+.dog-card { display: flex; align-items: center; gap: 0.5rem; }
+.dog-card > div { flex: 1; }
+.dog-card .portrait { width: 4rem; height: 4rem; }
+.skills { --gauge-label: 4.3rem; grid-template-columns: 1fr 1fr; gap: 0.1rem 0.9rem; margin-top: 0.2rem; }
+.skills .gauge { gap: 0.25rem; font-size: 0.8rem; }
+.fields { display: flex; width: 100%; }
+.fields button { flex: 1; }
+.about-field { min-height: 2.6em; }
+.ewes { grid-template-columns: 1fr 1fr; }
+.ewe { gap: 0.35rem; padding: 0.4rem 0.5rem 0.4rem 0.3rem; border-radius: var(--radius); }
+.ewe > div { display: grid; justify-items: start; line-height: 1.35; }
+.ewe small { font-size: 0.75rem; color: var(--faded); }
+.ewe .portrait { width: 3.5rem; height: 3.5rem; }
+.odds { font-size: 0.8rem; font-weight: 600; }
+.odds-meek { color: var(--faded); }
+.odds-easy { color: #2f6f8f; }
+.odds-even { color: #2f7030; }
+.odds-hard { color: #94600a; }
+.odds-hopeless { color: var(--rust); }
 
 @media (max-width: 52rem) {
   .game { display: block; height: auto; min-height: 100dvh; }

@@ -1,6 +1,7 @@
 // What's in the field between outings. Nothing that happens here is remembered.
 import ./home
 import ./pace { Pace }
+import ./plan
 import ./rules/dog { Dog, Training }
 import ./rules/ewe { Ewe }
 import ./rules/memory { Flock }
@@ -10,6 +11,13 @@ import ./rules/scene { Scene }
 // The pup that's being looked at shows off her instincts, over and over.
 pub var audition: Run? = none
 pub var pace = Pace()
+
+// Once a pup is kept, the field and the sheep that are picked wait for her to be sent.
+pub live waiting = home.farm.pup.map(
+  pup => Run(
+    Scene(plan.field, pup, Flock(), Ewe.all.filter(ewe => plan.ewes.has(ewe)), home.farm.luck())
+  )
+)
 
 // She's lent enough nerve that none of the sheep argues.
 fn audition_of(pup: Dog) -> Run {

@@ -1,6 +1,8 @@
 // The saved farm, and the choices that are made between outings.
 import storage
+import ./rules/ewe { Ewe }
 import ./rules/farm { Farm, Seed }
+import ./rules/field { Field }
 
 fn new_seed() -> Seed {
   Seed.of(Random.below(1_000_000)) else panic("that's in range")
@@ -22,3 +24,7 @@ pub fn keep_candidate() {
   index = @candidate
   @saved.change(it => it.keep_pup(index))
 }
+
+pub fn skip_to_trial() { @saved.change(it => it.skip_to_trial()) }
+
+pub fn set_out(field: Field, ewes: Set<Ewe>) { @saved.change(it => it.set_out(field, ewes)) }

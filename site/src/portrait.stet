@@ -9,14 +9,12 @@ import ./rules/runner { Runner }
 import ./rules/sheep { Sheep }
 import ./rules/vector { Vector, toward_angle }
 
-const pixels = 192
-
 // A brush that works in meters, with the animal's feet near the bottom of the canvas.
 fn brush_for(canvas: HTMLCanvasElement, meters: F64) -> Brush? {
-  pen = try canvas.get_context("2d")
-  pen.translate(0.48 * F64(pixels), 0.72 * F64(pixels))
-  pen.scale(F64(pixels) / meters, F64(pixels) / meters)
-  Brush { pen }
+  brush = Brush { pen: try canvas.get_context("2d") }
+  side = brush.fit_canvas().x
+  brush.pen.transform(side / meters, 0, 0, side / meters, 0.48 * side, 0.72 * side)
+  brush
 }
 
 fn draw_dog(canvas: HTMLCanvasElement, coat: Coat) {
@@ -34,8 +32,6 @@ pub view DogPortrait(coat: Coat) {
   <canvas
     key={coat.name}
     class="portrait"
-    width={pixels}
-    height={pixels}
     aria-hidden="true"
     on.mount={draw_dog(element, coat)}
   ></canvas>
@@ -45,8 +41,6 @@ pub view EwePortrait(ewe: Ewe) {
   <canvas
     key={ewe.name}
     class="portrait"
-    width={pixels}
-    height={pixels}
     aria-hidden="true"
     on.mount={draw_ewe(element, ewe)}
   ></canvas>

@@ -3,7 +3,7 @@ import browser
 import ./backdrop
 import ./home
 import ./paint/brush { Brush }
-import ./paint/camera { Frame, the_action }
+import ./paint/camera { Frame, the_action, whole_field }
 import ./paint/landscape { Landscape }
 import ./paint/picture { Shot, paint_scene }
 import ./paint/season { season_of }
@@ -12,11 +12,11 @@ import ./rules/run { Run }
 // What lasts from one frame to the next, so that the camera and the gate can glide.
 data Projector { land: Landscape, frame: Frame, gate_shut: F64 = 0.0, clock: F64 = 0.0 }
 
-fn Projector.show(edit self, brush: Brush, run: Run, clock: F64) {
+fn Projector.show(edit self, brush: Brush, run: Run, goal: Frame, clock: F64) {
   if @land.field != run.scene.field { @land = Landscape(run.scene.field) }
   ease = 1.0 - (-2.5 * max(clock - @clock, 0.0)).exp()
   @clock = clock
-  @frame = @frame.blend(the_action(run.scene), ease)
+  @frame = @frame.blend(goal, ease)
   @gate_shut = if run.ending == some(:complete) {
     @gate_shut + (1.0 - @gate_shut) * ease
   } else {
@@ -36,10 +36,14 @@ fn Projector.show(edit self, brush: Brush, run: Run, clock: F64) {
 
 fn animate(canvas: HTMLCanvasElement) {
   brush = Brush { pen: canvas.get_context("2d") else return }
-  var projector = Projector { land: Landscape(:paddock), frame: camera.whole_field(:paddock) }
+  var projector = Projector { land: Landscape(:paddock), frame: whole_field(:paddock) }
   loop {
     clock = await Window.next_frame() / 1000.0
-    if backdrop.audition is some(run) { projector.show(brush, run, clock) }
+    if backdrop.waiting is some(run) {
+      projector.show(brush, run, whole_field(run.scene.field), clock)
+    } else if backdrop.audition is some(run) {
+      projector.show(brush, run, the_action(run.scene), clock)
+    }
   }
 }
 

@@ -1,5 +1,7 @@
 // Puts the game's state into sentences.
 import ./rules/dog { Instincts, Level }
+import ./rules/field { Field }
+import ./rules/memory { Record }
 
 fn by_level(amount: Level, low: Text, middle: Text, high: Text) -> Text {
   if amount < 38 { low } else if amount <= 62 { middle } else { high }
@@ -14,3 +16,17 @@ pub fn temperament(instincts: Instincts) -> Text {
 
 expect temperament(Instincts { width: 80, eye: 20, rush: 50 })
   == "Swings wide, with a soft eye and some dash."
+
+pub table about_field(field: Field) -> Str {
+  :paddock => "Small and quiet. She can always hear you, and whistles teach her most here."
+  :orchard => "Its far end is just out of earshot, which begins to stretch her range."
+  :tarn    => "She starts well out of earshot, where you can't help in a standoff. It builds range."
+  :fell    => "Nearly as far as the trial. It's the best for range, and whistles teach least here."
+  :trial   => "All eight ewes are a hundred meters off, and your whistle carries fifty. She scores only if every one is in the pen within two and a half minutes."
+}
+
+// The standoffs between a dog and a ewe, from the dog's side.
+pub fn tally(record: Record) -> Text {
+  if record.gave_way + record.stood_firm == 0 { return "No standoffs yet" }
+  "Won {record.gave_way}, lost {record.stood_firm}"
+}

@@ -16,11 +16,11 @@ pub const body_radius = 1.2
 // a skill in one outing.
 pub table Field | label: Str | half_width: F64 | length: F64 | draw: F64 | seconds: Int
     | lessons: Int {
-  paddock | "The paddock"      | 28.0 | 44.0  | 0.5  | 75  | 20
-  orchard | "The orchard"      | 36.0 | 66.0  | -0.7 | 90  | 16
-  tarn    | "Tarn pasture"     | 44.0 | 92.0  | 0.7  | 110 | 12
-  fell    | "The high fell"    | 50.0 | 122.0 | -0.6 | 130 | 8
-  trial   | "The trial ground" | 52.0 | 130.0 | 0.6  | 150 | 8
+  paddock | "Paddock"      | 28.0 | 44.0  | 0.5  | 75  | 20
+  orchard | "Orchard"      | 36.0 | 66.0  | -0.7 | 90  | 16
+  tarn    | "Tarn"         | 44.0 | 92.0  | 0.7  | 110 | 12
+  fell    | "High fell"    | 50.0 | 122.0 | -0.6 | 130 | 8
+  trial   | "Trial ground" | 52.0 | 130.0 | 0.6  | 150 | 8
 }
 
 pub Field is Json

@@ -1,0 +1,90 @@
+// Picking a field and some sheep, or sizing up the flock on the morning of the trial.
+import widgets/dialog
+import ../home
+import ../plan
+import ../portrait { EwePortrait }
+import ../rules/dog { Dog }
+import ../rules/ewe { Ewe }
+import ../rules/field { practice_fields }
+import ../rules/outing { fewest_practice_sheep, most_practice_sheep }
+import ../rules/standoff { edge_over, odds_of }
+import ../words { about_field, tally }
+import ./dog_card { DogCard }
+
+action offer_to_skip() {
+  skip if running
+
+  detail = "She'll miss the rest of the summer's practice."
+  if await dialog.confirm("Go straight to the trial?", detail: detail, accept: "Go to the trial") {
+    home.skip_to_trial()
+  }
+}
+
+pub view Planning(dog: Dog) {
+  <div class="sheet">
+    <h2>
+      if plan.is_trial { "The autumn trial" } else { "{home.farm.month.label} practice" }
+    </h2>
+    <DogCard dog={dog}/>
+    if not plan.is_trial {
+      <div class="segmented fields" role="group" aria-label="Field">
+        for field in practice_fields {
+          <button aria-pressed={field == plan.field} on.click={plan.pick_field(field)}>
+            {field.label}
+          </button>
+        }
+      </div>
+    }
+    <p class="hint about-field">{about_field(plan.field)}</p>
+    <h3>
+      if plan.is_trial {
+        "The flock"
+      } else {
+        "Pick {fewest_practice_sheep} to {most_practice_sheep} sheep "
+        <small>"Tougher ewes build more nerve."</small>
+      }
+    </h3>
+    <div class="choices ewes" role="group" aria-label="Sheep">
+      for ewe in Ewe.all {
+        if plan.is_trial {
+          <div class="choice ewe"><EweSummary ewe={ewe} dog={dog}/></div>
+        } else {
+          <button
+            class="choice ewe"
+            aria-label={ewe.label}
+            aria-describedby="odds-{ewe.name}"
+            aria-pressed={plan.ewes.has(ewe)}
+            disabled={plan.is_full and not plan.ewes.has(ewe)}
+            on.click={plan.toggle(ewe)}
+          >
+            <EweSummary ewe={ewe} dog={dog}/>
+          </button>
+        }
+      }
+    </div>
+  </div>
+  <footer>
+    if not plan.is_trial {
+      <button class="ghost" on.click={offer_to_skip()}>"Skip to the trial"</button>
+    }
+    <button
+      class="primary"
+      disabled={not plan.is_ready}
+      on.click={home.set_out(plan.field, plan.ewes)}
+    >
+      "Send {dog.name}"
+    </button>
+  </footer>
+}
+
+view EweSummary(ewe: Ewe, dog: Dog) {
+  record = home.farm.flock.record(ewe, dog.year)
+  odds = odds_of(edge_over(dog, ewe, record.defiance))
+
+  <EwePortrait ewe={ewe}/>
+  <div>
+    <strong>{ewe.label}</strong>
+    <span id="odds-{ewe.name}" class="odds odds-{odds.name}">{odds.label}</span>
+    <small>{tally(record)}</small>
+  </div>
+}

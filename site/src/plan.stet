@@ -1,0 +1,34 @@
+// The field and the sheep that are being picked for the next outing.
+import ./home
+import ./rules/ewe { Ewe }
+import ./rules/field { Field }
+import ./rules/outing { is_allowed, most_practice_sheep }
+
+var practice_field = Field.paddock
+var practice_ewes = Set<Ewe>()
+
+// At the trial there's nothing to pick.
+pub live is_trial = home.farm.month == :october
+pub live field: Field = if @is_trial { :trial } else { @practice_field }
+pub live ewes = if @is_trial { Set.of(Ewe.all) } else { @practice_ewes }
+
+pub live is_full = @ewes.size >= most_practice_sheep
+pub live is_ready = is_allowed(@field, @ewes)
+
+pub fn pick_field(choice: Field) { @practice_field = choice }
+
+pub fn toggle(ewe: Ewe) {
+  if @practice_ewes.has(ewe) {
+    @practice_ewes.swap_remove(ewe)
+  } else if not @is_full {
+    @practice_ewes.add(ewe)
+  }
+}
+
+// The ewes that suited her last month may not suit her now, so they're picked afresh.
+task clear_each_month {
+  restart on home.farm.month
+
+  @practice_ewes = Set<Ewe>()
+  if home.farm.month == :april { @practice_field = :paddock }
+}
