@@ -91,10 +91,59 @@ button.choice:hover { border-color: var(--leaf); }
 .odds-hard { color: #94600a; }
 .odds-hopeless { color: var(--rust); }
 
+/* Over the field */
+
+.readings, .handling, .paused { position: absolute; z-index: 1; }
+.readings { top: 0.75rem; left: 0.75rem; display: flex; gap: 0.4rem; }
+.chip {
+  display: flex; align-items: center; gap: 0.3rem; padding: 0.25rem 0.7rem; border-radius: 1rem;
+  background: rgb(255 252 240 / 0.92); font-weight: 600; font-variant-numeric: tabular-nums; white-space: nowrap;
+}
+.chip.deaf { background: #35476b; color: white; }
+.handling { inset: auto 0.75rem 0.75rem; display: grid; justify-items: center; gap: 0.45rem; }
+.caption { margin: 0; padding: 0.3rem 0.9rem; border-radius: 1rem; background: rgb(28 40 26 / 0.84); color: white; text-align: center; }
+.caption.urgent { background: var(--rust); font-weight: 700; }
+.whistles { display: grid; grid-template-columns: repeat(3, 1fr); gap: 0.5rem; width: min(100%, 27rem); }
+.whistles button {
+  min-height: 3.1rem; padding: 0; border: 0; background: var(--card-paper); box-shadow: 0 3px 0 rgb(40 50 20 / 0.45);
+  font-size: 1rem; font-weight: 700; touch-action: manipulation; user-select: none;
+}
+.whistles .obeyed { background: var(--gold); translate: 0 2px; box-shadow: 0 1px 0 rgb(40 50 20 / 0.45); }
+.whistles.deaf { opacity: 0.5; }
+.contest {
+  display: grid; grid-template-columns: 1fr 1fr; gap: 1rem; width: min(100%, 27rem); padding: 0.4rem 0.8rem 0.6rem;
+  border-radius: var(--radius); background: var(--card-paper); font-size: 0.85rem; font-weight: 600;
+}
+.contest .bar { position: relative; height: 0.7rem; }
+/* Past this notch, it's too late to call her off. */
+.courage .bar::after { content: ""; position: absolute; inset: 0 auto 0 50%; width: 2px; background: var(--moss); }
+.resolve { text-align: end; }
+.resolve .bar > span { margin-inline-start: auto; background: var(--rust); }
+.paused { inset: 0; display: grid; place-content: center; gap: 0.75rem; background: rgb(25 35 22 / 0.5); }
+.paused h2 { color: white; font-size: 2rem; }
+
+/* Beside the field */
+
+.tips { display: grid; gap: 0.4rem; margin: 0; padding: 0.7rem 0.9rem; border-radius: var(--radius); background: #f1e8cf; list-style: none; font-size: 0.9rem; }
+.tips li, .verdicts li { margin: 0; }
+.verdicts { display: grid; gap: 0.3rem; margin: 0; padding: 0; list-style: none; font-size: 0.9rem; }
+.verdicts li { display: flex; align-items: center; gap: 0.5rem; padding: 0.15rem 0.5rem; border-radius: var(--radius); background: #efeadb; }
+.verdicts .verdict-ewe_gave_way { background: #e4efd0; }
+.verdicts .verdict-dog_backed_down { background: #f7dfd0; }
+.verdicts .portrait { width: 2.5rem; height: 2.5rem; }
+.lessons { display: grid; gap: 0.35rem; margin: 0; }
+.lessons > div { display: flex; align-items: center; justify-content: space-between; gap: 1rem; }
+.lessons dt { margin: 0; color: inherit; font-weight: 600; }
+.lessons small { display: block; font-weight: 400; color: var(--faded); }
+.lessons dd { margin: 0; font: 700 1.25rem var(--font-heading); color: var(--faded); white-space: nowrap; }
+.lessons .up dd { color: #2f7030; }
+.lessons .down dd { color: var(--rust); }
+
 @media (max-width: 52rem) {
   .game { display: block; height: auto; min-height: 100dvh; }
   .game > main { display: block; }
   .stage { height: 42dvh; }
+  .under-way .stage { height: calc(100dvh - 9.5rem); min-height: 16rem; }
   aside { display: block; border: 0; }
   aside > footer { position: sticky; bottom: 0; }
 }

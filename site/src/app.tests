@@ -1,5 +1,5 @@
 import json
-import test_tabs { BrowserTab, css, open_blank_tab }
+import test_tabs { BrowserTab, becomes_true, css, open_blank_tab, open_tab, role, wait }
 import ./rules/farm { Farm }
 
 with test_tabs
@@ -24,7 +24,7 @@ test "the litter shows each pup's own instincts" {
   expect tab.is_visible("Keep Tess")
 }
 
-// Moss has a hard eye, which is adds 16 to her nerve of 15. So she meets a ewe with 31.
+// Moss has a hard eye, which adds 16 to her nerve of 15. So she meets a ewe with 31.
 fn farm_with_moss() -> Farm {
   var farm = Farm(7)
   farm.keep_pup(1)
@@ -68,4 +68,92 @@ test "skipping to the trial asks first" {
   tab.click("Go to the trial")
   expect tab.texts(css(".calendar [aria-current=true]")) == ["Trial"]
   expect tab.is_visible("The autumn trial") and tab.is_enabled("Send Moss")
+}
+
+fn send_moss(field: Str, ewes: [Text]) -> BrowserTab {
+  tab = open_farm(farm_with_moss())
+  tab.click(field)
+  for name in ewes { tab.click(name) }
+  tab.click("Send Moss")
+  tab
+}
+
+fn saved_farm(tab: BrowserTab) -> Farm {
+  json.decode<Farm>(tab.stored(:local, "farm") else panic("nothing is saved"))
+}
+
+test "a practice is played to the end, and what she learned is carried into May" {
+  tab = send_moss("Paddock", ["Pansy", "Button"])
+  expect tab.is_visible("0 of 2 penned") and tab.texts(role(:timer)) == ["1:15"]
+  expect becomes_true(75s, () => tab.is_visible("That'll do, Moss"))
+  expect tab.texts(css(".verdicts li"))
+    == ["Moss moved Pansy. Nerve +9.", "Moss moved Button. Nerve +3."]
+  expect tab.texts(css(".lessons dd"))[..3] == ["+12", "+0", "+0"]
+
+  tab.double_click("On to May")
+  expect tab.is_visible("May practice") and tab.is_disabled("Send Moss")
+  expect tab.texts(css(".skills b"))[0] == "27"
+  expect tab.texts(css(".ewe small"))[..3] == ["No standoffs yet", "Won 1, lost 0", "Won 1, lost 0"]
+}
+
+test "each key and each button gives its own whistle" {
+  tab = send_moss("Paddock", ["Clover", "Button"])
+  for (key, label) in [("left", "Left"), ("down", "Lie down"), ("right", "Right")] {
+    tab.press(key)
+    expect tab.texts(css(".obeyed")) == [label]
+  }
+
+  tab.click("Left")
+  expect tab.is_visible("She goes left to your whistle.")
+  wait(1s)
+  expect tab.count(css(".obeyed")) == 0
+}
+
+test "out of earshot the page says so, and a whistle isn't obeyed" {
+  tab = send_moss("High fell", ["Clover", "Button"])
+  expect tab.is_visible("In earshot")
+  expect becomes_true(10s, () => tab.is_visible("On her own"))
+  tab.click("Lie down")
+  expect tab.count(css(".obeyed")) == 0
+}
+
+test "the clock stops while the game is paused, and no whistle is heard" {
+  tab = send_moss("Paddock", ["Clover", "Button"])
+  wait(2500ms)
+  tab.press("p")
+  tab.press("left")
+  wait(3s)
+  expect tab.texts(role(:timer)) == ["1:13"] and tab.count(css(".obeyed")) == 0
+  tab.click("Carry on")
+  wait(2s)
+  expect tab.texts(role(:timer)) == ["1:11"]
+}
+
+test "a lost standoff can't be taken back by a reload, or by calling her home" {
+  tab = send_moss("Paddock", ["Clover", "Duchess"])
+  loss = "Moss backed down from Duchess, whose defiance is +8. Nerve −2."
+  expect becomes_true(40s, () => tab.is_visible(loss))
+  tab.reload()
+  expect tab.is_visible("Paused") and tab.is_visible(loss)
+
+  tab.click("Call her home")
+  tab.reload()
+  expect tab.is_visible("The fetch isn't complete, with 0 of 2 in the pen.")
+  tab.click("On to May")
+  expect tab.texts(css(".ewe small"))[7] == "Won 0, lost 1"
+}
+
+test "when a second tab takes over the outing, the first stops and follows it" {
+  first = send_moss("Paddock", ["Clover", "Button"])
+  wait(2s)
+  second = open_tab("/")
+  second.set_frame_rate(5)
+  second.click("Carry on")
+  second.press("down")
+  wait(3s)
+  expect first.is_visible("Paused") and not second.is_visible("Paused")
+
+  second.click("Call her home")
+  second.click("On to May")
+  expect first.is_visible("May practice") and saved_farm(first).month == :may
 }

@@ -3,6 +3,8 @@ import storage
 import ./rules/ewe { Ewe }
 import ./rules/farm { Farm, Seed }
 import ./rules/field { Field }
+import ./rules/outing { Outing }
+import ./session
 
 fn new_seed() -> Seed {
   Seed.of(Random.below(1_000_000)) else panic("that's in range")
@@ -10,7 +12,8 @@ fn new_seed() -> Seed {
 
 var first_seed = new_seed()
 
-live saved = storage.slot("farm", Farm(@first_seed))
+// If the game is played in another tab, this one stops and follows along.
+live saved = storage.slot("farm", Farm(@first_seed), on.outside_change: session.load())
 
 pub live farm = @saved.value
 pub live litter = @farm.litter()
@@ -28,3 +31,7 @@ pub fn keep_candidate() {
 pub fn skip_to_trial() { @saved.change(it => it.skip_to_trial()) }
 
 pub fn set_out(field: Field, ewes: Set<Ewe>) { @saved.change(it => it.set_out(field, ewes)) }
+
+pub fn note_progress(progress: Outing) { @saved.change(it => it.note_progress(progress)) }
+
+pub fn close_outing() { @saved.change(it => it.close_outing()) }

@@ -8,6 +8,7 @@ import ./paint/landscape { Landscape }
 import ./paint/picture { Shot, paint_scene }
 import ./paint/season { season_of }
 import ./rules/run { Run }
+import ./session
 
 // What lasts from one frame to the next, so that the camera and the gate can glide.
 data Projector { land: Landscape, frame: Frame, gate_shut: F64 = 0.0, clock: F64 = 0.0 }
@@ -27,7 +28,7 @@ fn Projector.show(edit self, brush: Brush, run: Run, goal: Frame, clock: F64) {
     camera: @frame.fit(brush.fit_canvas()),
     season: season_of(home.farm.month),
     clock,
-    lead: if run.ending is none { backdrop.pace.spare } else { 0.0 },
+    lead: if session.run is none { backdrop.pace.spare } else { session.pace.spare },
     gate_shut: @gate_shut,
   }
 
@@ -39,7 +40,9 @@ fn animate(canvas: HTMLCanvasElement) {
   var projector = Projector { land: Landscape(:paddock), frame: whole_field(:paddock) }
   loop {
     clock = await Window.next_frame() / 1000.0
-    if backdrop.waiting is some(run) {
+    if session.run is some(run) {
+      projector.show(brush, run, the_action(run.scene), clock)
+    } else if backdrop.waiting is some(run) {
       projector.show(brush, run, whole_field(run.scene.field), clock)
     } else if backdrop.audition is some(run) {
       projector.show(brush, run, the_action(run.scene), clock)

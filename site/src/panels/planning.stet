@@ -8,6 +8,7 @@ import ../rules/ewe { Ewe }
 import ../rules/field { practice_fields }
 import ../rules/outing { fewest_practice_sheep, most_practice_sheep }
 import ../rules/standoff { edge_over, odds_of }
+import ../session
 import ../words { about_field, tally }
 import ./dog_card { DogCard }
 
@@ -70,7 +71,7 @@ pub view Planning(dog: Dog) {
     <button
       class="primary"
       disabled={not plan.is_ready}
-      on.click={home.set_out(plan.field, plan.ewes)}
+      on.click={session.begin(plan.field, plan.ewes)}
     >
       "Send {dog.name}"
     </button>

@@ -22,6 +22,8 @@ pub table Month | label: Str {
 
 pub Month is Json
 
+pub fn Month.next(self) -> Month? { Month.all.get(Int(self) + 1) }
+
 // A dog who has run her trial. She has no score unless she penned every sheep.
 pub data Career { dog: Dog, score: Int? }
 pub Career is Json
@@ -97,7 +99,7 @@ pub fn Farm.close_outing(edit self) {
   if run.ending is none { return }
   @outing = none
   @flock = run.scene.flock
-  if Month.all.get(Int(@month) + 1) is some(next) {
+  if @month.next() is some(next) {
     @pup = run.scene.dog
     @month = next
   } else {

@@ -1,0 +1,91 @@
+// The panel beside the field while the dog is out, and once she's back.
+import ../commentary { about_verdict, minutes, signed }
+import ../home
+import ../portrait { EwePortrait }
+import ../rules/dog { Skill }
+import ../rules/run { Run }
+import ../rules/scene { Scene }
+import ../session
+import ./dog_card { DogCard }
+
+pub view Working(run: Run) {
+  <div class="sheet">
+    <h2>
+      if run.scene.field == :trial {
+        "The autumn trial"
+      } else {
+        "{home.farm.month.label} practice"
+      }
+    </h2>
+    <DogCard dog={run.scene.dog}/>
+    <ul class="tips">
+      <li>
+        <b>"Left and right"</b>
+        " send her round the sheep. Send her toward the white ring to teach her balance."
+      </li>
+      <li>
+        <b>"Lie down"</b>
+        " when a red ! shows, to teach her steadiness. It also helps her in a standoff."
+      </li>
+      <li>"The arrow keys whistle too. In silence, she follows her own head."</li>
+    </ul>
+    <Standoffs scene={run.scene}/>
+  </div>
+  <footer>
+    <button on.click={session.call_home()}>
+      if run.scene.field == :trial { "Retire from the trial" } else { "Call her home" }
+    </button>
+    <button disabled={session.is_paused} on.click={session.pause()}>"Pause"</button>
+  </footer>
+}
+
+pub view Standoffs(scene: Scene) {
+  <h3>"Standoffs"</h3>
+  if scene.verdicts().is_empty() { <p class="hint">"None has been settled."</p> }
+  <ol class="verdicts" role="log">
+    for i, verdict in scene.verdicts() key i {
+      <li class="verdict-{verdict.outcome.name}">
+        <EwePortrait ewe={verdict.ewe}/>{about_verdict(verdict, scene.dog.name)}
+      </li>
+    }
+  </ol>
+}
+
+pub view Outcome(run: Run) {
+  sheep = run.scene.sheep.size
+
+  <hgroup class="outcome">
+    if run.ending == some(:complete) {
+      <h2>"That'll do, {run.scene.dog.name}"</h2>
+      <p>"The fetch is complete, with all {sheep} in the pen in {minutes(run.scene.tick)}."</p>
+    } else {
+      <h2>
+        if run.ending == some(:out_of_time) { "Out of time" } else { "Called home" }
+      </h2>
+      <p>"The fetch isn't complete, with {run.penned_count()} of {sheep} in the pen."</p>
+    }
+  </hgroup>
+}
+
+pub view Debrief(run: Run) {
+  <div class="sheet">
+    <Outcome run={run}/>
+    <DogCard dog={run.scene.dog}/>
+    <h3>"What she learned"</h3>
+    <dl class="lessons">
+      for skill in Skill.all {
+        gain = run.scene.dog.training.of(skill) - run.scene.training_at_start.of(skill)
+        <div class.up={gain > 0} class.down={gain < 0}>
+          <dt>{skill.label} <small>{skill.meaning}</small></dt>
+          <dd>{signed(gain)}</dd>
+        </div>
+      }
+    </dl>
+    <Standoffs scene={run.scene}/>
+  </div>
+  <footer>
+    <button class="primary" autofocus on.click={session.close()}>
+      "On to {home.farm.month.next()?.label else "next spring"}"
+    </button>
+  </footer>
+}

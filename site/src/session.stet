@@ -1,0 +1,104 @@
+// The outing that's under way: its clock, the whistles, and saving it as it goes.
+import ./home
+import ./pace { Pace }
+import ./rules/ewe { Ewe }
+import ./rules/field { Field }
+import ./rules/outing { Call, Outing }
+import ./rules/run { Run }
+import ./rules/ticks { ticks_a_second }
+import ./rules/whistle { Whistle }
+
+// A key that's held down repeats far faster than anyone could whistle.
+const ticks_between_repeats = 12
+
+pub var run: Run? = home.farm.run()
+pub var calls: List<Call> = home.farm.outing?.calls else []
+pub var pace = Pace()
+
+// An outing that's found under way waits until the player is ready.
+pub var is_paused = true
+
+pub live is_under_way = @run is some(run) and run.ending is none
+pub live is_playing = @is_under_way and not @is_paused
+
+// Takes up whatever outing is saved, or none.
+pub fn load() {
+  @run = home.farm.run()
+  @calls = home.farm.outing?.calls else []
+  @is_paused = true
+}
+
+fn save() {
+  (some(played), some(outing)) = (@run, home.farm.outing) else return
+  is_called_home = played.ending == some(:called_home)
+  home.note_progress(Outing { ..outing, calls: @calls, ticks: played.scene.tick, is_called_home })
+}
+
+pub fn begin(field: Field, ewes: Set<Ewe>) {
+  home.set_out(field, ewes)
+  load()
+  @is_paused = false
+}
+
+pub fn whistle(whistle: Whistle) {
+  if not @is_playing { return }
+  tick = @run?.scene.tick else return
+  if @calls.last() is some(last)
+      and last.whistle == whistle
+      and tick < last.tick + ticks_between_repeats {
+    return
+  }
+
+  @calls.push(Call { tick, whistle })
+  if edit @run is some(run) { run.whistle(whistle) }
+  save()
+}
+
+pub fn pause() {
+  if @is_playing { save() }
+  @is_paused = true
+}
+
+pub fn resume() { @is_paused = false }
+
+pub fn call_home() {
+  if edit @run is some(run) { run.call_home() }
+  save()
+}
+
+pub fn close() {
+  home.close_outing()
+  load()
+}
+
+// Returns whether the tick should be saved. Anything that happens is saved at once, so that a
+// reload can't take it back.
+fn step(edit run: Run) -> Bool {
+  events = run.scene.events.size
+  run.advance()
+  run.scene.events.size != events or run.ending is not none or run.scene.tick % ticks_a_second == 0
+}
+
+task keep_time {
+  run while @is_playing
+
+  @pace = Pace()
+  loop {
+    ticks = @pace.ticks_due(await Window.next_frame())
+    var needs_saving = false
+    if edit @run is some(run) {
+      for _ in 0..ticks {
+        if step(edit run) { needs_saving = true }
+      }
+    }
+
+    if needs_saving { save() }
+  }
+}
+
+task pause_when_away {
+  loop {
+    await Window.wait_for(["blur"])
+    pause()
+  }
+}
