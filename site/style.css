@@ -17,6 +17,7 @@
 
 /* The frame */
 
+.game { --secondary: #eee4c9; --accent: #e4d8b6; --muted: #f3ebd5; --popover: var(--card-paper); }
 .game { display: grid; grid-template-rows: auto minmax(0, 1fr); height: 100dvh; background: var(--paper); }
 .game > main { display: grid; grid-template-columns: minmax(0, 1fr) 27rem; }
 h1, h2, h3 { font-family: var(--font-heading); margin: 0; }

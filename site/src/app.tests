@@ -1,5 +1,5 @@
 import json
-import test_tabs { BrowserTab, becomes_true, css, open_blank_tab, open_tab, role, wait }
+import test_tabs { BrowserTab, TestColor, becomes_true, css, open_blank_tab, open_tab, role, wait }
 import ./rules/farm { Farm }
 
 with test_tabs
@@ -131,7 +131,7 @@ test "the clock stops while the game is paused, and no whistle is heard" {
 
 test "a lost standoff can't be taken back by a reload, or by calling her home" {
   tab = send_moss("Paddock", ["Clover", "Duchess"])
-  loss = "Moss backed down from Duchess, whose defiance is +8. Nerve −2."
+  loss = "Moss backed down from Duchess. Nerve −2, and Duchess's defiance +8."
   expect becomes_true(40s, () => tab.is_visible(loss))
   tab.reload()
   expect tab.is_visible("Paused") and tab.is_visible(loss)
@@ -156,4 +156,18 @@ test "when a second tab takes over the outing, the first stops and follows it" {
   second.click("Call her home")
   second.click("On to May")
   expect first.is_visible("May practice") and saved_farm(first).month == :may
+}
+
+// The color of the field's canvas, at a fraction of the way across it and down it.
+fn color_of_field(tab: BrowserTab, across: F64, down: F64) -> TestColor {
+  box = tab.bounding_box(css(".field"))
+  tab.color_at(css(".field"), box.width * across, box.height * down)
+}
+
+test "the far end of the fell is shaded blue, and the ground near the handler isn't" {
+  tab = open_farm(farm_with_moss())
+  tab.click("High fell")
+  wait(4s)
+  (near, far) = (color_of_field(tab, 0.56, 0.3), color_of_field(tab, 0.56, 0.8))
+  expect near.r - near.b > 35 and far.r - far.b < 35
 }

@@ -53,14 +53,14 @@ fn about_standoff(standoff: Standoff, can_hear: Bool) -> Text {
     return "It's too late to call her off. Lying down helps."
   }
 
-  "{name} stamps. Lie her down to help, or call her off left or right."
+  "{name} stamps. Keep lying her down to help, or call her off left or right."
 }
 
 pub fn about_verdict(verdict: Verdict, dog: Str) -> Text {
   ewe = verdict.ewe.label
   match verdict.outcome {
     :ewe_gave_way => "{dog} moved {ewe}. Nerve {signed(verdict.nerve)}."
-    :dog_backed_down => "{dog} backed down from {ewe}, whose defiance is {signed(verdict.defiance)}. Nerve {signed(verdict.nerve)}."
+    :dog_backed_down => "{dog} backed down from {ewe}. Nerve {signed(verdict.nerve)}, and {ewe}'s defiance {signed(verdict.defiance)}."
     :called_off => "{dog} was called off {ewe} in time."
   }
 }

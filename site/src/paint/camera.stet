@@ -27,7 +27,7 @@ pub fn the_action(scene: Scene) -> Frame {
   var places = scene.sheep.map(sheep => sheep.position)
   places.push(scene.runner.position)
   if places.any(place => place.y < 34.0) { places.extend([gate - at(0.0, pen_depth - 4.0), post]) }
-  frame_round(places, 13.0)
+  frame_round(places, 11.0)
 }
 
 pub fn Frame.blend(self, other: Frame, amount: F64) -> Frame {
@@ -37,10 +37,12 @@ pub fn Frame.blend(self, other: Frame, amount: F64) -> Frame {
 // `scale` is in pixels to a meter, and `size` is the canvas's, in pixels.
 pub data Camera { center: Vector, scale: F64, size: Vector }
 
-pub fn Frame.fit(self, size: Vector) -> Camera {
+// Fits the frame in the canvas, above the `covered` pixels along its bottom.
+pub fn Frame.fit(self, size: Vector, covered: F64 = 0.0) -> Camera {
   span = @high - @low
-  scale = min(size.x / span.x, size.y / (span.y * tilt))
-  Camera { center: @low.blend(@high, 0.5), scale: min(scale, 22.0), size }
+  hidden = min(covered, size.y / 3.0)
+  scale = min(min(size.x / span.x, (size.y - hidden) / (span.y * tilt)), 22.0)
+  Camera { center: @low.blend(@high, 0.5) + at(0.0, hidden / 2.0 / scale / tilt), scale, size }
 }
 
 pub fn Camera.on_screen(self, place: Vector, height: F64 = 0.0) -> Vector {

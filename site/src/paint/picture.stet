@@ -28,7 +28,8 @@ const yard = Vector { x: -19.0, y: -6.0 }
 
 type Standing = tree(Vector) | boulder(Obstacle) | sheep(Sheep) | dog | handler | gate | yard
 
-pub fn paint_scene(brush: Brush, scene: Scene, land: Landscape, shot: Shot) {
+// `paint_guides` paints on the ground, in meters, under everything that stands.
+pub fn paint_scene(brush: Brush, scene: Scene, land: Landscape, shot: Shot, paint_guides: fn()) {
   camera = shot.camera
   brush.box(Vector {}, camera.size, shot.season.rough)
   brush.pen.save()
@@ -36,6 +37,7 @@ pub fn paint_scene(brush: Brush, scene: Scene, land: Landscape, shot: Shot) {
   brush.pen.transform(camera.scale, 0, 0, camera.scale, origin.x, origin.y)
 
   paint_ground(brush, land, shot.season, camera, shot.clock)
+  paint_guides()
   things = what_stands(scene, land)
     .filter(((place, thing)) => thing == :yard or camera.can_see(place, 9.0))
   for (_, thing) in things.sorted_by(((place, _)) => place.y) {

@@ -82,6 +82,9 @@ pub view Debrief(run: Run) {
       }
     </dl>
     <Standoffs scene={run.scene}/>
+    <p class="hint">
+      "The line on the field is her path. It's blue where she couldn't hear you, and its dots are standoffs."
+    </p>
   </div>
   <footer>
     <button class="primary" autofocus on.click={session.close()}>

@@ -59,8 +59,8 @@ pub fn Farm.year(self) -> Int { @careers.size + 1 }
 pub fn Farm.luck(self) -> Int { @seed + 1_000_000 * (@year() * Month.all.size + Int(@month)) }
 
 pub fn Farm.litter(self) -> Litter {
-  mother = @careers.last().map(it => Parent { name: it.dog.name, instincts: it.dog.instincts })
-  litter_of(mother else old_nell, @year(), @luck())
+  last = @careers.last() else return litter_of(old_nell, @year(), @luck())
+  litter_of(Parent { name: last.dog.name, instincts: last.dog.instincts }, @year(), @luck())
 }
 
 pub fn Farm.rivals_in(self, year: Int) -> List<Rival> { rivals(@seed + year) }

@@ -28,6 +28,8 @@ pub fn Run.ticks_left(self) -> Int { @scene.field.seconds * ticks_a_second - @sc
 
 pub fn Run.can_hear(self) -> Bool { is_in_earshot(@scene.runner.position) }
 
+pub fn Run.is_taking_directions(self) -> Bool { @can_hear() and @scene.standoff is none }
+
 pub fn Run.whistle(edit self, whistle: Whistle) {
   // A whistle that she can't hear changes nothing at all.
   claim if not old @can_hear() or old @ending is not none { identical(self, old self) }
