@@ -1,6 +1,7 @@
 import json
 import test_tabs { BrowserTab, TestColor, becomes_true, css, open_blank_tab, open_tab, role, wait }
 import ./rules/farm { Farm }
+import ./rules/helpers { good_whistle }
 
 with test_tabs
 
@@ -82,17 +83,28 @@ fn saved_farm(tab: BrowserTab) -> Farm {
   json.decode<Farm>(tab.stored(:local, "farm") else panic("nothing is saved"))
 }
 
+// Plays as an attentive handler would, looking up once a second.
+fn handle_to_the_end(tab: BrowserTab) {
+  while tab.count(css(".whistles")) == 1 {
+    run = saved_farm(tab).run() else panic("she isn't out")
+    if good_whistle(run) is some(whistle) { tab.click(whistle.label) }
+    wait(1s)
+  }
+}
+
 test "a practice is played to the end, and what she learned is carried into May" {
+  set_time_limit(120s)
   tab = send_moss("Paddock", ["Pansy", "Button"])
   expect tab.is_visible("0 of 2 penned") and tab.texts(role(:timer)) == ["1:15"]
-  expect becomes_true(75s, () => tab.is_visible("That'll do, Moss"))
+  handle_to_the_end(tab)
+  expect tab.is_visible("That'll do, Moss")
   expect tab.texts(css(".verdicts li"))
     == ["Moss moved Pansy. Nerve +9.", "Moss moved Button. Nerve +3."]
-  expect tab.texts(css(".lessons dd"))[..3] == ["+12", "+0", "+0"]
+  expect tab.texts(css(".lessons dd")) == ["+12", "+20", "+0", "+0"]
 
   tab.double_click("On to May")
   expect tab.is_visible("May practice") and tab.is_disabled("Send Moss")
-  expect tab.texts(css(".skills b"))[0] == "27"
+  expect tab.texts(css(".skills b")) == ["27", "30", "10", "10"]
   expect tab.texts(css(".ewe small"))[..3] == ["No standoffs yet", "Won 1, lost 0", "Won 1, lost 0"]
 }
 
@@ -130,6 +142,7 @@ test "the clock stops while the game is paused, and no whistle is heard" {
 }
 
 test "a lost standoff can't be taken back by a reload, or by calling her home" {
+  set_time_limit(120s)
   tab = send_moss("Paddock", ["Clover", "Duchess"])
   loss = "Moss backed down from Duchess. Nerve −2, and Duchess's defiance +8."
   expect becomes_true(40s, () => tab.is_visible(loss))
@@ -144,6 +157,7 @@ test "a lost standoff can't be taken back by a reload, or by calling her home" {
 }
 
 test "when a second tab takes over the outing, the first stops and follows it" {
+  set_time_limit(120s)
   first = send_moss("Paddock", ["Clover", "Button"])
   wait(2s)
   second = open_tab("/")

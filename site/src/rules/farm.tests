@@ -1,3 +1,4 @@
+import ./helpers { good_whistle }
 import ./memory { Record }
 import ./outing { Call }
 import ./standoff { edge_over }
@@ -79,17 +80,6 @@ test "an outing that's saved and read back is the one that was played" (turns: L
   replayed = json.decode<Farm>(json.encode(farm)).run() else panic("she isn't out")
   expect replayed.scene.sheep == run.scene.sheep and replayed.scene.dog == run.scene.dog
   expect replayed.scene.events == run.scene.events and replayed.ending == run.ending
-}
-
-// What an attentive handler would whistle now.
-fn good_whistle(run: Run) -> Whistle? {
-  if run.scene.is_about_to_rush() { return :lie_down }
-  if run.scene.standoff is some(standoff) {
-    return if standoff.courage <= standoff.resolve { :lie_down } else { none }
-  }
-
-  off = (try run.scene.sight()).off_balance
-  if off.abs() < 0.4 or off.abs() > 2.0 { none } else if off > 0.0 { :left } else { :right }
 }
 
 // The handler looks up about once a second.

@@ -6,7 +6,7 @@ import ./vector { Vector, at }
 pub const pen_half_width = 6.0
 pub const pen_depth = 10.0
 pub const gate = Vector { x: 0.0, y: 0.0 }
-pub const post = Vector { x: 13.5, y: 4.0 }
+pub const post = Vector { x: 12.5, y: 8.0 }
 pub const earshot = 50.0
 
 // Half the length of a sheep, which is how far an animal's middle stays from any wall.
@@ -16,11 +16,11 @@ pub const body_radius = 1.2
 // a skill in one outing.
 pub table Field | label: Str | half_width: F64 | length: F64 | draw: F64 | seconds: Int
     | lessons: Int {
-  paddock | "Paddock"      | 28.0 | 44.0  | 0.5  | 75  | 20
-  orchard | "Orchard"      | 36.0 | 66.0  | -0.7 | 90  | 16
+  paddock | "Paddock"      | 25.0 | 43.0  | 0.5  | 75  | 20
+  orchard | "Orchard"      | 36.0 | 72.0  | -0.7 | 90  | 16
   tarn    | "Tarn"         | 44.0 | 92.0  | 0.7  | 110 | 12
   fell    | "High fell"    | 50.0 | 122.0 | -0.6 | 130 | 8
-  trial   | "Trial ground" | 52.0 | 130.0 | 0.6  | 150 | 8
+  trial   | "Trial ground" | 52.0 | 134.0 | 0.6  | 150 | 8
 }
 
 pub Field is Json

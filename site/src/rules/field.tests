@@ -22,3 +22,8 @@ test "a whistle reaches all of the paddock's grazing, and none of the trial's" {
   expect is_in_earshot(Field.paddock.grazing() + at(-10.0, 10.0))
   expect Field.trial.grazing().distance_to(post) > 2.0 * earshot
 }
+
+test "a whistle reaches every corner of the paddock" {
+  corner = Field.paddock.nearest_inside(at(each(-99.0, 99.0), each(-99.0, 99.0)), body_radius)
+  expect is_in_earshot(corner)
+}

@@ -4,6 +4,7 @@ import ./field { Field }
 import ./memory { Flock }
 import ./run { Run }
 import ./scene { Scene }
+import ./whistle { Whistle }
 
 pub const middling = Instincts { width: 50, eye: 50, rush: 50 }
 
@@ -31,4 +32,15 @@ pub fn advance_until(edit run: Run, condition: fn(Run) -> Bool) {
 
 pub fn advance_by(edit run: Run, ticks: Int) {
   for _ in 0..ticks { run.advance() }
+}
+
+// What an attentive handler would whistle now.
+pub fn good_whistle(run: Run) -> Whistle? {
+  if run.scene.is_about_to_rush() { return :lie_down }
+  if run.scene.standoff is some(standoff) {
+    return if standoff.courage <= standoff.resolve { :lie_down } else { none }
+  }
+
+  off = (try run.scene.sight()).off_balance
+  if off.abs() < 0.4 or off.abs() > 2.0 { none } else if off > 0.0 { :left } else { :right }
 }

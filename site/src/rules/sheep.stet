@@ -114,7 +114,8 @@ fn Sheep.wish(self, field: Field, threat: Threat, places: [Vector]) -> Vector {
 
   away = (@position - threat.position).unit()
   own_wish = match @mood {
-    :facing | :planted => return Vector {}
+    :facing => away * -(@position.distance_to(threat.position) - 4.8).clamp(0.0, 2.2)
+    :planted => return Vector {}
     :defiant => (field.grazing() - @position).limited_to(2.4)
     :hurrying => away * 2.5 + (gate - @position).unit() * 2.0
     :calm => @wish_when_calm(field, threat, places)

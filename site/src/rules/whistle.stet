@@ -7,7 +7,7 @@ import ./sight { Sight, side_to_close }
 // `seconds` is how long she obeys it for.
 pub table Whistle | label: Str | seconds: F64 {
   left            | "Left"     | 0.7
-  lie_down        | "Lie down" | 1.6
+  lie_down        | "Lie down" | 2.0
   right           | "Right"    | 0.7
 }
 
