@@ -25,6 +25,10 @@ h1, h2, h3 { font-family: var(--font-heading); margin: 0; }
 .top { display: flex; align-items: center; gap: 0.5rem 1.5rem; min-height: 3.25rem; padding: 0.4rem 1rem; background: var(--moss); color: var(--paper); }
 .top h1 { font-size: 1.35rem; white-space: nowrap; color: inherit; }
 
+.top nav { display: flex; gap: 0.15rem; margin-inline-start: auto; }
+.top nav button { border: 0; background: transparent; color: inherit; box-shadow: none; }
+.top nav button:hover { background: rgb(255 255 255 / 0.14); }
+
 .stage { position: relative; overflow: hidden; background: #6fa257; }
 .stage::after { content: ""; position: absolute; inset: 0; pointer-events: none; box-shadow: inset 0 0 7rem rgb(40 45 10 / 0.28); }
 .field { position: absolute; inset: 0; width: 100%; height: 100%; }
@@ -140,9 +144,55 @@ button.choice:hover { border-color: var(--leaf); }
 .lessons .up dd { color: #2f7030; }
 .lessons .down dd { color: var(--rust); }
 
+/* The trial */
+
+.prize { display: flex; align-items: center; gap: 1rem; }
+.rosette { --ribbon: #7d8a72; position: relative; flex: none; width: 4.6rem; height: 6rem; }
+.rosette::before, .rosette::after {
+  content: ""; position: absolute; top: 2.6rem; left: 1.55rem; width: 1.5rem; height: 3.4rem; rotate: 16deg; transform-origin: top;
+  background: color-mix(in srgb, var(--ribbon), black 18%); clip-path: polygon(0 0, 100% 0, 100% 100%, 50% 82%, 0 100%);
+}
+.rosette::after { rotate: -16deg; }
+.rosette span {
+  position: relative; z-index: 1; display: grid; place-items: center; height: 4.6rem; border-radius: 50%;
+  background: radial-gradient(var(--card-paper) 41%, var(--gold) 42% 46%, transparent 47%), repeating-conic-gradient(var(--ribbon) 0 10deg, color-mix(in srgb, var(--ribbon), black 20%) 0 20deg);
+  font: 700 1.15rem var(--font-heading);
+}
+.place-1 { --ribbon: #c8352b; }
+.place-2 { --ribbon: #2f62b0; }
+.place-3 { --ribbon: #e2b022; }
+.marks { gap: 0; }
+.marks small { display: inline; }
+.marks dd { color: inherit; font-size: 1.05rem; line-height: 1.5; }
+.sheet { grid-auto-rows: max-content; grid-template-columns: minmax(0, 1fr); }
+.sheet .placings { margin: 0; border-radius: var(--radius); }
+.sheet .placings :is(td, th) { padding: 0.25rem 0.6rem; height: auto; }
+.placings tr:has(.ours) td { background: #f8e7b4; font-weight: 700; }
+
+/* The flock book and the help */
+
+.book { width: 42rem; }
+.book > header { display: flex; align-items: center; justify-content: space-between; margin-bottom: 0.5rem; }
+.book > header h2 { margin: 0; font-size: 1.5rem; }
+.help h3 { margin-top: 1rem; }
+.help p { margin: 0.4rem 0; }
+.book .records td { padding-block: 0.15rem; }
+.who { display: flex; align-items: center; gap: 0.5rem; font-weight: 600; }
+.who small { display: block; font-weight: 400; color: var(--faded); white-space: normal; }
+.who .portrait { width: 3rem; height: 3rem; }
+
 @media (max-width: 52rem) {
   .game { display: block; height: auto; min-height: 100dvh; }
   .game > main { display: block; }
+  .top { flex-wrap: wrap; gap: 0 0.5rem; padding: 0.2rem 0.75rem 0.45rem; }
+  .top h1 { font-size: 1.15rem; }
+  .top nav span { display: none; }
+  .calendar { order: 1; width: 100%; }
+  .calendar li { flex: 1; padding-inline: 0; text-align: center; }
+  .sheet { padding-inline: 0.75rem; }
+  .skills { column-gap: 0.6rem; }
+  .ewe .portrait { width: 2.9rem; height: 2.9rem; }
+  .chip, .caption { font-size: 0.85rem; }
   .stage { height: 42dvh; }
   .under-way .stage { height: calc(100dvh - 9.5rem); min-height: 16rem; }
   aside { display: block; border: 0; }

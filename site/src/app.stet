@@ -1,19 +1,43 @@
 // The frame of the page: the field, and the panel beside it.
+import icons { Icon }
 import widgets/dialog
 import widgets/tooltips
 import ./controls
+import ./flock_book { FlockBook }
+import ./help { Help }
 import ./home
 import ./hud { Hud }
 import ./panels/choosing { Choosing }
 import ./panels/planning { Planning }
+import ./panels/results { Results }
 import ./panels/working { Debrief, Working }
 import ./rules/farm { Month }
 import ./session
 import ./stage { Stage }
 
+type Book = flock | help
+
+var open_book: Book? = none
+
+fn open(book: Book) {
+  session.pause()
+  @open_book = book
+}
+
 view Page() {
   <div class="game light" class.under-way={session.is_under_way} on.keydown={controls.press(event)}>
-    <header class="top"><h1>"A Pup Among Sheep"</h1><Calendar/></header>
+    <header id="top" class="top">
+      <h1>"A Pup Among Sheep"</h1>
+      <Calendar/>
+      <nav>
+        <button aria-label="Flock book" on.click={open(:flock)}>
+          <Icon name={icons.book_open}/><span>"Flock book"</span>
+        </button>
+        <button aria-label="How to play" on.click={open(:help)}>
+          <Icon name={icons.circle_question_mark}/><span>"How to play"</span>
+        </button>
+      </nav>
+    </header>
     <main>
       <div class="stage">
         <Stage/>
@@ -21,6 +45,8 @@ view Page() {
       </div>
       <aside><Panel/></aside>
     </main>
+    if @open_book == some(:flock) { <FlockBook on.close={@open_book = none}/> }
+    if @open_book == some(:help) { <Help on.close={@open_book = none}/> }
     <dialog.ConfirmDialog/>
     <tooltips.Tooltips/>
   </div>
@@ -28,7 +54,13 @@ view Page() {
 
 view Panel() {
   if session.run is some(run) {
-    if run.ending is none { <Working run={run}/> } else { <Debrief run={run}/> }
+    if run.ending is none {
+      <Working run={run}/>
+    } else if run.scene.field == :trial {
+      <Results run={run}/>
+    } else {
+      <Debrief run={run}/>
+    }
   } else if home.farm.pup is some(pup) {
     <Planning dog={pup}/>
   } else {

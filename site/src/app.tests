@@ -1,7 +1,10 @@
 import json
 import test_tabs { BrowserTab, TestColor, becomes_true, css, open_blank_tab, open_tab, role, wait }
+import ./rules/dog { Training }
+import ./rules/ewe { Ewe }
 import ./rules/farm { Farm }
-import ./rules/helpers { good_whistle }
+import ./rules/helpers { good_whistle, left_alone, schooled }
+import ./rules/outing { Outing }
 
 with test_tabs
 
@@ -184,4 +187,114 @@ test "the far end of the fell is shaded blue, and the ground near the handler is
   wait(4s)
   (near, far) = (color_of_field(tab, 0.56, 0.3), color_of_field(tab, 0.56, 0.8))
   expect near.r - near.b > 35 and far.r - far.b < 35
+}
+
+// The morning of the trial, for a Moss who has had all the training there is.
+fn schooled_farm() -> Farm {
+  var farm = farm_with_moss()
+  farm.skip_to_trial()
+  green = json.encode(Training {})
+  json.decode<Farm>(json.encode(farm)
+    .replace(green, json.encode(Training { ..schooled, nerve: 80 })))
+}
+
+// Plays all but the last moments of the trial off the page, which is far quicker.
+fn open_near_the_end_of_trial() -> BrowserTab {
+  var farm = schooled_farm()
+  farm.set_out(:trial, Set.of(Ewe.all))
+  outing = farm.outing else panic("she isn't out")
+  ticks = left_alone(farm.run() else panic("she isn't out")).scene.tick
+  farm.note_progress(Outing { ..outing, ticks: ticks - 1 })
+  open_farm(farm)
+}
+
+test "the trial isn't over until the last sheep is in, and then it's judged" {
+  tab = open_near_the_end_of_trial()
+
+  // The last two go in side by side.
+  expect tab.is_visible("6 of 8 penned") and tab.count(css(".rosette")) == 0
+  tab.click("Carry on")
+  wait(1s)
+
+  // She made no mistakes and took 66 seconds, but the sheep ran six meters off the line on average.
+  expect tab.texts(css(".marks dd")) == ["20/20", "15/20", "20/20", "20/20", "20/20"]
+  expect tab.texts(css(".total")) == ["95 points out of 100"]
+  expect tab.texts(css(".rosette")) == ["1st"]
+  expect tab.texts(css(".placings tbody td"))[..8]
+    == ["1st", "Moss", "Your farm", "95", "2nd", "Sweep", "Cold Keld", "90"]
+
+  tab.click("Raise a pup of Moss's")
+  expect tab.texts(css(".pup h3")) == ["Jill", "Meg", "Gael"]
+  expect tab.has_text(css("aside"), "Moss has had three pups")
+}
+
+test "retiring from the trial asks first, and scores nothing" {
+  tab = open_farm(schooled_farm())
+  tab.click("Send Moss")
+  expect tab.is_visible("0 of 8 penned") and tab.texts(role(:timer)) == ["2:30"]
+  tab.click("Retire from the trial")
+  tab.click("Cancel")
+  expect tab.is_visible("Paused")
+  tab.click("Retire from the trial")
+  tab.click("Retire")
+  expect tab.texts(css(".placings .ours")) == ["–", "Moss", "Your farm", "None"]
+  expect tab.count(css(".rosette")) == 0
+}
+
+// Gave way, stood firm and defiance, for one ewe.
+fn book_row(tab: BrowserTab, ewe: Ewe) -> List<Text> {
+  tab.texts(css(".records .figure"))[3 * Int(ewe)..][..3]
+}
+
+test "the flock book keeps the mother's standoffs apart from her daughter's" {
+  tab = open_near_the_end_of_trial()
+  tab.click("Flock book")
+  expect book_row(tab, :duchess) == ["1", "0", "74"]
+  tab.click("Close")
+  tab.click("Carry on")
+  wait(1s)
+  tab.click("Raise a pup of Moss's")
+  tab.click("Keep Jill")
+
+  tab.click("Flock book")
+  expect book_row(tab, :duchess) == ["0", "0", "79"]
+  tab.click(role(:tab, "Moss"))
+  expect book_row(tab, :duchess) == ["1", "0", "74"] and book_row(tab, :agnes) == ["0", "0", "58"]
+  expect tab.has_text(role(:dialog), "Moss came 1st in year 1, with 95 points.")
+}
+
+test "the flock book says why it's empty" {
+  tab = open_farm(Farm(7))
+  tab.click("Flock book")
+  expect tab.has_text(role(:dialog), "Once you've kept a pup")
+}
+
+test "reading the help pauses the outing, and starting over ends it once it's confirmed" {
+  tab = send_moss("Paddock", ["Clover", "Button"])
+  tab.click("How to play")
+  wait(2s)
+  expect tab.texts(role(:timer)) == ["1:15"]
+  tab.click("Start a new farm")
+  tab.click("Cancel")
+  expect saved_farm(tab).pup is not none
+  tab.click("Start a new farm")
+  tab.click("Start over")
+  expect tab.is_visible("Choose your pup") and tab.count(role(:dialog)) == 0
+  tab.click("Keep Fly")
+  expect tab.count(css(".ewe[aria-pressed=true]")) == 0
+}
+
+test "every screen fits a phone, with the whistles in reach" {
+  tab = open_farm(Farm(7))
+  tab.resize(360, 640)
+  for step in ["Keep Fly", "Clover", "Button", "Send Fly"] {
+    expect not tab.overflows_horizontally(css("html"))
+    tab.click(step)
+  }
+
+  wait(1s)
+  (field, whistles) = (tab.bounding_box(css(".field")), tab.bounding_box(css(".whistles")))
+  expect field.y >= 0.0 and whistles.y + whistles.height <= 640.0
+  tab.click("Call her home")
+  expect not tab.overflows_horizontally(css("html"))
 }

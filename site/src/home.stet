@@ -26,6 +26,7 @@ pub fn consider(index: Int) { @candidate = index }
 pub fn keep_candidate() {
   index = @candidate
   @saved.change(it => it.keep_pup(index))
+  @candidate = 0
 }
 
 pub fn skip_to_trial() { @saved.change(it => it.skip_to_trial()) }
@@ -35,3 +36,8 @@ pub fn set_out(field: Field, ewes: Set<Ewe>) { @saved.change(it => it.set_out(fi
 pub fn note_progress(progress: Outing) { @saved.change(it => it.note_progress(progress)) }
 
 pub fn close_outing() { @saved.change(it => it.close_outing()) }
+
+pub fn start_over() {
+  @saved.set(Farm(new_seed()))
+  session.load()
+}

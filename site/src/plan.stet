@@ -27,7 +27,7 @@ pub fn toggle(ewe: Ewe) {
 
 // The ewes that suited her last month may not suit her now, so they're picked afresh.
 task clear_each_month {
-  restart on home.farm.month
+  restart on home.farm.month, home.farm.pup is none
 
   @practice_ewes = Set<Ewe>()
   if home.farm.month == :april { @practice_field = :paddock }

@@ -38,6 +38,9 @@ pub fn begin(field: Field, ewes: Set<Ewe>) {
   home.set_out(field, ewes)
   load()
   @is_paused = false
+
+  // On a phone, the button that sends her is a long way below the field.
+  Window.scroll_to("top")
 }
 
 pub fn whistle(whistle: Whistle) {

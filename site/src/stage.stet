@@ -46,7 +46,14 @@ fn Projector.show(edit self, brush: Brush, run: Run, occasion: Occasion, clock: 
   @glide(run, occasion, clock)
   camera = @frame.fit(brush.fit_canvas(), covered: @covered)
   lead = if occasion == :audition { backdrop.pace.spare } else { session.pace.spare }
-  shot = Shot { camera, season: season_of(home.farm.month), clock, lead, gate_shut: @gate_shut }
+  shot = Shot {
+    camera,
+    season: season_of(home.farm.month),
+    clock,
+    lead,
+    gate_shut: @gate_shut,
+    is_at_ease: run.ending is not none,
+  }
 
   paint_scene(brush, run.scene, @land, shot, () => paint_guides(brush, run, occasion))
   paint_earshot_label(brush, run.scene, camera)

@@ -30,3 +30,13 @@ pub fn tally(record: Record) -> Text {
   if record.gave_way + record.stood_firm == 0 { return "No standoffs yet" }
   "Won {record.gave_way}, lost {record.stood_firm}"
 }
+
+// Only six dogs run, so nobody is ever 21st.
+pub fn ordinal(place: Int) -> Text {
+  match place {
+    1 => "1st"
+    2 => "2nd"
+    3 => "3rd"
+    else => "{place}th"
+  }
+}

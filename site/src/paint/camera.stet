@@ -41,7 +41,7 @@ pub data Camera { center: Vector, scale: F64, size: Vector }
 pub fn Frame.fit(self, size: Vector, covered: F64 = 0.0) -> Camera {
   span = @high - @low
   hidden = min(covered, size.y / 3.0)
-  scale = min(min(size.x / span.x, (size.y - hidden) / (span.y * tilt)), 22.0)
+  scale = min(min(size.x / span.x, (size.y - hidden) / (span.y * tilt)), 18.0)
   Camera { center: @low.blend(@high, 0.5) + at(0.0, hidden / 2.0 / scale / tilt), scale, size }
 }
 

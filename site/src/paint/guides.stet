@@ -21,7 +21,7 @@ pub fn paint_earshot(brush: Brush, scene: Scene) {
   brush.pen.rect(-400, -400, 800, 800)
   brush.pen.move_to(center.x + earshot, center.y)
   brush.pen.ellipse(center.x, center.y, earshot, earshot * tilt, 0, 0, tau)
-  brush.pen.fill_style = "rgb(45 65 130 / 0.15)"
+  brush.pen.fill_style = "rgb(20 80 150 / 0.15)"
   brush.pen.fill(:evenodd)
   dashed(
     brush,

@@ -25,7 +25,7 @@ pub fn Landscape.new(field: Field) -> Landscape {
     patches: scatter(field, area / 70, -5.0, edit dice),
     tufts: scatter(field, 350 + area / 9, 28.0, edit dice),
     flowers: scatter(field, area / 24, -1.0, edit dice),
-    trees: scatter(field, 150, surround, edit dice)
+    trees: scatter(field, 260, surround, edit dice)
       .filter(place => has_room_for_tree(field, place)),
   }
 }
@@ -69,5 +69,5 @@ fn scatter(field: Field, count: Size, margin: F64, edit dice: Rng) -> List<Vecto
 // Trees keep clear of the field, of the yard above it, and of the view over the bottom wall.
 fn has_room_for_tree(field: Field, place: Vector) -> Bool {
   is_beside = place.x.abs() > field.half_width + 5.0
-  is_beside or place.y > field.length + 12.0 or place.y < -21.0
+  is_beside or place.y > field.length + 12.0 or place.y < -23.0
 }

@@ -22,6 +22,8 @@ pub data Shot {
   // Seconds since the scene's last tick. Animals are drawn that far ahead, so they move smoothly.
   lead: F64,
   gate_shut: F64,
+  // Once a fetch is over, the animals stand at ease and aren't frozen in midstride.
+  is_at_ease: Bool,
 }
 
 const yard = Vector { x: -19.0, y: -6.0 }
@@ -79,7 +81,9 @@ fn paint_standing(brush: Brush, thing: Standing, scene: Scene, shot: Shot) {
     }
     :boulder(boulder) => paint_boulder(brush, boulder.center, boulder.radius)
     :sheep(sheep) => {
-      ahead = Sheep { ..sheep, position: sheep.position + sheep.velocity * shot.lead }
+      var ahead = copy sheep
+      if shot.is_at_ease { (ahead.velocity, ahead.mood) = (Vector {}, :calm) }
+      ahead.position += ahead.velocity * shot.lead
       paint_sheep(
         brush,
         ahead,
@@ -89,6 +93,7 @@ fn paint_standing(brush: Brush, thing: Standing, scene: Scene, shot: Shot) {
     }
     :dog => {
       var ahead = copy scene.runner
+      if shot.is_at_ease { (ahead.velocity, ahead.move) = (Vector {}, :wait) }
       ahead.position += ahead.velocity * shot.lead
       paint_dog(brush, ahead, scene.dog.coat, shot.clock)
     }

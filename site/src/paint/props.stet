@@ -58,8 +58,8 @@ pub fn paint_person(brush: Brush, place: Vector, facing: Vector, coat: Str, has_
   }
 
   figure.rod((0.0, 0.0, 1.35), (0.0, 0.0, 2.05), 0.47, coat)
-  figure.ball((0.05, 0.0, 2.8), 0.36, "#eec39e")
-  figure.rod((-0.05, 0.0, 3.08), (0.22, 0.0, 3.05), 0.27, "#6a6250")
+  figure.ball((0.15, 0.0, 2.8), 0.38, "#eec39e")
+  figure.rod((-0.2, 0.0, 3.12), (0.0, 0.0, 3.2), 0.29, "#6a6250")
   if has_crook {
     figure.rod((0.4, 0.8, 0.0), (0.4, 0.8, 3.1), 0.06, "#caa066")
     figure.rod((0.4, 0.8, 3.1), (0.4, 1.0, 3.35), 0.06, "#caa066")
@@ -103,8 +103,10 @@ pub fn paint_crowd(brush: Brush, clock: F64, is_cheering: Bool) {
       paint_person(brush, place, at(0.0, 1.0), festive[(i * 3) % festive.size], has_crook: false)
     }
 
-    for i in 0..26 {
-      hook = at(side * (8.0 + F64(i) * 1.2), -8.0 + (F64(i) * pi / 6.5).sin().abs() * 0.9)
+    for i in 0..=26 {
+      hook = at(side * (8.0 + F64(i) * 1.2), -10.2 + (F64(i) * pi / 6.5).sin().abs() * 0.9)
+      brush.line([hook - at(0.6, 0.0), hook + at(0.6, 0.0)], 0.08, cream)
+      if i % 26 == 0 { brush.line([hook, at(hook.x, -4.5)], 0.16, timber) }
       flutter = (clock * 3.0 + F64(i)).sin() * 0.15
       brush.shape(
         [hook - at(0.5, 0.0), hook + at(0.5, 0.0), hook + at(flutter, 1.1)],

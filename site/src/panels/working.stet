@@ -1,4 +1,5 @@
 // The panel beside the field while the dog is out, and once she's back.
+import widgets/dialog
 import ../commentary { about_verdict, minutes, signed }
 import ../home
 import ../portrait { EwePortrait }
@@ -7,6 +8,21 @@ import ../rules/run { Run }
 import ../rules/scene { Scene }
 import ../session
 import ./dog_card { DogCard }
+
+// There's only one trial, so a stray click mustn't end it.
+action offer_to_retire() {
+  skip if running
+
+  session.pause()
+  if await dialog.confirm(
+    "Retire from the trial?",
+    detail: "She'll get no points.",
+    accept: "Retire",
+    is_destructive: true,
+  ) {
+    session.call_home()
+  }
+}
 
 pub view Working(run: Run) {
   <div class="sheet">
@@ -32,9 +48,11 @@ pub view Working(run: Run) {
     <Standoffs scene={run.scene}/>
   </div>
   <footer>
-    <button on.click={session.call_home()}>
-      if run.scene.field == :trial { "Retire from the trial" } else { "Call her home" }
-    </button>
+    if run.scene.field == :trial {
+      <button on.click={offer_to_retire()}>"Retire from the trial"</button>
+    } else {
+      <button on.click={session.call_home()}>"Call her home"</button>
+    }
     <button disabled={session.is_paused} on.click={session.pause()}>"Pause"</button>
   </footer>
 }
@@ -57,7 +75,9 @@ pub view Outcome(run: Run) {
   <hgroup class="outcome">
     if run.ending == some(:complete) {
       <h2>"That'll do, {run.scene.dog.name}"</h2>
-      <p>"The fetch is complete, with all {sheep} in the pen in {minutes(run.scene.tick)}."</p>
+      <p>
+        "The fetch is complete, with {sheep} of {sheep} in the pen after {minutes(run.scene.tick)}."
+      </p>
     } else {
       <h2>
         if run.ending == some(:out_of_time) { "Out of time" } else { "Called home" }

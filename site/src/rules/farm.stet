@@ -55,6 +55,13 @@ pub fn Farm.new(seed: Seed) -> Farm { Farm { seed } }
 
 pub fn Farm.year(self) -> Int { @careers.size + 1 }
 
+// Every dog that the farm has had, in order of year.
+pub fn Farm.dogs(self) -> List<Dog> {
+  var dogs = @careers.map(career => career.dog)
+  if @pup is some(pup) { dogs.push(pup) }
+  dogs
+}
+
 // Each month of each year has its own luck.
 pub fn Farm.luck(self) -> Int { @seed + 1_000_000 * (@year() * Month.all.size + Int(@month)) }
 

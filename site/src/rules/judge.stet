@@ -1,4 +1,5 @@
 // The judge at the autumn trial, and the dogs that she's up against.
+import fields
 import random
 import ./run { Run }
 import ./scene { Scene }
@@ -66,4 +67,33 @@ pub fn place_of(points: Int, others: [Rival]) -> Int {
   claim (result == 1) == others.all(rival => rival.score <= points)
 
   1 + others.count(rival => rival.score > points)
+}
+
+// A dog with no score has no place.
+pub data Placing { place: Int?, dog: Text, farm: Text, score: Int?, is_ours: Bool }
+pub Placing is fields.Fields
+
+// The whole field, best first.
+pub fn placings(name: Str, points: Int?, others: [Rival]) -> List<Placing> {
+  ours = Placing {
+    place: points.map(it => place_of(it, others)),
+    dog: name,
+    farm: "Your farm",
+    score: points,
+    is_ours: true,
+  }
+
+  var rows: List<Placing> = [ours]
+  for rival in others {
+    place = place_of(rival.score, others) + (if (points else 0) > rival.score { 1 } else { 0 })
+    rows.push(Placing {
+      place,
+      dog: rival.dog,
+      farm: rival.farm,
+      score: rival.score,
+      is_ours: false,
+    })
+  }
+
+  rows.sorted_by(row => -(row.score else -1))
 }

@@ -30,3 +30,11 @@ test "a schooled dog scores well, and one who's called home doesn't score" {
 }
 
 expect [89, 88, 87, 0].map(points => place_of(points, usual_rivals)) == [1, 1, 2, 6]
+
+fn order_with(points: Int?) -> Text {
+  placings("Fly", points, usual_rivals).map(row => "{row.place else 0} {row.dog}").join(", ")
+}
+
+expect order_with(70) == "1 Sweep, 2 Old Hemp, 3 Fly, 4 Wisp, 5 Cap, 6 Biscuit"
+expect order_with(79) == "1 Sweep, 2 Fly, 2 Old Hemp, 4 Wisp, 5 Cap, 6 Biscuit"
+expect order_with(none) == "1 Sweep, 2 Old Hemp, 3 Wisp, 4 Cap, 5 Biscuit, 0 Fly"

@@ -20,7 +20,8 @@ pub fn Runner.threat(self, dog: Dog) -> Threat {
   reach = match @move {
     :wait | :lie_down | :look_back | :hesitate | :retreat => 6.0
     :flank(_) => 10.0
-    :stare | :face => 7.5
+    :stare => 7.5
+    :face => 10.5
     :walk_up | :itch => 10.5 + 2.0 * share(dog.instincts.eye)
     :rush => 15.0
   }
@@ -60,8 +61,7 @@ fn Runner.wish(self, dog: Dog, sight: Sight, field: Field) -> Vector {
     :rush => if @move_is_committed() { @velocity.unit() * 12.0 } else { inward * 12.0 }
     :retreat => inward * -4.5
     :hesitate => inward * -0.8
-    :face => inward * ((sight.gap - 6.0) * 1.5).clamp(0.0, 3.0)
-    :wait | :stare | :look_back | :lie_down => Vector {}
+    :wait | :stare | :face | :look_back | :lie_down => Vector {}
   }
 }
 

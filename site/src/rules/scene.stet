@@ -135,7 +135,8 @@ fn Scene.work(edit self, sight: Sight, obeying: Whistle?) {
   if move != @runner.move and move == :rush { @note(:rushed) }
   if move != @runner.move and move == :look_back { @note(:looked_back) }
   @runner.make(move, @dog, sight, @field)
-  if move is :walk_up | :stare and @tick >= @next_standoff_tick { @meet_challenge() }
+  is_pressing = move is :walk_up | :stare and sight.gap < 12.0
+  if is_pressing and @tick >= @next_standoff_tick { @meet_challenge() }
 }
 
 fn Scene.edge_over(self, ewe: Ewe) -> Int { edge_over(@dog, ewe, @flock.defiance(ewe, @dog)) }

@@ -9,7 +9,6 @@ import ./ticks { tick_seconds, ticks_in }
 import ./vector { Vector, at, center_of, toward_angle }
 
 const top_speed = 7.0
-const elbow_room = 2.9
 const neighborhood = 9.0
 
 pub type Mood = calm | facing | planted | defiant | hurrying
@@ -48,7 +47,7 @@ pub fn Sheep.is_ready_to_turn(self, dog_at: Vector) -> Bool {
     and @stands_left > 0
     and not @is_past_gate()
     and @position.distance_to(gate) < @turns_within
-    and @position.distance_to(dog_at) < 12.5
+    and @position.distance_to(dog_at) < 17.0
 }
 
 pub fn Sheep.leave_standoff(edit self, outcome: Outcome) {
@@ -114,7 +113,7 @@ fn Sheep.wish(self, field: Field, threat: Threat, places: [Vector]) -> Vector {
 
   away = (@position - threat.position).unit()
   own_wish = match @mood {
-    :facing => away * -(@position.distance_to(threat.position) - 4.8).clamp(0.0, 2.2)
+    :facing => return away * -((@position.distance_to(threat.position) - 5.2) * 2.0).clamp(0.0, 3.5)
     :planted => return Vector {}
     :defiant => (field.grazing() - @position).limited_to(2.4)
     :hurrying => away * 2.5 + (gate - @position).unit() * 2.0
@@ -148,6 +147,7 @@ fn Sheep.wish_near_walls(self, field: Field) -> Vector {
 }
 
 fn Sheep.wish_for_room(self, places: [Vector]) -> Vector {
+  elbow_room = if @is_past_gate() { 2.9 } else { 3.5 }
   var push = Vector {}
   for other in places {
     apart = @position - other

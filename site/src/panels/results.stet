@@ -1,0 +1,63 @@
+// The judge's card and the placings, after the trial.
+import extra/data_table
+import ../home
+import ../rules/judge { Heading, Placing, full_marks, marks, placings, score }
+import ../rules/run { Run }
+import ../session
+import ../words { ordinal }
+import ./working { Outcome, Standoffs }
+
+pub view Results(run: Run) {
+  name = run.scene.dog.name
+
+  <div class="sheet">
+    if score(run) is some(points) {
+      place = home.farm.place_in(home.farm.year(), points)
+      <div class="prize">
+        <div class="rosette place-{place}"><span>{ordinal(place)}</span></div>
+        <Outcome run={run}/>
+      </div>
+      <h3>"The judge's card " <small class="total">"{points} points out of 100"</small></h3>
+      <dl class="lessons marks">
+        for heading in Heading.all {
+          <div>
+            <dt>{heading.label} " " <small>"A good dog {heading.wants}."</small></dt>
+            <dd>"{marks(run.scene, heading)}/{full_marks}"</dd>
+          </div>
+        }
+      </dl>
+    } else {
+      <Outcome run={run}/>
+      <p>
+        "The judge gives no points unless every sheep is inside. The flock will remember {name}, but her pups start afresh."
+      </p>
+    }
+    <Placings rows={placings(name, score(run), home.farm.rivals_in(home.farm.year()))}/>
+    <Standoffs scene={run.scene}/>
+  </div>
+  <footer>
+    <button class="primary" on.click={session.close()}>"Raise a pup of {name}'s"</button>
+  </footer>
+}
+
+view Placings(rows: List<Placing>) {
+  live columns = [
+    data_table.column("place", "Place", sortable: false, width: 64),
+    data_table.column("dog", "Dog", sortable: false, width: 104),
+    data_table.column("farm", "Farm", sortable: false),
+    data_table.column("score", "Points", sortable: false, width: 72, numeric: true),
+  ]
+  live table = data_table.table(rows, row => row.farm, @columns, is_paged: false)
+
+  <data_table.Table table={@table} label="Placings" class="placings" cards={false}>
+    view cell(row, field) {
+      words = match field {
+        "place" => row.place.map(ordinal) else "–"
+        "score" => row.score.map(points => "{points}") else "None"
+        else => @table.cell_text(row, field)
+      }
+
+      <span class.ours={row.is_ours}>{words}</span>
+    }
+  </data_table.Table>
+}
