@@ -13,6 +13,7 @@ import ./panels/results { Results }
 import ./panels/working { Debrief, Working }
 import ./rules/farm { Month }
 import ./session
+import ./sound
 import ./stage { Stage }
 
 type Book = flock | help
@@ -35,6 +36,9 @@ view Page() {
         </button>
         <button aria-label="How to play" on.click={open(:help)}>
           <Icon name={icons.circle_question_mark}/><span>"How to play"</span>
+        </button>
+        <button aria-label="Sound" aria-pressed={sound.is_on} on.click={sound.toggle()}>
+          <Icon name={if sound.is_on { icons.volume_2 } else { icons.volume_x }}/>
         </button>
       </nav>
     </header>

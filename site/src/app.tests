@@ -298,3 +298,11 @@ test "every screen fits a phone, with the whistles in reach" {
   tab.click("Call her home")
   expect not tab.overflows_horizontally(css("html"))
 }
+
+test "turning the sound off lasts past a reload" {
+  tab = open_farm(Farm(7))
+  expect tab.attribute("Sound", "aria-pressed") == "true"
+  tab.click("Sound")
+  tab.reload()
+  expect tab.attribute("Sound", "aria-pressed") == "false"
+}

@@ -7,6 +7,7 @@ import ./rules/outing { Call, Outing }
 import ./rules/run { Run }
 import ./rules/ticks { ticks_a_second }
 import ./rules/whistle { Whistle }
+import ./sound
 
 // A key that's held down repeats far faster than anyone could whistle.
 const ticks_between_repeats = 12
@@ -52,8 +53,11 @@ pub fn whistle(whistle: Whistle) {
     return
   }
 
+  known = event_count()
   @calls.push(Call { tick, whistle })
   if edit @run is some(run) { run.whistle(whistle) }
+  sound.blow(whistle)
+  announce_since(known)
   save()
 }
 
@@ -74,12 +78,22 @@ pub fn close() {
   load()
 }
 
-// Returns whether the tick should be saved. Anything that happens is saved at once, so that a
-// reload can't take it back.
-fn step(edit run: Run) -> Bool {
-  events = run.scene.events.size
-  run.advance()
-  run.scene.events.size != events or run.ending is not none or run.scene.tick % ticks_a_second == 0
+fn event_count() -> Int { @run?.scene.events.size else 0 }
+
+fn announce_since(first: Int) {
+  played = @run else return
+  for event in played.scene.events[first..] { sound.announce(event.what) }
+  if played.ending == some(:complete) { sound.celebrate() }
+}
+
+// Anything that happens is saved at once, so that a reload can't take it back.
+fn step() {
+  known = event_count()
+  if edit @run is some(run) { run.advance() }
+  announce_since(known)
+
+  is_due = (@run?.scene.tick else 0) % ticks_a_second == 0
+  if is_due or event_count() != known or not @is_under_way { save() }
 }
 
 task keep_time {
@@ -87,15 +101,9 @@ task keep_time {
 
   @pace = Pace()
   loop {
-    ticks = @pace.ticks_due(await Window.next_frame())
-    var needs_saving = false
-    if edit @run is some(run) {
-      for _ in 0..ticks {
-        if step(edit run) { needs_saving = true }
-      }
+    for _ in 0..@pace.ticks_due(await Window.next_frame()) {
+      if @is_under_way { step() }
     }
-
-    if needs_saving { save() }
   }
 }
 
