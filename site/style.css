@@ -34,7 +34,7 @@ h1, h2, h3 { font-family: var(--font-heading); margin: 0; }
 .field { position: absolute; inset: 0; width: 100%; height: 100%; }
 
 aside { display: grid; grid-template-rows: minmax(0, 1fr) auto; min-height: 0; border-left: 1px solid var(--rule); }
-aside > footer { display: flex; gap: 0.5rem; padding: 0.7rem 1.1rem; border-top: 1px solid var(--rule); background: var(--paper); }
+aside > footer { display: flex; flex-wrap: wrap; gap: 0.5rem; padding: 0.7rem 1.1rem; border-top: 1px solid var(--rule); background: var(--paper); }
 aside > footer button { flex: 1; min-height: 2.75rem; font-size: 1rem; }
 .sheet { display: grid; align-content: start; gap: 0.8rem; padding: 1rem 1.1rem; overflow-y: auto; }
 .sheet h2 { font-size: 1.55rem; }
@@ -84,6 +84,7 @@ button.choice:hover { border-color: var(--leaf); }
 .fields { display: flex; width: 100%; }
 .fields button { flex: 1; }
 .about-field { min-height: 2.6em; }
+.caution { width: 100%; margin: 0; color: #8a3a1e; font-size: 0.875rem; font-weight: 600; }
 .ewes { grid-template-columns: 1fr 1fr; }
 .ewe { gap: 0.35rem; padding: 0.4rem 0.5rem 0.4rem 0.3rem; border-radius: var(--radius); }
 .ewe > div { display: grid; justify-items: start; line-height: 1.35; }
@@ -125,7 +126,9 @@ button.choice:hover { border-color: var(--leaf); }
 .resolve { text-align: end; }
 .resolve .bar > span { margin-inline-start: auto; background: var(--rust); }
 .paused { inset: 0; display: grid; place-content: center; gap: 0.75rem; background: rgb(25 35 22 / 0.5); }
-.paused h2 { color: white; font-size: 2rem; }
+.paused h2 { color: white; font-size: 2rem; text-align: center; }
+.paused .tips { max-width: 24rem; margin-inline: 0.75rem; background: var(--paper); }
+.paused button { justify-self: center; min-width: 11rem; min-height: 2.75rem; font-size: 1rem; }
 
 /* Beside the field */
 

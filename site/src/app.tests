@@ -79,6 +79,7 @@ fn send_moss(field: Str, ewes: [Text]) -> BrowserTab {
   tab.click(field)
   for name in ewes { tab.click(name) }
   tab.click("Send Moss")
+  tab.click("Away you go")
   tab
 }
 
@@ -232,6 +233,7 @@ test "retiring from the trial asks first, and scores nothing" {
   tab = open_farm(schooled_farm())
   tab.click("Send Moss")
   expect tab.is_visible("0 of 8 penned") and tab.texts(role(:timer)) == ["2:30"]
+  wait(1s)
   tab.click("Retire from the trial")
   tab.click("Cancel")
   expect tab.is_visible("Paused")
@@ -287,7 +289,7 @@ test "reading the help pauses the outing, and starting over ends it once it's co
 test "every screen fits a phone, with the whistles in reach" {
   tab = open_farm(Farm(7))
   tab.resize(360, 640)
-  for step in ["Keep Fly", "Clover", "Button", "Send Fly"] {
+  for step in ["Keep Fly", "Clover", "Button", "Send Fly", "Away you go"] {
     expect not tab.overflows_horizontally(css("html"))
     tab.click(step)
   }
@@ -305,4 +307,23 @@ test "turning the sound off lasts past a reload" {
   tab.click("Sound")
   tab.reload()
   expect tab.attribute("Sound", "aria-pressed") == "false"
+}
+
+test "a risky plan gets a warning, which goes when the plan changes" {
+  tab = open_farm(farm_with_moss())
+  for name in ["Pansy", "Mabel", "Tarn"] { tab.click(name) }
+  expect tab.texts(css(".caution"))
+    == ["Mabel may turn on her out of earshot, where you can't help."]
+  tab.click("Paddock")
+  expect tab.count(css(".caution")) == 0
+}
+
+test "the first practice waits for the player, and the second doesn't" {
+  tab = open_farm(farm_with_moss())
+  for step in ["Clover", "Button", "Send Moss"] { tab.click(step) }
+  wait(2s)
+  expect tab.is_visible("Before she goes") and tab.texts(role(:timer)) == ["1:15"]
+  for step in ["Call her home", "On to May", "Clover", "Button", "Send Moss"] { tab.click(step) }
+  wait(2500ms)
+  expect not tab.is_visible("Before she goes") and tab.texts(role(:timer)) == ["1:13"]
 }

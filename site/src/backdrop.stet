@@ -13,11 +13,8 @@ pub var audition: Run? = none
 pub var pace = Pace()
 
 // Once a pup is kept, the field and the sheep that are picked wait for her to be sent.
-pub live waiting = home.farm.pup.map(
-  pup => Run(
-    Scene(plan.field, pup, Flock(), Ewe.all.filter(ewe => plan.ewes.has(ewe)), home.farm.luck())
-  )
-)
+pub live waiting =
+  home.farm.pup.map(pup => Run(Scene(plan.field, pup, Flock(), plan.in_order, home.farm.luck())))
 
 // She's lent enough nerve that none of the sheep argues.
 fn audition_of(pup: Dog) -> Run {

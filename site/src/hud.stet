@@ -1,6 +1,7 @@
 // What's laid over the field while the dog is out.
 import icons { Icon }
 import ./commentary { caption, minutes }
+import ./panels/working { Tips }
 import ./rules/run { Run }
 import ./rules/standoff { Standoff, full_will }
 import ./rules/whistle { Whistle }
@@ -46,8 +47,10 @@ pub view Hud(run: Run) {
   </div>
   if session.is_paused {
     <div class="paused">
-      <h2>"Paused"</h2>
-      <button class="primary" autofocus on.click={session.resume()}>"Carry on"</button>
+      if run.scene.tick == 0 { <h2>"Before she goes"</h2> <Tips/> } else { <h2>"Paused"</h2> }
+      <button class="primary" autofocus on.click={session.resume()}>
+        if run.scene.tick == 0 { "Away you go" } else { "Carry on" }
+      </button>
     </div>
   }
 }

@@ -1,4 +1,5 @@
 // The field and the sheep that are being picked for the next outing.
+import ./advice { Outlook }
 import ./home
 import ./rules/ewe { Ewe }
 import ./rules/field { Field }
@@ -12,8 +13,13 @@ pub live is_trial = home.farm.month == :october
 pub live field: Field = if @is_trial { :trial } else { @practice_field }
 pub live ewes = if @is_trial { Set.of(Ewe.all) } else { @practice_ewes }
 
+pub live in_order = Ewe.all.filter(ewe => @ewes.has(ewe))
 pub live is_full = @ewes.size >= most_practice_sheep
 pub live is_ready = is_allowed(@field, @ewes)
+
+pub live warning = home.farm.pup
+  .map(dog => Outlook { dog, flock: home.farm.flock, month: home.farm.month })
+  ?.warning(@field, @in_order)
 
 pub fn pick_field(choice: Field) { @practice_field = choice }
 

@@ -38,7 +38,9 @@ fn save() {
 pub fn begin(field: Field, ewes: Set<Ewe>) {
   home.set_out(field, ewes)
   load()
-  @is_paused = false
+
+  // A new player gets to read what the whistles do before the clock starts.
+  @is_paused = home.farm.year() == 1 and home.farm.month == :april
 
   // On a phone, the button that sends her is a long way below the field.
   Window.scroll_to("top")

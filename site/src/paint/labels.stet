@@ -77,6 +77,7 @@ fn paint_news(brush: Brush, scene: Scene, camera: Camera) {
 fn headline(what: Happening) -> (Text, Str)? {
   match what {
     :learned(lesson) if lesson.amount < 0 => ("Wrong way: {signed(lesson.amount)} balance", bad)
+    :learned(lesson) if lesson.amount == 0 => ("Enough {lesson.skill.name} for today", cream)
     :learned(lesson) => ("{signed(lesson.amount)} {lesson.skill.name}", good)
     :settled(verdict) => match verdict.outcome {
       :ewe_gave_way => ("{verdict.ewe.label} gives way: {signed(verdict.nerve)} nerve", good)

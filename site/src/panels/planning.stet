@@ -65,6 +65,7 @@ pub view Planning(dog: Dog) {
     </div>
   </div>
   <footer>
+    if plan.warning is some(warning) { <p class="caution" role="status">{warning}</p> }
     if not plan.is_trial {
       <button class="ghost" on.click={offer_to_skip()}>"Skip to the trial"</button>
     }

@@ -34,17 +34,7 @@ pub view Working(run: Run) {
       }
     </h2>
     <DogCard dog={run.scene.dog}/>
-    <ul class="tips">
-      <li>
-        <b>"Left and right"</b>
-        " send her round the sheep. Send her toward the white ring to teach her balance."
-      </li>
-      <li>
-        <b>"Lie down"</b>
-        " when a red ! shows, to teach her steadiness. It also helps her in a standoff."
-      </li>
-      <li>"The arrow keys whistle too. In silence, she follows her own head."</li>
-    </ul>
+    <Tips/>
     <Standoffs scene={run.scene}/>
   </div>
   <footer>
@@ -55,6 +45,20 @@ pub view Working(run: Run) {
     }
     <button disabled={session.is_paused} on.click={session.pause()}>"Pause"</button>
   </footer>
+}
+
+pub view Tips() {
+  <ul class="tips">
+    <li>
+      <b>"Left and right"</b>
+      " send her round the sheep. Send her toward the white ring to teach her balance."
+    </li>
+    <li>
+      <b>"Lie down"</b>
+      " when a red ! shows, to teach her steadiness. It also helps her in a standoff."
+    </li>
+    <li>"The arrow keys whistle too. In silence, she follows her own head."</li>
+  </ul>
 }
 
 pub view Standoffs(scene: Scene) {

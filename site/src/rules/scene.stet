@@ -104,7 +104,7 @@ fn Scene.learn(edit self, lesson: Lesson) {
   so_far = @dog.training.of(lesson.skill) - @training_at_start.of(lesson.skill)
   amount = @dog.training.add(lesson.skill, min(lesson.amount, @field.lessons - so_far))
   @next_lesson_tick = @tick + ticks_between_lessons
-  if amount != 0 { @note(:learned(Lesson { skill: lesson.skill, amount })) }
+  if amount != 0 or lesson.amount > 0 { @note(:learned(Lesson { skill: lesson.skill, amount })) }
 
   // Once she's shown the right place, she stops insisting on the wrong one.
   if lesson.skill == :balance and lesson.amount > 0 { @misjudgment = 0.0 }

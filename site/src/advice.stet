@@ -1,0 +1,35 @@
+// A word of warning about a plan, while there's still time to change it.
+import ./rules/dog { Dog }
+import ./rules/ewe { Ewe }
+import ./rules/farm { Month }
+import ./rules/field { Field }
+import ./rules/memory { Flock }
+import ./rules/standoff { Odds, edge_over, odds_of }
+
+pub data Outlook { dog: Dog, flock: Flock, month: Month }
+
+fn Outlook.odds(self, ewe: Ewe) -> Odds {
+  odds_of(edge_over(@dog, ewe, @flock.defiance(ewe, @dog)))
+}
+
+pub fn Outlook.warning(self, field: Field, ewes: [Ewe]) -> Text? {
+  if field == :trial { return none }
+  if ewes.first_where(ewe => @odds(ewe) == :hopeless) is some(ewe) {
+    return "{ewe.label} is likely to see her off, and will remember it."
+  }
+
+  is_far = field is :tarn | :fell
+  if is_far and ewes.first_where(ewe => @odds(ewe) == :hard) is some(ewe) {
+    return "{ewe.label} may turn on her out of earshot, where you can't help."
+  }
+
+  if not ewes.is_empty() and ewes.all(ewe => @odds(ewe) == :meek) {
+    return "None of these will stand up to her, so she'll gain no nerve."
+  }
+
+  if not is_far and Int(@month) >= Int(Month.july) and @dog.training.range < 60 {
+    return "The trial is near, and she's still not used to working far out."
+  }
+
+  none
+}
