@@ -327,3 +327,61 @@ test "the first practice waits for the player, and the second doesn't" {
   wait(2500ms)
   expect not tab.is_visible("Before she goes") and tab.texts(role(:timer)) == ["1:13"]
 }
+
+test "a double click doesn't also press the button that appears under it" {
+  tab = open_near_the_end_of_trial()
+  tab.click("Carry on")
+  wait(1s)
+  tab.double_click("Raise a pup of Moss's")
+  expect tab.is_visible("Choose your pup")
+
+  for step in ["Keep Jill", "Clover", "Button", "Send Jill"] { tab.click(step) }
+  tab.double_click("Call her home")
+  expect tab.is_visible("Called home")
+}
+
+test "a key that's held down keeps her lying down" {
+  tab = send_moss("Paddock", ["Clover", "Button"])
+  tab.key_down("down")
+  for _ in 0..8 {
+    wait(600ms)
+    expect tab.texts(css(".obeyed")) == ["Lie down"]
+    tab.key_repeat("down")
+  }
+}
+
+test "the bars of a standoff show each side's own will" {
+  set_time_limit(120s)
+  tab = send_moss("Paddock", ["Clover", "Duchess"])
+  expect becomes_true(40s, () => tab.count(css(".contest")) == 1)
+  wait(1s)
+  tab.press("p")
+
+  // Duchess is so much the stronger that Moss loses 90 in 10,000 on each tick, and she loses 34.
+  ticks = saved_farm(tab).run()?.scene.standoff?.age else panic("the standoff is still on")
+  for (bar, drain) in [("Moss's courage", 90), ("Duchess's resolve", 34)] {
+    expect tab.attribute(role(:progressbar, bar), "aria-valuenow")
+      == "{(10_000 - drain * ticks) / 100}"
+  }
+}
+
+test "the game goes on when the browser has no room to save it" {
+  tab = open_farm(farm_with_moss())
+  tab.set_storage_full(true)
+  for step in ["Clover", "Button", "Send Moss", "Away you go"] { tab.click(step) }
+  wait(2s)
+  for step in ["Call her home", "On to May"] { tab.click(step) }
+  expect tab.is_visible("May practice")
+}
+
+test "a save that breaks the rules starts a new farm" {
+  tab = open_farm(farm_with_moss())
+  tab.store(:local, "farm", json.encode(farm_with_moss()).replace(`"year":1`, `"year":5`))
+  tab.reload()
+  expect tab.is_visible("Choose your pup")
+}
+
+test "clicking about at random never breaks the page" {
+  set_time_limit(120s)
+  open_farm(each(Farm(7), schooled_farm())).run_random_steps(60)
+}

@@ -45,7 +45,7 @@ pub fn Sheep.is_ready_to_turn(self, dog_at: Vector) -> Bool {
   @mood == :calm
     and @truce_ticks == 0
     and @stands_left > 0
-    and not @is_past_gate()
+    and @position.y > 3.0
     and @position.distance_to(gate) < @turns_within
     and @position.distance_to(dog_at) < 17.0
 }
