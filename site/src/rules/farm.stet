@@ -102,6 +102,12 @@ pub fn Farm.close_outing(edit self) {
   // What the flock knows of earlier dogs, and of those to come, is never disturbed.
   claim is_alike_for_other_dogs(@flock, old @flock, old @year())
 
+  // All that the outing taught, to the flock and to the pup, is kept.
+  claim if old @run() is some(played) and played.ending is not none {
+    identical(@flock, played.scene.flock)
+      and identical(@pup else @careers[@careers.size - 1].dog, played.scene.dog)
+  }
+
   run = @run() else return
   if run.ending is none { return }
   @outing = none

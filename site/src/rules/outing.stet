@@ -6,7 +6,7 @@ import ./ewe { Ewe }
 import ./field { Field }
 import ./memory { Flock, is_alike_for_other_dogs, is_same_dog }
 import ./run { Run }
-import ./scene { Scene, leaves_others_alone }
+import ./scene { Scene, is_same_cast }
 import ./whistle { Whistle }
 
 pub const fewest_practice_sheep = 2
@@ -33,6 +33,7 @@ pub data Outing {
 pub Outing is Json
 
 pub fn Outing.replay(self, dog: Dog, flock: Flock) -> Run {
+  claim result.scene.sheep.size == Ewe.all.count(ewe => @ewes.has(ewe))
   claim is_same_dog(result.scene.dog, dog)
   claim is_alike_for_other_dogs(result.scene.flock, flock, dog.year)
 
@@ -48,7 +49,7 @@ pub fn Outing.replay(self, dog: Dog, flock: Flock) -> Run {
 }
 
 fn advance_to(edit run: Run, tick: Int) {
-  claim leaves_others_alone(run.scene, old run.scene)
+  claim is_same_cast(run.scene, old run.scene)
 
   while run.scene.tick < tick and run.ending is none { run.advance() }
 }

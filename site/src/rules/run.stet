@@ -1,7 +1,7 @@
 // One fetch, from sending the dog to shutting the gate. Whistles reach the dog only through this
 // file, and only this file can say how the fetch ended.
 import ./field { is_in_earshot }
-import ./scene { Scene, leaves_others_alone }
+import ./scene { Scene, is_same_cast }
 import ./ticks { ticks_a_second, ticks_in }
 import ./whistle { Whistle }
 
@@ -34,7 +34,7 @@ pub fn Run.whistle(edit self, whistle: Whistle) {
   // A whistle that she can't hear changes nothing at all.
   claim if not old @can_hear() or old @ending is not none { identical(self, old self) }
   claim if old @can_hear() and old @ending is none { @order?.whistle == some(whistle) }
-  claim leaves_others_alone(@scene, old @scene)
+  claim is_same_cast(@scene, old @scene)
 
   if @ending is not none or not @can_hear() { return }
   @scene.hear(whistle)
@@ -47,9 +47,8 @@ pub fn Run.advance(edit self) {
     @ending == some(:complete)
   }
 
-  // No sheep can be left out of the count.
-  claim @scene.sheep.size == old @scene.sheep.size
-  claim leaves_others_alone(@scene, old @scene)
+  claim @order is none or @order == old @order
+  claim is_same_cast(@scene, old @scene)
 
   if @ending is not none { return }
   @scene.advance(@order?.whistle)
@@ -69,7 +68,7 @@ pub fn Run.advance(edit self) {
 
 pub fn Run.call_home(edit self) {
   claim @ending == some(old @ending else :called_home)
-  claim leaves_others_alone(@scene, old @scene)
+  claim is_same_cast(@scene, old @scene)
 
   if @ending is not none { return }
   @scene.leave_standoff()

@@ -40,9 +40,11 @@ pub data Scene {
   trail: List<Footprint> = [],
 }
 
-// Whatever happens, the dog keeps her instincts, and no ewe's record with another dog is touched.
-pub spec fn leaves_others_alone(now: Scene, before: Scene) -> Bool {
-  is_same_dog(now.dog, before.dog)
+// Whatever happens, no sheep drops out of the count, the dog keeps her instincts, and no ewe's
+// record with another dog is touched.
+pub spec fn is_same_cast(now: Scene, before: Scene) -> Bool {
+  now.sheep.size == before.sheep.size
+    and is_same_dog(now.dog, before.dog)
     and is_alike_for_other_dogs(now.flock, before.flock, before.dog.year)
 }
 
@@ -83,7 +85,7 @@ pub fn Scene.is_about_to_rush(self) -> Bool {
 
 // Drops whatever she had in mind, and learns what she can from the whistle.
 pub fn Scene.hear(edit self, whistle: Whistle) {
-  claim leaves_others_alone(self, old self)
+  claim is_same_cast(self, old self)
 
   sight = @sight() else return
   @note(:heard(whistle))
@@ -112,7 +114,7 @@ fn Scene.learn(edit self, lesson: Lesson) {
 
 // With no whistle to obey, she chooses for herself.
 pub fn Scene.advance(edit self, obeying: Whistle?) {
-  claim leaves_others_alone(self, old self)
+  claim is_same_cast(self, old self)
 
   @tick += 1
   sight = @sight() else return
@@ -154,7 +156,7 @@ fn Scene.meet_challenge(edit self) {
 }
 
 fn Scene.hold_standoff(edit self, sight: Sight, is_told_to_lie: Bool) {
-  claim leaves_others_alone(self, old self)
+  claim is_same_cast(self, old self)
 
   var standoff = @standoff else return
   rival = @sheep.first_where(sheep => sheep.ewe == standoff.ewe) else panic("the ewe is out here")
@@ -168,14 +170,14 @@ fn Scene.hold_standoff(edit self, sight: Sight, is_told_to_lie: Bool) {
 }
 
 pub fn Scene.leave_standoff(edit self) {
-  claim leaves_others_alone(self, old self)
+  claim is_same_cast(self, old self)
 
   if @standoff is some(standoff) { @settle(standoff.ewe, standoff.outcome_of_leaving()) }
 }
 
 // Every standoff ends here, where both animals learn from it.
 fn Scene.settle(edit self, ewe: Ewe, outcome: Outcome) {
-  claim leaves_others_alone(self, old self)
+  claim is_same_cast(self, old self)
   claim if outcome == :ewe_gave_way {
     @dog.training.nerve > old @dog.training.nerve or @dog.training.nerve == 100
   }
