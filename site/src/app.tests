@@ -337,7 +337,7 @@ test "a double click doesn't also press the button that appears under it" {
 
   for step in ["Keep Jill", "Clover", "Button", "Send Jill"] { tab.click(step) }
   tab.double_click("Call her home")
-  expect tab.is_visible("Called home")
+  expect tab.is_visible("Stopped early")
 }
 
 test "a key that's held down keeps her lying down" {

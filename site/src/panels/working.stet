@@ -41,7 +41,9 @@ pub view Working(run: Run) {
     if run.scene.field == :trial {
       <button on.click={offer_to_retire()}>"Retire from the trial"</button>
     } else {
-      <button on.click={session.call_home()}>"Call her home"</button>
+      <button on.click={session.call_home()}>
+        if run.can_hear() { "Call her home" } else { "Go and get her" }
+      </button>
     }
     <button disabled={session.is_paused} on.click={session.pause()}>"Pause"</button>
   </footer>
@@ -84,7 +86,7 @@ pub view Outcome(run: Run) {
       </p>
     } else {
       <h2>
-        if run.ending == some(:out_of_time) { "Out of time" } else { "Called home" }
+        if run.ending == some(:out_of_time) { "Out of time" } else { "Stopped early" }
       </h2>
       <p>"The fetch isn't complete, with {run.penned_count()} of {sheep} in the pen."</p>
     }

@@ -61,7 +61,7 @@ pub fn Run.advance(edit self) {
   if @scene.sheep.all(sheep => sheep.is_penned()) {
     @ending = :complete
   } else if @ticks_left() <= 0 {
-    @scene.leave_standoff()
+    @scene.see_out_standoff()
     @ending = :out_of_time
   }
 }
@@ -71,6 +71,6 @@ pub fn Run.call_home(edit self) {
   claim is_same_cast(@scene, old @scene)
 
   if @ending is not none { return }
-  @scene.leave_standoff()
+  if @can_hear() { @scene.leave_standoff() } else { @scene.see_out_standoff() }
   @ending = :called_home
 }

@@ -175,6 +175,13 @@ pub fn Scene.leave_standoff(edit self) {
   if @standoff is some(standoff) { @settle(standoff.ewe, standoff.outcome_of_leaving()) }
 }
 
+// If the fetch is stopped and she can't be told, the two of them settle it between themselves.
+pub fn Scene.see_out_standoff(edit self) {
+  claim is_same_cast(self, old self)
+
+  if @standoff is some(standoff) { @settle(standoff.ewe, standoff.outcome_if_left_alone(@dog)) }
+}
+
 // Every standoff ends here, where both animals learn from it.
 fn Scene.settle(edit self, ewe: Ewe, outcome: Outcome) {
   claim is_same_cast(self, old self)

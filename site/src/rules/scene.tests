@@ -47,6 +47,14 @@ test "calling her off or home once she has faltered counts as backing down" {
   expect run.scene.flock.record(:agnes, 1).stood_firm == 1
 }
 
+test "stopping the practice can't save her from a standoff that's out of earshot" {
+  var run = start(:fell, pup(patient), [:duchess])
+  advance_until(edit run, it => it.scene.standoff is not none)
+  expect not run.can_hear()
+  run.call_home()
+  expect run.scene.flock.record(:duchess, 1).stood_firm == 1
+}
+
 test "a ewe doesn't argue with a dog who has far outgrown her" {
   run = left_alone(start(:paddock, pup(training: Training { nerve: 60 }), [:clover, :button]))
   expect run.scene.verdicts().is_empty()

@@ -87,6 +87,13 @@ fn Standoff.outcome_of_diving(self, dog: Dog) -> Outcome {
   if @resolve <= 1_500 + 25 * dog.instincts.rush { :ewe_gave_way } else { :dog_backed_down }
 }
 
+pub fn Standoff.outcome_if_left_alone(self, dog: Dog) -> Outcome {
+  var rest = copy self
+  loop {
+    if rest.advance(dog, is_told_to_lie: false) is some(outcome) { return outcome }
+  }
+}
+
 // Leaving early settles nothing, but a ewe who has seen the dog falter counts it as a win.
 pub fn Standoff.outcome_of_leaving(self) -> Outcome {
   claim result != :ewe_gave_way
