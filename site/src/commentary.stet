@@ -29,7 +29,7 @@ pub fn caption(run: Run) -> Text {
     :stare => "Her stare has frozen her to the spot."
     :look_back => "She isn't used to being so far out, and looks back for you."
     :hesitate => "She hangs back from a ewe who beat her before."
-    :lie_down => "She steadies herself, as you taught her."
+    :lie_down => "She steadies herself, and lets them settle."
     :retreat => "She backs away with her tail down."
   }
 }

@@ -2,17 +2,11 @@
 import ./ewe { Ewe }
 import ./standoff { Outcome }
 import ./vector { Vector }
-import ./whistle { Lesson, Whistle }
+import ./whistle { Lesson }
 
 // How a standoff ended, and what that did to the dog's nerve and the ewe's defiance.
 pub data Verdict { ewe: Ewe, outcome: Outcome, nerve: Int, defiance: Int }
 
-pub type Happening =
-  | heard(Whistle)
-  | learned(Lesson)
-  | rushed
-  | looked_back
-  | challenged(Ewe)
-  | settled(Verdict)
+pub type Happening = learned(Lesson) | rushed | looked_back | challenged(Ewe) | settled(Verdict)
 
 pub data Event { tick: Int, place: Vector, what: Happening }

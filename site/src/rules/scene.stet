@@ -1,6 +1,6 @@
 // Everything that's out in the field, and how it all moves on by one tick.
 import random { Rng }
-import ./dog { Dog, Training, level }
+import ./dog { Dog, Skill, Training, level }
 import ./event { Event, Happening, Verdict }
 import ./ewe { Ewe }
 import ./field { Field, post }
@@ -14,7 +14,7 @@ import ./ticks { ticks_a_second }
 import ./vector { Vector, at }
 import ./whistle { Lesson, Whistle }
 
-// She takes in one lesson at a time, so a flurry of whistles teaches no more than one does.
+// A lesson in a skill takes a while to sink in, so a flurry of whistles teaches no more than one.
 const ticks_between_lessons = 2 * ticks_a_second
 const ticks_between_standoffs = 2 * ticks_a_second
 const most_range_in_an_outing = 24
@@ -35,7 +35,7 @@ pub data Scene {
   next_standoff_tick: Int = 0,
   tick: Int = 0,
   training_at_start: Training,
-  next_lesson_tick: Int = 0,
+  next_lesson_ticks: Map<Skill, Int> = Map(),
   events: List<Event> = [],
   trail: List<Footprint> = [],
 }
@@ -88,14 +88,14 @@ pub fn Scene.hear(edit self, whistle: Whistle) {
   claim is_same_cast(self, old self)
 
   sight = @sight() else return
-  @note(:heard(whistle))
   @intent.ticks = 0
   if whistle != :lie_down and @standoff is some(standoff) {
     if standoff.has_set_in() { @leave_standoff() }
     return
   }
 
-  if @tick < @next_lesson_tick { return }
+  skill: Skill = if whistle == :lie_down { :steadiness } else { :balance }
+  if @tick < (@next_lesson_ticks.get(skill) else 0) { return }
   if whistle.lesson(sight, @is_about_to_rush()) is some(lesson) { @learn(lesson) }
   if whistle != :lie_down {
     @dog.training.lean = level(@dog.training.lean + (if whistle == :left { -2 } else { 2 }))
@@ -105,7 +105,7 @@ pub fn Scene.hear(edit self, whistle: Whistle) {
 fn Scene.learn(edit self, lesson: Lesson) {
   so_far = @dog.training.of(lesson.skill) - @training_at_start.of(lesson.skill)
   amount = @dog.training.add(lesson.skill, min(lesson.amount, @field.lessons - so_far))
-  @next_lesson_tick = @tick + ticks_between_lessons
+  @next_lesson_ticks[lesson.skill] = @tick + ticks_between_lessons
   if amount != 0 or lesson.amount > 0 { @note(:learned(Lesson { skill: lesson.skill, amount })) }
 
   // Once she's shown the right place, she stops insisting on the wrong one.

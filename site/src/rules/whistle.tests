@@ -28,6 +28,14 @@ test "lying her down when she's about to rush stops it, and teaches steadiness" 
   expect run.scene.dog.training.steadiness == 16
 }
 
+test "a lesson in balance doesn't crowd out one in steadiness" {
+  var run = start(:paddock, pup(Instincts { width: 50, eye: 0, rush: 100 }), [:clover])
+  advance_until(edit run, it => it.scene.is_about_to_rush() and 0.3 < off_balance(it).abs() < 2.0)
+  run.whistle(if off_balance(run) > 0.0 { :left } else { :right })
+  run.whistle(:lie_down)
+  expect run.scene.dog.training.balance == 14 and run.scene.dog.training.steadiness == 16
+}
+
 test "lying her down for no reason teaches nothing" {
   var run = start(:paddock, pup(), [:clover])
   run.whistle(:lie_down)
