@@ -128,7 +128,7 @@ button.choice:hover { border-color: var(--leaf); }
 .paused { inset: 0; display: grid; place-content: center; gap: 0.75rem; background: rgb(25 35 22 / 0.5); }
 .paused h2 { color: white; font-size: 2rem; text-align: center; }
 .paused .tips { max-width: 24rem; margin-inline: 0.75rem; background: var(--paper); }
-.paused button { justify-self: center; min-width: 11rem; min-height: 2.75rem; font-size: 1rem; }
+.paused button { justify-self: center; min-width: 11rem; min-height: 2.75rem; background: var(--gold); color: #2e2508; font-size: 1rem; font-weight: 700; }
 
 /* Beside the field */
 

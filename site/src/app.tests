@@ -1,10 +1,12 @@
 import json
 import test_tabs { BrowserTab, TestColor, becomes_true, css, open_blank_tab, open_tab, role, wait }
+import ./paint/camera { whole_field }
 import ./rules/dog { Training }
 import ./rules/ewe { Ewe }
 import ./rules/farm { Farm }
 import ./rules/helpers { good_whistle, left_alone, schooled }
 import ./rules/outing { Outing }
+import ./rules/vector { at }
 
 with test_tabs
 
@@ -384,4 +386,21 @@ test "a save that breaks the rules starts a new farm" {
 test "clicking about at random never breaks the page" {
   set_time_limit(120s)
   open_farm(each(Farm(7), schooled_farm())).run_random_steps(60)
+}
+
+test "a ewe who's picked is painted just where the outing will find her" {
+  var farm = farm_with_moss()
+  tab = open_farm(farm)
+  farm.set_out(:paddock, Set.of([Ewe.clover, Ewe.bramble]))
+  bramble = (farm.run() else panic("she isn't out")).scene.sheep[1].position
+  box = tab.bounding_box(css(".field"))
+  point = whole_field(:paddock).fit(at(box.width, box.height)).on_screen(bramble, height: 1.4)
+
+  // Her fleece is brown, so it has more red than green, and the grass has less.
+  for (name, is_brown) in [("Clover", false), ("Bramble", true), ("Bramble", false)] {
+    tab.click(name)
+    wait(1s)
+    color = tab.color_at(css(".field"), point.x, point.y)
+    expect (color.r > color.g) == is_brown
+  }
 }

@@ -35,11 +35,11 @@ pub view Help(on.close) {
     <h3>"Standoffs"</h3>
     <p>
       "A ewe may turn and face her, and whoever's bar runs out first backs down. If the ewe does, your "
-      "pup gains nerve. If your pup does, that ewe defies her more from then on, and she grows wary of it."
+      "pup gains nerve. If your pup does, that ewe defies her more from then on, and she grows wary of that ewe."
     </p>
     <p>
-      "Keeping her lying down tips a close contest. Left or right calls her off, which does no harm "
-      "while she has at least half her courage."
+      "Keeping her lying down tips a close contest, and stops her diving in too soon and being butted. "
+      "Left or right calls her off, which does no harm while she has at least half her courage."
     </p>
     <h3>"A good summer"</h3>
     <p>

@@ -17,6 +17,7 @@ const seconds_shown = 2.2
 pub fn paint_earshot_label(brush: Brush, scene: Scene, camera: Camera) {
   if scene.field == :paddock { return }
   edge = camera.on_screen(post + toward_angle(1.45) * earshot)
+  if not (100.0 < edge.x < camera.size.x - 100.0) { return }
   brush.write("Your whistle carries this far", edge - at(0.0, 14.0), 13.0, cream)
 }
 
