@@ -30,7 +30,7 @@ These are proved, for the code in site/src/rules.
 - **When a ewe gives way, the dog's nerve rises,** unless it's already 100, and a more defiant ewe
   never teaches less.
 - **When the dog backs down, that ewe's defiance of her rises,** unless it's already 100. The dog
-  gains no nerve, and is wary of that ewe until she moves her.
+  gains no nerve, and becomes wary of that ewe.
 - **The farm keeps what an outing taught** the dog and the flock.
 - **A pup inherits each instinct** to within 35 points of her parents' average, and none of their
   training. No outing changes an instinct.
@@ -41,13 +41,13 @@ These are only tested.
 - That the moves she chooses for herself follow her instincts and her training. The code that
   chooses them, in mind.stet, is never given a whistle.
 - Who wins a standoff, and that every standoff which starts ends up in the record.
-- What whistles teach, and the judge's marks and placings.
+- What whistles teach, the judge's marks and placings, and that last year's dog is the next mother.
 - That a season is fair. Any of the first pups can be brought on to win, and a simulated handler
   scores far better for picking ewes that stretch her and for whistling well.
 - The page: its figures, its controls, a few points of its picture, reloading in the middle of an
   outing, two tabs at once and a phone's screen.
 
-Nothing checks how it sounds, or that it pauses when its window loses the focus.
+Nothing checks how it sounds, the little map in the corner, or that it pauses when its window loses the focus.
 
 ## Where the brief was silent
 

@@ -404,3 +404,15 @@ test "a ewe who's picked is painted just where the outing will find her" {
     expect (color.r > color.g) == is_brown
   }
 }
+
+test "the map of a finished fetch has a green dot where she won a standoff" {
+  tab = open_near_the_end_of_trial()
+  tab.click("Carry on")
+  wait(7s)
+  events = saved_farm(tab).run()?.scene.events else panic("she isn't out")
+  won = events.first_where(event => event.what is :settled(_)) else panic("she moved Duchess")
+  box = tab.bounding_box(css(".field"))
+  point = whole_field(:trial).fit(at(box.width, box.height)).on_screen(won.place)
+  color = tab.color_at(css(".field"), point.x, point.y)
+  expect color.r < 60 and color.g > 95 and color.b < 60
+}

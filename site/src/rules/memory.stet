@@ -61,6 +61,8 @@ pub fn Flock.remember_giving_way(edit self, ewe: Ewe, edit dog: Dog) {
   spec before = old @record(ewe, year)
 
   claim dog.training.nerve > old dog.training.nerve or dog.training.nerve == 100
+  claim dog.training.nerve
+    == min(old dog.training.nerve + nerve_to_gain(old dog.training.nerve, before.defiance), 100)
   claim not dog.wary_of.has(ewe) and is_same_dog(dog, old dog)
   claim @record(ewe, year).gave_way == before.gave_way + 1
   claim @record(ewe, year).stood_firm == before.stood_firm

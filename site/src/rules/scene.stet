@@ -4,7 +4,9 @@ import ./dog { Dog, Skill, Training, level }
 import ./event { Event, Happening, Verdict }
 import ./ewe { Ewe }
 import ./field { Field, post }
-import ./memory { Flock, is_alike_for_other_dogs, is_same_dog }
+import ./memory {
+  Flock, are_other_records_alike, is_alike_for_other_dogs, is_same_dog, nerve_to_gain,
+}
 import ./mind { Intent, Move, Situation, choose, intend, misjudge, sure_distance }
 import ./runner { Runner }
 import ./sheep { Sheep, move_flock, turn_out }
@@ -184,13 +186,20 @@ pub fn Scene.see_out_standoff(edit self) {
 
 // Every standoff ends here, where both animals learn from it.
 fn Scene.settle(edit self, ewe: Ewe, outcome: Outcome) {
+  spec old_nerve = old @dog.training.nerve
+  spec old_defiance = old @flock.defiance(ewe, @dog)
+
   claim is_same_cast(self, old self)
+  claim are_other_records_alike(@flock, old @flock, ewe, @dog.year)
   claim if outcome == :ewe_gave_way {
-    @dog.training.nerve > old @dog.training.nerve or @dog.training.nerve == 100
+    (@dog.training.nerve > old_nerve or @dog.training.nerve == 100)
+      and @dog.training.nerve == min(old_nerve + nerve_to_gain(old_nerve, old_defiance), 100)
   }
 
   claim if outcome == :dog_backed_down {
-    @flock.defiance(ewe, @dog) > old @flock.defiance(ewe, @dog) or @flock.defiance(ewe, @dog) == 100
+    (@flock.defiance(ewe, @dog) > old_defiance or @flock.defiance(ewe, @dog) == 100)
+      and @dog.training.nerve <= old_nerve
+      and @dog.wary_of.has(ewe)
   }
 
   claim if outcome == :called_off { identical(@flock, old @flock) and identical(@dog, old @dog) }
