@@ -173,6 +173,12 @@ test "when a second tab takes over the outing, the first stops and follows it" {
   wait(3s)
   expect first.is_visible("Paused") and not second.is_visible("Paused")
 
+  // Taking it back keeps the whistle that was given in the other tab.
+  first.click("Carry on")
+  first.press("left")
+  calls = saved_farm(first).outing?.calls else panic("she isn't out")
+  expect calls.map(call => call.whistle.label) == ["Lie down", "Left"]
+
   second.click("Call her home")
   second.click("On to May")
   expect first.is_visible("May practice") and saved_farm(first).month == :may
