@@ -5,7 +5,7 @@ import ./rules/dog { Training }
 import ./rules/ewe { Ewe }
 import ./rules/farm { Farm }
 import ./rules/helpers { good_whistle, left_alone, schooled }
-import ./rules/outing { Outing }
+import ./rules/outing { Call, Outing }
 import ./rules/vector { at }
 
 with test_tabs
@@ -182,6 +182,37 @@ test "when a second tab takes over the outing, the first stops and follows it" {
   second.click("Call her home")
   second.click("On to May")
   expect first.is_visible("May practice") and saved_farm(first).month == :may
+}
+
+fn out_with_duchess(calls: List<Call>, ticks: Int) -> Farm {
+  var farm = farm_with_moss()
+  farm.set_out(:paddock, Set.of([Ewe.clover, Ewe.duchess]))
+  outing = farm.outing else panic("she isn't out")
+  farm.note_progress(Outing { ..outing, calls, ticks })
+  farm
+}
+
+// A tab that the browser has frozen doesn't hear what the others save.
+test "a tab that missed another's whistles can't save over them, and catches up" {
+  tab = open_farm(out_with_duchess([], 0))
+  ahead = out_with_duchess([Call { tick: 5, whistle: :right }], 10)
+  tab.store(:local, "farm", json.encode(ahead), is_heard: false)
+  tab.click("Away you go")
+  wait(3s)
+  expect saved_farm(tab).outing == ahead.outing and tab.is_visible("Paused")
+}
+
+test "a tab that missed a whole month doesn't play last month's outing into this one" {
+  var farm = out_with_duchess([], 100_000)
+
+  // Duchess turns on tick 809 and a second is up on tick 810, so the first frame saves twice.
+  tab = open_farm(out_with_duchess([], 807))
+  farm.close_outing()
+  farm.set_out(:orchard, Set.of([Ewe.pansy, Ewe.mabel]))
+  tab.store(:local, "farm", json.encode(farm), is_heard: false)
+  tab.click("Carry on")
+  wait(1s)
+  expect saved_farm(tab).outing == farm.outing and tab.is_visible("May practice")
 }
 
 // The color of the field's canvas, at a fraction of the way across it and down it.

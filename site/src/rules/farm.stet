@@ -88,11 +88,9 @@ pub fn Farm.set_out(edit self, field: Field, ewes: Set<Ewe>) {
   @outing = Outing { field, ewes, seed: @luck() }
 }
 
-// Saves how far the outing has got. Any other outing, or an earlier state of this one, is stale.
+// Saves how far the outing has got. One that doesn't carry on from what's saved is stale.
 pub fn Farm.note_progress(edit self, progress: Outing) {
-  saved = @outing else return
-  if progress.seed != saved.seed or progress.field != saved.field { return }
-  if progress.ticks >= saved.ticks and not saved.is_called_home { @outing = progress }
+  if @outing is some(saved) and progress.continues(saved) { @outing = progress }
 }
 
 pub fn Farm.run(self) -> Run? { (try @outing).replay(try @pup, @flock) }

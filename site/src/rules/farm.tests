@@ -63,6 +63,59 @@ test "an outing can't be closed early, wound back or closed twice" {
   expect farm.month == :may
 }
 
+fn outing_of(farm: Farm) -> Outing { farm.outing else panic("she isn't out") }
+
+fn losses_to(ewe: Ewe, farm: Farm) -> Int {
+  (farm.run() else panic("she isn't out")).scene.flock.record(ewe, 1).stood_firm
+}
+
+// Half a minute into her first practice, Moss has had one whistle and has backed down from Duchess.
+fn farm_after_a_loss() -> Farm {
+  var farm = farm_with_pup()
+  farm.set_out(:paddock, Set.of([Ewe.clover, Ewe.duchess]))
+  calls: List<Call> = [Call { tick: 30, whistle: :left }]
+  farm.note_progress(Outing { ..outing_of(farm), calls, ticks: 900 })
+  farm
+}
+
+test "a lost standoff can't be wiped out by swapping the ewe for another" {
+  var farm = farm_with_pup()
+  farm.set_out(:paddock, Set.of([Ewe.clover, Ewe.duchess]))
+  farm.note_progress(Outing { ..outing_of(farm), ticks: 900 })
+  expect losses_to(:duchess, farm) == 1
+  farm.note_progress(Outing { ..outing_of(farm), ewes: Set.of([Ewe.clover, Ewe.button]) })
+  expect losses_to(:duchess, farm) == 1
+}
+
+test "no other telling of an outing replaces the one that's saved" {
+  var farm = farm_after_a_loss()
+  saved = copy outing_of(farm)
+  later = Outing { ..saved, ticks: 901 }
+  farm.note_progress(
+    each(
+      Outing { ..later, seed: saved.seed + 1 },
+      Outing { ..later, field: :orchard },
+      Outing { ..later, ewes: Set.of([Ewe.clover, Ewe.button, Ewe.duchess]) },
+      Outing { ..later, calls: [] },
+      Outing { ..later, calls: [Call { tick: 30, whistle: :right }] },
+      Outing { ..later, calls: [Call { tick: 31, whistle: :left }] },
+      Outing { ..later, calls: saved.calls + [Call { tick: 899, whistle: :lie_down }] },
+      Outing { ..later, ticks: 899, is_called_home: true },
+    )
+  )
+  expect outing_of(farm) == saved and losses_to(:duchess, farm) == 1
+}
+
+test "a whistle on the very tick that was saved is kept, and nothing is once she's called home" {
+  var farm = farm_after_a_loss()
+  var progress = copy outing_of(farm)
+  progress.calls.push(Call { tick: 900, whistle: :lie_down })
+  progress.is_called_home = true
+  farm.note_progress(progress)
+  farm.note_progress(Outing { ..progress, ticks: 901, is_called_home: each(true, false) })
+  expect outing_of(farm) == progress
+}
+
 data Turn { whistle: Whistle, then_ticks: u8 }
 
 test "an outing that's saved and read back is the one that was played" (turns: List<Turn>) {

@@ -32,6 +32,17 @@ pub data Outing {
 
 pub Outing is Json
 
+// Whether this is the same outing, with nothing changed up to the tick that `earlier` had reached.
+pub fn Outing.continues(self, earlier: Outing) -> Bool {
+  is_same_plan = @field == earlier.field and @ewes == earlier.ewes and @seed == earlier.seed
+  is_same_plan
+    and not earlier.is_called_home
+    and @ticks >= earlier.ticks
+    and @calls.size >= earlier.calls.size
+    and @calls[..earlier.calls.size] == earlier.calls
+    and @calls[earlier.calls.size..].all(call => call.tick >= earlier.ticks)
+}
+
 pub fn Outing.replay(self, dog: Dog, flock: Flock) -> Run {
   claim result.scene.sheep.size == Ewe.all.count(ewe => @ewes.has(ewe))
   claim is_same_dog(result.scene.dog, dog)
