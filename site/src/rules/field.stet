@@ -63,9 +63,15 @@ pub fn is_in_earshot(place: Vector) -> Bool { place.distance_to(post) <= earshot
 
 // A sheep is inside once the whole of her is past the gate.
 pub fn is_in_pen(place: Vector) -> Bool {
-  claim if result {
-    -pen_half_width <= place.x <= pen_half_width and -pen_depth <= place.y < 0.0
+  // The figures are written out, so that a slip in a constant can't change the claims as well.
+  claim if result { -6.0 <= place.x <= 6.0 and -10.0 <= place.y <= -1.2 }
+
+  // Wherever a sheep can stand with the whole of her past the gate, she counts.
+  claim every field: Field {
+    if field.is_within_walls(place) and place.y <= -1.2 { result }
   }
+
+  claim if -4.8 <= place.x <= 4.8 and -8.8 <= place.y <= -1.2 { result }
 
   -pen_half_width <= place.x <= pen_half_width and -pen_depth <= place.y <= -body_radius
 }

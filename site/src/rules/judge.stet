@@ -1,6 +1,7 @@
 // The judge at the autumn trial, and the dogs that she's up against.
 import fields
 import random
+import ./field { is_in_pen }
 import ./run { Run }
 import ./scene { Scene }
 import ./ticks { ticks_a_second }
@@ -39,7 +40,7 @@ fn drift(scene: Scene) -> F64 {
 
 pub fn score(run: Run) -> Int? {
   // However well she worked, there are no points for a fetch that leaves a sheep outside.
-  claim result is none or run.scene.sheep.all(sheep => sheep.is_penned())
+  claim result is none or every sheep in run.scene.sheep { is_in_pen(sheep.position) }
   claim (result is none) == (run.ending != some(:complete))
 
   if run.ending != some(:complete) { return none }

@@ -1,6 +1,6 @@
 // One fetch, from sending the dog to shutting the gate. Whistles reach the dog only through this
 // file, and only this file can say how the fetch ended.
-import ./field { is_in_earshot }
+import ./field { is_in_earshot, is_in_pen }
 import ./scene { Scene, is_same_cast }
 import ./ticks { ticks_a_second, ticks_in }
 import ./whistle { Whistle }
@@ -16,13 +16,19 @@ pub type Run {
   pub readonly ending: Ending? = none,
 }
   // A fetch counts as complete only when every sheep is inside the pen.
-  claim if @ending == some(:complete) { @scene.sheep.all(sheep => sheep.is_penned()) }
+  claim if @ending == some(:complete) {
+    every sheep in @scene.sheep { is_in_pen(sheep.position) }
+  }
   // Out of earshot she's under no order, not even one that she heard on her way there.
   claim @order is none or is_in_earshot(@scene.runner.position)
 
 pub fn Run.new(scene: Scene) -> Run { Run { scene } }
 
-pub fn Run.penned_count(self) -> Int { @scene.sheep.count(sheep => sheep.is_penned()) }
+pub fn Run.penned_count(self) -> Int {
+  claim result == @scene.sheep.count(sheep => is_in_pen(sheep.position))
+
+  @scene.sheep.count(sheep => sheep.is_penned())
+}
 
 pub fn Run.ticks_left(self) -> Int { @scene.field.seconds * ticks_a_second - @scene.tick }
 
@@ -43,8 +49,8 @@ pub fn Run.whistle(edit self, whistle: Whistle) {
 
 pub fn Run.advance(edit self) {
   claim if old @ending is not none { identical(self, old self) }
-  claim if old @ending is none and @scene.sheep.all(sheep => sheep.is_penned()) {
-    @ending == some(:complete)
+  claim if old @ending is none {
+    (@ending == some(:complete)) == every sheep in @scene.sheep { is_in_pen(sheep.position) }
   }
 
   claim @order is none or @order == old @order
