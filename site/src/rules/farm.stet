@@ -3,7 +3,7 @@
 import json { Json }
 import ./dog { Dog }
 import ./ewe { Ewe }
-import ./field { Field }
+import ./field { Field, is_in_pen }
 import ./judge { Rival, place_of, rivals, score }
 import ./litter { Litter, Parent, litter_of, old_nell }
 import ./memory { Flock, is_alike_for_other_dogs }
@@ -83,6 +83,18 @@ pub fn Farm.skip_to_trial(edit self) {
 }
 
 pub fn Farm.set_out(edit self, field: Field, ewes: Set<Ewe>) {
+  spec suits_month = if old @month == :october {
+    field == :trial and every ewe: Ewe { ewes.has(ewe) }
+  } else {
+    field != :trial and 2 <= ewes.size <= 4
+  }
+
+  claim if old @pup is not none and old @outing is none and suits_month {
+    identical(self, Farm { ..old self, outing: Outing { field, ewes, seed: old @luck() } })
+  } else {
+    identical(self, old self)
+  }
+
   if @pup is none or @outing is not none { return }
   if not is_allowed(field, ewes) or (field == :trial) != (@month == :october) { return }
   @outing = Outing { field, ewes, seed: @luck() }
@@ -93,7 +105,15 @@ pub fn Farm.note_progress(edit self, progress: Outing) {
   if @outing is some(saved) and progress.continues(saved) { @outing = progress }
 }
 
-pub fn Farm.run(self) -> Run? { (try @outing).replay(try @pup, @flock) }
+pub fn Farm.run(self) -> Run? {
+  claim (result is none) == (@outing is none)
+  claim if result is some(run) and @outing is some(outing) {
+    run.scene.field == outing.field
+      and run.scene.sheep.map(sheep => sheep.ewe) == Ewe.all.filter(ewe => outing.ewes.has(ewe))
+  }
+
+  (try @outing).replay(try @pup, @flock)
+}
 
 // Takes in what was learned on an outing that has ended, and turns the calendar.
 pub fn Farm.close_outing(edit self) {
@@ -104,6 +124,13 @@ pub fn Farm.close_outing(edit self) {
   claim if old @run() is some(played) and played.ending is not none {
     identical(@flock, played.scene.flock)
       and identical(@pup else @careers[@careers.size - 1].dog, played.scene.dog)
+  }
+
+  // A career gets a score only from a trial that ended with each of the eight inside the pen.
+  claim if @careers.get(old @careers.size)?.score is not none {
+    old @run() is some(played) and played.scene.field == :trial and every ewe: Ewe {
+      any sheep in played.scene.sheep { sheep.ewe == ewe and is_in_pen(sheep.position) }
+    }
   }
 
   run = @run() else return

@@ -44,7 +44,9 @@ pub fn Outing.continues(self, earlier: Outing) -> Bool {
 }
 
 pub fn Outing.replay(self, dog: Dog, flock: Flock) -> Run {
-  claim result.scene.sheep.size == Ewe.all.count(ewe => @ewes.has(ewe))
+  // Each ewe who was picked is out there once, and no other is.
+  claim result.scene.sheep.map(sheep => sheep.ewe) == Ewe.all.filter(ewe => @ewes.has(ewe))
+  claim result.scene.field == @field
   claim is_same_dog(result.scene.dog, dog)
   claim is_alike_for_other_dogs(result.scene.flock, flock, dog.year)
 

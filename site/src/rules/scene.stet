@@ -9,7 +9,7 @@ import ./memory {
 }
 import ./mind { Intent, Move, Situation, choose, intend, misjudge, sure_distance }
 import ./runner { Runner }
-import ./sheep { Sheep, move_flock, turn_out }
+import ./sheep { Sheep, are_same_ewes, move_flock, turn_out }
 import ./sight { Sight, look }
 import ./standoff { Outcome, Standoff, edge_over, full_will, odds_of, widest_mood }
 import ./ticks { ticks_a_second }
@@ -42,10 +42,11 @@ pub data Scene {
   trail: List<Footprint> = [],
 }
 
-// Whatever happens, no sheep drops out of the count, the dog keeps her instincts, and no ewe's
+// Whatever happens, the same ewes stay in the same field, the dog keeps her instincts, and no ewe's
 // record with another dog is touched.
 pub spec fn is_same_cast(now: Scene, before: Scene) -> Bool {
-  now.sheep.size == before.sheep.size
+  now.field == before.field
+    and are_same_ewes(now.sheep, before.sheep)
     and is_same_dog(now.dog, before.dog)
     and is_alike_for_other_dogs(now.flock, before.flock, before.dog.year)
 }

@@ -68,9 +68,13 @@ pub fn Sheep.leave_standoff(edit self, outcome: Outcome) {
   }
 }
 
+pub spec fn are_same_ewes(a: [Sheep], b: [Sheep]) -> Bool {
+  a.size == b.size and every i in 0..a.size { a[i].ewe == b[i].ewe }
+}
+
 // The sheep start in a loose spiral, so that none overlaps another.
 pub fn turn_out(ewes: [Ewe], center: Vector, edit dice: Rng) -> List<Sheep> {
-  claim result.size == ewes.size
+  claim result.map(sheep => sheep.ewe) == ewes
 
   var flock = List<Sheep>()
   for i, ewe in ewes {
@@ -84,6 +88,8 @@ pub fn turn_out(ewes: [Ewe], center: Vector, edit dice: Rng) -> List<Sheep> {
 }
 
 pub fn move_flock(edit flock: [Sheep], field: Field, threat: Threat, edit dice: Rng) {
+  claim are_same_ewes(flock, old flock)
+
   places = flock.map(sheep => sheep.position)
   for edit sheep in flock {
     sheep.pass_time(edit dice)
