@@ -48,6 +48,12 @@ pub type Farm {
   }
   // The trial is in October, and nothing else is.
   claim if @outing is some(outing) { (outing.field == :trial) == (@month == :october) }
+  // Only closing an outing changes what the flock remembers, or the dogs that the farm has had.
+  claim every method except [close_outing] {
+    identical(@flock, old @flock)
+      and identical(@careers, old @careers)
+      and (old @pup is none or identical(@pup, old @pup))
+  }
 
 pub Farm is Json
 
@@ -119,6 +125,14 @@ pub fn Farm.run(self) -> Run? {
 pub fn Farm.close_outing(edit self) {
   // What the flock knows of earlier dogs, and of those to come, is never disturbed.
   claim is_alike_for_other_dogs(@flock, old @flock, old @year())
+
+  claim every ewe: Ewe {
+    (old @outing is some(outing) and outing.ewes.has(ewe))
+      or @flock.record(ewe, old @year()) == old @flock.record(ewe, @year())
+  }
+
+  // An outing that hasn't ended can't be closed, and one that has can't be closed again.
+  claim if old @run()?.ending is none { identical(self, old self) } else { @outing is none }
 
   // All that the outing taught, to the flock and to the pup, is kept.
   claim if old @run() is some(played) and played.ending is not none {

@@ -4,9 +4,10 @@ import json { Json }
 import ./dog { Dog }
 import ./ewe { Ewe }
 import ./field { Field }
+import ./history { ended_in, ended_with, follows, lost_track_of }
 import ./memory { Flock, is_alike_for_other_dogs, is_same_dog }
 import ./run { Run }
-import ./scene { Scene, is_same_cast }
+import ./scene { Scene }
 import ./whistle { Whistle }
 
 pub const fewest_practice_sheep = 2
@@ -50,19 +51,51 @@ pub fn Outing.replay(self, dog: Dog, flock: Flock) -> Run {
   claim is_same_dog(result.scene.dog, dog)
   claim is_alike_for_other_dogs(result.scene.flock, flock, dog.year)
 
-  var run = Run(Scene(@field, dog, flock, Ewe.all.filter(ewe => @ewes.has(ewe)), @seed))
+  // The outing adds just its own standoffs to each record, and none for a ewe who stayed at home.
+  claim every ewe: Ewe {
+    (before, after) = (flock.record(ewe, dog.year), result.scene.flock.record(ewe, dog.year))
+    after.gave_way == before.gave_way + ended_with(ewe, :ewe_gave_way, result.scene)
+      and after.stood_firm == before.stood_firm + ended_with(ewe, :dog_backed_down, result.scene)
+      and lost_track_of(ewe, result.scene) == 0
+      and (@ewes.has(ewe) or after == before)
+  }
+
+  claim if ended_in(:ewe_gave_way, result.scene) == 0 {
+    result.scene.dog.training.nerve <= dog.training.nerve
+  }
+
+  claim if ended_in(:dog_backed_down, result.scene) == 0 {
+    result.scene.dog.training.nerve >= dog.training.nerve
+  }
+
+  var run = @start(dog, flock)
+  @play(edit run)
+  run
+}
+
+fn Outing.start(self, dog: Dog, flock: Flock) -> Run {
+  claim result.scene.sheep.map(sheep => sheep.ewe) == Ewe.all.filter(ewe => @ewes.has(ewe))
+  claim every sheep in result.scene.sheep { @ewes.has(sheep.ewe) }
+
+  Run(Scene(@field, dog, flock, Ewe.all.filter(ewe => @ewes.has(ewe)), @seed))
+}
+
+fn Outing.play(self, edit run: Run) {
+  claim follows(run.scene, old run.scene)
+
   for call in @calls {
+    invariant follows(run.scene, old run.scene)
+
     advance_to(edit run, call.tick)
     run.whistle(call.whistle)
   }
 
   advance_to(edit run, @ticks)
   if @is_called_home { run.call_home() }
-  run
 }
 
 fn advance_to(edit run: Run, tick: Int) {
-  claim is_same_cast(run.scene, old run.scene)
+  claim follows(run.scene, old run.scene)
 
   while run.scene.tick < tick and run.ending is none { run.advance() }
 }

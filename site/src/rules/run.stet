@@ -1,7 +1,8 @@
 // One fetch, from sending the dog to shutting the gate. Whistles reach the dog only through this
 // file, and only this file can say how the fetch ended.
 import ./field { is_in_earshot, is_in_pen }
-import ./scene { Scene, is_same_cast }
+import ./history { follows }
+import ./scene { Scene }
 import ./ticks { ticks_a_second, ticks_in }
 import ./whistle { Whistle }
 
@@ -21,6 +22,9 @@ pub type Run {
   }
   // Out of earshot she's under no order, not even one that she heard on her way there.
   claim @order is none or is_in_earshot(@scene.runner.position)
+  // No standoff is left hanging when a fetch ends.
+  claim @ending is none or @scene.standoff is none
+  claim every method { follows(@scene, old @scene) }
 
 pub fn Run.new(scene: Scene) -> Run { Run { scene } }
 
@@ -40,7 +44,6 @@ pub fn Run.whistle(edit self, whistle: Whistle) {
   // A whistle that she can't hear changes nothing at all.
   claim if not old @can_hear() or old @ending is not none { identical(self, old self) }
   claim if old @can_hear() and old @ending is none { @order?.whistle == some(whistle) }
-  claim is_same_cast(@scene, old @scene)
 
   if @ending is not none or not @can_hear() { return }
   @scene.hear(whistle)
@@ -54,7 +57,6 @@ pub fn Run.advance(edit self) {
   }
 
   claim @order is none or @order == old @order
-  claim is_same_cast(@scene, old @scene)
 
   if @ending is not none { return }
   @scene.advance(@order?.whistle)
@@ -67,14 +69,14 @@ pub fn Run.advance(edit self) {
   if @scene.sheep.all(sheep => sheep.is_penned()) {
     @ending = :complete
   } else if @ticks_left() <= 0 {
-    @scene.see_out_standoff()
     @ending = :out_of_time
   }
+
+  if @ending is not none { @scene.see_out_standoff() }
 }
 
 pub fn Run.call_home(edit self) {
   claim @ending == some(old @ending else :called_home)
-  claim is_same_cast(@scene, old @scene)
 
   if @ending is not none { return }
   if @can_hear() { @scene.leave_standoff() } else { @scene.see_out_standoff() }

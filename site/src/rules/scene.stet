@@ -4,12 +4,11 @@ import ./dog { Dog, Skill, Training, level }
 import ./event { Event, Happening, Verdict }
 import ./ewe { Ewe }
 import ./field { Field, post }
-import ./memory {
-  Flock, are_other_records_alike, is_alike_for_other_dogs, is_same_dog, nerve_to_gain,
-}
+import ./history { follows }
+import ./memory { Flock, are_other_records_alike, nerve_to_gain }
 import ./mind { Intent, Move, Situation, choose, intend, misjudge, sure_distance }
 import ./runner { Runner }
-import ./sheep { Sheep, are_same_ewes, move_flock, turn_out }
+import ./sheep { Sheep, move_flock, turn_out }
 import ./sight { Sight, look }
 import ./standoff { Outcome, Standoff, edge_over, full_will, odds_of, widest_mood }
 import ./ticks { ticks_a_second }
@@ -40,15 +39,6 @@ pub data Scene {
   next_lesson_ticks: Map<Skill, Int> = Map(),
   events: List<Event> = [],
   trail: List<Footprint> = [],
-}
-
-// Whatever happens, the same ewes stay in the same field, the dog keeps her instincts, and no ewe's
-// record with another dog is touched.
-pub spec fn is_same_cast(now: Scene, before: Scene) -> Bool {
-  now.field == before.field
-    and are_same_ewes(now.sheep, before.sheep)
-    and is_same_dog(now.dog, before.dog)
-    and is_alike_for_other_dogs(now.flock, before.flock, before.dog.year)
 }
 
 pub fn Scene.new(field: Field, dog: Dog, flock: Flock, ewes: [Ewe], seed: Int) -> Scene {
@@ -88,7 +78,7 @@ pub fn Scene.is_about_to_rush(self) -> Bool {
 
 // Drops whatever she had in mind, and learns what she can from the whistle.
 pub fn Scene.hear(edit self, whistle: Whistle) {
-  claim is_same_cast(self, old self)
+  claim follows(self, old self)
 
   sight = @sight() else return
   @intent.ticks = 0
@@ -117,7 +107,7 @@ fn Scene.learn(edit self, lesson: Lesson) {
 
 // With no whistle to obey, she chooses for herself.
 pub fn Scene.advance(edit self, obeying: Whistle?) {
-  claim is_same_cast(self, old self)
+  claim follows(self, old self)
 
   @tick += 1
   sight = @sight() else return
@@ -159,7 +149,7 @@ fn Scene.meet_challenge(edit self) {
 }
 
 fn Scene.hold_standoff(edit self, sight: Sight, is_told_to_lie: Bool) {
-  claim is_same_cast(self, old self)
+  claim follows(self, old self)
 
   var standoff = @standoff else return
   rival = @sheep.first_where(sheep => sheep.ewe == standoff.ewe) else panic("the ewe is out here")
@@ -169,28 +159,31 @@ fn Scene.hold_standoff(edit self, sight: Sight, is_told_to_lie: Bool) {
   outcome = standoff.advance(@dog, is_told_to_lie)
   @standoff = standoff
   if standoff.urge == full_will { @note(:rushed) }
+  prove follows(self, old self)
   if outcome is some(how) { @settle(standoff.ewe, how) }
 }
 
 pub fn Scene.leave_standoff(edit self) {
-  claim is_same_cast(self, old self)
+  claim follows(self, old self) and @standoff is none
 
   if @standoff is some(standoff) { @settle(standoff.ewe, standoff.outcome_of_leaving()) }
 }
 
 // If the fetch is stopped and she can't be told, the two of them settle it between themselves.
 pub fn Scene.see_out_standoff(edit self) {
-  claim is_same_cast(self, old self)
+  claim follows(self, old self) and @standoff is none
 
   if @standoff is some(standoff) { @settle(standoff.ewe, standoff.outcome_if_left_alone(@dog)) }
 }
 
 // Every standoff ends here, where both animals learn from it.
 fn Scene.settle(edit self, ewe: Ewe, outcome: Outcome) {
+  proved require @standoff?.ewe == some(ewe)
+
   spec old_nerve = old @dog.training.nerve
   spec old_defiance = old @flock.defiance(ewe, @dog)
 
-  claim is_same_cast(self, old self)
+  claim follows(self, old self)
   claim are_other_records_alike(@flock, old @flock, ewe, @dog.year)
   claim if outcome == :ewe_gave_way {
     (@dog.training.nerve > old_nerve or @dog.training.nerve == 100)

@@ -55,6 +55,14 @@ test "stopping the practice can't save her from a standoff that's out of earshot
   expect run.scene.flock.record(:duchess, 1).stood_firm == 1
 }
 
+test "a standoff is still remembered if the ewe ends up in the pen in the middle of it" {
+  var scene = facing(:agnes).scene
+  scene.sheep[0].position = at(0.0, -5.0)
+  var run = Run(scene)
+  run.advance()
+  expect run.ending == some(:complete) and run.scene.flock.record(:agnes, 1).stood_firm == 1
+}
+
 test "a ewe doesn't argue with a dog who has far outgrown her" {
   run = left_alone(start(:paddock, pup(training: Training { nerve: 60 }), [:clover, :button]))
   expect run.scene.verdicts().is_empty()
