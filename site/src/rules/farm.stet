@@ -4,10 +4,11 @@ import json { Json }
 import ./dog { Dog }
 import ./ewe { Ewe }
 import ./field { Field, is_in_pen }
+import ./history { follows }
 import ./judge { Rival, place_of, rivals, score }
 import ./litter { Litter, Parent, litter_of, old_nell }
 import ./memory { Flock, is_alike_for_other_dogs }
-import ./outing { Outing, is_allowed }
+import ./outing { Outing, is_allowed, nothing_is_taken_back }
 import ./run { Run }
 
 pub table Month | label: Str {
@@ -53,6 +54,12 @@ pub type Farm {
     identical(@flock, old @flock)
       and identical(@careers, old @careers)
       and (old @pup is none or identical(@pup, old @pup))
+  }
+  // A standoff can't be taken back. Until an outing is closed, its replay only ever goes further.
+  claim every method except [close_outing] {
+    if (old self).run() returns some(then) and @run() returns now {
+      now is some(run) and follows(run.scene, then.scene)
+    }
   }
 
 pub Farm is Json
@@ -108,7 +115,17 @@ pub fn Farm.set_out(edit self, field: Field, ewes: Set<Ewe>) {
 
 // Saves how far the outing has got. One that doesn't carry on from what's saved is stale.
 pub fn Farm.note_progress(edit self, progress: Outing) {
-  if @outing is some(saved) and progress.continues(saved) { @outing = progress }
+  claim if old @outing is some(saved) and progress.continues(saved) {
+    identical(@outing, some(progress))
+  }
+
+  saved = @outing else return
+  if not progress.continues(saved) { return }
+  if @pup is some(pup) {
+    proof nothing_is_taken_back(progress, saved, pup, @flock)
+  }
+
+  @outing = progress
 }
 
 pub fn Farm.run(self) -> Run? {

@@ -10,6 +10,8 @@ import ./run { Run }
 import ./scene { Scene }
 import ./whistle { Whistle }
 
+part retelling
+
 pub const fewest_practice_sheep = 2
 pub const most_practice_sheep = 4
 
@@ -82,9 +84,13 @@ fn Outing.start(self, dog: Dog, flock: Flock) -> Run {
 
 fn Outing.play(self, edit run: Run) {
   claim follows(run.scene, old run.scene)
+  claim as_far_as(old run, @calls, @ticks) is some(played)
+    and follows(run.scene, played.scene)
+    and (@is_called_home or identical(run, played))
 
-  for call in @calls {
+  for i, call in @calls {
     invariant follows(run.scene, old run.scene)
+    invariant identical(after_calls(old run, @calls[..i]), some(run))
 
     advance_to(edit run, call.tick)
     run.whistle(call.whistle)
@@ -95,7 +101,11 @@ fn Outing.play(self, edit run: Run) {
 }
 
 fn advance_to(edit run: Run, tick: Int) {
-  claim follows(run.scene, old run.scene)
+  claim identical(at_tick(old run, tick), some(run))
 
-  while run.scene.tick < tick and run.ending is none { run.advance() }
+  while run.scene.tick < tick and run.ending is none {
+    invariant identical(at_tick(run, tick), at_tick(old run, tick))
+
+    run.advance()
+  }
 }

@@ -56,6 +56,7 @@ pub fn Run.advance(edit self) {
     (@ending == some(:complete)) == every sheep in @scene.sheep { is_in_pen(sheep.position) }
   }
 
+  claim old @ending is not none or @scene.tick == old @scene.tick + 1
   claim @order is none or @order == old @order
 
   if @ending is not none { return }
