@@ -1,8 +1,8 @@
 // One fetch, from sending the dog to shutting the gate. Whistles reach the dog only through this
 // file, and only this file can say how the fetch ended.
 import ./field { is_in_earshot, is_in_pen }
-import ./history { follows }
-import ./scene { Scene }
+import ./history { ended_in, follows }
+import ./scene { Scene, has_obeyed, has_pleased_herself }
 import ./ticks { ticks_a_second, ticks_in }
 import ./whistle { Whistle }
 
@@ -22,6 +22,8 @@ pub type Run {
   }
   // Out of earshot she's under no order, not even one that she heard on her way there.
   claim @order is none or is_in_earshot(@scene.runner.position)
+  // An order never turns into a plan of her own, so once it lapses she thinks afresh.
+  claim @order is none or @scene.has_open_mind()
   // No standoff is left hanging when a fetch ends.
   claim @ending is none or @scene.standoff is none
   claim every method { follows(@scene, old @scene) }
@@ -43,7 +45,11 @@ pub fn Run.is_taking_directions(self) -> Bool { @can_hear() and @scene.standoff 
 pub fn Run.whistle(edit self, whistle: Whistle) {
   // A whistle that she can't hear changes nothing at all.
   claim if not old @can_hear() or old @ending is not none { identical(self, old self) }
-  claim if old @can_hear() and old @ending is none { @order?.whistle == some(whistle) }
+  claim if old @can_hear() and old @ending is none {
+    @order is some(order)
+      and order.whistle == whistle
+      and order.until_tick == @scene.tick + if whistle == :lie_down { 60 } else { 21 }
+  }
 
   if @ending is not none or not @can_hear() { return }
   @scene.hear(whistle)
@@ -57,7 +63,20 @@ pub fn Run.advance(edit self) {
   }
 
   claim old @ending is not none or @scene.tick == old @scene.tick + 1
+
+  // She carries out an order on each tick until its time is up, or she runs out of earshot.
+  spec is_working = old @ending is none and old @scene.has_loose_sheep()
+  claim if is_working and old @order is some(order) {
+    has_obeyed(@scene, old @scene, order.whistle)
+      and (@order is not none) == (@scene.tick < order.until_tick and @can_hear())
+  }
+
   claim @order is none or @order == old @order
+
+  // Out of earshot, or in silence, the move that she makes is her own.
+  claim if is_working and (not old @can_hear() or old @order is none) {
+    has_pleased_herself(@scene, old @scene)
+  }
 
   if @ending is not none { return }
   @scene.advance(@order?.whistle)
@@ -78,6 +97,9 @@ pub fn Run.advance(edit self) {
 
 pub fn Run.call_home(edit self) {
   claim @ending == some(old @ending else :called_home)
+
+  // Stopping the fetch can't call her off a standoff that she's too far away to be told about.
+  claim old @can_hear() or ended_in(:called_off, @scene) == ended_in(:called_off, old @scene)
 
   if @ending is not none { return }
   if @can_hear() { @scene.leave_standoff() } else { @scene.see_out_standoff() }

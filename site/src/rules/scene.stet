@@ -3,8 +3,8 @@ import random { Rng }
 import ./dog { Dog, Skill, Training, level }
 import ./event { Event, Happening, Verdict }
 import ./ewe { Ewe }
-import ./field { Field, post }
-import ./history { follows }
+import ./field { Field, is_in_pen, post }
+import ./history { ended_in, follows }
 import ./memory { Flock, are_other_records_alike, nerve_to_gain }
 import ./mind { Intent, Move, Situation, choose, intend, misjudge, sure_distance }
 import ./runner { Runner }
@@ -76,12 +76,44 @@ pub fn Scene.is_about_to_rush(self) -> Bool {
   if @standoff is some(standoff) { standoff.is_itching() } else { @runner.move == :itch }
 }
 
+// She has no move in mind, except perhaps to back away from a ewe who has just beaten her.
+pub spec fn Scene.has_open_mind(self) -> Bool { @intent.ticks <= 0 or @intent.move == :retreat }
+
+pub spec fn Scene.has_loose_sheep(self) -> Bool {
+  any sheep in @sheep { not is_in_pen(sheep.position) }
+}
+
+// A standoff holds her to the spot, so all that she can do there is lie down.
+pub spec fn has_obeyed(now: Scene, before: Scene, whistle: Whistle) -> Bool {
+  now.runner.move == match whistle {
+    :lie_down => Move.lie_down
+    :left if before.standoff is none => Move.flank(:left)
+    :right if before.standoff is none => Move.flank(:right)
+    else => Move.face
+  }
+}
+
+// She faces a ewe who's facing her, or keeps to the move that she had chosen, or chooses afresh.
+pub spec fn has_pleased_herself(now: Scene, before: Scene) -> Bool {
+  if before.standoff is not none {
+    now.runner.move == :face
+  } else if before.intent.ticks > 0 {
+    now.runner.move == before.intent.move
+  } else {
+    last choose(chooser, situation, _) returned intent
+      and identical(chooser, before.dog)
+      and identical(some(situation.sight), before.sight())
+      and now.runner.move == intent.move
+  }
+}
+
 // Drops whatever she had in mind, and learns what she can from the whistle.
 pub fn Scene.hear(edit self, whistle: Whistle) {
-  claim follows(self, old self)
+  claim follows(self, old self) and @has_open_mind()
+  claim identical(@runner, old @runner) and @tick == old @tick
 
-  sight = @sight() else return
   @intent.ticks = 0
+  sight = @sight() else return
   if whistle != :lie_down and @standoff is some(standoff) {
     if standoff.has_set_in() { @leave_standoff() }
     return
@@ -108,6 +140,21 @@ fn Scene.learn(edit self, lesson: Lesson) {
 // With no whistle to obey, she chooses for herself.
 pub fn Scene.advance(edit self, obeying: Whistle?) {
   claim follows(self, old self)
+  claim if old @has_loose_sheep() {
+    if obeying is some(whistle) {
+      has_obeyed(self, old self, whistle)
+    } else {
+      has_pleased_herself(self, old self)
+    }
+  }
+
+  // Only a move that she makes of her own accord can become her plan for the ticks to come.
+  claim @has_open_mind()
+    or identical(@intent, old @intent)
+    or (obeying is none and old @standoff is none and @intent.move == @runner.move)
+  claim before Standoff.advance(_, _, is_told_to_lie) {
+    is_told_to_lie == (obeying == some(:lie_down))
+  }
 
   @tick += 1
   sight = @sight() else return
@@ -126,6 +173,8 @@ pub fn Scene.advance(edit self, obeying: Whistle?) {
 }
 
 fn Scene.work(edit self, sight: Sight, obeying: Whistle?) {
+  claim if obeying is none { @intent.move == @runner.move } else { identical(@intent, old @intent) }
+
   move = if obeying is some(whistle) { whistle.move() } else { @own_move(sight) }
   if move != @runner.move and move == :rush { @note(:rushed) }
   if move != @runner.move and move == :look_back { @note(:looked_back) }
@@ -150,6 +199,7 @@ fn Scene.meet_challenge(edit self) {
 
 fn Scene.hold_standoff(edit self, sight: Sight, is_told_to_lie: Bool) {
   claim follows(self, old self)
+  claim @has_open_mind() or identical(@intent, old @intent)
 
   var standoff = @standoff else return
   rival = @sheep.first_where(sheep => sheep.ewe == standoff.ewe) else panic("the ewe is out here")
@@ -165,6 +215,7 @@ fn Scene.hold_standoff(edit self, sight: Sight, is_told_to_lie: Bool) {
 
 pub fn Scene.leave_standoff(edit self) {
   claim follows(self, old self) and @standoff is none
+  claim @has_open_mind() or identical(@intent, old @intent)
 
   if @standoff is some(standoff) { @settle(standoff.ewe, standoff.outcome_of_leaving()) }
 }
@@ -172,6 +223,8 @@ pub fn Scene.leave_standoff(edit self) {
 // If the fetch is stopped and she can't be told, the two of them settle it between themselves.
 pub fn Scene.see_out_standoff(edit self) {
   claim follows(self, old self) and @standoff is none
+  claim @has_open_mind() or identical(@intent, old @intent)
+  claim ended_in(:called_off, self) == ended_in(:called_off, old self)
 
   if @standoff is some(standoff) { @settle(standoff.ewe, standoff.outcome_if_left_alone(@dog)) }
 }
@@ -184,6 +237,7 @@ fn Scene.settle(edit self, ewe: Ewe, outcome: Outcome) {
   spec old_defiance = old @flock.defiance(ewe, @dog)
 
   claim follows(self, old self)
+  claim @has_open_mind()
   claim are_other_records_alike(@flock, old @flock, ewe, @dog.year)
   claim if outcome == :ewe_gave_way {
     (@dog.training.nerve > old_nerve or @dog.training.nerve == 100)

@@ -25,6 +25,8 @@ pub data Sight {
 
 // There's nothing to see once every sheep is in the pen.
 pub fn look(from: Vector, flock: [Sheep]) -> Sight? {
+  claim (result is none) == flock.all(sheep => sheep.is_penned())
+
   loose = flock.filter(sheep => not sheep.is_penned())
   hindmost = try loose.max_by(sheep => sheep.position.distance_to(gate))
   nearest = try loose.min_by(sheep => sheep.position.distance_to(from))

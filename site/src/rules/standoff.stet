@@ -88,6 +88,8 @@ fn Standoff.outcome_of_diving(self, dog: Dog) -> Outcome {
 }
 
 pub fn Standoff.outcome_if_left_alone(self, dog: Dog) -> Outcome {
+  claim result != :called_off
+
   var rest = copy self
   loop {
     if rest.advance(dog, is_told_to_lie: false) is some(outcome) { return outcome }
