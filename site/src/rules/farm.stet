@@ -6,7 +6,7 @@ import ./ewe { Ewe }
 import ./field { Field, is_in_pen }
 import ./history { follows }
 import ./judge { Rival, place_of, rivals, score }
-import ./litter { Litter, Parent, litter_of, old_nell }
+import ./litter { Litter, Parent, is_newborn_of, litter_of, old_nell }
 import ./memory { Flock, is_alike_for_other_dogs }
 import ./outing { Outing, is_allowed, nothing_is_taken_back }
 import ./run { Run }
@@ -79,6 +79,13 @@ pub fn Farm.dogs(self) -> List<Dog> {
 pub fn Farm.luck(self) -> Int { @seed + 1_000_000 * (@year() * Month.all.size + Int(@month)) }
 
 pub fn Farm.litter(self) -> Litter {
+  // Last year's dog is the mother.
+  claim if @careers.last() is some(last) {
+    result.mother == Parent { name: last.dog.name, instincts: last.dog.instincts }
+  }
+
+  claim every pup in result.pups { is_newborn_of(pup, result.mother, result.father, @year()) }
+
   last = @careers.last() else return litter_of(old_nell, @year(), @luck())
   litter_of(Parent { name: last.dog.name, instincts: last.dog.instincts }, @year(), @luck())
 }
@@ -88,6 +95,8 @@ pub fn Farm.rivals_in(self, year: Int) -> List<Rival> { rivals(@seed + year) }
 pub fn Farm.place_in(self, year: Int, points: Int) -> Int { place_of(points, @rivals_in(year)) }
 
 pub fn Farm.keep_pup(edit self, index: Int) {
+  claim if old @pup is none { identical(@pup, old @litter().pups.get(index)) }
+
   if @pup is none { @pup = @litter().pups.get(index) }
 }
 
@@ -135,6 +144,11 @@ pub fn Farm.run(self) -> Run? {
       and run.scene.sheep.map(sheep => sheep.ewe) == Ewe.all.filter(ewe => outing.ewes.has(ewe))
   }
 
+  // She goes out as the farm knows her, to a flock that remembers all that it did.
+  claim if @outing is some(outing) and @pup is some(pup) {
+    identical(result, some(outing.replay(pup, @flock)))
+  }
+
   (try @outing).replay(try @pup, @flock)
 }
 
@@ -147,6 +161,9 @@ pub fn Farm.close_outing(edit self) {
     (old @outing is some(outing) and outing.ewes.has(ewe))
       or @flock.record(ewe, old @year()) == old @flock.record(ewe, @year())
   }
+
+  // The dogs of earlier years stay as they were.
+  claim every i, career in old @careers { identical(@careers.get(i), some(career)) }
 
   // An outing that hasn't ended can't be closed, and one that has can't be closed again.
   claim if old @run()?.ending is none { identical(self, old self) } else { @outing is none }

@@ -59,7 +59,16 @@ pub fn Field.obstacles(self) -> List<Obstacle> {
 // Where the sheep are grazing when the dog is sent.
 pub fn Field.grazing(self) -> Vector { at(0.0, @length * 0.88 - 9.0) }
 
-pub fn is_in_earshot(place: Vector) -> Bool { place.distance_to(post) <= earshot }
+pub fn is_in_earshot(place: Vector) -> Bool {
+  // A whistle carries fifty meters from the handler's post, in every direction.
+  claim if place.x.abs() <= 200.0 and place.y.abs() <= 200.0 {
+    (across, down) = (place.x - 12.5, place.y - 8.0)
+    squared = across * across + down * down
+    if result { squared <= 50.01 * 50.01 } else { squared >= 49.99 * 49.99 }
+  }
+
+  place.distance_to(post) <= earshot
+}
 
 // A sheep is inside once the whole of her is past the gate.
 pub fn is_in_pen(place: Vector) -> Bool {

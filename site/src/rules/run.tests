@@ -1,12 +1,30 @@
 import ./dog { Dog, Instincts }
 import ./ewe { Ewe }
-import ./field { Field }
+import ./field { Field, earshot, post }
 import ./helpers { left_alone, pup, schooled, start }
 import ./mind { Move }
+import ./vector { at }
 
 test "a schooled dog pens the sheep by herself, on every field" {
   run = left_alone(start(each(Field.all), pup(training: schooled), Ewe.all[..4], seed: each(1..4)))
   expect run.ending == some(:complete) and run.penned_count() == 4
+}
+
+test "every ewe starts the trial nearly twice as far off as a whistle carries" (seed: Int) {
+  for sheep in start(:trial, pup(), Ewe.all, seed: seed).scene.sheep {
+    expect sheep.position.distance_to(post) > 1.85 * earshot
+  }
+}
+
+test "a fetch runs out of time on its last tick, unless that tick pens the last sheep" {
+  (down, ending) = each((20.0, Ending.out_of_time), (-5.0, Ending.complete))
+  var scene = start(:paddock, pup(), [:clover, :button]).scene
+  scene.sheep[0].position = at(-3.0, -5.0)
+  scene.sheep[1].position = at(3.0, down)
+  scene.tick = 75 * 30 - 1
+  var run = Run(scene)
+  run.advance()
+  expect run.ending == some(ending)
 }
 
 test "a pup circles as widely as she was bred to" {
