@@ -6,7 +6,7 @@ import ./rules/ewe { Ewe }
 import ./rules/farm { Farm }
 import ./rules/helpers { good_whistle, left_alone, schooled }
 import ./rules/outing { Call, Outing }
-import ./rules/vector { at }
+import ./rules/vector { Vector, at }
 
 with test_tabs
 
@@ -147,6 +147,23 @@ test "the clock stops while the game is paused, and no whistle is heard" {
   expect tab.texts(role(:timer)) == ["1:11"]
 }
 
+// Hiding a tab takes the focus from its window.
+test "each time the window loses the focus, the outing is saved and waits for the player" {
+  tab = send_moss("Paddock", ["Clover", "Button"])
+  for time_left in ["1:14", "1:13"] {
+    wait(1400ms)
+    expect not tab.is_visible("Paused")
+    tab.hide()
+    tab.show()
+    wait(2s)
+    expect tab.is_visible("Paused") and tab.texts(role(:timer)) == [time_left]
+
+    // A save on the clock would be at a whole second.
+    expect (saved_farm(tab).outing?.ticks else 0) % 30 != 0
+    tab.click("Carry on")
+  }
+}
+
 test "a lost standoff can't be taken back by a reload, or by calling her home" {
   set_time_limit(120s)
   tab = send_moss("Paddock", ["Clover", "Duchess"])
@@ -190,6 +207,15 @@ fn out_with_duchess(calls: List<Call>, ticks: Int) -> Farm {
   outing = farm.outing else panic("she isn't out")
   farm.note_progress(Outing { ..outing, calls, ticks })
   farm
+}
+
+test "a standoff is saved on the tick that it's lost, and not at the next whole second" {
+  tab = open_farm(out_with_duchess([], 279))
+  tab.click("Carry on")
+  wait(500ms)
+  expect saved_farm(tab).outing?.ticks == 281
+  tab.reload()
+  expect tab.has_text(css(".verdicts"), "Moss backed down from Duchess.")
 }
 
 // A tab that the browser has frozen doesn't hear what the others save.
@@ -452,4 +478,34 @@ test "the map of a finished fetch has a green dot where she won a standoff" {
   point = whole_field(:trial).fit(at(box.width, box.height)).on_screen(won.place)
   color = tab.color_at(css(".field"), point.x, point.y)
   expect color.r < 60 and color.g > 95 and color.b < 60
+}
+
+// On the fell, the corner map is 110 pixels for 122 meters, and starts 22 down and 16 from the
+// right.
+fn color_on_map(tab: BrowserTab, place: Vector) -> (Int, Int, Int) {
+  right = tab.bounding_box(css(".field")).width - 16.0
+  scale = 110.0 / 122.0
+  color = tab.color_at(css(".field"), right + (place.x - 50.0) * scale, 22.0 + place.y * scale)
+  (color.r, color.g, color.b)
+}
+
+test "the corner map shows the dog, each ewe and the edge of earshot where they are" {
+  var farm = farm_with_moss()
+  farm.set_out(:fell, Set.of([Ewe.clover, Ewe.button]))
+  outing = farm.outing else panic("she isn't out")
+  farm.note_progress(Outing { ..outing, ticks: each(0, 210) })
+  scene = (farm.run() else panic("she isn't out")).scene
+  tab = open_farm(farm)
+  wait(1s)
+
+  black = (26, 25, 30)
+  white = (255, 255, 255)
+  expect color_on_map(tab, scene.runner.position) == black
+  for sheep in scene.sheep { expect color_on_map(tab, sheep.position) == white }
+
+  // The handler stands at (12.5, 8), and her whistle carries fifty meters.
+  green = (143, 184, 102)
+  blue = (127, 147, 163)
+  expect [at(12.5, 56.0), at(-35.5, 8.0)].all(place => color_on_map(tab, place) == green)
+  expect [at(12.5, 60.0), at(-39.5, 8.0)].all(place => color_on_map(tab, place) == blue)
 }
