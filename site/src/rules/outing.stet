@@ -77,6 +77,7 @@ pub fn Outing.replay(self, dog: Dog, flock: Flock) -> Run {
 
 fn Outing.start(self, dog: Dog, flock: Flock) -> Run {
   claim result.scene.sheep.map(sheep => sheep.ewe) == Ewe.all.filter(ewe => @ewes.has(ewe))
+  claim identical(result.scene.dog, dog) and identical(result.scene.flock, flock)
   claim every sheep in result.scene.sheep { @ewes.has(sheep.ewe) }
 
   Run(Scene(@field, dog, flock, Ewe.all.filter(ewe => @ewes.has(ewe)), @seed))

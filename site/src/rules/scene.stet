@@ -152,6 +152,12 @@ pub fn Scene.advance(edit self, obeying: Whistle?) {
   claim @has_open_mind()
     or identical(@intent, old @intent)
     or (obeying is none and old @standoff is none and @intent.move == @runner.move)
+
+  // What the two of them remember counts in each new standoff, give or take the ewe's mood.
+  claim if old @standoff is none and @standoff is some(standoff) {
+    (standoff.edge - edge_over(@dog, standoff.ewe, @flock.defiance(standoff.ewe, @dog))).abs() <= 5
+  }
+
   claim before Standoff.advance(_, _, is_told_to_lie) {
     is_told_to_lie == (obeying == some(:lie_down))
   }
@@ -173,6 +179,9 @@ pub fn Scene.advance(edit self, obeying: Whistle?) {
 }
 
 fn Scene.work(edit self, sight: Sight, obeying: Whistle?) {
+  proved require @standoff is none
+
+  claim follows(self, old self)
   claim if obeying is none { @intent.move == @runner.move } else { identical(@intent, old @intent) }
 
   move = if obeying is some(whistle) { whistle.move() } else { @own_move(sight) }
@@ -201,6 +210,15 @@ fn Scene.hold_standoff(edit self, sight: Sight, is_told_to_lie: Bool) {
   claim follows(self, old self)
   claim @has_open_mind() or identical(@intent, old @intent)
 
+  // It's settled on the tick that the contest is decided, and the way that it was decided.
+  claim every Standoff.advance(_, _, _) returned outcome {
+    if outcome is some(how) {
+      ended_in(how, self) == ended_in(how, old self) + 1
+    } else {
+      @standoff is not none
+    }
+  }
+
   var standoff = @standoff else return
   rival = @sheep.first_where(sheep => sheep.ewe == standoff.ewe) else panic("the ewe is out here")
   move: Move = if is_told_to_lie { :lie_down } else { :face }
@@ -210,6 +228,7 @@ fn Scene.hold_standoff(edit self, sight: Sight, is_told_to_lie: Bool) {
   @standoff = standoff
   if standoff.urge == full_will { @note(:rushed) }
   prove follows(self, old self)
+  prove every how: Outcome { ended_in(how, self) == ended_in(how, old self) }
   if outcome is some(how) { @settle(standoff.ewe, how) }
 }
 
@@ -237,6 +256,7 @@ fn Scene.settle(edit self, ewe: Ewe, outcome: Outcome) {
   spec old_defiance = old @flock.defiance(ewe, @dog)
 
   claim follows(self, old self)
+  claim ended_in(outcome, self) == ended_in(outcome, old self) + 1
   claim @has_open_mind()
   claim are_other_records_alike(@flock, old @flock, ewe, @dog.year)
   claim if outcome == :ewe_gave_way {
@@ -249,6 +269,14 @@ fn Scene.settle(edit self, ewe: Ewe, outcome: Outcome) {
       and @dog.training.nerve <= old_nerve
       and @dog.wary_of.has(ewe)
   }
+
+  // The player is told just what it did to each of them.
+  claim @events.last()?.what == some(:settled(Verdict {
+    ewe,
+    outcome,
+    nerve: @dog.training.nerve - old_nerve,
+    defiance: @flock.defiance(ewe, @dog) - old_defiance,
+  }))
 
   claim if outcome == :called_off { identical(@flock, old @flock) and identical(@dog, old @dog) }
 
@@ -277,6 +305,8 @@ fn Scene.settle(edit self, ewe: Ewe, outcome: Outcome) {
 
 // She gets used to a distance by working at it.
 fn Scene.stretch_range(edit self) {
+  claim follows(self, old self)
+
   is_stretched = @runner.position.distance_to(post) > sure_distance(@dog)
   has_room = @dog.training.range < @training_at_start.range + most_range_in_an_outing
   if is_stretched and has_room and @tick % 12 == 0 { _ = @dog.training.add(:range, 1) }

@@ -63,6 +63,24 @@ test "a standoff is still remembered if the ewe ends up in the pen in the middle
   expect run.ending == some(:complete) and run.scene.flock.record(:agnes, 1).stood_firm == 1
 }
 
+fn edge_in(run: Run) -> Int { run.scene.standoff?.edge else panic("no ewe is facing her") }
+
+test "a ewe who has won before is that much harder in the next outing" {
+  first = left_alone(facing(:mabel)).scene
+  expect first.flock.record(:mabel, 1) == Record { stood_firm: 2, defiance: 52 }
+
+  // The pup and the seed are as they were, so only what Mabel remembers is different.
+  var again = Run(Scene(:paddock, pup(patient), first.flock, [:mabel], 1))
+  advance_until(edit again, it => it.scene.standoff is not none)
+  expect edge_in(again) == edge_in(facing(:mabel)) - 16
+}
+
+test "a ewe stops challenging for the day once she has won twice" {
+  run = left_alone(start(:fell, pup(patient), [:duchess], seed: each(1..4)))
+  expect run.scene.verdicts().map(verdict => verdict.outcome)
+    == [:dog_backed_down, :dog_backed_down]
+}
+
 test "a ewe doesn't argue with a dog who has far outgrown her" {
   run = left_alone(start(:paddock, pup(training: Training { nerve: 60 }), [:clover, :button]))
   expect run.scene.verdicts().is_empty()

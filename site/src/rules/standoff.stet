@@ -1,6 +1,6 @@
 // A standoff is a contest of wills. The ewe's resolve and the dog's courage both drain, and
 // whoever runs out first backs down.
-import ./dog { Dog, Level }
+import ./dog { Dog, Level, Training }
 import ./ewe { Ewe }
 import ./ticks { ticks_a_second }
 
@@ -33,6 +33,17 @@ pub data Standoff {
 pub fn edge_over(dog: Dog, ewe: Ewe, defiance: Level) -> Int {
   presence = dog.training.nerve + 6 + dog.instincts.eye / 8
   presence - defiance - (if dog.wary_of.has(ewe) { wariness } else { 0 })
+}
+
+pub proof fn a_ewe_who_defies_her_more_is_harder(dog: Dog, ewe: Ewe, less: Level, more: Level) {
+  claim if less < more { edge_over(dog, ewe, more) < edge_over(dog, ewe, less) }
+}
+
+pub proof fn a_dog_with_more_nerve_is_stronger(dog: Dog, ewe: Ewe, defiance: Level, nerve: Level) {
+  claim if dog.training.nerve < nerve {
+    edge_over(dog, ewe, defiance)
+      < edge_over(Dog { ..dog, training: Training { ..dog.training, nerve } }, ewe, defiance)
+  }
 }
 
 pub table Odds | label: Str {

@@ -1,4 +1,4 @@
-import ./dog { Instincts, Training }
+import ./dog { Instincts }
 import ./helpers { pup }
 
 const patient = Instincts { width: 50, eye: 50, rush: 0 }
