@@ -1,4 +1,5 @@
 import ./dog { Instincts, Training }
+import ./field { Field }
 import ./helpers { advance_by, advance_until, left_alone, pup, start }
 import ./run { Run }
 
@@ -48,6 +49,18 @@ test "a whistle toward the spot behind the sheep teaches balance, and one away f
   (whistle, balance, lean) = each((Whistle.left, 14, 48), (Whistle.right, 9, 52))
   for _ in 0..5 { run.whistle(whistle) }
   expect run.scene.dog.training == Training { balance, lean }
+}
+
+test "whistles teach her less in an outing, the bigger the field is" {
+  (field, most) = each((Field.paddock, 20), (Field.orchard, 16), (Field.tarn, 12), (Field.fell, 8))
+  var scene = start(field, pup(), [:clover]).scene
+  scene.runner.move = :itch
+  for _ in 0..6 {
+    scene.hear(:lie_down)
+    scene.tick += 60
+  }
+
+  expect scene.dog.training.steadiness == 10 + most
 }
 
 test "on her own, she sets off on the side that she has been sent to most" {
