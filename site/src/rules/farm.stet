@@ -157,6 +157,7 @@ pub fn Farm.close_outing(edit self) {
   // What the flock knows of earlier dogs, and of those to come, is never disturbed.
   claim is_alike_for_other_dogs(@flock, old @flock, old @year())
 
+  // A ewe who stayed at home keeps her record with this year's dog too.
   claim every ewe: Ewe {
     (old @outing is some(outing) and outing.ewes.has(ewe))
       or @flock.record(ewe, old @year()) == old @flock.record(ewe, @year())

@@ -18,6 +18,7 @@ pub spec fn follows(now: Scene, before: Scene) -> Bool {
     }
 }
 
+// One stretch of play after another is a stretch of play.
 pub proof fn follows_on(last: Scene, middle: Scene, first: Scene) {
   require follows(last, middle), follows(middle, first)
 
@@ -49,6 +50,7 @@ spec fn is_left_be(now: Scene, before: Scene, ewe: Ewe) -> Bool {
     and now.flock.record(ewe, before.dog.year) == before.flock.record(ewe, before.dog.year)
 }
 
+// How many standoffs have ended this way, with any ewe.
 pub spec fn ended_in(outcome: Outcome, scene: Scene) -> Int {
   scene.events.count(event => event.what is :settled(verdict) and verdict.outcome == outcome)
 }

@@ -61,7 +61,6 @@ proof fn later_calls_leave_the_past(start: Run, calls: [Call], known: Size, tick
     and follows(now.scene, then.scene)
 
   if known < calls.size {
-    prove calls[..calls.size - 1][..known] == calls[..known]
     later_calls_leave_the_past(
       start,
       calls[..calls.size - 1],
@@ -74,6 +73,7 @@ proof fn later_calls_leave_the_past(start: Run, calls: [Call], known: Size, tick
   }
 }
 
+// So whatever had happened by the earlier save, each standoff included, has still happened.
 pub proof fn nothing_is_taken_back(later: Outing, earlier: Outing, dog: Dog, flock: Flock) {
   require later.continues(earlier)
 

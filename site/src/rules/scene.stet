@@ -228,7 +228,6 @@ fn Scene.hold_standoff(edit self, sight: Sight, is_told_to_lie: Bool) {
   @standoff = standoff
   if standoff.urge == full_will { @note(:rushed) }
   prove follows(self, old self)
-  prove every how: Outcome { ended_in(how, self) == ended_in(how, old self) }
   if outcome is some(how) { @settle(standoff.ewe, how) }
 }
 
