@@ -5,7 +5,7 @@ and both she and the flock remember who backed down.
 
 Pick a pup from a litter of three. Each month from April to September, choose a field and two to
 four ewes, and guide her with three whistles: **←** left, **→** right and **↓** lie down, or the
-buttons on the field. **P** pauses. In October she has to fetch all eight ewes from twice as far as
+buttons on the field. **P** pauses. In October she has to fetch all eight ewes from about twice as far as
 your whistle carries. Then you can raise one of her pups. A year takes about ten minutes, and the
 farm is saved in the browser as you go.
 
@@ -18,54 +18,77 @@ It's written in Stet, whose pages are experimental. It has only been tried in Ch
 
 ## Its rules
 
-These are proved, for the code in site/src/rules.
+These are proved, for the code in site/src/rules. A proof says nothing of a call that panics or never
+ends.
 
 - **A fetch is complete only when every sheep is inside the pen,** and it's complete on the first
-  tick that they are. It has as many sheep as were picked, and the trial gives points only for a
-  complete fetch.
+  tick that they are. A sheep in the gateway isn't inside, and one who's wholly past it is. The trial
+  gives points only for a complete fetch of all eight.
+- **The sheep in the field are the ones who were picked,** each of them once, from start to finish.
+  That's two to four for a practice.
 - **Out of earshot, a whistle changes nothing at all,** and the dog is under no order there, not even
-  one that she heard on her way out. In earshot, a whistle always becomes her order.
-- **Each ewe has her own record with each dog.** Settling a standoff changes no other record, no
-  outing touches a record with another dog, and no two dogs are known by the same number.
+  one that she heard on her way out. Earshot is fifty meters from the handler, to a centimeter.
+- **There, or in silence, each move is her own.** She waits at the start, faces a ewe in a standoff,
+  backs away from one who has beaten her, or makes a move that mind.stet chose from what she is and
+  what she saw. That code is never given a whistle, though it knows her last move, so she may keep
+  circling the way that she was sent.
+- **In earshot, she takes the move that's whistled,** until its time is up, another whistle replaces
+  it or she runs out of earshot. In a standoff, lying down is the only one that she can take. Where a
+  move carries her is only tested.
+- **Each ewe has her own record with each dog,** which is the tally of the standoffs that she has won
+  and lost against that dog. A ewe who stayed at home keeps hers, no outing touches a record with
+  another dog, and no two dogs are known by the same number.
 - **When a ewe gives way, the dog's nerve rises,** unless it's already 100, and a more defiant ewe
   never teaches less.
 - **When the dog backs down, that ewe's defiance of her rises,** unless it's already 100. The dog
   gains no nerve, and becomes wary of that ewe.
-- **The farm keeps what an outing taught** the dog and the flock.
+- **Nerve, defiance and wariness change at no other time,** and each new standoff starts from them.
+  More nerve gives the dog a greater edge, and more defiance a smaller one. Every standoff that starts
+  has been won, lost or called off by the time the fetch ends.
+- **A standoff that has been saved can't be taken back.** Each later save of an outing replays all
+  that the one before did, and closing the outing keeps all that it taught the dog and the flock.
 - **A pup inherits each instinct** to within 35 points of her parents' average, and none of their
-  training. No outing changes an instinct.
+  training. Her mother is last year's dog. No outing changes an instinct.
 
 These are only tested.
 
-- How the animals move, how far earshot reaches, and that nobody gets through a wall.
-- That the moves she chooses for herself follow her instincts and her training. The code that
-  chooses them, in mind.stet, is never given a whistle.
-- Who wins a standoff, and that every standoff which starts ends up in the record.
-- What whistles teach, the judge's marks and placings, and that last year's dog is the next mother.
+- How the animals move, that nobody gets through a wall, and that the trial starts beyond earshot.
+- That the moves she chooses for herself follow her instincts and her training.
+- Who wins a standoff from a given edge, and when a ewe starts one.
+- What whistles teach, the judge's marks and placings, and the turning of the months.
 - That a season is fair. Any of the first pups can be brought on to win, and a simulated handler
   scores far better for picking ewes that stretch her and for whistling well.
-- The page: its figures, its controls, a few points of its picture, reloading in the middle of an
-  outing, two tabs at once and a phone's screen.
+- That the page saves a standoff on the tick that it ends, saves an outing as it was played, and asks
+  before it starts a new farm.
+- The rest of the page: its figures, its controls, a few points of its picture and of the corner map,
+  pausing when its window loses the focus, reloading in the middle of an outing, two tabs at once, a
+  tab that has missed another's saves, and a phone's screen.
 
-Nothing checks how it sounds, the little map in the corner, or that it pauses when its window loses the focus.
+These are checked as it runs. A saved farm is read only if its dogs' years, its month and its outing's
+plan fit together, and otherwise a new one is started. Its records aren't checked, so editing the save
+by hand can undo a standoff. So can a reload, if the browser had no room to save it.
+
+Nothing checks how it sounds.
 
 ## Where the brief was silent
 
 - Left and right are the dog's own, so left is clockwise. The pen is at the top, so they match the
   screen whenever she's behind the sheep, and an L and an R beside her show the way.
 - Left or right calls her off a standoff, after its first second. That counts as backing down if she
-  has less than half her courage. If a fetch runs out of time, or is stopped while she's out of
+  has less than half her courage. If a fetch ends by itself, or is stopped while she's out of
   earshot, the standoff runs its course.
 - A ewe stops challenging for the day once she has given way, or has won twice. One whom the dog has
   far outgrown doesn't challenge at all.
 - An outing is saved as its plan and its whistles, and is played again from those after a reload. So
-  a standoff can't be taken back, and a change to the rules can alter an outing that's half done.
+  a standoff can't be taken back, and a change to the rules can alter an outing that's half done. If
+  two tabs disagree about an outing, the one that saved first stands, and the other takes it up.
 
 ## The code
 
 | In site/src | |
 |-|-|
 | rules/ | The whole game, with no vars or views. Start at run.stet, and then scene.stet and farm.stet. |
+| rules/history, rules/retelling | For proofs alone: what any stretch of play may change, and why a later save takes nothing back. |
 | paint/ | The canvas. Each animal is a heap of balls and rods, so there are no pictures to load. |
 | home, plan, session, backdrop | The saved farm, the next outing, the present one, and the field between outings. |
 | app, stage, hud, panels/ | The views. |
