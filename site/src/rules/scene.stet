@@ -140,13 +140,11 @@ fn Scene.learn(edit self, lesson: Lesson) {
 // With no whistle to obey, she chooses for herself.
 pub fn Scene.advance(edit self, obeying: Whistle?) {
   claim follows(self, old self)
-  claim if old @has_loose_sheep() {
-    if obeying is some(whistle) {
-      has_obeyed(self, old self, whistle)
-    } else {
-      has_pleased_herself(self, old self)
-    }
+  claim if old @has_loose_sheep() and obeying is some(whistle) {
+    has_obeyed(self, old self, whistle)
   }
+
+  claim if old @has_loose_sheep() and obeying is none { has_pleased_herself(self, old self) }
 
   // Only a move that she makes of her own accord can become her plan for the ticks to come.
   claim @has_open_mind()
@@ -243,6 +241,7 @@ pub fn Scene.see_out_standoff(edit self) {
   claim follows(self, old self) and @standoff is none
   claim @has_open_mind() or identical(@intent, old @intent)
   claim ended_in(:called_off, self) == ended_in(:called_off, old self)
+  claim identical(@runner, old @runner) and @tick == old @tick
 
   if @standoff is some(standoff) { @settle(standoff.ewe, standoff.outcome_if_left_alone(@dog)) }
 }
