@@ -1,4 +1,5 @@
 import ./dog { Instincts, Training }
+import ./ewe { Ewe }
 import ./field { Field }
 import ./helpers { advance_by, advance_until, left_alone, pup, start }
 import ./run { Run }
@@ -92,4 +93,17 @@ test "whatever is whistled out of earshot, she does just what she'd have done in
   }
 
   expect noisy.scene.runner == silent.scene.runner and noisy.scene.dog == silent.scene.dog
+}
+
+test "one whistle at the start of the trial doesn't steer her once she's out of earshot" {
+  (lean, whistle, habit) =
+    each((30, Whistle.right, Move.flank(:left)), (70, Whistle.left, Move.flank(:right)))
+  var run = start(:trial, pup(training: Training { lean, range: 100 }), Ewe.all)
+  run.whistle(whistle)
+  advance_until(edit run, it => not it.can_hear())
+
+  // For as long as she could hear, she kept to the way that she was sent.
+  expect run.scene.runner.move == whistle.move()
+  advance_by(edit run, 7)
+  expect run.scene.runner.move == habit
 }
