@@ -52,6 +52,19 @@ pub fn choose(dog: Dog, situation: Situation, edit dice: Rng) -> Intent {
   intend(:walk_up, moment)
 }
 
+fn choice_after(side: Side, dog: Dog, situation: Situation, take dice: Rng) -> Intent {
+  var luck = copy dice
+  choose(dog, Situation { ..situation, last_move: :flank(side) }, edit luck)
+}
+
+// The way that she's circling may be the way that she was sent. So out of earshot, she has to make
+// the same choice whichever way that is.
+pub proof fn no_whistle_steers_her_from_afar(dog: Dog, situation: Situation, dice: Rng) {
+  claim if situation.distance_from_handler > 50.0 {
+    choice_after(:left, dog, situation, dice) == choice_after(:right, dog, situation, dice)
+  }
+}
+
 // Each impulse has a rate, which is how many times a second she'd give in to it.
 fn impulse(dog: Dog, situation: Situation, edit dice: Rng) -> Intent? {
   sight = situation.sight

@@ -103,6 +103,7 @@ pub spec fn has_pleased_herself(now: Scene, before: Scene) -> Bool {
     last choose(chooser, situation, _) returned intent
       and identical(chooser, before.dog)
       and identical(some(situation.sight), before.sight())
+      and identical(situation.distance_from_handler, before.runner.position.distance_to(post))
       and now.runner.move == intent.move
   }
 }
@@ -181,6 +182,7 @@ fn Scene.work(edit self, sight: Sight, obeying: Whistle?) {
 
   claim follows(self, old self)
   claim if obeying is none { @intent.move == @runner.move } else { identical(@intent, old @intent) }
+  claim if obeying is some(whistle) { @runner.move == whistle.move() }
 
   move = if obeying is some(whistle) { whistle.move() } else { @own_move(sight) }
   if move != @runner.move and move == :rush { @note(:rushed) }
@@ -207,6 +209,7 @@ fn Scene.meet_challenge(edit self) {
 fn Scene.hold_standoff(edit self, sight: Sight, is_told_to_lie: Bool) {
   claim follows(self, old self)
   claim @has_open_mind() or identical(@intent, old @intent)
+  claim old @standoff is none or @runner.move == if is_told_to_lie { Move.lie_down } else { :face }
 
   // It's settled on the tick that the contest is decided, and the way that it was decided.
   claim every Standoff.advance(_, _, _) returned outcome {
@@ -303,7 +306,7 @@ fn Scene.settle(edit self, ewe: Ewe, outcome: Outcome) {
 
 // She gets used to a distance by working at it.
 fn Scene.stretch_range(edit self) {
-  claim follows(self, old self)
+  claim follows(self, old self) and identical(@runner, old @runner)
 
   is_stretched = @runner.position.distance_to(post) > sure_distance(@dog)
   has_room = @dog.training.range < @training_at_start.range + most_range_in_an_outing

@@ -1,4 +1,4 @@
-import ./dog { Instincts, Training }
+import ./dog { Instincts, Level, Training }
 import ./ewe { Ewe }
 import ./field { Field }
 import ./helpers { advance_by, advance_until, left_alone, pup, start }
@@ -106,4 +106,29 @@ test "one whistle at the start of the trial doesn't steer her once she's out of 
   expect run.scene.runner.move == whistle.move()
   advance_by(edit run, 7)
   expect run.scene.runner.move == habit
+}
+
+data Turn { whistle: Whistle, then_ticks: u8 }
+
+test "whatever she heard on her way out, beyond earshot her outrun is on her favored side" (
+  turns: List<Turn>,
+  instincts: Instincts,
+  lean: Level,
+  seed: u8,
+) {
+  var run = start(:trial, pup(instincts, Training { lean }), [:clover, :button], seed: seed)
+  for turn in turns {
+    if not run.can_hear() or run.scene.tick > 1_500 { break }
+    run.whistle(turn.whistle)
+    advance_by(edit run, turn.then_ticks % 30)
+  }
+
+  // She finishes the move that she's making, which takes a fifth of a second.
+  advance_until(edit run, it => not it.can_hear())
+  advance_by(edit run, 6)
+  habit = Move.flank(if run.scene.dog.training.lean <= 50 { :left } else { :right })
+  while off_balance(run).abs() > 2.7 {
+    run.advance()
+    expect run.scene.runner.move == habit or run.scene.runner.move == :look_back
+  }
 }
