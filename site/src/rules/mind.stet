@@ -1,7 +1,8 @@
-// How the dog makes up her own mind. Nothing here can know of a whistle: she has only her
-// instincts, her training and what she sees.
+// How the dog makes up her own mind. Nothing here is given a whistle: she has only her instincts,
+// her training, what she sees and the move that she has just made.
 import random { Rng }
 import ./dog { Dog, share }
+import ./field { earshot }
 import ./sight { Side, Sight, side_to_close }
 import ./ticks { ticks_in }
 
@@ -91,9 +92,10 @@ fn impulse(dog: Dog, situation: Situation, edit dice: Rng) -> Intent? {
 fn side_to_circle(dog: Dog, situation: Situation) -> Side? {
   off = situation.sight.off_balance
 
-  // From the wrong side of the sheep either way round will do, so habit decides.
+  // From the wrong side of the sheep either way round will do. She keeps to the way that she was
+  // sent for as long as she can hear her handler, and otherwise habit decides.
   if off.abs() > 2.0 {
-    return if situation.last_move is :flank(side) {
+    return if situation.distance_from_handler <= earshot and situation.last_move is :flank(side) {
       side
     } else if off.abs() > 2.6 {
       favored_side(dog)
