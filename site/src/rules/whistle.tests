@@ -132,3 +132,14 @@ test "whatever she heard on her way out, beyond earshot her outrun is on her fav
     expect run.scene.runner.move == habit or run.scene.runner.move == :look_back
   }
 }
+
+test "a key that's held down as she sets off at the trial doesn't undo a summer's habit" {
+  var run = start(:trial, pup(training: Training { lean: 36, range: 100 }), Ewe.all)
+  while run.can_hear() {
+    run.whistle(:right)
+    advance_by(edit run, 12)
+  }
+
+  advance_by(edit run, 7)
+  expect run.scene.runner.move == :flank(:left)
+}
