@@ -143,3 +143,29 @@ test "a key that's held down as she sets off at the trial doesn't undo a summer'
   advance_by(edit run, 7)
   expect run.scene.runner.move == :flank(:left)
 }
+
+fn taught_by_whistles(run: Run) -> List<Int> {
+  training = run.scene.dog.training
+  [training.balance, training.steadiness, training.lean]
+}
+
+test "however she's whistled, nothing that it teaches her changes twice in two seconds" (
+  field: Field,
+  instincts: Instincts,
+  turns: List<Turn>,
+  seed: u8,
+) {
+  var run = start(field, pup(instincts), [:clover, :mabel], seed: seed)
+  var changed_at = [-60; 3]
+  for turn in turns {
+    before = taught_by_whistles(run)
+    run.whistle(turn.whistle)
+    for i, amount in taught_by_whistles(run) {
+      if amount == before[i] { continue }
+      expect run.scene.tick >= changed_at[i] + 60
+      changed_at[i] = run.scene.tick
+    }
+
+    advance_by(edit run, turn.then_ticks % 90)
+  }
+}
