@@ -15,7 +15,7 @@ import ./ticks { ticks_a_second }
 import ./vector { Vector, at }
 import ./whistle { Lesson, Whistle }
 
-// A lesson in a skill takes a while to sink in, so a flurry of whistles teaches no more than one.
+// A lesson or a habit takes a while to sink in, so a flurry of whistles teaches no more than one.
 const ticks_between_lessons = 2 * ticks_a_second
 const ticks_between_standoffs = 2 * ticks_a_second
 const most_range_in_an_outing = 24
@@ -37,6 +37,7 @@ pub data Scene {
   tick: Int = 0,
   training_at_start: Training,
   next_lesson_ticks: Map<Skill, Int> = Map(),
+  next_lean_tick: Int = 0,
   events: List<Event> = [],
   trail: List<Footprint> = [],
 }
@@ -120,12 +121,14 @@ pub fn Scene.hear(edit self, whistle: Whistle) {
     return
   }
 
+  if whistle != :lie_down and @tick >= @next_lean_tick {
+    @dog.training.lean = level(@dog.training.lean + (if whistle == :left { -2 } else { 2 }))
+    @next_lean_tick = @tick + ticks_between_lessons
+  }
+
   skill: Skill = if whistle == :lie_down { :steadiness } else { :balance }
   if @tick < (@next_lesson_ticks.get(skill) else 0) { return }
   if whistle.lesson(sight, @is_about_to_rush()) is some(lesson) { @learn(lesson) }
-  if whistle != :lie_down {
-    @dog.training.lean = level(@dog.training.lean + (if whistle == :left { -2 } else { 2 }))
-  }
 }
 
 fn Scene.learn(edit self, lesson: Lesson) {
