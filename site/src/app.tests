@@ -4,8 +4,10 @@ import ./paint/camera { whole_field }
 import ./rules/dog { Training }
 import ./rules/ewe { Ewe }
 import ./rules/farm { Farm }
-import ./rules/helpers { good_whistle, left_alone, schooled }
+import ./rules/field { Field }
+import ./rules/helpers { advance_until, good_whistle, left_alone, schooled }
 import ./rules/outing { Call, Outing }
+import ./rules/run { Run }
 import ./rules/vector { Vector, at }
 
 with test_tabs
@@ -413,6 +415,37 @@ test "a key that's held down keeps her lying down" {
     expect tab.texts(css(".obeyed")) == ["Lie down"]
     tab.key_repeat("down")
   }
+}
+
+// Plays on from three ticks before the condition is first met, in an outing with no whistles.
+fn open_just_before(field: Field, condition: fn(Run) -> Bool) -> BrowserTab {
+  var farm = farm_with_moss()
+  farm.set_out(field, Set.of([Ewe.clover, Ewe.duchess]))
+  var run = farm.run() else panic("she isn't out")
+  advance_until(edit run, condition)
+  outing = farm.outing else panic("she isn't out")
+  farm.note_progress(Outing { ..outing, ticks: run.scene.tick - 3 })
+  tab = open_farm(farm)
+  tab.click("Carry on")
+  tab
+}
+
+test "a whistle that came too soon to call her off doesn't use up the one after it" {
+  tab = open_just_before(:paddock, it => it.scene.standoff?.age == 30)
+  tab.press("left")
+  expect tab.count(css(".contest")) == 1
+  wait(250ms)
+  tab.press("left")
+  expect tab.texts(css(".verdicts li")) == ["Moss was called off Duchess in time."]
+}
+
+test "a whistle that she couldn't hear doesn't use up the one after it" {
+  tab = open_just_before(:tarn, it => it.scene.tick > 300 and it.can_hear())
+  tab.press("down")
+  expect tab.is_visible("On her own")
+  wait(250ms)
+  tab.press("down")
+  expect tab.is_visible("In earshot") and tab.texts(css(".obeyed")) == ["Lie down"]
 }
 
 test "the bars of a standoff show each side's own will" {
