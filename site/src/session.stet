@@ -4,13 +4,11 @@ import ./pace { Pace }
 import ./rules/ewe { Ewe }
 import ./rules/field { Field }
 import ./rules/outing { Call, Outing }
+import ./rules/repeats { is_idle_repeat }
 import ./rules/run { Run }
 import ./rules/ticks { ticks_a_second }
 import ./rules/whistle { Whistle }
 import ./sound
-
-// A key that's held down repeats far faster than anyone could whistle.
-const ticks_between_repeats = 12
 
 pub var run: Run? = home.farm.run()
 pub var calls: List<Call> = home.farm.outing?.calls else []
@@ -48,15 +46,11 @@ pub fn begin(field: Field, ewes: Set<Ewe>) {
 
 pub fn whistle(whistle: Whistle) {
   if not @is_playing { return }
-  tick = @run?.scene.tick else return
-  if @calls.last() is some(last)
-      and last.whistle == whistle
-      and tick < last.tick + ticks_between_repeats {
-    return
-  }
+  played = @run else return
+  if is_idle_repeat(whistle, @calls, played) { return }
 
   known = event_count()
-  @calls.push(Call { tick, whistle })
+  @calls.push(Call { tick: played.scene.tick, whistle })
   if edit @run is some(run) { run.whistle(whistle) }
   sound.blow(whistle)
   announce_since(known)

@@ -1,0 +1,25 @@
+// A key that's held down repeats far faster than anyone could whistle, so most of its repeats are
+// left out.
+import ./outing { Call }
+import ./run { Run }
+import ./whistle { Whistle }
+
+const ticks_between_repeats = 12
+
+pub fn is_idle_repeat(whistle: Whistle, earlier: [Call], run: Run) -> Bool {
+  last = earlier.last() else return false
+  last.whistle == whistle and run.scene.tick < last.tick + ticks_between_repeats
+}
+
+fn after(whistle: Whistle, take run: Run) -> Run {
+  var next = copy run
+  next.whistle(whistle)
+  next
+}
+
+// A whistle that's left out wouldn't have given her a new order, or called her off a standoff.
+pub proof fn no_telling_whistle_is_left_out(whistle: Whistle, earlier: [Call], run: Run) {
+  claim if is_idle_repeat(whistle, earlier, run) and after(whistle, run) returns next {
+    next.order?.whistle == run.order?.whistle and identical(next.scene.standoff, run.scene.standoff)
+  }
+}
