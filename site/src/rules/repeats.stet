@@ -8,7 +8,15 @@ const ticks_between_repeats = 12
 
 pub fn is_idle_repeat(whistle: Whistle, earlier: [Call], run: Run) -> Bool {
   last = earlier.last() else return false
-  last.whistle == whistle and run.scene.tick < last.tick + ticks_between_repeats
+  is_repeat = last.whistle == whistle and run.scene.tick < last.tick + ticks_between_repeats
+  is_repeat and not would_tell(whistle, run)
+}
+
+// The one before may have come when she couldn't hear, or too soon to call her off.
+fn would_tell(whistle: Whistle, run: Run) -> Bool {
+  calls_her_off =
+    whistle != :lie_down and run.scene.standoff is some(standoff) and standoff.has_set_in()
+  run.can_hear() and (run.order?.whistle != some(whistle) or calls_her_off)
 }
 
 fn after(whistle: Whistle, take run: Run) -> Run {
