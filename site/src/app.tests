@@ -417,6 +417,20 @@ test "a key that's held down keeps her lying down" {
   }
 }
 
+test "holding P down pauses once, however long it's held" {
+  tab = send_moss("Paddock", ["Clover", "Button"])
+  wait(1s)
+  tab.key_down("p")
+  for _ in 0..3 {
+    tab.key_repeat("p")
+    expect tab.is_visible("Paused")
+  }
+
+  tab.key_up("p")
+  tab.press("p")
+  expect not tab.is_visible("Paused")
+}
+
 // Plays on from three ticks before the condition is first met, in an outing with no whistles.
 fn open_just_before(field: Field, condition: fn(Run) -> Bool) -> BrowserTab {
   var farm = farm_with_moss()
