@@ -19,6 +19,7 @@ pub fn press(event: KeyEvent) {
   action = @listener.press(event, commands) else return
   match action {
     :whistle(whistle) => session.whistle(whistle)
+    :toggle_pause if event.repeat => {}
     :toggle_pause => if session.is_paused { session.resume() } else { session.pause() }
   }
 }
