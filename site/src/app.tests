@@ -230,6 +230,16 @@ test "a tab that missed another's whistles can't save over them, and catches up"
   expect saved_farm(tab).outing == ahead.outing and tab.is_visible("Paused")
 }
 
+// Its first tick brings a save, which is refused, and five more are due in the same frame.
+test "a tab that catches up in the middle of a frame plays no further" {
+  tab = open_farm(out_with_duchess([], 29))
+  ahead = out_with_duchess([Call { tick: 5, whistle: :right }], 28)
+  tab.store(:local, "farm", json.encode(ahead), is_heard: false)
+  tab.click("Carry on")
+  wait(1s)
+  expect saved_farm(tab).outing == ahead.outing and tab.is_visible("Paused")
+}
+
 test "a tab that missed a whole month doesn't play last month's outing into this one" {
   var farm = out_with_duchess([], 100_000)
 
