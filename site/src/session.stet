@@ -84,6 +84,9 @@ fn announce_since(first: Int) {
 
 // Anything that happens is saved at once, so that a reload can't take it back.
 fn step() {
+  // Nothing moves while the game is paused, whatever paused it.
+  claim if old @is_paused { identical(@run, old @run) }
+
   known = event_count()
   if edit @run is some(run) { run.advance() }
   announce_since(known)
