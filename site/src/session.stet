@@ -87,6 +87,7 @@ fn step() {
   // Nothing moves while the game is paused, whatever paused it.
   claim if old @is_paused { identical(@run, old @run) }
 
+  if not @is_playing { return }
   known = event_count()
   if edit @run is some(run) { run.advance() }
   announce_since(known)
@@ -100,9 +101,7 @@ task keep_time {
 
   @pace = Pace()
   loop {
-    for _ in 0..@pace.ticks_due(await Window.next_frame()) {
-      if @is_under_way { step() }
-    }
+    for _ in 0..@pace.ticks_due(await Window.next_frame()) { step() }
   }
 }
 
