@@ -43,6 +43,9 @@ aside > footer button { flex: 1; min-height: 2.75rem; font-size: 1rem; }
 .sheet hgroup p, .hint { color: var(--faded); }
 .hint { font-size: 0.85rem; }
 
+/* Stet's notices would otherwise come up at the foot of the window, over the whistles. */
+#notices { top: 0.25rem; bottom: auto; }
+
 /* Cards to choose from */
 
 .choices { display: grid; gap: 0.45rem; }

@@ -496,7 +496,7 @@ test "the game goes on when the browser has no room to save it" {
   expect tab.is_visible("May practice")
 }
 
-test "the warning that a save has failed covers no whistle or other control, on any screen" {
+test "the warning that a save has failed covers nothing that's needed in play, on any screen" {
   (width, height) = each((1280, 800), (360, 640), (667, 375), (844, 390))
   tab = send_moss("Paddock", ["Clover", "Button"])
   tab.resize(width, height)
@@ -505,7 +505,7 @@ test "the warning that a save has failed covers no whistle or other control, on 
   expect tab.has_text(role(:alert), "couldn't be saved")
   warning = tab.bounding_box(css("#notices"))
   expect warning.y >= 0.0 and warning.y + warning.height <= F64(height)
-  for control in tab.bounding_boxes(css(".whistles button, aside > footer button")) {
+  for control in tab.bounding_boxes(css(".readings, .whistles, aside > footer button")) {
     expect not control.overlaps(warning)
   }
 }
