@@ -517,6 +517,21 @@ test "a save that breaks the rules starts a new farm" {
   expect tab.is_visible("Choose your pup")
 }
 
+test "a player whose save can't be read is told so, before anything replaces it" {
+  warning = "Your saved farm couldn't be read, so this is a new one."
+  good = json.encode(farm_with_moss())
+  damaged =
+    each(good.first_bytes(40), good.replace(`"year":1`, `"year":5`), good.replace("april", "march"))
+  tab = open_farm(Farm(7))
+  expect not tab.is_visible(warning)
+  tab.store(:local, "farm", damaged)
+  tab.reload()
+  expect tab.is_visible(warning) and tab.stored(:local, "farm") == some(damaged)
+
+  tab.click("Keep Fly")
+  expect not tab.is_visible(warning) and tab.stored(:local, "farm.unread") == some(damaged)
+}
+
 test "clicking about at random never breaks the page" {
   set_time_limit(120s)
   open_farm(each(Farm(7), schooled_farm())).run_random_steps(60)
