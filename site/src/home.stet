@@ -16,6 +16,7 @@ var first_seed = new_seed()
 live saved = storage.slot("farm", Farm(@first_seed), on.outside_change: session.load())
 
 pub live farm = @saved.value
+pub live is_save_unreadable = @saved.is_unreadable
 pub live litter = @farm.litter()
 
 // The pup that's being looked at, before one is kept.

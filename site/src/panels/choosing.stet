@@ -36,6 +36,9 @@ pub view Choosing() {
     </p>
   </div>
   <footer>
+    if home.is_save_unreadable {
+      <p class="caution" role="alert">"Your saved farm couldn't be read, so this is a new one."</p>
+    }
     <button class="primary" on.click={home.keep_candidate()}>
       "Keep {home.litter.pups[home.candidate].name}"
     </button>
