@@ -14,3 +14,6 @@ expect warning_for(:paddock, [:mabel, :agnes]).starts_with("Agnes is likely to s
 expect warning_for(:fell, [:mabel, :thistle]).starts_with("Thistle may turn on her out of earshot")
 expect warning_for(:paddock, [:clover]).starts_with("None of these")
 expect warning_for(:orchard, [:mabel], month: :july).starts_with("The trial is near")
+
+expect warning_for(:orchard, [:mabel, :thistle])
+  .starts_with("Thistle may turn on her out of earshot")
