@@ -1,5 +1,6 @@
 import ./rules/dog { Training }
-import ./rules/helpers { pup }
+import ./rules/field { practice_fields }
+import ./rules/helpers { pup, start }
 
 // With this nerve, she meets a ewe with 42.
 fn warning_for(field: Field, ewes: [Ewe], month: Month = :april) -> Text {
@@ -17,3 +18,19 @@ expect warning_for(:orchard, [:mabel], month: :july).starts_with("The trial is n
 
 expect warning_for(:orchard, [:mabel, :thistle])
   .starts_with("Thistle may turn on her out of earshot")
+
+test "if a ewe who needs the handler's help turns out of earshot, the plan had warned of it" (
+  seed: u8,
+) {
+  (field, ewe) = (each(practice_fields), each(Ewe.pansy, Ewe.thistle, Ewe.duchess))
+  dog = pup(training: Training { nerve: ewe.stubbornness - 16 })
+  outlook = Outlook { dog, flock: Flock(), month: :april }
+  expect outlook.odds(ewe) == :hard
+
+  var run = start(field, dog, [:clover, ewe], seed: seed)
+  while run.ending is none and run.scene.standoff?.ewe != some(ewe) { run.advance() }
+  if run.ending is none and not run.can_hear() {
+    expect outlook.warning(field, [:clover, ewe])
+      == "{ewe.label} may turn on her out of earshot, where you can't help."
+  }
+}
