@@ -18,8 +18,8 @@ pub fn Outlook.warning(self, field: Field, ewes: [Ewe]) -> Text? {
     return "{ewe.label} is likely to see her off, and will remember it."
   }
 
-  is_far = field is :tarn | :fell
-  if is_far and ewes.first_where(ewe => @odds(ewe) == :hard) is some(ewe) {
+  // Only the paddock is all in earshot.
+  if field != :paddock and ewes.first_where(ewe => @odds(ewe) == :hard) is some(ewe) {
     return "{ewe.label} may turn on her out of earshot, where you can't help."
   }
 
@@ -27,6 +27,7 @@ pub fn Outlook.warning(self, field: Field, ewes: [Ewe]) -> Text? {
     return "None of these will stand up to her, so she'll gain no nerve."
   }
 
+  is_far = field is :tarn | :fell
   if not is_far and Int(@month) >= Int(Month.july) and @dog.training.range < 60 {
     return "The trial is near, and she's still not used to working far out."
   }
