@@ -128,7 +128,11 @@ test "whatever she heard on her way out, beyond earshot her outrun is on her fav
   advance_by(edit run, 6)
   habit = Move.flank(if run.scene.dog.training.lean <= 50 { :left } else { :right })
   while off_balance(run).abs() > 2.7 {
+    gap = run.scene.sight()?.gap else panic("the sheep are still out")
     run.advance()
+
+    // Close to the sheep, the urge to dive in may end her outrun.
+    if gap <= 13.0 and run.scene.runner.move == :itch { break }
     expect run.scene.runner.move == habit or run.scene.runner.move == :look_back
   }
 }
