@@ -26,6 +26,15 @@ pub fn litter_of(mother: Parent, year: Int, seed: Int) -> Litter {
   claim result.pups.size == 3 and result.mother == mother
   claim every pup in result.pups { is_newborn_of(pup, result.mother, result.father, year) }
 
+  // That bound is wide enough for a pup who owed nothing to her mother, and this one isn't.
+  claim every i, pup in result.pups {
+    (width, eye, rush) = leanings[i]
+    (hers, mothers, fathers) = (pup.instincts, mother.instincts, result.father.instincts)
+    is_near(hers.width, (mothers.width + fathers.width) / 2 + width)
+      and is_near(hers.eye, (mothers.eye + fathers.eye) / 2 + eye)
+      and is_near(hers.rush, (mothers.rush + fathers.rush) / 2 + rush)
+  }
+
   var dice = random.new(seed)
   father = Parent {
     name: sire_names[year.floor_mod(sire_names.size)],
@@ -56,6 +65,11 @@ fn ordinary(edit dice: Rng) -> Level { level(dice.between(35, 65)) }
 
 fn inherit(mothers: Level, fathers: Level, leaning: Int, edit dice: Rng) -> Level {
   level((mothers + fathers) / 2 + leaning + dice.between(-10, 10))
+}
+
+// Luck moves an instinct by up to ten points, and it stops at the ends of the scale.
+spec fn is_near(pups: Level, expected: Int) -> Bool {
+  min(expected - 10, 100) <= pups <= max(expected + 10, 0)
 }
 
 spec fn takes_after(pups: Level, mothers: Level, fathers: Level) -> Bool {
