@@ -17,9 +17,17 @@ pub Record is Json
 pub type Flock { records: Map<(Ewe, Int), Record> = Map() }
 pub Flock is Json
 
-pub fn Flock.new() -> Flock { Flock {} }
+pub fn Flock.new() -> Flock {
+  // A ewe meets each new dog with a clean slate, and just the stubbornness that she was born with.
+  claim every ewe: Ewe {
+    every year: Int {
+      result.record(ewe, year) == Record { gave_way: 0, stood_firm: 0, defiance: ewe.stubbornness }
+    }
+  }
 
-// A ewe meets each new dog with just the stubbornness that she was born with.
+  Flock {}
+}
+
 pub fn Flock.record(self, ewe: Ewe, year: Int) -> Record {
   @records.get((ewe, year)) else Record { defiance: ewe.stubbornness }
 }
@@ -29,6 +37,10 @@ pub fn Flock.defiance(self, ewe: Ewe, dog: Dog) -> Level { @record(ewe, dog.year
 // The more a ewe outmatches her, the more nerve there is in moving that ewe.
 pub fn nerve_to_gain(nerve: Level, defiance: Level) -> Int {
   claim 1 <= result <= 10
+
+  // So the choice of sheep matters: her match teaches six times what a ewe she has outgrown does.
+  claim if defiance >= nerve { result >= 6 }
+  claim if defiance <= nerve - 15 { result == 1 }
 
   ((defiance - nerve + 18) / 3).clamp(1, 10)
 }
