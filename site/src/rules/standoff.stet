@@ -76,6 +76,18 @@ pub fn Standoff.advance(edit self, dog: Dog, is_told_to_lie: Bool) -> Outcome? {
   claim result != some(:called_off)
   claim result is not none or @resolve < old @resolve
 
+  // Whoever's will runs out backs down, and only a dive ends it any sooner.
+  claim if @resolve == 0 { result == some(:ewe_gave_way) }
+  claim if @resolve > 0 and @courage == 0 { result == some(:dog_backed_down) }
+  claim if @resolve > 0 and @courage > 0 { (result is not none) == (@urge == full_will) }
+
+  // A dog who is kept lying down never dives, and never loses unless she's over 8 the weaker.
+  claim if is_told_to_lie { @urge == 0 }
+  claim @edge == old @edge
+  claim if is_told_to_lie and @edge >= -8 and old @courage >= old @resolve {
+    @courage >= @resolve and result != some(:dog_backed_down)
+  }
+
   help = if is_told_to_lie { lie_down_edge } else { lie_down_edge * dog.training.steadiness / 100 }
   edge = (@edge + help).clamp(-widest_edge, widest_edge)
   @resolve = will(@resolve - even_drain - edge)
@@ -100,6 +112,10 @@ fn Standoff.outcome_of_diving(self, dog: Dog) -> Outcome {
 
 pub fn Standoff.outcome_if_left_alone(self, dog: Dog) -> Outcome {
   claim result != :called_off
+
+  // It's played out by the usual rule, with no help from the handler.
+  claim last Standoff.advance(_, _, _) returned outcome and outcome == some(result)
+  claim before Standoff.advance(_, _, is_told_to_lie) { not is_told_to_lie }
 
   var rest = copy self
   loop {
