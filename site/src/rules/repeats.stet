@@ -27,7 +27,7 @@ fn after(whistle: Whistle, take run: Run) -> Run {
 
 // A whistle that's left out wouldn't have given her a new order, or called her off a standoff.
 pub proof fn no_telling_whistle_is_left_out(whistle: Whistle, earlier: [Call], run: Run) {
-  claim if is_idle_repeat(whistle, earlier, run) and after(whistle, run) returns next {
+  claim if is_idle_repeat(whistle, earlier, run) returns true and after(whistle, run) returns next {
     next.order?.whistle == run.order?.whistle and identical(next.scene.standoff, run.scene.standoff)
   }
 }
