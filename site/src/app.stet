@@ -16,6 +16,9 @@ import ./session
 import ./sound
 import ./stage { Stage }
 
+// A farm is thrown away only once the player has said so.
+claim before home.start_over() { dialog.confirm returned true }
+
 type Book = flock | help
 
 var open_book: Book? = none

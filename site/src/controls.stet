@@ -5,7 +5,7 @@ import ./session
 
 pub type Action = whistle(Whistle) | toggle_pause
 
-pub const commands: List<Command<Action>> = [
+pub live commands: List<Command<Action>> = [
   Command { id: :whistle(:left), label: "Whistle her left", keys: "left" },
   Command { id: :whistle(:right), label: "Whistle her right", keys: "right" },
   Command { id: :whistle(:lie_down), label: "Lie her down", keys: "down" },
@@ -16,7 +16,7 @@ var listener = shortcuts.Listener()
 
 pub fn press(event: KeyEvent) {
   if not session.is_under_way { return }
-  action = @listener.press(event, commands) else return
+  action = @listener.press(event, @commands) else return
   match action {
     :whistle(whistle) => session.whistle(whistle)
     :toggle_pause if event.repeat => {}
