@@ -18,8 +18,8 @@ It's written in Stet, whose pages are experimental. It has only been tried in Ch
 
 ## Its rules
 
-These are proved, for the code in site/src/rules. A proof says nothing of a call that panics or never
-ends.
+These are proved, and all but the last are about the code in site/src/rules. A proof says nothing of a
+call that panics or never ends.
 
 - **A fetch is complete only when every sheep is inside the pen,** and it's complete on the first
   tick that they are. A sheep in the gateway isn't inside, and one who's wholly past it is. The trial
@@ -30,16 +30,20 @@ ends.
   one that she heard on her way out. Earshot is fifty meters from the handler, to a centimeter.
 - **There, or in silence, each move is her own.** She waits at the start, faces a ewe in a standoff,
   backs away from one who has beaten her, or makes a move that mind.stet chose from what she is and
-  what she saw. That code is never given a whistle, though it knows her last move, so she may keep
-  circling the way that she was sent.
+  what she saw. That code is never given a whistle. Out of earshot, it makes the same choice whichever
+  way she was last circling, though she first finishes a move that she had already chosen.
 - **In earshot, she takes the move that's whistled,** until its time is up, another whistle replaces
   it or she runs out of earshot. In a standoff, lying down is the only one that she can take. Where a
-  move carries her is only tested.
-- **Each ewe has her own record with each dog,** which is the tally of the standoffs that she has won
-  and lost against that dog. A ewe who stayed at home keeps hers, no outing touches a record with
-  another dog, and no two dogs are known by the same number.
-- **When a ewe gives way, the dog's nerve rises,** unless it's already 100, and a more defiant ewe
-  never teaches less.
+  move carries her is only tested. A held key's repeat is left out only if it would neither give her
+  another order nor call her off.
+- **Each ewe has her own record with each dog,** which starts clean and is the tally of the standoffs
+  that she has won and lost against that dog. A ewe who stayed at home keeps hers, no outing touches a
+  record with another dog, and no two dogs are known by the same number.
+- **In a standoff, whoever's will runs out first backs down,** unless the dog dives in or is called
+  off. While she's told to lie down she never dives, and with an edge of −8 or better her courage
+  doesn't fall behind the ewe's resolve.
+- **When a ewe gives way, the dog's nerve rises,** up to 100, and a more defiant ewe never teaches
+  less. One whose defiance matches her nerve teaches at least 6, and one 15 below it teaches 1.
 - **When the dog backs down, that ewe's defiance of her rises,** unless it's already 100. The dog
   gains no nerve, and becomes wary of that ewe.
 - **Nerve, defiance and wariness change at no other time,** and each new standoff starts from them.
@@ -47,33 +51,56 @@ ends.
   has been won, lost or called off by the time the fetch ends.
 - **A standoff that has been saved can't be taken back.** Each later save of an outing replays all
   that the one before did, and closing the outing keeps all that it taught the dog and the flock.
-- **A pup inherits each instinct** to within 35 points of her parents' average, and none of their
-  training. Her mother is last year's dog. No outing changes an instinct.
+- **A pup inherits each instinct** as her parents' average, give or take her place in the litter and
+  ten points of luck, which come to 35 at most. She has none of their training. Her mother is last
+  year's dog. No outing changes an instinct.
+- **Starting over needs a yes from the player,** and a step of the page's clock moves nothing while
+  the game is paused.
 
 These are only tested.
 
 - How the animals move, that nobody gets through a wall, and that the trial starts beyond earshot.
 - That the moves she chooses for herself follow her instincts and her training.
-- Who wins a standoff from a given edge, and when a ewe starts one.
-- What whistles teach, the judge's marks and placings, and the turning of the months.
+- Who wins a whole standoff from a given edge, and when a ewe starts a standoff.
+- What whistles teach, and that a flurry teaches no more than one.
+- The warnings about a plan, the judge's marks and placings, and the turning of the months.
 - That a season is fair. Any of the first pups can be brought on to win, and a simulated handler
   scores far better for picking ewes that stretch her and for whistling well.
-- That the page saves a standoff on the tick that it ends, saves an outing as it was played, and asks
-  before it starts a new farm.
+- That the page saves a standoff on the tick that it ends, and saves an outing as it was played.
 - The rest of the page: its figures, its controls, a few points of its picture and of the corner map,
   pausing when its window loses the focus, reloading in the middle of an outing, two tabs at once, a
   tab that has missed another's saves, and a phone's screen.
 
 These are checked as it runs. A saved farm is read only if its dogs' years, its month and its outing's
-plan fit together, and otherwise a new one is started. Its records aren't checked, so editing the save
-by hand can undo a standoff. So can a reload, if the browser had no room to save it.
+plan fit together. Otherwise the player is told and a new one is started, and the old text is kept in
+the browser under "farm.unread". Its records aren't checked, so editing the save by hand can undo a
+standoff. So can a reload, if the browser had no room to save it, which the page warns of.
 
 Nothing checks how it sounds.
+
+## Questions for the owner
+
+- **Should lying down ever lose a standoff?** A half-steadied hothead can win by diving at a ewe who's
+  too much for her, yet the caption says to lie her down, and then she loses. With a rush of 90 and a
+  steadiness of 50, that's so for edges from −17 to −9. The alternative is that a dive wins only where
+  lying down would have.
+- **Should "An easy win" allow for her temper?** It assumes that you'll lie her down. Left alone, a
+  green pup with a rush of 90 needs an edge of 13, the label starts at 6, and nothing warns of that on
+  a far field. The alternative is to give the odds without your help there.
+- **Should whistles teach at the trial?** They do, so a handler who holds her in earshot can change her
+  favored side on the day. The alternative is that "past practice" ends in September.
+- **Is calling her off free?** The help says that it does no harm, and it leaves nothing in the ewe's
+  record, so her card may still say "No standoffs yet". But the judge takes 3 marks for it. The
+  alternatives are to drop those marks, or to say so and count it.
+- **Should a save outlast a change to the rules?** An outing that isn't closed is replayed by the new
+  ones, even a trial that's showing its results. The alternative is to save the whole scene.
 
 ## Where the brief was silent
 
 - Left and right are the dog's own, so left is clockwise. The pen is at the top, so they match the
   screen whenever she's behind the sheep, and an L and an R beside her show the way.
+- In earshot she keeps to the side that she was sent for her outrun. Beyond it she takes the side that
+  she has been sent to most, where only one whistle in two seconds counts.
 - Left or right calls her off a standoff, after its first second. That counts as backing down if she
   has less than half her courage. If a fetch ends by itself, or is stopped while she's out of
   earshot, the standoff runs its course.
