@@ -53,9 +53,9 @@ pub fn choose(dog: Dog, situation: Situation, edit dice: Rng) -> Intent {
   intend(:walk_up, moment)
 }
 
+// Only the claim below uses this.
 fn choice_after(side: Side, dog: Dog, situation: Situation, take dice: Rng) -> Intent {
-  var luck = copy dice
-  choose(dog, Situation { ..situation, last_move: :flank(side) }, edit luck)
+  choose(dog, Situation { ..situation, last_move: :flank(side) }, edit dice)
 }
 
 // The way that she's circling may be the way that she was sent. So out of earshot, she has to make

@@ -19,10 +19,10 @@ fn would_tell(whistle: Whistle, run: Run) -> Bool {
   run.can_hear() and (run.order?.whistle != some(whistle) or calls_her_off)
 }
 
+// Only the claim below uses this.
 fn after(whistle: Whistle, take run: Run) -> Run {
-  var next = copy run
-  next.whistle(whistle)
-  next
+  run.whistle(whistle)
+  run
 }
 
 // A whistle that's left out wouldn't have given her a new order, or called her off a standoff.

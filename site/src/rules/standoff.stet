@@ -81,7 +81,7 @@ pub fn Standoff.advance(edit self, dog: Dog, is_told_to_lie: Bool) -> Outcome? {
   claim if @resolve > 0 and @courage == 0 { result == some(:dog_backed_down) }
   claim if @resolve > 0 and @courage > 0 { (result is not none) == (@urge == full_will) }
 
-  // A dog who is kept lying down never dives, and never loses unless she's over 8 the weaker.
+  // A dog who is kept lying down never dives, and only falls behind with an edge worse than −8.
   claim if is_told_to_lie { @urge == 0 }
   claim @edge == old @edge
   claim if is_told_to_lie and @edge >= -8 and old @courage >= old @resolve {
