@@ -54,8 +54,9 @@ pub fn choose(dog: Dog, situation: Situation, edit dice: Rng) -> Intent {
 }
 
 // Only the claim below uses this.
-fn choice_after(side: Side, dog: Dog, situation: Situation, take dice: Rng) -> Intent {
-  choose(dog, Situation { ..situation, last_move: :flank(side) }, edit dice)
+fn choice_after(side: Side, dog: Dog, situation: Situation, dice: Rng) -> Intent {
+  var luck = copy dice
+  choose(dog, Situation { ..situation, last_move: :flank(side) }, edit luck)
 }
 
 // The way that she's circling may be the way that she was sent. So out of earshot, she has to make
