@@ -1,4 +1,4 @@
-import ./rules/dog { Training }
+import ./rules/dog { Instincts, Level, Training }
 import ./rules/field { practice_fields }
 import ./rules/helpers { pup, start }
 
@@ -33,4 +33,18 @@ test "if a ewe who needs the handler's help turns out of earshot, the plan had w
     expect outlook.warning(field, [:clover, ewe])
       == "{ewe.label} may turn on her out of earshot, where you can't help."
   }
+}
+
+fn outlook_for_new_pup(rush: Level) -> Outlook {
+  Outlook { dog: pup(Instincts { width: 50, eye: 50, rush }), flock: Flock(), month: :april }
+}
+
+// Her edge is 21 over Clover, 11 over Button and 1 over Pansy.
+test "the hotter her head, the more edge she needs for the same odds" {
+  (rush, odds) = each(
+    (50, [Odds.easy, :easy, :even]),
+    (75, [Odds.easy, :even, :hard]),
+    (90, [Odds.easy, :hard, :hard]),
+  )
+  expect Ewe.all[..3].map(ewe => outlook_for_new_pup(rush).odds(ewe)) == odds
 }

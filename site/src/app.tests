@@ -1,7 +1,7 @@
 import json
 import test_tabs { BrowserTab, TestColor, becomes_true, css, open_blank_tab, open_tab, role, wait }
 import ./paint/camera { whole_field }
-import ./rules/dog { Training }
+import ./rules/dog { Instincts, Training }
 import ./rules/ewe { Ewe }
 import ./rules/farm { Farm }
 import ./rules/field { Field }
@@ -393,6 +393,22 @@ test "a risky plan gets a warning, which goes when the plan changes" {
     == ["Mabel may turn on her out of earshot, where you can't help."]
   tab.click("Paddock")
   expect tab.count(css(".caution")) == 0
+}
+
+test "a hothead's cards and her plan allow for her temper" {
+  born = farm_with_moss().pup?.instincts else panic("there's no pup")
+  hothead = Instincts { width: 50, eye: 50, rush: 90 }
+  saved = json.encode(farm_with_moss()).replace(json.encode(born), json.encode(hothead))
+  tab = open_farm(json.decode<Farm>(saved))
+  expect tab.texts(css(".odds"))[..3] == ["An easy win", "Needs your help", "Needs your help"]
+
+  for name in ["Clover", "Button"] { tab.click(name) }
+  expect tab.count(css(".caution")) == 0
+  for field in ["Orchard", "Tarn", "High fell"] {
+    tab.click(field)
+    expect tab.texts(css(".caution"))
+      == ["Button may turn on her out of earshot, where you can't help."]
+  }
 }
 
 test "the first practice waits for the player, and the second doesn't" {
