@@ -4,6 +4,7 @@ import ./field { Field }
 import ./memory { Flock }
 import ./run { Run }
 import ./scene { Scene }
+import ./standoff { Outcome, Standoff }
 import ./whistle { Whistle }
 
 pub const middling = Instincts { width: 50, eye: 50, rush: 50 }
@@ -32,6 +33,14 @@ pub fn advance_until(edit run: Run, condition: fn(Run) -> Bool) {
 
 pub fn advance_by(edit run: Run, ticks: Int) {
   for _ in 0..ticks { run.advance() }
+}
+
+// A whole standoff, a tick at a time.
+pub fn play_out(dog: Dog, edge: Int, is_told_to_lie: Bool = false) -> Outcome {
+  var standoff = Standoff { ewe: :mabel, edge }
+  loop {
+    if standoff.advance(dog, is_told_to_lie) is some(outcome) { return outcome }
+  }
 }
 
 // What an attentive handler would whistle now.

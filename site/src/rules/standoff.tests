@@ -1,15 +1,8 @@
 import ./dog { Instincts }
-import ./helpers { pup }
+import ./helpers { play_out, pup }
 
 const patient = Instincts { width: 50, eye: 50, rush: 0 }
 const hasty = Instincts { width: 50, eye: 50, rush: 100 }
-
-fn play_out(dog: Dog, edge: Int, is_told_to_lie: Bool = false) -> Outcome {
-  var standoff = Standoff { ewe: :mabel, edge }
-  loop {
-    if standoff.advance(dog, is_told_to_lie) is some(outcome) { return outcome }
-  }
-}
 
 test "the stronger will wins" {
   expect play_out(pup(patient), 1) == :ewe_gave_way
