@@ -63,7 +63,8 @@ These are only tested.
 - That the moves she chooses for herself follow her instincts and her training.
 - Who wins a whole standoff from a given edge, and when a ewe starts a standoff.
 - What whistles teach, and that a flurry teaches no more than one.
-- The warnings about a plan, the judge's marks and placings, and the turning of the months.
+- The odds on each ewe's card, the warnings about a plan, the judge's marks and placings, and the
+  turning of the months.
 - That a season is fair. Any of the first pups can be brought on to win, and a simulated handler
   scores far better for picking ewes that stretch her and for whistling well.
 - That the page saves a standoff on the tick that it ends, and saves an outing as it was played.
@@ -84,9 +85,6 @@ Nothing checks how it sounds.
   too much for her, yet the caption says to lie her down, and then she loses. With a rush of 90 and a
   steadiness of 50, that's so for edges from −17 to −9. The alternative is that a dive wins only where
   lying down would have.
-- **Should "An easy win" allow for her temper?** It assumes that you'll lie her down. Left alone, a
-  green pup with a rush of 90 needs an edge of 13, the label starts at 6, and nothing warns of that on
-  a far field. The alternative is to give the odds without your help there.
 - **Should whistles teach at the trial?** They do, so a handler who holds her in earshot can change her
   favored side on the day. The alternative is that "past practice" ends in September.
 - **Is calling her off free?** The help says that it does no harm, and it leaves nothing in the ewe's
@@ -104,6 +102,10 @@ Nothing checks how it sounds.
 - Left or right calls her off a standoff, after its first second. That counts as backing down if she
   has less than half her courage. If a fetch ends by itself, or is stopped while she's out of
   earshot, the standoff runs its course.
+- A ewe's card allows for the dog's temper, as she is when she sets out. "An easy win" needs an edge of
+  6, and that she'd win with no whistle in each of the ewe's moods. Failing that, "A fair match" needs
+  an edge of 0, and that she'd win with no whistle on an ordinary day. Any other ewe, down to an edge
+  of −8, "Needs your help", which the plan warns of on every practice field but the paddock.
 - A ewe stops challenging for the day once she has given way, or has won twice. One whom the dog has
   far outgrown doesn't challenge at all.
 - An outing is saved as its plan and its whistles, and is played again from those after a reload. So

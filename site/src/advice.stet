@@ -4,13 +4,11 @@ import ./rules/ewe { Ewe }
 import ./rules/farm { Month }
 import ./rules/field { Field }
 import ./rules/memory { Flock }
-import ./rules/standoff { Odds, edge_over, odds_of }
+import ./rules/standoff { Odds, odds_against }
 
 pub data Outlook { dog: Dog, flock: Flock, month: Month }
 
-fn Outlook.odds(self, ewe: Ewe) -> Odds {
-  odds_of(edge_over(@dog, ewe, @flock.defiance(ewe, @dog)))
-}
+fn Outlook.odds(self, ewe: Ewe) -> Odds { odds_against(@dog, ewe, @flock.defiance(ewe, @dog)) }
 
 pub fn Outlook.warning(self, field: Field, ewes: [Ewe]) -> Text? {
   if field == :trial { return none }

@@ -7,7 +7,7 @@ import ../rules/dog { Dog }
 import ../rules/ewe { Ewe }
 import ../rules/field { practice_fields }
 import ../rules/outing { fewest_practice_sheep, most_practice_sheep }
-import ../rules/standoff { edge_over, odds_of }
+import ../rules/standoff { odds_against }
 import ../session
 import ../words { about_field, tally }
 import ./dog_card { DogCard }
@@ -81,7 +81,7 @@ pub view Planning(dog: Dog) {
 
 view EweSummary(ewe: Ewe, dog: Dog) {
   record = home.farm.flock.record(ewe, dog.year)
-  odds = odds_of(edge_over(dog, ewe, record.defiance))
+  odds = odds_against(dog, ewe, record.defiance)
 
   <EwePortrait ewe={ewe}/>
   <div>

@@ -10,7 +10,7 @@ import ./mind { Intent, Move, Situation, choose, intend, misjudge, sure_distance
 import ./runner { Runner }
 import ./sheep { Sheep, move_flock, turn_out }
 import ./sight { Sight, look }
-import ./standoff { Outcome, Standoff, edge_over, full_will, odds_of, widest_mood }
+import ./standoff { Outcome, Standoff, edge_over, full_will, is_outgrown, widest_mood }
 import ./ticks { ticks_a_second }
 import ./vector { Vector, at }
 import ./whistle { Lesson, Whistle }
@@ -200,7 +200,7 @@ fn Scene.edge_over(self, ewe: Ewe) -> Int { edge_over(@dog, ewe, @flock.defiance
 // The ewes are in order of stubbornness, so the most stubborn who is ready gets the first turn.
 fn Scene.meet_challenge(edit self) {
   index = @sheep.find_last_where(
-    sheep => sheep.is_ready_to_turn(@runner.position) and odds_of(@edge_over(sheep.ewe)) != :meek
+    sheep => sheep.is_ready_to_turn(@runner.position) and not is_outgrown(@edge_over(sheep.ewe))
   ) else return
   ewe = @sheep[index].ewe
   mood = @dice.below(2 * widest_mood + 1) - widest_mood

@@ -54,12 +54,29 @@ pub table Odds | label: Str {
   hopeless     | "Too much for her"
 }
 
-pub fn odds_of(edge: Int) -> Odds {
-  if edge > 30 { return :meek }
-  if edge > widest_mood { return :easy }
-  if edge >= 0 { return :even }
+// A ewe whom the dog has far outgrown doesn't challenge her.
+pub fn is_outgrown(edge: Int) -> Bool { edge > 30 }
+
+// An edge isn't enough for good odds, since a hothead can throw it away by diving in too soon.
+pub fn odds_against(dog: Dog, ewe: Ewe, defiance: Level) -> Odds {
+  edge = edge_over(dog, ewe, defiance)
+  if is_outgrown(edge) { return :meek }
+  if edge > widest_mood and wins_unaided_in_any_mood(dog, ewe, edge) { return :easy }
+  if edge >= 0 and wins_unaided(dog, ewe, edge) { return :even }
   if edge >= -lie_down_edge { return :hard }
   :hopeless
+}
+
+fn wins_unaided(dog: Dog, ewe: Ewe, edge: Int) -> Bool {
+  Standoff { ewe, edge }.outcome_if_left_alone(dog) == :ewe_gave_way
+}
+
+fn wins_unaided_in_any_mood(dog: Dog, ewe: Ewe, edge: Int) -> Bool {
+  for mood in -widest_mood..=widest_mood {
+    if not wins_unaided(dog, ewe, edge + mood) { return false }
+  }
+
+  true
 }
 
 fn will(amount: Int) -> Will { amount.clamp(0, full_will) }

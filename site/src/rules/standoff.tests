@@ -27,12 +27,8 @@ test "a hard stare adds to her edge, and a remembered defeat takes from it" {
   expect edge_over(dog, :mabel, 36) == -9 and edge_over(dog, :pansy, 26) == 6
 }
 
-test "a ewe who is called an easy win loses to any dog who lies down, whatever her mood" (
-  dog: Dog,
-) {
-  edge = each(-40..40)
+test "any dog with an edge of 0 or more wins by lying down, whatever the ewe's mood" (dog: Dog) {
+  edge = each(0..40)
   mood = each(-widest_mood, widest_mood)
-  if odds_of(edge) is :easy | :even {
-    expect play_out(dog, edge + mood, is_told_to_lie: true) == :ewe_gave_way
-  }
+  expect play_out(dog, edge + mood, is_told_to_lie: true) == :ewe_gave_way
 }
