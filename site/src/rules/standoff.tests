@@ -32,3 +32,17 @@ test "any dog with an edge of 0 or more wins by lying down, whatever the ewe's m
   mood = each(-widest_mood, widest_mood)
   expect play_out(dog, edge + mood, is_told_to_lie: true) == :ewe_gave_way
 }
+
+test "her dive shifts a ewe only if lying down from then on would have too" {
+  (won, lost) = (Outcome.ewe_gave_way, Outcome.dog_backed_down)
+  (rush, steadiness, edge, in_silence, lying_down) = each(
+    (90, 50, -12, lost, lost),
+    (90, 50, -8, lost, won),
+    (90, 50, -4, won, won),
+    (50, 10, -4, lost, won),
+    (50, 10, -1, won, won),
+  )
+  dog = pup(Instincts { width: 50, eye: 50, rush }, Training { steadiness })
+  expect play_out(dog, edge) == in_silence
+  expect play_out(dog, edge, is_told_to_lie: true) == lying_down
+}
