@@ -249,7 +249,9 @@ pub fn Scene.see_out_standoff(edit self) {
   claim ended_in(:called_off, self) == ended_in(:called_off, old self)
   claim identical(@runner, old @runner) and @tick == old @tick
 
-  if @standoff is some(standoff) { @settle(standoff.ewe, standoff.outcome_if_left_alone(@dog)) }
+  if @standoff is some(standoff) {
+    @settle(standoff.ewe, standoff.outcome(@dog, is_kept_down: false))
+  }
 }
 
 // Every standoff ends here, where both animals learn from it.

@@ -68,7 +68,7 @@ pub fn odds_against(dog: Dog, ewe: Ewe, defiance: Level) -> Odds {
 }
 
 fn wins_unaided(dog: Dog, ewe: Ewe, edge: Int) -> Bool {
-  Standoff { ewe, edge }.outcome_if_left_alone(dog) == :ewe_gave_way
+  Standoff { ewe, edge }.outcome(dog, is_kept_down: false) == :ewe_gave_way
 }
 
 fn wins_unaided_in_any_mood(dog: Dog, ewe: Ewe, edge: Int) -> Bool {
@@ -127,16 +127,25 @@ fn Standoff.outcome_of_diving(self, dog: Dog) -> Outcome {
   if @resolve <= 1_500 + 25 * dog.instincts.rush { :ewe_gave_way } else { :dog_backed_down }
 }
 
-pub fn Standoff.outcome_if_left_alone(self, dog: Dog) -> Outcome {
+// How it would end from here, if she were kept lying down or else left in silence.
+pub fn Standoff.outcome(self, dog: Dog, is_kept_down: Bool) -> Outcome {
   claim result != :called_off
 
-  // It's played out by the usual rule, with no help from the handler.
+  // It's played out by the usual rule, with no other help from the handler.
   claim last Standoff.advance(_, _, _) returned outcome and outcome == some(result)
-  claim before Standoff.advance(_, _, is_told_to_lie) { not is_told_to_lie }
+  claim before Standoff.advance(_, _, is_told_to_lie) { is_told_to_lie == is_kept_down }
 
   var rest = copy self
   loop {
-    if rest.advance(dog, is_told_to_lie: false) is some(outcome) { return outcome }
+    if rest.advance(dog, is_told_to_lie: is_kept_down) is some(outcome) { return outcome }
+  }
+}
+
+// So a handler who does as the caption says, from any moment on, never loses by it.
+pub proof fn lying_down_wins_whenever_silence_would(standoff: Standoff, dog: Dog) {
+  claim if standoff.outcome(dog, is_kept_down: false) returns :ewe_gave_way
+      and standoff.outcome(dog, is_kept_down: true) returns outcome {
+    outcome == :ewe_gave_way
   }
 }
 
