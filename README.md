@@ -42,6 +42,9 @@ call that panics or never ends.
 - **In a standoff, whoever's will runs out first backs down,** unless the dog dives in or is called
   off. While she's told to lie down she never dives, and with an edge of −8 or better her courage
   doesn't fall behind the ewe's resolve.
+- **From any moment of a standoff, keeping her lying down wins it whenever silence would have.** A
+  dive shifts a ewe only if she's already wavering, and lying down from then on would have won too.
+  After any other dive, the dog backs down.
 - **When a ewe gives way, the dog's nerve rises,** up to 100, and a more defiant ewe never teaches
   less. One whose defiance matches her nerve teaches at least 6, and one 15 below it teaches 1.
 - **When the dog backs down, that ewe's defiance of her rises,** unless it's already 100. The dog
@@ -81,10 +84,6 @@ Nothing checks how it sounds.
 
 ## Questions for the owner
 
-- **Should lying down ever lose a standoff?** A half-steadied hothead can win by diving at a ewe who's
-  too much for her, yet the caption says to lie her down, and then she loses. With a rush of 90 and a
-  steadiness of 50, that's so for edges from −17 to −9. The alternative is that a dive wins only where
-  lying down would have.
 - **Should whistles teach at the trial?** They do, so a handler who holds her in earshot can change her
   favored side on the day. The alternative is that "past practice" ends in September.
 - **Is calling her off free?** The help says that it does no harm, and it leaves nothing in the ewe's

@@ -98,6 +98,12 @@ pub fn Standoff.advance(edit self, dog: Dog, is_told_to_lie: Bool) -> Outcome? {
   claim if @resolve > 0 and @courage == 0 { result == some(:dog_backed_down) }
   claim if @resolve > 0 and @courage > 0 { (result is not none) == (@urge == full_will) }
 
+  // A dive wins just where the ewe is wavering, and lying down from then on would have won too.
+  claim if @resolve > 0 and @courage > 0 and @urge == full_will {
+    (result == some(:ewe_gave_way))
+      == (@resolve <= 1_500 + 25 * dog.instincts.rush and @could_be_won_lying_down())
+  }
+
   // A dog who is kept lying down never dives, and only falls behind with an edge worse than −8.
   claim if is_told_to_lie { @urge == 0 }
   claim @edge == old @edge
@@ -105,8 +111,14 @@ pub fn Standoff.advance(edit self, dog: Dog, is_told_to_lie: Bool) -> Outcome? {
     @courage >= @resolve and result != some(:dog_backed_down)
   }
 
+  // Lying down keeps her prospects just as they were, and silence never improves them.
+  claim {
+    is_hopeful = result == some(:ewe_gave_way) or (result is none and @could_be_won_lying_down())
+    if old @could_be_won_lying_down() { is_hopeful or not is_told_to_lie } else { not is_hopeful }
+  }
+
   help = if is_told_to_lie { lie_down_edge } else { lie_down_edge * dog.training.steadiness / 100 }
-  edge = (@edge + help).clamp(-widest_edge, widest_edge)
+  edge = @edge_with(help)
   @resolve = will(@resolve - even_drain - edge)
   @courage = will(@courage - even_drain + edge)
   @urge = if is_told_to_lie { 0 } else { will(@urge + impatience(dog)) }
@@ -122,9 +134,20 @@ fn impatience(dog: Dog) -> Int {
   (30 + dog.instincts.rush) * (120 - dog.training.steadiness) / 110
 }
 
-// Diving in shifts a ewe who is already wavering. Any other butts her.
+fn Standoff.edge_with(self, help: Int) -> Int { (@edge + help).clamp(-widest_edge, widest_edge) }
+
+// Whether she'd still have some courage when the ewe's last tick came, if she lay down from now on.
+fn Standoff.could_be_won_lying_down(self) -> Bool {
+  edge = @edge_with(lie_down_edge)
+  ticks_to_hold = @resolve.ceil_div(even_drain + edge) - 1
+  ticks_to_hold <= 0 or @courage > ticks_to_hold * (even_drain - edge)
+}
+
+// Diving in shifts a ewe who is already wavering, and whom she could have waited out. Any other
+// butts her.
 fn Standoff.outcome_of_diving(self, dog: Dog) -> Outcome {
-  if @resolve <= 1_500 + 25 * dog.instincts.rush { :ewe_gave_way } else { :dog_backed_down }
+  is_wavering = @resolve <= 1_500 + 25 * dog.instincts.rush
+  if is_wavering and @could_be_won_lying_down() { :ewe_gave_way } else { :dog_backed_down }
 }
 
 // How it would end from here, if she were kept lying down or else left in silence.
@@ -135,8 +158,14 @@ pub fn Standoff.outcome(self, dog: Dog, is_kept_down: Bool) -> Outcome {
   claim last Standoff.advance(_, _, _) returned outcome and outcome == some(result)
   claim before Standoff.advance(_, _, is_told_to_lie) { is_told_to_lie == is_kept_down }
 
+  claim if result == :ewe_gave_way { @could_be_won_lying_down() }
+  claim if is_kept_down and @could_be_won_lying_down() { result == :ewe_gave_way }
+
   var rest = copy self
   loop {
+    invariant if rest.could_be_won_lying_down() { @could_be_won_lying_down() }
+    invariant if is_kept_down and @could_be_won_lying_down() { rest.could_be_won_lying_down() }
+
     if rest.advance(dog, is_told_to_lie: is_kept_down) is some(outcome) { return outcome }
   }
 }
