@@ -63,6 +63,23 @@ test "a standoff is still remembered if the ewe ends up in the pen in the middle
   expect run.ending == some(:complete) and run.scene.flock.record(:agnes, 1).stood_firm == 1
 }
 
+// A standoff in the paddock, which starts with this many ticks left on the clock.
+fn facing_the_clock(dog: Dog, edge: Int, ticks_left: Int) -> Run {
+  var scene = facing(:pansy).scene
+  scene.dog = dog
+  scene.standoff = Standoff { ewe: :pansy, edge }
+  scene.tick = 75 * 30 - ticks_left
+  Run(scene)
+}
+
+test "lying her down just before time runs out doesn't lose a standoff that her dive would win" {
+  var run = facing_the_clock(pup(), -1, 60)
+  advance_by(edit run, 58)
+  if each(false, true) { run.whistle(:lie_down) }
+  advance_by(edit run, 2)
+  expect run.ending == some(:out_of_time) and run.scene.count_of(:ewe_gave_way) == 1
+}
+
 fn edge_in(run: Run) -> Int { run.scene.standoff?.edge else panic("no ewe is facing her") }
 
 test "a ewe who has won before is that much harder in the next outing" {
