@@ -1,4 +1,4 @@
-import ./dog { Instincts }
+import ./dog { Instincts, Level }
 import ./helpers { advance_by, advance_until, left_alone, pup, start }
 import ./memory { Record }
 import ./run { Run }
@@ -78,6 +78,30 @@ test "lying her down just before time runs out doesn't lose a standoff that her 
   if each(false, true) { run.whistle(:lie_down) }
   advance_by(edit run, 2)
   expect run.ending == some(:out_of_time) and run.scene.count_of(:ewe_gave_way) == 1
+}
+
+// A handler who keeps her down whistles again only as each order lapses.
+fn is_won(take run: Run, is_kept_down: Bool) -> Bool {
+  while run.scene.standoff is not none {
+    if is_kept_down and run.order is none { run.whistle(:lie_down) }
+    run.advance()
+  }
+
+  run.scene.count_of(:ewe_gave_way) == 1
+}
+
+test "in a fetch, whenever it ends, keeping her down from any moment wins what silence would" (
+  rush: Level,
+  steadiness: Level,
+  moment: u8,
+) {
+  dog = pup(Instincts { width: 50, eye: 50, rush }, Training { steadiness })
+  ticks_to_spare = each(1, 5, 60, 200)
+  for edge in -12..=4 {
+    var run = facing_the_clock(dog, edge, Int(moment % 160) + ticks_to_spare)
+    advance_by(edit run, moment % 160)
+    if is_won(run, is_kept_down: false) { expect is_won(run, is_kept_down: true) }
+  }
 }
 
 fn edge_in(run: Run) -> Int { run.scene.standoff?.edge else panic("no ewe is facing her") }
