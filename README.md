@@ -65,6 +65,7 @@ These are only tested.
 - How the animals move, that nobody gets through a wall, and that the trial starts beyond earshot.
 - That the moves she chooses for herself follow her instincts and her training.
 - Who wins a whole standoff from a given edge, and when a ewe starts a standoff.
+- That lying down does as well as silence within a whole fetch too, even if time runs out.
 - What whistles teach, and that a flurry teaches no more than one.
 - The odds on each ewe's card, the warnings about a plan, the judge's marks and placings, and the
   turning of the months.
@@ -100,7 +101,8 @@ Nothing checks how it sounds.
   she has been sent to most, where only one whistle in two seconds counts.
 - Left or right calls her off a standoff, after its first second. That counts as backing down if she
   has less than half her courage. If a fetch ends by itself, or is stopped while she's out of
-  earshot, the standoff runs its course.
+  earshot, the standoff runs its course. She stays down for the rest of it if she was lying down to
+  your whistle, and otherwise has no help.
 - A ewe's card allows for the dog's temper, as she is when she sets out. "An easy win" needs an edge of
   6, and that she'd win with no whistle in each of the ewe's moods. Failing that, "A fair match" needs
   an edge of 0, and that she'd win with no whistle on an ordinary day. Any other ewe, down to an edge

@@ -78,8 +78,14 @@ pub fn Run.advance(edit self) {
     has_pleased_herself(@scene, old @scene)
   }
 
+  // If a standoff outlasts the fetch, she stays down for it only if she was told to and can hear.
+  claim before Scene.see_out_standoff(scene, is_down) {
+    is_down == (old @order?.whistle == some(:lie_down) and is_in_earshot(scene.runner.position))
+  }
+
   if @ending is not none { return }
-  @scene.advance(@order?.whistle)
+  obeying = @order?.whistle
+  @scene.advance(obeying)
   if @order is some(order) {
     if @scene.tick >= order.until_tick or not is_in_earshot(@scene.runner.position) {
       @order = none
@@ -92,7 +98,8 @@ pub fn Run.advance(edit self) {
     @ending = :out_of_time
   }
 
-  if @ending is not none { @scene.see_out_standoff() }
+  is_kept_down = obeying == some(:lie_down) and is_in_earshot(@scene.runner.position)
+  if @ending is not none { @scene.see_out_standoff(is_kept_down) }
 }
 
 pub fn Run.call_home(edit self) {
@@ -100,8 +107,9 @@ pub fn Run.call_home(edit self) {
 
   // Stopping the fetch can't call her off a standoff that she's too far away to be told about.
   claim old @can_hear() or ended_in(:called_off, @scene) == ended_in(:called_off, old @scene)
+  claim before Scene.see_out_standoff(_, is_kept_down) { not is_kept_down }
 
   if @ending is not none { return }
-  if @can_hear() { @scene.leave_standoff() } else { @scene.see_out_standoff() }
+  if @can_hear() { @scene.leave_standoff() } else { @scene.see_out_standoff(is_kept_down: false) }
   @ending = :called_home
 }

@@ -242,16 +242,15 @@ pub fn Scene.leave_standoff(edit self) {
   if @standoff is some(standoff) { @settle(standoff.ewe, standoff.outcome_of_leaving()) }
 }
 
-// If the fetch is stopped and she can't be told, the two of them settle it between themselves.
-pub fn Scene.see_out_standoff(edit self) {
+// If the fetch ends and she isn't called off, the two of them settle it between themselves.
+pub fn Scene.see_out_standoff(edit self, is_kept_down: Bool) {
+  claim before Standoff.outcome(_, _, is_down) { is_down == is_kept_down }
   claim follows(self, old self) and @standoff is none
   claim @has_open_mind() or identical(@intent, old @intent)
   claim ended_in(:called_off, self) == ended_in(:called_off, old self)
   claim identical(@runner, old @runner) and @tick == old @tick
 
-  if @standoff is some(standoff) {
-    @settle(standoff.ewe, standoff.outcome(@dog, is_kept_down: false))
-  }
+  if @standoff is some(standoff) { @settle(standoff.ewe, standoff.outcome(@dog, is_kept_down)) }
 }
 
 // Every standoff ends here, where both animals learn from it.
