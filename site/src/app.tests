@@ -306,6 +306,45 @@ test "the trial isn't over until the last sheep is in, and then it's judged" {
   expect tab.has_text(css("aside"), "Moss has had three pups")
 }
 
+// The tips of her balance and her steadiness.
+fn tips_on_her_card(tab: BrowserTab) -> List<Text?> {
+  ["Balance", "Steadiness"].map(
+    skill => tab.attribute(css(".skills > div", showing: skill), "data-tip")
+  )
+}
+
+test "nothing at the trial says that a whistle teaches her, or that one has" {
+  var farm = farm_with_moss()
+  farm.skip_to_trial()
+  tab = open_farm(farm)
+  plain: List<Text?> = ["Finds the spot behind the sheep.", "Stops her diving in."]
+  expect tips_on_her_card(tab) == plain
+  tab.click("Send Moss")
+  tab.press("p")
+  expect tab.count(css(".tips")) == 2 and not tab.screen().contains("teach")
+  expect tips_on_her_card(tab) == plain
+
+  tab.click("Away you go")
+  tab.press("right")
+  wait(1500ms)
+  expect tab.texts(css(".caption")) == ["She runs out to her right."]
+
+  tab.click("How to play")
+  expect tab.has_text(
+    role(:dialog),
+    "At the trial she still obeys, but whistles teach her nothing.",
+  )
+}
+
+test "in practice, the page says what each whistle teaches" {
+  tab = send_moss("Paddock", ["Clover", "Button"])
+  expect ["to teach her balance", "to teach her steadiness"].all(tip => tab.screen().contains(tip))
+  expect tips_on_her_card(tab) == [
+    "Finds the spot behind the sheep. Whistle her toward it.",
+    "Stops her diving in. Lie her down when she's about to.",
+  ]
+}
+
 test "retiring from the trial asks first, and scores nothing" {
   tab = open_farm(schooled_farm())
   tab.click("Send Moss")

@@ -1,6 +1,6 @@
 import ./dog { Instincts, Level, Training }
 import ./ewe { Ewe }
-import ./field { Field }
+import ./field { Field, practice_fields }
 import ./helpers { advance_by, advance_until, left_alone, pup, start }
 import ./run { Run }
 
@@ -172,4 +172,20 @@ test "however she's whistled, nothing that it teaches her changes twice in two s
 
     advance_by(edit run, turn.then_ticks % 90)
   }
+}
+
+test "at the trial she obeys a whistle, and beyond earshot she still takes the side that she had" {
+  var run = start(:trial, pup(training: Training { lean: 50 }), Ewe.all)
+  run.whistle(:right)
+  run.advance()
+  expect run.scene.runner.move == :flank(:right) and run.scene.dog.training.lean == 50
+  advance_until(edit run, it => not it.can_hear())
+  advance_by(edit run, 7)
+  expect run.scene.runner.move == :flank(:left)
+}
+
+test "on any practice field, the same whistle does move her favored side" {
+  var run = start(each(practice_fields), pup(training: Training { lean: 50 }), [:clover, :button])
+  run.whistle(:right)
+  expect run.scene.dog.training.lean == 52
 }
