@@ -1,5 +1,6 @@
 // What may change in a scene over any stretch of play, from one whistle to a whole outing. Only
 // claims use this.
+import ./dog { Dog }
 import ./event { Event }
 import ./ewe { Ewe }
 import ./memory { is_alike_for_other_dogs, is_same_dog }
@@ -13,6 +14,7 @@ pub spec fn follows(now: Scene, before: Scene) -> Bool {
   is_same_cast(now, before)
     and is_nothing_unsaid(now.events, before.events)
     and is_nerve_earned(now, before)
+    and (before.field != :trial or has_same_habits(now.dog, before.dog))
     and every ewe: Ewe {
       is_record_earned(now, before, ewe) and (is_out(before, ewe) or is_left_be(now, before, ewe))
     }
@@ -33,6 +35,13 @@ spec fn is_same_cast(now: Scene, before: Scene) -> Bool {
     and are_same_ewes(now.sheep, before.sheep)
     and is_same_dog(now.dog, before.dog)
     and is_alike_for_other_dogs(now.flock, before.flock, before.dog.year)
+}
+
+// These are all that a whistle can teach her.
+pub spec fn has_same_habits(now: Dog, before: Dog) -> Bool {
+  now.training.lean == before.training.lean
+    and now.training.balance == before.training.balance
+    and now.training.steadiness == before.training.steadiness
 }
 
 // What has happened stays as it was told.

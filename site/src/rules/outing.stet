@@ -4,7 +4,7 @@ import json { Json }
 import ./dog { Dog }
 import ./ewe { Ewe }
 import ./field { Field }
-import ./history { ended_in, ended_with, follows, lost_track_of }
+import ./history { ended_in, ended_with, follows, has_same_habits, lost_track_of }
 import ./memory { Flock, is_alike_for_other_dogs, is_same_dog }
 import ./run { Run }
 import ./scene { Scene }
@@ -52,6 +52,9 @@ pub fn Outing.replay(self, dog: Dog, flock: Flock) -> Run {
   claim result.scene.field == @field
   claim is_same_dog(result.scene.dog, dog)
   claim is_alike_for_other_dogs(result.scene.flock, flock, dog.year)
+
+  // Whatever is whistled at the trial, she ends it with the habits that she brought to it.
+  claim if @field == :trial { has_same_habits(result.scene.dog, dog) }
 
   // The outing adds just its own standoffs to each record, and none for a ewe who stayed at home.
   claim every ewe: Ewe {

@@ -114,6 +114,12 @@ pub fn Scene.hear(edit self, whistle: Whistle) {
   claim follows(self, old self) and @has_open_mind()
   claim identical(@runner, old @runner) and @tick == old @tick
 
+  // At the trial, all that a whistle can do besides is to call her off. It brings no lesson, and no
+  // news of one.
+  claim if @field == :trial and identical(@standoff, old @standoff) {
+    identical(self, Scene { ..old self, intent: @intent })
+  }
+
   @intent.ticks = 0
   sight = @sight() else return
   if whistle != :lie_down and @standoff is some(standoff) {

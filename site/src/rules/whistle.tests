@@ -126,7 +126,7 @@ test "whatever she heard on her way out, beyond earshot her outrun is on her fav
   // She finishes the move that she's making, which takes a fifth of a second.
   advance_until(edit run, it => not it.can_hear())
   advance_by(edit run, 6)
-  habit = Move.flank(if run.scene.dog.training.lean <= 50 { :left } else { :right })
+  habit = Move.flank(if lean <= 50 { :left } else { :right })
   while off_balance(run).abs() > 2.7 {
     gap = run.scene.sight()?.gap else panic("the sheep are still out")
     run.advance()
