@@ -36,6 +36,8 @@ call that panics or never ends.
   it or she runs out of earshot. In a standoff, lying down is the only one that she can take. Where a
   move carries her is only tested. A held key's repeat is left out only if it would neither give her
   another order nor call her off.
+- **No whistle at the trial changes her favored side, balance or steadiness,** or brings news of a
+  lesson. She obeys there as she does anywhere, and standoffs count as they do anywhere.
 - **Each ewe has her own record with each dog,** which starts clean and is the tally of the standoffs
   that she has won and lost against that dog. A ewe who stayed at home keeps hers, no outing touches a
   record with another dog, and no two dogs are known by the same number.
@@ -66,7 +68,8 @@ These are only tested.
 - That the moves she chooses for herself follow her instincts and her training.
 - Who wins a whole standoff from a given edge, and when a ewe starts a standoff.
 - That lying down does as well as silence within a whole fetch too, even if time runs out.
-- What whistles teach, and that a flurry teaches no more than one.
+- What whistles teach in practice, and that a flurry teaches no more than one.
+- That her range grows far out, at the trial too, and that the tips there promise no lessons.
 - The odds on each ewe's card, the warnings about a plan, the judge's marks and placings, and the
   turning of the months.
 - That a season is fair. Any of the first pups can be brought on to win, and a simulated handler
@@ -85,8 +88,6 @@ Nothing checks how it sounds.
 
 ## Questions for the owner
 
-- **Should whistles teach at the trial?** They do, so a handler who holds her in earshot can change her
-  favored side on the day. The alternative is that "past practice" ends in September.
 - **Is calling her off free?** The help says that it does no harm, and it leaves nothing in the ewe's
   record, so her card may still say "No standoffs yet". But the judge takes 3 marks for it. The
   alternatives are to drop those marks, or to say so and count it.
@@ -98,7 +99,7 @@ Nothing checks how it sounds.
 - Left and right are the dog's own, so left is clockwise. The pen is at the top, so they match the
   screen whenever she's behind the sheep, and an L and an R beside her show the way.
 - In earshot she keeps to the side that she was sent for her outrun. Beyond it she takes the side that
-  she has been sent to most, where only one whistle in two seconds counts.
+  she has been sent to most in practice, where only one whistle in two seconds counts.
 - Left or right calls her off a standoff, after its first second. That counts as backing down if she
   has less than half her courage. If a fetch ends by itself, or is stopped while she's out of
   earshot, the standoff runs its course. She stays down for the rest of it if she was lying down to

@@ -28,8 +28,9 @@ pub view Help(on.close) {
     </p>
     <h3>"Whistles"</h3>
     <p>
-      "Left and right send her round the sheep, to her own left or right. Sending her toward the white "
-      "ring teaches her balance. Lying her down when a red ! shows teaches her steadiness."
+      "Left and right send her round the sheep, to her own left or right. In practice, sending her "
+      "toward the white ring teaches her balance, and lying her down when a red ! shows teaches her "
+      "steadiness. At the trial she still obeys, but whistles teach her nothing."
     </p>
     <shortcuts.Sheet commands={controls.commands}/>
     <h3>"Standoffs"</h3>

@@ -47,7 +47,11 @@ pub view Hud(run: Run) {
   </div>
   if session.is_paused {
     <div class="paused">
-      if run.scene.tick == 0 { <h2>"Before she goes"</h2> <Tips/> } else { <h2>"Paused"</h2> }
+      if run.scene.tick == 0 {
+        <h2>"Before she goes"</h2> <Tips field={run.scene.field}/>
+      } else {
+        <h2>"Paused"</h2>
+      }
       <button class="primary" autofocus on.click={session.resume()}>
         if run.scene.tick == 0 { "Away you go" } else { "Carry on" }
       </button>

@@ -26,7 +26,7 @@ pub view Planning(dog: Dog) {
     <h2>
       if plan.is_trial { "The autumn trial" } else { "{home.farm.month.label} practice" }
     </h2>
-    <DogCard dog={dog}/>
+    <DogCard dog={dog} field={plan.field}/>
     if not plan.is_trial {
       <div class="segmented fields" role="group" aria-label="Field">
         for field in practice_fields {

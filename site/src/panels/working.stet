@@ -4,9 +4,11 @@ import ../commentary { about_verdict, minutes, signed }
 import ../home
 import ../portrait { EwePortrait }
 import ../rules/dog { Skill }
+import ../rules/field { Field }
 import ../rules/run { Run }
 import ../rules/scene { Scene }
 import ../session
+import ../words { about_skill }
 import ./dog_card { DogCard }
 
 // There's only one trial, so a stray click mustn't end it.
@@ -33,8 +35,8 @@ pub view Working(run: Run) {
         "{home.farm.month.label} practice"
       }
     </h2>
-    <DogCard dog={run.scene.dog}/>
-    <Tips/>
+    <DogCard dog={run.scene.dog} field={run.scene.field}/>
+    <Tips field={run.scene.field}/>
     <Standoffs scene={run.scene}/>
   </div>
   <footer>
@@ -49,15 +51,21 @@ pub view Working(run: Run) {
   </footer>
 }
 
-pub view Tips() {
+pub view Tips(field: Field) {
+  (why_circle, why_lie_down) = if field == :trial {
+    ("to put her behind them", "to stop her diving in")
+  } else {
+    ("to teach her balance", "to teach her steadiness")
+  }
+
   <ul class="tips">
     <li>
       <b>"Left and right"</b>
-      " send her round the sheep. Send her toward the white ring to teach her balance."
+      " send her round the sheep. Send her toward the white ring {why_circle}."
     </li>
     <li>
       <b>"Lie down"</b>
-      " when a red ! shows, to teach her steadiness. It also helps her in a standoff."
+      " when a red ! shows, {why_lie_down}. It also helps her in a standoff."
     </li>
     <li>"The arrow keys whistle too. In silence, she follows her own head."</li>
   </ul>
@@ -96,13 +104,13 @@ pub view Outcome(run: Run) {
 pub view Debrief(run: Run) {
   <div class="sheet">
     <Outcome run={run}/>
-    <DogCard dog={run.scene.dog}/>
+    <DogCard dog={run.scene.dog} field={run.scene.field}/>
     <h3>"What she learned"</h3>
     <dl class="lessons">
       for skill in Skill.all {
         gain = run.scene.dog.training.of(skill) - run.scene.training_at_start.of(skill)
         <div class.up={gain > 0} class.down={gain < 0}>
-          <dt>{skill.label} <small>{skill.meaning}</small></dt>
+          <dt>{skill.label} <small>{about_skill(skill, run.scene.field)}</small></dt>
           <dd>{signed(gain)}</dd>
         </div>
       }

@@ -40,11 +40,11 @@ pub data Dog {
 
 pub Dog is Json
 
-pub table Skill | label: Str   | meaning: Str {
-  nerve         | "Nerve"      | "Wins standoffs. It grows when she moves a stubborn ewe."
-  balance       | "Balance"    | "Finds the spot behind the sheep. Whistle her toward it."
-  steadiness    | "Steadiness" | "Stops her diving in. Lie her down when she's about to."
-  range         | "Range"      | "Keeps her going far from you. It grows on the big fields."
+pub table Skill | label: Str {
+  nerve         | "Nerve"
+  balance       | "Balance"
+  steadiness    | "Steadiness"
+  range         | "Range"
 }
 
 pub fn Training.of(self, skill: Skill) -> Level {

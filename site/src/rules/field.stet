@@ -20,7 +20,7 @@ pub table Field | label: Str | half_width: F64 | length: F64 | draw: F64 | secon
   orchard | "Orchard"      | 36.0 | 72.0  | -0.7 | 90  | 16
   tarn    | "Tarn"         | 44.0 | 92.0  | 0.7  | 110 | 12
   fell    | "High fell"    | 50.0 | 122.0 | -0.6 | 130 | 8
-  trial   | "Trial ground" | 52.0 | 134.0 | 0.6  | 150 | 8
+  trial   | "Trial ground" | 52.0 | 134.0 | 0.6  | 150 | 0
 }
 
 pub Field is Json

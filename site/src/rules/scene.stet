@@ -109,7 +109,7 @@ pub spec fn has_pleased_herself(now: Scene, before: Scene) -> Bool {
   }
 }
 
-// Drops whatever she had in mind, and learns what she can from the whistle.
+// Drops whatever she had in mind, and in practice learns what she can from the whistle.
 pub fn Scene.hear(edit self, whistle: Whistle) {
   claim follows(self, old self) and @has_open_mind()
   claim identical(@runner, old @runner) and @tick == old @tick
@@ -127,6 +127,7 @@ pub fn Scene.hear(edit self, whistle: Whistle) {
     return
   }
 
+  if @field == :trial { return }
   if whistle != :lie_down and @tick >= @next_lean_tick {
     @dog.training.lean = level(@dog.training.lean + (if whistle == :left { -2 } else { 2 }))
     @next_lean_tick = @tick + ticks_between_lessons

@@ -72,7 +72,8 @@ test "on her own, she sets off on the side that she has been sent to most" {
 }
 
 test "working far out stretches her range, and the paddock doesn't" {
-  expect left_alone(start(:fell, pup(), [:clover])).scene.dog.training.range == 34
+  far = each(Field.fell, Field.trial)
+  expect left_alone(start(far, pup(), [:clover])).scene.dog.training.range == 34
   expect left_alone(start(:paddock, pup(training: Training { range: 25 }), [
     :clover,
   ])).scene.dog.training.range == 25
