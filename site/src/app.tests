@@ -9,6 +9,7 @@ import ./rules/helpers { advance_until, good_whistle, left_alone, schooled }
 import ./rules/outing { Call, Outing }
 import ./rules/run { Run }
 import ./rules/vector { Vector, at }
+import ./rules/whistle { Whistle }
 
 with test_tabs
 
@@ -359,9 +360,9 @@ test "retiring from the trial asks first, and scores nothing" {
   expect tab.count(css(".rosette")) == 0
 }
 
-// Gave way, stood firm and defiance, for one ewe.
+// The figures for one ewe, in the order of the book's columns.
 fn book_row(tab: BrowserTab, ewe: Ewe) -> List<Text> {
-  tab.texts(css(".records .figure"))[3 * Int(ewe)..][..3]
+  tab.texts(css(".records tbody tr:nth-child({Int(ewe) + 1}) .figure"))
 }
 
 test "the flock book keeps the mother's standoffs apart from her daughter's" {
@@ -379,6 +380,71 @@ test "the flock book keeps the mother's standoffs apart from her daughter's" {
   tab.click(role(:tab, "Moss"))
   expect book_row(tab, :duchess) == ["1", "0", "74"] and book_row(tab, :agnes) == ["0", "0", "58"]
   expect tab.has_text(role(:dialog), "Moss came 1st in year 1, with 95 points.")
+}
+
+// Plays the outing off the page. She's called off the first standoff that she can be, and then kept
+// lying down through any other. It's saved as it stands once the condition is met.
+fn call_her_off_once(edit farm: Farm, condition: fn(Run) -> Bool) {
+  var run = farm.run() else panic("she isn't out")
+  var outing = copy farm.outing else panic("she isn't out")
+  while not condition(run) {
+    if run.ending is not none { panic("the fetch ended first") }
+    if run.can_hear() and run.scene.standoff?.age == 30 {
+      whistle: Whistle = if run.scene.count_of(:called_off) == 0 { :left } else { :lie_down }
+      outing.calls.push(Call { tick: run.scene.tick, whistle })
+      run.whistle(whistle)
+    }
+
+    run.advance()
+  }
+
+  farm.note_progress(Outing { ..outing, ticks: run.scene.tick })
+}
+
+fn called_off_mabel() -> Farm {
+  var farm = farm_with_moss()
+  farm.set_out(:paddock, Set.of([Ewe.clover, Ewe.mabel]))
+  call_her_off_once(edit farm, it => it.scene.count_of(:called_off) == 1)
+  farm
+}
+
+test "a standoff that's called off is written in that ewe's record with that dog" {
+  tab = open_farm(called_off_mabel())
+  expect tab.texts(css(".verdicts li")) == ["Moss was called off Mabel in time."]
+  for step in ["Call her home", "On to May"] { tab.click(step) }
+  expect tab.texts(css(".ewe small"))[3] == "Won 0, lost 0, called off 1"
+  tab.reload()
+  expect tab.texts(css(".ewe small"))[2..4] == ["No standoffs yet", "Won 0, lost 0, called off 1"]
+  tab.click("Flock book")
+  expect tab.texts(css(".records th"))
+    == ["Ewe", "Gave way", "Stood firm", "Called off", "Defiance"]
+  expect book_row(tab, :mabel) == ["0", "0", "1", "36"]
+
+  for step in ["Close", "Skip to the trial", "Go to the trial", "Send Moss"] { tab.click(step) }
+  for step in ["Retire from the trial", "Retire", "Raise a pup of Moss's"] { tab.click(step) }
+  tab.click("Keep Jill")
+  expect tab.texts(css(".ewe small"))[3] == "No standoffs yet"
+}
+
+test "the judge's card and the help both say what being called off costs" {
+  // With this luck and this much defiance, Clover turns on her within earshot.
+  var farm = json.decode<Farm>(
+    json.encode(schooled_farm())
+      .replace(`"seed":7`, `"seed":1`)
+      .replace(`"records":[]`, `"records":[[["clover",1],{"defiance":80}]]`)
+  )
+  farm.set_out(:trial, Set.of(Ewe.all))
+  call_her_off_once(edit farm, it => it.ending is not none)
+  tab = open_farm(farm)
+  expect tab.count(css(".verdict-called_off")) == 1
+  expect tab.count(css(".verdict-dog_backed_down")) == 0
+  expect tab.texts(css(".marks dd"))[3] == "17/20"
+  expect tab.texts(css(".marks dt"))[3]
+    == "Authority A good dog never backs down, and being called off costs 3 marks."
+
+  tab.click("How to play")
+  expect tab.has_text(role(:dialog), "at the trial the judge takes 3 marks for it")
+  expect not tab.has_text(role(:dialog), "no harm")
 }
 
 test "the flock book says why it's empty" {
