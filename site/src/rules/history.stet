@@ -91,11 +91,13 @@ spec fn is_nerve_earned(now: Scene, before: Scene) -> Bool {
 spec fn is_record_earned(now: Scene, before: Scene, ewe: Ewe) -> Bool {
   wins = ended_with(ewe, :ewe_gave_way, now) - ended_with(ewe, :ewe_gave_way, before)
   losses = ended_with(ewe, :dog_backed_down, now) - ended_with(ewe, :dog_backed_down, before)
+  calls_off = ended_with(ewe, :called_off, now) - ended_with(ewe, :called_off, before)
   record = now.flock.record(ewe, before.dog.year)
   was = before.flock.record(ewe, before.dog.year)
   lost_track_of(ewe, now) == lost_track_of(ewe, before)
     and record.gave_way == was.gave_way + wins
     and record.stood_firm == was.stood_firm + losses
+    and record.called_off == was.called_off + calls_off
     and is_pushed(record.defiance, was.defiance, losses, wins)
     and (wins > 0 or now.dog.wary_of.has(ewe) == (losses > 0 or before.dog.wary_of.has(ewe)))
 }

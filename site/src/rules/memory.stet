@@ -10,7 +10,7 @@ const nerve_lost = 2
 pub type Count = Int where it >= 0
 
 // One ewe's history with one dog.
-pub data Record { gave_way: Count = 0, stood_firm: Count = 0, defiance: Level }
+pub data Record { gave_way: Count = 0, stood_firm: Count = 0, called_off: Count = 0, defiance: Level }
 pub Record is Json
 
 // Every ewe's record with every dog, who is known by her year. Only this file can write one.
@@ -21,7 +21,7 @@ pub fn Flock.new() -> Flock {
   // A ewe meets each new dog with a clean slate, and just the stubbornness that she was born with.
   claim every ewe: Ewe {
     every year: Int {
-      result.record(ewe, year) == Record { gave_way: 0, stood_firm: 0, defiance: ewe.stubbornness }
+      result.record(ewe, year) == Record { gave_way: 0, stood_firm: 0, called_off: 0, defiance: ewe.stubbornness }
     }
   }
 
@@ -78,6 +78,7 @@ pub fn Flock.remember_giving_way(edit self, ewe: Ewe, edit dog: Dog) {
   claim not dog.wary_of.has(ewe) and is_same_dog(dog, old dog)
   claim @record(ewe, year).gave_way == before.gave_way + 1
   claim @record(ewe, year).stood_firm == before.stood_firm
+  claim @record(ewe, year).called_off == before.called_off
   claim @record(ewe, year).defiance <= before.defiance
   claim are_other_records_alike(self, old self, ewe, year)
 
@@ -97,6 +98,7 @@ pub fn Flock.remember_standing_firm(edit self, ewe: Ewe, edit dog: Dog) {
   claim @record(ewe, year).defiance > before.defiance or @record(ewe, year).defiance == 100
   claim @record(ewe, year).stood_firm == before.stood_firm + 1
   claim @record(ewe, year).gave_way == before.gave_way
+  claim @record(ewe, year).called_off == before.called_off
   claim dog.training.nerve <= old dog.training.nerve
   claim dog.wary_of.has(ewe) and is_same_dog(dog, old dog)
   claim are_other_records_alike(self, old self, ewe, year)

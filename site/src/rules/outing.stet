@@ -61,6 +61,7 @@ pub fn Outing.replay(self, dog: Dog, flock: Flock) -> Run {
     (before, after) = (flock.record(ewe, dog.year), result.scene.flock.record(ewe, dog.year))
     after.gave_way == before.gave_way + ended_with(ewe, :ewe_gave_way, result.scene)
       and after.stood_firm == before.stood_firm + ended_with(ewe, :dog_backed_down, result.scene)
+      and after.called_off == before.called_off + ended_with(ewe, :called_off, result.scene)
       and lost_track_of(ewe, result.scene) == 0
       and (@ewes.has(ewe) or after == before)
   }

@@ -150,5 +150,6 @@ test "however she's whistled, each ewe's record is the tally of her standoffs, a
     expect own.size == run.scene.events.count(event => event.what == :challenged(ewe))
     expect record.gave_way == own.count(verdict => verdict.outcome == :ewe_gave_way)
     expect record.stood_firm == own.count(verdict => verdict.outcome == :dog_backed_down)
+    expect record.called_off == own.count(verdict => verdict.outcome == :called_off)
   }
 }
