@@ -38,9 +38,9 @@ call that panics or never ends.
   another order nor call her off.
 - **No whistle at the trial changes her favored side, balance or steadiness,** or brings news of a
   lesson. She obeys there as she does anywhere, and standoffs count as they do anywhere.
-- **Each ewe has her own record with each dog,** which starts clean and is the tally of the standoffs
-  that she has won and lost against that dog. A ewe who stayed at home keeps hers, no outing touches a
-  record with another dog, and no two dogs are known by the same number.
+- **Each ewe has her own record with each dog,** which starts clean. Every standoff between them that
+  ends is counted there once, as won, lost or called off. A ewe who stayed at home keeps hers, no
+  outing touches a record with another dog, and no two dogs are known by the same number.
 - **In a standoff, whoever's will runs out first backs down,** unless the dog dives in or is called
   off. While she's told to lie down she never dives, and with an edge of −8 or better her courage
   doesn't fall behind the ewe's resolve.
@@ -51,9 +51,9 @@ call that panics or never ends.
   less. One whose defiance matches her nerve teaches at least 6, and one 15 below it teaches 1.
 - **When the dog backs down, that ewe's defiance of her rises,** unless it's already 100. The dog
   gains no nerve, and becomes wary of that ewe.
-- **Nerve, defiance and wariness change at no other time,** and each new standoff starts from them.
-  More nerve gives the dog a greater edge, and more defiance a smaller one. Every standoff that starts
-  has been won, lost or called off by the time the fetch ends.
+- **Nerve, defiance and wariness change at no other time,** not even when she's called off, and each
+  new standoff starts from them. More nerve gives the dog a greater edge, and more defiance a smaller
+  one. Every standoff that starts has been won, lost or called off by the time the fetch ends.
 - **A standoff that has been saved can't be taken back.** Each later save of an outing replays all
   that the one before did, and closing the outing keeps all that it taught the dog and the flock.
 - **A pup inherits each instinct** as her parents' average, give or take her place in the litter and
@@ -88,9 +88,6 @@ Nothing checks how it sounds.
 
 ## Questions for the owner
 
-- **Is calling her off free?** The help says that it does no harm, and it leaves nothing in the ewe's
-  record, so her card may still say "No standoffs yet". But the judge takes 3 marks for it. The
-  alternatives are to drop those marks, or to say so and count it.
 - **Should a save outlast a change to the rules?** An outing that isn't closed is replayed by the new
   ones, even a trial that's showing its results. The alternative is to save the whole scene.
 
@@ -101,9 +98,10 @@ Nothing checks how it sounds.
 - In earshot she keeps to the side that she was sent for her outrun. Beyond it she takes the side that
   she has been sent to most in practice, where only one whistle in two seconds counts.
 - Left or right calls her off a standoff, after its first second. That counts as backing down if she
-  has less than half her courage. If a fetch ends by itself, or is stopped while she's out of
-  earshot, the standoff runs its course. She stays down for the rest of it if she was lying down to
-  your whistle, and otherwise has no help.
+  has less than half her courage. Otherwise it's counted as called off, which costs 3 marks at the
+  trial.
+- If a fetch ends by itself, or is stopped while she's out of earshot, a standoff runs its course. She
+  stays down for the rest of it if she was lying down to your whistle, and otherwise has no help.
 - A ewe's card allows for the dog's temper, as she is when she sets out. "An easy win" needs an edge of
   6, and that she'd win with no whistle in each of the ewe's moods. Failing that, "A fair match" needs
   an edge of 0, and that she'd win with no whistle on an ordinary day. Any other ewe, down to an edge

@@ -177,7 +177,8 @@ button.choice:hover { border-color: var(--leaf); }
 
 /* The flock book and the help */
 
-.book { width: 42rem; }
+.book { width: 48.5rem; }
+.book.help { width: 42rem; }
 .book > header { display: flex; align-items: center; justify-content: space-between; margin-bottom: 0.5rem; }
 .book > header h2 { margin: 0; font-size: 1.5rem; }
 .help h3 { margin-top: 1rem; }

@@ -360,15 +360,15 @@ test "retiring from the trial asks first, and scores nothing" {
   expect tab.count(css(".rosette")) == 0
 }
 
-// The figures for one ewe, in the order of the book's columns.
+// Gave way, stood firm, called off and defiance, for one ewe.
 fn book_row(tab: BrowserTab, ewe: Ewe) -> List<Text> {
-  tab.texts(css(".records tbody tr:nth-child({Int(ewe) + 1}) .figure"))
+  tab.texts(css(".records .figure"))[4 * Int(ewe)..][..4]
 }
 
 test "the flock book keeps the mother's standoffs apart from her daughter's" {
   tab = open_near_the_end_of_trial()
   tab.click("Flock book")
-  expect book_row(tab, :duchess) == ["1", "0", "74"]
+  expect book_row(tab, :duchess) == ["1", "0", "0", "74"]
   tab.click("Close")
   tab.click("Carry on")
   wait(1s)
@@ -376,9 +376,10 @@ test "the flock book keeps the mother's standoffs apart from her daughter's" {
   tab.click("Keep Jill")
 
   tab.click("Flock book")
-  expect book_row(tab, :duchess) == ["0", "0", "79"]
+  expect book_row(tab, :duchess) == ["0", "0", "0", "79"]
   tab.click(role(:tab, "Moss"))
-  expect book_row(tab, :duchess) == ["1", "0", "74"] and book_row(tab, :agnes) == ["0", "0", "58"]
+  expect book_row(tab, :duchess) == ["1", "0", "0", "74"]
+    and book_row(tab, :agnes) == ["0", "0", "0", "58"]
   expect tab.has_text(role(:dialog), "Moss came 1st in year 1, with 95 points.")
 }
 
@@ -445,6 +446,45 @@ test "the judge's card and the help both say what being called off costs" {
   tab.click("How to play")
   expect tab.has_text(role(:dialog), "at the trial the judge takes 3 marks for it")
   expect not tab.has_text(role(:dialog), "no harm")
+}
+
+// As the page wrote it before it counted the standoffs that were called off.
+const save_without_calls_off = [
+  `{"seed":7,"careers":[{"dog":{"year":1,"name":"Moss","coat":"red",`,
+  `"instincts":{"width":60,"eye":81,"rush":15},`,
+  `"training":{"nerve":82,"balance":94,"steadiness":58,"range":99,"lean":46},`,
+  `"wary_of":[]},"score":92}],`,
+  `"pup":{"year":2,"name":"Jill","coat":"merle","instincts":{"width":81,"eye":38,"rush":34},`,
+  `"training":{"nerve":19,"balance":50,"steadiness":48,"range":10,"lean":44},"wary_of":["pansy"]},`,
+  `"month":"july","flock":{"records":[`,
+  `[["duchess",1],{"gave_way":2,"stood_firm":0,"defiance":69}],`,
+  `[["pansy",2],{"gave_way":2,"stood_firm":1,"defiance":24}]]}}`,
+].join("")
+
+test "a farm that was saved before calls off were counted opens with all that it had, and none" {
+  tab = open_farm(Farm(7))
+  tab.store(:local, "farm", save_without_calls_off)
+  tab.reload()
+  expect tab.is_visible("July practice") and tab.is_visible("Send Jill")
+  expect tab.texts(css(".skills b")) == ["19", "50", "48", "10"]
+  expect tab.texts(css(".ewe small"))[2] == "Won 2, lost 1"
+  tab.click("Flock book")
+  expect book_row(tab, :pansy) == ["2", "1", "0", "24"]
+  tab.click(role(:tab, "Moss"))
+  expect book_row(tab, :duchess) == ["2", "0", "0", "69"]
+  expect tab.has_text(role(:dialog), "Moss came 1st in year 1, with 92 points.")
+}
+
+test "the flock book shows every figure with no scrolling sideways, on any screen" {
+  (width, height) = each((320, 568), (360, 640), (667, 375), (844, 390), (1280, 800))
+  tab = open_farm(called_off_mabel())
+  tab.resize(width, height)
+  tab.click("Flock book")
+  expect book_row(tab, :mabel) == ["0", "0", "1", "36"]
+  for part in ["html", ".book", ".records"] { expect not tab.overflows_horizontally(css(part)) }
+  for figure in tab.bounding_boxes(css(".records .figure")) {
+    expect figure.x >= 0.0 and figure.x + figure.width <= F64(width)
+  }
 }
 
 test "the flock book says why it's empty" {

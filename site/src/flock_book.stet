@@ -10,7 +10,7 @@ import ./rules/ewe { Ewe }
 import ./session
 import ./words { ordinal }
 
-data Entry { ewe: Ewe, gave_way: Int, stood_firm: Int, defiance: Int }
+data Entry { ewe: Ewe, gave_way: Int, stood_firm: Int, called_off: Int, defiance: Int }
 Entry is fields.Fields
 
 // In the middle of an outing, the book already has that outing's standoffs.
@@ -24,6 +24,7 @@ fn entries_for(year: Int) -> List<Entry> {
       ewe,
       gave_way: record.gave_way,
       stood_firm: record.stood_firm,
+      called_off: record.called_off,
       defiance: record.defiance,
     }
   })
@@ -66,6 +67,7 @@ view Records(entries: List<Entry>) {
     data_table.column("ewe", "Ewe"),
     data_table.column("gave_way", "Gave way", width: 104, numeric: true),
     data_table.column("stood_firm", "Stood firm", width: 104, numeric: true),
+    data_table.column("called_off", "Called off", width: 104, numeric: true),
     data_table.column("defiance", "Defiance", width: 104, numeric: true),
   ]
   live table = data_table.table(entries, entry => entry.ewe.name, @columns, is_paged: false)

@@ -3,6 +3,7 @@ import widgets/dialog
 import widgets/shortcuts
 import ./controls
 import ./home
+import ./rules/judge { marks_for_calling_off }
 
 pub view Help(on.close) {
   action offer_to_start_over() {
@@ -40,7 +41,8 @@ pub view Help(on.close) {
     </p>
     <p>
       "Keeping her lying down tips a close contest, and stops her diving in too soon and being butted. "
-      "Left or right calls her off, which does no harm while she has at least half her courage."
+      "Left or right calls her off, which doesn't count as backing down while she has at least half her "
+      "courage. It's written in the flock book, and at the trial the judge takes {marks_for_calling_off} marks for it."
     </p>
     <h3>"A good summer"</h3>
     <p>

@@ -37,9 +37,13 @@ pub table about_skill(skill: Skill, field: Field) -> Str {
 
 // The standoffs between a dog and a ewe, from the dog's side.
 pub fn tally(record: Record) -> Text {
-  if record.gave_way + record.stood_firm == 0 { return "No standoffs yet" }
-  "Won {record.gave_way}, lost {record.stood_firm}"
+  decided = "Won {record.gave_way}, lost {record.stood_firm}"
+  if record.called_off > 0 { return "{decided}, called off {record.called_off}" }
+  if record.gave_way + record.stood_firm == 0 { "No standoffs yet" } else { decided }
 }
+
+expect tally(Record { gave_way: 2, stood_firm: 1, called_off: 3, defiance: 0 })
+  == "Won 2, lost 1, called off 3"
 
 // Only six dogs run, so nobody is ever 21st.
 pub fn ordinal(place: Int) -> Text {

@@ -7,6 +7,7 @@ import ./scene { Scene }
 import ./ticks { ticks_a_second }
 
 pub const full_marks = 20
+pub const marks_for_calling_off = 3
 const par_seconds = 65
 
 pub type Marks = Int where 0 <= it <= full_marks
@@ -15,7 +16,7 @@ pub table Heading | label: Str  | wants: Str {
   outrun          | "Outrun"    | "never looks back"
   line            | "Line"      | "brings them straight"
   manner          | "Manner"    | "never dives in"
-  authority       | "Authority" | "never backs down"
+  authority       | "Authority" | "never backs down, and being called off costs {marks_for_calling_off} marks"
   time            | "Time"      | "pens them briskly"
 }
 
@@ -24,7 +25,8 @@ pub fn marks(scene: Scene, heading: Heading) -> Marks {
     :outrun => 3 * scene.events.count(event => event.what == :looked_back)
     :line => (drift(scene) - 1.0).to_int_clamped(0, full_marks)
     :manner => 4 * scene.events.count(event => event.what == :rushed)
-    :authority => 7 * scene.count_of(:dog_backed_down) + 3 * scene.count_of(:called_off)
+    :authority =>
+      7 * scene.count_of(:dog_backed_down) + marks_for_calling_off * scene.count_of(:called_off)
     :time => (scene.tick / ticks_a_second - par_seconds) / 3
   }
 

@@ -10,7 +10,13 @@ const nerve_lost = 2
 pub type Count = Int where it >= 0
 
 // One ewe's history with one dog.
-pub data Record { gave_way: Count = 0, stood_firm: Count = 0, called_off: Count = 0, defiance: Level }
+pub data Record {
+  gave_way: Count = 0,
+  stood_firm: Count = 0,
+  called_off: Count = 0,
+  defiance: Level,
+}
+
 pub Record is Json
 
 // Every ewe's record with every dog, who is known by her year. Only this file can write one.
@@ -21,7 +27,8 @@ pub fn Flock.new() -> Flock {
   // A ewe meets each new dog with a clean slate, and just the stubbornness that she was born with.
   claim every ewe: Ewe {
     every year: Int {
-      result.record(ewe, year) == Record { gave_way: 0, stood_firm: 0, called_off: 0, defiance: ewe.stubbornness }
+      result.record(ewe, year)
+        == Record { gave_way: 0, stood_firm: 0, called_off: 0, defiance: ewe.stubbornness }
     }
   }
 
@@ -108,5 +115,18 @@ pub fn Flock.remember_standing_firm(edit self, ewe: Ewe, edit dog: Dog) {
   dog.wary_of.add(ewe)
   record.stood_firm += 1
   record.defiance = level(record.defiance + defiance_learned)
+  @records[(ewe, dog.year)] = record
+}
+
+// It's written down, and neither of them learns anything from it.
+pub fn Flock.remember_calling_off(edit self, ewe: Ewe, dog: Dog) {
+  spec before = old @record(ewe, dog.year)
+
+  claim @record(ewe, dog.year) == Record { ..before, called_off: @record(ewe, dog.year).called_off }
+  claim @record(ewe, dog.year).called_off == before.called_off + 1
+  claim are_other_records_alike(self, old self, ewe, dog.year)
+
+  var record = @record(ewe, dog.year)
+  record.called_off += 1
   @records[(ewe, dog.year)] = record
 }

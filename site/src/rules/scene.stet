@@ -290,13 +290,15 @@ fn Scene.settle(edit self, ewe: Ewe, outcome: Outcome) {
     defiance: @flock.defiance(ewe, @dog) - old_defiance,
   }))
 
-  claim if outcome == :called_off { identical(@flock, old @flock) and identical(@dog, old @dog) }
+  claim if outcome == :called_off {
+    @flock.defiance(ewe, @dog) == old_defiance and identical(@dog, old @dog)
+  }
 
   (nerve, defiance) = (@dog.training.nerve, @flock.defiance(ewe, @dog))
   match outcome {
     :ewe_gave_way => @flock.remember_giving_way(ewe, edit @dog)
     :dog_backed_down => @flock.remember_standing_firm(ewe, edit @dog)
-    :called_off => {}
+    :called_off => @flock.remember_calling_off(ewe, @dog)
   }
 
   @note(:settled(Verdict {

@@ -25,12 +25,13 @@ test "a ewe who wins learns to defy the pup, and marches back down the field" {
   expect run.scene.intent.move == :retreat and run.scene.sheep[0].mood == :defiant
 }
 
-test "calling her off in time leaves no mark on either of them" {
+test "calling her off in time is counted, and leaves no mark on either of them" {
   var run = facing(:agnes)
   advance_by(edit run, 35)
   run.whistle(each(Whistle.left, Whistle.right))
   expect run.scene.verdicts()
     == [Verdict { ewe: :agnes, outcome: :called_off, nerve: 0, defiance: 0 }]
+  expect run.scene.flock.record(:agnes, 1) == Record { called_off: 1, defiance: 58 }
 }
 
 test "a whistle in a standoff's first second doesn't break it off" {
@@ -44,7 +45,7 @@ test "calling her off or home once she has faltered counts as backing down" {
   var run = facing(:agnes)
   advance_by(edit run, 70)
   if each(true, false) { run.whistle(:left) } else { run.call_home() }
-  expect run.scene.flock.record(:agnes, 1).stood_firm == 1
+  expect run.scene.flock.record(:agnes, 1) == Record { stood_firm: 1, defiance: 66 }
 }
 
 test "stopping the practice can't save her from a standoff that's out of earshot" {
