@@ -77,19 +77,22 @@ These are only tested.
 - That the page saves a standoff on the tick that it ends, and saves an outing as it was played.
 - The rest of the page: its figures, its controls, a few points of its picture and of the corner map,
   pausing when its window loses the focus, reloading in the middle of an outing, two tabs at once, a
-  tab that has missed another's saves, and a phone's screen.
+  tab that has missed another's saves, opening an older save, and a phone's screen.
 
 These are checked as it runs. A saved farm is read only if its dogs' years, its month and its outing's
 plan fit together. Otherwise the player is told and a new one is started, and the old text is kept in
-the browser under "farm.unread". Its records aren't checked, so editing the save by hand can undo a
-standoff. So can a reload, if the browser had no room to save it, which the page warns of.
+the browser under "farm.unread".
 
 Nothing checks how it sounds.
 
-## Questions for the owner
+## Limits
 
-- **Should a save outlast a change to the rules?** An outing that isn't closed is replayed by the new
-  ones, even a trial that's showing its results. The alternative is to save the whole scene.
+- An outing that isn't closed replays by the newest rules, even a trial that's showing its results.
+- A save's records aren't checked, so editing it by hand may undo a standoff. So may a reload, if the
+  browser had no room for the save, which the page warns of.
+- The first litter may be drawn afresh on each reload, until a pup is kept.
+- A farm from before the game counted the standoffs that were called off has none counted for its
+  closed outings.
 
 ## Where the brief was silent
 
@@ -109,8 +112,8 @@ Nothing checks how it sounds.
 - A ewe stops challenging for the day once she has given way, or has won twice. One whom the dog has
   far outgrown doesn't challenge at all.
 - An outing is saved as its plan and its whistles, and is played again from those after a reload. So
-  a standoff can't be taken back, and a change to the rules can alter an outing that's half done. If
-  two tabs disagree about an outing, the one that saved first stands, and the other takes it up.
+  a standoff can't be taken back. If two tabs disagree about an outing, the one that saved first
+  stands, and the other takes it up.
 
 ## The code
 
