@@ -36,8 +36,8 @@ call that panics or never ends.
   it or she runs out of earshot. In a standoff, lying down is the only one that she can take. Where a
   move carries her is only tested. A held key's repeat is left out only if it would neither give her
   another order nor call her off.
-- **No whistle at the trial changes her favored side, balance or steadiness,** or brings news of a
-  lesson. She obeys there as she does anywhere, and standoffs count as they do anywhere.
+- **No whistle at the trial changes her favored side, balance or steadiness.** She obeys there as she
+  does anywhere, and standoffs count as they do anywhere.
 - **Each ewe has her own record with each dog,** which starts clean. Every standoff between them that
   ends is counted there once, as won, lost or called off. A ewe who stayed at home keeps hers, no
   outing touches a record with another dog, and no two dogs are known by the same number.
@@ -69,7 +69,7 @@ These are only tested.
 - Who wins a whole standoff from a given edge, and when a ewe starts a standoff.
 - That lying down does as well as silence within a whole fetch too, even if time runs out.
 - What whistles teach in practice, and that a flurry teaches no more than one.
-- That her range grows far out, at the trial too, and that the tips there promise no lessons.
+- That her range grows far out, at the trial too, and that the page promises no lessons there.
 - The odds on each ewe's card, the warnings about a plan, the judge's marks and placings, and the
   turning of the months.
 - That a season is fair. Any of the first pups can be brought on to win, and a simulated handler

@@ -158,6 +158,7 @@ pub fn Standoff.outcome(self, dog: Dog, is_kept_down: Bool) -> Outcome {
   claim last Standoff.advance(_, _, _) returned outcome and outcome == some(result)
   claim before Standoff.advance(_, _, is_told_to_lie) { is_told_to_lie == is_kept_down }
 
+  // So the quick reckoning that a dive goes by is exact, and silence never beats it.
   claim if result == :ewe_gave_way { @could_be_won_lying_down() }
   claim if is_kept_down and @could_be_won_lying_down() { result == :ewe_gave_way }
 
