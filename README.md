@@ -16,6 +16,19 @@ farm is saved in the browser as you go.
 
 It's written in Stet, whose pages are experimental. It has only been tried in Chromium.
 
+## The kennel and the Open
+
+- A dog stays in work for the two years after her own, and then retires. Any dog in work can take one
+  of the six practices in the pup's place. Each litter's mother is last year's pup.
+- As a year ends, each dog who'll be in work next year loses 20 of her balance, steadiness and range.
+  Winter takes none below 10, and leaves one that's already lower.
+- From year 2, the pup's trial is followed by the Open, however it ended. You enter one older dog who's
+  in work, or pass. It's a double fetch on the trial ground, under every rule of the trial. Clover,
+  Pansy, Thistle and Bramble graze in one lot, and the other four in another.
+- At either trial, each heading that lost marks names the skill to work on.
+- A farm that was saved before all this has its last two dogs in work, just as they finished their
+  trials.
+
 ## Its rules
 
 These are proved, and all but the last are about the code in site/src/rules. A proof says nothing of a
