@@ -92,6 +92,7 @@ button.choice:hover { border-color: var(--leaf); }
 .ewe { gap: 0.35rem; padding: 0.4rem 0.5rem 0.4rem 0.3rem; border-radius: var(--radius); }
 .ewe > div { display: grid; justify-items: start; line-height: 1.35; }
 .ewe small { font-size: 0.75rem; color: var(--faded); }
+.count { white-space: nowrap; }
 .ewe .portrait { width: 3.5rem; height: 3.5rem; }
 .odds { font-size: 0.8rem; font-weight: 600; }
 .odds-meek { color: var(--faded); }

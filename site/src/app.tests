@@ -427,6 +427,19 @@ test "a standoff that's called off is written in that ewe's record with that dog
   expect tab.texts(css(".ewe small"))[3] == "No standoffs yet"
 }
 
+// Each line of a card's tally is about 16 pixels high.
+test "a ewe's card keeps each count on one line with its words, on any screen" {
+  (width, height) = each((320, 568), (360, 640), (1280, 800))
+  record = `"records":[[["mabel",1],{"gave_way":12,"stood_firm":10,"called_off":11,"defiance":36}]]`
+  tab = open_farm(json.decode<Farm>(json.encode(farm_with_moss()).replace(`"records":[]`, record)))
+  tab.resize(width, height)
+  expect tab.texts(css(".ewe .count")) == ["Won 12,", "lost 10,", "called off 11"]
+  card = tab.bounding_box("Mabel")
+  for count in tab.bounding_boxes(css(".ewe .count")) {
+    expect count.height < 20.0 and count.x + count.width <= card.x + card.width
+  }
+}
+
 test "the judge's card and the help both say what being called off costs" {
   // With this luck and this much defiance, Clover turns on her within earshot.
   var farm = json.decode<Farm>(

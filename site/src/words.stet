@@ -35,15 +35,16 @@ pub table about_skill(skill: Skill, field: Field) -> Str {
   :range      | _      => "Keeps her going far from you. It grows on the big fields."
 }
 
-// The standoffs between a dog and a ewe, from the dog's side.
-pub fn tally(record: Record) -> Text {
-  decided = "Won {record.gave_way}, lost {record.stood_firm}"
-  if record.called_off > 0 { return "{decided}, called off {record.called_off}" }
-  if record.gave_way + record.stood_firm == 0 { "No standoffs yet" } else { decided }
+// The standoffs between a dog and a ewe, from the dog's side. A line may break only between these
+// pieces, and there are none if the two have had no standoff.
+pub fn tally(record: Record) -> List<Text> {
+  (won, lost) = ("Won {record.gave_way},", "lost {record.stood_firm}")
+  if record.called_off > 0 { return [won, "{lost},", "called off {record.called_off}"] }
+  if record.gave_way + record.stood_firm == 0 { [] } else { [won, lost] }
 }
 
 expect tally(Record { gave_way: 2, stood_firm: 1, called_off: 3, defiance: 0 })
-  == "Won 2, lost 1, called off 3"
+  == ["Won 2,", "lost 1,", "called off 3"]
 
 // Only six dogs run, so nobody is ever 21st.
 pub fn ordinal(place: Int) -> Text {

@@ -87,6 +87,9 @@ view EweSummary(ewe: Ewe, dog: Dog) {
   <div>
     <strong>{ewe.label}</strong>
     <span id="odds-{ewe.name}" class="odds odds-{odds.name}">{odds.label}</span>
-    <small>{tally(record)}</small>
+    <small>
+      if tally(record).is_empty() { "No standoffs yet" }
+      for count in tally(record) { <span class="count">{count}</span> " " }
+    </small>
   </div>
 }
