@@ -170,6 +170,7 @@ button.choice:hover { border-color: var(--leaf); }
 .place-3 { --ribbon: #e2b022; }
 .marks { gap: 0; }
 .marks small { display: inline; }
+.marks .work-on { color: #8a3a1e; font-weight: 600; white-space: nowrap; }
 .marks dd { color: inherit; font-size: 1.05rem; line-height: 1.5; }
 .sheet { grid-auto-rows: max-content; grid-template-columns: minmax(0, 1fr); }
 .sheet .placings { margin: 0; border-radius: var(--radius); }

@@ -297,6 +297,7 @@ test "the trial isn't over until the last sheep is in, and then it's judged" {
 
   // She made no mistakes and took 66 seconds, but the sheep ran six meters off the line on average.
   expect tab.texts(css(".marks dd")) == ["20/20", "15/20", "20/20", "20/20", "20/20"]
+  expect tab.texts(css(".work-on")) == ["Work on her balance."]
   expect tab.texts(css(".total")) == ["95 points out of 100"]
   expect tab.texts(css(".rosette")) == ["1st"]
   expect tab.texts(css(".placings tbody td"))[..8]
@@ -454,7 +455,7 @@ test "the judge's card and the help both say what being called off costs" {
   expect tab.count(css(".verdict-dog_backed_down")) == 0
   expect tab.texts(css(".marks dd"))[3] == "17/20"
   expect tab.texts(css(".marks dt"))[3]
-    == "Authority A good dog never backs down, and being called off costs 3 marks."
+    == "Authority A good dog never backs down, and being called off costs 3 marks. Work on her nerve."
 
   tab.click("How to play")
   expect tab.has_text(role(:dialog), "at the trial the judge takes 3 marks for it")

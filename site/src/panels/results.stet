@@ -1,7 +1,7 @@
 // The judge's card and the placings, after the trial.
 import extra/data_table
 import ../home
-import ../rules/judge { Heading, Placing, full_marks, marks, placings, score }
+import ../rules/judge { Heading, Placing, advice, full_marks, marks, placings, score }
 import ../rules/run { Run }
 import ../session
 import ../words { ordinal }
@@ -20,9 +20,15 @@ pub view Results(run: Run) {
       <h3>"The judge's card " <small class="total">"{points} points out of 100"</small></h3>
       <dl class="lessons marks">
         for heading in Heading.all {
+          awarded = marks(run.scene, heading)
           <div>
-            <dt>{heading.label} " " <small>"A good dog {heading.wants}."</small></dt>
-            <dd>"{marks(run.scene, heading)}/{full_marks}"</dd>
+            <dt>
+              {heading.label} " " <small>"A good dog {heading.wants}."</small>
+              if advice(heading, awarded) is some(skill) {
+                " " <small class="work-on">"Work on her {skill.name}."</small>
+              }
+            </dt>
+            <dd>"{awarded}/{full_marks}"</dd>
           </div>
         }
       </dl>

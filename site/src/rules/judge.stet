@@ -1,6 +1,7 @@
 // The judge at the autumn trial, and the dogs that she's up against.
 import fields
 import random
+import ./dog { Skill }
 import ./field { is_in_pen }
 import ./run { Run }
 import ./scene { Scene }
@@ -31,6 +32,19 @@ pub fn marks(scene: Scene, heading: Heading) -> Marks {
   }
 
   (full_marks - lost).clamp(0, full_marks)
+}
+
+// What the judge tells her handler to work on.
+pub fn advice(heading: Heading, awarded: Marks) -> Skill? {
+  claim (result is none) == (awarded == 20)
+
+  if awarded == full_marks { return none }
+  match heading {
+    :outrun => :range
+    :manner => :steadiness
+    :authority => :nerve
+    :line | :time => :balance
+  }
 }
 
 // How far the sheep strayed, on average, from the straight line to the gate.

@@ -22,6 +22,13 @@ test "each fault comes off its own line of the card" {
   expect Heading.all.map(heading => marks(scene, heading)) == [14, 19, 16, 10, 12]
 }
 
+test "a heading that lost even one mark names its skill, and one with full marks names none" {
+  awarded = each(0, 19)
+  expect Heading.all.map(heading => advice(heading, awarded)?.name)
+    == ["range", "balance", "steadiness", "nerve", "balance"]
+  expect Heading.all.all(heading => advice(heading, 20) is none)
+}
+
 test "a schooled dog scores well, and one who's called home doesn't score" {
   var run = start(:trial, pup(training: schooled), Ewe.all)
   expect (score(left_alone(run)) else 0) > 80
