@@ -1,5 +1,5 @@
-// The farm from year to year: a pup, six practices, a trial, and then a litter of her own. This is
-// all that's saved.
+// The farm from year to year: a pup, six practices, a trial, and then a litter of her own. She
+// stays in work for two more years. This is all that's saved.
 import json { Json }
 import ./dog { Dog }
 import ./ewe { Ewe }
@@ -25,7 +25,11 @@ pub Month is Json
 
 pub fn Month.next(self) -> Month? { Month.all.get(Int(self) + 1) }
 
-// A dog who has run her trial. She has no score unless she penned every sheep.
+pub const years_in_work = 2
+
+pub type Standing = pup | in_work | retired
+
+// A dog who has run her trial, as she is now. She has no score unless she penned every sheep.
 pub data Career { dog: Dog, score: Int? }
 pub Career is Json
 
@@ -36,7 +40,7 @@ pub type Farm {
   pub readonly careers: List<Career> = [],
   pub readonly pup: Dog? = none,
   pub readonly month: Month = :april,
-  // The pup and the flock are kept as they were before this outing, until it's closed.
+  // The dogs and the flock are kept as they were before this outing, until it's closed.
   pub readonly outing: Outing? = none,
   pub readonly flock: Flock = Flock(),
 }
@@ -49,6 +53,22 @@ pub type Farm {
   }
   // The trial is in October, and nothing else is.
   claim if @outing is some(outing) { (outing.field == :trial) == (@month == :october) }
+  // Only a dog in work goes out, and only the pup runs the trial.
+  claim if @outing is some(outing) {
+    0 <= outing.age <= min(2, @careers.size) and (outing.field != :trial or outing.age == 0)
+  }
+  // A retired dog never changes, and nor does any ewe's record with her.
+  claim every method {
+    every year in 1..old @year() - 2 {
+      identical(@careers.get(year - 1), old @careers.get(year - 1))
+        and every ewe: Ewe { @flock.record(ewe, year) == old @flock.record(ewe, year) }
+    }
+  }
+  // No trial's result changes once it's closed.
+  claim every method {
+    @careers.size >= old @careers.size
+      and every i, career in old @careers { @careers[i].score == career.score }
+  }
   // Only closing an outing changes what the flock remembers, or the dogs that the farm has had.
   claim every method except [close_outing] {
     identical(@flock, old @flock)
@@ -73,6 +93,40 @@ pub fn Farm.dogs(self) -> List<Dog> {
   var dogs = @careers.map(career => career.dog)
   if @pup is some(pup) { dogs.push(pup) }
   dogs
+}
+
+fn Farm.dog_of(self, year: Int) -> Dog? {
+  claim result is none or result?.year == some(year)
+
+  if year == @careers.size + 1 { @pup } else { @careers.get(year - 1)?.dog }
+}
+
+pub fn Farm.age_of(self, dog: Dog) -> Int { @year() - dog.year }
+
+pub fn Farm.standing_of(self, dog: Dog) -> Standing {
+  claim (result == :in_work) == (1 <= @year() - dog.year <= 2)
+  claim (result == :retired) == (@year() - dog.year > 2)
+
+  age = @age_of(dog)
+  if age > years_in_work { :retired } else if age > 0 { :in_work } else { :pup }
+}
+
+// Whether there's a dog of this age who could take the next outing.
+fn Farm.can_send(self, age: Int) -> Bool {
+  oldest = if @month == :october { 0 } else { min(years_in_work, @careers.size) }
+  @pup is not none and 0 <= age <= oldest
+}
+
+// The dogs who could take the next outing, youngest first.
+pub fn Farm.dogs_on_offer(self) -> List<Dog> {
+  @dogs().reversed().filter(dog => @can_send(@age_of(dog)))
+}
+
+// The dog who's on the outing, as she was before it.
+fn Farm.dog_out(self) -> Dog? {
+  claim (result is none) == (@outing is none)
+
+  @dog_of(@year() - (try @outing).age)
 }
 
 // Each month of each year has its own luck.
@@ -104,22 +158,22 @@ pub fn Farm.skip_to_trial(edit self) {
   if @pup is not none and @outing is none { @month = :october }
 }
 
-pub fn Farm.set_out(edit self, field: Field, ewes: Set<Ewe>) {
+pub fn Farm.set_out(edit self, field: Field, ewes: Set<Ewe>, age: Int = 0) {
   spec suits_month = if old @month == :october {
-    field == :trial and every ewe: Ewe { ewes.has(ewe) }
+    field == :trial and age == 0 and every ewe: Ewe { ewes.has(ewe) }
   } else {
-    field != :trial and 2 <= ewes.size <= 4
+    field != :trial and 0 <= age <= 2 and age < old @year() and 2 <= ewes.size <= 4
   }
 
   claim if old @pup is not none and old @outing is none and suits_month {
-    identical(self, Farm { ..old self, outing: Outing { field, ewes, seed: old @luck() } })
+    identical(self, Farm { ..old self, outing: Outing { field, ewes, seed: old @luck(), age } })
   } else {
     identical(self, old self)
   }
 
-  if @pup is none or @outing is not none { return }
+  if @outing is not none or not @can_send(age) { return }
   if not is_allowed(field, ewes) or (field == :trial) != (@month == :october) { return }
-  @outing = Outing { field, ewes, seed: @luck() }
+  @outing = Outing { field, ewes, seed: @luck(), age }
 }
 
 // Saves how far the outing has got. One that doesn't carry on from what's saved is stale.
@@ -130,8 +184,8 @@ pub fn Farm.note_progress(edit self, progress: Outing) {
 
   saved = @outing else return
   if not progress.continues(saved) { return }
-  if @pup is some(pup) {
-    proof nothing_is_taken_back(progress, saved, pup, @flock)
+  if @dog_out() is some(dog) {
+    proof nothing_is_taken_back(progress, saved, dog, @flock)
   }
 
   @outing = progress
@@ -145,34 +199,37 @@ pub fn Farm.run(self) -> Run? {
   }
 
   // She goes out as the farm knows her, to a flock that remembers all that it did.
-  claim if @outing is some(outing) and @pup is some(pup) {
-    identical(result, some(outing.replay(pup, @flock)))
+  claim if @outing is some(outing) and @dog_of(@year() - outing.age) is some(dog) {
+    identical(result, some(outing.replay(dog, @flock)))
   }
 
-  (try @outing).replay(try @pup, @flock)
+  (try @outing).replay(try @dog_out(), @flock)
 }
 
 // Takes in what was learned on an outing that has ended, and turns the calendar.
 pub fn Farm.close_outing(edit self) {
-  // What the flock knows of earlier dogs, and of those to come, is never disturbed.
-  claim is_alike_for_other_dogs(@flock, old @flock, old @year())
+  spec runner = old @year() - (old @outing?.age else 0)
 
-  // A ewe who stayed at home keeps her record with this year's dog too.
+  // What the flock knows of every other dog, and of those to come, is never disturbed.
+  claim is_alike_for_other_dogs(@flock, old @flock, runner)
+
+  // A ewe who stayed at home keeps her record with the dog who ran too.
   claim every ewe: Ewe {
     (old @outing is some(outing) and outing.ewes.has(ewe))
-      or @flock.record(ewe, old @year()) == old @flock.record(ewe, @year())
+      or @flock.record(ewe, runner) == (old @flock).record(ewe, runner)
   }
 
-  // The dogs of earlier years stay as they were.
-  claim every i, career in old @careers { identical(@careers.get(i), some(career)) }
+  // The other dogs stay as they were.
+  claim every year in 1..=old @year() {
+    year == runner or identical(@dog_of(year), old @dog_of(year))
+  }
 
   // An outing that hasn't ended can't be closed, and one that has can't be closed again.
   claim if old @run()?.ending is none { identical(self, old self) } else { @outing is none }
 
-  // All that the outing taught, to the flock and to the pup, is kept.
+  // All that the outing taught, to the flock and to the dog, is kept.
   claim if old @run() is some(played) and played.ending is not none {
-    identical(@flock, played.scene.flock)
-      and identical(@pup else @careers[@careers.size - 1].dog, played.scene.dog)
+    identical(@flock, played.scene.flock) and identical(@dog_of(runner), some(played.scene.dog))
   }
 
   // A career gets a score only from a trial that ended with each of the eight inside the pen.
@@ -184,13 +241,14 @@ pub fn Farm.close_outing(edit self) {
 
   run = @run() else return
   if run.ending is none { return }
+  dog = run.scene.dog
   @outing = none
   @flock = run.scene.flock
   if @month.next() is some(next) {
-    @pup = run.scene.dog
+    if dog.year <= @careers.size { @careers[dog.year - 1].dog = dog } else { @pup = dog }
     @month = next
   } else {
-    @careers.push(Career { dog: run.scene.dog, score: score(run) })
+    @careers.push(Career { dog, score: score(run) })
     @pup = none
     @month = :april
   }

@@ -39,6 +39,57 @@ test "a ewe who defied the mother meets the daughter afresh" {
   expect farm.flock.record(:duchess, 2) == Record { defiance: 79 }
 }
 
+// The pup of each year goes straight to her trial, and is retired from it at once.
+fn farm_in_year(year: Int) -> Farm {
+  var farm = farm_with_pup()
+  while farm.year() < year {
+    farm.skip_to_trial()
+    farm.set_out(:trial, Set.of(Ewe.all))
+    call_home(edit farm)
+    farm.keep_pup(0)
+  }
+
+  farm
+}
+
+fn call_home(edit farm: Farm) {
+  farm.note_progress(Outing { ..outing_of(farm), is_called_home: true })
+  farm.close_outing()
+}
+
+fn years_on_offer(farm: Farm) -> List<Int> { farm.dogs_on_offer().map(dog => dog.year) }
+
+test "a dog is in work for the two years after her own, though she scored nothing" {
+  expect [1, 2, 3, 4].map(year => years_on_offer(farm_in_year(year)))
+    == [[1], [2, 1], [3, 2, 1], [4, 3, 2]]
+
+  farm = farm_in_year(4)
+  expect farm.dogs().map(dog => farm.standing_of(dog)) == [:retired, :in_work, :in_work, :pup]
+}
+
+test "a dog who's retired or unborn can't be sent, and an older dog can't run the pup's trial" {
+  (year, age) = each((1, 1), (2, 2), (4, 3), (4, -1))
+  var farm = farm_in_year(year)
+  farm.set_out(:paddock, Set.of(Ewe.all[..2]), age: age)
+  farm.skip_to_trial()
+  farm.set_out(:trial, Set.of(Ewe.all), age: 1)
+  expect farm.month == :october and farm.outing is none and years_on_offer(farm) == [year]
+}
+
+test "a practice takes the month, and changes only the dog who ran it and the records with her" {
+  before = farm_in_year(4)
+  age = each(0..3)
+  var farm = copy before
+  farm.set_out(:paddock, Set.of([Ewe.clover, Ewe.duchess]), age: age)
+  play_to_the_end(edit farm)
+  expect farm.month == :may
+  for i, dog in farm.dogs() {
+    has_run = dog.year == 4 - age
+    expect (dog != before.dogs()[i]) == has_run
+    expect (farm.flock.record(:duchess, dog.year).stood_firm > 0) == has_run
+  }
+}
+
 test "a plan that doesn't suit the month is refused" {
   var farm = farm_with_pup()
   farm.set_out(:paddock, Set.of(Ewe.all[..each(0, 1, 5)]))
@@ -95,6 +146,7 @@ test "no other telling of an outing replaces the one that's saved" {
     each(
       Outing { ..later, seed: saved.seed + 1 },
       Outing { ..later, field: :orchard },
+      Outing { ..later, age: 1 },
       Outing { ..later, ewes: Set.of([Ewe.clover, Ewe.button, Ewe.duchess]) },
       Outing { ..later, calls: [] },
       Outing { ..later, calls: [Call { tick: 30, whistle: :right }] },

@@ -28,6 +28,8 @@ pub data Outing {
   field: Field,
   ewes: Set<Ewe>,
   seed: Int,
+  // Which dog was sent. The pup's age is 0, and last year's pup's is 1.
+  age: Int = 0,
   calls: List<Call> = [],
   ticks: Int = 0,
   is_called_home: Bool = false,
@@ -39,6 +41,7 @@ pub Outing is Json
 pub fn Outing.continues(self, earlier: Outing) -> Bool {
   is_same_plan = @field == earlier.field and @ewes == earlier.ewes and @seed == earlier.seed
   is_same_plan
+    and @age == earlier.age
     and not earlier.is_called_home
     and @ticks >= earlier.ticks
     and @calls.size >= earlier.calls.size
