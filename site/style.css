@@ -84,8 +84,10 @@ button.choice:hover { border-color: var(--leaf); }
 .dog-card .portrait { width: 4rem; height: 4rem; }
 .skills { --gauge-label: 4.3rem; grid-template-columns: 1fr 1fr; gap: 0.1rem 0.9rem; margin-top: 0.2rem; }
 .skills .gauge { gap: 0.25rem; font-size: 0.8rem; }
-.fields { display: flex; width: 100%; }
-.fields button { flex: 1; }
+.fields, .kennel { display: flex; width: 100%; }
+.fields button, .kennel button { flex: 1; }
+.kennel button { align-items: baseline; gap: 0.3rem; padding-inline: 0.3rem; }
+.kennel small { font-weight: 400; }
 .about-field { min-height: 2.6em; }
 .caution { width: 100%; margin: 0; color: #8a3a1e; font-size: 0.875rem; font-weight: 600; }
 .ewes { grid-template-columns: 1fr 1fr; }
@@ -185,6 +187,9 @@ button.choice:hover { border-color: var(--leaf); }
 .book > header h2 { margin: 0; font-size: 1.5rem; }
 .help h3 { margin-top: 1rem; }
 .help p { margin: 0.4rem 0; }
+.career { margin: 0.5rem 0 0; padding: 0; list-style: none; font-size: 0.9rem; }
+.career li { margin: 0; }
+.career + .hint { margin-block: 0.25rem 0.5rem; }
 .book .records td { padding-block: 0.15rem; }
 .who { display: flex; align-items: center; gap: 0.5rem; font-weight: 600; }
 .who small { display: block; font-weight: 400; color: var(--faded); white-space: normal; }

@@ -6,7 +6,7 @@ import ./rules/field { Field }
 import ./rules/memory { Flock }
 import ./rules/standoff { Odds, odds_against }
 
-pub data Outlook { dog: Dog, flock: Flock, month: Month }
+pub data Outlook { dog: Dog, is_pup: Bool = true, flock: Flock, month: Month }
 
 fn Outlook.odds(self, ewe: Ewe) -> Odds { odds_against(@dog, ewe, @flock.defiance(ewe, @dog)) }
 
@@ -27,7 +27,8 @@ pub fn Outlook.warning(self, field: Field, ewes: [Ewe]) -> Text? {
 
   is_far = field is :tarn | :fell
   if not is_far and Int(@month) >= Int(Month.july) and @dog.training.range < 60 {
-    return "The trial is near, and she's still not used to working far out."
+    contest = if @is_pup { "trial" } else { "Open" }
+    return "The {contest} is near, and she's still not used to working far out."
   }
 
   none

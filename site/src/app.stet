@@ -11,6 +11,7 @@ import ./panels/choosing { Choosing }
 import ./panels/planning { Planning }
 import ./panels/results { Results }
 import ./panels/working { Debrief, Working }
+import ./plan
 import ./rules/farm { Month }
 import ./session
 import ./sound
@@ -68,8 +69,8 @@ view Panel() {
     } else {
       <Debrief run={run}/>
     }
-  } else if home.farm.pup is some(pup) {
-    <Planning dog={pup}/>
+  } else if plan.dog is some(dog) {
+    <Planning dog={dog}/>
   } else {
     <Choosing/>
   }

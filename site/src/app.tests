@@ -1,5 +1,6 @@
 import json
-import test_tabs { BrowserTab, TestColor, becomes_true, css, open_blank_tab, open_tab, role, wait }
+import test_tabs { BrowserTab, TestColor, becomes_true, css, open_tab, role, wait }
+import ./browsing { book_row, open_farm, saved_farm }
 import ./paint/camera { whole_field }
 import ./rules/dog { Instincts, Training }
 import ./rules/ewe { Ewe }
@@ -12,15 +13,6 @@ import ./rules/vector { Vector, at }
 import ./rules/whistle { Whistle }
 
 with test_tabs
-
-// Opens the page on a saved farm. Frames are few, since each one has to be painted.
-fn open_farm(farm: Farm) -> BrowserTab {
-  tab = open_blank_tab()
-  tab.store(:local, "farm", json.encode(farm))
-  tab.set_frame_rate(5)
-  tab.visit("/")
-  tab
-}
 
 test "the litter shows each pup's own instincts" {
   tab = open_farm(Farm(7))
@@ -86,10 +78,6 @@ fn send_moss(field: Str, ewes: [Text]) -> BrowserTab {
   tab.click("Send Moss")
   tab.click("Away you go")
   tab
-}
-
-fn saved_farm(tab: BrowserTab) -> Farm {
-  json.decode<Farm>(tab.stored(:local, "farm") else panic("nothing is saved"))
 }
 
 // Plays as an attentive handler would, looking up once a second.
@@ -359,11 +347,6 @@ test "retiring from the trial asks first, and scores nothing" {
   tab.click("Retire")
   expect tab.texts(css(".placings .ours")) == ["–", "Moss", "Your farm", "None"]
   expect tab.count(css(".rosette")) == 0
-}
-
-// Gave way, stood firm, called off and defiance, for one ewe.
-fn book_row(tab: BrowserTab, ewe: Ewe) -> List<Text> {
-  tab.texts(css(".records .figure"))[4 * Int(ewe)..][..4]
 }
 
 test "the flock book keeps the mother's standoffs apart from her daughter's" {

@@ -12,9 +12,9 @@ import ./rules/scene { Scene }
 pub var audition: Run? = none
 pub var pace = Pace()
 
-// Once a pup is kept, the field and the sheep that are picked wait for her to be sent.
+// Once a pup is kept, the field and the sheep that are picked wait for a dog to be sent.
 pub live waiting =
-  home.farm.pup.map(pup => Run(Scene(plan.field, pup, Flock(), plan.in_order, home.farm.luck())))
+  plan.dog.map(dog => Run(Scene(plan.field, dog, Flock(), plan.in_order, home.farm.luck())))
 
 // She's lent enough nerve that none of the sheep argues.
 fn audition_of(pup: Dog) -> Run {
@@ -23,7 +23,7 @@ fn audition_of(pup: Dog) -> Run {
 }
 
 task show_instincts {
-  run while home.farm.pup is none
+  run while plan.dog is none
   restart on home.candidate, home.litter
 
   loop {

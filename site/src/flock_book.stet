@@ -31,7 +31,16 @@ fn entries_for(year: Int) -> List<Entry> {
 }
 
 fn standing_of(dog: Dog) -> Text {
-  career = home.farm.careers.get(dog.year - 1) else return "{dog.name} is this year's pup."
+  match home.farm.standing_of(dog) {
+    :pup => "{dog.name} is this year's pup."
+    :in_work => "{dog.name} is in work."
+    :retired => "{dog.name} is retired."
+  }
+}
+
+// There's none until her trial is closed.
+fn trial_of(dog: Dog) -> Text? {
+  career = try home.farm.careers.get(dog.year - 1)
   points =
     career.score else return "{dog.name} didn't pen the flock at the trial in year {dog.year}."
   "{dog.name} came {ordinal(home.farm.place_in(dog.year, points))} in year {dog.year}, with {points} points."
@@ -53,7 +62,11 @@ pub view FlockBook(on.close) {
         view label(tab) { {@dogs.get(tab - 1)?.name else ""} }
       </tabs.Tabs>
       <tabs.Panel id="dogs">
-        <p class="hint">"{standing_of(dog)} Each ewe keeps a separate score with each dog."</p>
+        <ul class="career">
+          <li><strong>{standing_of(dog)}</strong></li>
+          if trial_of(dog) is some(trial) { <li>{trial}</li> }
+        </ul>
+        <p class="hint">"Each ewe keeps a separate score with each dog."</p>
         <Records entries={entries_for(dog.year)}/>
       </tabs.Panel>
     } else {

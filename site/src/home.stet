@@ -32,7 +32,9 @@ pub fn keep_candidate() {
 
 pub fn skip_to_trial() { @saved.change(it => it.skip_to_trial()) }
 
-pub fn set_out(field: Field, ewes: Set<Ewe>) { @saved.change(it => it.set_out(field, ewes)) }
+pub fn set_out(field: Field, ewes: Set<Ewe>, age: Int) {
+  @saved.change(it => it.set_out(field, ewes, age: age))
+}
 
 pub fn note_progress(progress: Outing) { @saved.change(it => it.note_progress(progress)) }
 

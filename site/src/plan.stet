@@ -1,12 +1,19 @@
-// The field and the sheep that are being picked for the next outing.
+// The dog, the field and the sheep that are being picked for the next outing.
 import ./advice { Outlook }
 import ./home
+import ./rules/dog { Dog }
 import ./rules/ewe { Ewe }
 import ./rules/field { Field }
 import ./rules/outing { is_allowed, most_practice_sheep }
 
+var chosen_year: Int? = none
 var practice_field = Field.paddock
 var practice_ewes = Set<Ewe>()
+
+// The youngest is offered first. There's none while a pup is being chosen.
+pub live dogs = home.farm.dogs_on_offer()
+pub live dog = @dogs.first_where(it => some(it.year) == @chosen_year) else @dogs.first()
+pub live age = @dog.map(it => home.farm.age_of(it)) else 0
 
 // At the trial there's nothing to pick.
 pub live is_trial = home.farm.month == :october
@@ -17,9 +24,11 @@ pub live in_order = Ewe.all.filter(ewe => @ewes.has(ewe))
 pub live is_full = @ewes.size >= most_practice_sheep
 pub live is_ready = is_allowed(@field, @ewes)
 
-pub live warning = home.farm.pup
-  .map(dog => Outlook { dog, flock: home.farm.flock, month: home.farm.month })
+pub live warning = @dog
+  .map(dog => Outlook { dog, is_pup: @age == 0, flock: home.farm.flock, month: home.farm.month })
   ?.warning(@field, @in_order)
+
+pub fn pick_dog(choice: Dog) { @chosen_year = choice.year }
 
 pub fn pick_field(choice: Field) { @practice_field = choice }
 
@@ -35,6 +44,7 @@ pub fn toggle(ewe: Ewe) {
 task clear_each_month {
   restart on home.farm.month, home.farm.pup is none
 
+  @chosen_year = none
   @practice_ewes = Set<Ewe>()
   if home.farm.month == :april { @practice_field = :paddock }
 }

@@ -33,8 +33,8 @@ fn save() {
   home.note_progress(Outing { ..outing, calls: @calls, ticks: played.scene.tick, is_called_home })
 }
 
-pub fn begin(field: Field, ewes: Set<Ewe>) {
-  home.set_out(field, ewes)
+pub fn begin(field: Field, ewes: Set<Ewe>, age: Int) {
+  home.set_out(field, ewes, age)
   load()
 
   // A new player gets to read what the whistles do before the clock starts.

@@ -1,4 +1,4 @@
-// The pup, and how far her training has got.
+// A dog, and how far her training has got.
 import ../portrait { DogPortrait }
 import ../rules/dog { Dog, Skill }
 import ../rules/field { Field }

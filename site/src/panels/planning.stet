@@ -1,4 +1,4 @@
-// Picking a field and some sheep, or sizing up the flock on the morning of the trial.
+// Picking a dog, a field and some sheep, or sizing up the flock on the morning of the trial.
 import widgets/dialog
 import ../home
 import ../plan
@@ -15,7 +15,8 @@ import ./dog_card { DogCard }
 action offer_to_skip() {
   skip if running
 
-  detail = "She'll miss the rest of the summer's practice."
+  who = if plan.dogs.size > 1 { "Your dogs will" } else { "She'll" }
+  detail = "{who} miss the rest of the summer's practice."
   if await dialog.confirm("Go straight to the trial?", detail: detail, accept: "Go to the trial") {
     home.skip_to_trial()
   }
@@ -26,6 +27,7 @@ pub view Planning(dog: Dog) {
     <h2>
       if plan.is_trial { "The autumn trial" } else { "{home.farm.month.label} practice" }
     </h2>
+    if plan.dogs.size > 1 { <Kennel chosen={dog}/> }
     <DogCard dog={dog} field={plan.field}/>
     if not plan.is_trial {
       <div class="segmented fields" role="group" aria-label="Field">
@@ -72,11 +74,29 @@ pub view Planning(dog: Dog) {
     <button
       class="primary"
       disabled={not plan.is_ready}
-      on.click={session.begin(plan.field, plan.ewes)}
+      on.click={session.begin(plan.field, plan.ewes, plan.age)}
     >
       "Send {dog.name}"
     </button>
   </footer>
+}
+
+view Kennel(chosen: Dog) {
+  <div class="segmented kennel" role="group" aria-label="Who goes out">
+    for dog in plan.dogs key dog.year {
+      age = home.farm.age_of(dog)
+      <button
+        aria-label={dog.name}
+        aria-pressed={dog.year == chosen.year}
+        on.click={plan.pick_dog(dog)}
+      >
+        {dog.name} " "
+        <small>
+          if age == 0 { "the pup" } else { "age {age}" }
+        </small>
+      </button>
+    }
+  </div>
 }
 
 view EweSummary(ewe: Ewe, dog: Dog) {

@@ -1,5 +1,7 @@
+import json
 import ./dog { Dog, Instincts, Training }
 import ./ewe { Ewe }
+import ./farm { Career, Farm, Month }
 import ./field { Field }
 import ./memory { Flock }
 import ./run { Run }
@@ -11,6 +13,23 @@ pub const middling = Instincts { width: 50, eye: 50, rush: 50 }
 
 pub fn pup(instincts: Instincts = middling, training: Training = Training {}) -> Dog {
   Dog { year: 1, name: "Fly", coat: :black, instincts, training }
+}
+
+// Moss is the dog of year 1, Jill of year 2, and so on. Each has an eye of 50 and a rush of 50.
+pub fn dog_of_year(year: Int, training: Training = Training {}) -> Dog {
+  Dog { ..pup(training: training), year, name: ["Moss", "Jill", "Floss", "Wren"][year - 1] }
+}
+
+// The last of these dogs is the pup, and each of the others scored 92 at her trial.
+pub fn farm_of(dogs: [Dog], month: Month = :april, records: Str = "", seed: Int = 7) -> Farm {
+  careers = dogs[..dogs.size - 1].map(dog => Career { dog, score: 92 })
+  json.decode<Farm>(
+    [
+      `{"seed":`, "{seed}", `,"careers":`, json.encode(careers), `,"pup":`,
+      json.encode(dogs.last()),
+      `,"month":`, json.encode(month), `,"flock":{"records":[`, records, "]}}",
+    ].join("")
+  )
 }
 
 pub const schooled = Training { nerve: 100, balance: 90, steadiness: 90, range: 90 }
