@@ -88,6 +88,8 @@ button.choice:hover { border-color: var(--leaf); }
 .fields button, .kennel button { flex: 1; }
 .kennel button { align-items: baseline; gap: 0.3rem; padding-inline: 0.3rem; }
 .kennel small { font-weight: 400; }
+.winter { padding: 0.45rem 0.75rem; border-radius: var(--radius); background: #e3ecf1; font-size: 0.85rem; }
+.winter ul, .winter li { margin: 0; padding: 0; list-style: none; }
 .about-field { min-height: 2.6em; }
 .caution { width: 100%; margin: 0; color: #8a3a1e; font-size: 0.875rem; font-weight: 600; }
 .ewes { grid-template-columns: 1fr 1fr; }

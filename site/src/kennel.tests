@@ -85,6 +85,54 @@ test "an older dog's practice is hers through a reload, and teaches the pup noth
   expect book_row(tab, :agnes) == ["1", "0", "0", "53"]
 }
 
+fn retire_from_trial(tab: BrowserTab, pup: Str) {
+  for step in ["Skip to the trial", "Go to the trial"] { tab.click(step) }
+  tab.click("Send {pup}")
+  for step in ["Retire from the trial", "Retire"] { tab.click(step) }
+}
+
+// She's retired from her trial before she has moved, so this is also how she ends it.
+fn first_year() -> Farm {
+  training = Training { nerve: 76, balance: 83, steadiness: 25, range: 99, lean: 44 }
+  farm_of([Dog { ..dog_of_year(1, training: training), wary_of: Set.of([Ewe.duchess]) }])
+}
+
+test "winter comes once, whatever is reloaded, and spring shows what it took" {
+  tab = open_farm(first_year())
+  retire_from_trial(tab, "Moss")
+  tab.reload()
+  tab.click("Raise a pup of Moss's")
+  news: List<Text> = ["Moss lost 20 balance, 15 steadiness and 20 range."]
+  expect tab.is_visible("Choose your pup") and tab.texts(css(".winter li")) == news
+  tab.reload()
+  expect tab.texts(css(".winter li")) == news
+  tab.click("Keep Jill")
+  tab.reload()
+  expect tab.texts(css(".winter li")) == news
+
+  tab.click("Moss")
+  expect tab.texts(css(".skills b")) == ["76", "63", "10", "79"]
+  moss = saved_farm(tab).careers[0].dog
+  expect moss.training.lean == 44 and moss.wary_of == Set.of([Ewe.duchess])
+  for step in ["Clover", "Button", "Send Moss", "Call her home", "On to May"] { tab.click(step) }
+  expect tab.count(css(".winter")) == 0
+}
+
+test "a tab that missed the end of the year doesn't bring a second winter" {
+  tab = open_farm(first_year())
+  retire_from_trial(tab, "Moss")
+  var ahead = saved_farm(tab)
+  ahead.close_outing()
+  tab.store(:local, "farm", json.encode(ahead), is_heard: false)
+  tab.click("Raise a pup of Moss's")
+  expect tab.is_visible("Choose your pup") and saved_farm(tab).careers[0].dog.training.range == 79
+}
+
+test "an older farm that was saved in spring has had no winter, and shows none" {
+  tab = open_farm(moss_and_jill())
+  expect tab.is_visible("April practice") and tab.count(css(".winter")) == 0
+}
+
 // As the page wrote it before there was a kennel, ten seconds into June's outing in year 4.
 const save_without_kennel = [
   `{"seed":7,"careers":[`,

@@ -3,9 +3,11 @@ import ../home
 import ../portrait { DogPortrait }
 import ../words { temperament }
 import ./gauge { InstinctGauges }
+import ./winter_news { WinterNews }
 
 pub view Choosing() {
   <div class="sheet">
+    <WinterNews/>
     <hgroup>
       <h2>"Choose your pup"</h2>
       <p>

@@ -11,6 +11,7 @@ import ../rules/standoff { odds_against }
 import ../session
 import ../words { about_field, tally }
 import ./dog_card { DogCard }
+import ./winter_news { WinterNews }
 
 action offer_to_skip() {
   skip if running
@@ -27,6 +28,7 @@ pub view Planning(dog: Dog) {
     <h2>
       if plan.is_trial { "The autumn trial" } else { "{home.farm.month.label} practice" }
     </h2>
+    if home.farm.month == :april { <WinterNews/> }
     if plan.dogs.size > 1 { <Kennel chosen={dog}/> }
     <DogCard dog={dog} field={plan.field}/>
     if not plan.is_trial {

@@ -10,6 +10,7 @@ import ./litter { Litter, Parent, is_newborn_of, litter_of, old_nell }
 import ./memory { Flock, is_alike_for_other_dogs }
 import ./outing { Outing, is_allowed, nothing_is_taken_back }
 import ./run { Run }
+import ./winter { Losses, has_had_one_winter, overwinter }
 
 pub table Month | label: Str {
   april         | "April"
@@ -30,8 +31,24 @@ pub const years_in_work = 2
 pub type Standing = pup | in_work | retired
 
 // A dog who has run her trial, as she is now. She has no score unless she penned every sheep.
-pub data Career { dog: Dog, score: Int? }
+pub data Career { dog: Dog, score: Int?, last_winter: Losses? = none }
 pub Career is Json
+
+// Winter comes to the dogs who'll be in work next year.
+fn overwinter_kennel(edit careers: [Career]) {
+  claim every i, career in careers {
+    career.score == old careers[i].score
+      and if i >= careers.size - 2 {
+        has_had_one_winter(career.dog, old careers[i].dog)
+      } else {
+        identical(career, old careers[i])
+      }
+  }
+
+  for edit career in careers[max(careers.size - years_in_work, 0)..] {
+    career.last_winter = overwinter(edit career.dog)
+  }
+}
 
 pub type Seed = Int where 0 <= it < 1_000_000
 
@@ -64,6 +81,20 @@ pub type Farm {
         and every ewe: Ewe { @flock.record(ewe, year) == old @flock.record(ewe, year) }
     }
   }
+  // The years turn one at a time. As one does, each dog who'll be in work has one winter. Otherwise
+  // a dog is just as she was, or as her own outing left her.
+  claim every method {
+    old @year() <= @year() <= old @year() + 1 and every year in 1..=old @year() {
+      if @dog_of(year) is some(now) and old @dog_of(year) is some(before) {
+        is_winter = @year() > old @year() and year >= @year() - 2
+        if @outing is none and old @run()?.scene.dog is some(ran) and ran.year == year {
+          has_aged(now, ran, is_winter)
+        } else {
+          has_aged(now, before, is_winter)
+        }
+      }
+    }
+  }
   // No trial's result changes once it's closed.
   claim every method {
     @careers.size >= old @careers.size
@@ -83,6 +114,10 @@ pub type Farm {
   }
 
 pub Farm is Json
+
+spec fn has_aged(now: Dog, before: Dog, is_winter: Bool) -> Bool {
+  if is_winter { has_had_one_winter(now, before) } else { identical(now, before) }
+}
 
 pub fn Farm.new(seed: Seed) -> Farm { Farm { seed } }
 
@@ -109,6 +144,12 @@ pub fn Farm.standing_of(self, dog: Dog) -> Standing {
 
   age = @age_of(dog)
   if age > years_in_work { :retired } else if age > 0 { :in_work } else { :pup }
+}
+
+// The dogs in work who have just had a winter, youngest first.
+pub fn Farm.wintered(self) -> List<(Dog, Losses)> {
+  in_work = @careers.reversed().filter(career => @standing_of(career.dog) == :in_work)
+  in_work.filter_map(career => (copy career.dog, try career.last_winter))
 }
 
 // Whether there's a dog of this age who could take the next outing.
@@ -219,9 +260,9 @@ pub fn Farm.close_outing(edit self) {
       or @flock.record(ewe, runner) == (old @flock).record(ewe, runner)
   }
 
-  // The other dogs stay as they were.
+  // The other dogs stay as they were, unless winter comes.
   claim every year in 1..=old @year() {
-    year == runner or identical(@dog_of(year), old @dog_of(year))
+    year == runner or @year() > old @year() or identical(@dog_of(year), old @dog_of(year))
   }
 
   // An outing that hasn't ended can't be closed, and one that has can't be closed again.
@@ -229,7 +270,9 @@ pub fn Farm.close_outing(edit self) {
 
   // All that the outing taught, to the flock and to the dog, is kept.
   claim if old @run() is some(played) and played.ending is not none {
-    identical(@flock, played.scene.flock) and identical(@dog_of(runner), some(played.scene.dog))
+    identical(@flock, played.scene.flock)
+      and @dog_of(runner) is some(dog)
+      and has_aged(dog, played.scene.dog, @year() > old @year() and runner >= @year() - 2)
   }
 
   // A career gets a score only from a trial that ended with each of the eight inside the pen.
@@ -250,6 +293,7 @@ pub fn Farm.close_outing(edit self) {
   } else {
     @careers.push(Career { dog, score: score(run) })
     @pup = none
+    overwinter_kennel(edit @careers)
     @month = :april
   }
 }

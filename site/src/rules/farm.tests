@@ -1,4 +1,5 @@
-import ./helpers { good_whistle }
+import ./dog { Training }
+import ./helpers { dog_of_year, farm_of, good_whistle }
 import ./memory { Record }
 import ./outing { Call }
 import ./standoff { edge_over }
@@ -39,13 +40,17 @@ test "a ewe who defied the mother meets the daughter afresh" {
   expect farm.flock.record(:duchess, 2) == Record { defiance: 79 }
 }
 
-// The pup of each year goes straight to her trial, and is retired from it at once.
+// The pup goes straight to her trial, and is retired from it at once.
+fn end_year(edit farm: Farm) {
+  farm.skip_to_trial()
+  farm.set_out(:trial, Set.of(Ewe.all))
+  call_home(edit farm)
+}
+
 fn farm_in_year(year: Int) -> Farm {
   var farm = farm_with_pup()
   while farm.year() < year {
-    farm.skip_to_trial()
-    farm.set_out(:trial, Set.of(Ewe.all))
-    call_home(edit farm)
+    end_year(edit farm)
     farm.keep_pup(0)
   }
 
@@ -88,6 +93,20 @@ test "a practice takes the month, and changes only the dog who ran it and the re
     expect (dog != before.dogs()[i]) == has_run
     expect (farm.flock.record(:duchess, dog.year).stood_firm > 0) == has_run
   }
+}
+
+test "a dog who's never sent has two winters, and then retires as she is" {
+  trained = Training { nerve: 76, balance: 83, steadiness: 25, range: 99, lean: 44 }
+  var farm = farm_of([dog_of_year(1, training: trained)])
+  for (balance, range) in [(63, 79), (43, 59), (43, 59), (43, 59)] {
+    mother = copy farm.pup?.name
+    end_year(edit farm)
+    expect farm.careers[0].dog.training == Training { ..trained, balance, steadiness: 10, range }
+    expect some(farm.litter().mother.name) == mother
+    farm.keep_pup(0)
+  }
+
+  expect farm.wintered().map(((dog, _)) => dog.year) == [4, 3]
 }
 
 test "a plan that doesn't suit the month is refused" {
