@@ -23,16 +23,17 @@ pub table about_field(field: Field) -> Str {
   :tarn    => "She starts well out of earshot, where you can't help in a standoff. It builds range."
   :fell    => "Nearly as far as the trial. It's the best for range, and whistles teach least here."
   :trial   => "All eight ewes are a hundred meters off, and your whistle carries fifty. She scores only if every one is in the pen within two and a half minutes."
+  :open    => "The ewes are in two lots, each a hundred meters off. She brings one, and goes back for the other by herself. She scores only if all eight are in the pen within five minutes."
 }
 
 // What a skill is for, and how it can grow on this field.
 pub table about_skill(skill: Skill, field: Field) -> Str {
-  :nerve      | _      => "Wins standoffs. It grows when she moves a stubborn ewe."
-  :balance    | :trial => "Finds the spot behind the sheep."
-  :balance    | _      => "Finds the spot behind the sheep. Whistle her toward it."
-  :steadiness | :trial => "Stops her diving in."
-  :steadiness | _      => "Stops her diving in. Lie her down when she's about to."
-  :range      | _      => "Keeps her going far from you. It grows on the big fields."
+  :nerve      | _               => "Wins standoffs. It grows when she moves a stubborn ewe."
+  :balance    | :trial or :open => "Finds the spot behind the sheep."
+  :balance    | _               => "Finds the spot behind the sheep. Whistle her toward it."
+  :steadiness | :trial or :open => "Stops her diving in."
+  :steadiness | _               => "Stops her diving in. Lie her down when she's about to."
+  :range      | _               => "Keeps her going far from you. It grows on the big fields."
 }
 
 // The standoffs between a dog and a ewe, from the dog's side. A line may break only between these

@@ -203,7 +203,7 @@ pub fn Farm.set_out(edit self, field: Field, ewes: Set<Ewe>, age: Int = 0) {
   spec suits_month = if old @month == :october {
     field == :trial and age == 0 and every ewe: Ewe { ewes.has(ewe) }
   } else {
-    field != :trial and 0 <= age <= 2 and age < old @year() and 2 <= ewes.size <= 4
+    field is not (:trial | :open) and 0 <= age <= 2 and age < old @year() and 2 <= ewes.size <= 4
   }
 
   claim if old @pup is not none and old @outing is none and suits_month {
@@ -213,7 +213,10 @@ pub fn Farm.set_out(edit self, field: Field, ewes: Set<Ewe>, age: Int = 0) {
   }
 
   if @outing is not none or not @can_send(age) { return }
-  if not is_allowed(field, ewes) or (field == :trial) != (@month == :october) { return }
+  if field == :open or not is_allowed(field, ewes) or (field == :trial) != (@month == :october) {
+    return
+  }
+
   @outing = Outing { field, ewes, seed: @luck(), age }
 }
 

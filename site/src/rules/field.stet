@@ -1,6 +1,7 @@
 // The fields. Each is a walled rectangle, with the pen let into the middle of its top wall and the
 // handler standing beside the gate.
 import json { Json }
+import ./ewe { Ewe }
 import ./vector { Vector, at }
 
 pub const pen_half_width = 6.0
@@ -13,7 +14,7 @@ pub const earshot = 50.0
 pub const body_radius = 1.2
 
 // `draw` is how hard the sheep pull to one side, and `lessons` is the most that whistles can add to
-// a skill in one outing.
+// a skill in one outing. The Open is run on the trial ground, with a clock of its own.
 pub table Field | label: Str | half_width: F64 | length: F64 | draw: F64 | seconds: Int
     | lessons: Int {
   paddock | "Paddock"      | 25.0 | 43.0  | 0.5  | 75  | 20
@@ -21,11 +22,23 @@ pub table Field | label: Str | half_width: F64 | length: F64 | draw: F64 | secon
   tarn    | "Tarn"         | 44.0 | 92.0  | 0.7  | 110 | 12
   fell    | "High fell"    | 50.0 | 122.0 | -0.6 | 130 | 8
   trial   | "Trial ground" | 52.0 | 134.0 | 0.6  | 150 | 0
+  open    | "Trial ground" | 52.0 | 134.0 | 0.6  | 300 | 0
 }
 
 pub Field is Json
 
 pub const practice_fields: List<Field> = [:paddock, :orchard, :tarn, :fell]
+
+// The pup's trial, or the Open.
+pub fn Field.is_trial(self) -> Bool { self is :trial | :open }
+
+// The sheep that graze together, in the order that they're fetched. Only the Open has a second lot.
+pub type Lot = first | second
+
+pub table lot_of(ewe: Ewe, field: Field) -> Lot {
+  :button or :mabel or :agnes or :duchess | :open => :second
+  _                                       | _     => :first
+}
 
 pub type Feature = tree | boulder | pond
 
@@ -39,7 +52,7 @@ fn boulder(x: F64, y: F64, radius: F64) -> Obstacle {
 
 pub fn Field.obstacles(self) -> List<Obstacle> {
   match self {
-    :paddock | :trial => []
+    :paddock | :trial | :open => []
     :orchard => [
       tree(-22.0, 18.0), tree(23.0, 22.0), tree(-9.0, 31.0), tree(12.0, 38.0), tree(-24.0, 45.0),
       tree(26.0, 53.0),
@@ -57,7 +70,10 @@ pub fn Field.obstacles(self) -> List<Obstacle> {
 }
 
 // Where the sheep are grazing when the dog is sent.
-pub fn Field.grazing(self) -> Vector { at(0.0, @length * 0.88 - 9.0) }
+pub fn Field.grazing(self, lot: Lot = :first) -> Vector {
+  if self != :open { return at(0.0, @length * 0.88 - 9.0) }
+  at(if lot == :first { -31.0 } else { 31.0 }, 106.0)
+}
 
 pub fn is_in_earshot(place: Vector) -> Bool {
   // A whistle carries fifty meters from the handler's post, in every direction.

@@ -14,7 +14,7 @@ pub spec fn follows(now: Scene, before: Scene) -> Bool {
   is_same_cast(now, before)
     and is_nothing_unsaid(now.events, before.events)
     and is_nerve_earned(now, before)
-    and (before.field != :trial or has_same_habits(now.dog, before.dog))
+    and (before.field is not (:trial | :open) or has_same_habits(now.dog, before.dog))
     and every ewe: Ewe {
       is_record_earned(now, before, ewe) and (is_out(before, ewe) or is_left_be(now, before, ewe))
     }

@@ -44,8 +44,7 @@ pub data Scene {
 
 pub fn Scene.new(field: Field, dog: Dog, flock: Flock, ewes: [Ewe], seed: Int) -> Scene {
   var dice = random.new(seed)
-  center = field.grazing() + at((dice.float() - 0.5) * field.half_width * 0.6, 0.0)
-  sheep = turn_out(ewes, center, edit dice)
+  sheep = turn_out(ewes, field, edit dice)
   runner = Runner { position: post + at(2.5, 1.0) }
   Scene {
     field,
@@ -114,9 +113,9 @@ pub fn Scene.hear(edit self, whistle: Whistle) {
   claim follows(self, old self) and @has_open_mind()
   claim identical(@runner, old @runner) and @tick == old @tick
 
-  // At the trial, all that a whistle can do besides is to call her off. It brings no lesson, and no
-  // news of one.
-  claim if @field == :trial and identical(@standoff, old @standoff) {
+  // At either trial, all that a whistle can do besides is to call her off. It brings no lesson, and
+  // no news of one.
+  claim if @field is (:trial | :open) and identical(@standoff, old @standoff) {
     identical(self, Scene { ..old self, intent: @intent })
   }
 
@@ -127,7 +126,7 @@ pub fn Scene.hear(edit self, whistle: Whistle) {
     return
   }
 
-  if @field == :trial { return }
+  if @field.is_trial() { return }
   if whistle != :lie_down and @tick >= @next_lean_tick {
     @dog.training.lean = level(@dog.training.lean + (if whistle == :left { -2 } else { 2 }))
     @next_lean_tick = @tick + ticks_between_lessons

@@ -3,7 +3,7 @@ import math { tau }
 import random { Rng }
 import ./dog { share }
 import ./ewe { Ewe }
-import ./field { Field, gate, is_in_pen, pen_depth, pen_half_width }
+import ./field { Field, Lot, gate, is_in_pen, lot_of, pen_depth, pen_half_width }
 import ./standoff { Outcome }
 import ./ticks { tick_seconds, ticks_in }
 import ./vector { Vector, at, center_of, toward_angle }
@@ -15,6 +15,9 @@ pub type Mood = calm | facing | planted | defiant | hurrying
 
 pub data Sheep {
   ewe: Ewe,
+  lot: Lot = :first,
+  // At the Open, she grazes round this spot until the dog disturbs her lot.
+  pitch: Vector? = none,
   position: Vector,
   velocity: Vector = Vector {},
   heading: Vector = Vector { x: 1.0 },
@@ -72,16 +75,23 @@ pub spec fn are_same_ewes(a: [Sheep], b: [Sheep]) -> Bool {
   a.size == b.size and every i in 0..a.size { a[i].ewe == b[i].ewe }
 }
 
-// The sheep start in a loose spiral, so that none overlaps another.
-pub fn turn_out(ewes: [Ewe], center: Vector, edit dice: Rng) -> List<Sheep> {
+// Each lot starts in a loose spiral, so that no sheep overlaps another.
+pub fn turn_out(ewes: [Ewe], field: Field, edit dice: Rng) -> List<Sheep> {
   claim result.map(sheep => sheep.ewe) == ewes
 
+  // Two lots leave less room to either side.
+  shift =
+    at((dice.float() - 0.5) * field.half_width * (if field == :open { 0.1 } else { 0.6 }), 0.0)
   var flock = List<Sheep>()
-  for i, ewe in ewes {
+  for ewe in ewes {
+    lot = lot_of(ewe, field)
+    center = field.grazing(lot: lot) + shift
+    pitch = if field == :open { some(center) } else { none }
+    i = flock.count(sheep => sheep.lot == lot)
     position = center + toward_angle(F64(i) * 2.4) * (2.3 * (F64(i) + 0.5).sqrt())
     heading = toward_angle(dice.float() * tau)
     turns_within = center.length() * (0.3 + 0.85 * share(ewe.stubbornness) + 0.3 * dice.float())
-    flock.push(Sheep { ewe, position, heading, turns_within })
+    flock.push(Sheep { ewe, lot, pitch, position, heading, turns_within })
   }
 
   flock
@@ -91,10 +101,20 @@ pub fn move_flock(edit flock: [Sheep], field: Field, threat: Threat, edit dice: 
   claim are_same_ewes(flock, old flock)
 
   places = flock.map(sheep => sheep.position)
+  (first, second) = (places_of(:first, flock), places_of(:second, flock))
   for edit sheep in flock {
+    mates = if sheep.lot == :first { first[..] } else { second[..] }
+    if sheep.pitch is not none and mates.any(place => fear_at(place, threat) > 0.0) {
+      sheep.pitch = none
+    }
+
     sheep.pass_time(edit dice)
-    sheep.walk(sheep.wish(field, threat, places), field, threat)
+    sheep.walk(sheep.wish(field, threat, places, mates), field, threat)
   }
+}
+
+pub fn places_of(lot: Lot, flock: [Sheep]) -> List<Vector> {
+  flock.filter_map(sheep => if sheep.lot == lot { sheep.position } else { none })
 }
 
 fn fear_at(place: Vector, threat: Threat) -> F64 {
@@ -110,8 +130,8 @@ fn Sheep.pass_time(edit self, edit dice: Rng) {
   }
 }
 
-// The velocity that she'd like to have.
-fn Sheep.wish(self, field: Field, threat: Threat, places: [Vector]) -> Vector {
+// The velocity that she'd like to have. She makes room for any sheep, but keeps with her own lot.
+fn Sheep.wish(self, field: Field, threat: Threat, places: [Vector], mates: [Vector]) -> Vector {
   room = @wish_for_room(places)
   if @is_past_gate() {
     return room + at(0.0, (2.0 - pen_depth - @position.y) * 0.45)
@@ -121,9 +141,9 @@ fn Sheep.wish(self, field: Field, threat: Threat, places: [Vector]) -> Vector {
   own_wish = match @mood {
     :facing => return away * -((@position.distance_to(threat.position) - 5.2) * 2.0).clamp(0.0, 3.5)
     :planted => return Vector {}
-    :defiant => (field.grazing() - @position).limited_to(2.4)
+    :defiant => (field.grazing(lot: @lot) - @position).limited_to(2.4)
     :hurrying => away * 2.5 + (gate - @position).unit() * 2.0
-    :calm => @wish_when_calm(field, threat, places)
+    :calm => @wish_when_calm(field, threat, mates)
   }
 
   own_wish + room + @wish_near_walls(field)
@@ -141,7 +161,8 @@ fn Sheep.wish_when_calm(self, field: Field, threat: Threat, places: [Vector]) ->
   to_others = center_of(places) - @position
   company = to_others.unit() * ((to_others.length() - 2.0) * 0.6).clamp(0.0, 1.4 + 2.5 * fear)
   alarm = min(fear * 5.0, 1.0)
-  flight + company + @wander.blend(at(field.draw, 0.0), alarm)
+  wish = flight + company + @wander.blend(at(field.draw, 0.0), alarm)
+  if @pitch is some(pitch) { wish + (pitch - center_of(places)) * 0.3 } else { wish }
 }
 
 // She keeps off the walls, which leads her along the top one toward the gap in it.

@@ -1,6 +1,6 @@
 // What the dog can see of her sheep.
 import ./ewe { Ewe }
-import ./field { gate, pen_half_width }
+import ./field { Lot, gate, pen_half_width }
 import ./sheep { Sheep }
 import ./vector { Vector, at, center_of }
 
@@ -11,6 +11,8 @@ const bunch_radius = 13.0
 pub type Side = left | right
 
 pub data Sight {
+  // She has eyes for one lot at a time.
+  lot: Lot = :first,
   // The middle of the bunch that she's working, and how far its outermost sheep is from there.
   center: Vector,
   spread: F64,
@@ -27,13 +29,21 @@ pub data Sight {
 pub fn look(from: Vector, flock: [Sheep]) -> Sight? {
   claim (result is none) == flock.all(sheep => sheep.is_penned())
 
-  loose = flock.filter(sheep => not sheep.is_penned())
+  // She leaves the second lot until all of the first is in.
+  claim if result is some(sight) {
+    (sight.lot == :first) == any sheep in flock { sheep.lot == :first and not sheep.is_penned() }
+  }
+
+  is_first_out = flock.any(sheep => sheep.lot == :first and not sheep.is_penned())
+  lot: Lot = if is_first_out { :first } else { :second }
+  loose = flock.filter(sheep => sheep.lot == lot and not sheep.is_penned())
   hindmost = try loose.max_by(sheep => sheep.position.distance_to(gate))
   nearest = try loose.min_by(sheep => sheep.position.distance_to(from))
   bunch = loose.filter(sheep => sheep.position.distance_to(hindmost.position) <= bunch_radius)
   center = center_of(bunch.map(sheep => sheep.position))
   behind = (center - aim_from(center)).unit()
   Sight {
+    lot,
     center,
     spread: bunch.map(sheep => sheep.position.distance_to(center)).max() else 0.0,
     behind,
