@@ -43,7 +43,7 @@ fn trial_of(dog: Dog) -> Text? {
   career = try home.farm.careers.get(dog.year - 1)
   points =
     career.score else return "{dog.name} didn't pen the flock at the trial in year {dog.year}."
-  "{dog.name} came {ordinal(home.farm.place_in(dog.year, points))} in year {dog.year}, with {points} points."
+  "{dog.name} came {ordinal(home.farm.place_in(:trial, dog.year, points))} in year {dog.year}, with {points} points."
 }
 
 pub view FlockBook(on.close) {

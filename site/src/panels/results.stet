@@ -12,7 +12,7 @@ pub view Results(run: Run) {
 
   <div class="sheet">
     if score(run) is some(points) {
-      place = home.farm.place_in(home.farm.year(), points)
+      place = home.farm.place_in(run.scene.field, home.farm.year(), points)
       <div class="prize">
         <div class="rosette place-{place}"><span>{ordinal(place)}</span></div>
         <Outcome run={run}/>
@@ -38,7 +38,9 @@ pub view Results(run: Run) {
         "The judge gives no points unless every sheep is inside. The flock will remember {name}, but her pups start afresh."
       </p>
     }
-    <Placings rows={placings(name, score(run), home.farm.rivals_in(home.farm.year()))}/>
+    <Placings
+      rows={placings(name, score(run), home.farm.rivals_in(run.scene.field, home.farm.year()))}
+    />
     <Standoffs scene={run.scene}/>
   </div>
   <footer>

@@ -185,9 +185,11 @@ pub fn Farm.litter(self) -> Litter {
   litter_of(Parent { name: last.dog.name, instincts: last.dog.instincts }, @year(), @luck())
 }
 
-pub fn Farm.rivals_in(self, year: Int) -> List<Rival> { rivals(@seed + year) }
+pub fn Farm.rivals_in(self, field: Field, year: Int) -> List<Rival> { rivals(field, @seed + year) }
 
-pub fn Farm.place_in(self, year: Int, points: Int) -> Int { place_of(points, @rivals_in(year)) }
+pub fn Farm.place_in(self, field: Field, year: Int, points: Int) -> Int {
+  place_of(points, @rivals_in(field, year))
+}
 
 pub fn Farm.keep_pup(edit self, index: Int) {
   claim if old @pup is none { identical(@pup, old @litter().pups.get(index)) }

@@ -1,15 +1,19 @@
-// The judge at the autumn trial, and the dogs that she's up against.
+// The judge at the autumn trial and the Open, and the dogs that she's up against.
 import fields
 import random
 import ./dog { Skill }
-import ./field { is_in_pen }
+import ./field { Field, Lot, is_in_pen }
 import ./run { Run }
-import ./scene { Scene }
+import ./scene { Footprint, Scene }
 import ./ticks { ticks_a_second }
 
 pub const full_marks = 20
 pub const marks_for_calling_off = 3
-const par_seconds = 65
+
+// The Open's par allows for going back.
+fn par_seconds(field: Field) -> Int {
+  if field == :open { 120 } else { 65 }
+}
 
 pub type Marks = Int where 0 <= it <= full_marks
 
@@ -28,7 +32,7 @@ pub fn marks(scene: Scene, heading: Heading) -> Marks {
     :manner => 4 * scene.events.count(event => event.what == :rushed)
     :authority =>
       7 * scene.count_of(:dog_backed_down) + marks_for_calling_off * scene.count_of(:called_off)
-    :time => (scene.tick / ticks_a_second - par_seconds) / 3
+    :time => (scene.tick / ticks_a_second - par_seconds(scene.field)) / 3
   }
 
   (full_marks - lost).clamp(0, full_marks)
@@ -47,11 +51,16 @@ pub fn advice(heading: Heading, awarded: Marks) -> Skill? {
   }
 }
 
-// How far the sheep strayed, on average, from the straight line to the gate.
+// Each lot that she has worked counts equally, however long it took.
 fn drift(scene: Scene) -> F64 {
-  start = scene.trail.first() else return 0.0
-  across = start.sheep.unit().turned()
-  scene.trail.sum(footprint => footprint.sheep.dot(across).abs()) / F64(scene.trail.size)
+  drifts = Lot.all.filter_map(lot => drift_of(scene.trail.filter(step => step.lot == lot)))
+  drifts.sum() / F64(max(drifts.size, 1))
+}
+
+// How far one lot strayed, on average, from its own straight line to the gate.
+fn drift_of(trail: [Footprint]) -> F64? {
+  across = (try trail.first()).sheep.unit().turned()
+  trail.sum(footprint => footprint.sheep.dot(across).abs()) / F64(trail.size)
 }
 
 pub fn score(run: Run) -> Int? {
@@ -73,10 +82,19 @@ const usual_rivals: List<Rival> = [
   Rival { dog: "Biscuit", farm: "The Vicarage", score: 36 },
 ]
 
+const open_rivals: List<Rival> = [
+  Rival { dog: "Wiston", farm: "High Nook", score: 89 },
+  Rival { dog: "Jaff", farm: "Skelgill", score: 84 },
+  Rival { dog: "Loos", farm: "Yew Tree", score: 78 },
+  Rival { dog: "Herdman", farm: "Black Sail", score: 71 },
+  Rival { dog: "Kep", farm: "Gatesgarth", score: 62 },
+]
+
 // Each has a better or a worse day from one year to the next.
-pub fn rivals(seed: Int) -> List<Rival> {
+pub fn rivals(field: Field, seed: Int) -> List<Rival> {
   var dice = random.new(seed)
-  usual_rivals.map(rival => Rival { ..rival, score: rival.score + dice.between(-3, 3) })
+  entered = if field == :open { open_rivals[..] } else { usual_rivals[..] }
+  entered.map(rival => Rival { ..rival, score: rival.score + dice.between(-3, 3) })
 }
 
 // Dogs with the same score share a place.

@@ -1,8 +1,7 @@
 import ./event { Event, Happening, Verdict }
 import ./ewe { Ewe }
-import ./helpers { left_alone, pup, schooled, start }
-import ./scene { Footprint }
-import ./vector { at }
+import ./helpers { advance_until, left_alone, pup, schooled, start }
+import ./vector { Vector, at }
 
 test "each fault comes off its own line of the card" {
   var scene = start(:trial, pup(), Ewe.all).scene
@@ -34,6 +33,55 @@ test "a schooled dog scores well, and one who's called home doesn't score" {
   expect (score(left_alone(run)) else 0) > 80
   run.call_home()
   expect score(run) is none
+}
+
+fn trail_of(lot: Lot, places: [Vector]) -> List<Footprint> {
+  places.map(sheep => Footprint { dog: sheep, sheep, lot })
+}
+
+test "at the Open, each lot is measured against its own straight line to the gate" {
+  // The second lot's line runs along (3, 4), so (27, 11) is 15 meters off it.
+  (halfway, line) = each((at(15.0, 20.0), 20), (at(27.0, 11.0), 19), (at(39.0, 2.0), 16))
+  var scene = start(:open, pup(), Ewe.all).scene
+  scene.trail = trail_of(:first, [at(-30.0, 40.0), at(-15.0, 20.0), at(0.0, 0.0)])
+    + trail_of(:second, [at(30.0, 40.0), halfway, at(0.0, 0.0)])
+  expect marks(scene, :line) == line
+}
+
+test "the Open's par is two minutes" {
+  (seconds, time) = each((122, 20), (123, 19), (180, 0))
+  var scene = start(:open, pup(), Ewe.all).scene
+  scene.tick = seconds * 30
+  expect marks(scene, :time) == time
+}
+
+test "going back for the second lot costs a schooled dog nothing, unless she looks back" {
+  var run = start(:open, pup(training: schooled), Ewe.all, seed: each(0..12))
+  advance_until(edit run, it => it.penned_count() == 4)
+  turning = copy run.scene
+  advance_until(edit run, it => it.scene.runner.position.y > 90.0)
+  expect marks(run.scene, :line) >= marks(turning, :line)
+
+  scene = left_alone(run).scene
+  has_looked_back = scene.events.any(event => event.what == :looked_back)
+  expect (marks(scene, :outrun) == 20) == not has_looked_back
+  expect marks(scene, :time) == 20
+}
+
+test "an Open whose time runs out with seven inside has no points" {
+  var scene = start(:open, pup(training: schooled), Ewe.all).scene
+  for i in 0..7 { scene.sheep[i].position = at(F64(i) - 3.0, -6.0) }
+  scene.tick = 300 * 30 - 1
+  run = left_alone(Run(scene))
+  expect run.ending == some(:out_of_time) and run.penned_count() == 7 and score(run) is none
+}
+
+test "the Open has five other rivals, each stronger than the trial's of the same rank" (seed: Int) {
+  (trial, open) = (rivals(:trial, seed), rivals(:open, seed))
+  expect open.size == 5
+  for i, rival in open {
+    expect rival.score > trial[i].score and trial.all(other => other.dog != rival.dog)
+  }
 }
 
 expect [89, 88, 87, 0].map(points => place_of(points, usual_rivals)) == [1, 1, 2, 6]

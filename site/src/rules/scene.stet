@@ -3,7 +3,7 @@ import random { Rng }
 import ./dog { Dog, Skill, Training, level }
 import ./event { Event, Happening, Verdict }
 import ./ewe { Ewe }
-import ./field { Field, is_in_pen, post }
+import ./field { Field, Lot, is_in_pen, post }
 import ./history { ended_in, follows }
 import ./memory { Flock, are_other_records_alike, nerve_to_gain }
 import ./mind { Intent, Move, Situation, choose, intend, misjudge, sure_distance }
@@ -20,8 +20,8 @@ const ticks_between_lessons = 2 * ticks_a_second
 const ticks_between_standoffs = 2 * ticks_a_second
 const most_range_in_an_outing = 24
 
-// Where the dog and her sheep were at one moment.
-pub data Footprint { dog: Vector, sheep: Vector }
+// Where the dog and the lot that she was working were at one moment.
+pub data Footprint { dog: Vector, sheep: Vector, lot: Lot = :first }
 
 pub data Scene {
   field: Field,
@@ -173,7 +173,7 @@ pub fn Scene.advance(edit self, obeying: Whistle?) {
   @tick += 1
   sight = @sight() else return
   if @tick % 6 == 1 {
-    @trail.push(Footprint { dog: @runner.position, sheep: sight.center })
+    @trail.push(Footprint { dog: @runner.position, sheep: sight.center, lot: sight.lot })
   }
 
   if @standoff is none {
