@@ -20,6 +20,9 @@ import ./stage { Stage }
 // A farm is thrown away only once the player has said so.
 claim before home.start_over() { dialog.confirm returned true }
 
+// Nor is an Open passed without a yes.
+claim before home.pass_open() { dialog.confirm returned true }
+
 type Book = flock | help
 
 var open_book: Book? = none
@@ -64,7 +67,7 @@ view Panel() {
   if session.run is some(run) {
     if run.ending is none {
       <Working run={run}/>
-    } else if run.scene.field == :trial {
+    } else if run.scene.field.is_trial() {
       <Results run={run}/>
     } else {
       <Debrief run={run}/>
@@ -77,11 +80,17 @@ view Panel() {
 }
 
 view Calendar() {
+  is_open = home.farm.contest() == some(:open)
+
   <ol class="calendar" aria-label="Year {home.farm.year()}">
     for month in Month.all {
-      <li class.past={Int(month) < Int(home.farm.month)} aria-current={month == home.farm.month}>
+      <li
+        class.past={is_open or Int(month) < Int(home.farm.month)}
+        aria-current={not is_open and month == home.farm.month}
+      >
         if month == :october { "Trial" } else { {month.label[..3]} }
       </li>
     }
+    if home.farm.year() > 1 { <li aria-current={is_open}>"Open"</li> }
   </ol>
 }

@@ -30,3 +30,9 @@ pub fn career_in_book(tab: BrowserTab, name: Str) -> List<Text> {
   tab.click("Close")
   lines
 }
+
+pub fn retire_from_trial(tab: BrowserTab, pup: Str) {
+  for step in ["Skip to the trial", "Go to the trial"] { tab.click(step) }
+  tab.click("Send {pup}")
+  for step in ["Retire from the trial", "Retire"] { tab.click(step) }
+}

@@ -32,6 +32,8 @@ pub fn keep_candidate() {
 
 pub fn skip_to_trial() { @saved.change(it => it.skip_to_trial()) }
 
+pub fn pass_open() { @saved.change(it => it.pass_open()) }
+
 pub fn set_out(field: Field, ewes: Set<Ewe>, age: Int) {
   @saved.change(it => it.set_out(field, ewes, age: age))
 }

@@ -1,7 +1,7 @@
 // The page, once the farm has more than one dog.
 import json
 import test_tabs { BrowserTab, becomes_true, css, role, wait }
-import ./browsing { book_row, career_in_book, open_farm, saved_farm }
+import ./browsing { book_row, career_in_book, open_farm, retire_from_trial, saved_farm }
 import ./paint/camera { whole_field }
 import ./rules/dog { Dog, Training }
 import ./rules/ewe { Ewe }
@@ -83,12 +83,6 @@ test "an older dog's practice is hers through a reload, and teaches the pup noth
   expect book_row(tab, :agnes) == ["0", "0", "0", "58"]
   tab.click(role(:tab, "Moss"))
   expect book_row(tab, :agnes) == ["1", "0", "0", "53"]
-}
-
-fn retire_from_trial(tab: BrowserTab, pup: Str) {
-  for step in ["Skip to the trial", "Go to the trial"] { tab.click(step) }
-  tab.click("Send {pup}")
-  for step in ["Retire from the trial", "Retire"] { tab.click(step) }
 }
 
 // She's retired from her trial before she has moved, so this is also how she ends it.

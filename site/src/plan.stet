@@ -15,9 +15,9 @@ pub live dogs = home.farm.dogs_on_offer()
 pub live dog = @dogs.first_where(it => some(it.year) == @chosen_year) else @dogs.first()
 pub live age = @dog.map(it => home.farm.age_of(it)) else 0
 
-// At the trial there's nothing to pick.
-pub live is_trial = home.farm.month == :october
-pub live field: Field = if @is_trial { :trial } else { @practice_field }
+// At either trial there's no field to pick, and no sheep.
+pub live field: Field = home.farm.contest() else @practice_field
+pub live is_trial = @field.is_trial()
 pub live ewes = if @is_trial { Set.of(Ewe.all) } else { @practice_ewes }
 
 pub live in_order = Ewe.all.filter(ewe => @ewes.has(ewe))

@@ -1,5 +1,6 @@
 // Puts the game's state into sentences.
 import ./rules/dog { Instincts, Level, Skill }
+import ./rules/farm { Month }
 import ./rules/field { Field }
 import ./rules/memory { Record }
 
@@ -16,6 +17,14 @@ pub fn temperament(instincts: Instincts) -> Text {
 
 expect temperament(Instincts { width: 80, eye: 20, rush: 50 })
   == "Swings wide, with a soft eye and some dash."
+
+pub fn title_of(field: Field, month: Month) -> Text {
+  match field {
+    :trial => "The autumn trial"
+    :open => "The Open"
+    else => "{month.label} practice"
+  }
+}
 
 pub table about_field(field: Field) -> Str {
   :paddock => "Small and quiet. She can always hear you, and whistles teach her most here."

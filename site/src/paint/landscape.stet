@@ -17,7 +17,8 @@ pub data Landscape {
 }
 
 pub fn Landscape.new(field: Field) -> Landscape {
-  var dice = random.new(Int(field))
+  // The Open is on the same ground as the trial.
+  var dice = random.new(Int(if field == :open { Field.trial } else { field }))
   area = (field.half_width * field.length).to_int_clamped(0, 10_000)
   Landscape {
     field,

@@ -1,4 +1,4 @@
-// Picking a dog, a field and some sheep, or sizing up the flock on the morning of the trial.
+// Picking a dog, a field and some sheep, or sizing up the flock before the trial or the Open.
 import widgets/dialog
 import ../home
 import ../plan
@@ -9,7 +9,7 @@ import ../rules/field { practice_fields }
 import ../rules/outing { fewest_practice_sheep, most_practice_sheep }
 import ../rules/standoff { odds_against }
 import ../session
-import ../words { about_field, tally }
+import ../words { about_field, tally, title_of }
 import ./dog_card { DogCard }
 import ./winter_news { WinterNews }
 
@@ -23,11 +23,16 @@ action offer_to_skip() {
   }
 }
 
+action offer_to_pass() {
+  skip if running
+
+  detail = "No dog of yours will run in it this year, and winter will come."
+  if await dialog.confirm("Pass the Open?", detail: detail, accept: "Pass") { home.pass_open() }
+}
+
 pub view Planning(dog: Dog) {
   <div class="sheet">
-    <h2>
-      if plan.is_trial { "The autumn trial" } else { "{home.farm.month.label} practice" }
-    </h2>
+    <h2>{title_of(plan.field, home.farm.month)}</h2>
     if home.farm.month == :april { <WinterNews/> }
     if plan.dogs.size > 1 { <Kennel chosen={dog}/> }
     <DogCard dog={dog} field={plan.field}/>
@@ -72,6 +77,8 @@ pub view Planning(dog: Dog) {
     if plan.warning is some(warning) { <p class="caution" role="status">{warning}</p> }
     if not plan.is_trial {
       <button class="ghost" on.click={offer_to_skip()}>"Skip to the trial"</button>
+    } else if plan.field == :open {
+      <button class="ghost" on.click={offer_to_pass()}>"Pass the Open"</button>
     }
     <button
       class="primary"

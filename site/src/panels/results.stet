@@ -1,4 +1,4 @@
-// The judge's card and the placings, after the trial.
+// The judge's card and the placings, after the trial or the Open.
 import extra/data_table
 import ../home
 import ../rules/judge { Heading, Placing, advice, full_marks, marks, placings, score }
@@ -35,7 +35,10 @@ pub view Results(run: Run) {
     } else {
       <Outcome run={run}/>
       <p>
-        "The judge gives no points unless every sheep is inside. The flock will remember {name}, but her pups start afresh."
+        "The judge gives no points unless every sheep is inside."
+        if run.scene.field == :trial {
+          " The flock will remember {name}, but her pups start afresh."
+        }
       </p>
     }
     <Placings
@@ -44,7 +47,13 @@ pub view Results(run: Run) {
     <Standoffs scene={run.scene}/>
   </div>
   <footer>
-    <button class="primary" on.click={session.close()}>"Raise a pup of {name}'s"</button>
+    <button class="primary" on.click={session.close()}>
+      if run.scene.field == :trial and home.farm.year() > 1 {
+        "On to the Open"
+      } else {
+        "Raise a pup of {home.farm.dogs().last()?.name else name}'s"
+      }
+    </button>
   </footer>
 }
 

@@ -8,16 +8,20 @@ import ../rules/field { Field }
 import ../rules/run { Run }
 import ../rules/scene { Scene }
 import ../session
-import ../words { about_skill }
+import ../words { about_skill, title_of }
 import ./dog_card { DogCard }
 
-// There's only one trial, so a stray click mustn't end it.
-action offer_to_retire() {
+fn way_out_of(field: Field) -> Text {
+  if field == :open { "Retire from the Open" } else { "Retire from the trial" }
+}
+
+// There's only one run at either trial, so a stray click mustn't end it.
+action offer_to_retire(field: Field) {
   skip if running
 
   session.pause()
   if await dialog.confirm(
-    "Retire from the trial?",
+    "{way_out_of(field)}?",
     detail: "She'll get no points.",
     accept: "Retire",
     is_destructive: true,
@@ -28,20 +32,14 @@ action offer_to_retire() {
 
 pub view Working(run: Run) {
   <div class="sheet">
-    <h2>
-      if run.scene.field == :trial {
-        "The autumn trial"
-      } else {
-        "{home.farm.month.label} practice"
-      }
-    </h2>
+    <h2>{title_of(run.scene.field, home.farm.month)}</h2>
     <DogCard dog={run.scene.dog} field={run.scene.field}/>
     <Tips field={run.scene.field}/>
     <Standoffs scene={run.scene}/>
   </div>
   <footer>
-    if run.scene.field == :trial {
-      <button on.click={offer_to_retire()}>"Retire from the trial"</button>
+    if run.scene.field.is_trial() {
+      <button on.click={offer_to_retire(run.scene.field)}>{way_out_of(run.scene.field)}</button>
     } else {
       <button on.click={session.call_home()}>
         if run.can_hear() { "Call her home" } else { "Go and get her" }
@@ -52,7 +50,7 @@ pub view Working(run: Run) {
 }
 
 pub view Tips(field: Field) {
-  (why_circle, why_lie_down) = if field == :trial {
+  (why_circle, why_lie_down) = if field.is_trial() {
     ("to put her behind them", "to stop her diving in")
   } else {
     ("to teach her balance", "to teach her steadiness")

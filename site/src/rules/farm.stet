@@ -1,5 +1,5 @@
 // The farm from year to year: a pup, six practices, a trial, and then a litter of her own. She
-// stays in work for two more years. This is all that's saved.
+// stays in work for two more years, and can run in their Opens. This is all that's saved.
 import json { Json }
 import ./dog { Dog }
 import ./ewe { Ewe }
@@ -50,11 +50,18 @@ fn overwinter_kennel(edit careers: [Career]) {
   }
 }
 
+// An Open that was run, by the dog of `dog_year`. It too has no score unless every sheep was
+// penned.
+pub data Open { year: Int, dog_year: Int, score: Int? }
+pub Open is Json
+
 pub type Seed = Int where 0 <= it < 1_000_000
 
 pub type Farm {
   seed: Seed,
   pub readonly careers: List<Career> = [],
+  pub readonly opens: List<Open> = [],
+  // She joins the careers when her trial is closed. If it's then still October, the Open is next.
   pub readonly pup: Dog? = none,
   pub readonly month: Month = :april,
   // The dogs and the flock are kept as they were before this outing, until it's closed.
@@ -66,13 +73,25 @@ pub type Farm {
   claim if @pup is some(pup) {
     pup.year == @careers.size + 1
   } else {
-    @outing is none and @month == :april
+    (@outing is none and @month == :april) or (@month == :october and @careers.size >= 2)
   }
-  // The trial is in October, and nothing else is.
-  claim if @outing is some(outing) { (outing.field == :trial) == (@month == :october) }
-  // Only a dog in work goes out, and only the pup runs the trial.
+  // The trial is in October, and nothing else is but the Open, which comes after it.
   claim if @outing is some(outing) {
-    0 <= outing.age <= min(2, @careers.size) and (outing.field != :trial or outing.age == 0)
+    (outing.field is :trial | :open) == (@month == :october)
+      and (outing.field == :open) == (@pup is none)
+  }
+  // Only a dog in work goes out. The pup runs the trial, and an older dog runs the Open.
+  claim if @outing is some(outing) {
+    0 <= outing.age <= 2
+      and outing.age < year_of(@careers.size, @pup, @month)
+      and (outing.field != :trial or outing.age == 0)
+      and (outing.field != :open or outing.age > 0)
+  }
+  // A year has one Open at most, which was run by an older dog in work, and which ended that year.
+  claim every i, open in @opens {
+    1 <= open.dog_year < open.year < year_of(@careers.size, @pup, @month)
+      and open.year - open.dog_year <= 2
+      and (i == 0 or @opens[i - 1].year < open.year)
   }
   // A retired dog never changes, and nor does any ewe's record with her.
   claim every method {
@@ -95,17 +114,22 @@ pub type Farm {
       }
     }
   }
-  // No trial's result changes once it's closed.
+  // No result changes once its outing is closed, and nor does the luck of the rivals.
   claim every method {
-    @careers.size >= old @careers.size
-      and every i, career in old @careers { @careers[i].score == career.score }
+    @seed == old @seed
+      and @careers.size >= old @careers.size
+      and (every i, career in old @careers { @careers[i].score == career.score })
+      and every i, open in old @opens { @opens.get(i) == some(open) }
   }
-  // Only closing an outing changes what the flock remembers, or the dogs that the farm has had.
+  // Only closing an outing changes what the flock remembers, or the pup, or adds a result.
   claim every method except [close_outing] {
     identical(@flock, old @flock)
-      and identical(@careers, old @careers)
+      and identical(@opens, old @opens)
+      and @careers.size == old @careers.size
       and (old @pup is none or identical(@pup, old @pup))
   }
+  // Only that, or the winter after an Open that's passed, changes the dogs that the farm has had.
+  claim every method except [close_outing, pass_open] { identical(@careers, old @careers) }
   // A standoff can't be taken back. Until an outing is closed, its replay only ever goes further.
   claim every method except [close_outing] {
     if (old self).run() returns some(then) and @run() returns now {
@@ -121,7 +145,18 @@ spec fn has_aged(now: Dog, before: Dog, is_winter: Bool) -> Bool {
 
 pub fn Farm.new(seed: Seed) -> Farm { Farm { seed } }
 
-pub fn Farm.year(self) -> Int { @careers.size + 1 }
+// The pup's year goes on after her trial, until the Open is over.
+fn year_of(careers: Size, pup: Dog?, month: Month) -> Int {
+  if pup is none and month == :october { careers } else { careers + 1 }
+}
+
+pub fn Farm.year(self) -> Int { year_of(@careers.size, @pup, @month) }
+
+// The trial or the Open, if that's what comes next or is under way.
+pub fn Farm.contest(self) -> Field? {
+  if @month != :october { return none }
+  if @pup is none { :open } else { :trial }
+}
 
 // Every dog that the farm has had, in order of year.
 pub fn Farm.dogs(self) -> List<Dog> {
@@ -154,8 +189,12 @@ pub fn Farm.wintered(self) -> List<(Dog, Losses)> {
 
 // Whether there's a dog of this age who could take the next outing.
 fn Farm.can_send(self, age: Int) -> Bool {
-  oldest = if @month == :october { 0 } else { min(years_in_work, @careers.size) }
-  @pup is not none and 0 <= age <= oldest
+  is_older_dog = 1 <= age <= min(years_in_work, @year() - 1)
+  match @contest() {
+    some(:open) => is_older_dog
+    some(_) => age == 0
+    none => @pup is not none and (age == 0 or is_older_dog)
+  }
 }
 
 // The dogs who could take the next outing, youngest first.
@@ -192,9 +231,11 @@ pub fn Farm.place_in(self, field: Field, year: Int, points: Int) -> Int {
 }
 
 pub fn Farm.keep_pup(edit self, index: Int) {
-  claim if old @pup is none { identical(@pup, old @litter().pups.get(index)) }
+  claim if old @pup is none and old @month == :april {
+    identical(@pup, old @litter().pups.get(index))
+  }
 
-  if @pup is none { @pup = @litter().pups.get(index) }
+  if @pup is none and @month == :april { @pup = @litter().pups.get(index) }
 }
 
 pub fn Farm.skip_to_trial(edit self) {
@@ -202,24 +243,38 @@ pub fn Farm.skip_to_trial(edit self) {
 }
 
 pub fn Farm.set_out(edit self, field: Field, ewes: Set<Ewe>, age: Int = 0) {
+  spec is_in_work = 0 <= age <= 2 and age < old @year()
   spec suits_month = if old @month == :october {
-    field == :trial and age == 0 and every ewe: Ewe { ewes.has(ewe) }
+    (if old @pup is none { field == :open and age > 0 } else { field == :trial and age == 0 })
+      and every ewe: Ewe { ewes.has(ewe) }
   } else {
-    field is not (:trial | :open) and 0 <= age <= 2 and age < old @year() and 2 <= ewes.size <= 4
+    old @pup is not none and field is not (:trial | :open) and 2 <= ewes.size <= 4
   }
 
-  claim if old @pup is not none and old @outing is none and suits_month {
+  claim if old @outing is none and is_in_work and suits_month {
     identical(self, Farm { ..old self, outing: Outing { field, ewes, seed: old @luck(), age } })
   } else {
     identical(self, old self)
   }
 
   if @outing is not none or not @can_send(age) { return }
-  if field == :open or not is_allowed(field, ewes) or (field == :trial) != (@month == :october) {
-    return
-  }
+  is_todays = if @contest() is some(contest) { field == contest } else { not field.is_trial() }
+  if not is_todays or not is_allowed(field, ewes) { return }
 
   @outing = Outing { field, ewes, seed: @luck(), age }
+}
+
+// Ends the year with no Open, unless a dog has already been sent.
+pub fn Farm.pass_open(edit self) {
+  claim if old @pup is none and old @month == :october and old @outing is none {
+    @year() == old @year() + 1
+  } else {
+    identical(self, old self)
+  }
+
+  if @contest() != some(:open) or @outing is not none { return }
+  overwinter_kennel(edit @careers)
+  @month = :april
 }
 
 // Saves how far the outing has got. One that doesn't carry on from what's saved is stale.
@@ -282,23 +337,54 @@ pub fn Farm.close_outing(edit self) {
 
   // A career gets a score only from a trial that ended with each of the eight inside the pen.
   claim if @careers.get(old @careers.size)?.score is not none {
-    old @run() is some(played) and played.scene.field == :trial and every ewe: Ewe {
-      any sheep in played.scene.sheep { sheep.ewe == ewe and is_in_pen(sheep.position) }
-    }
+    old @run() is some(played) and played.scene.field == :trial and has_penned_all_eight(played)
+  }
+
+  // So does an Open, which is written down for this year and for the dog who ran it.
+  claim if @opens.get(old @opens.size) is some(open) {
+    open.year == old @year()
+      and open.dog_year == runner
+      and old @run() is some(played)
+      and played.scene.field == :open
+      and (open.score is none or has_penned_all_eight(played))
+  }
+
+  // However the pup's trial ended, the Open comes next. The year ends with that, or in year 1 with
+  // the trial.
+  claim if old @run() is some(played) and played.ending is not none {
+    field = played.scene.field
+    (@contest() == some(:open)) == (field == :trial and old @year() > 1)
+      and (@year() > old @year()) == (field == :open or (field == :trial and old @year() == 1))
+      and @opens.size == old @opens.size + (if field == :open { 1 } else { 0 })
   }
 
   run = @run() else return
   if run.ending is none { return }
-  dog = run.scene.dog
+  (year, field, dog) = (@year(), run.scene.field, run.scene.dog)
   @outing = none
   @flock = run.scene.flock
+  if dog.year < year { @careers[dog.year - 1].dog = dog } else { @pup = dog }
   if @month.next() is some(next) {
-    if dog.year <= @careers.size { @careers[dog.year - 1].dog = dog } else { @pup = dog }
     @month = next
+    return
+  }
+
+  if field == :open {
+    @opens.push(Open { year, dog_year: dog.year, score: score(run) })
   } else {
     @careers.push(Career { dog, score: score(run) })
     @pup = none
+  }
+
+  // Year 1 has no older dog, and so no Open.
+  if field == :open or year == 1 {
     overwinter_kennel(edit @careers)
     @month = :april
+  }
+}
+
+spec fn has_penned_all_eight(run: Run) -> Bool {
+  every ewe: Ewe {
+    any sheep in run.scene.sheep { sheep.ewe == ewe and is_in_pen(sheep.position) }
   }
 }

@@ -1,5 +1,5 @@
 import ./dog { Training }
-import ./helpers { dog_of_year, farm_of, good_whistle }
+import ./helpers { dog_of_year, farm_of, good_whistle, schooled }
 import ./memory { Record }
 import ./outing { Call }
 import ./standoff { edge_over }
@@ -41,10 +41,15 @@ test "a ewe who defied the mother meets the daughter afresh" {
 }
 
 // The pup goes straight to her trial, and is retired from it at once.
-fn end_year(edit farm: Farm) {
+fn end_trial(edit farm: Farm) {
   farm.skip_to_trial()
   farm.set_out(:trial, Set.of(Ewe.all))
   call_home(edit farm)
+}
+
+fn end_year(edit farm: Farm) {
+  end_trial(edit farm)
+  farm.pass_open()
 }
 
 fn farm_in_year(year: Int) -> Farm {
@@ -58,7 +63,8 @@ fn farm_in_year(year: Int) -> Farm {
 }
 
 fn call_home(edit farm: Farm) {
-  farm.note_progress(Outing { ..outing_of(farm), is_called_home: true })
+  outing = farm.outing else return
+  farm.note_progress(Outing { ..outing, is_called_home: true })
   farm.close_outing()
 }
 
@@ -107,6 +113,82 @@ test "a dog who's never sent has two winters, and then retires as she is" {
   }
 
   expect farm.wintered().map(((dog, _)) => dog.year) == [4, 3]
+}
+
+test "from year 2 the trial leads to the Open, for the older dogs in work and no others" {
+  year = each(2, 3, 4)
+  offered = [year - 1, year - 2].filter(older => older >= 1)
+  var farm = farm_in_year(year)
+  farm.set_out(:open, Set.of(Ewe.all), age: 1)
+  farm.pass_open()
+  end_trial(edit farm)
+  expect farm.year() == year and farm.contest() == some(:open) and years_on_offer(farm) == offered
+  expect farm.standing_of(farm.careers[year - 1].dog) == :pup
+
+  for age in [0, min(year, 3)] { farm.set_out(:open, Set.of(Ewe.all), age: age) }
+  farm.set_out(:open, Set.of(Ewe.all[..7]), age: 1)
+  farm.set_out(:trial, Set.of(Ewe.all))
+  farm.set_out(:paddock, Set.of(Ewe.all[..2]), age: 1)
+  farm.keep_pup(0)
+  expect farm.outing is none and farm.pup is none
+}
+
+test "once a dog is sent, the Open can't be passed or given to another, and it ends the year" {
+  var farm = farm_in_year(3)
+  end_trial(edit farm)
+  farm.set_out(:open, Set.of(Ewe.all), age: 1)
+  farm.pass_open()
+  farm.set_out(:open, Set.of(Ewe.all), age: 2)
+  farm.note_progress(Outing { ..outing_of(farm), age: 2 })
+  expect farm.run()?.scene.dog.year == 2
+
+  call_home(edit farm)
+  farm.set_out(:open, Set.of(Ewe.all), age: 2)
+  farm.pass_open()
+  expect farm.year() == 4 and farm.outing is none
+  expect farm.opens == [Open { year: 3, dog_year: 2, score: none }]
+}
+
+test "a dog who retires after her last Open keeps what it taught her, and has no more winters" {
+  var farm =
+    farm_of([1, 2, 3].map(year => dog_of_year(year, training: Training { ..schooled, nerve: 60 })))
+  end_trial(edit farm)
+  farm.set_out(:open, Set.of(Ewe.all), age: 2)
+  farm.note_progress(Outing { ..outing_of(farm), ticks: 100_000 })
+  ran = copy farm.run()?.scene.dog else panic("she isn't out")
+  farm.close_outing()
+  expect ran.training.nerve != 60 and farm.careers[0].dog == ran
+  expect farm.careers.map(career => career.dog.training.balance) == [90, 70, 70]
+}
+
+type Step = keep | skip | practice(age: u8) | trial | enter(age: u8) | stop | close | pass | reload
+
+// Nobody moves in these outings, so only winter changes a dog.
+test "whatever is pressed or reloaded, each dog has her two winters, and a year one Open at most" (
+  steps: List<Step>,
+) {
+  var farm = farm_of([1, 2].map(year => dog_of_year(year, training: schooled)))
+  if each(false, true) { end_trial(edit farm) }
+  for step in steps {
+    match step {
+      :keep => farm.keep_pup(0)
+      :skip => farm.skip_to_trial()
+      :practice(age) => farm.set_out(:paddock, Set.of(Ewe.all[..2]), age: age % 4)
+      :trial => end_trial(edit farm)
+      :enter(age) => farm.set_out(:open, Set.of(Ewe.all), age: age % 4)
+      :stop => if farm.outing is some(outing) {
+        farm.note_progress(Outing { ..outing, is_called_home: true })
+      }
+      :close => farm.close_outing()
+      :pass => farm.pass_open()
+      :reload => farm = json.decode<Farm>(json.encode(farm))
+    }
+
+    // Moss's first winter was before this farm was saved.
+    winters = [min(farm.year() - 2, 1), min(farm.year() - 2, 2)]
+    expect farm.dogs()[..2].map(dog => Int(dog.training.range)) == winters.map(n => 90 - 20 * n)
+    expect Set.of(farm.opens.map(open => open.year)).size == farm.opens.size
+  }
 }
 
 test "a plan that doesn't suit the month is refused" {

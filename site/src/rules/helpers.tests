@@ -4,6 +4,7 @@ import ./ewe { Ewe }
 import ./farm { Career, Farm, Month }
 import ./field { Field }
 import ./memory { Flock }
+import ./outing { Outing }
 import ./run { Run }
 import ./scene { Scene }
 import ./standoff { Outcome, Standoff }
@@ -71,4 +72,14 @@ pub fn good_whistle(run: Run) -> Whistle? {
 
   off = (try run.scene.sight()).off_balance
   if off.abs() < 0.4 or off.abs() > 2.0 { none } else if off > 0.0 { :left } else { :right }
+}
+
+// The last of these dogs has just been retired from her trial.
+pub fn farm_at_open(dogs: [Dog], records: Str = "", seed: Int = 7) -> Farm {
+  var farm = farm_of(dogs, month: :october, records: records, seed: seed)
+  farm.set_out(:trial, Set.of(Ewe.all))
+  outing = farm.outing else panic("she isn't out")
+  farm.note_progress(Outing { ..outing, is_called_home: true })
+  farm.close_outing()
+  farm
 }

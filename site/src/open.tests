@@ -1,0 +1,88 @@
+// The page at the Open.
+import test_tabs { BrowserTab, css, role, wait }
+import ./browsing { book_row, career_in_book, open_farm, retire_from_trial, saved_farm }
+import ./rules/dog { Training }
+import ./rules/ewe { Ewe }
+import ./rules/farm { Farm }
+import ./rules/helpers { advance_until, dog_of_year, farm_at_open, farm_of, schooled }
+import ./rules/outing { Outing }
+import ./rules/run { Run }
+
+with test_tabs
+
+fn today(tab: BrowserTab) -> List<Text> { tab.texts(css(".calendar [aria-current=true]")) }
+
+test "year 1 has no Open in its calendar, and year 2 has" {
+  (dogs, last) = each((1, "Trial"), (2, "Open"))
+  tab = open_farm(farm_of([dog_of_year(1), dog_of_year(2)][..dogs]))
+  expect tab.texts(css(".calendar li")).last() == last
+}
+
+test "the Open follows a trial that was given up, and belongs to the dog who's sent" {
+  tab = open_farm(farm_of([1, 2, 3].map(year => dog_of_year(year, training: schooled))))
+  retire_from_trial(tab, "Floss")
+  tab.click("On to the Open")
+  tab.reload()
+  expect tab.is_visible("The Open") and today(tab) == ["Open"]
+  expect tab.texts(css(".kennel button")) == ["Jill age 1", "Moss age 2"]
+
+  tab.click("Send Jill")
+  expect tab.texts(role(:timer)) == ["5:00"] and not tab.screen().contains("teach")
+  wait(1s)
+  tab.reload()
+  expect tab.has_text(css(".dog-card h3"), "Jill") and tab.count(css(".kennel")) == 0
+  for step in ["Retire from the Open", "Cancel"] { tab.click(step) }
+  expect tab.is_visible("Paused")
+  for step in ["Retire from the Open", "Retire"] { tab.click(step) }
+  tab.reload()
+  expect tab.texts(css(".placings .ours")) == ["–", "Jill", "Your farm", "None"]
+
+  tab.click("Raise a pup of Floss's")
+  expect tab.has_text(css("aside"), "Floss has had three pups") and today(tab) == ["Apr"]
+  expect tab.texts(css(".winter li")) == [
+    "Floss lost 20 balance, 20 steadiness and 20 range.",
+    "Jill lost 20 balance, 20 steadiness and 20 range.",
+  ]
+  expect saved_farm(tab).careers[0].dog.training == schooled
+}
+
+test "passing the Open asks first, and a dog who's never sent retires after her second winter" {
+  moss = Training { nerve: 76, balance: 63, steadiness: 10, range: 79, lean: 44 }
+  records = `[["duchess",1],{"stood_firm":1,"defiance":87}]`
+  tab = open_farm(farm_at_open([dog_of_year(1, training: moss), dog_of_year(2)], records: records))
+  for step in ["Pass the Open", "Cancel"] { tab.click(step) }
+  expect tab.is_visible("Send Moss")
+  for step in ["Pass the Open", "Pass"] { tab.click(step) }
+  expect tab.has_text(css("aside"), "Jill has had three pups")
+  expect tab.texts(css(".winter li"))[1] == "Moss lost 20 balance, 0 steadiness and 20 range."
+  for step in ["Keep Floss", "Moss"] { tab.click(step) }
+  expect tab.count(css(".kennel button")) == 3
+  expect tab.texts(css(".skills b")) == ["76", "43", "10", "59"]
+
+  retire_from_trial(tab, "Floss")
+  for step in ["On to the Open", "Pass the Open", "Pass", "Keep Wren"] { tab.click(step) }
+  expect tab.texts(css(".kennel button")) == ["Wren the pup", "Floss age 1", "Jill age 2"]
+  expect saved_farm(tab).careers[0].dog.training == Training { ..moss, balance: 43, range: 59 }
+  expect career_in_book(tab, "Moss")
+    == ["Moss is retired.", "Moss came 1st in year 1, with 92 points."]
+  for step in [role(:button, "Flock book"), role(:tab, "Moss")] { tab.click(step) }
+  expect book_row(tab, :duchess) == ["0", "1", "0", "87"]
+}
+
+// A schooled Moss runs the Open of year 2 in silence, off the page, until the condition is met.
+fn moss_at_open(condition: fn(Run) -> Bool) -> Farm {
+  var farm = farm_at_open([dog_of_year(1, training: schooled), dog_of_year(2)])
+  farm.set_out(:open, Set.of(Ewe.all), age: 1)
+  var run = farm.run() else panic("she isn't out")
+  advance_until(edit run, condition)
+  outing = farm.outing else panic("she isn't out")
+  farm.note_progress(Outing { ..outing, ticks: run.scene.tick })
+  farm
+}
+
+test "with one lot in, the fetch goes on" {
+  tab = open_farm(moss_at_open(it => it.penned_count() == 4))
+  tab.click("Carry on")
+  wait(3s)
+  expect tab.is_visible("4 of 8 penned") and tab.count(css(".whistles")) == 1
+}
