@@ -86,7 +86,7 @@ button.choice:hover { border-color: var(--leaf); }
 .skills .gauge { gap: 0.25rem; font-size: 0.8rem; }
 .fields, .kennel { display: flex; width: 100%; }
 .fields button, .kennel button { flex: 1; }
-.kennel button { align-items: baseline; gap: 0.3rem; padding-inline: 0.3rem; }
+.kennel button { padding-inline: 0.3rem; }
 .kennel small { font-weight: 400; }
 .winter { padding: 0.45rem 0.75rem; border-radius: var(--radius); background: #e3ecf1; font-size: 0.85rem; }
 .winter ul, .winter li { margin: 0; padding: 0; list-style: none; }
@@ -179,6 +179,12 @@ button.choice:hover { border-color: var(--leaf); }
 .sheet { grid-auto-rows: max-content; grid-template-columns: minmax(0, 1fr); }
 .sheet .placings { margin: 0; border-radius: var(--radius); }
 .sheet .placings :is(td, th) { padding: 0.25rem 0.6rem; height: auto; }
+.sheet .prospects { margin: 0; padding: 0; border-radius: var(--radius); }
+.sheet .prospects :is(td, th) { padding: 0.1rem 0.4rem; height: auto; white-space: normal; }
+.prospects .who { gap: 0.25rem; font-size: 0.85rem; line-height: 1.25; }
+.prospects .who .portrait { width: 2.2rem; height: 2.2rem; }
+.prospect { display: grid; line-height: 1.25; }
+.prospect small { font-size: 0.75rem; color: var(--faded); }
 .placings tr:has(.ours) td { background: #f8e7b4; font-weight: 700; }
 
 /* The flock book and the help */

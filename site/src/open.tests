@@ -69,6 +69,51 @@ test "passing the Open asks first, and a dog who's never sent retires after her 
   expect book_row(tab, :duchess) == ["0", "1", "0", "87"]
 }
 
+// With these eyes, Jill meets a ewe with 42, and Moss with 72.
+fn two_to_choose_from() -> Farm {
+  dogs = [(1, 60), (2, 30), (3, 15)].map(((year, nerve)) => dog_of_year(year, training: Training {
+    ..schooled,
+    nerve,
+  }))
+
+  record = `[["bramble",2],{"gave_way":10,"stood_firm":11,"called_off":12,"defiance":20}]`
+  farm_at_open(dogs, records: record)
+}
+
+test "before either is sent, each older dog's odds against every ewe are side by side" {
+  tab = open_farm(two_to_choose_from())
+  expect tab.texts(css(".prospects th")) == ["Ewe and lot", "Jill", "Moss"]
+  expect tab.texts(css(".prospects .who small"))
+    == List<Text>.filled(4, "Lot 1") + List<Text>.filled(4, "Lot 2")
+  (ewes, odds) = (tab.texts(css(".prospects .who strong")), tab.texts(css(".prospects .odds")))
+  expect List.filled_by(8, i => "{ewes[i]}: {odds[2 * i]}, {odds[2 * i + 1]}") == [
+    "Clover: Won't argue, Won't argue",
+    "Pansy: An easy win, Won't argue",
+    "Thistle: Needs your help, An easy win",
+    "Bramble: An easy win, A fair match",
+    "Button: An easy win, Won't argue",
+    "Mabel: An easy win, Won't argue",
+    "Agnes: Too much for her, An easy win",
+    "Duchess: Too much for her, Needs your help",
+  ]
+  expect tab.texts(css(".prospect small"))[6..8]
+    == ["Won 10, lost 11, called off 12", "No standoffs yet"]
+
+  tab.click("Moss")
+  tab.click("Send Moss")
+  expect saved_farm(tab).run()?.scene.dog.name == "Moss"
+}
+
+test "the choice of dog and the odds at the Open fit a phone" {
+  width = each(320, 360, 1280)
+  tab = open_farm(two_to_choose_from())
+  tab.resize(width, 640)
+  expect tab.count(css(".prospects .odds")) == 16
+  for part in ["html", ".sheet", ".prospects"] { expect not tab.overflows_horizontally(css(part)) }
+  for step in ["Pass the Open", "Pass", "Keep Wren"] { tab.click(step) }
+  for part in ["html", ".sheet", ".kennel"] { expect not tab.overflows_horizontally(css(part)) }
+}
+
 // A schooled Moss runs the Open of year 2 in silence, off the page, until the condition is met.
 fn moss_at_open(condition: fn(Run) -> Bool) -> Farm {
   var farm = farm_at_open([dog_of_year(1, training: schooled), dog_of_year(2)])

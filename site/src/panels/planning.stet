@@ -7,10 +7,10 @@ import ../rules/dog { Dog }
 import ../rules/ewe { Ewe }
 import ../rules/field { practice_fields }
 import ../rules/outing { fewest_practice_sheep, most_practice_sheep }
-import ../rules/standoff { odds_against }
 import ../session
-import ../words { about_field, tally, title_of }
+import ../words { about_field, title_of }
 import ./dog_card { DogCard }
+import ./prospects { OpenProspects, Prospect }
 import ./winter_news { WinterNews }
 
 action offer_to_skip() {
@@ -54,24 +54,7 @@ pub view Planning(dog: Dog) {
         <small>"Tougher ewes build more nerve."</small>
       }
     </h3>
-    <div class="choices ewes" role="group" aria-label="Sheep">
-      for ewe in Ewe.all {
-        if plan.is_trial {
-          <div class="choice ewe"><EweSummary ewe={ewe} dog={dog}/></div>
-        } else {
-          <button
-            class="choice ewe"
-            aria-label={ewe.label}
-            aria-describedby="odds-{ewe.name}"
-            aria-pressed={plan.ewes.has(ewe)}
-            disabled={plan.is_full and not plan.ewes.has(ewe)}
-            on.click={plan.toggle(ewe)}
-          >
-            <EweSummary ewe={ewe} dog={dog}/>
-          </button>
-        }
-      }
-    </div>
+    if plan.field == :open { <OpenProspects dogs={plan.dogs}/> } else { <EweCards dog={dog}/> }
   </div>
   <footer>
     if plan.warning is some(warning) { <p class="caution" role="status">{warning}</p> }
@@ -99,26 +82,39 @@ view Kennel(chosen: Dog) {
         aria-pressed={dog.year == chosen.year}
         on.click={plan.pick_dog(dog)}
       >
-        {dog.name} " "
-        <small>
-          if age == 0 { "the pup" } else { "age {age}" }
-        </small>
+        <span>
+          {dog.name} " "
+          <small>
+            if age == 0 { "the pup" } else { "age {age}" }
+          </small>
+        </span>
       </button>
     }
   </div>
 }
 
-view EweSummary(ewe: Ewe, dog: Dog) {
-  record = home.farm.flock.record(ewe, dog.year)
-  odds = odds_against(dog, ewe, record.defiance)
-
-  <EwePortrait ewe={ewe}/>
-  <div>
-    <strong>{ewe.label}</strong>
-    <span id="odds-{ewe.name}" class="odds odds-{odds.name}">{odds.label}</span>
-    <small>
-      if tally(record).is_empty() { "No standoffs yet" }
-      for count in tally(record) { <span class="count">{count}</span> " " }
-    </small>
+view EweCards(dog: Dog) {
+  <div class="choices ewes" role="group" aria-label="Sheep">
+    for ewe in Ewe.all {
+      if plan.is_trial {
+        <div class="choice ewe"><EweSummary ewe={ewe} dog={dog}/></div>
+      } else {
+        <button
+          class="choice ewe"
+          aria-label={ewe.label}
+          aria-describedby="odds-{ewe.name}"
+          aria-pressed={plan.ewes.has(ewe)}
+          disabled={plan.is_full and not plan.ewes.has(ewe)}
+          on.click={plan.toggle(ewe)}
+        >
+          <EweSummary ewe={ewe} dog={dog}/>
+        </button>
+      }
+    }
   </div>
+}
+
+view EweSummary(ewe: Ewe, dog: Dog) {
+  <EwePortrait ewe={ewe}/>
+  <div><strong>{ewe.label}</strong><Prospect id="odds-{ewe.name}" ewe={ewe} dog={dog}/></div>
 }

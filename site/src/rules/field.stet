@@ -33,7 +33,10 @@ pub const practice_fields: List<Field> = [:paddock, :orchard, :tarn, :fell]
 pub fn Field.is_trial(self) -> Bool { self is :trial | :open }
 
 // The sheep that graze together, in the order that they're fetched. Only the Open has a second lot.
-pub type Lot = first | second
+pub table Lot | label: Str {
+  first       | "Lot 1"
+  second      | "Lot 2"
+}
 
 pub table lot_of(ewe: Ewe, field: Field) -> Lot {
   :button or :mabel or :agnes or :duchess | :open => :second
