@@ -181,6 +181,8 @@ button.choice:hover { border-color: var(--leaf); }
 .sheet .placings :is(td, th) { padding: 0.25rem 0.6rem; height: auto; }
 .sheet .prospects { margin: 0; padding: 0; border-radius: var(--radius); }
 .sheet .prospects :is(td, th) { padding: 0.1rem 0.4rem; height: auto; white-space: normal; }
+.prospects table { min-width: 0 !important; }
+.prospects th:first-child { width: 6.5rem; }
 .prospects .who { gap: 0.25rem; font-size: 0.85rem; line-height: 1.25; }
 .prospects .who .portrait { width: 2.2rem; height: 2.2rem; }
 .prospect { display: grid; line-height: 1.25; }

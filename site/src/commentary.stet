@@ -37,6 +37,7 @@ pub fn caption(run: Run) -> Text {
 fn about_flank(scene: Scene, side: Side) -> Text {
   is_outrun = (scene.sight()?.off_balance else 0.0).abs() > 2.0
   if not is_outrun { return "She circles {side.name}." }
+  if scene.sight()?.lot == some(:second) { return "She goes back for the other lot." }
   is_habit = scene.dog.training.lean != 50 and side == favored_side(scene.dog)
   if is_habit {
     "She runs out to her {side.name}, the way you've sent her most."

@@ -7,6 +7,7 @@ import ./rules/farm { Farm }
 import ./rules/helpers { advance_until, dog_of_year, farm_at_open, farm_of, schooled }
 import ./rules/outing { Outing }
 import ./rules/run { Run }
+import ./rules/vector { Vector, at }
 
 with test_tabs
 
@@ -130,4 +131,47 @@ test "with one lot in, the fetch goes on" {
   tab.click("Carry on")
   wait(3s)
   expect tab.is_visible("4 of 8 penned") and tab.count(css(".whistles")) == 1
+}
+
+test "the caption says when she's going back" {
+  tab = open_farm(moss_at_open(it => it.penned_count() == 4 and it.scene.runner.position.y > 40.0))
+  expect tab.texts(css(".caption")) == ["She goes back for the other lot."]
+}
+
+fn color_at(tab: BrowserTab, point: Vector) -> (Int, Int, Int) {
+  color = tab.color_at(css(".field"), point.x, point.y)
+  (color.r, color.g, color.b)
+}
+
+const white = (255, 255, 255)
+const amber = (255, 176, 48)
+
+test "the corner map has each lot in its own color, in the pen too, on any screen" {
+  set_time_limit(120s)
+  (width, height) = each((360, 640), (667, 375), (1280, 800))
+  penned = each(0, 4)
+  farm = moss_at_open(it => it.penned_count() == penned and it.scene.runner.position.y > 30.0)
+  tab = open_farm(farm)
+  tab.resize(width, height)
+  wait(1s)
+
+  // The map is 16 pixels from the right, and the field is 134 meters long and 104 wide.
+  box = tab.bounding_box(css(".field"))
+  scale = (box.height / 6.0).clamp(75.0, 110.0) / 134.0
+  gate = at(box.width - 16.0 - 52.0 * scale, if width == 360 { 62.0 } else { 22.0 })
+  for sheep in (farm.run() else panic("she isn't out")).scene.sheep {
+    expect color_at(tab, gate + sheep.position * scale)
+      == if sheep.lot == :first { white } else { amber }
+  }
+}
+
+test "while the camera follows the first lot, a tag at its edge points to the second" {
+  farm = moss_at_open(it => it.scene.tick == 900)
+  tab = open_farm(farm)
+  tab.resize(360, 640)
+  wait(5s)
+
+  // The tag is 44 pixels from the right, and 30 above the 135 that the whistles cover.
+  box = tab.bounding_box(css(".field"))
+  expect color_at(tab, at(box.width - 44.0, box.height - 165.0 - 9.0)) == amber
 }

@@ -9,6 +9,7 @@ import ./paint/guides {
 }
 import ./paint/labels { paint_earshot_label, paint_flank_hints, paint_map, paint_signs }
 import ./paint/landscape { Landscape }
+import ./paint/lots { paint_lot_tags }
 import ./paint/picture { Shot, paint_scene }
 import ./paint/season { season_of }
 import ./rules/run { Run }
@@ -57,6 +58,7 @@ fn Projector.show(edit self, brush: Brush, run: Run, occasion: Occasion, clock: 
 
   paint_scene(brush, run.scene, @land, shot, () => paint_guides(brush, run, occasion))
   paint_earshot_label(brush, run.scene, camera)
+  if occasion != :over { paint_lot_tags(brush, run.scene, camera, @covered) }
   if occasion is :audition | :working { paint_signs(brush, run.scene, camera) }
   if occasion == :working and run.is_taking_directions() {
     paint_flank_hints(brush, run.scene, camera)

@@ -63,11 +63,22 @@ pub fn Brush.stroke(self, width: F64, color: Str) {
   @pen.stroke()
 }
 
-// Centered words, with a dark edge so that they can be read on any ground.
-pub fn Brush.write(self, words: Str, center: Vector, size: F64, color: Str) {
+fn Brush.choose_type(self, size: F64) {
   @pen.font = "700 {size}px system-ui, sans-serif"
   @pen.text_align = :center
   @pen.text_baseline = :middle
+}
+
+// Centered words, for a plain background.
+pub fn Brush.print(self, words: Str, center: Vector, size: F64, color: Str) {
+  @choose_type(size)
+  @pen.fill_style = color
+  @pen.fill_text(words, center.x, center.y)
+}
+
+// Centered words, with a dark edge so that they can be read on any ground.
+pub fn Brush.write(self, words: Str, center: Vector, size: F64, color: Str) {
+  @choose_type(size)
   @pen.line_join = :round
   @pen.line_width = size / 3.5
   @pen.stroke_style = "rgb(35 45 25 / 0.8)"

@@ -1,6 +1,7 @@
 // What part of the field is on the screen.
 import ../rules/field { Field, gate, pen_depth, post }
 import ../rules/scene { Scene }
+import ../rules/sheep { places_of }
 import ../rules/vector { Vector, at }
 
 // The field is seen from above and in front, so a meter down it looks shorter than one across it.
@@ -22,9 +23,9 @@ pub fn whole_field(field: Field) -> Frame {
   frame_round([at(-field.half_width, -pen_depth - 6.0), at(field.half_width, field.length)], 4.0)
 }
 
-// The dog and her sheep, and the pen as well once they're near it.
+// The dog and the lot that she's working, and the pen as well once they're near it.
 pub fn the_action(scene: Scene) -> Frame {
-  var places = scene.sheep.map(sheep => sheep.position)
+  var places = places_of(scene.sight()?.lot else :first, scene.sheep)
   places.push(scene.runner.position)
   if places.any(place => place.y < 34.0) { places.extend([gate - at(0.0, pen_depth - 4.0), post]) }
   frame_round(places, 11.0)
@@ -53,6 +54,14 @@ pub fn Camera.can_see(self, place: Vector, radius: F64) -> Bool {
   offset = upright(place - @center)
   offset.x.abs() < @size.x / 2.0 / @scale + radius
     and offset.y.abs() < @size.y / 2.0 / @scale + radius
+}
+
+// The corner map's top left, and its pixels to a meter. On a small screen, two lots need a bigger
+// map than one does.
+pub fn Camera.corner_map(self, field: Field) -> (Vector, F64) {
+  scale = (@size.y / 6.0).clamp(if field == :open { 75.0 } else { 0.0 }, 110.0) / field.length
+  top = if @size.x < 520.0 { 62.0 } else { 22.0 }
+  (at(@size.x - 2.0 * field.half_width * scale - 16.0, top), scale)
 }
 
 // Where something that stands at this place is drawn, in meters.

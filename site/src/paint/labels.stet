@@ -9,6 +9,7 @@ import ../rules/vector { at, toward_angle }
 import ./brush { Brush, cream }
 import ./camera { Camera }
 import ./guides { far_blue }
+import ./lots { paint_lots_on_map }
 
 const good = "#e6ff9e"
 const bad = "#ffb59c"
@@ -93,9 +94,8 @@ fn headline(what: Happening) -> (Text, Str)? {
 pub fn paint_map(brush: Brush, scene: Scene, camera: Camera) {
   field = scene.field
   if field == :paddock { return }
-  scale = min(110.0, camera.size.y / 6.0) / field.length
+  (corner, scale) = camera.corner_map(field)
   size = at(2.0 * field.half_width, field.length) * scale
-  corner = at(camera.size.x - size.x - 16.0, if camera.size.x < 520.0 { 62.0 } else { 22.0 })
   origin = corner + at(size.x / 2.0, 0.0)
 
   brush.box(corner - at(4.0, 10.0), size + at(8.0, 14.0), "rgb(255 252 240 / 0.92)", rounding: 6.0)
@@ -104,6 +104,13 @@ pub fn paint_map(brush: Brush, scene: Scene, camera: Camera) {
   brush.box(corner, size, "#7f93a3")
   brush.pen.clip()
   brush.disc(origin + post * scale, earshot * scale, "#8fb866")
+  if field == :open {
+    brush.pen.restore()
+    paint_lots_on_map(brush, scene, origin, scale)
+    brush.disc(origin + scene.runner.position * scale, 3.0, "#1a191e")
+    return
+  }
+
   brush.ovals(scene.sheep.map(sheep => origin + sheep.position * scale), 2.2, 2.2, "white")
   brush.disc(origin + scene.runner.position * scale, 3.0, "#1a191e")
   brush.pen.restore()

@@ -27,9 +27,8 @@ Row is fields.Fields
 pub view OpenProspects(dogs: List<Dog>) {
   live rows =
     Ewe.all.map(ewe => Row { ewe, lot: lot_of(ewe, :open) }).sorted_by(row => Int(row.lot))
-  live columns = [data_table.column("ewe", "Ewe and lot", sortable: false, width: 104)] + dogs.map(
-    dog => data_table.column("{dog.year}", dog.name, sortable: false, width: 92, has_data: false)
-  )
+  live columns = [data_table.column("ewe", "Ewe and lot", sortable: false)]
+    + dogs.map(dog => data_table.column("{dog.year}", dog.name, sortable: false, has_data: false))
   live table = data_table.table(@rows, row => row.ewe.name, @columns, is_paged: false)
 
   <data_table.Table table={@table} label="Odds" class="prospects" cards={false}>
