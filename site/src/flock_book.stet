@@ -1,4 +1,4 @@
-// Every ewe's record with every dog that the farm has had.
+// Every dog that the farm has had, with her results and each ewe's record with her.
 import fields
 import extra/data_table
 import widgets/dialog
@@ -7,6 +7,7 @@ import ./home
 import ./portrait { EwePortrait }
 import ./rules/dog { Dog }
 import ./rules/ewe { Ewe }
+import ./rules/farm { Open }
 import ./session
 import ./words { ordinal }
 
@@ -46,6 +47,12 @@ fn trial_of(dog: Dog) -> Text? {
   "{dog.name} came {ordinal(home.farm.place_in(:trial, dog.year, points))} in year {dog.year}, with {points} points."
 }
 
+fn result_of(open: Open) -> Text {
+  points = open.score else return "In the Open of year {open.year} she had no points and no place."
+  place = ordinal(home.farm.place_in(:open, open.year, points))
+  "In the Open of year {open.year} she came {place}, with {points} points."
+}
+
 pub view FlockBook(on.close) {
   var year = @dogs.size
 
@@ -65,6 +72,9 @@ pub view FlockBook(on.close) {
         <ul class="career">
           <li><strong>{standing_of(dog)}</strong></li>
           if trial_of(dog) is some(trial) { <li>{trial}</li> }
+          for open in home.farm.opens.filter(it => it.dog_year == dog.year) key open.year {
+            <li>{result_of(open)}</li>
+          }
         </ul>
         <p class="hint">"Each ewe keeps a separate score with each dog."</p>
         <Records entries={entries_for(dog.year)}/>

@@ -4,6 +4,7 @@ import widgets/shortcuts
 import ./controls
 import ./home
 import ./rules/judge { marks_for_calling_off }
+import ./rules/winter { winter_floor, winter_loss }
 
 pub view Help(on.close) {
   action offer_to_start_over() {
@@ -48,6 +49,32 @@ pub view Help(on.close) {
     <p>
       "Start in the paddock, where whistles teach most. Pick ewes that she can only just beat. Spend the "
       "last three months on the big fields, or she'll keep looking back for you at the trial."
+    </p>
+    <p>
+      "At either trial, the judge names what to work on wherever she lost marks: range for Outrun, "
+      "steadiness for Manner, nerve for Authority, and balance for Line and Time."
+    </p>
+    <h3>"The kennel"</h3>
+    <p>
+      "A dog stays in work for the two years after her own, and then retires. You choose who goes out to "
+      "each practice, and she keeps what she learns. There are still only six, so a month for an older "
+      "dog is one that the pup loses. Each litter's mother is last year's pup."
+    </p>
+    <p>
+      "Each winter, a dog who'll be in work next year loses {winter_loss} of her balance, steadiness and "
+      "range, though winter takes none below {winter_floor}. She keeps her nerve, her wariness and her "
+      "favored side, and the ewes remember her."
+    </p>
+    <h3>"The Open"</h3>
+    <p>
+      "From year 2, after the pup's trial, you can enter one older dog who's in work, or pass. Once she's "
+      "sent, she can't be swapped. The ewes graze in two lots, far apart. She brings one, and goes back "
+      "for the other by herself. The rules are the trial's, but she has five minutes, each lot has its own "
+      "line to the gate, and the rivals are stronger. Give her two practices first, to undo the winter."
+    </p>
+    <p>
+      "The flock book says whether each dog is the pup, in work or retired, and gives the results of her "
+      "trial and of each Open that she ran."
     </p>
     <footer>
       <button class="ghost danger" on.click={offer_to_start_over()}>"Start a new farm"</button>

@@ -4,10 +4,11 @@ import ./browsing { book_row, career_in_book, open_farm, retire_from_trial, save
 import ./rules/dog { Training }
 import ./rules/ewe { Ewe }
 import ./rules/farm { Farm }
-import ./rules/helpers { advance_until, dog_of_year, farm_at_open, farm_of, schooled }
-import ./rules/outing { Outing }
+import ./rules/helpers { advance_until, dog_of_year, farm_at_open, farm_of, good_whistle, schooled }
+import ./rules/outing { Call, Outing }
 import ./rules/run { Run }
 import ./rules/vector { Vector, at }
+import ./rules/whistle { Whistle }
 
 with test_tabs
 
@@ -45,6 +46,10 @@ test "the Open follows a trial that was given up, and belongs to the dog who's s
     "Jill lost 20 balance, 20 steadiness and 20 range.",
   ]
   expect saved_farm(tab).careers[0].dog.training == schooled
+  expect career_in_book(tab, "Jill")[2..]
+    == ["In the Open of year 3 she had no points and no place."]
+  expect career_in_book(tab, "Moss")
+    == ["Moss is retired.", "Moss came 1st in year 1, with 92 points."]
 }
 
 test "passing the Open asks first, and a dog who's never sent retires after her second winter" {
@@ -131,6 +136,91 @@ test "with one lot in, the fetch goes on" {
   tab.click("Carry on")
   wait(3s)
   expect tab.is_visible("4 of 8 penned") and tab.count(css(".whistles")) == 1
+}
+
+// Calls her off one standoff in time, and off the next too late. Otherwise it's an attentive
+// handler.
+fn fumbled_whistle(run: Run) -> Whistle? {
+  standoff = run.scene.standoff else return good_whistle(run)
+  if run.scene.count_of(:called_off) == 0 { return :left }
+  if run.scene.count_of(:dog_backed_down) == 0 and standoff.courage < 5_000 { return :left }
+  none
+}
+
+// Clover is the only ewe who'll argue with this Moss, and with this luck she does it in earshot.
+fn moss_against_clover() -> Farm {
+  records = Ewe.all.map(ewe => {
+    defiance = if ewe == :clover { 68 } else { 0 }
+    "[[\"{ewe.name}\",1],\{\"defiance\":{defiance}}]"
+  })
+
+  moss = dog_of_year(1, training: Training { ..schooled, nerve: 60, range: 100 })
+  var farm = farm_at_open([moss, dog_of_year(2)], records: records.join(","), seed: 8)
+  farm.set_out(:open, Set.of(Ewe.all), age: 1)
+  var run = farm.run() else panic("she isn't out")
+  var outing = copy farm.outing else panic("she isn't out")
+  while run.ending is none {
+    if run.scene.tick % 30 == 0 and fumbled_whistle(run) is some(whistle) {
+      outing.calls.push(Call { tick: run.scene.tick, whistle })
+      run.whistle(whistle)
+    }
+
+    run.advance()
+  }
+
+  farm.note_progress(Outing { ..outing, ticks: run.scene.tick })
+  farm
+}
+
+test "a finished Open is judged, and goes in the flock book beside her own trial" {
+  tab = open_farm(moss_against_clover())
+  expect tab.count(css(".verdict-called_off")) == 1
+  expect tab.count(css(".verdict-dog_backed_down")) == 1
+  expect tab.texts(css(".marks dd")) == ["20/20", "13/20", "20/20", "10/20", "13/20"]
+  expect tab.texts(css(".work-on"))
+    == ["Work on her balance.", "Work on her nerve.", "Work on her balance."]
+  expect tab.texts(css(".placings tbody td"))[4..12]
+    == ["2nd", "Jaff", "Skelgill", "83", "3rd", "Moss", "Your farm", "76"]
+
+  ended = saved_farm(tab).run()?.scene.dog.training else panic("she isn't out")
+  expect (ended.lean, ended.balance, ended.steadiness) == (50, 90, 90)
+
+  tab.click("Raise a pup of Jill's")
+  expect tab.has_text(css("aside"), "Jill has had three pups")
+  tab.reload()
+  expect career_in_book(tab, "Moss") == [
+    "Moss is in work.",
+    "Moss came 1st in year 1, with 92 points.",
+    "In the Open of year 2 she came 3rd, with 76 points.",
+  ]
+  expect career_in_book(tab, "Jill")
+    == ["Jill is in work.", "Jill didn't pen the flock at the trial in year 2."]
+
+  // A second Open is listed after the first, which is as it was.
+  tab.click("Keep Floss")
+  retire_from_trial(tab, "Floss")
+  for step in ["On to the Open", "Moss", "Send Moss", "Retire from the Open", "Retire"] {
+    tab.click(step)
+  }
+
+  tab.click("Raise a pup of Floss's")
+  expect career_in_book(tab, "Moss")[2..] == [
+    "In the Open of year 2 she came 3rd, with 76 points.",
+    "In the Open of year 3 she had no points and no place.",
+  ]
+}
+
+test "the help explains the kennel, winter, the Open and the judge's advice" {
+  tab = open_farm(Farm(7))
+  tab.click("How to play")
+  for words in [
+    "stays in work for the two years after her own",
+    "loses 20 of her balance, steadiness and range, though winter takes none below 10",
+    "goes back for the other by herself",
+    "nerve for Authority",
+  ] {
+    expect tab.has_text(role(:dialog), words)
+  }
 }
 
 test "the caption says when she's going back" {
