@@ -155,7 +155,7 @@ fn moss_against_clover() -> Farm {
   })
 
   moss = dog_of_year(1, training: Training { ..schooled, nerve: 60, range: 100 })
-  var farm = farm_at_open([moss, dog_of_year(2)], records: records.join(","), seed: 8)
+  var farm = farm_at_open([moss, dog_of_year(2)], records: records.join(","), seed: 14)
   farm.set_out(:open, Set.of(Ewe.all), age: 1)
   var run = farm.run() else panic("she isn't out")
   var outing = copy farm.outing else panic("she isn't out")
@@ -176,11 +176,11 @@ test "a finished Open is judged, and goes in the flock book beside her own trial
   tab = open_farm(moss_against_clover())
   expect tab.count(css(".verdict-called_off")) == 1
   expect tab.count(css(".verdict-dog_backed_down")) == 1
-  expect tab.texts(css(".marks dd")) == ["20/20", "13/20", "20/20", "10/20", "13/20"]
+  expect tab.texts(css(".marks dd")) == ["20/20", "13/20", "16/20", "10/20", "14/20"]
   expect tab.texts(css(".work-on"))
-    == ["Work on her balance.", "Work on her nerve.", "Work on her balance."]
-  expect tab.texts(css(".placings tbody td"))[4..12]
-    == ["2nd", "Jaff", "Skelgill", "83", "3rd", "Moss", "Your farm", "76"]
+    == ["balance", "steadiness", "nerve", "balance"].map(skill => "Work on her {skill}.")
+  expect tab.texts(css(".placings tbody td"))[8..16]
+    == ["2nd", "Loos", "Yew Tree", "81", "4th", "Moss", "Your farm", "73"]
 
   ended = saved_farm(tab).run()?.scene.dog.training else panic("she isn't out")
   expect (ended.lean, ended.balance, ended.steadiness) == (50, 90, 90)
@@ -191,7 +191,7 @@ test "a finished Open is judged, and goes in the flock book beside her own trial
   expect career_in_book(tab, "Moss") == [
     "Moss is in work.",
     "Moss came 1st in year 1, with 92 points.",
-    "In the Open of year 2 she came 3rd, with 76 points.",
+    "In the Open of year 2 she came 4th, with 73 points.",
   ]
   expect career_in_book(tab, "Jill")
     == ["Jill is in work.", "Jill didn't pen the flock at the trial in year 2."]
@@ -205,7 +205,7 @@ test "a finished Open is judged, and goes in the flock book beside her own trial
 
   tab.click("Raise a pup of Floss's")
   expect career_in_book(tab, "Moss")[2..] == [
-    "In the Open of year 2 she came 3rd, with 76 points.",
+    "In the Open of year 2 she came 4th, with 73 points.",
     "In the Open of year 3 she had no points and no place.",
   ]
 }

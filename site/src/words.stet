@@ -32,7 +32,7 @@ pub table about_field(field: Field) -> Str {
   :tarn    => "She starts well out of earshot, where you can't help in a standoff. It builds range."
   :fell    => "Nearly as far as the trial. It's the best for range, and whistles teach least here."
   :trial   => "All eight ewes are a hundred meters off, and your whistle carries fifty. She scores only if every one is in the pen within two and a half minutes."
-  :open    => "The ewes are in two lots, each a hundred meters off. She brings one, and goes back for the other by herself. She scores only if all eight are in the pen within five minutes."
+  :open    => "The ewes are in two lots, each a hundred meters from the pen. She brings one, and goes back for the other by herself. She scores only if all eight are in the pen within five minutes."
 }
 
 // What a skill is for, and how it can grow on this field.

@@ -19,7 +19,7 @@ test "the lots start at least fifty meters apart, and beyond earshot" (seed: Int
   first = flock.filter(sheep => sheep.lot == :first)
   expect first.map(sheep => sheep.ewe) == [:clover, :pansy, :thistle, :bramble]
   for sheep in flock {
-    expect sheep.position.distance_to(post) > 1.85 * earshot
+    expect sheep.position.distance_to(post) > 1.6 * earshot
     expect sheep.lot == :first or first.all(it => it.position.distance_to(sheep.position) >= 50.0)
   }
 }

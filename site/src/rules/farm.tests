@@ -289,8 +289,8 @@ test "an outing that's saved and read back is the one that was played" (turns: L
 }
 
 // The handler looks up about once a second.
-fn go_out(edit farm: Farm, field: Field, ewes: [Ewe], is_whistling: Bool) -> Run {
-  farm.set_out(field, Set.of(ewes))
+fn go_out(edit farm: Farm, field: Field, ewes: [Ewe], is_whistling: Bool, age: Int = 0) -> Run {
+  farm.set_out(field, Set.of(ewes), age: age)
   var run = farm.run() else panic("she isn't out")
   var outing = copy farm.outing else panic("she isn't out")
   while run.ending is none {
@@ -308,23 +308,28 @@ fn go_out(edit farm: Farm, field: Field, ewes: [Ewe], is_whistling: Bool) -> Run
 }
 
 // The four most stubborn ewes over whom she has at least this edge, or else the meekest two.
-fn ewes_for(farm: Farm, least_edge: Int) -> List<Ewe> {
-  dog = farm.pup else panic("there's no pup")
+fn ewes_for(farm: Farm, least_edge: Int, age: Int = 0) -> List<Ewe> {
+  dog = farm.dogs_on_offer()[age]
   ewes = Ewe.all.filter(ewe => edge_over(dog, ewe, farm.flock.defiance(ewe, dog)) >= least_edge)
   if ewes.size < 2 { Ewe.all[..2] } else { ewes[max(ewes.size - 4, 0)..] }
 }
 
 const sensible_fields: List<Field> = [:paddock, :paddock, :orchard, :tarn, :fell, :fell]
 
-// Her score at the trial, after a season with ewes over whom she has at least this edge.
-fn score_after_season(seed: Seed, index: Int, least_edge: Int, is_whistling: Bool) -> Int? {
+// A first year, with ewes over whom she has at least this edge.
+fn after_season(seed: Seed, index: Int, least_edge: Int, is_whistling: Bool) -> Farm {
   var farm = Farm(seed)
   farm.keep_pup(index)
   for field in sensible_fields {
     _ = go_out(edit farm, field, ewes_for(farm, least_edge), is_whistling)
   }
 
-  score(go_out(edit farm, :trial, Ewe.all, is_whistling))
+  _ = go_out(edit farm, :trial, Ewe.all, is_whistling)
+  farm
+}
+
+fn score_after_season(seed: Seed, index: Int, least_edge: Int, is_whistling: Bool) -> Int? {
+  after_season(seed, index, least_edge, is_whistling).careers[0].score
 }
 
 const seeds: List<Seed> = [1, 2, 3, 4, 5]
@@ -348,4 +353,35 @@ test "both the choice of sheep and the whistles matter" {
 
 test "a pup who's set on the worst ewes all summer never pens the flock" {
   expect score_after_season(1, each(0..3), -100, true) is none
+}
+
+// Her points and her place at the next year's Open, after this many practices in the paddock.
+fn open_after(take farm: Farm, practices: Int) -> (Int, Int?) {
+  farm.keep_pup(0)
+  for _ in 0..practices {
+    _ = go_out(edit farm, :paddock, ewes_for(farm, -3, age: 1), true, age: 1)
+  }
+
+  end_trial(edit farm)
+  _ = go_out(edit farm, :open, Ewe.all, true, age: 1)
+  points = farm.opens[0].score
+  (points else 0, points.map(it => farm.place_in(:open, 2, it)))
+}
+
+// README.md gives these figures, for each first pup of twenty farms.
+test "a well-trained dog can win the Open after two practices, and does clearly worse after none" {
+  set_time_limit(120s)
+  var practiced = List<(Int, Int?)>(), rusty = List<(Int, Int?)>()
+  for seed in 1..=20 {
+    for index in 0..3 {
+      farm = after_season(seed, index, -3, true)
+      practiced.push(open_after(farm, 2))
+      rusty.push(open_after(farm, 0))
+    }
+  }
+
+  means = [practiced, rusty].map(runs => (runs.sum(run => run.0) + 30) / 60)
+  wins = [practiced, rusty].map(runs => runs.count(run => run.1 == 1))
+  expect wins[0] > 0 and means[1] <= means[0] - 10
+  expect means == [80, 68] and wins == [12, 2]
 }

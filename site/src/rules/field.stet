@@ -75,7 +75,7 @@ pub fn Field.obstacles(self) -> List<Obstacle> {
 // Where the sheep are grazing when the dog is sent.
 pub fn Field.grazing(self, lot: Lot = :first) -> Vector {
   if self != :open { return at(0.0, @length * 0.88 - 9.0) }
-  at(if lot == :first { -31.0 } else { 31.0 }, 106.0)
+  at(if lot == :first { -31.0 } else { 31.0 }, 100.0)
 }
 
 pub fn is_in_earshot(place: Vector) -> Bool {

@@ -12,7 +12,7 @@ pub const marks_for_calling_off = 3
 
 // The Open's par allows for going back.
 fn par_seconds(field: Field) -> Int {
-  if field == :open { 120 } else { 65 }
+  if field == :open { 115 } else { 65 }
 }
 
 pub type Marks = Int where 0 <= it <= full_marks

@@ -48,8 +48,8 @@ test "at the Open, each lot is measured against its own straight line to the gat
   expect marks(scene, :line) == line
 }
 
-test "the Open's par is two minutes" {
-  (seconds, time) = each((122, 20), (123, 19), (180, 0))
+test "the Open's par is 115 seconds" {
+  (seconds, time) = each((117, 20), (118, 19), (175, 0))
   var scene = start(:open, pup(), Ewe.all).scene
   scene.tick = seconds * 30
   expect marks(scene, :time) == time
