@@ -10,7 +10,7 @@ import ./litter { Litter, Parent, is_newborn_of, litter_of, old_nell }
 import ./memory { Flock, is_alike_for_other_dogs }
 import ./outing { Outing, is_allowed, nothing_is_taken_back }
 import ./run { Run }
-import ./winter { Losses, has_had_one_winter, overwinter }
+import ./winter { Losses, has_had_one_winter, is_what_she_lost, overwinter }
 
 pub table Month | label: Str {
   april         | "April"
@@ -40,6 +40,8 @@ fn overwinter_kennel(edit careers: [Career]) {
     career.score == old careers[i].score
       and if i >= careers.size - 2 {
         has_had_one_winter(career.dog, old careers[i].dog)
+          and career.last_winter is some(lost)
+          and is_what_she_lost(lost, career.dog, old careers[i].dog)
       } else {
         identical(career, old careers[i])
       }
@@ -346,6 +348,7 @@ pub fn Farm.close_outing(edit self) {
       and open.dog_year == runner
       and old @run() is some(played)
       and played.scene.field == :open
+      and (open.score is not none) == (played.ending == some(:complete))
       and (open.score is none or has_penned_all_eight(played))
   }
 

@@ -24,14 +24,15 @@ pub spec fn has_had_one_winter(now: Dog, before: Dog) -> Bool {
     and is_rusted(is_now.range, was.range)
 }
 
-pub spec fn losses_between(now: Training, before: Training) -> (Int, Int, Int) {
-  (before.balance - now.balance, before.steadiness - now.steadiness, before.range - now.range)
+pub spec fn is_what_she_lost(lost: Losses, now: Dog, before: Dog) -> Bool {
+  lost.balance == before.training.balance - now.training.balance
+    and lost.steadiness == before.training.steadiness - now.training.steadiness
+    and lost.range == before.training.range - now.training.range
 }
 
 pub fn overwinter(edit dog: Dog) -> Losses {
   claim has_had_one_winter(dog, old dog)
-  claim (Int(result.balance), Int(result.steadiness), Int(result.range))
-    == losses_between(dog.training, old dog.training)
+  claim is_what_she_lost(result, dog, old dog)
 
   // Winter never makes a dog better, or leaves her worse than a new pup unless she already was.
   claim every skill: Skill {
