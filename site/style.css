@@ -181,7 +181,8 @@ button.choice:hover { border-color: var(--leaf); }
 .sheet .placings :is(td, th) { padding: 0.25rem 0.6rem; height: auto; }
 .sheet .prospects { margin: 0; padding: 0; border-radius: var(--radius); }
 .sheet .prospects :is(td, th) { padding: 0.1rem 0.4rem; height: auto; white-space: normal; }
-.prospects table { min-width: 0 !important; }
+/* A data table sets its own least width, which is more than a phone has. */
+:is(.placings, .prospects) table { min-width: 0 !important; }
 .prospects th:first-child { width: 6.5rem; }
 .prospects .who { gap: 0.25rem; font-size: 0.85rem; line-height: 1.25; }
 .prospects .who .portrait { width: 2.2rem; height: 2.2rem; }
@@ -216,6 +217,9 @@ button.choice:hover { border-color: var(--leaf); }
   .sheet { padding-inline: 0.75rem; }
   .skills { column-gap: 0.6rem; }
   .ewe .portrait { width: 2.9rem; height: 2.9rem; }
+  .sheet .placings { padding: 0; }
+  .sheet .placings :is(td, th) { padding-inline: 0.3rem; white-space: normal; }
+  .placings th:nth-child(2) { width: 5.25rem !important; }
   .chip, .caption { font-size: 0.85rem; }
   .stage { height: 42dvh; }
   .under-way .stage { height: calc(100dvh - 9.5rem); min-height: 16rem; }

@@ -210,6 +210,14 @@ test "a finished Open is judged, and goes in the flock book beside her own trial
   ]
 }
 
+test "the placings show everyone's points on a phone" {
+  width = each(320, 360)
+  tab = open_farm(moss_against_clover())
+  tab.resize(width, 640)
+  expect tab.count(css(".placings tbody tr")) == 6
+  for part in ["html", ".placings"] { expect not tab.overflows_horizontally(css(part)) }
+}
+
 test "the help explains the kennel, winter, the Open and the judge's advice" {
   tab = open_farm(Farm(7))
   tab.click("How to play")
