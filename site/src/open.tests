@@ -1,4 +1,5 @@
 // The page at the Open.
+import json
 import test_tabs { BrowserTab, css, role, wait }
 import ./browsing { book_row, career_in_book, open_farm, retire_from_trial, saved_farm }
 import ./rules/dog { Training }
@@ -118,6 +119,27 @@ test "the choice of dog and the odds at the Open fit a phone" {
   for part in ["html", ".sheet", ".prospects"] { expect not tab.overflows_horizontally(css(part)) }
   for step in ["Pass the Open", "Pass", "Keep Wren"] { tab.click(step) }
   for part in ["html", ".sheet", ".kennel"] { expect not tab.overflows_horizontally(css(part)) }
+}
+
+test "a tab that missed what another did at the Open can neither undo it nor do it again" {
+  tab = open_farm(two_to_choose_from())
+  var ahead = two_to_choose_from()
+  if each(true, false) { ahead.set_out(:open, Set.of(Ewe.all), age: 2) } else { ahead.pass_open() }
+  tab.store(:local, "farm", json.encode(ahead), is_heard: false)
+  if each(true, false) {
+    tab.click("Send Jill")
+  } else {
+    for step in ["Pass the Open", "Pass"] { tab.click(step) }
+  }
+
+  farm = saved_farm(tab)
+  expect farm.outing?.age == ahead.outing?.age and farm.year() == ahead.year()
+  expect farm.careers == ahead.careers
+}
+
+test "clicking about at random from the day of the Open never breaks the page" {
+  set_time_limit(120s)
+  open_farm(two_to_choose_from()).run_random_steps(40)
 }
 
 // A schooled Moss runs the Open of year 2 in silence, off the page, until the condition is met.
