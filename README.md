@@ -6,8 +6,9 @@ and both she and the flock remember who backed down.
 Pick a pup from a litter of three. Each month from April to September, choose a field and two to
 four ewes, and guide her with three whistles: **←** left, **→** right and **↓** lie down, or the
 buttons on the field. **P** pauses. In October she has to fetch all eight ewes from about twice as far as
-your whistle carries. Then you can raise one of her pups. A year takes about ten minutes, and the
-farm is saved in the browser as you go.
+your whistle carries. Then you can raise one of her pups, while she stays in work for two more
+years and can run in the Open. A year takes ten to fifteen minutes, and the farm is saved in the browser
+as you go.
 
     stet run --watch    # serves it at http://127.0.0.1:8080
     stet test           # needs Node 22.15 or later, and Chromium
@@ -25,6 +26,11 @@ It's written in Stet, whose pages are experimental. It has only been tried in Ch
 - From year 2, the pup's trial is followed by the Open, however it ended. You enter one older dog who's
   in work, or pass. It's a double fetch on the trial ground, under every rule of the trial. Clover,
   Pansy, Thistle and Bramble graze in one lot, and the other four in another.
+- The Open's time limit is **5:00**, and its par for Time is **1:55**. Its rivals score **89, 84, 78, 71
+  and 62**, give or take 3 from year to year. The trial's score 88, 79, 68, 54 and 36.
+- A simulated handler, who looks up once a second, brought on 60 pups and ran each in the next year's
+  Open. After two practices in the paddock they **averaged 80 points**, and won 12 times. After none they
+  **averaged 68**, and won twice. A fetch that wasn't complete counts as 0.
 - At either trial, each heading that lost marks names the skill to work on.
 - A farm that was saved before all this has its last two dogs in work, just as they finished their
   trials.
@@ -36,7 +42,7 @@ call that panics or never ends.
 
 - **A fetch is complete only when every sheep is inside the pen,** and it's complete on the first
   tick that they are. A sheep in the gateway isn't inside, and one who's wholly past it is. The trial
-  gives points only for a complete fetch of all eight.
+  and the Open give points only for a complete fetch of all eight.
 - **The sheep in the field are the ones who were picked,** each of them once, from start to finish.
   That's two to four for a practice.
 - **Out of earshot, a whistle changes nothing at all,** and the dog is under no order there, not even
@@ -49,8 +55,8 @@ call that panics or never ends.
   it or she runs out of earshot. In a standoff, lying down is the only one that she can take. Where a
   move carries her is only tested. A held key's repeat is left out only if it would neither give her
   another order nor call her off.
-- **No whistle at the trial changes her favored side, balance or steadiness.** She obeys there as she
-  does anywhere, and standoffs count as they do anywhere.
+- **No whistle at the trial or the Open changes her favored side, balance or steadiness.** She obeys
+  there as she does anywhere, and standoffs count as they do anywhere.
 - **Each ewe has her own record with each dog,** which starts clean. Every standoff between them that
   ends is counted there once, as won, lost or called off. A ewe who stayed at home keeps hers, no
   outing touches a record with another dog, and no two dogs are known by the same number.
@@ -68,33 +74,46 @@ call that panics or never ends.
   new standoff starts from them. More nerve gives the dog a greater edge, and more defiance a smaller
   one. Every standoff that starts has been won, lost or called off by the time the fetch ends.
 - **A standoff that has been saved can't be taken back.** Each later save of an outing replays all
-  that the one before did, and closing the outing keeps all that it taught the dog and the flock.
+  that the one before did, and closing the outing keeps all that it taught the dog and the flock,
+  though winter may then come.
 - **A pup inherits each instinct** as her parents' average, give or take her place in the litter and
   ten points of luck, which come to 35 at most. She has none of their training. Her mother is last
-  year's dog. No outing changes an instinct.
-- **Starting over needs a yes from the player,** and a step of the page's clock moves nothing while
-  the game is paused.
+  year's pup. No outing changes an instinct.
+- **An outing changes only the dog who ran it,** and the ewes' records with her. Only the pup or a dog
+  of the last two years can be sent, and she can't then be swapped. A retired dog never changes, and
+  nor do the records with her.
+- **Each dog in work has each winter exactly once,** as the year turns. It takes just what's given
+  above, and what's written down for spring is what she lost. Nothing else changes a dog but her own
+  outings. That a reload brings back the farm that was saved is only tested.
+- **A year has one Open at most, run by an older dog in work.** From year 2 it follows the pup's trial
+  however that ended, and the year ends when it's closed or passed. No score changes once its outing is
+  closed. A place is worked out afresh from the score and the year's rivals, which is only tested.
+- **Starting over and passing the Open each need a yes from the player,** and a step of the page's
+  clock moves nothing while the game is paused.
 
 These are only tested.
 
 - How the animals move, that nobody gets through a wall, and that the trial starts beyond earshot.
+- Which ewes are in which lot, that the lots start fifty meters apart and beyond earshot, that each
+  stays put until she disturbs it, and that she brings one and goes back for the other.
 - That the moves she chooses for herself follow her instincts and her training.
 - Who wins a whole standoff from a given edge, and when a ewe starts a standoff.
 - That lying down does as well as silence within a whole fetch too, even if time runs out.
 - What whistles teach in practice, and that a flurry teaches no more than one.
 - That her range grows far out, at the trial too, and that the page promises no lessons there.
-- The odds on each ewe's card, the warnings about a plan, the judge's marks and placings, and the
-  turning of the months.
+- The odds on each ewe's card, the warnings about a plan, the judge's marks, advice and placings, which
+  dogs the page offers, and the turning of the months.
 - That a season is fair. Any of the first pups can be brought on to win, and a simulated handler
-  scores far better for picking ewes that stretch her and for whistling well.
+  scores far better for picking ewes that stretch her and for whistling well. The Open's averages are
+  tested too.
 - That the page saves a standoff on the tick that it ends, and saves an outing as it was played.
 - The rest of the page: its figures, its controls, a few points of its picture and of the corner map,
   pausing when its window loses the focus, reloading in the middle of an outing, two tabs at once, a
   tab that has missed another's saves, opening an older save, and a phone's screen.
 
-These are checked as it runs. A saved farm is read only if its dogs' years, its month and its outing's
-plan fit together. Otherwise the player is told and a new one is started, and the old text is kept in
-the browser under "farm.unread".
+These are checked as it runs. A saved farm is read only if its dogs' years, its Opens, its month and
+its outing's plan fit together. Otherwise the player is told and a new one is started, and the old text
+is kept in the browser under "farm.unread".
 
 Nothing checks how it sounds.
 
@@ -106,9 +125,15 @@ Nothing checks how it sounds.
 - The first litter may be drawn afresh on each reload, until a pup is kept.
 - A farm from before the game counted the standoffs that were called off has none counted for its
   closed outings.
+- A build from before the kennel can't read a farm on the day of an Open. At other times it drops the
+  Opens' results, and takes an older dog's unclosed practice for the pup's.
 
 ## Where the brief was silent
 
+- At the Open she always brings Clover's lot first, which is Lot 1, and goes back once all four are in.
+  Line averages the two lots, and each one's line starts from where it stood when she turned to it.
+- Skipping to the trial gives up the rest of the practices for every dog.
+- What winter took is shown while the pup is chosen, and in April.
 - Left and right are the dog's own, so left is clockwise. The pen is at the top, so they match the
   screen whenever she's behind the sheep, and an L and an R beside her show the way.
 - In earshot she keeps to the side that she was sent for her outrun. Beyond it she takes the side that
