@@ -17,6 +17,23 @@ as you go.
 
 It's written in Stet, whose pages are experimental. It has only been tried in Chromium.
 
+## False starts
+
+**A question for the owner: should a false start undo a standoff?** The ticket offers one for a full
+fifteen seconds, and doesn't mention standoffs. But a standoff can't be taken back, and one that was
+kept could leave her better than she went out. So the offer also ends as soon as a ewe turns on her.
+That's common: in 100 silent practices in the paddock, Agnes or Duchess always turned on an untrained pup,
+after 6 seconds as a rule and 3.4 at the soonest. Clover or Button did so in half, and never before 7.5.
+
+- "False start" is offered while less than fifteen seconds have run on a practice's clock, until a
+  standoff starts or the outing ends. It works out of earshot, while paused and after a reload. The trial
+  and the Open have none.
+- It asks nothing, and goes back to that month's plan with the same dog, field and ewes picked, in every
+  open tab. Like any picks, those last until a reload.
+- The month isn't used up, and she's just as she was before she was sent. There may be any number of
+  false starts, and the same plan starts with the ewes in the same places all month.
+- When the button goes it leaves a gap, so the buttons beside it stay put.
+
 ## The kennel and the Open
 
 - A dog stays in work for the two years after her own, and then retires. Any dog in work can take one
