@@ -132,10 +132,11 @@ pub type Farm {
   }
   // Only that, or the winter after an Open that's passed, changes the dogs that the farm has had.
   claim every method except [close_outing, pass_open] { identical(@careers, old @careers) }
-  // A standoff can't be taken back. Until an outing is closed, its replay only ever goes further.
+  // A standoff can't be taken back. Until an outing is closed, its replay only ever goes further,
+  // unless it's a false start, in which there was none.
   claim every method except [close_outing] {
     if (old self).run() returns some(then) and @run() returns now {
-      now is some(run) and follows(run.scene, then.scene)
+      if now is some(run) { follows(run.scene, then.scene) } else { could_be_false_start(then) }
     }
   }
 
@@ -143,6 +144,14 @@ pub Farm is Json
 
 spec fn has_aged(now: Dog, before: Dog, is_winter: Bool) -> Bool {
   if is_winter { has_had_one_winter(now, before) } else { identical(now, before) }
+}
+
+// A practice that's in its first fifteen seconds, and in which no ewe has turned on her.
+spec fn could_be_false_start(run: Run) -> Bool {
+  run.scene.field is not (:trial | :open)
+    and run.ending is none
+    and run.scene.tick < 450
+    and every event in run.scene.events { event.what is not :challenged(_) }
 }
 
 pub fn Farm.new(seed: Seed) -> Farm { Farm { seed } }
@@ -292,6 +301,21 @@ pub fn Farm.note_progress(edit self, progress: Outing) {
   }
 
   @outing = progress
+}
+
+// Forgets the outing, which is all that it takes, since nothing else changes until one is closed.
+// `seen` is the outing that the player means, which another tab may have replaced or played on.
+pub fn Farm.take_false_start(edit self, seen: Outing) {
+  spec is_meant = old @outing is some(saved) and saved.continues(seen)
+
+  claim if is_meant and old @run() is some(played) and could_be_false_start(played) {
+    identical(self, Farm { ..old self, outing: none })
+  } else {
+    identical(self, old self)
+  }
+
+  (some(outing), some(run)) = (@outing, @run()) else return
+  if outing.continues(seen) and run.allows_false_start() { @outing = none }
 }
 
 pub fn Farm.run(self) -> Run? {

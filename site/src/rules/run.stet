@@ -6,6 +6,8 @@ import ./scene { Scene, has_obeyed, has_pleased_herself }
 import ./ticks { ticks_a_second, ticks_in }
 import ./whistle { Whistle }
 
+pub const false_start_seconds = 15
+
 pub type Ending = complete | out_of_time | called_home
 
 pub data Order { whistle: Whistle, until_tick: Int }
@@ -41,6 +43,14 @@ pub fn Run.ticks_left(self) -> Int { @scene.field.seconds * ticks_a_second - @sc
 pub fn Run.can_hear(self) -> Bool { is_in_earshot(@scene.runner.position) }
 
 pub fn Run.is_taking_directions(self) -> Bool { @can_hear() and @scene.standoff is none }
+
+// A standoff can't be taken back, so the offer ends early if a ewe turns on her.
+pub fn Run.allows_false_start(self) -> Bool {
+  @ending is none
+    and not @scene.field.is_trial()
+    and @scene.tick < false_start_seconds * ticks_a_second
+    and not @scene.events.any(event => event.what is :challenged(_))
+}
 
 pub fn Run.whistle(edit self, whistle: Whistle) {
   // A whistle that she can't hear changes nothing at all.
