@@ -40,6 +40,8 @@ pub fn set_out(field: Field, ewes: Set<Ewe>, age: Int) {
 
 pub fn note_progress(progress: Outing) { @saved.change(it => it.note_progress(progress)) }
 
+pub fn take_false_start(seen: Outing) { @saved.change(it => it.take_false_start(seen)) }
+
 pub fn close_outing() { @saved.change(it => it.close_outing()) }
 
 pub fn start_over() {

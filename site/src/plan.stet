@@ -5,6 +5,7 @@ import ./rules/dog { Dog }
 import ./rules/ewe { Ewe }
 import ./rules/field { Field }
 import ./rules/outing { is_allowed, most_practice_sheep }
+import ./rules/scene { Scene }
 
 var chosen_year: Int? = none
 var practice_field = Field.paddock
@@ -38,6 +39,12 @@ pub fn toggle(ewe: Ewe) {
   } else if not @is_full {
     @practice_ewes.add(ewe)
   }
+}
+
+pub fn pick_again(scene: Scene) {
+  pick_dog(scene.dog)
+  pick_field(scene.field)
+  @practice_ewes = Set.of(scene.sheep.map(sheep => sheep.ewe))
 }
 
 // The ewes that suited her last month may not suit her now, so they're picked afresh.

@@ -1,6 +1,7 @@
 // The outing that's under way: its clock, the whistles, and saving it as it goes.
 import ./home
 import ./pace { Pace }
+import ./plan
 import ./rules/ewe { Ewe }
 import ./rules/field { Field }
 import ./rules/outing { Call, Outing }
@@ -22,6 +23,11 @@ pub live is_playing = @is_under_way and not @is_paused
 
 // Takes up whatever outing is saved, or none.
 pub fn load() {
+  // After a false start, here or in another tab, its plan is there to be put right.
+  if home.farm.outing is none and @run is some(run) and run.allows_false_start() {
+    plan.pick_again(run.scene)
+  }
+
   @run = home.farm.run()
   @calls = home.farm.outing?.calls else []
   @is_paused = true
@@ -67,6 +73,12 @@ pub fn resume() { @is_paused = false }
 pub fn call_home() {
   if edit @run is some(run) { run.call_home() }
   save()
+}
+
+pub fn take_false_start() {
+  seen = copy home.farm.outing else return
+  home.take_false_start(seen)
+  load()
 }
 
 pub fn close() {

@@ -41,6 +41,9 @@ pub view Working(run: Run) {
     if run.scene.field.is_trial() {
       <button on.click={offer_to_retire(run.scene.field)}>{way_out_of(run.scene.field)}</button>
     } else {
+      if run.allows_false_start() {
+        <button on.click={session.take_false_start()}>"False start"</button>
+      }
       <button on.click={session.call_home()}>
         if run.can_hear() { "Call her home" } else { "Go and get her" }
       </button>

@@ -1,0 +1,207 @@
+// The page's "False start" button.
+import json
+import test_tabs { BrowserTab, becomes_true, css, open_tab, role, wait }
+import ./browsing { open_farm, saved_farm }
+import ./rules/dog { Training }
+import ./rules/ewe { Ewe }
+import ./rules/farm { Farm, Month }
+import ./rules/helpers { dog_of_year, farm_at_open, farm_of }
+import ./rules/outing { Outing }
+import ./rules/run { Run }
+
+with test_tabs
+
+const moss = dog_of_year(1, training: Training { nerve: 76, balance: 63, range: 79, lean: 44 })
+
+fn moss_and_jill(month: Month = :may) -> Farm { farm_of([moss, dog_of_year(2)], month: month) }
+
+fn send(tab: BrowserTab, dog: Str, field: Str) {
+  if tab.count(css(".kennel")) == 1 { tab.click(dog) }
+  for step in [field, "Clover", "Button"] { tab.click(step) }
+  tab.click("Send {dog}")
+}
+
+// The month, the dog, the field and the ewes.
+fn plan_shown(tab: BrowserTab) -> List<Text> {
+  tab.texts(css("aside h2"))
+    + tab.texts(css("aside > footer .primary"))
+    + tab.texts(css(".fields [aria-pressed=true], .ewe[aria-pressed=true] strong"))
+}
+
+fn gauges(tab: BrowserTab) -> List<Text> { tab.texts(css(".skills b")) }
+
+fn saved_run(tab: BrowserTab) -> Run { saved_farm(tab).run() else panic("she isn't out") }
+
+test "a false start out of earshot gives back the month and the plan, and takes back her range" {
+  before = farm_of([dog_of_year(1)])
+  tab = open_farm(before)
+  send(tab, "Moss", "Tarn")
+  tab.click("Away you go")
+  wait(10s)
+  expect tab.is_visible("On her own") and (gauges(tab)[3].to_int() else 0) > 10
+
+  tab.click("False start")
+  expect plan_shown(tab) == ["April practice", "Send Moss", "Tarn", "Clover", "Button"]
+  expect gauges(tab) == ["15", "10", "10", "10"] and tab.count(role(:dialog)) == 0
+  tab.reload()
+  expect tab.is_visible("April practice") and tab.count(role(:timer)) == 0
+  expect saved_farm(tab) == before
+}
+
+test "after a false start another dog can have the month, even the last one" {
+  tab = open_farm(moss_and_jill(month: :september))
+  send(tab, "Jill", "High fell")
+  wait(3s)
+  for step in ["False start", "Moss", "Paddock", "Send Moss"] { tab.click(step) }
+  expect tab.is_visible("September practice") and tab.has_text(css(".dog-card h3"), "Moss")
+  expect tab.texts(role(:timer)) == ["1:15"]
+  for step in ["Call her home", "On to October"] { tab.click(step) }
+  expect tab.is_visible("The autumn trial") and saved_farm(tab).pup == some(dog_of_year(2))
+}
+
+test "eleven false starts teach her nothing, and the ewes start in the same places each time" {
+  set_time_limit(120s)
+  tab = open_farm(moss_and_jill())
+  send(tab, "Moss", "Paddock")
+  sheep = saved_run(tab).scene.sheep
+  for _ in 0..11 {
+    expect saved_run(tab).scene.sheep == sheep
+    tab.click("Left")
+    expect saved_run(tab).scene.dog.training.lean == 42
+    tab.click("False start")
+    expect saved_farm(tab) == moss_and_jill() and gauges(tab) == ["76", "63", "10", "79"]
+    tab.click("Send Moss")
+  }
+}
+
+test "a pause doesn't use up the offer, and a reload forgets neither it nor the plan" {
+  set_time_limit(120s)
+  tab = open_farm(moss_and_jill())
+  send(tab, "Moss", "High fell")
+  expect tab.texts(role(:timer)) == ["2:10"]
+  expect becomes_true(15s, () => tab.texts(role(:timer)) == ["1:56"])
+  tab.click("Pause")
+  wait(1m)
+  tab.reload()
+  tab.click("False start")
+  expect plan_shown(tab) == ["May practice", "Send Moss", "High fell", "Clover", "Button"]
+}
+
+test "once fifteen seconds have run there's no false start, and the practice counts" {
+  tab = open_farm(farm_of([dog_of_year(1)], month: :may))
+  send(tab, "Moss", "High fell")
+  expect becomes_true(15s, () => tab.texts(role(:timer)) == ["1:56"])
+  expect tab.is_visible("False start")
+  expect becomes_true(2s, () => tab.texts(role(:timer)) == ["1:55"])
+  expect not tab.is_visible("False start")
+
+  tab.click("Go and get her")
+  range = gauges(tab)[3]
+  tab.click("On to June")
+  expect tab.is_visible("June practice") and gauges(tab)[3] == range and range != "10"
+}
+
+test "the offer ends when a ewe turns on her, and a reload doesn't bring it back" {
+  tab = open_farm(farm_of([dog_of_year(1)], month: :may))
+  for step in ["Clover", "Duchess", "Send Moss"] { tab.click(step) }
+  expect tab.is_visible("False start")
+  expect becomes_true(14s, () => not tab.is_visible("False start"))
+  expect tab.count(css(".contest")) == 1
+  tab.reload()
+  expect tab.count(css(".contest")) == 1 and not tab.is_visible("False start")
+}
+
+test "a practice that has ended can't be made a false start" {
+  tab = open_farm(farm_of([dog_of_year(1)], month: :may))
+  send(tab, "Moss", "Paddock")
+  wait(2s)
+  expect tab.is_visible("False start")
+  tab.click("Call her home")
+  expect tab.is_visible("Stopped early") and not tab.is_visible("False start")
+  tab.reload()
+  expect tab.is_visible("Stopped early") and not tab.is_visible("False start")
+  tab.click("On to June")
+  expect tab.is_visible("June practice")
+}
+
+test "the trial and the Open have no false start" {
+  (farm, dog, contest) = each(
+    (moss_and_jill(month: :october), "Jill", "trial"),
+    (farm_at_open([moss, dog_of_year(2)]), "Moss", "Open"),
+  )
+  tab = open_farm(farm)
+  tab.click("Send {dog}")
+  wait(500ms)
+  expect tab.texts(css("aside > footer button")) == ["Retire from the {contest}", "Pause"]
+}
+
+test "a false start in one tab shows the plan in both, and neither brings the outing back" {
+  set_time_limit(120s)
+  first = open_farm(moss_and_jill())
+  send(first, "Moss", "Orchard")
+  wait(2s)
+  first.click("Pause")
+  second = open_tab("/")
+  second.set_frame_rate(5)
+
+  // The other tab may also be the one that's playing.
+  (pressed, other) = each((first, second), (second, first))
+  if each(false, true) { other.click("Carry on") }
+  pressed.click("False start")
+  wait(2s)
+  for tab in [first, second] {
+    expect plan_shown(tab) == ["May practice", "Send Moss", "Orchard", "Clover", "Button"]
+  }
+
+  for tab in [first, second] {
+    tab.reload()
+    expect tab.count(role(:timer)) == 0 and saved_farm(tab) == moss_and_jill()
+  }
+}
+
+// Moss has just been sent, as far as a tab that the browser then freezes will know.
+fn moss_on_the_fell() -> Farm {
+  var farm = moss_and_jill()
+  farm.set_out(:fell, Set.of([Ewe.clover, Ewe.button]), age: 1)
+  farm
+}
+
+test "a tab that missed a false start doesn't bring the outing back by playing on" {
+  tab = open_farm(moss_on_the_fell())
+  tab.store(:local, "farm", json.encode(moss_and_jill()), is_heard: false)
+  tab.click("Away you go")
+  wait(2s)
+  expect plan_shown(tab) == ["May practice", "Send Moss", "High fell", "Clover", "Button"]
+  expect saved_farm(tab) == moss_and_jill()
+}
+
+type Missed = fifteen_seconds | calling_home | closing | next_outing
+
+test "a tab that missed the end of the offer can't take a false start, and catches up" {
+  missed = each(Missed.all)
+  var ahead = moss_on_the_fell()
+  tab = open_farm(ahead)
+  outing = ahead.outing else panic("she isn't out")
+  ahead.note_progress(
+    if missed == :fifteen_seconds {
+      Outing { ..outing, ticks: 450 }
+    } else {
+      Outing { ..outing, is_called_home: true }
+    }
+  )
+  if missed is :closing | :next_outing { ahead.close_outing() }
+  if missed == :next_outing {
+    ahead.set_out(:fell, Set.of([Ewe.clover, Ewe.button]), age: 1)
+  }
+
+  tab.store(:local, "farm", json.encode(ahead), is_heard: false)
+
+  tab.click("False start")
+  expect saved_farm(tab) == ahead
+  match missed {
+    :fifteen_seconds => expect tab.texts(role(:timer)) == ["1:55"]
+    :calling_home => expect tab.is_visible("Stopped early")
+    :closing => expect plan_shown(tab) == ["June practice", "Send Jill", "High fell"]
+    :next_outing => expect tab.is_visible("June practice") and tab.is_visible("Before she goes")
+  }
+}
