@@ -36,6 +36,9 @@ h1, h2, h3 { font-family: var(--font-heading); margin: 0; }
 aside { display: grid; grid-template-rows: minmax(0, 1fr) auto; min-height: 0; border-left: 1px solid var(--rule); }
 aside > footer { display: flex; flex-wrap: wrap; gap: 0.5rem; padding: 0.7rem 1.1rem; border-top: 1px solid var(--rule); background: var(--paper); }
 aside > footer button { flex: 1; min-height: 2.75rem; font-size: 1rem; }
+/* "False start" leaves its column empty when it goes, so that the other buttons stay put. */
+aside > footer.practice { display: grid; grid-template-columns: 5fr 3fr 4fr; }
+aside > footer.practice button { min-width: 0; padding-inline: 0; font-size: min(1rem, 4.4vw); }
 .sheet { display: grid; align-content: start; gap: 0.8rem; padding: 1rem 1.1rem; overflow-y: auto; }
 .sheet h2 { font-size: 1.55rem; }
 .sheet h3 { font-size: 1.1rem; text-wrap: wrap; }
@@ -225,4 +228,8 @@ button.choice:hover { border-color: var(--leaf); }
   .under-way .stage { height: calc(100dvh - 9.5rem); min-height: 16rem; }
   aside { display: block; border: 0; }
   aside > footer { position: sticky; bottom: 0; }
+}
+
+@media (max-height: 24rem) {
+  aside > footer.practice { padding-block: 0.4rem; }
 }

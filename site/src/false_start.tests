@@ -205,3 +205,53 @@ test "a tab that missed the end of the offer can't take a false start, and catch
     :next_outing => expect tab.is_visible("June practice") and tab.is_visible("Before she goes")
   }
 }
+
+test "the button fits any screen, the others stay put when it goes, and no late tap calls her home" {
+  set_time_limit(120s)
+  (width, height) = each((320, 568), (360, 640), (667, 375), (1280, 800))
+  var farm = moss_on_the_fell()
+  farm.note_progress(Outing { ..(farm.outing else panic("she isn't out")), ticks: 440 })
+  tab = open_farm(farm)
+  tab.resize(width, height)
+  buttons = css("aside > footer button")
+  expect tab.texts(buttons) == ["Go and get her", "Pause", "False start"]
+  before = tab.bounding_boxes(buttons)
+  for box in before {
+    expect box.x >= 0.0 and box.x + box.width <= F64(width) and box.y + box.height <= F64(height)
+    expect box.y == before[0].y and box.height >= 44.0
+    expect not box.overlaps(tab.bounding_box(css(".whistles")))
+  }
+
+  for label in ["False start", "Go and get her"] { expect not tab.overflows_horizontally(label) }
+
+  tab.click("Carry on")
+  wait(1s)
+  expect tab.texts(buttons) == ["Go and get her", "Pause"]
+  expect tab.bounding_boxes(buttons) == before[..2]
+
+  footer = tab.bounding_box(css("aside > footer"))
+  for across in [before[2].width / 2.0, before[2].width - 1.0, 1.0] {
+    expect not tab.is_visible("Paused")
+    tab.finger_down(css("aside > footer"), before[2].x + across - footer.x, 30.0)
+    tab.finger_up()
+    expect saved_farm(tab).outing?.is_called_home == false
+  }
+}
+
+test "the keys still whistle when the button goes while it has the focus" {
+  tab = open_farm(moss_and_jill())
+  send(tab, "Moss", "Paddock")
+  tab.focus("False start")
+  expect becomes_true(16s, () => not tab.is_visible("False start"))
+  tab.press("down")
+  expect tab.texts(css(".obeyed")) == ["Lie down"]
+}
+
+test "though the button is where Send was, a double click on either doesn't press the other" {
+  tab = open_farm(moss_and_jill())
+  for name in ["Clover", "Button"] { tab.click(name) }
+  tab.double_click("Send Jill")
+  wait(1s)
+  tab.double_click("False start")
+  expect plan_shown(tab) == ["May practice", "Send Jill", "Paddock", "Clover", "Button"]
+}

@@ -37,18 +37,19 @@ pub view Working(run: Run) {
     <Tips field={run.scene.field}/>
     <Standoffs scene={run.scene}/>
   </div>
-  <footer>
+  <footer class.practice={not run.scene.field.is_trial()}>
     if run.scene.field.is_trial() {
       <button on.click={offer_to_retire(run.scene.field)}>{way_out_of(run.scene.field)}</button>
     } else {
-      if run.allows_false_start() {
-        <button on.click={session.take_false_start()}>"False start"</button>
-      }
       <button on.click={session.call_home()}>
         if run.can_hear() { "Call her home" } else { "Go and get her" }
       </button>
     }
     <button disabled={session.is_paused} on.click={session.pause()}>"Pause"</button>
+    // A phone gives a tap on nothing to the nearest button, so that mustn't be the one that calls her home.
+    if run.allows_false_start() {
+      <button on.click={session.take_false_start()}>"False start"</button>
+    }
   </footer>
 }
 
