@@ -255,3 +255,15 @@ test "though the button is where Send was, a double click on either doesn't pres
   tab.double_click("False start")
   expect plan_shown(tab) == ["May practice", "Send Jill", "Paddock", "Clover", "Button"]
 }
+
+test "the help says when a false start is offered" {
+  tab = open_farm(Farm(7))
+  tab.click("How to play")
+  for words in [
+    "while less than 15 seconds have run on a practice's clock",
+    "It goes sooner if the practice ends or a ewe turns on her",
+    "The trial and the Open have none.",
+  ] {
+    expect tab.has_text(role(:dialog), words)
+  }
+}

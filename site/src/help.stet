@@ -4,6 +4,7 @@ import widgets/shortcuts
 import ./controls
 import ./home
 import ./rules/judge { marks_for_calling_off }
+import ./rules/run { false_start_seconds }
 import ./rules/winter { winter_floor, winter_loss }
 
 pub view Help(on.close) {
@@ -44,6 +45,14 @@ pub view Help(on.close) {
       "Keeping her lying down tips a close contest, and stops her diving in too soon and being butted. "
       "Left or right calls her off, which doesn't count as backing down while she has at least half her "
       "courage. It's written in the flock book, and at the trial the judge takes {marks_for_calling_off} marks for it."
+    </p>
+    <h3>"False starts"</h3>
+    <p>
+      "If you send the wrong dog, or pick the wrong field or ewes, “False start” takes you back to the plan. "
+      "The month isn't used up, and she keeps nothing that she learned. It's offered while less than "
+      "{false_start_seconds} seconds have run on a practice's clock, so time spent paused doesn't count. It goes "
+      "sooner if the practice ends or a ewe turns on her, since a standoff can't be taken back. The trial and "
+      "the Open have none."
     </p>
     <h3>"A good summer"</h3>
     <p>
