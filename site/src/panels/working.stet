@@ -46,7 +46,7 @@ pub view Working(run: Run) {
       </button>
     }
     <button disabled={session.is_paused} on.click={session.pause()}>"Pause"</button>
-    // A phone gives a tap on nothing to the nearest button, so that mustn't be the one that calls her home.
+    // A phone gives a late tap to the nearest button, so this isn't beside the one that calls her.
     if run.allows_false_start() {
       <button on.click={session.take_false_start()}>"False start"</button>
     }

@@ -4,7 +4,7 @@ import json { Json }
 import ./dog { Dog }
 import ./ewe { Ewe }
 import ./field { Field, is_in_pen }
-import ./history { follows }
+import ./history { follows, no_challenge_no_standoff }
 import ./judge { Rival, place_of, rivals, score }
 import ./litter { Litter, Parent, is_newborn_of, litter_of, old_nell }
 import ./memory { Flock, is_alike_for_other_dogs }
@@ -103,12 +103,13 @@ pub type Farm {
     }
   }
   // The years turn one at a time. As one does, each dog who'll be in work has one winter. Otherwise
-  // a dog is just as she was, or as her own outing left her.
+  // a dog is just as she was, or as her own outing left her if that had ended.
   claim every method {
     old @year() <= @year() <= old @year() + 1 and every year in 1..=old @year() {
       if @dog_of(year) is some(now) and old @dog_of(year) is some(before) {
         is_winter = @year() > old @year() and year >= @year() - 2
-        if @outing is none and old @run()?.scene.dog is some(ran) and ran.year == year {
+        is_closed = @outing is none and old @run()?.ending is not none
+        if is_closed and old @run()?.scene.dog is some(ran) and ran.year == year {
           has_aged(now, ran, is_winter)
         } else {
           has_aged(now, before, is_winter)
@@ -132,6 +133,15 @@ pub type Farm {
   }
   // Only that, or the winter after an Open that's passed, changes the dogs that the farm has had.
   claim every method except [close_outing, pass_open] { identical(@careers, old @careers) }
+  // No month comes twice in a year. Each practice that's closed takes one, so there are six at
+  // most.
+  claim every method { @year() > old @year() or Int(@month) >= Int(old @month) }
+  // Once a dog is sent at the trial or the Open, it's hers until it's closed.
+  claim every method except [close_outing] {
+    if old @outing is some(sent) and sent.field is :trial | :open {
+      @outing is some(outing) and outing.field == sent.field and outing.age == sent.age
+    }
+  }
   // A standoff can't be taken back. Until an outing is closed, its replay only ever goes further,
   // unless it's a false start, in which there was none.
   claim every method except [close_outing] {
@@ -314,8 +324,19 @@ pub fn Farm.take_false_start(edit self, seen: Outing) {
     identical(self, old self)
   }
 
+  // It's no way out of a standoff, and wipes nothing from the flock's memory or from her nerve.
+  claim if @outing is none and old @run() is some(played) and old @dog_out() is some(dog) {
+    played.scene.standoff is none
+      and played.scene.dog.training.nerve == dog.training.nerve
+      and every ewe: Ewe {
+        played.scene.flock.record(ewe, dog.year) == @flock.record(ewe, dog.year)
+      }
+  }
+
   (some(outing), some(run)) = (@outing, @run()) else return
-  if outing.continues(seen) and run.allows_false_start() { @outing = none }
+  if not outing.continues(seen) or not run.allows_false_start() { return }
+  proof no_challenge_no_standoff(run.scene)
+  @outing = none
 }
 
 pub fn Farm.run(self) -> Run? {
@@ -353,6 +374,11 @@ pub fn Farm.close_outing(edit self) {
 
   // An outing that hasn't ended can't be closed, and one that has can't be closed again.
   claim if old @run()?.ending is none { identical(self, old self) } else { @outing is none }
+
+  // A practice takes its month, however short it was.
+  claim if old @run() is some(played) and played.ending is not none {
+    played.scene.field is (:trial | :open) or Int(@month) == Int(old @month) + 1
+  }
 
   // All that the outing taught, to the flock and to the dog, is kept.
   claim if old @run() is some(played) and played.ending is not none {

@@ -79,6 +79,17 @@ pub spec fn lost_track_of(ewe: Ewe, scene: Scene) -> Int {
     - (if scene.standoff?.ewe == some(ewe) { 1 } else { 0 })
 }
 
+// If no ewe has turned on her, no standoff is going on and none has ended.
+pub proof fn no_challenge_no_standoff(scene: Scene) {
+  require every event in scene.events { event.what is not :challenged(_) }
+  require every ewe: Ewe { lost_track_of(ewe, scene) == 0 }
+
+  claim scene.standoff is none
+  claim every outcome: Outcome {
+    ended_in(outcome, scene) == 0 and every ewe: Ewe { ended_with(ewe, outcome, scene) == 0 }
+  }
+}
+
 // Only a win builds her nerve, and only a loss shakes it.
 spec fn is_nerve_earned(now: Scene, before: Scene) -> Bool {
   wins = ended_in(:ewe_gave_way, now) - ended_in(:ewe_gave_way, before)

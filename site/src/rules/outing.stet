@@ -67,6 +67,8 @@ pub fn Outing.replay(self, dog: Dog, flock: Flock) -> Run {
       and after.called_off == before.called_off + ended_with(ewe, :called_off, result.scene)
       and lost_track_of(ewe, result.scene) == 0
       and (@ewes.has(ewe) or after == before)
+      and (after.defiance <= before.defiance or after.stood_firm > before.stood_firm)
+      and (after.defiance >= before.defiance or after.gave_way > before.gave_way)
   }
 
   claim if ended_in(:ewe_gave_way, result.scene) == 0 {
