@@ -22,8 +22,9 @@ It's written in Stet, whose pages are experimental. It has only been tried in Ch
 **A question for the owner: should a false start undo a standoff?** The ticket offers one for a full
 fifteen seconds, and doesn't mention standoffs. But a standoff can't be taken back, and one that was
 kept could leave her better than she went out. So the offer also ends as soon as a ewe turns on her.
-That's common: in 100 silent practices in the paddock, Agnes or Duchess always turned on an untrained pup,
-after 6 seconds as a rule and 3.4 at the soonest. Clover or Button did so in half, and never before 7.5.
+That's common. An untrained pup had 100 silent practices in the paddock with Agnes and Duchess, and one
+of them always turned on her, after about 6 seconds and at the soonest 3.4. With Clover and Button,
+that came within the fifteen seconds in half of them, and never before 7.5.
 
 - "False start" is offered while less than fifteen seconds have run on a practice's clock, until a
   standoff starts or the outing ends. It works out of earshot, while paused and after a reload. The trial
@@ -32,7 +33,8 @@ after 6 seconds as a rule and 3.4 at the soonest. Clover or Button did so in hal
   open tab. Like any picks, those last until a reload.
 - The month isn't used up, and she's just as she was before she was sent. There may be any number of
   false starts, and the same plan starts with the ewes in the same places all month.
-- When the button goes it leaves a gap, so the buttons beside it stay put.
+- When the button goes it leaves a gap, so the buttons beside it stay put. "Pause" is between it and
+  the button that calls her home, since a phone gives a tap at the edge of a gap to the nearest button.
 
 ## The kennel and the Open
 
@@ -92,13 +94,21 @@ call that panics or never ends.
   one. Every standoff that starts has been won, lost or called off by the time the fetch ends.
 - **A standoff that has been saved can't be taken back.** Each later save of an outing replays all
   that the one before did, and closing the outing keeps all that it taught the dog and the flock,
-  though winter may then come.
+  though winter may then come. No false start is taken once a standoff has started.
+- **A false start drops the outing, and changes nothing else on the farm.** So it uses up no month, and
+  no number of them makes a dog any better. It's taken just when the saved practice is the one that was
+  meant, hasn't ended, is under fifteen seconds old and has had no standoff. When the button shows is
+  only tested.
+- **A year has six practices at most.** Each one that's closed takes a month from April to September,
+  and no month comes round twice in a year.
+- **The trial and the Open are each run once, by the dog who was sent.** Neither can be dropped or given
+  to another dog before it's closed.
 - **A pup inherits each instinct** as her parents' average, give or take her place in the litter and
   ten points of luck, which come to 35 at most. She has none of their training. Her mother is last
   year's pup. No outing changes an instinct.
 - **An outing changes only the dog who ran it,** and the ewes' records with her. Only the pup or a dog
-  of the last two years can be sent, and she can't then be swapped. A retired dog never changes, and
-  nor do the records with her.
+  of the last two years can be sent, and only a false start lets her be swapped. A retired dog never
+  changes, and nor do the records with her.
 - **Each dog in work has each winter exactly once,** as the year turns. It takes just what's given
   above, and what's written down for spring is what she lost. Nothing else changes a dog but her own
   outings. That a reload brings back the farm that was saved is only tested.
@@ -119,7 +129,9 @@ These are only tested.
 - What whistles teach in practice, and that a flurry teaches no more than one.
 - That her range grows far out, at the trial too, and that the page promises no lessons there.
 - The odds on each ewe's card, the warnings about a plan, the judge's marks, advice and placings, which
-  dogs the page offers, and the turning of the months.
+  dogs the page offers, and the calendar that it shows.
+- That a false start brings back the plan, in a second tab too, that the ewes then start in the same
+  places, and that the buttons fit a phone and stay put.
 - That a season is fair. Any of the first pups can be brought on to win, and a simulated handler
   scores far better for picking ewes that stretch her and for whistling well. The Open's averages are
   tested too.
@@ -139,6 +151,8 @@ Nothing checks how it sounds.
 - An outing that isn't closed replays by the newest rules, even a trial that's showing its results.
 - A save's records aren't checked, so editing it by hand may undo a standoff. So may a reload, if the
   browser had no room for the save, which the page warns of.
+- If a tab is frozen while another takes a false start and sends the very same plan, it can't tell the
+  two outings apart. Carrying on there may make its own whistles that month's practice.
 - The first litter may be drawn afresh on each reload, until a pup is kept.
 - A farm from before the game counted the standoffs that were called off has none counted for its
   closed outings.
