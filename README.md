@@ -56,8 +56,13 @@ that came within the fifteen seconds in half of them, and never before 7.5.
 
 ## Its rules
 
-These are proved, and all but the last are about the code in site/src/rules. A proof says nothing of a
-call that panics or never ends.
+These are proved, except where a rule says otherwise. All but the last are about the game itself, in
+site/src/rules. That the page passes on your picks and whistles, shows what came of them and brings
+back the saved farm after a reload is only tested. A proof says nothing of a call that panics or never
+ends.
+
+A dog's *edge* is how much stronger she is than a ewe, and is negative if she's weaker. The ewe's mood
+moves it by up to 5 either way in each standoff, so it may be worse than the one that her card goes by.
 
 - **A fetch is complete only when every sheep is inside the pen,** and it's complete on the first
   tick that they are. A sheep in the gateway isn't inside, and one who's wholly past it is. The trial
@@ -66,22 +71,21 @@ call that panics or never ends.
   That's two to four for a practice.
 - **Out of earshot, a whistle changes nothing at all,** and the dog is under no order there, not even
   one that she heard on her way out. Earshot is fifty meters from the handler, to a centimeter.
-- **There, or in silence, each move is her own.** She waits at the start, faces a ewe in a standoff,
-  backs away from one who has beaten her, or makes a move that mind.stet chose from what she is and
-  what she saw. That code is never given a whistle. Out of earshot, it makes the same choice whichever
-  way she was last circling, though she first finishes a move that she had already chosen.
+- **Out of earshot, or in silence, each move is her own.** She waits at the start, faces a ewe in a
+  standoff, backs away from one who has beaten her, or chooses for herself. Out of earshot, the way that
+  she was last circling doesn't sway her next choice.
 - **In earshot, she takes the move that's whistled,** until its time is up, another whistle replaces
   it or she runs out of earshot. In a standoff, lying down is the only one that she can take. Where a
-  move carries her is only tested. A held key's repeat is left out only if it would neither give her
-  another order nor call her off.
+  move carries her is only tested. A whistle that's quickly repeated, as by a held key, is never ignored
+  if it would give her a different order or call her off.
 - **No whistle at the trial or the Open changes her favored side, balance or steadiness.** She obeys
   there as she does anywhere, and standoffs count as they do anywhere.
 - **Each ewe has her own record with each dog,** which starts clean. Every standoff between them that
   ends is counted there once, as won, lost or called off. A ewe who stayed at home keeps hers, no
   outing touches a record with another dog, and no two dogs are known by the same number.
 - **In a standoff, whoever's will runs out first backs down,** unless the dog dives in or is called
-  off. While she's told to lie down she never dives, and with an edge of −8 or better her courage
-  doesn't fall behind the ewe's resolve.
+  off. While she's told to lie down she never dives. If she's kept down from the very start, and her
+  edge is −8 or better after the ewe's mood, her courage never falls behind the ewe's resolve.
 - **From any moment of a standoff, keeping her lying down wins it whenever silence would have.** A
   dive shifts a ewe only if she's already wavering, and lying down from then on would have won too.
   After any other dive, the dog backs down.
@@ -89,16 +93,17 @@ call that panics or never ends.
   less. One whose defiance matches her nerve teaches at least 6, and one 15 below it teaches 1.
 - **When the dog backs down, that ewe's defiance of her rises,** unless it's already 100. The dog
   gains no nerve, and becomes wary of that ewe.
-- **Nerve, defiance and wariness change at no other time,** not even when she's called off, and each
-  new standoff starts from them. More nerve gives the dog a greater edge, and more defiance a smaller
-  one. Every standoff that starts has been won, lost or called off by the time the fetch ends.
+- **Nerve, defiance and wariness change only when a standoff is won or lost,** and not when she's called
+  off. In the next one, more nerve gives her a greater edge, and more defiance a smaller one. That
+  wariness lessens it is only tested. Every standoff that starts has been won, lost or called off by the
+  time the fetch ends.
 - **A standoff that has been saved can't be taken back.** Each later save of an outing replays all
   that the one before did, and closing the outing keeps all that it taught the dog and the flock,
   though winter may then come. No false start is taken once a standoff has started.
 - **A false start drops the outing, and changes nothing else on the farm.** So it uses up no month, and
-  no number of them makes a dog any better. It's taken just when the saved practice is the one that was
-  meant, hasn't ended, is under fifteen seconds old and has had no standoff. When the button shows is
-  only tested.
+  no number of them makes a dog any better. It's allowed exactly when the saved practice hasn't ended, is
+  under fifteen seconds old, has had no standoff and is the one on your screen. Telling that it's the
+  same one is only tested, and so is when the button shows.
 - **A year has six practices at most.** Each one that's closed takes a month from April to September,
   and no month comes round twice in a year.
 - **The trial and the Open are each run once, by the dog who was sent.** Neither can be dropped or given
@@ -111,12 +116,13 @@ call that panics or never ends.
   changes, and nor do the records with her.
 - **Each dog in work has each winter exactly once,** as the year turns. It takes just what's given
   above, and what's written down for spring is what she lost. Nothing else changes a dog but her own
-  outings. That a reload brings back the farm that was saved is only tested.
+  outings.
 - **A year has one Open at most, run by an older dog in work.** From year 2 it follows the pup's trial
   however that ended, and the year ends when it's closed or passed. No score changes once its outing is
   closed. A place is worked out afresh from the score and the year's rivals, which is only tested.
-- **Starting over and passing the Open each need a yes from the player,** and a step of the page's
-  clock moves nothing while the game is paused.
+- **Starting over and passing the Open each need a yes from the player.** Nothing checks that another tab
+  hasn't played on since the question was asked. While the game is paused, time moves nothing in the
+  field.
 
 These are only tested.
 
