@@ -5,8 +5,16 @@ import ./rules/ewe { Ewe }
 import ./rules/farm { Farm }
 
 // Opens the page on a saved farm. Frames are few, since each one has to be painted.
-pub fn open_farm(farm: Farm) -> BrowserTab {
+pub fn open_farm(farm: Farm) -> BrowserTab { open_in(open_blank_tab(), farm) }
+
+pub fn open_on_phone(farm: Farm, width: Int, height: Int) -> BrowserTab {
   tab = open_blank_tab()
+  tab.add_touch_screen()
+  tab.resize(width, height)
+  open_in(tab, farm)
+}
+
+fn open_in(tab: BrowserTab, farm: Farm) -> BrowserTab {
   tab.store(:local, "farm", json.encode(farm))
   tab.set_frame_rate(5)
   tab.visit("/")

@@ -1,0 +1,79 @@
+// Whistles that come just after a fetch has ended by itself.
+import test_tabs { BoundingBox, BrowserTab, becomes_true, css, wait }
+import ./browsing { open_on_phone, saved_farm }
+import ./rules/dog { Training }
+import ./rules/ewe { Ewe }
+import ./rules/farm { Farm }
+import ./rules/helpers { dog_of_year, farm_of, left_alone, schooled }
+import ./rules/outing { Outing }
+
+with test_tabs
+
+// The outing is played in silence, off the page, until a third of a second before it ends.
+fn near_the_end(take farm: Farm) -> Farm {
+  ticks = left_alone(farm.run() else panic("she isn't out")).scene.tick
+  farm.note_progress(Outing { ..(farm.outing else panic("she isn't out")), ticks: ticks - 10 })
+  farm
+}
+
+fn end_of_trial(year: Int) -> Farm {
+  dogs = List.filled_by(year, i => dog_of_year(i + 1, training: schooled))
+  var farm = farm_of(dogs, month: :october)
+  farm.set_out(:trial, Set.of(Ewe.all))
+  near_the_end(farm)
+}
+
+// An untrained pup runs out of time on the fell.
+fn end_of_practice(is_complete: Bool) -> Farm {
+  training = if is_complete { schooled } else { Training {} }
+  var farm = farm_of([dog_of_year(1, training: training)], month: :may)
+  farm.set_out(if is_complete { :paddock } else { :fell }, Set.of([Ewe.clover, Ewe.duchess]))
+  near_the_end(farm)
+}
+
+fn wait_for_the_end(tab: BrowserTab) {
+  expect becomes_true(1s, () => tab.count(css(".whistles")) == 0)
+}
+
+// Touches the screen at a fraction of the way across a box and down it, whatever is there now.
+fn tap_in(tab: BrowserTab, box: BoundingBox, across: F64, down: F64) {
+  page = tab.bounding_box(css(".game"))
+  (x, y) = (box.x + box.width * across, box.y + box.height * down)
+  tab.finger_down(css(".game"), x - page.x, y - page.y)
+  tab.finger_up()
+}
+
+// Taps where "Right" was, 0.2, 0.9 and 1.6 seconds after the fetch ends, and waits until 3.
+fn whistle_too_late(tab: BrowserTab) {
+  tab.click("Carry on")
+  right = tab.bounding_box("Right")
+  wait_for_the_end(tab)
+  for delay in [200ms, 700ms, 700ms] {
+    wait(delay)
+    tap_in(tab, right, 0.5, 0.5)
+  }
+
+  wait(1400ms)
+}
+
+test "late whistles leave the judge's card up, and send no dog to the Open" {
+  tab = open_on_phone(end_of_trial(3), 800, 360)
+  whistle_too_late(tab)
+  expect tab.is_visible("That'll do, Floss") and tab.count(css(".marks dd")) == 5
+  tab.tap("On to the Open")
+  expect tab.texts(css(".kennel button")) == ["Jill age 1", "Moss age 2"]
+  expect tab.texts(css("aside > footer button")) == ["Pass the Open", "Send Jill"]
+}
+
+test "late whistles keep no pup" {
+  tab = open_on_phone(end_of_trial(1), 667, 331)
+  whistle_too_late(tab)
+  expect tab.is_visible("That'll do, Moss") and saved_farm(tab).year() == 1
+}
+
+test "late whistles leave the debrief up, whether the fetch was complete or out of time" {
+  (is_complete, outcome) = each((true, "That'll do, Moss"), (false, "Out of time"))
+  tab = open_on_phone(end_of_practice(is_complete), 800, 360)
+  whistle_too_late(tab)
+  expect tab.is_visible(outcome) and saved_farm(tab).month == :may
+}
