@@ -1,4 +1,5 @@
 // Whistles that come just after a fetch has ended by itself.
+import json
 import test_tabs { BoundingBox, BrowserTab, becomes_true, css, wait }
 import ./browsing { open_on_phone, saved_farm }
 import ./rules/dog { Training }
@@ -76,4 +77,62 @@ test "late whistles leave the debrief up, whether the fetch was complete or out 
   tab = open_on_phone(end_of_practice(is_complete), 800, 360)
   whistle_too_late(tab)
   expect tab.is_visible(outcome) and saved_farm(tab).month == :may
+}
+
+type Width = Int where 320 <= it <= 1280
+type Height = Int where 320 <= it <= 900
+type Percent = Int where 1 <= it <= 99
+type Fetch = trial | complete_practice | unfinished_practice
+
+fn end_of(fetch: Fetch) -> Farm {
+  if fetch == :trial { end_of_trial(2) } else { end_of_practice(fetch == :complete_practice) }
+}
+
+test "for two seconds, a tap anywhere on the whistles changes nothing, on any screen" (
+  fetch: Fetch,
+  width: Width,
+  height: Height,
+  scrolled: Percent,
+  across: Percent,
+) {
+  set_time_limit(120s)
+  tab = open_on_phone(end_of(fetch), width, height)
+  tab.click("Carry on")
+  tab.scroll_by(css(".whistles"), 0.0, F64(height * scrolled / 200))
+  box = tab.bounding_box(css(".whistles"))
+  whistles = BoundingBox { ..box, height: min(box.height, F64(height) - box.y) }
+  wait_for_the_end(tab)
+  shown = tab.screen()
+  for down in [0.5, 0.02, 0.98] {
+    wait(650ms)
+    tap_in(tab, whistles, F64(across) / 100.0, down)
+    expect tab.screen() == shown
+  }
+}
+
+test "a key that was pressing a whistle's button doesn't close the debrief for two seconds" {
+  key = each("enter", "space")
+  tab = open_on_phone(end_of_practice(true), 1280, 800)
+  tab.click("Carry on")
+  tab.focus("Right")
+  wait_for_the_end(tab)
+  for _ in 0..3 {
+    wait(650ms)
+    tab.press(key)
+    expect tab.is_visible("That'll do, Moss")
+  }
+
+  wait(1s)
+  tab.press(key)
+  expect tab.is_visible("June practice")
+}
+
+test "a tab that finds that its fetch was over long ago keeps no pup for a late whistle" {
+  var ahead = end_of_trial(1)
+  tab = open_on_phone(ahead, 667, 331)
+  ahead.note_progress(Outing { ..(ahead.outing else panic("she isn't out")), ticks: 100_000 })
+  ahead.close_outing()
+  tab.store(:local, "farm", json.encode(ahead), is_heard: false)
+  whistle_too_late(tab)
+  expect tab.is_visible("Choose your pup") and saved_farm(tab) == ahead
 }
