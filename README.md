@@ -36,6 +36,12 @@ that came within the fifteen seconds in half of them, and never before 7.5.
 - When the button goes it leaves a gap, so the buttons beside it stay put. "Pause" is between it and
   the button that calls her home, since a phone gives a tap at the edge of a gap to the nearest button.
 
+## Presses that weren't meant
+
+- For two seconds after a fetch ends by itself, complete or out of time, a tap where a whistle was
+  presses nothing. The same goes for a fetch that's cut short by another tab's save. The rest of the
+  screen works at once. If a whistle's button had the focus, the debrief's takes it only after that.
+
 ## The kennel and the Open
 
 - A dog stays in work for the two years after her own, and then retires. Any dog in work can take one
@@ -138,6 +144,7 @@ These are only tested.
   dogs the page offers, and the calendar that it shows.
 - That a false start brings back the plan, in a second tab too, that the ewes then start in the same
   places, and that the buttons fit a phone and stay put.
+- That a late whistle presses nothing, on screens of many sizes.
 - That a season is fair. Any of the first pups can be brought on to win, and a simulated handler
   scores far better for picking ewes that stretch her and for whistling well. The Open's averages are
   tested too.
@@ -198,7 +205,7 @@ Nothing checks how it sounds.
 | rules/history, rules/retelling | For proofs alone: what any stretch of play may change, and why a later save takes nothing back. |
 | paint/ | The canvas. Each animal is a heap of balls and rods, so there are no pictures to load. |
 | home, plan, session, backdrop | The saved farm, the next outing, the present one, and the field between outings. |
-| app, stage, hud, panels/ | The views. |
+| app, stage, hud, late_whistles, panels/ | The views. |
 
 It uses Stet's look, icons, dialogs, tabs, tooltips, shortcuts and data table. It leaves out toasts,
 since news of a lesson belongs on the field beside the dog, and a corner would take the player's eye

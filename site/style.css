@@ -127,6 +127,8 @@ button.choice:hover { border-color: var(--leaf); }
 }
 .whistles .obeyed { background: var(--gold); translate: 0 2px; box-shadow: 0 1px 0 rgb(40 50 20 / 0.45); }
 .whistles.deaf { opacity: 0.5; }
+/* This reaches past the whistles, since a phone gives a tap to any button that's near it. */
+.whistle-cover { position: fixed; z-index: 10; box-sizing: content-box; margin: -1rem; padding: 1rem; touch-action: manipulation; }
 .contest {
   display: grid; grid-template-columns: 1fr 1fr; gap: 1rem; width: min(100%, 27rem); padding: 0.4rem 0.8rem 0.6rem;
   border-radius: var(--radius); background: var(--card-paper); font-size: 0.85rem; font-weight: 600;

@@ -7,6 +7,7 @@ import ./flock_book { FlockBook }
 import ./help { Help }
 import ./home
 import ./hud { Hud }
+import ./late_whistles
 import ./panels/choosing { Choosing }
 import ./panels/planning { Planning }
 import ./panels/results { Results }
@@ -56,6 +57,7 @@ view Page() {
       </div>
       <aside><Panel/></aside>
     </main>
+    if not session.is_under_way { <late_whistles.Cover/> }
     if @open_book == some(:flock) { <FlockBook on.close={@open_book = none}/> }
     if @open_book == some(:help) { <Help on.close={@open_book = none}/> }
     <dialog.ConfirmDialog/>

@@ -13,7 +13,7 @@ fn new_seed() -> Seed {
 var first_seed = new_seed()
 
 // If the game is played in another tab, this one stops and follows along.
-live saved = storage.slot("farm", Farm(@first_seed), on.outside_change: session.load())
+live saved = storage.slot("farm", Farm(@first_seed), on.outside_change: session.catch_up())
 
 pub live farm = @saved.value
 pub live is_save_unreadable = @saved.is_unreadable

@@ -24,11 +24,11 @@ fn end_of_trial(year: Int) -> Farm {
   near_the_end(farm)
 }
 
-// An untrained pup runs out of time on the fell.
+// An untrained pup runs out of time with these ewes.
 fn end_of_practice(is_complete: Bool) -> Farm {
   training = if is_complete { schooled } else { Training {} }
   var farm = farm_of([dog_of_year(1, training: training)], month: :may)
-  farm.set_out(if is_complete { :paddock } else { :fell }, Set.of([Ewe.clover, Ewe.duchess]))
+  farm.set_out(:paddock, Set.of(Ewe.all[4..]))
   near_the_end(farm)
 }
 
@@ -79,33 +79,19 @@ test "late whistles leave the debrief up, whether the fetch was complete or out 
   expect tab.is_visible(outcome) and saved_farm(tab).month == :may
 }
 
-type Width = Int where 320 <= it <= 1280
-type Height = Int where 320 <= it <= 900
-type Percent = Int where 1 <= it <= 99
-type Fetch = trial | complete_practice | unfinished_practice
-
-fn end_of(fetch: Fetch) -> Farm {
-  if fetch == :trial { end_of_trial(2) } else { end_of_practice(fetch == :complete_practice) }
-}
-
-test "for two seconds, a tap anywhere on the whistles changes nothing, on any screen" (
-  fetch: Fetch,
-  width: Width,
-  height: Height,
-  scrolled: Percent,
-  across: Percent,
-) {
+test "for two seconds, a tap anywhere on the whistles changes nothing, on any screen" {
   set_time_limit(120s)
-  tab = open_on_phone(end_of(fetch), width, height)
+  (width, height) = each((320, 568), (568, 320), (740, 360), (667, 420), (844, 390), (1280, 800))
+  tab = open_on_phone(each(end_of_trial(2), end_of_practice(false)), width, height)
   tab.click("Carry on")
-  tab.scroll_by(css(".whistles"), 0.0, F64(height * scrolled / 200))
+  tab.scroll_by(css(".whistles"), 0.0, each(0.0, 160.0))
   box = tab.bounding_box(css(".whistles"))
   whistles = BoundingBox { ..box, height: min(box.height, F64(height) - box.y) }
   wait_for_the_end(tab)
   shown = tab.screen()
   for down in [0.5, 0.02, 0.98] {
     wait(650ms)
-    tap_in(tab, whistles, F64(across) / 100.0, down)
+    for across in [0.01, 0.5, 0.99] { tap_in(tab, whistles, across, down) }
     expect tab.screen() == shown
   }
 }
@@ -135,4 +121,12 @@ test "a tab that finds that its fetch was over long ago keeps no pup for a late 
   tab.store(:local, "farm", json.encode(ahead), is_heard: false)
   whistle_too_late(tab)
   expect tab.is_visible("Choose your pup") and saved_farm(tab) == ahead
+}
+
+test "a press that can't be a whistle works at once" {
+  tab = open_on_phone(end_of_practice(true), 1280, 800)
+  tab.click("Carry on")
+  wait_for_the_end(tab)
+  if each(true, false) { tab.tap("On to June") } else { tab.press("enter") }
+  expect tab.is_visible("June practice")
 }

@@ -1,5 +1,6 @@
 // The outing that's under way: its clock, the whistles, and saving it as it goes.
 import ./home
+import ./late_whistles
 import ./pace { Pace }
 import ./plan
 import ./rules/ewe { Ewe }
@@ -31,6 +32,13 @@ pub fn load() {
   @run = home.farm.run()
   @calls = home.farm.outing?.calls else []
   @is_paused = true
+}
+
+// Takes up what another tab has saved.
+pub fn catch_up() {
+  was_playing = @is_playing
+  load()
+  if was_playing and not @is_under_way { late_whistles.cover() }
 }
 
 fn save() {
@@ -103,6 +111,7 @@ fn step() {
   known = event_count()
   if edit @run is some(run) { run.advance() }
   announce_since(known)
+  if not @is_under_way { late_whistles.cover() }
 
   is_due = (@run?.scene.tick else 0) % ticks_a_second == 0
   if is_due or event_count() != known or not @is_under_way { save() }

@@ -2,6 +2,7 @@
 import widgets/dialog
 import ../commentary { about_verdict, minutes, signed }
 import ../home
+import ../late_whistles
 import ../portrait { EwePortrait }
 import ../rules/dog { Skill }
 import ../rules/field { Field }
@@ -123,7 +124,7 @@ pub view Debrief(run: Run) {
     </p>
   </div>
   <footer>
-    <button class="primary" autofocus on.click={session.close()}>
+    <button class="primary" autofocus={not late_whistles.may_come_by_key} on.click={session.close()}>
       "On to {home.farm.month.next()?.label else "next spring"}"
     </button>
   </footer>
