@@ -1,10 +1,11 @@
 // Questions that are left open while the farm is played on in another tab.
 import json
-import test_tabs { BrowserTab, css, open_tab, role, wait }
+import test_tabs { BrowserTab, css, open_tab, wait }
 import ./browsing { open_farm, retire_from_trial, saved_farm }
 import ./rules/ewe { Ewe }
-import ./rules/farm { Farm, Month }
-import ./rules/helpers { dog_of_year, farm_at_open, farm_of }
+import ./rules/farm { Farm }
+import ./rules/helpers { dog_of_year, farm_at_open, farm_of, schooled }
+import ./rules/outing { Outing }
 
 with test_tabs
 
@@ -62,4 +63,83 @@ test "a yes to starting over leaves a farm that was started since" {
   press(second, ["How to play", "Start a new farm", "Start over", "Keep Fly"])
   first.click("Start over")
   for tab in [first, second] { expect tab.is_visible("Send Fly") }
+}
+
+table Asking | opener: Str             | yes: Str {
+  skip       | "Skip to the trial"     | "Go to the trial"
+  pass       | "Pass the Open"         | "Pass"
+  retire     | "Retire from the trial" | "Retire"
+  start_over | "Start a new farm"      | "Start over"
+}
+
+// A farm on which this can be asked.
+fn farm_for(asking: Asking, year: Int = 2, seed: Int = 7) -> Farm {
+  dogs = List.filled_by(year, i => dog_of_year(i + 1, training: schooled))
+  if asking == :pass { return farm_at_open(dogs, seed: seed) }
+  var farm = farm_of(dogs, month: if asking == :retire { :october } else { :may }, seed: seed)
+  farm.set_out(:trial, Set.of(Ewe.all))
+  farm
+}
+
+fn play_until(edit farm: Farm, ticks: Int) {
+  farm.note_progress(Outing { ..(farm.outing else panic("she isn't out")), ticks })
+}
+
+// The month's practice is over, a dog has been sent at the Open, or the trial is complete.
+fn one_step_on(asking: Asking) -> Farm {
+  var farm = farm_for(asking)
+  match asking {
+    :skip | :start_over => {
+      farm.set_out(:paddock, Set.of(Ewe.all[..2]))
+      play_until(edit farm, 100_000)
+      farm.close_outing()
+    }
+    :pass => farm.set_out(:open, Set.of(Ewe.all), age: 1)
+    :retire => play_until(edit farm, 100_000)
+  }
+
+  farm
+}
+
+// Another tab saves `ahead` while the question is open, and this one may not hear of it.
+fn say_yes_after(asking: Asking, ahead: Farm) -> BrowserTab {
+  tab = open_farm(farm_for(asking))
+  if asking == :start_over { tab.click("How to play") }
+  tab.click(asking.opener)
+  tab.store(:local, "farm", json.encode(ahead), is_heard: each(true, false))
+  tab.click(asking.yes)
+  tab
+}
+
+fn expect_to_show(tab: BrowserTab, farm: Farm) {
+  expect saved_farm(tab) == farm
+  shown = tab.screen()
+  tab.reload()
+  expect tab.screen() == shown
+}
+
+test "once the farm has moved on, a yes changes nothing, and the tab shows the farm as it stands" {
+  set_time_limit(120s)
+  asking = each(Asking.all)
+  another_farm = farm_for(asking, seed: 8)
+  ahead = if asking == :start_over {
+    another_farm
+  } else {
+    each(another_farm, farm_for(asking, year: 3), one_step_on(asking))
+  }
+
+  expect_to_show(say_yes_after(asking, ahead), ahead)
+}
+
+test "a yes still retires from the same trial, from as far as another tab has played it" {
+  var ahead = farm_for(:retire)
+  play_until(edit ahead, 300)
+  tab = say_yes_after(:retire, ahead)
+  expect tab.is_visible("Stopped early")
+  expect saved_farm(tab).outing?.ticks == 300 and saved_farm(tab).outing?.is_called_home == true
+}
+
+test "a yes still starts over on the same farm, however far another tab has played it" {
+  tab = say_yes_after(:start_over, farm_for(:start_over, year: 3))
+  expect tab.is_visible("Choose your pup") and saved_farm(tab).dogs().is_empty()
 }
