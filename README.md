@@ -41,6 +41,10 @@ that came within the fifteen seconds in half of them, and never before 7.5.
 - For two seconds after a fetch ends by itself, complete or out of time, a tap where a whistle was
   presses nothing. The same goes for a fetch that's cut short by another tab's save. The rest of the
   screen works at once. If a whistle's button had the focus, the debrief's takes it only after that.
+- A yes applies only to the month, trial or Open that it was asked about, and "Start over" only to that
+  farm, however far it has been played since. Otherwise it changes nothing, and the tab shows the farm as
+  it stands, even if it missed another's saves. "Retire" stops the fetch wherever it was last saved, unless
+  it has ended.
 
 ## The kennel and the Open
 
@@ -126,9 +130,12 @@ moves it by up to 5 either way in each standoff, so it may be worse than the one
 - **A year has one Open at most, run by an older dog in work.** From year 2 it follows the pup's trial
   however that ended, and the year ends when it's closed or passed. No score changes once its outing is
   closed. A place is worked out afresh from the score and the year's rivals, which is only tested.
-- **Starting over and passing the Open each need a yes from the player.** Nothing checks that another tab
-  hasn't played on since the question was asked. While the game is paused, time moves nothing in the
-  field.
+- **A yes gives up only what it was asked about.** On another farm it changes nothing. Unless it's to
+  starting over, it also changes nothing in another year, month or contest, stops no practice and leaves a
+  fetch that has ended as it is. If nothing has moved on, it does what was asked. That the page notes the
+  farm that was on the screen as it asked is only tested.
+- **Starting over, skipping to the trial and passing the Open each need a yes from the player.** That
+  retiring does is only tested. While the game is paused, time moves nothing in the field.
 
 These are only tested.
 
@@ -166,6 +173,7 @@ Nothing checks how it sounds.
   browser had no room for the save, which the page warns of.
 - If a tab is frozen while another takes a false start and sends the very same plan, it can't tell the
   two outings apart. Carrying on there may make its own whistles that month's practice.
+- A farm is known by its seed, which is one of a million, and is never that of the farm that it replaced.
 - The first litter may be drawn afresh on each reload, until a pup is kept.
 - A farm from before the game counted the standoffs that were called off has none counted for its
   closed outings.
@@ -205,6 +213,7 @@ Nothing checks how it sounds.
 | rules/history, rules/retelling | For proofs alone: what any stretch of play may change, and why a later save takes nothing back. |
 | paint/ | The canvas. Each animal is a heap of balls and rods, so there are no pictures to load. |
 | home, plan, session, backdrop | The saved farm, the next outing, the present one, and the field between outings. |
+| questions | Asks before anything is given up. What a yes then does is in rules/question.stet. |
 | app, stage, hud, late_whistles, panels/ | The views. |
 
 It uses Stet's look, icons, dialogs, tabs, tooltips, shortcuts and data table. It leaves out toasts,

@@ -13,16 +13,21 @@ import ./panels/planning { Planning }
 import ./panels/results { Results }
 import ./panels/working { Debrief, Working }
 import ./plan
-import ./rules/farm { Month }
+import ./questions
+import ./rules/farm { Farm, Month }
+import ./rules/question
 import ./session
 import ./sound
 import ./stage { Stage }
 
-// A farm is thrown away only once the player has said so.
-claim before home.start_over() { dialog.confirm returned true }
+// A farm is thrown away, a summer skipped or an Open passed only once the player has said so.
+claim before home.say_yes(_, _) { dialog.confirm returned true }
+claim never uses question.say_yes except [home.say_yes]
+claim never uses Farm.skip_to_trial except [question.say_yes]
+claim never uses Farm.pass_open except [question.say_yes]
 
-// Nor is an Open passed without a yes.
-claim before home.pass_open() { dialog.confirm returned true }
+// Every question notes which farm it's about.
+claim never uses dialog.confirm except [questions.ask]
 
 type Book = flock | help
 

@@ -2,7 +2,7 @@
 import widgets/dialog
 import widgets/shortcuts
 import ./controls
-import ./home
+import ./questions { ask }
 import ./rules/judge { marks_for_calling_off }
 import ./rules/run { false_start_seconds }
 import ./rules/winter { winter_floor, winter_loss }
@@ -12,15 +12,7 @@ pub view Help(on.close) {
     skip if running
 
     detail = "Your dogs, and all that the flock remembers of them, will be gone."
-    if await dialog.confirm(
-      "Start a new farm?",
-      detail: detail,
-      accept: "Start over",
-      is_destructive: true,
-    ) {
-      home.start_over()
-      await on.close()
-    }
+    if await ask(:start_over, "Start a new farm?", detail, "Start over") { await on.close() }
   }
 
   <dialog.Dialog class="book help" aria-label="How to play" on.close={on.close()}>

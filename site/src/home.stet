@@ -4,6 +4,7 @@ import ./rules/ewe { Ewe }
 import ./rules/farm { Farm, Seed }
 import ./rules/field { Field }
 import ./rules/outing { Outing }
+import ./rules/question { Question }
 import ./session
 
 fn new_seed() -> Seed {
@@ -30,10 +31,6 @@ pub fn keep_candidate() {
   @candidate = 0
 }
 
-pub fn skip_to_trial() { @saved.change(it => it.skip_to_trial()) }
-
-pub fn pass_open() { @saved.change(it => it.pass_open()) }
-
 pub fn set_out(field: Field, ewes: Set<Ewe>, age: Int) {
   @saved.change(it => it.set_out(field, ewes, age: age))
 }
@@ -44,7 +41,8 @@ pub fn take_false_start(seen: Outing) { @saved.change(it => it.take_false_start(
 
 pub fn close_outing() { @saved.change(it => it.close_outing()) }
 
-pub fn start_over() {
-  @saved.set(Farm(new_seed()))
+pub fn say_yes(answered: Question, asked: Farm) {
+  seed = new_seed()
+  @saved.change(it => question.say_yes(edit it, answered, asked, seed))
   session.load()
 }

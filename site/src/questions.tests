@@ -143,3 +143,22 @@ test "a yes still starts over on the same farm, however far another tab has play
   tab = say_yes_after(:start_over, farm_for(:start_over, year: 3))
   expect tab.is_visible("Choose your pup") and saved_farm(tab).dogs().is_empty()
 }
+
+test "a question that's asked in a tab that had already missed the saves is about what it showed" {
+  tab = open_farm(farm_for(:retire))
+  tab.click("Away you go")
+  ahead = one_step_on(:pass)
+  tab.store(:local, "farm", json.encode(ahead), is_heard: false)
+  press(tab, ["Retire from the trial", "Retire"])
+  expect_to_show(tab, ahead)
+}
+
+test "a yes applies when the browser has no room to save" {
+  tab = open_farm(farm_for(:skip))
+  tab.set_storage_full(true)
+  press(tab, ["Skip to the trial", "Go to the trial", "Send Jill"])
+  wait(1500ms)
+  press(tab, ["Retire from the trial", "Retire", "On to the Open", "Pass the Open", "Pass"])
+  press(tab, ["Keep Floss", "How to play", "Start a new farm", "Start over"])
+  expect tab.is_visible("Keep Fly")
+}

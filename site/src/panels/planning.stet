@@ -1,8 +1,8 @@
 // Picking a dog, a field and some sheep, or sizing up the flock before the trial or the Open.
-import widgets/dialog
 import ../home
 import ../plan
 import ../portrait { EwePortrait }
+import ../questions { ask }
 import ../rules/dog { Dog }
 import ../rules/ewe { Ewe }
 import ../rules/field { practice_fields }
@@ -18,16 +18,14 @@ action offer_to_skip() {
 
   who = if plan.dogs.size > 1 { "Your dogs will" } else { "She'll" }
   detail = "{who} miss the rest of the summer's practice."
-  if await dialog.confirm("Go straight to the trial?", detail: detail, accept: "Go to the trial") {
-    home.skip_to_trial()
-  }
+  _ = await ask(:skip_to_trial, "Go straight to the trial?", detail, "Go to the trial")
 }
 
 action offer_to_pass() {
   skip if running
 
   detail = "No dog of yours will run in it this year, and winter will come."
-  if await dialog.confirm("Pass the Open?", detail: detail, accept: "Pass") { home.pass_open() }
+  _ = await ask(:pass_open, "Pass the Open?", detail, "Pass")
 }
 
 pub view Planning(dog: Dog) {

@@ -1,9 +1,9 @@
 // The panel beside the field while the dog is out, and once she's back.
-import widgets/dialog
 import ../commentary { about_verdict, minutes, signed }
 import ../home
 import ../late_whistles
 import ../portrait { EwePortrait }
+import ../questions { ask }
 import ../rules/dog { Skill }
 import ../rules/field { Field }
 import ../rules/run { Run }
@@ -20,15 +20,7 @@ fn way_out_of(field: Field) -> Text {
 action offer_to_retire(field: Field) {
   skip if running
 
-  session.pause()
-  if await dialog.confirm(
-    "{way_out_of(field)}?",
-    detail: "She'll get no points.",
-    accept: "Retire",
-    is_destructive: true,
-  ) {
-    session.call_home()
-  }
+  _ = await ask(:retire, "{way_out_of(field)}?", "She'll get no points.", "Retire")
 }
 
 pub view Working(run: Run) {

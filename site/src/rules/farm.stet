@@ -60,7 +60,7 @@ pub Open is Json
 pub type Seed = Int where 0 <= it < 1_000_000
 
 pub type Farm {
-  seed: Seed,
+  pub readonly seed: Seed,
   pub readonly careers: List<Career> = [],
   pub readonly opens: List<Open> = [],
   // She joins the careers when her trial is closed. If it's then still October, the Open is next.
@@ -177,6 +177,11 @@ pub fn Farm.year(self) -> Int { year_of(@careers.size, @pup, @month) }
 pub fn Farm.contest(self) -> Field? {
   if @month != :october { return none }
   if @pup is none { :open } else { :trial }
+}
+
+// Whether this is the farm that a tab showed as `seen`, and still at that practice, trial or Open.
+pub fn Farm.is_on_same_day(self, seen: Farm) -> Bool {
+  @seed == seen.seed and @year() == seen.year() and @month == seen.month and @contest() == seen.contest()
 }
 
 // Every dog that the farm has had, in order of year.
