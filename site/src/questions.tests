@@ -162,3 +162,27 @@ test "a yes applies when the browser has no room to save" {
   press(tab, ["Keep Floss", "How to play", "Start a new farm", "Start over"])
   expect tab.is_visible("Keep Fly")
 }
+
+fn choosing_in(year: Int) -> Farm {
+  var farm = farm_for(:pass, year: year)
+  farm.pass_open()
+  farm
+}
+
+fn results_in(year: Int) -> Farm {
+  var farm = farm_for(:retire, year: year)
+  play_until(edit farm, 100_000)
+  farm
+}
+
+test "a tab that missed a year keeps no pup, sends no dog and closes no results that it never showed" {
+  (shown, ahead) = each(
+    (choosing_in(2), choosing_in(3)),
+    (farm_for(:pass), farm_for(:pass, year: 3)),
+    (results_in(2), results_in(3)),
+  )
+  tab = open_farm(shown)
+  tab.store(:local, "farm", json.encode(ahead), is_heard: false)
+  tab.click(css("aside > footer .primary"))
+  expect_to_show(tab, ahead)
+}
