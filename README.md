@@ -45,6 +45,8 @@ that came within the fifteen seconds in half of them, and never before 7.5.
   farm, however far it has been played since. Otherwise it changes nothing, and the tab shows the farm as
   it stands, even if it missed another's saves. "Retire" stops the fetch wherever it was last saved, unless
   it has ended.
+- In the same way, a tab that missed another's saves keeps no pup, sends no dog and closes no results in
+  a month, trial or Open that it wasn't showing.
 
 ## The kennel and the Open
 

@@ -25,21 +25,27 @@ pub var candidate = 0
 
 pub fn consider(index: Int) { @candidate = index }
 
+// A choice is about the day that this tab shows, which is over if it has missed another's saves.
+fn choose(choice: pure fn(edit Farm)) {
+  seen = copy @farm
+  @saved.change(it => if it.is_on_same_day(seen) { choice(edit it) })
+}
+
 pub fn keep_candidate() {
   index = @candidate
-  @saved.change(it => it.keep_pup(index))
+  choose(it => it.keep_pup(index))
   @candidate = 0
 }
 
 pub fn set_out(field: Field, ewes: Set<Ewe>, age: Int) {
-  @saved.change(it => it.set_out(field, ewes, age: age))
+  choose(it => it.set_out(field, ewes, age: age))
 }
 
 pub fn note_progress(progress: Outing) { @saved.change(it => it.note_progress(progress)) }
 
 pub fn take_false_start(seen: Outing) { @saved.change(it => it.take_false_start(seen)) }
 
-pub fn close_outing() { @saved.change(it => it.close_outing()) }
+pub fn close_outing() { choose(it => it.close_outing()) }
 
 pub fn say_yes(answered: Question, asked: Farm) {
   seed = new_seed()

@@ -9,7 +9,7 @@ import ./rules/outing { Outing }
 
 with test_tabs
 
-fn second_tab() -> BrowserTab {
+fn new_tab() -> BrowserTab {
   tab = open_tab("/")
   tab.set_frame_rate(5)
   tab
@@ -24,7 +24,7 @@ const moss_and_jill = [dog_of_year(1), dog_of_year(2)]
 test "a yes to retiring from the trial doesn't retire another dog from the Open" {
   first = open_farm(farm_of(moss_and_jill, month: :october))
   press(first, ["Send Jill", "Retire from the trial"])
-  second = second_tab()
+  second = new_tab()
   press(second, ["Retire from the trial", "Retire", "On to the Open", "Send Moss"])
   wait(1s)
   second.click("Pause")
@@ -37,7 +37,7 @@ test "a yes to retiring from the trial doesn't retire another dog from the Open"
 test "a yes to last September's skip leaves the new pup her summer" {
   first = open_farm(farm_of([dog_of_year(1)], month: :september))
   first.click("Skip to the trial")
-  second = second_tab()
+  second = new_tab()
   retire_from_trial(second, "Moss")
   press(second, ["Raise a pup of Moss's", "Keep Jill"])
   first.click("Go to the trial")
@@ -47,7 +47,7 @@ test "a yes to last September's skip leaves the new pup her summer" {
 test "a yes to passing last year's Open leaves this year's to be run" {
   first = open_farm(farm_at_open(moss_and_jill))
   first.click("Pass the Open")
-  second = second_tab()
+  second = new_tab()
   press(second, ["Pass the Open", "Pass", "Keep Floss"])
   retire_from_trial(second, "Floss")
   second.click("On to the Open")
@@ -59,7 +59,7 @@ test "a yes to passing last year's Open leaves this year's to be run" {
 test "a yes to starting over leaves a farm that was started since" {
   first = open_farm(farm_of(moss_and_jill))
   press(first, ["How to play", "Start a new farm"])
-  second = second_tab()
+  second = new_tab()
   press(second, ["How to play", "Start a new farm", "Start over", "Keep Fly"])
   first.click("Start over")
   for tab in [first, second] { expect tab.is_visible("Send Fly") }
@@ -185,4 +185,10 @@ test "a tab that missed a year keeps no pup, sends no dog and closes no results 
   tab.store(:local, "farm", json.encode(ahead), is_heard: false)
   tab.click(css("aside > footer .primary"))
   expect_to_show(tab, ahead)
+}
+
+test "a pup can be kept in a browser that has saved nothing yet" {
+  tab = new_tab()
+  press(tab, ["Keep Fly", "Clover", "Button", "Send Fly"])
+  expect saved_farm(tab).run()?.scene.dog.name == "Fly"
 }

@@ -116,7 +116,11 @@ pub view Debrief(run: Run) {
     </p>
   </div>
   <footer>
-    <button class="primary" autofocus={not late_whistles.may_come_by_key} on.click={session.close()}>
+    <button
+      class="primary"
+      autofocus={not late_whistles.may_come_by_key}
+      on.click={session.close()}
+    >
       "On to {home.farm.month.next()?.label else "next spring"}"
     </button>
   </footer>

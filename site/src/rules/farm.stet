@@ -181,7 +181,10 @@ pub fn Farm.contest(self) -> Field? {
 
 // Whether this is the farm that a tab showed as `seen`, and still at that practice, trial or Open.
 pub fn Farm.is_on_same_day(self, seen: Farm) -> Bool {
-  @seed == seen.seed and @year() == seen.year() and @month == seen.month and @contest() == seen.contest()
+  @seed == seen.seed
+    and @year() == seen.year()
+    and @month == seen.month
+    and @contest() == seen.contest()
 }
 
 // Every dog that the farm has had, in order of year.

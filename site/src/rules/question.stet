@@ -1,5 +1,5 @@
-// What's given up only for a yes. Another tab may play on while the question is open, so a yes comes
-// with the farm that it was asked about.
+// What's given up only for a yes. Another tab may play on while the question is open, so a yes
+// comes with the farm that it was asked about.
 import ./farm { Farm, Seed }
 import ./outing { Outing }
 
@@ -33,7 +33,9 @@ pub fn say_yes(edit farm: Farm, question: Question, asked: Farm, new_seed: Seed)
   }
 
   claim if is_same_farm and is_same_time and before.outing is none {
-    if question == :pass_open and before.contest() == some(:open) { farm.year() == asked.year() + 1 }
+    if question == :pass_open and before.contest() == some(:open) {
+      farm.year() == asked.year() + 1
+    }
   }
 
   claim if is_same_farm and is_same_time and question == :retire and before.run() is some(run) {
