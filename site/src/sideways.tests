@@ -44,3 +44,60 @@ test "once she's sent, the whistles and the buttons are in view, and stay put wh
   while tab.is_visible("False start") { wait(1s) }
   expect tab.bounding_boxes(controls) == before[..5]
 }
+
+// These are on either side of each size at which the layout changes.
+const widths = [568, 667, 832, 833, 876, 931, 960, 961, 1280]
+const heights = [320, 375, 408, 409, 600]
+
+test "from 568 by 320 up, every control is in view and easy to tap, and hides none of the field" {
+  set_time_limit(120s)
+  (farm, steps): (Farm, List<Text>) = each(
+    (farm_in(3, :may), ["High fell", "Clover", "Button", "Send Floss"]),
+    (farm_in(3, :october), ["Send Floss"]),
+  )
+  tab = open_on_phone(farm, 1280, 800)
+  for step in steps { tab.click(step) }
+  width = each(widths)
+  for height in heights {
+    tab.resize(width, height)
+    expect_controls_in_view(tab, width, height)
+    expect not tab.overflows_horizontally(css(side_buttons))
+    expect tab.bounding_boxes(css(".whistles button"))
+      .all(it => it.width > 138.0 and it.height > 49.0)
+
+    field = tab.bounding_box(css(".field"))
+    expect is_on_screen(field, width, height)
+    expect field.width >= 498.0 and field.height >= min(F64(height) - 77.0, 256.0)
+
+    others = tab.bounding_boxes(css(".top button, {side_buttons}"))
+    for i, box in others {
+      expect is_on_screen(box, width, height) and box.width >= 43.0 and box.height >= 44.0
+      expect not box.overlaps(field) and not others[..i].any(it => it.overlaps(box))
+    }
+  }
+}
+
+test "from 568 by 320 up, nothing between outings is wider than the screen or its panel" {
+  set_time_limit(120s)
+  tab = open_on_phone(farm_in(3, :april), 1280, 800)
+  steps: List<List<Text>> = [
+    [],
+    ["Clover", "Button", "Send Floss", "Call her home"],
+    ["On to May", "Skip to the trial", "Go to the trial"],
+    ["Send Floss", "Retire from the trial", "Retire"],
+    ["On to the Open"],
+    ["Pass the Open", "Pass"],
+  ]
+
+  for presses in steps {
+    for label in presses {
+      wait(600ms)
+      tab.click(label)
+    }
+
+    for width in widths {
+      tab.resize(width, 320)
+      expect not tab.overflows_horizontally(css("html, .top, .sheet, .placings, .prospects"))
+    }
+  }
+}
