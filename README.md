@@ -48,6 +48,13 @@ that came within the fifteen seconds in half of them, and never before 7.5.
 - In the same way, a tab that missed another's saves keeps no pup, sends no dog and closes no results in
   a month, trial or Open that it wasn't showing.
 
+## Screens
+
+- From 568×320 up, the page is no wider than the screen. While she's out, the whistles and the buttons that
+  stop or pause the outing are in view without scrolling, and are at least 44 pixels high.
+- To make room on a small phone that's held sideways, the flock book, help and sound buttons move to the
+  bottom row while she's out. On a larger one, the panel beside the field gets narrower.
+
 ## The kennel and the Open
 
 - A dog stays in work for the two years after her own, and then retires. Any dog in work can take one
@@ -160,7 +167,7 @@ These are only tested.
 - That the page saves a standoff on the tick that it ends, and saves an outing as it was played.
 - The rest of the page: its figures, its controls, a few points of its picture and of the corner map,
   pausing when its window loses the focus, reloading in the middle of an outing, two tabs at once, a
-  tab that has missed another's saves, opening an older save, and a phone's screen.
+  tab that has missed another's saves, opening an older save, and a phone's screen, upright or sideways.
 
 These are checked as it runs. A saved farm is read only if its dogs' years, its Opens, its month and
 its outing's plan fit together. Otherwise the player is told and a new one is started, and the old text

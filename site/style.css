@@ -18,11 +18,13 @@
 /* The frame */
 
 .game { --secondary: #eee4c9; --accent: #e4d8b6; --muted: #f3ebd5; --popover: var(--card-paper); }
-.game { display: grid; grid-template-rows: auto minmax(0, 1fr); height: 100dvh; background: var(--paper); }
+.game { display: grid; grid-template: auto minmax(0, 1fr) / minmax(0, 1fr); height: 100dvh; background: var(--paper); }
 .game > main { display: grid; grid-template-columns: minmax(0, 1fr) 27rem; }
+/* While she's out, the panel gives up some of its width before the field does. */
+.under-way > main { grid-template-columns: minmax(31.25rem, 1fr) minmax(0, 27rem); }
 h1, h2, h3 { font-family: var(--font-heading); margin: 0; }
 
-.top { display: flex; align-items: center; gap: 0.5rem 1.5rem; min-height: 3.25rem; padding: 0.4rem 1rem; background: var(--moss); color: var(--paper); }
+.top { display: flex; flex-wrap: wrap; align-items: center; gap: 0.5rem 1.5rem; min-height: 3.25rem; padding: 0.4rem 1rem; background: var(--moss); color: var(--paper); }
 .top h1 { font-size: 1.35rem; white-space: nowrap; color: inherit; }
 
 .top nav { display: flex; gap: 0.15rem; margin-inline-start: auto; }
@@ -211,10 +213,15 @@ button.choice:hover { border-color: var(--leaf); }
 .who small { display: block; font-weight: 400; color: var(--faded); white-space: normal; }
 .who .portrait { width: 3rem; height: 3rem; }
 
+@media (52rem < width <= 60rem) {
+  .top nav span { display: none; }
+  .skills { grid-template-columns: repeat(auto-fit, minmax(9rem, 1fr)); }
+}
+
 @media (max-width: 52rem) {
   .game { display: block; height: auto; min-height: 100dvh; }
   .game > main { display: block; }
-  .top { flex-wrap: wrap; gap: 0 0.5rem; padding: 0.2rem 0.75rem 0.45rem; }
+  .top { gap: 0 0.5rem; padding: 0.2rem 0.75rem 0.45rem; }
   .top h1 { font-size: 1.15rem; }
   .top nav span { display: none; }
   .calendar { order: 1; width: 100%; }
@@ -232,6 +239,20 @@ button.choice:hover { border-color: var(--leaf); }
   aside > footer { position: sticky; bottom: 0; }
 }
 
-@media (max-height: 24rem) {
-  aside > footer.practice { padding-block: 0.4rem; }
+@media (max-height: 25.5rem) {
+  .paused h2 { font-size: 1.4rem; }
+  .paused .tips { max-width: 34rem; }
+}
+
+/* A phone that's held sideways has room for only one row of buttons besides the whistles. So while
+   she's out, those from the top join the panel's along the bottom, and the field has the rest. */
+@media (max-width: 52rem) and (max-height: 25.5rem) and (orientation: landscape) {
+  .under-way { --top-bar: 1.6rem; --bottom-bar: 3.2rem; }
+  .under-way .top { flex-wrap: nowrap; height: var(--top-bar); min-height: 0; padding-block: 0; }
+  .under-way .top h1 { font-size: 1rem; }
+  .under-way .top nav { position: fixed; z-index: 2; right: 0.5rem; bottom: 0; align-items: center; height: var(--bottom-bar); color: var(--moss); }
+  .under-way .stage { height: calc(100dvh - var(--top-bar) - var(--bottom-bar)); min-height: 0; }
+  .under-way aside > footer { align-content: center; height: var(--bottom-bar); padding: 0 9.75rem 0 0.75rem; }
+  #notices { top: 0; }
+  #notices > * { margin-block: 0.35rem; }
 }

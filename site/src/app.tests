@@ -656,7 +656,7 @@ test "the game goes on when the browser has no room to save it" {
 
 test "the warning that a save has failed covers nothing that's needed in play, on any screen" {
   set_time_limit(120s)
-  (width, height) = each((1280, 800), (360, 640), (667, 375), (844, 390))
+  (width, height) = each((1280, 800), (360, 640), (568, 320), (667, 375), (844, 390))
   tab = send_moss("Paddock", ["Clover", "Button"])
   tab.resize(width, height)
   tab.set_storage_full(true)

@@ -28,12 +28,8 @@ test "once she's sent, the whistles and the buttons are in view, and stay put wh
   (width, height) = each((568, 320), (640, 360), (667, 331), (800, 360), (844, 390), (896, 414))
   tab = open_on_phone(farm_in(each(1, 2), :may), width, height)
 
-  // Scrolling may bring the second ewe to where the first was, which would look like a double tap.
-  for ewe in ["Clover", "Button"] {
-    tab.click(ewe)
-    wait(600ms)
-  }
-
+  // A test's click would scroll the ewes only as far as the back of the buttons below them.
+  for ewe in ["Clover", "Button"] { tab.press_in(ewe, "enter") }
   tab.click(css("aside > footer .primary"))
   expect tab.texts(css(side_buttons)) == ["Call her home", "Pause", "False start"]
   expect_controls_in_view(tab, width, height)
