@@ -22,7 +22,7 @@ async function holdAtCourage(percent) {
   document.querySelector(".paused").style.opacity = 0;
 }
 
-async function findUnseen(picture, selector) {
+async function findUnseen(picture) {
   const bitmap = await createImageBitmap(new Blob([Uint8Array.from(atob(picture), (it) => it.charCodeAt(0))]));
   const pen = new OffscreenCanvas(bitmap.width, bitmap.height).getContext("2d");
   pen.drawImage(bitmap, 0, 0);
@@ -50,12 +50,20 @@ async function findUnseen(picture, selector) {
   }
 
   function checkButton(button) {
-    const { x, y, width, height } = button.querySelector("svg").getBoundingClientRect();
-    return { "its icon": hasContrast(x, y, width, height) };
+    const boxes = [...button.querySelectorAll("svg")].map((icon) => icon.getBoundingClientRect());
+    const texts = document.createTreeWalker(button, NodeFilter.SHOW_TEXT);
+    while (texts.nextNode()) {
+      const words = new Range();
+      words.selectNode(texts.currentNode);
+      if (words.toString().trim()) boxes.push(...words.getClientRects());
+    }
+
+    return { "all that's on it": boxes.every((box) => hasContrast(box.x, box.y, box.width, box.height)) };
   }
 
-  const parts = [...document.querySelectorAll(selector)];
-  if (parts.length === 0) return [`anything that matches ${selector}`];
+  const isOnScreen = (part) => part.getBoundingClientRect().bottom <= innerHeight;
+  const parts = [...document.querySelectorAll(".bar, button:enabled:not(.paused *)")].filter(isOnScreen);
+  if (!parts.some((part) => part.matches(".bar"))) return ["any bar"];
   return parts.flatMap((part) =>
     Object.entries(part.matches(".bar") ? checkBar(part) : checkButton(part))
       .filter(([, isSeen]) => !isSeen)
@@ -76,17 +84,26 @@ await withFarm({ seed: 7 }, async (tab) => {
       const { data } = await tab.send("Page.captureScreenshot");
       mkdirSync("tmp/screenshots", { recursive: true });
       writeFileSync(`tmp/screenshots/contrast-${screen}-${theme}.png`, data, "base64");
-      for (const unseen of await tab.run(findUnseen, data, ".contest .bar, [aria-label=Sound]")) {
+      for (const unseen of await tab.run(findUnseen, data)) {
         console.error(`${screen}, ${theme}: can't see ${unseen}`);
         process.exitCode = 1;
       }
     }
   }
 
-  await play("Keep Fly", "Agnes", "Duchess", "Send Fly", "Away you go");
+  await play("Moss");
+  await look("litter");
+  await play("Fly", "Keep Fly", "Agnes", "Duchess");
+  await look("plan");
+  await play("Send Fly", "Away you go");
   await tab.run(holdAtCourage, 75);
   await look("above-the-notch");
+  await tab.send("Emulation.setDeviceMetricsOverride", { width: 667, height: 331, deviceScaleFactor: 1, mobile: false });
+  await look("sideways");
+  await tab.send("Emulation.clearDeviceMetricsOverride");
   await play("Carry on");
   await tab.run(holdAtCourage, 40);
   await look("below-the-notch");
+  await play("Call her home", "Sound");
+  await look("debrief");
 });
