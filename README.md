@@ -11,7 +11,7 @@ years and can run in the Open. A year takes ten to fifteen minutes, and the farm
 as you go.
 
     stet run --watch    # serves it at http://127.0.0.1:8080
-    stet test           # needs Node 22.15 or later, and Chromium
+    stet test --scripts # needs Node 22.15 or later, and Chromium
     stet prove
     stet release        # writes the site to site/dist
 
@@ -54,6 +54,8 @@ that came within the fifteen seconds in half of them, and never before 7.5.
   stop or pause the outing are in view without scrolling, and are at least 44 pixels high.
 - To make room on a small phone that's held sideways, the flock book, help and sound buttons move to the
   bottom row while she's out. On a larger one, the panel beside the field gets narrower.
+- In high contrast, light or dark, the bars of a standoff and of the gauges, the halfway notch and the sound
+  button take the theme's own colors.
 
 ## The kennel and the Open
 
@@ -161,6 +163,7 @@ These are only tested.
 - That a false start brings back the plan, in a second tab too, that the ewes then start in the same
   places, and that the buttons fit a phone and stay put.
 - That a late whistle presses nothing, on screens of many sizes.
+- That the bars and buttons can be seen in high contrast, which test/high_contrast.mjs reads from pictures.
 - That a season is fair. Any of the first pups can be brought on to win, and a simulated handler
   scores far better for picking ewes that stretch her and for whistling well. The Open's averages are
   tested too.

@@ -256,3 +256,12 @@ button.choice:hover { border-color: var(--leaf); }
   #notices { top: 0; }
   #notices > * { margin-block: 0.35rem; }
 }
+
+/* High contrast wipes out any background that isn't one of the theme's own colors. */
+@media (forced-colors: active) {
+  .game .bar { forced-color-adjust: none; border: 1px solid CanvasText; background: Canvas; box-shadow: 0 0 0 2px Canvas; }
+  .game .bar > span { background: Highlight; }
+  .courage .bar::after { background: CanvasText; box-shadow: 0 0 0 2px Canvas; }
+  /* Stet's look leaves a pressed button in the page's colors, which here are for a dark green bar. */
+  .top nav button { forced-color-adjust: auto; }
+}
