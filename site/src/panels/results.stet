@@ -24,7 +24,7 @@ pub view Results(run: Run) {
           <div>
             <dt>
               {heading.label} " " <small>"A good dog {heading.wants}."</small>
-              if advice(heading, awarded) is some(skill) {
+              if advice(heading, awarded, run.scene.dog.training) is some(skill) {
                 " " <small class="work-on">"Work on her {skill.name}."</small>
               }
             </dt>

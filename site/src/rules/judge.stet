@@ -1,7 +1,7 @@
 // The judge at the autumn trial and the Open, and the dogs that she's up against.
 import fields
 import random
-import ./dog { Skill }
+import ./dog { Skill, Training }
 import ./field { Field, Lot, is_in_pen }
 import ./run { Run }
 import ./scene { Footprint, Scene }
@@ -38,9 +38,19 @@ pub fn marks(scene: Scene, heading: Heading) -> Marks {
   (full_marks - lost).clamp(0, full_marks)
 }
 
-// What the judge tells her handler to work on.
-pub fn advice(heading: Heading, awarded: Marks) -> Skill? {
-  claim (result is none) == (awarded == 20)
+// What the judge tells her handler to work on, given her training as the fetch ends.
+pub fn advice(heading: Heading, awarded: Marks, training: Training) -> Skill? {
+  // She's never told to work on a skill that can't rise.
+  claim if result is some(skill) { training.of(skill) < 100 }
+
+  claim result == match heading {
+    _ if awarded == 20 => none
+    :outrun if training.range < 100 => some(Skill.range)
+    :manner if training.steadiness < 100 => some(Skill.steadiness)
+    :authority if training.nerve < 100 => some(Skill.nerve)
+    :line | :time if training.balance < 70 => some(Skill.balance)
+    else => none
+  }
 
   if awarded == full_marks { return none }
   match heading {

@@ -23,9 +23,9 @@ test "each fault comes off its own line of the card" {
 
 test "a heading that lost even one mark names its skill, and one with full marks names none" {
   awarded = each(0, 19)
-  expect Heading.all.map(heading => advice(heading, awarded)?.name)
+  expect Heading.all.map(heading => advice(heading, awarded, Training {})?.name)
     == ["range", "balance", "steadiness", "nerve", "balance"]
-  expect Heading.all.all(heading => advice(heading, 20) is none)
+  expect Heading.all.all(heading => advice(heading, 20, Training {}) is none)
 }
 
 test "a schooled dog scores well, and one who's called home doesn't score" {
