@@ -71,7 +71,8 @@ that came within the fifteen seconds in half of them, and never before 7.5.
 - A simulated handler, who looks up once a second, brought on 60 pups and ran each in the next year's
   Open. After two practices in the paddock they **averaged 80 points**, and won 12 times. After none they
   **averaged 68**, and won twice. A fetch that wasn't complete counts as 0.
-- At either trial, each heading that lost marks names the skill to work on.
+- At either trial, each heading that lost marks names the skill to work on, unless that stands at 100
+  when the fetch ends. Line and Time name her balance only if it's under 70.
 - A farm that was saved before all this has its last two dogs in work, just as they finished their
   trials.
 
@@ -141,6 +142,8 @@ moves it by up to 5 either way in each standoff, so it may be worse than the one
 - **A year has one Open at most, run by an older dog in work.** From year 2 it follows the pup's trial
   however that ended, and the year ends when it's closed or passed. No score changes once its outing is
   closed. A place is worked out afresh from the score and the year's rivals, which is only tested.
+- **The judge never names a skill that's at 100,** nor a balance of 70 or more. Any other heading that lost
+  marks names its skill. That the page goes by her skills as the fetch ends is only tested.
 - **A yes gives up only what it was asked about.** On another farm it changes nothing. Unless it's to
   starting over, it also changes nothing in another year, month or contest, stops no practice and leaves a
   fetch that has ended as it is. If nothing has moved on, it does what was asked. That the page notes the
@@ -158,7 +161,7 @@ These are only tested.
 - That lying down does as well as silence within a whole fetch too, even if time runs out.
 - What whistles teach in practice, and that a flurry teaches no more than one.
 - That her range grows far out, at the trial too, and that the page promises no lessons there.
-- The odds on each ewe's card, the warnings about a plan, the judge's marks, advice and placings, which
+- The odds on each ewe's card, the warnings about a plan, the judge's marks and placings, which
   dogs the page offers, and the calendar that it shows.
 - That a false start brings back the plan, in a second tab too, that the ewes then start in the same
   places, and that the buttons fit a phone and stay put.

@@ -285,7 +285,7 @@ test "the trial isn't over until the last sheep is in, and then it's judged" {
 
   // She made no mistakes and took 66 seconds, but the sheep ran six meters off the line on average.
   expect tab.texts(css(".marks dd")) == ["20/20", "15/20", "20/20", "20/20", "20/20"]
-  expect tab.texts(css(".work-on")) == ["Work on her balance."]
+  expect tab.count(css(".work-on")) == 0
   expect tab.texts(css(".total")) == ["95 points out of 100"]
   expect tab.texts(css(".rosette")) == ["1st"]
   expect tab.texts(css(".placings tbody td"))[..8]
@@ -424,16 +424,30 @@ test "a ewe's card keeps each count on one line with its words, on any screen" {
   }
 }
 
-test "the judge's card and the help both say what being called off costs" {
-  // With this luck and this much defiance, Clover turns on her within earshot.
+// With this luck, and a defiance that's near her nerve, Clover turns on her within earshot.
+fn called_off_at_trial(nerve: Int, defiance: Int) -> Farm {
   var farm = json.decode<Farm>(
     json.encode(schooled_farm())
       .replace(`"seed":7`, `"seed":1`)
-      .replace(`"records":[]`, `"records":[[["clover",1],{"defiance":80}]]`)
+      .replace(`"nerve":80`, "\"nerve\":{nerve}")
+      .replace(`"records":[]`, "\"records\":[[[\"clover\",1],\{\"defiance\":{defiance}}]]")
   )
   farm.set_out(:trial, Set.of(Ewe.all))
   call_her_off_once(edit farm, it => it.ending is not none)
+  farm
+}
+
+test "Authority names her nerve if the fetch leaves it at 99, and not if it leaves it at 100" {
+  (at_start, at_end) = each((95, 99), (96, 100))
+  farm = called_off_at_trial(at_start, 90)
   tab = open_farm(farm)
+  expect farm.run()?.scene.dog.training.nerve == at_end
+    and tab.texts(css(".marks dd"))[3] == "17/20"
+  expect tab.texts(css(".work-on")).has("Work on her nerve.") == (at_end == 99)
+}
+
+test "the judge's card and the help both say what being called off costs" {
+  tab = open_farm(called_off_at_trial(80, 80))
   expect tab.count(css(".verdict-called_off")) == 1
   expect tab.count(css(".verdict-dog_backed_down")) == 0
   expect tab.texts(css(".marks dd"))[3] == "17/20"

@@ -3,7 +3,7 @@ import widgets/dialog
 import widgets/shortcuts
 import ./controls
 import ./questions { ask }
-import ./rules/judge { marks_for_calling_off }
+import ./rules/judge { enough_balance, marks_for_calling_off }
 import ./rules/run { false_start_seconds }
 import ./rules/winter { winter_floor, winter_loss }
 
@@ -53,7 +53,9 @@ pub view Help(on.close) {
     </p>
     <p>
       "At either trial, the judge names what to work on wherever she lost marks: range for Outrun, "
-      "steadiness for Manner, nerve for Authority, and balance for Line and Time."
+      "steadiness for Manner, nerve for Authority, and balance for Line and Time. She's told to work on "
+      "her balance only if it's under {enough_balance}, since more won't help with those, and never on a skill "
+      "that stands at 100 when the fetch ends. Such a heading gives its marks and no advice."
     </p>
     <h3>"The kennel"</h3>
     <p>

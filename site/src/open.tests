@@ -199,8 +199,7 @@ test "a finished Open is judged, and goes in the flock book beside her own trial
   expect tab.count(css(".verdict-called_off")) == 1
   expect tab.count(css(".verdict-dog_backed_down")) == 1
   expect tab.texts(css(".marks dd")) == ["20/20", "13/20", "16/20", "10/20", "14/20"]
-  expect tab.texts(css(".work-on"))
-    == ["balance", "steadiness", "nerve", "balance"].map(skill => "Work on her {skill}.")
+  expect tab.texts(css(".work-on")) == ["Work on her steadiness.", "Work on her nerve."]
   expect tab.texts(css(".placings tbody td"))[8..16]
     == ["2nd", "Loos", "Yew Tree", "81", "4th", "Moss", "Your farm", "73"]
 
@@ -248,6 +247,8 @@ test "the help explains the kennel, winter, the Open and the judge's advice" {
     "loses 20 of her balance, steadiness and range, though winter takes none below 10",
     "goes back for the other by herself",
     "nerve for Authority",
+    "her balance only if it's under 70",
+    "never on a skill that stands at 100 when the fetch ends",
   ] {
     expect tab.has_text(role(:dialog), words)
   }

@@ -1,7 +1,7 @@
 // The judge at the autumn trial and the Open, and the dogs that she's up against.
 import fields
 import random
-import ./dog { Skill, Training }
+import ./dog { Level, Skill, Training }
 import ./field { Field, Lot, is_in_pen }
 import ./run { Run }
 import ./scene { Footprint, Scene }
@@ -9,6 +9,9 @@ import ./ticks { ticks_a_second }
 
 pub const full_marks = 20
 pub const marks_for_calling_off = 3
+
+// More balance than this does nothing for Line or Time.
+pub const enough_balance = 70
 
 // The Open's par allows for going back.
 fn par_seconds(field: Field) -> Int {
@@ -52,13 +55,14 @@ pub fn advice(heading: Heading, awarded: Marks, training: Training) -> Skill? {
     else => none
   }
 
-  if awarded == full_marks { return none }
-  match heading {
-    :outrun => :range
-    :manner => :steadiness
-    :authority => :nerve
-    :line | :time => :balance
+  (skill, enough): (Skill, Level) = match heading {
+    :outrun => (:range, 100)
+    :manner => (:steadiness, 100)
+    :authority => (:nerve, 100)
+    :line | :time => (:balance, enough_balance)
   }
+
+  if awarded < full_marks and training.of(skill) < enough { skill } else { none }
 }
 
 // Each lot that she has worked counts equally, however long it took.

@@ -28,6 +28,13 @@ test "a heading that lost even one mark names its skill, and one with full marks
   expect Heading.all.all(heading => advice(heading, 20, Training {}) is none)
 }
 
+test "each skill is named up to the point where more of it can't help" {
+  just_short = Training { nerve: 99, balance: 69, steadiness: 99, range: 99 }
+  enough = Training { nerve: 100, balance: 70, steadiness: 100, range: 100 }
+  expect Heading.all.all(heading => advice(heading, 19, just_short) is not none)
+  expect Heading.all.all(heading => advice(heading, 0, enough) is none)
+}
+
 test "a schooled dog scores well, and one who's called home doesn't score" {
   var run = start(:trial, pup(training: schooled), Ewe.all)
   expect (score(left_alone(run)) else 0) > 80
