@@ -17,18 +17,15 @@ as you go.
 
 It's written in Stet, whose pages are experimental. It has only been tried in Chromium.
 
-## False starts
+**A question for the owner: should the judge advise a dog at her last Open?** She retires straight after
+it, so none of her skills can rise. The ticket says that all other advice stays as it is, so she still gets it.
 
-**A question for the owner: should a false start undo a standoff?** The ticket offers one for a full
-fifteen seconds, and doesn't mention standoffs. But a standoff can't be taken back, and one that was
-kept could leave her better than she went out. So the offer also ends as soon as a ewe turns on her.
-That's common. An untrained pup had 100 silent practices in the paddock with Agnes and Duchess, and one
-of them always turned on her, after about 6 seconds and at the soonest 3.4. With Clover and Button,
-that came within the fifteen seconds in half of them, and never before 7.5.
+## False starts
 
 - "False start" is offered while less than fifteen seconds have run on a practice's clock, until a
   standoff starts or the outing ends. It works out of earshot, while paused and after a reload. The trial
   and the Open have none.
+- It never undoes a standoff, which is why the offer ends when a ewe turns on her.
 - It asks nothing, and goes back to that month's plan with the same dog, field and ewes picked, in every
   open tab. Like any picks, those last until a reload.
 - The month isn't used up, and she's just as she was before she was sent. There may be any number of
