@@ -17,9 +17,6 @@ as you go.
 
 It's written in Stet, whose pages are experimental. It has only been tried in Chromium.
 
-**A question for the owner: should the judge advise a dog at her last Open?** She retires straight after
-it, so none of her skills can rise. The ticket says that all other advice stays as it is, so she still gets it.
-
 ## False starts
 
 - "False start" is offered while less than fifteen seconds have run on a practice's clock, until a
@@ -69,7 +66,8 @@ it, so none of her skills can rise. The ticket says that all other advice stays 
   Open. After two practices in the paddock they **averaged 80 points**, and won 12 times. After none they
   **averaged 68**, and won twice. A fetch that wasn't complete counts as 0.
 - At either trial, each heading that lost marks names the skill to work on, unless that stands at 100
-  when the fetch ends. Line and Time name her balance only if it's under 70.
+  when the fetch ends. Line and Time name her balance only if it's under 70. A dog at her last Open
+  still gets advice.
 - A farm that was saved before all this has its last two dogs in work, just as they finished their
   trials.
 
@@ -180,6 +178,10 @@ Nothing checks how it sounds.
 
 ## Limits
 
+- The caption's "the way you've sent her most" can be wrong once her lean has reached an end.
+- On a phone held sideways, a standoff's bars can hide the dog and the ewes.
+- A question's title touches the line below it.
+- At 320 pixels wide, the bars of the plan's gauges are only about 3 pixels long.
 - An outing that isn't closed replays by the newest rules, even a trial that's showing its results.
 - A save's records aren't checked, so editing it by hand may undo a standoff. So may a reload, if the
   browser had no room for the save, which the page warns of.
@@ -201,7 +203,8 @@ Nothing checks how it sounds.
 - Left and right are the dog's own, so left is clockwise. The pen is at the top, so they match the
   screen whenever she's behind the sheep, and an L and an R beside her show the way.
 - In earshot she keeps to the side that she was sent for her outrun. Beyond it she takes the side that
-  she has been sent to most in practice, where only one whistle in two seconds counts.
+  she leans to. Her lean starts at 50. In practice each counted left lowers it by 2 and each counted right
+  raises it by 2, and it stops at 0 and 100. Only one whistle in two seconds counts.
 - Left or right calls her off a standoff, after its first second. That counts as backing down if she
   has less than half her courage. Otherwise it's counted as called off, which costs 3 marks at the
   trial.
