@@ -1,9 +1,9 @@
-import ./rules/dog { Instincts, Training }
+import ./rules/dog { Training }
 import ./rules/field { Field }
-import ./rules/helpers { advance_by, advance_until, pup, start }
+import ./rules/helpers { advance_by, advance_until, hasty, pup, start }
 
 fn caption_when(field: Field, condition: fn(Run) -> Bool) -> Text {
-  var run = start(field, pup(Instincts { width: 50, eye: 50, rush: 100 }), [:duchess])
+  var run = start(field, pup(hasty), [:duchess])
   advance_until(edit run, condition)
   caption(run)
 }

@@ -5,7 +5,7 @@ import ./browsing { open_farm, saved_farm }
 import ./rules/dog { Training }
 import ./rules/ewe { Ewe }
 import ./rules/farm { Farm, Month }
-import ./rules/helpers { dog_of_year, farm_at_open, farm_of }
+import ./rules/farm_helpers { dog_of_year, farm_at_open, farm_of }
 import ./rules/outing { Outing }
 import ./rules/run { Run }
 

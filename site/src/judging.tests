@@ -3,7 +3,7 @@ import test_tabs { BrowserTab, css }
 import ./browsing { open_farm }
 import ./rules/dog { Training }
 import ./rules/ewe { Ewe }
-import ./rules/helpers { dog_of_year, farm_of }
+import ./rules/farm_helpers { dog_of_year, farm_of }
 import ./rules/outing { Outing }
 
 with test_tabs

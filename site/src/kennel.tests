@@ -6,7 +6,8 @@ import ./paint/camera { whole_field }
 import ./rules/dog { Dog, Training }
 import ./rules/ewe { Ewe }
 import ./rules/farm { Farm }
-import ./rules/helpers { dog_of_year, farm_of }
+import ./rules/farm_helpers { Memory, dog_of_year, farm_of }
+import ./rules/memory { Record }
 import ./rules/vector { at }
 
 with test_tabs
@@ -16,7 +17,8 @@ fn dogs_on_offer(tab: BrowserTab) -> List<Text> { tab.texts(css(".kennel button"
 // April of year 2. Moss has beaten Thistle twice.
 fn moss_and_jill() -> Farm {
   moss = dog_of_year(1, training: Training { nerve: 60, balance: 70, steadiness: 70, range: 50 })
-  farm_of([moss, dog_of_year(2)], records: `[["thistle",1],{"gave_way":2,"defiance":37}]`)
+  thistle = Memory { ewe: :thistle, year: 1, record: Record { gave_way: 2, defiance: 37 } }
+  farm_of([moss, dog_of_year(2)], records: [thistle])
 }
 
 test "in year 1 there's no choice of dog, and at the pup's trial there's none either" {

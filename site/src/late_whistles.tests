@@ -5,7 +5,8 @@ import ./browsing { open_on_phone, saved_farm }
 import ./rules/dog { Training }
 import ./rules/ewe { Ewe }
 import ./rules/farm { Farm }
-import ./rules/helpers { dog_of_year, farm_of, left_alone, schooled }
+import ./rules/farm_helpers { dog_of_year, farm_of }
+import ./rules/helpers { left_alone, schooled }
 import ./rules/outing { Outing }
 
 with test_tabs

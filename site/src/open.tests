@@ -5,7 +5,9 @@ import ./browsing { book_row, career_in_book, open_farm, retire_from_trial, save
 import ./rules/dog { Training }
 import ./rules/ewe { Ewe }
 import ./rules/farm { Farm }
-import ./rules/helpers { advance_until, dog_of_year, farm_at_open, farm_of, good_whistle, schooled }
+import ./rules/farm_helpers { Memory, dog_of_year, farm_at_open, farm_of }
+import ./rules/helpers { advance_until, good_whistle, schooled }
+import ./rules/memory { Record }
 import ./rules/outing { Call, Outing }
 import ./rules/run { Run }
 import ./rules/vector { Vector, at }
@@ -55,7 +57,7 @@ test "the Open follows a trial that was given up, and belongs to the dog who's s
 
 test "passing the Open asks first, and a dog who's never sent retires after her second winter" {
   moss = Training { nerve: 76, balance: 63, steadiness: 10, range: 79, lean: 44 }
-  records = `[["duchess",1],{"stood_firm":1,"defiance":87}]`
+  records = [Memory { ewe: :duchess, year: 1, record: Record { stood_firm: 1, defiance: 87 } }]
   tab = open_farm(farm_at_open([dog_of_year(1, training: moss), dog_of_year(2)], records: records))
   for step in ["Pass the Open", "Cancel"] { tab.click(step) }
   expect tab.is_visible("Send Moss")
@@ -83,8 +85,8 @@ fn two_to_choose_from() -> Farm {
     nerve,
   }))
 
-  record = `[["bramble",2],{"gave_way":10,"stood_firm":11,"called_off":12,"defiance":20}]`
-  farm_at_open(dogs, records: record)
+  record = Record { gave_way: 10, stood_firm: 11, called_off: 12, defiance: 20 }
+  farm_at_open(dogs, records: [Memory { ewe: :bramble, year: 2, record }])
 }
 
 test "before either is sent, each older dog's odds against every ewe are side by side" {
@@ -173,11 +175,11 @@ fn fumbled_whistle(run: Run) -> Whistle? {
 fn moss_against_clover() -> Farm {
   records = Ewe.all.map(ewe => {
     defiance = if ewe == :clover { 68 } else { 0 }
-    "[[\"{ewe.name}\",1],\{\"defiance\":{defiance}}]"
+    Memory { ewe, year: 1, record: Record { defiance } }
   })
 
   moss = dog_of_year(1, training: Training { ..schooled, nerve: 60, range: 100 })
-  var farm = farm_at_open([moss, dog_of_year(2)], records: records.join(","), seed: 14)
+  var farm = farm_at_open([moss, dog_of_year(2)], records: records, seed: 14)
   farm.set_out(:open, Set.of(Ewe.all), age: 1)
   var run = farm.run() else panic("she isn't out")
   var outing = copy farm.outing else panic("she isn't out")

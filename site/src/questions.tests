@@ -4,7 +4,8 @@ import test_tabs { BrowserTab, css, open_tab, wait }
 import ./browsing { open_farm, retire_from_trial, saved_farm }
 import ./rules/ewe { Ewe }
 import ./rules/farm { Farm }
-import ./rules/helpers { dog_of_year, farm_at_open, farm_of, schooled }
+import ./rules/farm_helpers { dog_of_year, farm_at_open, farm_of }
+import ./rules/helpers { schooled }
 import ./rules/outing { Outing }
 
 with test_tabs

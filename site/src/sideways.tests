@@ -2,7 +2,7 @@
 import test_tabs { BoundingBox, BrowserTab, css, wait }
 import ./browsing { open_on_phone }
 import ./rules/farm { Farm, Month }
-import ./rules/helpers { dog_of_year, farm_of }
+import ./rules/farm_helpers { dog_of_year, farm_of }
 
 with test_tabs
 

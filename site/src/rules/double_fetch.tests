@@ -2,11 +2,10 @@
 import ./dog { Instincts, Training }
 import ./ewe { Ewe }
 import ./field { Lot, earshot, post }
-import ./helpers { advance_by, advance_until, pup, schooled, start }
+import ./helpers { Turn, advance_by, advance_until, pup, schooled, start }
 import ./run { Run }
 import ./sheep { places_of }
 import ./vector { Vector, center_of }
-import ./whistle { Whistle }
 
 fn center(lot: Lot, run: Run) -> Vector { center_of(places_of(lot, run.scene.sheep)) }
 
@@ -61,8 +60,6 @@ test "a ewe who sees her off marches back toward her own lot's grazing" {
   advance_by(edit run, 170)
   expect run.scene.sheep[0].position.x * side > 20.0
 }
-
-data Turn { whistle: Whistle, then_ticks: u8 }
 
 test "whistles at the Open teach her nothing" (turns: List<Turn>) {
   var run = start(:open, pup(), Ewe.all)

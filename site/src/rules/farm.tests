@@ -1,87 +1,54 @@
 import ./dog { Training }
 import ./field { practice_fields }
-import ./helpers { advance_until, dog_of_year, farm_of, good_whistle, schooled }
+import ./farm_helpers {
+  call_home, dog_of_year, dogs_up_to, end_trial, end_year, farm_of, farm_with_moss, give_up,
+  has_ended, outing_of, play_to, play_to_the_end, play_until, played_to_year, run_of, sent,
+}
+import ./helpers { Turn, advance_by, advance_until, good_whistle, schooled }
 import ./memory { Record }
 import ./outing { Call }
 import ./standoff { Outcome, edge_over }
 import ./whistle { Whistle }
 
-fn farm_with_pup() -> Farm {
-  var farm = Farm(7)
-  farm.keep_pup(1)
-  farm
-}
-
-fn play_to_the_end(edit farm: Farm) {
-  outing = farm.outing else panic("she isn't out")
-  farm.note_progress(Outing { ..outing, ticks: 100_000 })
-  farm.close_outing()
-}
-
 test "six practices lead to the trial, and then to a litter of her own" {
-  var farm = farm_with_pup()
+  var farm = farm_with_moss()
   for _ in 0..6 {
     expect farm.month != :october
     farm.set_out(:paddock, Set.of([Ewe.clover, Ewe.button]))
     play_to_the_end(edit farm)
+    farm.close_outing()
   }
 
   farm.set_out(:trial, Set.of(Ewe.all))
   play_to_the_end(edit farm)
+  farm.close_outing()
   expect farm.year() == 2 and farm.pup is none and farm.litter().mother.name == "Moss"
 }
 
 test "a ewe who defied the mother meets the daughter afresh" {
-  var farm = farm_with_pup()
+  var farm = farm_with_moss()
   farm.skip_to_trial()
   farm.set_out(:trial, Set.of(Ewe.all))
   play_to_the_end(edit farm)
+  farm.close_outing()
   farm.keep_pup(0)
   expect farm.flock.record(:duchess, 1).defiance > 79
   expect farm.flock.record(:duchess, 2) == Record { defiance: 79 }
 }
 
-// The pup goes straight to her trial, and is retired from it at once.
-fn end_trial(edit farm: Farm) {
-  farm.skip_to_trial()
-  farm.set_out(:trial, Set.of(Ewe.all))
-  call_home(edit farm)
-}
-
-fn end_year(edit farm: Farm) {
-  end_trial(edit farm)
-  farm.pass_open()
-}
-
-fn farm_in_year(year: Int) -> Farm {
-  var farm = farm_with_pup()
-  while farm.year() < year {
-    end_year(edit farm)
-    farm.keep_pup(0)
-  }
-
-  farm
-}
-
-fn call_home(edit farm: Farm) {
-  outing = farm.outing else return
-  farm.note_progress(Outing { ..outing, is_called_home: true })
-  farm.close_outing()
-}
-
 fn years_on_offer(farm: Farm) -> List<Int> { farm.dogs_on_offer().map(dog => dog.year) }
 
 test "a dog is in work for the two years after her own, though she scored nothing" {
-  expect [1, 2, 3, 4].map(year => years_on_offer(farm_in_year(year)))
+  expect [1, 2, 3, 4].map(year => years_on_offer(played_to_year(year)))
     == [[1], [2, 1], [3, 2, 1], [4, 3, 2]]
 
-  farm = farm_in_year(4)
+  farm = played_to_year(4)
   expect farm.dogs().map(dog => farm.standing_of(dog)) == [:retired, :in_work, :in_work, :pup]
 }
 
 test "a dog who's retired or unborn can't be sent, and an older dog can't run the pup's trial" {
   (year, age) = each((1, 1), (2, 2), (4, 3), (4, -1))
-  var farm = farm_in_year(year)
+  var farm = played_to_year(year)
   farm.set_out(:paddock, Set.of(Ewe.all[..2]), age: age)
   farm.skip_to_trial()
   farm.set_out(:trial, Set.of(Ewe.all), age: 1)
@@ -89,11 +56,12 @@ test "a dog who's retired or unborn can't be sent, and an older dog can't run th
 }
 
 test "a practice takes the month, and changes only the dog who ran it and the records with her" {
-  before = farm_in_year(4)
+  before = played_to_year(4)
   age = each(0..3)
   var farm = copy before
   farm.set_out(:paddock, Set.of([Ewe.clover, Ewe.duchess]), age: age)
   play_to_the_end(edit farm)
+  farm.close_outing()
   expect farm.month == :may
   for i, dog in farm.dogs() {
     has_run = dog.year == 4 - age
@@ -119,7 +87,7 @@ test "a dog who's never sent has two winters, and then retires as she is" {
 test "from year 2 the trial leads to the Open, for the older dogs in work and no others" {
   year = each(2, 3, 4)
   offered = [year - 1, year - 2].filter(older => older >= 1)
-  var farm = farm_in_year(year)
+  var farm = played_to_year(year)
   farm.set_out(:open, Set.of(Ewe.all), age: 1)
   farm.pass_open()
   end_trial(edit farm)
@@ -135,7 +103,7 @@ test "from year 2 the trial leads to the Open, for the older dogs in work and no
 }
 
 test "once a dog is sent, the Open can't be passed or given to another, and it ends the year" {
-  var farm = farm_in_year(3)
+  var farm = played_to_year(3)
   end_trial(edit farm)
   farm.set_out(:open, Set.of(Ewe.all), age: 1)
   farm.pass_open()
@@ -143,7 +111,7 @@ test "once a dog is sent, the Open can't be passed or given to another, and it e
   farm.note_progress(Outing { ..outing_of(farm), age: 2 })
   expect farm.run()?.scene.dog.year == 2
 
-  call_home(edit farm)
+  give_up(edit farm)
   farm.set_out(:open, Set.of(Ewe.all), age: 2)
   farm.pass_open()
   expect farm.year() == 4 and farm.outing is none
@@ -151,12 +119,11 @@ test "once a dog is sent, the Open can't be passed or given to another, and it e
 }
 
 test "a dog who retires after her last Open keeps what it taught her, and has no more winters" {
-  var farm =
-    farm_of([1, 2, 3].map(year => dog_of_year(year, training: Training { ..schooled, nerve: 60 })))
+  var farm = farm_of(dogs_up_to(3, training: Training { ..schooled, nerve: 60 }))
   end_trial(edit farm)
   farm.set_out(:open, Set.of(Ewe.all), age: 2)
-  farm.note_progress(Outing { ..outing_of(farm), ticks: 100_000 })
-  ran = copy farm.run()?.scene.dog else panic("she isn't out")
+  play_to_the_end(edit farm)
+  ran = run_of(farm).scene.dog
   farm.close_outing()
   expect ran.training.nerve != 60 and farm.careers[0].dog == ran
   expect farm.careers.map(career => career.dog.training.balance) == [90, 70, 70]
@@ -168,7 +135,7 @@ type Step = keep | skip | practice(age: u8) | trial | enter(age: u8) | stop | cl
 test "whatever is pressed or reloaded, each dog has her two winters, and a year one Open at most" (
   steps: List<Step>,
 ) {
-  var farm = farm_of([1, 2].map(year => dog_of_year(year, training: schooled)))
+  var farm = farm_of(dogs_up_to(2, training: schooled))
   if each(false, true) { end_trial(edit farm) }
   for step in steps {
     match step {
@@ -177,9 +144,7 @@ test "whatever is pressed or reloaded, each dog has her two winters, and a year 
       :practice(age) => farm.set_out(:paddock, Set.of(Ewe.all[..2]), age: age % 4)
       :trial => end_trial(edit farm)
       :enter(age) => farm.set_out(:open, Set.of(Ewe.all), age: age % 4)
-      :stop => if farm.outing is some(outing) {
-        farm.note_progress(Outing { ..outing, is_called_home: true })
-      }
+      :stop => if farm.outing is not none { call_home(edit farm) }
       :close => farm.close_outing()
       :pass => farm.pass_open()
       :reload => farm = json.decode<Farm>(json.encode(farm))
@@ -193,7 +158,7 @@ test "whatever is pressed or reloaded, each dog has her two winters, and a year 
 }
 
 test "a plan that doesn't suit the month is refused" {
-  var farm = farm_with_pup()
+  var farm = farm_with_moss()
   farm.set_out(:paddock, Set.of(Ewe.all[..each(0, 1, 5)]))
   farm.set_out(:trial, Set.of(Ewe.all))
   farm.skip_to_trial()
@@ -203,38 +168,30 @@ test "a plan that doesn't suit the month is refused" {
 }
 
 test "an outing can't be closed early, wound back or closed twice" {
-  var farm = farm_with_pup()
-  farm.set_out(:paddock, Set.of(Ewe.all[..2]))
-  outing = farm.outing else panic("she isn't out")
-  farm.note_progress(Outing { ..outing, ticks: 50 })
-  farm.note_progress(Outing { ..outing, ticks: 20 })
+  var farm = sent(farm_with_moss(), :paddock, Ewe.all[..2])
+  play_to(edit farm, 50)
+  play_to(edit farm, 20)
   farm.close_outing()
   expect farm.outing?.ticks == 50
 
   play_to_the_end(edit farm)
   farm.close_outing()
+  farm.close_outing()
   expect farm.month == :may
 }
 
-fn outing_of(farm: Farm) -> Outing { farm.outing else panic("she isn't out") }
-
-fn losses_to(ewe: Ewe, farm: Farm) -> Int {
-  (farm.run() else panic("she isn't out")).scene.flock.record(ewe, 1).stood_firm
-}
+fn losses_to(ewe: Ewe, farm: Farm) -> Int { run_of(farm).scene.flock.record(ewe, 1).stood_firm }
 
 // Half a minute into her first practice, Moss has had one whistle and has backed down from Duchess.
 fn farm_after_a_loss() -> Farm {
-  var farm = farm_with_pup()
-  farm.set_out(:paddock, Set.of([Ewe.clover, Ewe.duchess]))
-  calls: List<Call> = [Call { tick: 30, whistle: :left }]
-  farm.note_progress(Outing { ..outing_of(farm), calls, ticks: 900 })
+  var farm = sent(farm_with_moss(), :paddock, [:clover, :duchess])
+  play_to(edit farm, 900, calls: [Call { tick: 30, whistle: :left }])
   farm
 }
 
 test "a lost standoff can't be wiped out by swapping the ewe for another" {
-  var farm = farm_with_pup()
-  farm.set_out(:paddock, Set.of([Ewe.clover, Ewe.duchess]))
-  farm.note_progress(Outing { ..outing_of(farm), ticks: 900 })
+  var farm = sent(farm_with_moss(), :paddock, [:clover, :duchess])
+  play_to(edit farm, 900)
   expect losses_to(:duchess, farm) == 1
   farm.note_progress(Outing { ..outing_of(farm), ewes: Set.of([Ewe.clover, Ewe.button]) })
   expect losses_to(:duchess, farm) == 1
@@ -276,12 +233,11 @@ fn false_start(edit farm: Farm) {
 }
 
 test "a false start leaves the farm as it was before she was sent, until fifteen seconds have run" {
-  before = farm_in_year(3)
+  before = played_to_year(3)
   (ticks, is_in_time) = each((0, true), (449, true), (450, false))
   var farm = copy before
   farm.set_out(:fell, Set.of([Ewe.clover, Ewe.button]), age: each(0..3))
-  calls: List<Call> = [Call { tick: 0, whistle: :left }]
-  farm.note_progress(Outing { ..outing_of(farm), calls, ticks })
+  play_to(edit farm, ticks, calls: [Call { tick: 0, whistle: :left }])
   out = copy farm
   false_start(edit farm)
   expect farm == if is_in_time { before } else { out }
@@ -293,16 +249,16 @@ test "no false start takes back a standoff, whether it's under way, won, lost or
   before = farm_of([dog_of_year(1, training: Training { ..schooled, nerve })])
   var farm = copy before
   farm.set_out(:paddock, Set.of([Ewe.clover, Ewe.duchess]))
-  var run = farm.run() else panic("she isn't out")
+  var run = run_of(farm)
   advance_until(edit run, it => it.scene.standoff is not none)
   turned = run.scene.tick
 
   var in_time = copy farm
-  in_time.note_progress(Outing { ..outing_of(farm), ticks: turned - 1 })
+  play_to(edit in_time, turned - 1)
   false_start(edit in_time)
   expect in_time == before
 
-  farm.note_progress(Outing { ..outing_of(farm), ticks: turned })
+  play_to(edit farm, turned)
   false_start(edit farm)
   expect farm.run()?.scene.standoff is not none
 
@@ -314,7 +270,7 @@ test "no false start takes back a standoff, whether it's under way, won, lost or
 }
 
 test "there's no false start once she's called home, or at the trial or the Open" {
-  var farm = farm_in_year(2)
+  var farm = played_to_year(2)
   field = each(Field.paddock, Field.trial, Field.open)
   if field == :trial { farm.skip_to_trial() }
   if field == :open { end_trial(edit farm) }
@@ -327,11 +283,10 @@ test "there's no false start once she's called home, or at the trial or the Open
 }
 
 test "a false start that was meant for another outing leaves this one alone" {
-  var farm = farm_in_year(2)
-  farm.set_out(:paddock, Set.of(Ewe.all[..2]))
+  var farm = sent(played_to_year(2), :paddock, Ewe.all[..2])
   seen = copy outing_of(farm)
   is_next_month = each(true, false)
-  if is_next_month { call_home(edit farm) } else { false_start(edit farm) }
+  if is_next_month { give_up(edit farm) } else { false_start(edit farm) }
   farm.set_out(:paddock, Set.of(Ewe.all[..2]), age: if is_next_month { 0 } else { 1 })
   farm.take_false_start(seen)
   expect farm.outing is not none
@@ -342,64 +297,55 @@ data Attempt { age: u8, field: u8, ewe: u8, whistle: Whistle, seconds: u8, is_re
 test "a summer with any number of false starts ends just like one without" (
   attempts: List<Attempt>,
 ) {
-  var farm = farm_in_year(3), plain = copy farm, practices = 0
+  var farm = played_to_year(3), plain = copy farm, practices = 0
   for attempt in attempts {
     (field, age) = (practice_fields[attempt.field % 4], Int(attempt.age % 3))
     ewes = Set.of([Ewe.clover, Ewe.all[1 + attempt.ewe % 7]])
     farm.set_out(field, ewes, age: age)
-    sent = copy farm.outing else break
+    begun = copy farm.outing else break
     calls: List<Call> = [Call { tick: 0, whistle: attempt.whistle }]
-    played = Outing { ..sent, calls, ticks: 30 * Int(attempt.seconds % 17) }
+    played = Outing { ..begun, calls, ticks: 30 * Int(attempt.seconds % 17) }
     farm.note_progress(played)
     if attempt.is_regretted { false_start(edit farm) }
     if farm.outing is none { continue }
 
-    call_home(edit farm)
+    give_up(edit farm)
     plain.set_out(field, ewes, age: age)
     plain.note_progress(played)
-    call_home(edit plain)
+    give_up(edit plain)
     practices += 1
   }
 
   expect farm == plain and Int(farm.month) == practices <= 6
 }
 
-data Turn { whistle: Whistle, then_ticks: u8 }
-
 test "an outing that's saved and read back is the one that was played" (turns: List<Turn>) {
-  var farm = farm_with_pup()
-  farm.set_out(:orchard, Set.of([Ewe.pansy, Ewe.agnes]))
-  var run = farm.run() else panic("she isn't out")
-  var outing = copy farm.outing else panic("she isn't out")
+  var farm = sent(farm_with_moss(), :orchard, [:pansy, :agnes])
+  var run = run_of(farm)
+  var calls = List<Call>()
   for turn in turns {
-    outing.calls.push(Call { tick: run.scene.tick, whistle: turn.whistle })
+    calls.push(Call { tick: run.scene.tick, whistle: turn.whistle })
     run.whistle(turn.whistle)
-    for _ in 0..turn.then_ticks { run.advance() }
+    advance_by(edit run, turn.then_ticks)
   }
 
-  farm.note_progress(Outing { ..outing, ticks: run.scene.tick })
-  replayed = json.decode<Farm>(json.encode(farm)).run() else panic("she isn't out")
+  play_to(edit farm, run.scene.tick, calls: calls)
+  replayed = run_of(json.decode<Farm>(json.encode(farm)))
   expect replayed.scene.sheep == run.scene.sheep and replayed.scene.dog == run.scene.dog
   expect replayed.scene.events == run.scene.events and replayed.ending == run.ending
 }
 
-// The handler looks up about once a second.
-fn go_out(edit farm: Farm, field: Field, ewes: [Ewe], is_whistling: Bool, age: Int = 0) -> Run {
+// She's sent, the fetch is played out and it's closed. A handler who whistles looks up once a
+// second.
+fn go_out(edit farm: Farm, field: Field, ewes: [Ewe], is_whistling: Bool, age: Int = 0) {
   farm.set_out(field, Set.of(ewes), age: age)
-  var run = farm.run() else panic("she isn't out")
-  var outing = copy farm.outing else panic("she isn't out")
-  while run.ending is none {
-    if is_whistling and run.scene.tick % 30 == 0 and good_whistle(run) is some(whistle) {
-      outing.calls.push(Call { tick: run.scene.tick, whistle })
-      run.whistle(whistle)
-    }
+  play_until(edit farm, has_ended, handler: it => if is_whistling and it.scene.tick % 30 == 0 {
+    good_whistle(it)
+  } else {
+    none
+  })
 
-    run.advance()
-  }
-
-  farm.note_progress(Outing { ..outing, ticks: run.scene.tick })
   farm.close_outing()
-  run
 }
 
 // The four most stubborn ewes over whom she has at least this edge, or else the meekest two.
@@ -416,10 +362,10 @@ fn after_season(seed: Seed, index: Int, least_edge: Int, is_whistling: Bool) -> 
   var farm = Farm(seed)
   farm.keep_pup(index)
   for field in sensible_fields {
-    _ = go_out(edit farm, field, ewes_for(farm, least_edge), is_whistling)
+    go_out(edit farm, field, ewes_for(farm, least_edge), is_whistling)
   }
 
-  _ = go_out(edit farm, :trial, Ewe.all, is_whistling)
+  go_out(edit farm, :trial, Ewe.all, is_whistling)
   farm
 }
 
@@ -454,11 +400,11 @@ test "a pup who's set on the worst ewes all summer never pens the flock" {
 fn open_after(take farm: Farm, practices: Int) -> (Int, Int?) {
   farm.keep_pup(0)
   for _ in 0..practices {
-    _ = go_out(edit farm, :paddock, ewes_for(farm, -3, age: 1), true, age: 1)
+    go_out(edit farm, :paddock, ewes_for(farm, -3, age: 1), true, age: 1)
   }
 
   end_trial(edit farm)
-  _ = go_out(edit farm, :open, Ewe.all, true, age: 1)
+  go_out(edit farm, :open, Ewe.all, true, age: 1)
   points = farm.opens[0].score
   (points else 0, points.map(it => farm.place_in(:open, 2, it)))
 }

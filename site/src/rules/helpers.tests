@@ -1,36 +1,19 @@
-import json
+// Dogs and fetches for the tests. Whole farms are in farm_helpers.tests.
 import ./dog { Dog, Instincts, Training }
 import ./ewe { Ewe }
-import ./farm { Career, Farm, Month }
 import ./field { Field }
 import ./memory { Flock }
-import ./outing { Outing }
 import ./run { Run }
 import ./scene { Scene }
 import ./standoff { Outcome, Standoff }
 import ./whistle { Whistle }
 
 pub const middling = Instincts { width: 50, eye: 50, rush: 50 }
+pub const patient = Instincts { width: 50, eye: 50, rush: 0 }
+pub const hasty = Instincts { width: 50, eye: 50, rush: 100 }
 
 pub fn pup(instincts: Instincts = middling, training: Training = Training {}) -> Dog {
   Dog { year: 1, name: "Fly", coat: :black, instincts, training }
-}
-
-// Moss is the dog of year 1, Jill of year 2, and so on. Each has an eye of 50 and a rush of 50.
-pub fn dog_of_year(year: Int, training: Training = Training {}) -> Dog {
-  Dog { ..pup(training: training), year, name: ["Moss", "Jill", "Floss", "Wren"][year - 1] }
-}
-
-// The last of these dogs is the pup, and each of the others scored 92 at her trial.
-pub fn farm_of(dogs: [Dog], month: Month = :april, records: Str = "", seed: Int = 7) -> Farm {
-  careers = dogs[..dogs.size - 1].map(dog => Career { dog, score: 92 })
-  json.decode<Farm>(
-    [
-      `{"seed":`, "{seed}", `,"careers":`, json.encode(careers), `,"pup":`,
-      json.encode(dogs.last()),
-      `,"month":`, json.encode(month), `,"flock":{"records":[`, records, "]}}",
-    ].join("")
-  )
 }
 
 pub const schooled = Training { nerve: 100, balance: 90, steadiness: 90, range: 90 }
@@ -55,6 +38,9 @@ pub fn advance_by(edit run: Run, ticks: Int) {
   for _ in 0..ticks { run.advance() }
 }
 
+// A whistle and the wait that follows it, for tests that generate a handler.
+pub data Turn { whistle: Whistle, then_ticks: u8 }
+
 // A whole standoff, a tick at a time.
 pub fn play_out(dog: Dog, edge: Int, is_told_to_lie: Bool = false) -> Outcome {
   var standoff = Standoff { ewe: :mabel, edge }
@@ -72,14 +58,4 @@ pub fn good_whistle(run: Run) -> Whistle? {
 
   off = (try run.scene.sight()).off_balance
   if off.abs() < 0.4 or off.abs() > 2.0 { none } else if off > 0.0 { :left } else { :right }
-}
-
-// The last of these dogs has just been retired from her trial.
-pub fn farm_at_open(dogs: [Dog], records: Str = "", seed: Int = 7) -> Farm {
-  var farm = farm_of(dogs, month: :october, records: records, seed: seed)
-  farm.set_out(:trial, Set.of(Ewe.all))
-  outing = farm.outing else panic("she isn't out")
-  farm.note_progress(Outing { ..outing, is_called_home: true })
-  farm.close_outing()
-  farm
 }

@@ -1,5 +1,5 @@
-import ./dog { Instincts, Training }
-import ./helpers { pup }
+import ./dog { Training }
+import ./helpers { hasty, pup }
 import ./vector { at }
 
 // She's walking up on Mabel from just the right spot.
@@ -52,10 +52,9 @@ test "she looks back only beyond the range that she's used to" {
 }
 
 test "even the hottest head shows that she's about to rush before she does" {
-  hasty = pup(Instincts { width: 50, eye: 50, rush: 100 })
-  expect times_chosen(:itch, hasty, behind_mabel) > 30
-  expect times_chosen(:rush, hasty, behind_mabel) == 0
-  expect times_chosen(:rush, hasty, Situation { ..behind_mabel, last_move: :itch }) == 1_000
+  expect times_chosen(:itch, pup(hasty), behind_mabel) > 30
+  expect times_chosen(:rush, pup(hasty), behind_mabel) == 0
+  expect times_chosen(:rush, pup(hasty), Situation { ..behind_mabel, last_move: :itch }) == 1_000
 }
 
 test "the better her balance, the less she misjudges where to stand" (seed: u16) {

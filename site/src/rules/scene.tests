@@ -1,9 +1,7 @@
 import ./dog { Instincts, Level }
-import ./helpers { advance_by, advance_until, left_alone, pup, start }
+import ./helpers { Turn, advance_by, advance_until, left_alone, patient, pup, start }
 import ./memory { Record }
 import ./run { Run }
-
-const patient = Instincts { width: 50, eye: 50, rush: 0 }
 
 fn facing(ewe: Ewe) -> Run {
   var run = start(:paddock, pup(patient), [ewe])
@@ -127,8 +125,6 @@ test "a ewe doesn't argue with a dog who has far outgrown her" {
   run = left_alone(start(:paddock, pup(training: Training { nerve: 60 }), [:clover, :button]))
   expect run.scene.verdicts().is_empty()
 }
-
-data Turn { whistle: Whistle, then_ticks: u8 }
 
 test "however she's whistled, each ewe's record is the tally of her standoffs, and nobody escapes" (
   field: Field,

@@ -1,8 +1,5 @@
 import ./dog { Instincts }
-import ./helpers { play_out, pup }
-
-const patient = Instincts { width: 50, eye: 50, rush: 0 }
-const hasty = Instincts { width: 50, eye: 50, rush: 100 }
+import ./helpers { hasty, patient, play_out, pup }
 
 test "the stronger will wins" {
   expect play_out(pup(patient), 1) == :ewe_gave_way

@@ -1,7 +1,7 @@
 import ./dog { Instincts, Level, Training }
 import ./ewe { Ewe }
 import ./field { Field, practice_fields }
-import ./helpers { advance_by, advance_until, left_alone, pup, start }
+import ./helpers { Turn, advance_by, advance_until, left_alone, pup, start }
 import ./run { Run }
 
 fn off_balance(run: Run) -> F64 { run.scene.sight()?.off_balance else 0.0 }
@@ -108,8 +108,6 @@ test "one whistle at the start of the trial doesn't steer her once she's out of 
   advance_by(edit run, 7)
   expect run.scene.runner.move == habit
 }
-
-data Turn { whistle: Whistle, then_ticks: u8 }
 
 test "whatever she heard on her way out, beyond earshot her outrun is on her favored side" (
   turns: List<Turn>,
