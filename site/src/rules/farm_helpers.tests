@@ -130,3 +130,5 @@ pub fn played_to_year(year: Int) -> Farm {
 
   farm
 }
+
+pub fn years_on_offer(farm: Farm) -> List<Int> { farm.dogs_on_offer().map(dog => dog.year) }

@@ -1,3 +1,4 @@
+import ./farm_helpers { farm_with_moss, play_to_the_end }
 import ./helpers { pup }
 
 test "moving a stubborn ewe builds more nerve than moving a meek one" {
@@ -22,4 +23,15 @@ test "a later win ends the dog's wariness, but doesn't undo all that the ewe lea
   flock.remember_giving_way(:mabel, edit dog)
   expect flock.record(:mabel, 1) == Record { gave_way: 1, stood_firm: 1, defiance: 39 }
   expect dog.wary_of.is_empty()
+}
+
+test "a ewe who defied the mother meets the daughter afresh" {
+  var farm = farm_with_moss()
+  farm.skip_to_trial()
+  farm.set_out(:trial, Set.of(Ewe.all))
+  play_to_the_end(edit farm)
+  farm.close_outing()
+  farm.keep_pup(0)
+  expect farm.flock.record(:duchess, 1).defiance > 79
+  expect farm.flock.record(:duchess, 2) == Record { defiance: 79 }
 }
