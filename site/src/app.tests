@@ -1,13 +1,20 @@
 import json
-import test_tabs { BrowserTab, TestColor, becomes_true, css, open_tab, role, wait }
-import ./browsing { book_row, open_farm, saved_farm }
+import test_tabs { BrowserTab, TestColor, becomes_true, css, role, wait }
+import ./browsing {
+  book_row, gauges, miss_save, new_tab, open_farm, press, reload_with, rgb_at, saved_farm,
+  saved_run, today, white,
+}
 import ./paint/camera { whole_field }
-import ./rules/dog { Instincts, Training }
+import ./rules/dog { Dog, Instincts, Level, Training }
 import ./rules/ewe { Ewe }
-import ./rules/farm { Farm }
+import ./rules/farm_helpers {
+  Memory, farm_of, farm_with_moss, hard_eyed_moss, has_ended, outing_of, play_to, play_to_the_end,
+  play_until, run_of, sent,
+}
 import ./rules/field { Field }
-import ./rules/helpers { advance_until, good_whistle, left_alone, schooled }
-import ./rules/outing { Call, Outing }
+import ./rules/helpers { good_whistle, schooled }
+import ./rules/memory { Record }
+import ./rules/outing { Call }
 import ./rules/run { Run }
 import ./rules/vector { Vector, at }
 import ./rules/whistle { Whistle }
@@ -25,20 +32,13 @@ test "the litter shows each pup's own instincts" {
   expect tab.is_visible("Keep Tess")
 }
 
-// Moss has a hard eye, which adds 16 to her nerve of 15. So she meets a ewe with 31.
-fn farm_with_moss() -> Farm {
-  var farm = Farm(7)
-  farm.keep_pup(1)
-  farm
-}
-
 test "the pup that's kept is the one that was picked, and she's still there after a reload" {
   tab = open_farm(Farm(7))
   tab.click("Moss")
   tab.click("Keep Moss")
   tab.reload()
   expect tab.is_visible("April practice") and tab.is_visible("Send Moss")
-  expect tab.texts(css(".skills b")) == ["15", "10", "10", "10"]
+  expect gauges(tab) == ["15", "10", "10", "10"]
 }
 
 test "each ewe is sized up against the pup" {
@@ -53,7 +53,7 @@ test "practice takes two to four sheep" {
   tab = open_farm(farm_with_moss())
   tab.click("Clover")
   expect tab.is_disabled("Send Moss")
-  for name in ["Button", "Pansy", "Mabel"] { tab.click(name) }
+  press(tab, ["Button", "Pansy", "Mabel"])
   expect tab.is_enabled("Send Moss") and tab.is_disabled("Duchess")
   tab.click("Pansy")
   expect tab.is_enabled("Duchess")
@@ -64,17 +64,17 @@ test "skipping to the trial asks first" {
   tab = open_farm(farm_with_moss())
   tab.click("Skip to the trial")
   tab.click("Cancel")
-  expect tab.texts(css(".calendar [aria-current=true]")) == ["Apr"]
+  expect today(tab) == ["Apr"]
   tab.click("Skip to the trial")
   tab.click("Go to the trial")
-  expect tab.texts(css(".calendar [aria-current=true]")) == ["Trial"]
+  expect today(tab) == ["Trial"]
   expect tab.is_visible("The autumn trial") and tab.is_enabled("Send Moss")
 }
 
 fn send_moss(field: Str, ewes: [Text]) -> BrowserTab {
   tab = open_farm(farm_with_moss())
   tab.click(field)
-  for name in ewes { tab.click(name) }
+  press(tab, ewes)
   tab.click("Send Moss")
   tab.click("Away you go")
   tab
@@ -83,8 +83,7 @@ fn send_moss(field: Str, ewes: [Text]) -> BrowserTab {
 // Plays as an attentive handler would, looking up once a second.
 fn handle_to_the_end(tab: BrowserTab) {
   while tab.count(css(".whistles")) == 1 {
-    run = saved_farm(tab).run() else panic("she isn't out")
-    if good_whistle(run) is some(whistle) { tab.click(whistle.label) }
+    if good_whistle(saved_run(tab)) is some(whistle) { tab.click(whistle.label) }
     wait(1s)
   }
 }
@@ -101,7 +100,7 @@ test "a practice is played to the end, and what she learned is carried into May"
 
   tab.double_click("On to May")
   expect tab.is_visible("May practice") and tab.is_disabled("Send Moss")
-  expect tab.texts(css(".skills b")) == ["27", "30", "10", "10"]
+  expect gauges(tab) == ["27", "30", "10", "10"]
   expect tab.texts(css(".ewe small"))[..3] == ["No standoffs yet", "Won 1, lost 0", "Won 1, lost 0"]
 }
 
@@ -174,8 +173,7 @@ test "when a second tab takes over the outing, the first stops and follows it" {
   set_time_limit(120s)
   first = send_moss("Paddock", ["Clover", "Button"])
   wait(2s)
-  second = open_tab("/")
-  second.set_frame_rate(5)
+  second = new_tab()
   second.click("Carry on")
   second.press("down")
   wait(3s)
@@ -184,24 +182,21 @@ test "when a second tab takes over the outing, the first stops and follows it" {
   // Taking it back keeps the whistle that was given in the other tab.
   first.click("Carry on")
   first.press("left")
-  calls = saved_farm(first).outing?.calls else panic("she isn't out")
-  expect calls.map(call => call.whistle.label) == ["Lie down", "Left"]
+  expect outing_of(saved_farm(first)).calls.map(call => call.whistle.label) == ["Lie down", "Left"]
 
   second.click("Call her home")
   second.click("On to May")
   expect first.is_visible("May practice") and saved_farm(first).month == :may
 }
 
-fn out_with_duchess(calls: List<Call>, ticks: Int) -> Farm {
-  var farm = farm_with_moss()
-  farm.set_out(:paddock, Set.of([Ewe.clover, Ewe.duchess]))
-  outing = farm.outing else panic("she isn't out")
-  farm.note_progress(Outing { ..outing, calls, ticks })
+fn out_with_duchess(ticks: Int, calls: List<Call> = []) -> Farm {
+  var farm = sent(farm_with_moss(), :paddock, [:clover, :duchess])
+  play_to(edit farm, ticks, calls: calls)
   farm
 }
 
 test "a standoff is saved on the tick that it's lost, and not at the next whole second" {
-  tab = open_farm(out_with_duchess([], 279))
+  tab = open_farm(out_with_duchess(279))
   tab.click("Carry on")
   wait(500ms)
   expect saved_farm(tab).outing?.ticks == 281
@@ -209,11 +204,10 @@ test "a standoff is saved on the tick that it's lost, and not at the next whole 
   expect tab.has_text(css(".verdicts"), "Moss backed down from Duchess.")
 }
 
-// A tab that the browser has frozen doesn't hear what the others save.
 test "a tab that missed another's whistles can't save over them, and catches up" {
-  tab = open_farm(out_with_duchess([], 0))
-  ahead = out_with_duchess([Call { tick: 5, whistle: :right }], 10)
-  tab.store(:local, "farm", json.encode(ahead), is_heard: false)
+  tab = open_farm(out_with_duchess(0))
+  ahead = out_with_duchess(10, calls: [Call { tick: 5, whistle: :right }])
+  miss_save(tab, ahead)
   tab.click("Away you go")
   wait(3s)
   expect saved_farm(tab).outing == ahead.outing and tab.is_visible("Paused")
@@ -221,22 +215,23 @@ test "a tab that missed another's whistles can't save over them, and catches up"
 
 // Its first tick brings a save, which is refused, and five more are due in the same frame.
 test "a tab that catches up in the middle of a frame plays no further" {
-  tab = open_farm(out_with_duchess([], 29))
-  ahead = out_with_duchess([Call { tick: 5, whistle: :right }], 28)
-  tab.store(:local, "farm", json.encode(ahead), is_heard: false)
+  tab = open_farm(out_with_duchess(29))
+  ahead = out_with_duchess(28, calls: [Call { tick: 5, whistle: :right }])
+  miss_save(tab, ahead)
   tab.click("Carry on")
   wait(1s)
   expect saved_farm(tab).outing == ahead.outing and tab.is_visible("Paused")
 }
 
 test "a tab that missed a whole month doesn't play last month's outing into this one" {
-  var farm = out_with_duchess([], 100_000)
+  var farm = out_with_duchess(0)
+  play_to_the_end(edit farm)
 
   // Duchess turns on tick 809 and a second is up on tick 810, so the first frame saves twice.
-  tab = open_farm(out_with_duchess([], 807))
+  tab = open_farm(out_with_duchess(807))
   farm.close_outing()
   farm.set_out(:orchard, Set.of([Ewe.pansy, Ewe.mabel]))
-  tab.store(:local, "farm", json.encode(farm), is_heard: false)
+  miss_save(tab, farm)
   tab.click("Carry on")
   wait(1s)
   expect saved_farm(tab).outing == farm.outing and tab.is_visible("May practice")
@@ -257,26 +252,20 @@ test "the far end of the fell is shaded blue, and the ground near the handler is
 }
 
 // The morning of the trial, for a Moss who has had all the training there is.
-fn schooled_farm() -> Farm {
-  var farm = farm_with_moss()
-  farm.skip_to_trial()
-  green = json.encode(Training {})
-  json.decode<Farm>(json.encode(farm)
-    .replace(green, json.encode(Training { ..schooled, nerve: 80 })))
+fn schooled_farm(nerve: Level = 80, records: [Memory] = [], seed: Int = 7) -> Farm {
+  moss = Dog { ..hard_eyed_moss(), training: Training { ..schooled, nerve } }
+  farm_of([moss], month: :october, records: records, seed: seed)
 }
 
-// Plays all but the last moments of the trial off the page, which is far quicker.
-fn open_near_the_end_of_trial() -> BrowserTab {
-  var farm = schooled_farm()
-  farm.set_out(:trial, Set.of(Ewe.all))
-  outing = farm.outing else panic("she isn't out")
-  ticks = left_alone(farm.run() else panic("she isn't out")).scene.tick
-  farm.note_progress(Outing { ..outing, ticks: ticks - 1 })
-  open_farm(farm)
+// She has run her trial in silence, and its last tick is still to come.
+fn last_tick_of_trial() -> Farm {
+  var farm = sent(schooled_farm(), :trial)
+  play_until(edit farm, has_ended, ticks_early: 1)
+  farm
 }
 
 test "the trial isn't over until the last sheep is in, and then it's judged" {
-  tab = open_near_the_end_of_trial()
+  tab = open_farm(last_tick_of_trial())
 
   // The last two go in side by side.
   expect tab.is_visible("6 of 8 penned") and tab.count(css(".rosette")) == 0
@@ -350,7 +339,7 @@ test "retiring from the trial asks first, and scores nothing" {
 }
 
 test "the flock book keeps the mother's standoffs apart from her daughter's" {
-  tab = open_near_the_end_of_trial()
+  tab = open_farm(last_tick_of_trial())
   tab.click("Flock book")
   expect book_row(tab, :duchess) == ["1", "0", "0", "74"]
   tab.click("Close")
@@ -367,36 +356,22 @@ test "the flock book keeps the mother's standoffs apart from her daughter's" {
   expect tab.has_text(role(:dialog), "Moss came 1st in year 1, with 95 points.")
 }
 
-// Plays the outing off the page. She's called off the first standoff that she can be, and then kept
-// lying down through any other. It's saved as it stands once the condition is met.
-fn call_her_off_once(edit farm: Farm, condition: fn(Run) -> Bool) {
-  var run = farm.run() else panic("she isn't out")
-  var outing = copy farm.outing else panic("she isn't out")
-  while not condition(run) {
-    if run.ending is not none { panic("the fetch ended first") }
-    if run.can_hear() and run.scene.standoff?.age == 30 {
-      whistle: Whistle = if run.scene.count_of(:called_off) == 0 { :left } else { :lie_down }
-      outing.calls.push(Call { tick: run.scene.tick, whistle })
-      run.whistle(whistle)
-    }
-
-    run.advance()
-  }
-
-  farm.note_progress(Outing { ..outing, ticks: run.scene.tick })
+// Calls her off the first standoff that she can be, and lies her down in any other.
+fn calling_off_once(run: Run) -> Whistle? {
+  if not run.can_hear() or run.scene.standoff?.age != 30 { return none }
+  if run.scene.count_of(:called_off) == 0 { :left } else { :lie_down }
 }
 
 fn called_off_mabel() -> Farm {
-  var farm = farm_with_moss()
-  farm.set_out(:paddock, Set.of([Ewe.clover, Ewe.mabel]))
-  call_her_off_once(edit farm, it => it.scene.count_of(:called_off) == 1)
+  var farm = sent(farm_with_moss(), :paddock, [:clover, :mabel])
+  play_until(edit farm, it => it.scene.count_of(:called_off) == 1, handler: calling_off_once)
   farm
 }
 
 test "a standoff that's called off is written in that ewe's record with that dog" {
   tab = open_farm(called_off_mabel())
   expect tab.texts(css(".verdicts li")) == ["Moss was called off Mabel in time."]
-  for step in ["Call her home", "On to May"] { tab.click(step) }
+  press(tab, ["Call her home", "On to May"])
   expect tab.texts(css(".ewe small"))[3] == "Won 0, lost 0, called off 1"
   tab.reload()
   expect tab.texts(css(".ewe small"))[2..4] == ["No standoffs yet", "Won 0, lost 0, called off 1"]
@@ -405,8 +380,8 @@ test "a standoff that's called off is written in that ewe's record with that dog
     == ["Ewe", "Gave way", "Stood firm", "Called off", "Defiance"]
   expect book_row(tab, :mabel) == ["0", "0", "1", "36"]
 
-  for step in ["Close", "Skip to the trial", "Go to the trial", "Send Moss"] { tab.click(step) }
-  for step in ["Retire from the trial", "Retire", "Raise a pup of Moss's"] { tab.click(step) }
+  press(tab, ["Close", "Skip to the trial", "Go to the trial", "Send Moss"])
+  press(tab, ["Retire from the trial", "Retire", "Raise a pup of Moss's"])
   tab.click("Keep Jill")
   expect tab.texts(css(".ewe small"))[3] == "No standoffs yet"
 }
@@ -414,8 +389,8 @@ test "a standoff that's called off is written in that ewe's record with that dog
 // Each line of a card's tally is about 16 pixels high.
 test "a ewe's card keeps each count on one line with its words, on any screen" {
   (width, height) = each((320, 568), (360, 640), (1280, 800))
-  record = `"records":[[["mabel",1],{"gave_way":12,"stood_firm":10,"called_off":11,"defiance":36}]]`
-  tab = open_farm(json.decode<Farm>(json.encode(farm_with_moss()).replace(`"records":[]`, record)))
+  record = Record { gave_way: 12, stood_firm: 10, called_off: 11, defiance: 36 }
+  tab = open_farm(farm_of([hard_eyed_moss()], records: [Memory { ewe: :mabel, year: 1, record }]))
   tab.resize(width, height)
   expect tab.texts(css(".ewe .count")) == ["Won 12,", "lost 10,", "called off 11"]
   card = tab.bounding_box("Mabel")
@@ -425,15 +400,10 @@ test "a ewe's card keeps each count on one line with its words, on any screen" {
 }
 
 // With this luck, and a defiance that's near her nerve, Clover turns on her within earshot.
-fn called_off_at_trial(nerve: Int, defiance: Int) -> Farm {
-  var farm = json.decode<Farm>(
-    json.encode(schooled_farm())
-      .replace(`"seed":7`, `"seed":1`)
-      .replace(`"nerve":80`, "\"nerve\":{nerve}")
-      .replace(`"records":[]`, "\"records\":[[[\"clover\",1],\{\"defiance\":{defiance}}]]")
-  )
-  farm.set_out(:trial, Set.of(Ewe.all))
-  call_her_off_once(edit farm, it => it.ending is not none)
+fn called_off_at_trial(nerve: Level, defiance: Level) -> Farm {
+  clover = Memory { ewe: :clover, year: 1, record: Record { defiance } }
+  var farm = sent(schooled_farm(nerve: nerve, records: [clover], seed: 1), :trial)
+  play_until(edit farm, has_ended, handler: calling_off_once)
   farm
 }
 
@@ -474,10 +444,9 @@ const save_without_calls_off = [
 
 test "a farm that was saved before calls off were counted opens with all that it had, and none" {
   tab = open_farm(Farm(7))
-  tab.store(:local, "farm", save_without_calls_off)
-  tab.reload()
+  reload_with(tab, save_without_calls_off)
   expect tab.is_visible("July practice") and tab.is_visible("Send Jill")
-  expect tab.texts(css(".skills b")) == ["19", "50", "48", "10"]
+  expect gauges(tab) == ["19", "50", "48", "10"]
   expect tab.texts(css(".ewe small"))[2] == "Won 2, lost 1"
   tab.click("Flock book")
   expect book_row(tab, :pansy) == ["2", "1", "0", "24"]
@@ -544,7 +513,7 @@ test "turning the sound off lasts past a reload" {
 
 test "a risky plan gets a warning, which goes when the plan changes" {
   tab = open_farm(farm_with_moss())
-  for name in ["Pansy", "Mabel", "Tarn"] { tab.click(name) }
+  press(tab, ["Pansy", "Mabel", "Tarn"])
   expect tab.texts(css(".caution"))
     == ["Mabel may turn on her out of earshot, where you can't help."]
   tab.click("Paddock")
@@ -552,13 +521,11 @@ test "a risky plan gets a warning, which goes when the plan changes" {
 }
 
 test "a hothead's cards and her plan allow for her temper" {
-  born = farm_with_moss().pup?.instincts else panic("there's no pup")
   hothead = Instincts { width: 50, eye: 50, rush: 90 }
-  saved = json.encode(farm_with_moss()).replace(json.encode(born), json.encode(hothead))
-  tab = open_farm(json.decode<Farm>(saved))
+  tab = open_farm(farm_of([Dog { ..hard_eyed_moss(), instincts: hothead }]))
   expect tab.texts(css(".odds"))[..3] == ["An easy win", "Needs your help", "Needs your help"]
 
-  for name in ["Clover", "Button"] { tab.click(name) }
+  press(tab, ["Clover", "Button"])
   expect tab.count(css(".caution")) == 0
   for field in ["Orchard", "Tarn", "High fell"] {
     tab.click(field)
@@ -569,22 +536,22 @@ test "a hothead's cards and her plan allow for her temper" {
 
 test "the first practice waits for the player, and the second doesn't" {
   tab = open_farm(farm_with_moss())
-  for step in ["Clover", "Button", "Send Moss"] { tab.click(step) }
+  press(tab, ["Clover", "Button", "Send Moss"])
   wait(2s)
   expect tab.is_visible("Before she goes") and tab.texts(role(:timer)) == ["1:15"]
-  for step in ["Call her home", "On to May", "Clover", "Button", "Send Moss"] { tab.click(step) }
+  press(tab, ["Call her home", "On to May", "Clover", "Button", "Send Moss"])
   wait(2500ms)
   expect not tab.is_visible("Before she goes") and tab.texts(role(:timer)) == ["1:13"]
 }
 
 test "a double click doesn't also press the button that appears under it" {
-  tab = open_near_the_end_of_trial()
+  tab = open_farm(last_tick_of_trial())
   tab.click("Carry on")
   wait(1s)
   tab.double_click("Raise a pup of Moss's")
   expect tab.is_visible("Choose your pup")
 
-  for step in ["Keep Jill", "Clover", "Button", "Send Jill"] { tab.click(step) }
+  press(tab, ["Keep Jill", "Clover", "Button", "Send Jill"])
   tab.double_click("Call her home")
   expect tab.is_visible("Stopped early")
 }
@@ -615,12 +582,8 @@ test "holding P down pauses once, however long it's held" {
 
 // Plays on from three ticks before the condition is first met, in an outing with no whistles.
 fn open_just_before(field: Field, condition: fn(Run) -> Bool) -> BrowserTab {
-  var farm = farm_with_moss()
-  farm.set_out(field, Set.of([Ewe.clover, Ewe.duchess]))
-  var run = farm.run() else panic("she isn't out")
-  advance_until(edit run, condition)
-  outing = farm.outing else panic("she isn't out")
-  farm.note_progress(Outing { ..outing, ticks: run.scene.tick - 3 })
+  var farm = sent(farm_with_moss(), field, [:clover, :duchess])
+  play_until(edit farm, condition, ticks_early: 3)
   tab = open_farm(farm)
   tab.click("Carry on")
   tab
@@ -662,9 +625,9 @@ test "the bars of a standoff show each side's own will" {
 test "the game goes on when the browser has no room to save it" {
   tab = open_farm(farm_with_moss())
   tab.set_storage_full(true)
-  for step in ["Clover", "Button", "Send Moss", "Away you go"] { tab.click(step) }
+  press(tab, ["Clover", "Button", "Send Moss", "Away you go"])
   wait(2s)
-  for step in ["Call her home", "On to May"] { tab.click(step) }
+  press(tab, ["Call her home", "On to May"])
   expect tab.is_visible("May practice")
 }
 
@@ -685,8 +648,7 @@ test "the warning that a save has failed covers nothing that's needed in play, o
 
 test "a save that breaks the rules starts a new farm" {
   tab = open_farm(farm_with_moss())
-  tab.store(:local, "farm", json.encode(farm_with_moss()).replace(`"year":1`, `"year":5`))
-  tab.reload()
+  reload_with(tab, json.encode(farm_with_moss()).replace(`"year":1`, `"year":5`))
   expect tab.is_visible("Choose your pup")
 }
 
@@ -697,8 +659,7 @@ test "a player whose save can't be read is told so, before anything replaces it"
     each(good.first_bytes(40), good.replace(`"year":1`, `"year":5`), good.replace("april", "march"))
   tab = open_farm(Farm(7))
   expect not tab.is_visible(warning)
-  tab.store(:local, "farm", damaged)
-  tab.reload()
+  reload_with(tab, damaged)
   expect tab.is_visible(warning) and tab.stored(:local, "farm") == some(damaged)
 
   tab.click("Keep Fly")
@@ -711,10 +672,8 @@ test "clicking about at random never breaks the page" {
 }
 
 test "a ewe who's picked is painted just where the outing will find her" {
-  var farm = farm_with_moss()
-  tab = open_farm(farm)
-  farm.set_out(:paddock, Set.of([Ewe.clover, Ewe.bramble]))
-  bramble = (farm.run() else panic("she isn't out")).scene.sheep[1].position
+  tab = open_farm(farm_with_moss())
+  bramble = run_of(sent(farm_with_moss(), :paddock, [:clover, :bramble])).scene.sheep[1].position
   box = tab.bounding_box(css(".field"))
   point = whole_field(:paddock).fit(at(box.width, box.height)).on_screen(bramble, height: 1.4)
 
@@ -728,10 +687,10 @@ test "a ewe who's picked is painted just where the outing will find her" {
 }
 
 test "the map of a finished fetch has a green dot where she won a standoff" {
-  tab = open_near_the_end_of_trial()
+  tab = open_farm(last_tick_of_trial())
   tab.click("Carry on")
   wait(7s)
-  events = saved_farm(tab).run()?.scene.events else panic("she isn't out")
+  events = saved_run(tab).scene.events
   won = events.first_where(event => event.what is :settled(_)) else panic("she moved Duchess")
   box = tab.bounding_box(css(".field"))
   point = whole_field(:trial).fit(at(box.width, box.height)).on_screen(won.place)
@@ -744,21 +703,17 @@ test "the map of a finished fetch has a green dot where she won a standoff" {
 fn color_on_map(tab: BrowserTab, place: Vector) -> (Int, Int, Int) {
   right = tab.bounding_box(css(".field")).width - 16.0
   scale = 110.0 / 122.0
-  color = tab.color_at(css(".field"), right + (place.x - 50.0) * scale, 22.0 + place.y * scale)
-  (color.r, color.g, color.b)
+  rgb_at(tab, at(right + (place.x - 50.0) * scale, 22.0 + place.y * scale))
 }
 
 test "the corner map shows the dog, each ewe and the edge of earshot where they are" {
-  var farm = farm_with_moss()
-  farm.set_out(:fell, Set.of([Ewe.clover, Ewe.button]))
-  outing = farm.outing else panic("she isn't out")
-  farm.note_progress(Outing { ..outing, ticks: each(0, 210) })
-  scene = (farm.run() else panic("she isn't out")).scene
+  var farm = sent(farm_with_moss(), :fell, [:clover, :button])
+  play_to(edit farm, each(0, 210))
+  scene = run_of(farm).scene
   tab = open_farm(farm)
   wait(1s)
 
   black = (26, 25, 30)
-  white = (255, 255, 255)
   expect color_on_map(tab, scene.runner.position) == black
   for sheep in scene.sheep { expect color_on_map(tab, sheep.position) == white }
 

@@ -1,8 +1,11 @@
 // What the page's tests share.
 import json
-import test_tabs { BrowserTab, css, open_blank_tab, role }
+import test_tabs { BrowserTab, css, open_blank_tab, open_tab, role }
 import ./rules/ewe { Ewe }
 import ./rules/farm { Farm }
+import ./rules/farm_helpers { run_of }
+import ./rules/run { Run }
+import ./rules/vector { Vector }
 
 // Opens the page on a saved farm. Frames are few, since each one has to be painted.
 pub fn open_farm(farm: Farm) -> BrowserTab { open_in(open_blank_tab(), farm) }
@@ -15,15 +18,59 @@ pub fn open_on_phone(farm: Farm, width: Int, height: Int) -> BrowserTab {
 }
 
 fn open_in(tab: BrowserTab, farm: Farm) -> BrowserTab {
-  tab.store(:local, "farm", json.encode(farm))
+  hear_save(tab, farm)
   tab.set_frame_rate(5)
   tab.visit("/")
   tab
 }
 
+// Another tab of the same browser.
+pub fn new_tab() -> BrowserTab {
+  tab = open_tab("/")
+  tab.set_frame_rate(5)
+  tab
+}
+
+// Another tab saves this farm.
+pub fn hear_save(tab: BrowserTab, farm: Farm) { tab.store(:local, "farm", json.encode(farm)) }
+
+// Another tab saves this farm, and this one doesn't hear of it, as if the browser had frozen it.
+pub fn miss_save(tab: BrowserTab, farm: Farm) {
+  tab.store(:local, "farm", json.encode(farm), is_heard: false)
+}
+
+pub fn reload_with(tab: BrowserTab, save: Str) {
+  tab.store(:local, "farm", save)
+  tab.reload()
+}
+
 pub fn saved_farm(tab: BrowserTab) -> Farm {
   json.decode<Farm>(tab.stored(:local, "farm") else panic("nothing is saved"))
 }
+
+pub fn saved_run(tab: BrowserTab) -> Run { run_of(saved_farm(tab)) }
+
+pub fn press(tab: BrowserTab, labels: [Text]) {
+  for label in labels { tab.click(label) }
+}
+
+pub fn retire_from_trial(tab: BrowserTab, pup: Str) {
+  press(tab, [
+    "Skip to the trial",
+    "Go to the trial",
+    "Send {pup}",
+    "Retire from the trial",
+    "Retire",
+  ])
+}
+
+// Where the calendar says that the year stands.
+pub fn today(tab: BrowserTab) -> List<Text> { tab.texts(css(".calendar [aria-current=true]")) }
+
+// Nerve, balance, steadiness and range.
+pub fn gauges(tab: BrowserTab) -> List<Text> { tab.texts(css(".skills b")) }
+
+pub fn dogs_on_offer(tab: BrowserTab) -> List<Text> { tab.texts(css(".kennel button")) }
 
 // Gave way, stood firm, called off and defiance, for one ewe.
 pub fn book_row(tab: BrowserTab, ewe: Ewe) -> List<Text> {
@@ -39,8 +86,10 @@ pub fn career_in_book(tab: BrowserTab, name: Str) -> List<Text> {
   lines
 }
 
-pub fn retire_from_trial(tab: BrowserTab, pup: Str) {
-  for step in ["Skip to the trial", "Go to the trial"] { tab.click(step) }
-  tab.click("Send {pup}")
-  for step in ["Retire from the trial", "Retire"] { tab.click(step) }
+pub const white = (255, 255, 255)
+
+// The color of a point on the field's canvas.
+pub fn rgb_at(tab: BrowserTab, point: Vector) -> (Int, Int, Int) {
+  color = tab.color_at(css(".field"), point.x, point.y)
+  (color.r, color.g, color.b)
 }

@@ -1,23 +1,24 @@
 // The page's "False start" button.
-import json
-import test_tabs { BrowserTab, becomes_true, css, open_tab, role, wait }
-import ./browsing { open_farm, saved_farm }
+import test_tabs { BrowserTab, becomes_true, css, role, wait }
+import ./browsing { gauges, miss_save, new_tab, open_farm, press, saved_farm, saved_run }
 import ./rules/dog { Training }
 import ./rules/ewe { Ewe }
 import ./rules/farm { Farm, Month }
-import ./rules/farm_helpers { dog_of_year, farm_at_open, farm_of }
-import ./rules/outing { Outing }
-import ./rules/run { Run }
+import ./rules/farm_helpers { call_home, dog_of_year, farm_at_open, farm_of, play_to, sent }
 
 with test_tabs
 
-const moss = dog_of_year(1, training: Training { nerve: 76, balance: 63, range: 79, lean: 44 })
+const seasoned_moss =
+  dog_of_year(1, training: Training { nerve: 76, balance: 63, range: 79, lean: 44 })
 
-fn moss_and_jill(month: Month = :may) -> Farm { farm_of([moss, dog_of_year(2)], month: month) }
+// Year 2, with Jill as the pup.
+fn farm_with_seasoned_moss(month: Month = :may) -> Farm {
+  farm_of([seasoned_moss, dog_of_year(2)], month: month)
+}
 
 fn send(tab: BrowserTab, dog: Str, field: Str) {
   if tab.count(css(".kennel")) == 1 { tab.click(dog) }
-  for step in [field, "Clover", "Button"] { tab.click(step) }
+  press(tab, [field, "Clover", "Button"])
   tab.click("Send {dog}")
 }
 
@@ -27,10 +28,6 @@ fn plan_shown(tab: BrowserTab) -> List<Text> {
     + tab.texts(css("aside > footer .primary"))
     + tab.texts(css(".fields [aria-pressed=true], .ewe[aria-pressed=true] strong"))
 }
-
-fn gauges(tab: BrowserTab) -> List<Text> { tab.texts(css(".skills b")) }
-
-fn saved_run(tab: BrowserTab) -> Run { saved_farm(tab).run() else panic("she isn't out") }
 
 test "a false start out of earshot gives back the month and the plan, and takes back her range" {
   before = farm_of([dog_of_year(1)])
@@ -49,19 +46,19 @@ test "a false start out of earshot gives back the month and the plan, and takes 
 }
 
 test "after a false start another dog can have the month, even the last one" {
-  tab = open_farm(moss_and_jill(month: :september))
+  tab = open_farm(farm_with_seasoned_moss(month: :september))
   send(tab, "Jill", "High fell")
   wait(3s)
-  for step in ["False start", "Moss", "Paddock", "Send Moss"] { tab.click(step) }
+  press(tab, ["False start", "Moss", "Paddock", "Send Moss"])
   expect tab.is_visible("September practice") and tab.has_text(css(".dog-card h3"), "Moss")
   expect tab.texts(role(:timer)) == ["1:15"]
-  for step in ["Call her home", "On to October"] { tab.click(step) }
+  press(tab, ["Call her home", "On to October"])
   expect tab.is_visible("The autumn trial") and saved_farm(tab).pup == some(dog_of_year(2))
 }
 
 test "eleven false starts teach her nothing, and the ewes start in the same places each time" {
   set_time_limit(120s)
-  tab = open_farm(moss_and_jill())
+  tab = open_farm(farm_with_seasoned_moss())
   send(tab, "Moss", "Paddock")
   sheep = saved_run(tab).scene.sheep
   for _ in 0..11 {
@@ -69,14 +66,14 @@ test "eleven false starts teach her nothing, and the ewes start in the same plac
     tab.click("Left")
     expect saved_run(tab).scene.dog.training.lean == 42
     tab.click("False start")
-    expect saved_farm(tab) == moss_and_jill() and gauges(tab) == ["76", "63", "10", "79"]
+    expect saved_farm(tab) == farm_with_seasoned_moss() and gauges(tab) == ["76", "63", "10", "79"]
     tab.click("Send Moss")
   }
 }
 
 test "a pause doesn't use up the offer, and a reload forgets neither it nor the plan" {
   set_time_limit(120s)
-  tab = open_farm(moss_and_jill())
+  tab = open_farm(farm_with_seasoned_moss())
   send(tab, "Moss", "High fell")
   expect tab.texts(role(:timer)) == ["2:10"]
   expect becomes_true(15s, () => tab.texts(role(:timer)) == ["1:56"])
@@ -103,7 +100,7 @@ test "once fifteen seconds have run there's no false start, and the practice cou
 
 test "the offer ends when a ewe turns on her, and a reload doesn't bring it back" {
   tab = open_farm(farm_of([dog_of_year(1)], month: :may))
-  for step in ["Clover", "Duchess", "Send Moss"] { tab.click(step) }
+  press(tab, ["Clover", "Duchess", "Send Moss"])
   expect tab.is_visible("False start")
   expect becomes_true(14s, () => not tab.is_visible("False start"))
   expect tab.count(css(".contest")) == 1
@@ -126,8 +123,8 @@ test "a practice that has ended can't be made a false start" {
 
 test "the trial and the Open have no false start" {
   (farm, dog, contest) = each(
-    (moss_and_jill(month: :october), "Jill", "trial"),
-    (farm_at_open([moss, dog_of_year(2)]), "Moss", "Open"),
+    (farm_with_seasoned_moss(month: :october), "Jill", "trial"),
+    (farm_at_open([seasoned_moss, dog_of_year(2)]), "Moss", "Open"),
   )
   tab = open_farm(farm)
   tab.click("Send {dog}")
@@ -137,12 +134,11 @@ test "the trial and the Open have no false start" {
 
 test "a false start in one tab shows the plan in both, and neither brings the outing back" {
   set_time_limit(120s)
-  first = open_farm(moss_and_jill())
+  first = open_farm(farm_with_seasoned_moss())
   send(first, "Moss", "Orchard")
   wait(2s)
   first.click("Pause")
-  second = open_tab("/")
-  second.set_frame_rate(5)
+  second = new_tab()
 
   // The other tab may also be the one that's playing.
   (pressed, other) = each((first, second), (second, first))
@@ -155,24 +151,21 @@ test "a false start in one tab shows the plan in both, and neither brings the ou
 
   for tab in [first, second] {
     tab.reload()
-    expect tab.count(role(:timer)) == 0 and saved_farm(tab) == moss_and_jill()
+    expect tab.count(role(:timer)) == 0 and saved_farm(tab) == farm_with_seasoned_moss()
   }
 }
 
-// Moss has just been sent, as far as a tab that the browser then freezes will know.
 fn moss_on_the_fell() -> Farm {
-  var farm = moss_and_jill()
-  farm.set_out(:fell, Set.of([Ewe.clover, Ewe.button]), age: 1)
-  farm
+  sent(farm_with_seasoned_moss(), :fell, [:clover, :button], age: 1)
 }
 
 test "a tab that missed a false start doesn't bring the outing back by playing on" {
   tab = open_farm(moss_on_the_fell())
-  tab.store(:local, "farm", json.encode(moss_and_jill()), is_heard: false)
+  miss_save(tab, farm_with_seasoned_moss())
   tab.click("Away you go")
   wait(2s)
   expect plan_shown(tab) == ["May practice", "Send Moss", "High fell", "Clover", "Button"]
-  expect saved_farm(tab) == moss_and_jill()
+  expect saved_farm(tab) == farm_with_seasoned_moss()
 }
 
 type Missed = fifteen_seconds | calling_home | closing | next_outing
@@ -181,20 +174,13 @@ test "a tab that missed the end of the offer can't take a false start, and catch
   missed = each(Missed.all)
   var ahead = moss_on_the_fell()
   tab = open_farm(ahead)
-  outing = ahead.outing else panic("she isn't out")
-  ahead.note_progress(
-    if missed == :fifteen_seconds {
-      Outing { ..outing, ticks: 450 }
-    } else {
-      Outing { ..outing, is_called_home: true }
-    }
-  )
+  if missed == :fifteen_seconds { play_to(edit ahead, 450) } else { call_home(edit ahead) }
   if missed is :closing | :next_outing { ahead.close_outing() }
   if missed == :next_outing {
     ahead.set_out(:fell, Set.of([Ewe.clover, Ewe.button]), age: 1)
   }
 
-  tab.store(:local, "farm", json.encode(ahead), is_heard: false)
+  miss_save(tab, ahead)
 
   tab.click("False start")
   expect saved_farm(tab) == ahead
@@ -210,7 +196,7 @@ test "the button fits any screen, the others stay put when it goes, and no late 
   set_time_limit(120s)
   (width, height) = each((320, 568), (360, 640), (667, 375), (1280, 800))
   var farm = moss_on_the_fell()
-  farm.note_progress(Outing { ..(farm.outing else panic("she isn't out")), ticks: 440 })
+  play_to(edit farm, 440)
   tab = open_farm(farm)
   tab.resize(width, height)
   buttons = css("aside > footer button")
@@ -239,7 +225,7 @@ test "the button fits any screen, the others stay put when it goes, and no late 
 }
 
 test "the keys still whistle when the button goes while it has the focus" {
-  tab = open_farm(moss_and_jill())
+  tab = open_farm(farm_with_seasoned_moss())
   send(tab, "Moss", "Paddock")
   tab.focus("False start")
   expect becomes_true(16s, () => not tab.is_visible("False start"))
@@ -248,8 +234,8 @@ test "the keys still whistle when the button goes while it has the focus" {
 }
 
 test "though the button is where Send was, a double click on either doesn't press the other" {
-  tab = open_farm(moss_and_jill())
-  for name in ["Clover", "Button"] { tab.click(name) }
+  tab = open_farm(farm_with_seasoned_moss())
+  press(tab, ["Clover", "Button"])
   tab.double_click("Send Jill")
   wait(1s)
   tab.double_click("False start")

@@ -2,18 +2,15 @@
 import test_tabs { BrowserTab, css }
 import ./browsing { open_farm }
 import ./rules/dog { Training }
-import ./rules/ewe { Ewe }
-import ./rules/farm_helpers { dog_of_year, farm_of }
-import ./rules/outing { Outing }
+import ./rules/farm_helpers { dogs_up_to, farm_of, play_to_the_end, sent }
 
 with test_tabs
 
 const flawless = Training { nerve: 100, balance: 100, steadiness: 100, range: 100 }
 
 fn after_silent_trial(training: Training) -> BrowserTab {
-  var farm = farm_of([dog_of_year(1, training: training)], month: :october)
-  farm.set_out(:trial, Set.of(Ewe.all))
-  farm.note_progress(Outing { ..(farm.outing else panic("she isn't out")), ticks: 100_000 })
+  var farm = sent(farm_of(dogs_up_to(1, training: training), month: :october), :trial)
+  play_to_the_end(edit farm)
   open_farm(farm)
 }
 

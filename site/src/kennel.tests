@@ -1,21 +1,21 @@
 // The page, once the farm has more than one dog.
-import json
-import test_tabs { BrowserTab, becomes_true, css, role, wait }
-import ./browsing { book_row, career_in_book, open_farm, retire_from_trial, saved_farm }
+import test_tabs { becomes_true, css, role, wait }
+import ./browsing {
+  book_row, career_in_book, dogs_on_offer, gauges, miss_save, open_farm, press, reload_with,
+  retire_from_trial, saved_farm,
+}
 import ./paint/camera { whole_field }
 import ./rules/dog { Dog, Training }
 import ./rules/ewe { Ewe }
 import ./rules/farm { Farm }
-import ./rules/farm_helpers { Memory, dog_of_year, farm_of }
+import ./rules/farm_helpers { Memory, dog_of_year, dogs_up_to, farm_of, sent }
 import ./rules/memory { Record }
 import ./rules/vector { at }
 
 with test_tabs
 
-fn dogs_on_offer(tab: BrowserTab) -> List<Text> { tab.texts(css(".kennel button")) }
-
-// April of year 2. Moss has beaten Thistle twice.
-fn moss_and_jill() -> Farm {
+// April of year 2, with Jill as the pup. Moss has beaten Thistle twice.
+fn farm_where_thistle_gave_way() -> Farm {
   moss = dog_of_year(1, training: Training { nerve: 60, balance: 70, steadiness: 70, range: 50 })
   thistle = Memory { ewe: :thistle, year: 1, record: Record { gave_way: 2, defiance: 37 } }
   farm_of([moss, dog_of_year(2)], records: [thistle])
@@ -24,22 +24,22 @@ fn moss_and_jill() -> Farm {
 test "in year 1 there's no choice of dog, and at the pup's trial there's none either" {
   expect dogs_on_offer(open_farm(farm_of([dog_of_year(1)]))).is_empty()
 
-  tab = open_farm(moss_and_jill())
+  tab = open_farm(farm_where_thistle_gave_way())
   expect dogs_on_offer(tab) == ["Jill the pup", "Moss age 1"]
-  for step in ["Moss", "Skip to the trial", "Go to the trial"] { tab.click(step) }
+  press(tab, ["Moss", "Skip to the trial", "Go to the trial"])
   expect dogs_on_offer(tab).is_empty() and tab.is_visible("Send Jill")
 }
 
 test "the gauges, the cards and the warnings are the chosen dog's" {
-  tab = open_farm(moss_and_jill())
+  tab = open_farm(farm_where_thistle_gave_way())
   tab.click("Thistle")
-  expect tab.texts(css(".skills b")) == ["15", "10", "10", "10"]
+  expect gauges(tab) == ["15", "10", "10", "10"]
   expect tab.texts(css(".odds"))[4] == "Too much for her"
   expect tab.texts(css(".ewe small"))[4] == "No standoffs yet"
   expect tab.texts(css(".caution")) == ["Thistle is likely to see her off, and will remember it."]
 
   tab.click("Moss")
-  expect tab.texts(css(".skills b")) == ["60", "70", "70", "50"]
+  expect gauges(tab) == ["60", "70", "70", "50"]
   expect tab.texts(css(".odds"))[4] == "Won't argue"
   expect tab.texts(css(".ewe small"))[4] == "Won 2, lost 0"
   expect tab.texts(css(".caution"))
@@ -47,7 +47,7 @@ test "the gauges, the cards and the warnings are the chosen dog's" {
 }
 
 test "late in the summer, an older dog's warning is about the Open" {
-  tab = open_farm(farm_of([dog_of_year(1), dog_of_year(2)], month: :july))
+  tab = open_farm(farm_of(dogs_up_to(2), month: :july))
   expect tab.has_text(css(".caution"), "The trial is near")
   tab.click("Moss")
   expect tab.has_text(css(".caution"), "The Open is near")
@@ -67,8 +67,8 @@ test "the dog who waits in the field is the chosen one" {
 
 test "an older dog's practice is hers through a reload, and teaches the pup nothing" {
   set_time_limit(120s)
-  tab = open_farm(moss_and_jill())
-  for step in ["Moss", "Clover", "Agnes", "Send Moss"] { tab.click(step) }
+  tab = open_farm(farm_where_thistle_gave_way())
+  press(tab, ["Moss", "Clover", "Agnes", "Send Moss"])
   wait(2s)
   tab.reload()
   expect tab.is_visible("Paused") and tab.has_text(css(".dog-card h3"), "Moss")
@@ -78,9 +78,9 @@ test "an older dog's practice is hers through a reload, and teaches the pup noth
 
   tab.click("On to May")
   expect tab.is_visible("May practice") and tab.is_visible("Send Jill")
-  expect tab.texts(css(".skills b")) == ["15", "10", "10", "10"]
+  expect gauges(tab) == ["15", "10", "10", "10"]
   tab.click("Moss")
-  expect tab.texts(css(".skills b"))[0] == "65"
+  expect gauges(tab)[0] == "65"
   tab.click("Flock book")
   expect book_row(tab, :agnes) == ["0", "0", "0", "58"]
   tab.click(role(:tab, "Moss"))
@@ -107,10 +107,10 @@ test "winter comes once, whatever is reloaded, and spring shows what it took" {
   expect tab.texts(css(".winter li")) == news
 
   tab.click("Moss")
-  expect tab.texts(css(".skills b")) == ["76", "63", "10", "79"]
+  expect gauges(tab) == ["76", "63", "10", "79"]
   moss = saved_farm(tab).careers[0].dog
   expect moss.training.lean == 44 and moss.wary_of == Set.of([Ewe.duchess])
-  for step in ["Clover", "Button", "Send Moss", "Call her home", "On to May"] { tab.click(step) }
+  press(tab, ["Clover", "Button", "Send Moss", "Call her home", "On to May"])
   expect tab.count(css(".winter")) == 0
 }
 
@@ -119,13 +119,13 @@ test "a tab that missed the end of the year doesn't bring a second winter" {
   retire_from_trial(tab, "Moss")
   var ahead = saved_farm(tab)
   ahead.close_outing()
-  tab.store(:local, "farm", json.encode(ahead), is_heard: false)
+  miss_save(tab, ahead)
   tab.click("Raise a pup of Moss's")
   expect tab.is_visible("Choose your pup") and saved_farm(tab).careers[0].dog.training.range == 79
 }
 
 test "an older farm that was saved in spring has had no winter, and shows none" {
-  tab = open_farm(moss_and_jill())
+  tab = open_farm(farm_where_thistle_gave_way())
   expect tab.is_visible("April practice") and tab.count(css(".winter")) == 0
 }
 
@@ -150,17 +150,16 @@ const save_without_kennel = [
 
 test "a farm from before the kennel opens in the pup's outing, with its last two dogs in work" {
   tab = open_farm(Farm(7))
-  tab.store(:local, "farm", save_without_kennel)
-  tab.reload()
+  reload_with(tab, save_without_kennel)
   expect tab.is_visible("June practice") and tab.texts(role(:timer)) == ["1:05"]
   expect tab.has_text(css(".dog-card h3"), "Wren")
-  for step in ["Call her home", "On to July"] { tab.click(step) }
+  press(tab, ["Call her home", "On to July"])
 
   expect dogs_on_offer(tab) == ["Wren the pup", "Nan age 1", "Jill age 2"]
   tab.click("Nan")
-  expect tab.texts(css(".skills b")) == ["73", "88", "64", "90"]
+  expect gauges(tab) == ["73", "88", "64", "90"]
   tab.click("Jill")
-  expect tab.texts(css(".skills b")) == ["41", "50", "48", "77"]
+  expect gauges(tab) == ["41", "50", "48", "77"]
   expect tab.texts(css(".ewe small"))[5] == "Won 0, lost 2"
 
   expect ["Moss", "Jill", "Nan", "Wren"].map(name => career_in_book(tab, name)) == [
@@ -176,11 +175,10 @@ test "a farm from before the kennel opens in the pup's outing, with its last two
 }
 
 test "if two tabs each send a dog, the first who was sent keeps the outing" {
-  tab = open_farm(moss_and_jill())
-  var ahead = moss_and_jill()
-  ahead.set_out(:paddock, Set.of(Ewe.all[..2]), age: 1)
-  tab.store(:local, "farm", json.encode(ahead), is_heard: false)
-  for step in ["Clover", "Button", "Send Jill"] { tab.click(step) }
+  tab = open_farm(farm_where_thistle_gave_way())
+  ahead = sent(farm_where_thistle_gave_way(), :paddock, Ewe.all[..2], age: 1)
+  miss_save(tab, ahead)
+  press(tab, ["Clover", "Button", "Send Jill"])
   wait(2s)
   expect saved_farm(tab).outing?.age == 1 and tab.has_text(css(".dog-card h3"), "Moss")
 }

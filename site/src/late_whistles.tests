@@ -1,36 +1,31 @@
 // Whistles that come just after a fetch has ended by itself.
-import json
 import test_tabs { BoundingBox, BrowserTab, becomes_true, css, wait }
-import ./browsing { open_on_phone, saved_farm }
+import ./browsing { dogs_on_offer, miss_save, open_on_phone, saved_farm }
 import ./rules/dog { Training }
 import ./rules/ewe { Ewe }
 import ./rules/farm { Farm }
-import ./rules/farm_helpers { dog_of_year, farm_of }
-import ./rules/helpers { left_alone, schooled }
-import ./rules/outing { Outing }
+import ./rules/farm_helpers {
+  dog_of_year, dogs_up_to, farm_of, has_ended, play_to_the_end, play_until, sent,
+}
+import ./rules/helpers { schooled }
 
 with test_tabs
 
-// The outing is played in silence, off the page, until a third of a second before it ends.
+// The outing is played in silence until a third of a second before it ends.
 fn near_the_end(take farm: Farm) -> Farm {
-  ticks = left_alone(farm.run() else panic("she isn't out")).scene.tick
-  farm.note_progress(Outing { ..(farm.outing else panic("she isn't out")), ticks: ticks - 10 })
+  play_until(edit farm, has_ended, ticks_early: 10)
   farm
 }
 
 fn end_of_trial(year: Int) -> Farm {
-  dogs = List.filled_by(year, i => dog_of_year(i + 1, training: schooled))
-  var farm = farm_of(dogs, month: :october)
-  farm.set_out(:trial, Set.of(Ewe.all))
-  near_the_end(farm)
+  near_the_end(sent(farm_of(dogs_up_to(year, training: schooled), month: :october), :trial))
 }
 
 // An untrained pup runs out of time with these ewes.
 fn end_of_practice(is_complete: Bool) -> Farm {
   training = if is_complete { schooled } else { Training {} }
-  var farm = farm_of([dog_of_year(1, training: training)], month: :may)
-  farm.set_out(:paddock, Set.of(Ewe.all[4..]))
-  near_the_end(farm)
+  farm = farm_of([dog_of_year(1, training: training)], month: :may)
+  near_the_end(sent(farm, :paddock, Ewe.all[4..]))
 }
 
 fn wait_for_the_end(tab: BrowserTab) {
@@ -63,7 +58,7 @@ test "late whistles leave the judge's card up, and send no dog to the Open" {
   whistle_too_late(tab)
   expect tab.is_visible("That'll do, Floss") and tab.count(css(".marks dd")) == 5
   tab.tap("On to the Open")
-  expect tab.texts(css(".kennel button")) == ["Jill age 1", "Moss age 2"]
+  expect dogs_on_offer(tab) == ["Jill age 1", "Moss age 2"]
   expect tab.texts(css("aside > footer button")) == ["Pass the Open", "Send Jill"]
 }
 
@@ -117,9 +112,9 @@ test "a key that was pressing a whistle's button doesn't close the debrief for t
 test "a tab that finds that its fetch was over long ago keeps no pup for a late whistle" {
   var ahead = end_of_trial(1)
   tab = open_on_phone(ahead, 667, 331)
-  ahead.note_progress(Outing { ..(ahead.outing else panic("she isn't out")), ticks: 100_000 })
+  play_to_the_end(edit ahead)
   ahead.close_outing()
-  tab.store(:local, "farm", json.encode(ahead), is_heard: false)
+  miss_save(tab, ahead)
   whistle_too_late(tab)
   expect tab.is_visible("Choose your pup") and saved_farm(tab) == ahead
 }

@@ -1,44 +1,45 @@
 // The page at the Open.
-import json
-import test_tabs { BrowserTab, css, role, wait }
-import ./browsing { book_row, career_in_book, open_farm, retire_from_trial, saved_farm }
+import test_tabs { css, role, wait }
+import ./browsing {
+  book_row, career_in_book, dogs_on_offer, gauges, miss_save, open_farm, press, retire_from_trial,
+  rgb_at, saved_farm, saved_run, today, white,
+}
 import ./rules/dog { Training }
 import ./rules/ewe { Ewe }
 import ./rules/farm { Farm }
-import ./rules/farm_helpers { Memory, dog_of_year, farm_at_open, farm_of }
-import ./rules/helpers { advance_until, good_whistle, schooled }
+import ./rules/farm_helpers {
+  Memory, dog_of_year, dogs_up_to, farm_at_open, farm_of, has_ended, play_until, run_of, sent,
+}
+import ./rules/helpers { good_whistle, schooled }
 import ./rules/memory { Record }
-import ./rules/outing { Call, Outing }
 import ./rules/run { Run }
-import ./rules/vector { Vector, at }
+import ./rules/vector { at }
 import ./rules/whistle { Whistle }
 
 with test_tabs
 
-fn today(tab: BrowserTab) -> List<Text> { tab.texts(css(".calendar [aria-current=true]")) }
-
 test "year 1 has no Open in its calendar, and year 2 has" {
-  (dogs, last) = each((1, "Trial"), (2, "Open"))
-  tab = open_farm(farm_of([dog_of_year(1), dog_of_year(2)][..dogs]))
+  (year, last) = each((1, "Trial"), (2, "Open"))
+  tab = open_farm(farm_of(dogs_up_to(year)))
   expect tab.texts(css(".calendar li")).last() == last
 }
 
 test "the Open follows a trial that was given up, and belongs to the dog who's sent" {
-  tab = open_farm(farm_of([1, 2, 3].map(year => dog_of_year(year, training: schooled))))
+  tab = open_farm(farm_of(dogs_up_to(3, training: schooled)))
   retire_from_trial(tab, "Floss")
   tab.click("On to the Open")
   tab.reload()
   expect tab.is_visible("The Open") and today(tab) == ["Open"]
-  expect tab.texts(css(".kennel button")) == ["Jill age 1", "Moss age 2"]
+  expect dogs_on_offer(tab) == ["Jill age 1", "Moss age 2"]
 
   tab.click("Send Jill")
   expect tab.texts(role(:timer)) == ["5:00"] and not tab.screen().contains("teach")
   wait(1s)
   tab.reload()
   expect tab.has_text(css(".dog-card h3"), "Jill") and tab.count(css(".kennel")) == 0
-  for step in ["Retire from the Open", "Cancel"] { tab.click(step) }
+  press(tab, ["Retire from the Open", "Cancel"])
   expect tab.is_visible("Paused")
-  for step in ["Retire from the Open", "Retire"] { tab.click(step) }
+  press(tab, ["Retire from the Open", "Retire"])
   tab.reload()
   expect tab.texts(css(".placings .ours")) == ["–", "Jill", "Your farm", "None"]
 
@@ -59,18 +60,18 @@ test "passing the Open asks first, and a dog who's never sent retires after her 
   moss = Training { nerve: 76, balance: 63, steadiness: 10, range: 79, lean: 44 }
   records = [Memory { ewe: :duchess, year: 1, record: Record { stood_firm: 1, defiance: 87 } }]
   tab = open_farm(farm_at_open([dog_of_year(1, training: moss), dog_of_year(2)], records: records))
-  for step in ["Pass the Open", "Cancel"] { tab.click(step) }
+  press(tab, ["Pass the Open", "Cancel"])
   expect tab.is_visible("Send Moss")
-  for step in ["Pass the Open", "Pass"] { tab.click(step) }
+  press(tab, ["Pass the Open", "Pass"])
   expect tab.has_text(css("aside"), "Jill has had three pups")
   expect tab.texts(css(".winter li"))[1] == "Moss lost 20 balance, 0 steadiness and 20 range."
-  for step in ["Keep Floss", "Moss"] { tab.click(step) }
+  press(tab, ["Keep Floss", "Moss"])
   expect tab.count(css(".kennel button")) == 3
-  expect tab.texts(css(".skills b")) == ["76", "43", "10", "59"]
+  expect gauges(tab) == ["76", "43", "10", "59"]
 
   retire_from_trial(tab, "Floss")
-  for step in ["On to the Open", "Pass the Open", "Pass", "Keep Wren"] { tab.click(step) }
-  expect tab.texts(css(".kennel button")) == ["Wren the pup", "Floss age 1", "Jill age 2"]
+  press(tab, ["On to the Open", "Pass the Open", "Pass", "Keep Wren"])
+  expect dogs_on_offer(tab) == ["Wren the pup", "Floss age 1", "Jill age 2"]
   expect saved_farm(tab).careers[0].dog.training == Training { ..moss, balance: 43, range: 59 }
   expect career_in_book(tab, "Moss")
     == ["Moss is retired.", "Moss came 1st in year 1, with 92 points."]
@@ -119,7 +120,7 @@ test "the choice of dog and the odds at the Open fit a phone" {
   tab.resize(width, 640)
   expect tab.count(css(".prospects .odds")) == 16
   for part in ["html", ".sheet", ".prospects"] { expect not tab.overflows_horizontally(css(part)) }
-  for step in ["Pass the Open", "Pass", "Keep Wren"] { tab.click(step) }
+  press(tab, ["Pass the Open", "Pass", "Keep Wren"])
   for part in ["html", ".sheet", ".kennel"] { expect not tab.overflows_horizontally(css(part)) }
 }
 
@@ -127,12 +128,8 @@ test "a tab that missed what another did at the Open can neither undo it nor do 
   tab = open_farm(two_to_choose_from())
   var ahead = two_to_choose_from()
   if each(true, false) { ahead.set_out(:open, Set.of(Ewe.all), age: 2) } else { ahead.pass_open() }
-  tab.store(:local, "farm", json.encode(ahead), is_heard: false)
-  if each(true, false) {
-    tab.click("Send Jill")
-  } else {
-    for step in ["Pass the Open", "Pass"] { tab.click(step) }
-  }
+  miss_save(tab, ahead)
+  if each(true, false) { tab.click("Send Jill") } else { press(tab, ["Pass the Open", "Pass"]) }
 
   farm = saved_farm(tab)
   expect farm.outing?.age == ahead.outing?.age and farm.year() == ahead.year()
@@ -144,14 +141,10 @@ test "clicking about at random from the day of the Open never breaks the page" {
   open_farm(two_to_choose_from()).run_random_steps(40)
 }
 
-// A schooled Moss runs the Open of year 2 in silence, off the page, until the condition is met.
+// A schooled Moss runs the Open of year 2 in silence, until the condition is met.
 fn moss_at_open(condition: fn(Run) -> Bool) -> Farm {
-  var farm = farm_at_open([dog_of_year(1, training: schooled), dog_of_year(2)])
-  farm.set_out(:open, Set.of(Ewe.all), age: 1)
-  var run = farm.run() else panic("she isn't out")
-  advance_until(edit run, condition)
-  outing = farm.outing else panic("she isn't out")
-  farm.note_progress(Outing { ..outing, ticks: run.scene.tick })
+  var farm = sent(farm_at_open([dog_of_year(1, training: schooled), dog_of_year(2)]), :open, age: 1)
+  play_until(edit farm, condition)
   farm
 }
 
@@ -163,8 +156,9 @@ test "with one lot in, the fetch goes on" {
 }
 
 // Calls her off one standoff in time, and off the next too late. Otherwise it's an attentive
-// handler.
+// handler, who looks up once a second.
 fn fumbled_whistle(run: Run) -> Whistle? {
+  if run.scene.tick % 30 != 0 { return none }
   standoff = run.scene.standoff else return good_whistle(run)
   if run.scene.count_of(:called_off) == 0 { return :left }
   if run.scene.count_of(:dog_backed_down) == 0 and standoff.courage < 5_000 { return :left }
@@ -179,20 +173,8 @@ fn moss_against_clover() -> Farm {
   })
 
   moss = dog_of_year(1, training: Training { ..schooled, nerve: 60, range: 100 })
-  var farm = farm_at_open([moss, dog_of_year(2)], records: records, seed: 14)
-  farm.set_out(:open, Set.of(Ewe.all), age: 1)
-  var run = farm.run() else panic("she isn't out")
-  var outing = copy farm.outing else panic("she isn't out")
-  while run.ending is none {
-    if run.scene.tick % 30 == 0 and fumbled_whistle(run) is some(whistle) {
-      outing.calls.push(Call { tick: run.scene.tick, whistle })
-      run.whistle(whistle)
-    }
-
-    run.advance()
-  }
-
-  farm.note_progress(Outing { ..outing, ticks: run.scene.tick })
+  var farm = sent(farm_at_open([moss, dog_of_year(2)], records: records, seed: 14), :open, age: 1)
+  play_until(edit farm, has_ended, handler: fumbled_whistle)
   farm
 }
 
@@ -205,7 +187,7 @@ test "a finished Open is judged, and goes in the flock book beside her own trial
   expect tab.texts(css(".placings tbody td"))[8..16]
     == ["2nd", "Loos", "Yew Tree", "81", "4th", "Moss", "Your farm", "73"]
 
-  ended = saved_farm(tab).run()?.scene.dog.training else panic("she isn't out")
+  ended = saved_run(tab).scene.dog.training
   expect (ended.lean, ended.balance, ended.steadiness) == (50, 90, 90)
 
   tab.click("Raise a pup of Jill's")
@@ -222,9 +204,7 @@ test "a finished Open is judged, and goes in the flock book beside her own trial
   // A second Open is listed after the first, which is as it was.
   tab.click("Keep Floss")
   retire_from_trial(tab, "Floss")
-  for step in ["On to the Open", "Moss", "Send Moss", "Retire from the Open", "Retire"] {
-    tab.click(step)
-  }
+  press(tab, ["On to the Open", "Moss", "Send Moss", "Retire from the Open", "Retire"])
 
   tab.click("Raise a pup of Floss's")
   expect career_in_book(tab, "Moss")[2..] == [
@@ -261,12 +241,6 @@ test "the caption says when she's going back" {
   expect tab.texts(css(".caption")) == ["She goes back for the other lot."]
 }
 
-fn color_at(tab: BrowserTab, point: Vector) -> (Int, Int, Int) {
-  color = tab.color_at(css(".field"), point.x, point.y)
-  (color.r, color.g, color.b)
-}
-
-const white = (255, 255, 255)
 const amber = (255, 176, 48)
 
 test "the corner map has each lot in its own color, in the pen too, on any screen" {
@@ -282,8 +256,8 @@ test "the corner map has each lot in its own color, in the pen too, on any scree
   box = tab.bounding_box(css(".field"))
   scale = (box.height / 6.0).clamp(75.0, 110.0) / 134.0
   gate = at(box.width - 16.0 - 52.0 * scale, if width == 360 { 62.0 } else { 22.0 })
-  for sheep in (farm.run() else panic("she isn't out")).scene.sheep {
-    expect color_at(tab, gate + sheep.position * scale)
+  for sheep in run_of(farm).scene.sheep {
+    expect rgb_at(tab, gate + sheep.position * scale)
       == if sheep.lot == :first { white } else { amber }
   }
 }
@@ -296,5 +270,5 @@ test "while the camera follows the first lot, a tag at its edge points to the se
 
   // The tag is 44 pixels from the right, and 30 above the 135 that the whistles cover.
   box = tab.bounding_box(css(".field"))
-  expect color_at(tab, at(box.width - 44.0, box.height - 165.0 - 9.0)) == amber
+  expect rgb_at(tab, at(box.width - 44.0, box.height - 165.0 - 9.0)) == amber
 }

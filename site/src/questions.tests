@@ -1,29 +1,17 @@
 // Questions that are left open while the farm is played on in another tab.
-import json
-import test_tabs { BrowserTab, css, open_tab, wait }
-import ./browsing { open_farm, retire_from_trial, saved_farm }
+import test_tabs { BrowserTab, css, wait }
+import ./browsing { hear_save, miss_save, new_tab, open_farm, press, retire_from_trial, saved_farm }
 import ./rules/ewe { Ewe }
 import ./rules/farm { Farm }
-import ./rules/farm_helpers { dog_of_year, farm_at_open, farm_of }
+import ./rules/farm_helpers {
+  dog_of_year, dogs_up_to, farm_at_open, farm_of, play_to, play_to_the_end, sent,
+}
 import ./rules/helpers { schooled }
-import ./rules/outing { Outing }
 
 with test_tabs
 
-fn new_tab() -> BrowserTab {
-  tab = open_tab("/")
-  tab.set_frame_rate(5)
-  tab
-}
-
-fn press(tab: BrowserTab, steps: [Text]) {
-  for step in steps { tab.click(step) }
-}
-
-const moss_and_jill = [dog_of_year(1), dog_of_year(2)]
-
 test "a yes to retiring from the trial doesn't retire another dog from the Open" {
-  first = open_farm(farm_of(moss_and_jill, month: :october))
+  first = open_farm(farm_of(dogs_up_to(2), month: :october))
   press(first, ["Send Jill", "Retire from the trial"])
   second = new_tab()
   press(second, ["Retire from the trial", "Retire", "On to the Open", "Send Moss"])
@@ -46,7 +34,7 @@ test "a yes to last September's skip leaves the new pup her summer" {
 }
 
 test "a yes to passing last year's Open leaves this year's to be run" {
-  first = open_farm(farm_at_open(moss_and_jill))
+  first = open_farm(farm_at_open(dogs_up_to(2)))
   first.click("Pass the Open")
   second = new_tab()
   press(second, ["Pass the Open", "Pass", "Keep Floss"])
@@ -58,7 +46,7 @@ test "a yes to passing last year's Open leaves this year's to be run" {
 }
 
 test "a yes to starting over leaves a farm that was started since" {
-  first = open_farm(farm_of(moss_and_jill))
+  first = open_farm(farm_of(dogs_up_to(2)))
   press(first, ["How to play", "Start a new farm"])
   second = new_tab()
   press(second, ["How to play", "Start a new farm", "Start over", "Keep Fly"])
@@ -75,15 +63,13 @@ table Asking | opener: Str             | yes: Str {
 
 // A farm on which this can be asked.
 fn farm_for(asking: Asking, year: Int = 2, seed: Int = 7) -> Farm {
-  dogs = List.filled_by(year, i => dog_of_year(i + 1, training: schooled))
+  dogs = dogs_up_to(year, training: schooled)
   if asking == :pass { return farm_at_open(dogs, seed: seed) }
-  var farm = farm_of(dogs, month: if asking == :retire { :october } else { :may }, seed: seed)
-  farm.set_out(:trial, Set.of(Ewe.all))
-  farm
-}
+  if asking == :retire {
+    return sent(farm_of(dogs, month: :october, seed: seed), :trial)
+  }
 
-fn play_until(edit farm: Farm, ticks: Int) {
-  farm.note_progress(Outing { ..(farm.outing else panic("she isn't out")), ticks })
+  farm_of(dogs, month: :may, seed: seed)
 }
 
 // The month's practice is over, a dog has been sent at the Open, or the trial is complete.
@@ -92,11 +78,11 @@ fn one_step_on(asking: Asking) -> Farm {
   match asking {
     :skip | :start_over => {
       farm.set_out(:paddock, Set.of(Ewe.all[..2]))
-      play_until(edit farm, 100_000)
+      play_to_the_end(edit farm)
       farm.close_outing()
     }
     :pass => farm.set_out(:open, Set.of(Ewe.all), age: 1)
-    :retire => play_until(edit farm, 100_000)
+    :retire => play_to_the_end(edit farm)
   }
 
   farm
@@ -107,7 +93,7 @@ fn say_yes_after(asking: Asking, ahead: Farm) -> BrowserTab {
   tab = open_farm(farm_for(asking))
   if asking == :start_over { tab.click("How to play") }
   tab.click(asking.opener)
-  tab.store(:local, "farm", json.encode(ahead), is_heard: each(true, false))
+  if each(true, false) { hear_save(tab, ahead) } else { miss_save(tab, ahead) }
   tab.click(asking.yes)
   tab
 }
@@ -134,7 +120,7 @@ test "once the farm has moved on, a yes changes nothing, and the tab shows the f
 
 test "a yes still retires from the same trial, from as far as another tab has played it" {
   var ahead = farm_for(:retire)
-  play_until(edit ahead, 300)
+  play_to(edit ahead, 300)
   tab = say_yes_after(:retire, ahead)
   expect tab.is_visible("Stopped early")
   expect saved_farm(tab).outing?.ticks == 300 and saved_farm(tab).outing?.is_called_home == true
@@ -149,7 +135,7 @@ test "a question that's asked in a tab that had already missed the saves is abou
   tab = open_farm(farm_for(:retire))
   tab.click("Away you go")
   ahead = one_step_on(:pass)
-  tab.store(:local, "farm", json.encode(ahead), is_heard: false)
+  miss_save(tab, ahead)
   press(tab, ["Retire from the trial", "Retire"])
   expect_to_show(tab, ahead)
 }
@@ -172,7 +158,7 @@ fn choosing_in(year: Int) -> Farm {
 
 fn results_in(year: Int) -> Farm {
   var farm = farm_for(:retire, year: year)
-  play_until(edit farm, 100_000)
+  play_to_the_end(edit farm)
   farm
 }
 
@@ -183,7 +169,7 @@ test "a tab that missed a year keeps no pup, sends no dog and closes no results 
     (results_in(2), results_in(3)),
   )
   tab = open_farm(shown)
-  tab.store(:local, "farm", json.encode(ahead), is_heard: false)
+  miss_save(tab, ahead)
   tab.click(css("aside > footer .primary"))
   expect_to_show(tab, ahead)
 }

@@ -1,16 +1,12 @@
 // The page on a phone that's held sideways, and on every larger screen.
 import test_tabs { BoundingBox, BrowserTab, css, wait }
-import ./browsing { open_on_phone }
-import ./rules/farm { Farm, Month }
-import ./rules/farm_helpers { dog_of_year, farm_of }
+import ./browsing { open_on_phone, press }
+import ./rules/farm { Farm }
+import ./rules/farm_helpers { dogs_up_to, farm_of }
 
 with test_tabs
 
 const side_buttons = "aside > footer button"
-
-fn farm_in(year: Int, month: Month) -> Farm {
-  farm_of(List.filled_by(year, i => dog_of_year(i + 1)), month: month)
-}
 
 fn is_on_screen(box: BoundingBox, width: Int, height: Int) -> Bool {
   0.0 <= box.x <= F64(width) - box.width and 0.0 <= box.y <= F64(height) - box.height
@@ -26,7 +22,7 @@ fn expect_controls_in_view(tab: BrowserTab, width: Int, height: Int) {
 test "once she's sent, the whistles and the buttons are in view, and stay put when one goes" {
   set_time_limit(120s)
   (width, height) = each((568, 320), (640, 360), (667, 331), (800, 360), (844, 390), (896, 414))
-  tab = open_on_phone(farm_in(each(1, 2), :may), width, height)
+  tab = open_on_phone(farm_of(dogs_up_to(each(1, 2)), month: :may), width, height)
 
   // A test's click would scroll the ewes only as far as the back of the buttons below them.
   for ewe in ["Clover", "Button"] { tab.press_in(ewe, "enter") }
@@ -48,11 +44,11 @@ const heights = [320, 375, 408, 409, 600]
 test "from 568 by 320 up, every control is in view and easy to tap, and hides none of the field" {
   set_time_limit(120s)
   (farm, steps): (Farm, List<Text>) = each(
-    (farm_in(3, :may), ["High fell", "Clover", "Button", "Send Floss"]),
-    (farm_in(3, :october), ["Send Floss"]),
+    (farm_of(dogs_up_to(3), month: :may), ["High fell", "Clover", "Button", "Send Floss"]),
+    (farm_of(dogs_up_to(3), month: :october), ["Send Floss"]),
   )
   tab = open_on_phone(farm, 1280, 800)
-  for step in steps { tab.click(step) }
+  press(tab, steps)
   width = each(widths)
   for height in heights {
     tab.resize(width, height)
@@ -75,7 +71,7 @@ test "from 568 by 320 up, every control is in view and easy to tap, and hides no
 
 test "from 568 by 320 up, nothing between outings is wider than the screen or its panel" {
   set_time_limit(120s)
-  tab = open_on_phone(farm_in(3, :april), 1280, 800)
+  tab = open_on_phone(farm_of(dogs_up_to(3), month: :april), 1280, 800)
   steps: List<List<Text>> = [
     [],
     ["Clover", "Button", "Send Floss", "Call her home"],

@@ -45,13 +45,15 @@ pub fn farm_at_open(dogs: [Dog], records: [Memory] = [], seed: Int = 7) -> Farm 
   farm
 }
 
-// A new farm that has kept the second pup of its litter. This Moss has a hard eye, which adds 16 to
-// her nerve of 15, so she meets a ewe with 31.
+// A new farm that has kept the second pup of its litter, who is also called Moss.
 pub fn farm_with_moss() -> Farm {
   var farm = Farm(7)
   farm.keep_pup(1)
   farm
 }
+
+// That Moss's eye adds 16 to her nerve of 15, so she meets a ewe with 31.
+pub fn hard_eyed_moss() -> Dog { Farm(7).litter().pups[1] }
 
 // The same farm, once the dog of this age has been sent.
 pub fn sent(take farm: Farm, field: Field, ewes: [Ewe] = Ewe.all, age: Int = 0) -> Farm {
