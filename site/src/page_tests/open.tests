@@ -1,20 +1,20 @@
 // The page at the Open.
 import test_tabs { css, role, wait }
+import ../rules/dog { Training }
+import ../rules/ewe { Ewe }
+import ../rules/farm { Farm }
+import ../rules/farm_helpers {
+  Memory, dog_of_year, dogs_up_to, farm_at_open, farm_of, play_until, run_of, sent,
+}
+import ../rules/helpers { schooled }
+import ../rules/memory { Record }
+import ../rules/run { Run }
+import ../rules/vector { at }
 import ./browsing {
   book_row, career_in_book, dogs_on_offer, gauges, miss_save, open_farm, press, retire_from_trial,
-  rgb_at, saved_farm, saved_run, today, white,
+  rgb_at, saved_farm, today, white,
 }
-import ./rules/dog { Training }
-import ./rules/ewe { Ewe }
-import ./rules/farm { Farm }
-import ./rules/farm_helpers {
-  Memory, dog_of_year, dogs_up_to, farm_at_open, farm_of, has_ended, play_until, run_of, sent,
-}
-import ./rules/helpers { good_whistle, schooled }
-import ./rules/memory { Record }
-import ./rules/run { Run }
-import ./rules/vector { at }
-import ./rules/whistle { Whistle }
+import ./farms { moss_against_clover }
 
 with test_tabs
 
@@ -153,64 +153,6 @@ test "with one lot in, the fetch goes on" {
   tab.click("Carry on")
   wait(3s)
   expect tab.is_visible("4 of 8 penned") and tab.count(css(".whistles")) == 1
-}
-
-// Calls her off one standoff in time, and off the next too late. Otherwise it's an attentive
-// handler, who looks up once a second.
-fn fumbled_whistle(run: Run) -> Whistle? {
-  if run.scene.tick % 30 != 0 { return none }
-  standoff = run.scene.standoff else return good_whistle(run)
-  if run.scene.count_of(:called_off) == 0 { return :left }
-  if run.scene.count_of(:dog_backed_down) == 0 and standoff.courage < 5_000 { return :left }
-  none
-}
-
-// Clover is the only ewe who'll argue with this Moss, and with this luck she does it in earshot.
-fn moss_against_clover() -> Farm {
-  records = Ewe.all.map(ewe => {
-    defiance = if ewe == :clover { 68 } else { 0 }
-    Memory { ewe, year: 1, record: Record { defiance } }
-  })
-
-  moss = dog_of_year(1, training: Training { ..schooled, nerve: 60, range: 100 })
-  var farm = sent(farm_at_open([moss, dog_of_year(2)], records: records, seed: 14), :open, age: 1)
-  play_until(edit farm, has_ended, handler: fumbled_whistle)
-  farm
-}
-
-test "a finished Open is judged, and goes in the flock book beside her own trial" {
-  tab = open_farm(moss_against_clover())
-  expect tab.count(css(".verdict-called_off")) == 1
-  expect tab.count(css(".verdict-dog_backed_down")) == 1
-  expect tab.texts(css(".marks dd")) == ["20/20", "13/20", "16/20", "10/20", "14/20"]
-  expect tab.texts(css(".work-on")) == ["Work on her steadiness.", "Work on her nerve."]
-  expect tab.texts(css(".placings tbody td"))[8..16]
-    == ["2nd", "Loos", "Yew Tree", "81", "4th", "Moss", "Your farm", "73"]
-
-  ended = saved_run(tab).scene.dog.training
-  expect (ended.lean, ended.balance, ended.steadiness) == (50, 90, 90)
-
-  tab.click("Raise a pup of Jill's")
-  expect tab.has_text(css("aside"), "Jill has had three pups")
-  tab.reload()
-  expect career_in_book(tab, "Moss") == [
-    "Moss is in work.",
-    "Moss came 1st in year 1, with 92 points.",
-    "In the Open of year 2 she came 4th, with 73 points.",
-  ]
-  expect career_in_book(tab, "Jill")
-    == ["Jill is in work.", "Jill didn't pen the flock at the trial in year 2."]
-
-  // A second Open is listed after the first, which is as it was.
-  tab.click("Keep Floss")
-  retire_from_trial(tab, "Floss")
-  press(tab, ["On to the Open", "Moss", "Send Moss", "Retire from the Open", "Retire"])
-
-  tab.click("Raise a pup of Floss's")
-  expect career_in_book(tab, "Moss")[2..] == [
-    "In the Open of year 2 she came 4th, with 73 points.",
-    "In the Open of year 3 she had no points and no place.",
-  ]
 }
 
 test "the placings show everyone's points on a phone" {

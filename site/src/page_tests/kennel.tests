@@ -1,16 +1,16 @@
 // The page, once the farm has more than one dog.
 import test_tabs { becomes_true, css, role, wait }
+import ../paint/camera { whole_field }
+import ../rules/dog { Dog, Training }
+import ../rules/ewe { Ewe }
+import ../rules/farm { Farm }
+import ../rules/farm_helpers { Memory, dog_of_year, dogs_up_to, farm_of, sent }
+import ../rules/memory { Record }
+import ../rules/vector { at }
 import ./browsing {
   book_row, career_in_book, dogs_on_offer, gauges, miss_save, open_farm, press, reload_with,
   retire_from_trial, saved_farm,
 }
-import ./paint/camera { whole_field }
-import ./rules/dog { Dog, Training }
-import ./rules/ewe { Ewe }
-import ./rules/farm { Farm }
-import ./rules/farm_helpers { Memory, dog_of_year, dogs_up_to, farm_of, sent }
-import ./rules/memory { Record }
-import ./rules/vector { at }
 
 with test_tabs
 

@@ -1,23 +1,18 @@
 import json
 import test_tabs { BrowserTab, TestColor, becomes_true, css, role, wait }
-import ./browsing {
-  book_row, gauges, miss_save, new_tab, open_farm, press, reload_with, rgb_at, saved_farm,
-  saved_run, today, white,
-}
-import ./paint/camera { whole_field }
-import ./rules/dog { Dog, Instincts, Level, Training }
-import ./rules/ewe { Ewe }
-import ./rules/farm_helpers {
-  Memory, farm_of, farm_with_moss, hard_eyed_moss, has_ended, outing_of, play_to, play_to_the_end,
-  play_until, run_of, sent,
-}
-import ./rules/field { Field }
-import ./rules/helpers { good_whistle, schooled }
-import ./rules/memory { Record }
-import ./rules/outing { Call }
-import ./rules/run { Run }
-import ./rules/vector { Vector, at }
-import ./rules/whistle { Whistle }
+import ../paint/camera { whole_field }
+import ../rules/dog { Dog, Instincts }
+import ../rules/ewe { Ewe }
+import ../rules/farm { Farm }
+import ../rules/farm_helpers { Memory, farm_of, farm_with_moss, hard_eyed_moss, outing_of, play_to, play_to_the_end, play_until, run_of, sent }
+import ../rules/field { Field }
+import ../rules/helpers { good_whistle }
+import ../rules/memory { Record }
+import ../rules/outing { Call }
+import ../rules/run { Run }
+import ../rules/vector { Vector, at }
+import ./browsing { book_row, gauges, miss_save, new_tab, open_farm, press, reload_with, rgb_at, saved_farm, saved_run, today, white }
+import ./farms { calling_off_once, last_tick_of_trial, schooled_farm }
 
 with test_tabs
 
@@ -251,40 +246,6 @@ test "the far end of the fell is shaded blue, and the ground near the handler is
   expect near.r - near.b > 35 and far.r - far.b < 35
 }
 
-// The morning of the trial, for a Moss who has had all the training there is.
-fn schooled_farm(nerve: Level = 80, records: [Memory] = [], seed: Int = 7) -> Farm {
-  moss = Dog { ..hard_eyed_moss(), training: Training { ..schooled, nerve } }
-  farm_of([moss], month: :october, records: records, seed: seed)
-}
-
-// She has run her trial in silence, and its last tick is still to come.
-fn last_tick_of_trial() -> Farm {
-  var farm = sent(schooled_farm(), :trial)
-  play_until(edit farm, has_ended, ticks_early: 1)
-  farm
-}
-
-test "the trial isn't over until the last sheep is in, and then it's judged" {
-  tab = open_farm(last_tick_of_trial())
-
-  // The last two go in side by side.
-  expect tab.is_visible("6 of 8 penned") and tab.count(css(".rosette")) == 0
-  tab.click("Carry on")
-  wait(1s)
-
-  // She made no mistakes and took 66 seconds, but the sheep ran six meters off the line on average.
-  expect tab.texts(css(".marks dd")) == ["20/20", "15/20", "20/20", "20/20", "20/20"]
-  expect tab.count(css(".work-on")) == 0
-  expect tab.texts(css(".total")) == ["95 points out of 100"]
-  expect tab.texts(css(".rosette")) == ["1st"]
-  expect tab.texts(css(".placings tbody td"))[..8]
-    == ["1st", "Moss", "Your farm", "95", "2nd", "Sweep", "Cold Keld", "90"]
-
-  tab.click("Raise a pup of Moss's")
-  expect tab.texts(css(".pup h3")) == ["Jill", "Meg", "Gael"]
-  expect tab.has_text(css("aside"), "Moss has had three pups")
-}
-
 // The tips of her balance and her steadiness.
 fn tips_on_her_card(tab: BrowserTab) -> List<Text?> {
   ["Balance", "Steadiness"].map(
@@ -356,12 +317,6 @@ test "the flock book keeps the mother's standoffs apart from her daughter's" {
   expect tab.has_text(role(:dialog), "Moss came 1st in year 1, with 95 points.")
 }
 
-// Calls her off the first standoff that she can be, and lies her down in any other.
-fn calling_off_once(run: Run) -> Whistle? {
-  if not run.can_hear() or run.scene.standoff?.age != 30 { return none }
-  if run.scene.count_of(:called_off) == 0 { :left } else { :lie_down }
-}
-
 fn called_off_mabel() -> Farm {
   var farm = sent(farm_with_moss(), :paddock, [:clover, :mabel])
   play_until(edit farm, it => it.scene.count_of(:called_off) == 1, handler: calling_off_once)
@@ -397,36 +352,6 @@ test "a ewe's card keeps each count on one line with its words, on any screen" {
   for count in tab.bounding_boxes(css(".ewe .count")) {
     expect count.height < 20.0 and count.x + count.width <= card.x + card.width
   }
-}
-
-// With this luck, and a defiance that's near her nerve, Clover turns on her within earshot.
-fn called_off_at_trial(nerve: Level, defiance: Level) -> Farm {
-  clover = Memory { ewe: :clover, year: 1, record: Record { defiance } }
-  var farm = sent(schooled_farm(nerve: nerve, records: [clover], seed: 1), :trial)
-  play_until(edit farm, has_ended, handler: calling_off_once)
-  farm
-}
-
-test "Authority names her nerve if the fetch leaves it at 99, and not if it leaves it at 100" {
-  (at_start, at_end) = each((95, 99), (96, 100))
-  farm = called_off_at_trial(at_start, 90)
-  tab = open_farm(farm)
-  expect farm.run()?.scene.dog.training.nerve == at_end
-    and tab.texts(css(".marks dd"))[3] == "17/20"
-  expect tab.texts(css(".work-on")).has("Work on her nerve.") == (at_end == 99)
-}
-
-test "the judge's card and the help both say what being called off costs" {
-  tab = open_farm(called_off_at_trial(80, 80))
-  expect tab.count(css(".verdict-called_off")) == 1
-  expect tab.count(css(".verdict-dog_backed_down")) == 0
-  expect tab.texts(css(".marks dd"))[3] == "17/20"
-  expect tab.texts(css(".marks dt"))[3]
-    == "Authority A good dog never backs down, and being called off costs 3 marks. Work on her nerve."
-
-  tab.click("How to play")
-  expect tab.has_text(role(:dialog), "at the trial the judge takes 3 marks for it")
-  expect not tab.has_text(role(:dialog), "no harm")
 }
 
 // As the page wrote it before it counted the standoffs that were called off.

@@ -1,13 +1,13 @@
 // Whistles that come just after a fetch has ended by itself.
 import test_tabs { BoundingBox, BrowserTab, becomes_true, css, wait }
-import ./browsing { dogs_on_offer, miss_save, open_on_phone, saved_farm }
-import ./rules/dog { Training }
-import ./rules/ewe { Ewe }
-import ./rules/farm { Farm }
-import ./rules/farm_helpers {
+import ../rules/dog { Training }
+import ../rules/ewe { Ewe }
+import ../rules/farm { Farm }
+import ../rules/farm_helpers {
   dog_of_year, dogs_up_to, farm_of, has_ended, play_to_the_end, play_until, sent,
 }
-import ./rules/helpers { schooled }
+import ../rules/helpers { schooled }
+import ./browsing { dogs_on_offer, miss_save, open_on_phone, saved_farm }
 
 with test_tabs
 
@@ -19,13 +19,6 @@ fn near_the_end(take farm: Farm) -> Farm {
 
 fn end_of_trial(year: Int) -> Farm {
   near_the_end(sent(farm_of(dogs_up_to(year, training: schooled), month: :october), :trial))
-}
-
-// An untrained pup runs out of time with these ewes.
-fn end_of_practice(is_complete: Bool) -> Farm {
-  training = if is_complete { schooled } else { Training {} }
-  farm = farm_of([dog_of_year(1, training: training)], month: :may)
-  near_the_end(sent(farm, :paddock, Ewe.all[4..]))
 }
 
 fn wait_for_the_end(tab: BrowserTab) {
@@ -66,6 +59,13 @@ test "late whistles keep no pup" {
   tab = open_on_phone(end_of_trial(1), 667, 331)
   whistle_too_late(tab)
   expect tab.is_visible("That'll do, Moss") and saved_farm(tab).year() == 1
+}
+
+// An untrained pup runs out of time with these ewes.
+fn end_of_practice(is_complete: Bool) -> Farm {
+  training = if is_complete { schooled } else { Training {} }
+  farm = farm_of([dog_of_year(1, training: training)], month: :may)
+  near_the_end(sent(farm, :paddock, Ewe.all[4..]))
 }
 
 test "late whistles leave the debrief up, whether the fetch was complete or out of time" {

@@ -1,8 +1,8 @@
 // The page on a phone that's held sideways, and on every larger screen.
 import test_tabs { BoundingBox, BrowserTab, css, wait }
+import ../rules/farm { Farm }
+import ../rules/farm_helpers { dogs_up_to, farm_of }
 import ./browsing { open_on_phone, press }
-import ./rules/farm { Farm }
-import ./rules/farm_helpers { dogs_up_to, farm_of }
 
 with test_tabs
 

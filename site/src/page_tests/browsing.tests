@@ -1,11 +1,11 @@
-// What the page's tests share.
+// How the page's tests open it, press its buttons and read it back.
 import json
 import test_tabs { BrowserTab, css, open_blank_tab, open_tab, role }
-import ./rules/ewe { Ewe }
-import ./rules/farm { Farm }
-import ./rules/farm_helpers { run_of }
-import ./rules/run { Run }
-import ./rules/vector { Vector }
+import ../rules/ewe { Ewe }
+import ../rules/farm { Farm }
+import ../rules/farm_helpers { run_of }
+import ../rules/run { Run }
+import ../rules/vector { Vector }
 
 // Opens the page on a saved farm. Frames are few, since each one has to be painted.
 pub fn open_farm(farm: Farm) -> BrowserTab { open_in(open_blank_tab(), farm) }

@@ -1,12 +1,12 @@
 // Questions that are left open while the farm is played on in another tab.
 import test_tabs { BrowserTab, css, wait }
-import ./browsing { hear_save, miss_save, new_tab, open_farm, press, retire_from_trial, saved_farm }
-import ./rules/ewe { Ewe }
-import ./rules/farm { Farm }
-import ./rules/farm_helpers {
+import ../rules/ewe { Ewe }
+import ../rules/farm { Farm }
+import ../rules/farm_helpers {
   dog_of_year, dogs_up_to, farm_at_open, farm_of, play_to, play_to_the_end, sent,
 }
-import ./rules/helpers { schooled }
+import ../rules/helpers { schooled }
+import ./browsing { hear_save, miss_save, new_tab, open_farm, press, retire_from_trial, saved_farm }
 
 with test_tabs
 
@@ -88,6 +88,13 @@ fn one_step_on(asking: Asking) -> Farm {
   farm
 }
 
+fn expect_to_show(tab: BrowserTab, farm: Farm) {
+  expect saved_farm(tab) == farm
+  shown = tab.screen()
+  tab.reload()
+  expect tab.screen() == shown
+}
+
 // Another tab saves `ahead` while the question is open, and this one may not hear of it.
 fn say_yes_after(asking: Asking, ahead: Farm) -> BrowserTab {
   tab = open_farm(farm_for(asking))
@@ -96,13 +103,6 @@ fn say_yes_after(asking: Asking, ahead: Farm) -> BrowserTab {
   if each(true, false) { hear_save(tab, ahead) } else { miss_save(tab, ahead) }
   tab.click(asking.yes)
   tab
-}
-
-fn expect_to_show(tab: BrowserTab, farm: Farm) {
-  expect saved_farm(tab) == farm
-  shown = tab.screen()
-  tab.reload()
-  expect tab.screen() == shown
 }
 
 test "once the farm has moved on, a yes changes nothing, and the tab shows the farm as it stands" {

@@ -1,20 +1,12 @@
 // The page's "False start" button.
 import test_tabs { BrowserTab, becomes_true, css, role, wait }
+import ../rules/dog { Training }
+import ../rules/ewe { Ewe }
+import ../rules/farm { Farm, Month }
+import ../rules/farm_helpers { call_home, dog_of_year, farm_at_open, farm_of, play_to, sent }
 import ./browsing { gauges, miss_save, new_tab, open_farm, press, saved_farm, saved_run }
-import ./rules/dog { Training }
-import ./rules/ewe { Ewe }
-import ./rules/farm { Farm, Month }
-import ./rules/farm_helpers { call_home, dog_of_year, farm_at_open, farm_of, play_to, sent }
 
 with test_tabs
-
-const seasoned_moss =
-  dog_of_year(1, training: Training { nerve: 76, balance: 63, range: 79, lean: 44 })
-
-// Year 2, with Jill as the pup.
-fn farm_with_seasoned_moss(month: Month = :may) -> Farm {
-  farm_of([seasoned_moss, dog_of_year(2)], month: month)
-}
 
 fn send(tab: BrowserTab, dog: Str, field: Str) {
   if tab.count(css(".kennel")) == 1 { tab.click(dog) }
@@ -43,6 +35,14 @@ test "a false start out of earshot gives back the month and the plan, and takes 
   tab.reload()
   expect tab.is_visible("April practice") and tab.count(role(:timer)) == 0
   expect saved_farm(tab) == before
+}
+
+const seasoned_moss =
+  dog_of_year(1, training: Training { nerve: 76, balance: 63, range: 79, lean: 44 })
+
+// Year 2, with Jill as the pup.
+fn farm_with_seasoned_moss(month: Month = :may) -> Farm {
+  farm_of([seasoned_moss, dog_of_year(2)], month: month)
 }
 
 test "after a false start another dog can have the month, even the last one" {
