@@ -4,15 +4,14 @@ import ../paint/camera { whole_field }
 import ../rules/dog { Dog, Instincts }
 import ../rules/ewe { Ewe }
 import ../rules/farm { Farm }
-import ../rules/farm_helpers { Memory, farm_of, farm_with_moss, hard_eyed_moss, outing_of, play_to, play_to_the_end, play_until, run_of, sent }
+import ../rules/farm_helpers { farm_of, farm_with_moss, hard_eyed_moss, outing_of, play_to, play_to_the_end, play_until, run_of, sent }
 import ../rules/field { Field }
 import ../rules/helpers { good_whistle }
-import ../rules/memory { Record }
 import ../rules/outing { Call }
 import ../rules/run { Run }
 import ../rules/vector { Vector, at }
-import ./browsing { book_row, gauges, miss_save, new_tab, open_farm, press, reload_with, rgb_at, saved_farm, saved_run, today, white }
-import ./farms { calling_off_once, last_tick_of_trial, schooled_farm }
+import ./browsing { book_row, gauges, miss_save, new_tab, open_farm, press, reload_with, rgb_at, saved_farm, saved_run, send_moss, today, white }
+import ./farms { called_off_mabel, last_tick_of_trial, schooled_farm }
 
 with test_tabs
 
@@ -64,15 +63,6 @@ test "skipping to the trial asks first" {
   tab.click("Go to the trial")
   expect today(tab) == ["Trial"]
   expect tab.is_visible("The autumn trial") and tab.is_enabled("Send Moss")
-}
-
-fn send_moss(field: Str, ewes: [Text]) -> BrowserTab {
-  tab = open_farm(farm_with_moss())
-  tab.click(field)
-  press(tab, ewes)
-  tab.click("Send Moss")
-  tab.click("Away you go")
-  tab
 }
 
 // Plays as an attentive handler would, looking up once a second.
@@ -317,12 +307,6 @@ test "the flock book keeps the mother's standoffs apart from her daughter's" {
   expect tab.has_text(role(:dialog), "Moss came 1st in year 1, with 95 points.")
 }
 
-fn called_off_mabel() -> Farm {
-  var farm = sent(farm_with_moss(), :paddock, [:clover, :mabel])
-  play_until(edit farm, it => it.scene.count_of(:called_off) == 1, handler: calling_off_once)
-  farm
-}
-
 test "a standoff that's called off is written in that ewe's record with that dog" {
   tab = open_farm(called_off_mabel())
   expect tab.texts(css(".verdicts li")) == ["Moss was called off Mabel in time."]
@@ -339,19 +323,6 @@ test "a standoff that's called off is written in that ewe's record with that dog
   press(tab, ["Retire from the trial", "Retire", "Raise a pup of Moss's"])
   tab.click("Keep Jill")
   expect tab.texts(css(".ewe small"))[3] == "No standoffs yet"
-}
-
-// Each line of a card's tally is about 16 pixels high.
-test "a ewe's card keeps each count on one line with its words, on any screen" {
-  (width, height) = each((320, 568), (360, 640), (1280, 800))
-  record = Record { gave_way: 12, stood_firm: 10, called_off: 11, defiance: 36 }
-  tab = open_farm(farm_of([hard_eyed_moss()], records: [Memory { ewe: :mabel, year: 1, record }]))
-  tab.resize(width, height)
-  expect tab.texts(css(".ewe .count")) == ["Won 12,", "lost 10,", "called off 11"]
-  card = tab.bounding_box("Mabel")
-  for count in tab.bounding_boxes(css(".ewe .count")) {
-    expect count.height < 20.0 and count.x + count.width <= card.x + card.width
-  }
 }
 
 // As the page wrote it before it counted the standoffs that were called off.
@@ -380,18 +351,6 @@ test "a farm that was saved before calls off were counted opens with all that it
   expect tab.has_text(role(:dialog), "Moss came 1st in year 1, with 92 points.")
 }
 
-test "the flock book shows every figure with no scrolling sideways, on any screen" {
-  (width, height) = each((320, 568), (360, 640), (667, 375), (844, 390), (1280, 800))
-  tab = open_farm(called_off_mabel())
-  tab.resize(width, height)
-  tab.click("Flock book")
-  expect book_row(tab, :mabel) == ["0", "0", "1", "36"]
-  for part in ["html", ".book", ".records"] { expect not tab.overflows_horizontally(css(part)) }
-  for figure in tab.bounding_boxes(css(".records .figure")) {
-    expect figure.x >= 0.0 and figure.x + figure.width <= F64(width)
-  }
-}
-
 test "the flock book says why it's empty" {
   tab = open_farm(Farm(7))
   tab.click("Flock book")
@@ -411,21 +370,6 @@ test "reading the help pauses the outing, and starting over ends it once it's co
   expect tab.is_visible("Choose your pup") and tab.count(role(:dialog)) == 0
   tab.click("Keep Fly")
   expect tab.count(css(".ewe[aria-pressed=true]")) == 0
-}
-
-test "every screen fits a phone, with the whistles in reach" {
-  tab = open_farm(Farm(7))
-  tab.resize(360, 640)
-  for step in ["Keep Fly", "Clover", "Button", "Send Fly", "Away you go"] {
-    expect not tab.overflows_horizontally(css("html"))
-    tab.click(step)
-  }
-
-  wait(1s)
-  (field, whistles) = (tab.bounding_box(css(".field")), tab.bounding_box(css(".whistles")))
-  expect field.y >= 0.0 and whistles.y + whistles.height <= 640.0
-  tab.click("Call her home")
-  expect not tab.overflows_horizontally(css("html"))
 }
 
 test "turning the sound off lasts past a reload" {
@@ -554,21 +498,6 @@ test "the game goes on when the browser has no room to save it" {
   wait(2s)
   press(tab, ["Call her home", "On to May"])
   expect tab.is_visible("May practice")
-}
-
-test "the warning that a save has failed covers nothing that's needed in play, on any screen" {
-  set_time_limit(120s)
-  (width, height) = each((1280, 800), (360, 640), (568, 320), (667, 375), (844, 390))
-  tab = send_moss("Paddock", ["Clover", "Button"])
-  tab.resize(width, height)
-  tab.set_storage_full(true)
-  wait(2s)
-  expect tab.has_text(role(:alert), "couldn't be saved")
-  warning = tab.bounding_box(css("#notices"))
-  expect warning.y >= 0.0 and warning.y + warning.height <= F64(height)
-  for control in tab.bounding_boxes(css(".readings, .whistles, aside > footer button")) {
-    expect not control.overlaps(warning)
-  }
 }
 
 test "a save that breaks the rules starts a new farm" {

@@ -3,7 +3,7 @@ import json
 import test_tabs { BrowserTab, css, open_blank_tab, open_tab, role }
 import ../rules/ewe { Ewe }
 import ../rules/farm { Farm }
-import ../rules/farm_helpers { run_of }
+import ../rules/farm_helpers { farm_with_moss, run_of }
 import ../rules/run { Run }
 import ../rules/vector { Vector }
 
@@ -92,4 +92,13 @@ pub const white = (255, 255, 255)
 pub fn rgb_at(tab: BrowserTab, point: Vector) -> (Int, Int, Int) {
   color = tab.color_at(css(".field"), point.x, point.y)
   (color.r, color.g, color.b)
+}
+
+pub fn send_moss(field: Str, ewes: [Text]) -> BrowserTab {
+  tab = open_farm(farm_with_moss())
+  tab.click(field)
+  press(tab, ewes)
+  tab.click("Send Moss")
+  tab.click("Away you go")
+  tab
 }

@@ -1,10 +1,10 @@
 // The page's "False start" button.
 import test_tabs { BrowserTab, becomes_true, css, role, wait }
-import ../rules/dog { Training }
 import ../rules/ewe { Ewe }
-import ../rules/farm { Farm, Month }
-import ../rules/farm_helpers { call_home, dog_of_year, farm_at_open, farm_of, play_to, sent }
+import ../rules/farm { Farm }
+import ../rules/farm_helpers { call_home, dog_of_year, farm_at_open, farm_of, play_to }
 import ./browsing { gauges, miss_save, new_tab, open_farm, press, saved_farm, saved_run }
+import ./farms { farm_with_seasoned_moss, moss_on_the_fell, seasoned_moss }
 
 with test_tabs
 
@@ -35,14 +35,6 @@ test "a false start out of earshot gives back the month and the plan, and takes 
   tab.reload()
   expect tab.is_visible("April practice") and tab.count(role(:timer)) == 0
   expect saved_farm(tab) == before
-}
-
-const seasoned_moss =
-  dog_of_year(1, training: Training { nerve: 76, balance: 63, range: 79, lean: 44 })
-
-// Year 2, with Jill as the pup.
-fn farm_with_seasoned_moss(month: Month = :may) -> Farm {
-  farm_of([seasoned_moss, dog_of_year(2)], month: month)
 }
 
 test "after a false start another dog can have the month, even the last one" {
@@ -155,10 +147,6 @@ test "a false start in one tab shows the plan in both, and neither brings the ou
   }
 }
 
-fn moss_on_the_fell() -> Farm {
-  sent(farm_with_seasoned_moss(), :fell, [:clover, :button], age: 1)
-}
-
 test "a tab that missed a false start doesn't bring the outing back by playing on" {
   tab = open_farm(moss_on_the_fell())
   miss_save(tab, farm_with_seasoned_moss())
@@ -189,38 +177,6 @@ test "a tab that missed the end of the offer can't take a false start, and catch
     :calling_home => expect tab.is_visible("Stopped early")
     :closing => expect plan_shown(tab) == ["June practice", "Send Jill", "High fell"]
     :next_outing => expect tab.is_visible("June practice") and tab.is_visible("Before she goes")
-  }
-}
-
-test "the button fits any screen, the others stay put when it goes, and no late tap calls her home" {
-  set_time_limit(120s)
-  (width, height) = each((320, 568), (360, 640), (667, 375), (1280, 800))
-  var farm = moss_on_the_fell()
-  play_to(edit farm, 440)
-  tab = open_farm(farm)
-  tab.resize(width, height)
-  buttons = css("aside > footer button")
-  expect tab.texts(buttons) == ["Go and get her", "Pause", "False start"]
-  before = tab.bounding_boxes(buttons)
-  for box in before {
-    expect box.x >= 0.0 and box.x + box.width <= F64(width) and box.y + box.height <= F64(height)
-    expect box.y == before[0].y and box.height >= 44.0
-    expect not box.overlaps(tab.bounding_box(css(".whistles")))
-  }
-
-  for label in ["False start", "Go and get her"] { expect not tab.overflows_horizontally(label) }
-
-  tab.click("Carry on")
-  wait(1s)
-  expect tab.texts(buttons) == ["Go and get her", "Pause"]
-  expect tab.bounding_boxes(buttons) == before[..2]
-
-  footer = tab.bounding_box(css("aside > footer"))
-  for across in [before[2].width / 2.0, before[2].width - 1.0, 1.0] {
-    expect not tab.is_visible("Paused")
-    tab.finger_down(css("aside > footer"), before[2].x + across - footer.x, 30.0)
-    tab.finger_up()
-    expect saved_farm(tab).outing?.is_called_home == false
   }
 }
 

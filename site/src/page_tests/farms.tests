@@ -1,9 +1,10 @@
 // The farms that more than one file of the page's tests starts from.
 import ../rules/dog { Dog, Level, Training }
 import ../rules/ewe { Ewe }
-import ../rules/farm { Farm }
+import ../rules/farm { Farm, Month }
 import ../rules/farm_helpers {
-  Memory, dog_of_year, farm_at_open, farm_of, hard_eyed_moss, has_ended, play_until, sent,
+  Memory, dog_of_year, farm_at_open, farm_of, farm_with_moss, hard_eyed_moss, has_ended, play_until,
+  sent,
 }
 import ../rules/helpers { good_whistle, schooled }
 import ../rules/memory { Record }
@@ -50,4 +51,33 @@ pub fn moss_against_clover() -> Farm {
   var farm = sent(farm_at_open([moss, dog_of_year(2)], records: records, seed: 14), :open, age: 1)
   play_until(edit farm, has_ended, handler: fumbled_whistle)
   farm
+}
+
+pub fn called_off_mabel() -> Farm {
+  var farm = sent(farm_with_moss(), :paddock, [:clover, :mabel])
+  play_until(edit farm, it => it.scene.count_of(:called_off) == 1, handler: calling_off_once)
+  farm
+}
+
+pub const seasoned_moss =
+  dog_of_year(1, training: Training { nerve: 76, balance: 63, range: 79, lean: 44 })
+
+// Year 2, with Jill as the pup.
+pub fn farm_with_seasoned_moss(month: Month = :may) -> Farm {
+  farm_of([seasoned_moss, dog_of_year(2)], month: month)
+}
+
+pub fn moss_on_the_fell() -> Farm {
+  sent(farm_with_seasoned_moss(), :fell, [:clover, :button], age: 1)
+}
+
+// With these eyes, Jill meets a ewe with 42, and Moss with 72.
+pub fn two_to_choose_from() -> Farm {
+  dogs = [(1, 60), (2, 30), (3, 15)].map(((year, nerve)) => dog_of_year(year, training: Training {
+    ..schooled,
+    nerve,
+  }))
+
+  record = Record { gave_way: 10, stood_firm: 11, called_off: 12, defiance: 20 }
+  farm_at_open(dogs, records: [Memory { ewe: :bramble, year: 2, record }])
 }

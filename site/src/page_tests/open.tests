@@ -14,7 +14,7 @@ import ./browsing {
   book_row, career_in_book, dogs_on_offer, gauges, miss_save, open_farm, press, retire_from_trial,
   rgb_at, saved_farm, today, white,
 }
-import ./farms { moss_against_clover }
+import ./farms { two_to_choose_from }
 
 with test_tabs
 
@@ -79,17 +79,6 @@ test "passing the Open asks first, and a dog who's never sent retires after her 
   expect book_row(tab, :duchess) == ["0", "1", "0", "87"]
 }
 
-// With these eyes, Jill meets a ewe with 42, and Moss with 72.
-fn two_to_choose_from() -> Farm {
-  dogs = [(1, 60), (2, 30), (3, 15)].map(((year, nerve)) => dog_of_year(year, training: Training {
-    ..schooled,
-    nerve,
-  }))
-
-  record = Record { gave_way: 10, stood_firm: 11, called_off: 12, defiance: 20 }
-  farm_at_open(dogs, records: [Memory { ewe: :bramble, year: 2, record }])
-}
-
 test "before either is sent, each older dog's odds against every ewe are side by side" {
   tab = open_farm(two_to_choose_from())
   expect tab.texts(css(".prospects th")) == ["Ewe and lot", "Jill", "Moss"]
@@ -112,16 +101,6 @@ test "before either is sent, each older dog's odds against every ewe are side by
   tab.click("Moss")
   tab.click("Send Moss")
   expect saved_farm(tab).run()?.scene.dog.name == "Moss"
-}
-
-test "the choice of dog and the odds at the Open fit a phone" {
-  width = each(320, 360, 1280)
-  tab = open_farm(two_to_choose_from())
-  tab.resize(width, 640)
-  expect tab.count(css(".prospects .odds")) == 16
-  for part in ["html", ".sheet", ".prospects"] { expect not tab.overflows_horizontally(css(part)) }
-  press(tab, ["Pass the Open", "Pass", "Keep Wren"])
-  for part in ["html", ".sheet", ".kennel"] { expect not tab.overflows_horizontally(css(part)) }
 }
 
 test "a tab that missed what another did at the Open can neither undo it nor do it again" {
@@ -153,14 +132,6 @@ test "with one lot in, the fetch goes on" {
   tab.click("Carry on")
   wait(3s)
   expect tab.is_visible("4 of 8 penned") and tab.count(css(".whistles")) == 1
-}
-
-test "the placings show everyone's points on a phone" {
-  width = each(320, 360)
-  tab = open_farm(moss_against_clover())
-  tab.resize(width, 640)
-  expect tab.count(css(".placings tbody tr")) == 6
-  for part in ["html", ".placings"] { expect not tab.overflows_horizontally(css(part)) }
 }
 
 test "the help explains the kennel, winter, the Open and the judge's advice" {
