@@ -1,16 +1,13 @@
-import json
 import test_tabs { BrowserTab, TestColor, becomes_true, css, role, wait }
 import ../paint/camera { whole_field }
 import ../rules/dog { Dog, Instincts }
-import ../rules/ewe { Ewe }
 import ../rules/farm { Farm }
-import ../rules/farm_helpers { farm_of, farm_with_moss, hard_eyed_moss, outing_of, play_to, play_to_the_end, play_until, run_of, sent }
+import ../rules/farm_helpers { farm_of, farm_with_moss, hard_eyed_moss, play_to, play_until, run_of, sent }
 import ../rules/field { Field }
 import ../rules/helpers { good_whistle }
-import ../rules/outing { Call }
 import ../rules/run { Run }
 import ../rules/vector { Vector, at }
-import ./browsing { book_row, gauges, miss_save, new_tab, open_farm, press, reload_with, rgb_at, saved_farm, saved_run, send_moss, today, white }
+import ./browsing { book_row, gauges, open_farm, press, rgb_at, saved_farm, saved_run, send_moss, white }
 import ./farms { called_off_mabel, last_tick_of_trial, schooled_farm }
 
 with test_tabs
@@ -52,17 +49,6 @@ test "practice takes two to four sheep" {
   tab.click("Pansy")
   expect tab.is_enabled("Duchess")
   expect tab.texts(css(".ewe[aria-pressed=true] strong")) == ["Clover", "Button", "Mabel"]
-}
-
-test "skipping to the trial asks first" {
-  tab = open_farm(farm_with_moss())
-  tab.click("Skip to the trial")
-  tab.click("Cancel")
-  expect today(tab) == ["Apr"]
-  tab.click("Skip to the trial")
-  tab.click("Go to the trial")
-  expect today(tab) == ["Trial"]
-  expect tab.is_visible("The autumn trial") and tab.is_enabled("Send Moss")
 }
 
 // Plays as an attentive handler would, looking up once a second.
@@ -139,89 +125,6 @@ test "each time the window loses the focus, the outing is saved and waits for th
   }
 }
 
-test "a lost standoff can't be taken back by a reload, or by calling her home" {
-  set_time_limit(120s)
-  tab = send_moss("Paddock", ["Clover", "Duchess"])
-  loss = "Moss backed down from Duchess. Nerve −2, and Duchess's defiance +8."
-  expect becomes_true(40s, () => tab.is_visible(loss))
-  tab.reload()
-  expect tab.is_visible("Paused") and tab.is_visible(loss)
-
-  tab.click("Call her home")
-  tab.reload()
-  expect tab.is_visible("The fetch isn't complete, with 0 of 2 in the pen.")
-  tab.click("On to May")
-  expect tab.texts(css(".ewe small"))[7] == "Won 0, lost 1"
-}
-
-test "when a second tab takes over the outing, the first stops and follows it" {
-  set_time_limit(120s)
-  first = send_moss("Paddock", ["Clover", "Button"])
-  wait(2s)
-  second = new_tab()
-  second.click("Carry on")
-  second.press("down")
-  wait(3s)
-  expect first.is_visible("Paused") and not second.is_visible("Paused")
-
-  // Taking it back keeps the whistle that was given in the other tab.
-  first.click("Carry on")
-  first.press("left")
-  expect outing_of(saved_farm(first)).calls.map(call => call.whistle.label) == ["Lie down", "Left"]
-
-  second.click("Call her home")
-  second.click("On to May")
-  expect first.is_visible("May practice") and saved_farm(first).month == :may
-}
-
-fn out_with_duchess(ticks: Int, calls: List<Call> = []) -> Farm {
-  var farm = sent(farm_with_moss(), :paddock, [:clover, :duchess])
-  play_to(edit farm, ticks, calls: calls)
-  farm
-}
-
-test "a standoff is saved on the tick that it's lost, and not at the next whole second" {
-  tab = open_farm(out_with_duchess(279))
-  tab.click("Carry on")
-  wait(500ms)
-  expect saved_farm(tab).outing?.ticks == 281
-  tab.reload()
-  expect tab.has_text(css(".verdicts"), "Moss backed down from Duchess.")
-}
-
-test "a tab that missed another's whistles can't save over them, and catches up" {
-  tab = open_farm(out_with_duchess(0))
-  ahead = out_with_duchess(10, calls: [Call { tick: 5, whistle: :right }])
-  miss_save(tab, ahead)
-  tab.click("Away you go")
-  wait(3s)
-  expect saved_farm(tab).outing == ahead.outing and tab.is_visible("Paused")
-}
-
-// Its first tick brings a save, which is refused, and five more are due in the same frame.
-test "a tab that catches up in the middle of a frame plays no further" {
-  tab = open_farm(out_with_duchess(29))
-  ahead = out_with_duchess(28, calls: [Call { tick: 5, whistle: :right }])
-  miss_save(tab, ahead)
-  tab.click("Carry on")
-  wait(1s)
-  expect saved_farm(tab).outing == ahead.outing and tab.is_visible("Paused")
-}
-
-test "a tab that missed a whole month doesn't play last month's outing into this one" {
-  var farm = out_with_duchess(0)
-  play_to_the_end(edit farm)
-
-  // Duchess turns on tick 809 and a second is up on tick 810, so the first frame saves twice.
-  tab = open_farm(out_with_duchess(807))
-  farm.close_outing()
-  farm.set_out(:orchard, Set.of([Ewe.pansy, Ewe.mabel]))
-  miss_save(tab, farm)
-  tab.click("Carry on")
-  wait(1s)
-  expect saved_farm(tab).outing == farm.outing and tab.is_visible("May practice")
-}
-
 // The color of the field's canvas, at a fraction of the way across it and down it.
 fn color_of_field(tab: BrowserTab, across: F64, down: F64) -> TestColor {
   box = tab.bounding_box(css(".field"))
@@ -275,20 +178,6 @@ test "in practice, the page says what each whistle teaches" {
   ]
 }
 
-test "retiring from the trial asks first, and scores nothing" {
-  tab = open_farm(schooled_farm())
-  tab.click("Send Moss")
-  expect tab.is_visible("0 of 8 penned") and tab.texts(role(:timer)) == ["2:30"]
-  wait(1s)
-  tab.click("Retire from the trial")
-  tab.click("Cancel")
-  expect tab.is_visible("Paused")
-  tab.click("Retire from the trial")
-  tab.click("Retire")
-  expect tab.texts(css(".placings .ours")) == ["–", "Moss", "Your farm", "None"]
-  expect tab.count(css(".rosette")) == 0
-}
-
 test "the flock book keeps the mother's standoffs apart from her daughter's" {
   tab = open_farm(last_tick_of_trial())
   tab.click("Flock book")
@@ -325,51 +214,10 @@ test "a standoff that's called off is written in that ewe's record with that dog
   expect tab.texts(css(".ewe small"))[3] == "No standoffs yet"
 }
 
-// As the page wrote it before it counted the standoffs that were called off.
-const save_without_calls_off = [
-  `{"seed":7,"careers":[{"dog":{"year":1,"name":"Moss","coat":"red",`,
-  `"instincts":{"width":60,"eye":81,"rush":15},`,
-  `"training":{"nerve":82,"balance":94,"steadiness":58,"range":99,"lean":46},`,
-  `"wary_of":[]},"score":92}],`,
-  `"pup":{"year":2,"name":"Jill","coat":"merle","instincts":{"width":81,"eye":38,"rush":34},`,
-  `"training":{"nerve":19,"balance":50,"steadiness":48,"range":10,"lean":44},"wary_of":["pansy"]},`,
-  `"month":"july","flock":{"records":[`,
-  `[["duchess",1],{"gave_way":2,"stood_firm":0,"defiance":69}],`,
-  `[["pansy",2],{"gave_way":2,"stood_firm":1,"defiance":24}]]}}`,
-].join("")
-
-test "a farm that was saved before calls off were counted opens with all that it had, and none" {
-  tab = open_farm(Farm(7))
-  reload_with(tab, save_without_calls_off)
-  expect tab.is_visible("July practice") and tab.is_visible("Send Jill")
-  expect gauges(tab) == ["19", "50", "48", "10"]
-  expect tab.texts(css(".ewe small"))[2] == "Won 2, lost 1"
-  tab.click("Flock book")
-  expect book_row(tab, :pansy) == ["2", "1", "0", "24"]
-  tab.click(role(:tab, "Moss"))
-  expect book_row(tab, :duchess) == ["2", "0", "0", "69"]
-  expect tab.has_text(role(:dialog), "Moss came 1st in year 1, with 92 points.")
-}
-
 test "the flock book says why it's empty" {
   tab = open_farm(Farm(7))
   tab.click("Flock book")
   expect tab.has_text(role(:dialog), "Once you've kept a pup")
-}
-
-test "reading the help pauses the outing, and starting over ends it once it's confirmed" {
-  tab = send_moss("Paddock", ["Clover", "Button"])
-  tab.click("How to play")
-  wait(2s)
-  expect tab.texts(role(:timer)) == ["1:15"]
-  tab.click("Start a new farm")
-  tab.click("Cancel")
-  expect saved_farm(tab).pup is not none
-  tab.click("Start a new farm")
-  tab.click("Start over")
-  expect tab.is_visible("Choose your pup") and tab.count(role(:dialog)) == 0
-  tab.click("Keep Fly")
-  expect tab.count(css(".ewe[aria-pressed=true]")) == 0
 }
 
 test "turning the sound off lasts past a reload" {
@@ -489,35 +337,6 @@ test "the bars of a standoff show each side's own will" {
     expect tab.attribute(role(:progressbar, bar), "aria-valuenow")
       == "{(10_000 - drain * ticks) / 100}"
   }
-}
-
-test "the game goes on when the browser has no room to save it" {
-  tab = open_farm(farm_with_moss())
-  tab.set_storage_full(true)
-  press(tab, ["Clover", "Button", "Send Moss", "Away you go"])
-  wait(2s)
-  press(tab, ["Call her home", "On to May"])
-  expect tab.is_visible("May practice")
-}
-
-test "a save that breaks the rules starts a new farm" {
-  tab = open_farm(farm_with_moss())
-  reload_with(tab, json.encode(farm_with_moss()).replace(`"year":1`, `"year":5`))
-  expect tab.is_visible("Choose your pup")
-}
-
-test "a player whose save can't be read is told so, before anything replaces it" {
-  warning = "Your saved farm couldn't be read, so this is a new one."
-  good = json.encode(farm_with_moss())
-  damaged =
-    each(good.first_bytes(40), good.replace(`"year":1`, `"year":5`), good.replace("april", "march"))
-  tab = open_farm(Farm(7))
-  expect not tab.is_visible(warning)
-  reload_with(tab, damaged)
-  expect tab.is_visible(warning) and tab.stored(:local, "farm") == some(damaged)
-
-  tab.click("Keep Fly")
-  expect not tab.is_visible(warning) and tab.stored(:local, "farm.unread") == some(damaged)
 }
 
 test "clicking about at random never breaks the page" {

@@ -1,6 +1,8 @@
 // How the page's tests open it, press its buttons and read it back.
 import json
-import test_tabs { BrowserTab, css, open_blank_tab, open_tab, role }
+import test_tabs {
+  BoundingBox, BrowserTab, becomes_true, css, open_blank_tab, open_tab, role, wait,
+}
 import ../rules/ewe { Ewe }
 import ../rules/farm { Farm }
 import ../rules/farm_helpers { farm_with_moss, run_of }
@@ -101,4 +103,42 @@ pub fn send_moss(field: Str, ewes: [Text]) -> BrowserTab {
   tab.click("Send Moss")
   tab.click("Away you go")
   tab
+}
+
+pub fn send(tab: BrowserTab, dog: Str, field: Str) {
+  if tab.count(css(".kennel")) == 1 { tab.click(dog) }
+  press(tab, [field, "Clover", "Button"])
+  tab.click("Send {dog}")
+}
+
+// The month, the dog, the field and the ewes.
+pub fn plan_shown(tab: BrowserTab) -> List<Text> {
+  tab.texts(css("aside h2"))
+    + tab.texts(css("aside > footer .primary"))
+    + tab.texts(css(".fields [aria-pressed=true], .ewe[aria-pressed=true] strong"))
+}
+
+pub fn wait_for_the_end(tab: BrowserTab) {
+  expect becomes_true(1s, () => tab.count(css(".whistles")) == 0)
+}
+
+// Touches the screen at a fraction of the way across a box and down it, whatever is there now.
+pub fn tap_in(tab: BrowserTab, box: BoundingBox, across: F64, down: F64) {
+  page = tab.bounding_box(css(".game"))
+  (x, y) = (box.x + box.width * across, box.y + box.height * down)
+  tab.finger_down(css(".game"), x - page.x, y - page.y)
+  tab.finger_up()
+}
+
+// Taps where "Right" was, 0.2, 0.9 and 1.6 seconds after the fetch ends, and waits until 3.
+pub fn whistle_too_late(tab: BrowserTab) {
+  tab.click("Carry on")
+  right = tab.bounding_box("Right")
+  wait_for_the_end(tab)
+  for delay in [200ms, 700ms, 700ms] {
+    wait(delay)
+    tap_in(tab, right, 0.5, 0.5)
+  }
+
+  wait(1400ms)
 }

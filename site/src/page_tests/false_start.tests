@@ -1,25 +1,11 @@
 // The page's "False start" button.
-import test_tabs { BrowserTab, becomes_true, css, role, wait }
-import ../rules/ewe { Ewe }
+import test_tabs { becomes_true, css, role, wait }
 import ../rules/farm { Farm }
-import ../rules/farm_helpers { call_home, dog_of_year, farm_at_open, farm_of, play_to }
-import ./browsing { gauges, miss_save, new_tab, open_farm, press, saved_farm, saved_run }
-import ./farms { farm_with_seasoned_moss, moss_on_the_fell, seasoned_moss }
+import ../rules/farm_helpers { dog_of_year, farm_at_open, farm_of }
+import ./browsing { gauges, open_farm, plan_shown, press, saved_farm, saved_run, send }
+import ./farms { farm_with_seasoned_moss, seasoned_moss }
 
 with test_tabs
-
-fn send(tab: BrowserTab, dog: Str, field: Str) {
-  if tab.count(css(".kennel")) == 1 { tab.click(dog) }
-  press(tab, [field, "Clover", "Button"])
-  tab.click("Send {dog}")
-}
-
-// The month, the dog, the field and the ewes.
-fn plan_shown(tab: BrowserTab) -> List<Text> {
-  tab.texts(css("aside h2"))
-    + tab.texts(css("aside > footer .primary"))
-    + tab.texts(css(".fields [aria-pressed=true], .ewe[aria-pressed=true] strong"))
-}
 
 test "a false start out of earshot gives back the month and the plan, and takes back her range" {
   before = farm_of([dog_of_year(1)])
@@ -122,62 +108,6 @@ test "the trial and the Open have no false start" {
   tab.click("Send {dog}")
   wait(500ms)
   expect tab.texts(css("aside > footer button")) == ["Retire from the {contest}", "Pause"]
-}
-
-test "a false start in one tab shows the plan in both, and neither brings the outing back" {
-  set_time_limit(120s)
-  first = open_farm(farm_with_seasoned_moss())
-  send(first, "Moss", "Orchard")
-  wait(2s)
-  first.click("Pause")
-  second = new_tab()
-
-  // The other tab may also be the one that's playing.
-  (pressed, other) = each((first, second), (second, first))
-  if each(false, true) { other.click("Carry on") }
-  pressed.click("False start")
-  wait(2s)
-  for tab in [first, second] {
-    expect plan_shown(tab) == ["May practice", "Send Moss", "Orchard", "Clover", "Button"]
-  }
-
-  for tab in [first, second] {
-    tab.reload()
-    expect tab.count(role(:timer)) == 0 and saved_farm(tab) == farm_with_seasoned_moss()
-  }
-}
-
-test "a tab that missed a false start doesn't bring the outing back by playing on" {
-  tab = open_farm(moss_on_the_fell())
-  miss_save(tab, farm_with_seasoned_moss())
-  tab.click("Away you go")
-  wait(2s)
-  expect plan_shown(tab) == ["May practice", "Send Moss", "High fell", "Clover", "Button"]
-  expect saved_farm(tab) == farm_with_seasoned_moss()
-}
-
-type Missed = fifteen_seconds | calling_home | closing | next_outing
-
-test "a tab that missed the end of the offer can't take a false start, and catches up" {
-  missed = each(Missed.all)
-  var ahead = moss_on_the_fell()
-  tab = open_farm(ahead)
-  if missed == :fifteen_seconds { play_to(edit ahead, 450) } else { call_home(edit ahead) }
-  if missed is :closing | :next_outing { ahead.close_outing() }
-  if missed == :next_outing {
-    ahead.set_out(:fell, Set.of([Ewe.clover, Ewe.button]), age: 1)
-  }
-
-  miss_save(tab, ahead)
-
-  tab.click("False start")
-  expect saved_farm(tab) == ahead
-  match missed {
-    :fifteen_seconds => expect tab.texts(role(:timer)) == ["1:55"]
-    :calling_home => expect tab.is_visible("Stopped early")
-    :closing => expect plan_shown(tab) == ["June practice", "Send Jill", "High fell"]
-    :next_outing => expect tab.is_visible("June practice") and tab.is_visible("Before she goes")
-  }
 }
 
 test "the keys still whistle when the button goes while it has the focus" {

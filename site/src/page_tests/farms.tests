@@ -3,11 +3,12 @@ import ../rules/dog { Dog, Level, Training }
 import ../rules/ewe { Ewe }
 import ../rules/farm { Farm, Month }
 import ../rules/farm_helpers {
-  Memory, dog_of_year, farm_at_open, farm_of, farm_with_moss, hard_eyed_moss, has_ended, play_until,
-  sent,
+  Memory, dog_of_year, dogs_up_to, farm_at_open, farm_of, farm_with_moss, hard_eyed_moss, has_ended,
+  play_to, play_until, sent,
 }
 import ../rules/helpers { good_whistle, schooled }
 import ../rules/memory { Record }
+import ../rules/outing { Call }
 import ../rules/run { Run }
 import ../rules/whistle { Whistle }
 
@@ -80,4 +81,51 @@ pub fn two_to_choose_from() -> Farm {
 
   record = Record { gave_way: 10, stood_firm: 11, called_off: 12, defiance: 20 }
   farm_at_open(dogs, records: [Memory { ewe: :bramble, year: 2, record }])
+}
+
+// April of year 2, with Jill as the pup. Moss has beaten Thistle twice.
+pub fn farm_where_thistle_gave_way() -> Farm {
+  moss = dog_of_year(1, training: Training { nerve: 60, balance: 70, steadiness: 70, range: 50 })
+  thistle = Memory { ewe: :thistle, year: 1, record: Record { gave_way: 2, defiance: 37 } }
+  farm_of([moss, dog_of_year(2)], records: [thistle])
+}
+
+// She's retired from her trial before she has moved, so this is also how she ends it.
+pub fn first_year() -> Farm {
+  training = Training { nerve: 76, balance: 83, steadiness: 25, range: 99, lean: 44 }
+  farm_of([Dog { ..dog_of_year(1, training: training), wary_of: Set.of([Ewe.duchess]) }])
+}
+
+// The outing is played in silence until a third of a second before it ends.
+pub fn near_the_end(take farm: Farm) -> Farm {
+  play_until(edit farm, has_ended, ticks_early: 10)
+  farm
+}
+
+pub fn end_of_trial(year: Int) -> Farm {
+  near_the_end(sent(farm_of(dogs_up_to(year, training: schooled), month: :october), :trial))
+}
+
+pub fn out_with_duchess(ticks: Int, calls: List<Call> = []) -> Farm {
+  var farm = sent(farm_with_moss(), :paddock, [:clover, :duchess])
+  play_to(edit farm, ticks, calls: calls)
+  farm
+}
+
+pub table Asking | opener: Str             | yes: Str {
+  skip           | "Skip to the trial"     | "Go to the trial"
+  pass           | "Pass the Open"         | "Pass"
+  retire         | "Retire from the trial" | "Retire"
+  start_over     | "Start a new farm"      | "Start over"
+}
+
+// A farm on which this can be asked.
+pub fn farm_for(asking: Asking, year: Int = 2, seed: Int = 7) -> Farm {
+  dogs = dogs_up_to(year, training: schooled)
+  if asking == :pass { return farm_at_open(dogs, seed: seed) }
+  if asking == :retire {
+    return sent(farm_of(dogs, month: :october, seed: seed), :trial)
+  }
+
+  farm_of(dogs, month: :may, seed: seed)
 }

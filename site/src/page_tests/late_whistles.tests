@@ -1,50 +1,16 @@
 // Whistles that come just after a fetch has ended by itself.
-import test_tabs { BoundingBox, BrowserTab, becomes_true, css, wait }
+import test_tabs { BoundingBox, css, wait }
 import ../rules/dog { Training }
 import ../rules/ewe { Ewe }
 import ../rules/farm { Farm }
-import ../rules/farm_helpers {
-  dog_of_year, dogs_up_to, farm_of, has_ended, play_to_the_end, play_until, sent,
-}
+import ../rules/farm_helpers { dog_of_year, farm_of, sent }
 import ../rules/helpers { schooled }
-import ./browsing { dogs_on_offer, miss_save, open_on_phone, saved_farm }
+import ./browsing {
+  dogs_on_offer, open_on_phone, saved_farm, tap_in, wait_for_the_end, whistle_too_late,
+}
+import ./farms { end_of_trial, near_the_end }
 
 with test_tabs
-
-// The outing is played in silence until a third of a second before it ends.
-fn near_the_end(take farm: Farm) -> Farm {
-  play_until(edit farm, has_ended, ticks_early: 10)
-  farm
-}
-
-fn end_of_trial(year: Int) -> Farm {
-  near_the_end(sent(farm_of(dogs_up_to(year, training: schooled), month: :october), :trial))
-}
-
-fn wait_for_the_end(tab: BrowserTab) {
-  expect becomes_true(1s, () => tab.count(css(".whistles")) == 0)
-}
-
-// Touches the screen at a fraction of the way across a box and down it, whatever is there now.
-fn tap_in(tab: BrowserTab, box: BoundingBox, across: F64, down: F64) {
-  page = tab.bounding_box(css(".game"))
-  (x, y) = (box.x + box.width * across, box.y + box.height * down)
-  tab.finger_down(css(".game"), x - page.x, y - page.y)
-  tab.finger_up()
-}
-
-// Taps where "Right" was, 0.2, 0.9 and 1.6 seconds after the fetch ends, and waits until 3.
-fn whistle_too_late(tab: BrowserTab) {
-  tab.click("Carry on")
-  right = tab.bounding_box("Right")
-  wait_for_the_end(tab)
-  for delay in [200ms, 700ms, 700ms] {
-    wait(delay)
-    tap_in(tab, right, 0.5, 0.5)
-  }
-
-  wait(1400ms)
-}
 
 test "late whistles leave the judge's card up, and send no dog to the Open" {
   tab = open_on_phone(end_of_trial(3), 800, 360)
@@ -107,16 +73,6 @@ test "a key that was pressing a whistle's button doesn't close the debrief for t
   wait(1s)
   tab.press(key)
   expect tab.is_visible("June practice")
-}
-
-test "a tab that finds that its fetch was over long ago keeps no pup for a late whistle" {
-  var ahead = end_of_trial(1)
-  tab = open_on_phone(ahead, 667, 331)
-  play_to_the_end(edit ahead)
-  ahead.close_outing()
-  miss_save(tab, ahead)
-  whistle_too_late(tab)
-  expect tab.is_visible("Choose your pup") and saved_farm(tab) == ahead
 }
 
 test "a press that can't be a whistle works at once" {

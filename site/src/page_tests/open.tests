@@ -1,7 +1,6 @@
 // The page at the Open.
 import test_tabs { css, role, wait }
 import ../rules/dog { Training }
-import ../rules/ewe { Ewe }
 import ../rules/farm { Farm }
 import ../rules/farm_helpers {
   Memory, dog_of_year, dogs_up_to, farm_at_open, farm_of, play_until, run_of, sent,
@@ -11,8 +10,8 @@ import ../rules/memory { Record }
 import ../rules/run { Run }
 import ../rules/vector { at }
 import ./browsing {
-  book_row, career_in_book, dogs_on_offer, gauges, miss_save, open_farm, press, retire_from_trial,
-  rgb_at, saved_farm, today, white,
+  book_row, career_in_book, dogs_on_offer, gauges, open_farm, press, retire_from_trial, rgb_at,
+  saved_farm, today, white,
 }
 import ./farms { two_to_choose_from }
 
@@ -101,18 +100,6 @@ test "before either is sent, each older dog's odds against every ewe are side by
   tab.click("Moss")
   tab.click("Send Moss")
   expect saved_farm(tab).run()?.scene.dog.name == "Moss"
-}
-
-test "a tab that missed what another did at the Open can neither undo it nor do it again" {
-  tab = open_farm(two_to_choose_from())
-  var ahead = two_to_choose_from()
-  if each(true, false) { ahead.set_out(:open, Set.of(Ewe.all), age: 2) } else { ahead.pass_open() }
-  miss_save(tab, ahead)
-  if each(true, false) { tab.click("Send Jill") } else { press(tab, ["Pass the Open", "Pass"]) }
-
-  farm = saved_farm(tab)
-  expect farm.outing?.age == ahead.outing?.age and farm.year() == ahead.year()
-  expect farm.careers == ahead.careers
 }
 
 test "clicking about at random from the day of the Open never breaks the page" {
