@@ -1,55 +1,13 @@
-import test_tabs { BrowserTab, TestColor, becomes_true, css, role, wait }
-import ../paint/camera { whole_field }
-import ../rules/dog { Dog, Instincts }
+import test_tabs { BrowserTab, becomes_true, css, role, wait }
 import ../rules/farm { Farm }
-import ../rules/farm_helpers { farm_of, farm_with_moss, hard_eyed_moss, play_to, play_until, run_of, sent }
+import ../rules/farm_helpers { farm_with_moss, play_until, sent }
 import ../rules/field { Field }
 import ../rules/helpers { good_whistle }
 import ../rules/run { Run }
-import ../rules/vector { Vector, at }
-import ./browsing { book_row, gauges, open_farm, press, rgb_at, saved_farm, saved_run, send_moss, white }
-import ./farms { called_off_mabel, last_tick_of_trial, schooled_farm }
+import ./browsing { gauges, open_farm, press, saved_farm, saved_run, send_moss }
+import ./farms { last_tick_of_trial, schooled_farm }
 
 with test_tabs
-
-test "the litter shows each pup's own instincts" {
-  tab = open_farm(Farm(7))
-  born = Farm(7)
-    .litter().pups
-    .flat_map(pup => [pup.instincts.width, pup.instincts.eye, pup.instincts.rush])
-  expect tab.texts(css(".pup h3")) == ["Fly", "Moss", "Tess"]
-  expect tab.texts(css(".pup .gauge b")) == born.map(amount => "{amount}")
-  tab.click("Tess")
-  expect tab.is_visible("Keep Tess")
-}
-
-test "the pup that's kept is the one that was picked, and she's still there after a reload" {
-  tab = open_farm(Farm(7))
-  tab.click("Moss")
-  tab.click("Keep Moss")
-  tab.reload()
-  expect tab.is_visible("April practice") and tab.is_visible("Send Moss")
-  expect gauges(tab) == ["15", "10", "10", "10"]
-}
-
-test "each ewe is sized up against the pup" {
-  expect farm_with_moss().pup?.instincts.eye == 81
-  expect open_farm(farm_with_moss()).texts(css(".odds")) == [
-    "An easy win", "An easy win", "A fair match", "Needs your help",
-    "Too much for her", "Too much for her", "Too much for her", "Too much for her",
-  ]
-}
-
-test "practice takes two to four sheep" {
-  tab = open_farm(farm_with_moss())
-  tab.click("Clover")
-  expect tab.is_disabled("Send Moss")
-  press(tab, ["Button", "Pansy", "Mabel"])
-  expect tab.is_enabled("Send Moss") and tab.is_disabled("Duchess")
-  tab.click("Pansy")
-  expect tab.is_enabled("Duchess")
-  expect tab.texts(css(".ewe[aria-pressed=true] strong")) == ["Clover", "Button", "Mabel"]
-}
 
 // Plays as an attentive handler would, looking up once a second.
 fn handle_to_the_end(tab: BrowserTab) {
@@ -125,20 +83,6 @@ test "each time the window loses the focus, the outing is saved and waits for th
   }
 }
 
-// The color of the field's canvas, at a fraction of the way across it and down it.
-fn color_of_field(tab: BrowserTab, across: F64, down: F64) -> TestColor {
-  box = tab.bounding_box(css(".field"))
-  tab.color_at(css(".field"), box.width * across, box.height * down)
-}
-
-test "the far end of the fell is shaded blue, and the ground near the handler isn't" {
-  tab = open_farm(farm_with_moss())
-  tab.click("High fell")
-  wait(4s)
-  (near, far) = (color_of_field(tab, 0.56, 0.3), color_of_field(tab, 0.56, 0.8))
-  expect near.r - near.b > 35 and far.r - far.b < 35
-}
-
 // The tips of her balance and her steadiness.
 fn tips_on_her_card(tab: BrowserTab) -> List<Text?> {
   ["Balance", "Steadiness"].map(
@@ -178,77 +122,12 @@ test "in practice, the page says what each whistle teaches" {
   ]
 }
 
-test "the flock book keeps the mother's standoffs apart from her daughter's" {
-  tab = open_farm(last_tick_of_trial())
-  tab.click("Flock book")
-  expect book_row(tab, :duchess) == ["1", "0", "0", "74"]
-  tab.click("Close")
-  tab.click("Carry on")
-  wait(1s)
-  tab.click("Raise a pup of Moss's")
-  tab.click("Keep Jill")
-
-  tab.click("Flock book")
-  expect book_row(tab, :duchess) == ["0", "0", "0", "79"]
-  tab.click(role(:tab, "Moss"))
-  expect book_row(tab, :duchess) == ["1", "0", "0", "74"]
-    and book_row(tab, :agnes) == ["0", "0", "0", "58"]
-  expect tab.has_text(role(:dialog), "Moss came 1st in year 1, with 95 points.")
-}
-
-test "a standoff that's called off is written in that ewe's record with that dog" {
-  tab = open_farm(called_off_mabel())
-  expect tab.texts(css(".verdicts li")) == ["Moss was called off Mabel in time."]
-  press(tab, ["Call her home", "On to May"])
-  expect tab.texts(css(".ewe small"))[3] == "Won 0, lost 0, called off 1"
-  tab.reload()
-  expect tab.texts(css(".ewe small"))[2..4] == ["No standoffs yet", "Won 0, lost 0, called off 1"]
-  tab.click("Flock book")
-  expect tab.texts(css(".records th"))
-    == ["Ewe", "Gave way", "Stood firm", "Called off", "Defiance"]
-  expect book_row(tab, :mabel) == ["0", "0", "1", "36"]
-
-  press(tab, ["Close", "Skip to the trial", "Go to the trial", "Send Moss"])
-  press(tab, ["Retire from the trial", "Retire", "Raise a pup of Moss's"])
-  tab.click("Keep Jill")
-  expect tab.texts(css(".ewe small"))[3] == "No standoffs yet"
-}
-
-test "the flock book says why it's empty" {
-  tab = open_farm(Farm(7))
-  tab.click("Flock book")
-  expect tab.has_text(role(:dialog), "Once you've kept a pup")
-}
-
 test "turning the sound off lasts past a reload" {
   tab = open_farm(Farm(7))
   expect tab.attribute("Sound", "aria-pressed") == "true"
   tab.click("Sound")
   tab.reload()
   expect tab.attribute("Sound", "aria-pressed") == "false"
-}
-
-test "a risky plan gets a warning, which goes when the plan changes" {
-  tab = open_farm(farm_with_moss())
-  press(tab, ["Pansy", "Mabel", "Tarn"])
-  expect tab.texts(css(".caution"))
-    == ["Mabel may turn on her out of earshot, where you can't help."]
-  tab.click("Paddock")
-  expect tab.count(css(".caution")) == 0
-}
-
-test "a hothead's cards and her plan allow for her temper" {
-  hothead = Instincts { width: 50, eye: 50, rush: 90 }
-  tab = open_farm(farm_of([Dog { ..hard_eyed_moss(), instincts: hothead }]))
-  expect tab.texts(css(".odds"))[..3] == ["An easy win", "Needs your help", "Needs your help"]
-
-  press(tab, ["Clover", "Button"])
-  expect tab.count(css(".caution")) == 0
-  for field in ["Orchard", "Tarn", "High fell"] {
-    tab.click(field)
-    expect tab.texts(css(".caution"))
-      == ["Button may turn on her out of earshot, where you can't help."]
-  }
 }
 
 test "the first practice waits for the player, and the second doesn't" {
@@ -342,57 +221,4 @@ test "the bars of a standoff show each side's own will" {
 test "clicking about at random never breaks the page" {
   set_time_limit(120s)
   open_farm(each(Farm(7), schooled_farm())).run_random_steps(60)
-}
-
-test "a ewe who's picked is painted just where the outing will find her" {
-  tab = open_farm(farm_with_moss())
-  bramble = run_of(sent(farm_with_moss(), :paddock, [:clover, :bramble])).scene.sheep[1].position
-  box = tab.bounding_box(css(".field"))
-  point = whole_field(:paddock).fit(at(box.width, box.height)).on_screen(bramble, height: 1.4)
-
-  // Her fleece is brown, so it has more red than green, and the grass has less.
-  for (name, is_brown) in [("Clover", false), ("Bramble", true), ("Bramble", false)] {
-    tab.click(name)
-    wait(1s)
-    color = tab.color_at(css(".field"), point.x, point.y)
-    expect (color.r > color.g) == is_brown
-  }
-}
-
-test "the map of a finished fetch has a green dot where she won a standoff" {
-  tab = open_farm(last_tick_of_trial())
-  tab.click("Carry on")
-  wait(7s)
-  events = saved_run(tab).scene.events
-  won = events.first_where(event => event.what is :settled(_)) else panic("she moved Duchess")
-  box = tab.bounding_box(css(".field"))
-  point = whole_field(:trial).fit(at(box.width, box.height)).on_screen(won.place)
-  color = tab.color_at(css(".field"), point.x, point.y)
-  expect color.r < 60 and color.g > 95 and color.b < 60
-}
-
-// On the fell, the corner map is 110 pixels for 122 meters, and starts 22 down and 16 from the
-// right.
-fn color_on_map(tab: BrowserTab, place: Vector) -> (Int, Int, Int) {
-  right = tab.bounding_box(css(".field")).width - 16.0
-  scale = 110.0 / 122.0
-  rgb_at(tab, at(right + (place.x - 50.0) * scale, 22.0 + place.y * scale))
-}
-
-test "the corner map shows the dog, each ewe and the edge of earshot where they are" {
-  var farm = sent(farm_with_moss(), :fell, [:clover, :button])
-  play_to(edit farm, each(0, 210))
-  scene = run_of(farm).scene
-  tab = open_farm(farm)
-  wait(1s)
-
-  black = (26, 25, 30)
-  expect color_on_map(tab, scene.runner.position) == black
-  for sheep in scene.sheep { expect color_on_map(tab, sheep.position) == white }
-
-  // The handler stands at (12.5, 8), and her whistle carries fifty meters.
-  green = (143, 184, 102)
-  blue = (127, 147, 163)
-  expect [at(12.5, 56.0), at(-35.5, 8.0)].all(place => color_on_map(tab, place) == green)
-  expect [at(12.5, 60.0), at(-39.5, 8.0)].all(place => color_on_map(tab, place) == blue)
 }

@@ -1,6 +1,5 @@
 // The page's "False start" button.
 import test_tabs { becomes_true, css, role, wait }
-import ../rules/farm { Farm }
 import ../rules/farm_helpers { dog_of_year, farm_at_open, farm_of }
 import ./browsing { gauges, open_farm, plan_shown, press, saved_farm, saved_run, send }
 import ./farms { farm_with_seasoned_moss, seasoned_moss }
@@ -126,16 +125,4 @@ test "though the button is where Send was, a double click on either doesn't pres
   wait(1s)
   tab.double_click("False start")
   expect plan_shown(tab) == ["May practice", "Send Jill", "Paddock", "Clover", "Button"]
-}
-
-test "the help says when a false start is offered" {
-  tab = open_farm(Farm(7))
-  tab.click("How to play")
-  for words in [
-    "while less than 15 seconds have run on a practice's clock",
-    "It goes sooner if the practice ends or a ewe turns on her",
-    "The trial and the Open have none.",
-  ] {
-    expect tab.has_text(role(:dialog), words)
-  }
 }

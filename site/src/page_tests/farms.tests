@@ -112,20 +112,9 @@ pub fn out_with_duchess(ticks: Int, calls: List<Call> = []) -> Farm {
   farm
 }
 
-pub table Asking | opener: Str             | yes: Str {
-  skip           | "Skip to the trial"     | "Go to the trial"
-  pass           | "Pass the Open"         | "Pass"
-  retire         | "Retire from the trial" | "Retire"
-  start_over     | "Start a new farm"      | "Start over"
-}
-
-// A farm on which this can be asked.
-pub fn farm_for(asking: Asking, year: Int = 2, seed: Int = 7) -> Farm {
-  dogs = dogs_up_to(year, training: schooled)
-  if asking == :pass { return farm_at_open(dogs, seed: seed) }
-  if asking == :retire {
-    return sent(farm_of(dogs, month: :october, seed: seed), :trial)
-  }
-
-  farm_of(dogs, month: :may, seed: seed)
+// A schooled Moss runs the Open of year 2 in silence, until the condition is met.
+pub fn moss_at_open(condition: fn(Run) -> Bool) -> Farm {
+  var farm = sent(farm_at_open([dog_of_year(1, training: schooled), dog_of_year(2)]), :open, age: 1)
+  play_until(edit farm, condition)
+  farm
 }

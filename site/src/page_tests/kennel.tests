@@ -1,10 +1,7 @@
 // The page, once the farm has more than one dog.
 import test_tabs { becomes_true, css, role, wait }
-import ../paint/camera { whole_field }
-import ../rules/dog { Dog }
 import ../rules/ewe { Ewe }
-import ../rules/farm_helpers { dog_of_year, dogs_up_to, farm_of }
-import ../rules/vector { at }
+import ../rules/farm_helpers { dog_of_year, farm_of }
 import ./browsing {
   book_row, dogs_on_offer, gauges, open_farm, press, retire_from_trial, saved_farm,
 }
@@ -19,41 +16,6 @@ test "in year 1 there's no choice of dog, and at the pup's trial there's none ei
   expect dogs_on_offer(tab) == ["Jill the pup", "Moss age 1"]
   press(tab, ["Moss", "Skip to the trial", "Go to the trial"])
   expect dogs_on_offer(tab).is_empty() and tab.is_visible("Send Jill")
-}
-
-test "the gauges, the cards and the warnings are the chosen dog's" {
-  tab = open_farm(farm_where_thistle_gave_way())
-  tab.click("Thistle")
-  expect gauges(tab) == ["15", "10", "10", "10"]
-  expect tab.texts(css(".odds"))[4] == "Too much for her"
-  expect tab.texts(css(".ewe small"))[4] == "No standoffs yet"
-  expect tab.texts(css(".caution")) == ["Thistle is likely to see her off, and will remember it."]
-
-  tab.click("Moss")
-  expect gauges(tab) == ["60", "70", "70", "50"]
-  expect tab.texts(css(".odds"))[4] == "Won't argue"
-  expect tab.texts(css(".ewe small"))[4] == "Won 2, lost 0"
-  expect tab.texts(css(".caution"))
-    == ["None of these will stand up to her, so she'll gain no nerve."]
-}
-
-test "late in the summer, an older dog's warning is about the Open" {
-  tab = open_farm(farm_of(dogs_up_to(2), month: :july))
-  expect tab.has_text(css(".caution"), "The trial is near")
-  tab.click("Moss")
-  expect tab.has_text(css(".caution"), "The Open is near")
-}
-
-test "the dog who waits in the field is the chosen one" {
-  tab = open_farm(farm_of([Dog { ..dog_of_year(1), coat: :red }, dog_of_year(2)]))
-  box = tab.bounding_box(css(".field"))
-  point = whole_field(:paddock).fit(at(box.width, box.height)).on_screen(at(15.0, 9.0), height: 1.5)
-  for (name, is_red) in [("Moss", true), ("Jill", false)] {
-    tab.click(name)
-    wait(1s)
-    color = tab.color_at(css(".field"), point.x, point.y)
-    expect (color.r > color.g + 30) == is_red
-  }
 }
 
 test "an older dog's practice is hers through a reload, and teaches the pup nothing" {

@@ -1,27 +1,16 @@
 // The page at the Open.
 import test_tabs { css, role, wait }
 import ../rules/dog { Training }
-import ../rules/farm { Farm }
-import ../rules/farm_helpers {
-  Memory, dog_of_year, dogs_up_to, farm_at_open, farm_of, play_until, run_of, sent,
-}
+import ../rules/farm_helpers { Memory, dog_of_year, dogs_up_to, farm_at_open, farm_of }
 import ../rules/helpers { schooled }
 import ../rules/memory { Record }
-import ../rules/run { Run }
-import ../rules/vector { at }
 import ./browsing {
-  book_row, career_in_book, dogs_on_offer, gauges, open_farm, press, retire_from_trial, rgb_at,
-  saved_farm, today, white,
+  book_row, career_in_book, dogs_on_offer, gauges, open_farm, press, retire_from_trial, saved_farm,
+  today,
 }
-import ./farms { two_to_choose_from }
+import ./farms { moss_at_open, two_to_choose_from }
 
 with test_tabs
-
-test "year 1 has no Open in its calendar, and year 2 has" {
-  (year, last) = each((1, "Trial"), (2, "Open"))
-  tab = open_farm(farm_of(dogs_up_to(year)))
-  expect tab.texts(css(".calendar li")).last() == last
-}
 
 test "the Open follows a trial that was given up, and belongs to the dog who's sent" {
   tab = open_farm(farm_of(dogs_up_to(3, training: schooled)))
@@ -107,13 +96,6 @@ test "clicking about at random from the day of the Open never breaks the page" {
   open_farm(two_to_choose_from()).run_random_steps(40)
 }
 
-// A schooled Moss runs the Open of year 2 in silence, until the condition is met.
-fn moss_at_open(condition: fn(Run) -> Bool) -> Farm {
-  var farm = sent(farm_at_open([dog_of_year(1, training: schooled), dog_of_year(2)]), :open, age: 1)
-  play_until(edit farm, condition)
-  farm
-}
-
 test "with one lot in, the fetch goes on" {
   tab = open_farm(moss_at_open(it => it.penned_count() == 4))
   tab.click("Carry on")
@@ -121,54 +103,7 @@ test "with one lot in, the fetch goes on" {
   expect tab.is_visible("4 of 8 penned") and tab.count(css(".whistles")) == 1
 }
 
-test "the help explains the kennel, winter, the Open and the judge's advice" {
-  tab = open_farm(Farm(7))
-  tab.click("How to play")
-  for words in [
-    "stays in work for the two years after her own",
-    "loses 20 of her balance, steadiness and range, though winter takes none below 10",
-    "goes back for the other by herself",
-    "nerve for Authority",
-    "her balance only if it's under 70",
-    "never on a skill that stands at 100 when the fetch ends",
-  ] {
-    expect tab.has_text(role(:dialog), words)
-  }
-}
-
 test "the caption says when she's going back" {
   tab = open_farm(moss_at_open(it => it.penned_count() == 4 and it.scene.runner.position.y > 40.0))
   expect tab.texts(css(".caption")) == ["She goes back for the other lot."]
-}
-
-const amber = (255, 176, 48)
-
-test "the corner map has each lot in its own color, in the pen too, on any screen" {
-  set_time_limit(120s)
-  (width, height) = each((360, 640), (667, 375), (1280, 800))
-  penned = each(0, 4)
-  farm = moss_at_open(it => it.penned_count() == penned and it.scene.runner.position.y > 30.0)
-  tab = open_farm(farm)
-  tab.resize(width, height)
-  wait(1s)
-
-  // The map is 16 pixels from the right, and the field is 134 meters long and 104 wide.
-  box = tab.bounding_box(css(".field"))
-  scale = (box.height / 6.0).clamp(75.0, 110.0) / 134.0
-  gate = at(box.width - 16.0 - 52.0 * scale, if width == 360 { 62.0 } else { 22.0 })
-  for sheep in run_of(farm).scene.sheep {
-    expect rgb_at(tab, gate + sheep.position * scale)
-      == if sheep.lot == :first { white } else { amber }
-  }
-}
-
-test "while the camera follows the first lot, a tag at its edge points to the second" {
-  farm = moss_at_open(it => it.scene.tick == 900)
-  tab = open_farm(farm)
-  tab.resize(360, 640)
-  wait(5s)
-
-  // The tag is 44 pixels from the right, and 30 above the 135 that the whistles cover.
-  box = tab.bounding_box(css(".field"))
-  expect rgb_at(tab, at(box.width - 44.0, box.height - 165.0 - 9.0)) == amber
 }

@@ -6,14 +6,15 @@ import ../rules/farm_helpers {
   call_home, dog_of_year, dogs_up_to, farm_at_open, farm_of, outing_of, play_to, play_to_the_end,
   sent,
 }
+import ../rules/helpers { schooled }
 import ../rules/outing { Call }
 import ./browsing {
   hear_save, miss_save, new_tab, open_farm, open_on_phone, plan_shown, press, retire_from_trial,
   saved_farm, send, send_moss, whistle_too_late,
 }
 import ./farms {
-  Asking, end_of_trial, farm_for, farm_where_thistle_gave_way, farm_with_seasoned_moss, first_year,
-  moss_on_the_fell, out_with_duchess, two_to_choose_from,
+  end_of_trial, farm_where_thistle_gave_way, farm_with_seasoned_moss, first_year, moss_on_the_fell,
+  out_with_duchess, two_to_choose_from,
 }
 
 with test_tabs
@@ -166,6 +167,24 @@ test "a tab that missed what another did at the Open can neither undo it nor do 
   farm = saved_farm(tab)
   expect farm.outing?.age == ahead.outing?.age and farm.year() == ahead.year()
   expect farm.careers == ahead.careers
+}
+
+table Asking | opener: Str             | yes: Str {
+  skip       | "Skip to the trial"     | "Go to the trial"
+  pass       | "Pass the Open"         | "Pass"
+  retire     | "Retire from the trial" | "Retire"
+  start_over | "Start a new farm"      | "Start over"
+}
+
+// A farm on which this can be asked.
+fn farm_for(asking: Asking, year: Int = 2, seed: Int = 7) -> Farm {
+  dogs = dogs_up_to(year, training: schooled)
+  if asking == :pass { return farm_at_open(dogs, seed: seed) }
+  if asking == :retire {
+    return sent(farm_of(dogs, month: :october, seed: seed), :trial)
+  }
+
+  farm_of(dogs, month: :may, seed: seed)
 }
 
 fn choosing_in(year: Int) -> Farm {

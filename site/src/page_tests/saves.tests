@@ -2,12 +2,13 @@
 import json
 import test_tabs { becomes_true, css, role, wait }
 import ../rules/farm { Farm }
-import ../rules/farm_helpers { farm_with_moss }
+import ../rules/farm_helpers { dogs_up_to, farm_of, farm_with_moss }
+import ../rules/helpers { schooled }
 import ./browsing {
   book_row, career_in_book, dogs_on_offer, gauges, new_tab, open_farm, press, reload_with,
   saved_farm, send_moss,
 }
-import ./farms { farm_for, out_with_duchess }
+import ./farms { out_with_duchess }
 
 with test_tabs
 
@@ -51,7 +52,7 @@ test "the game goes on when the browser has no room to save it" {
 }
 
 test "a yes applies when the browser has no room to save" {
-  tab = open_farm(farm_for(:skip))
+  tab = open_farm(farm_of(dogs_up_to(2, training: schooled), month: :may))
   tab.set_storage_full(true)
   press(tab, ["Skip to the trial", "Go to the trial", "Send Jill"])
   wait(1500ms)
