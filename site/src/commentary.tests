@@ -27,3 +27,17 @@ test "her outrun is put down to habit only if she has one" {
   advance_by(edit run, 40)
   expect caption(run) == words
 }
+
+test "the caption follows a standoff from the ewe's first stamp until the dog backs away" {
+  var run = start(:paddock, pup(), [:clover, :duchess], seed: 1)
+  advance_until(edit run, it => it.scene.standoff?.ewe == some(:duchess))
+  expect caption(run)
+    == "Duchess stamps. Keep lying her down to help, or call her off left or right."
+  advance_until(edit run, it => it.scene.standoff is some(standoff) and standoff.courage < 5_000)
+  expect caption(run) == "It's too late to call her off. Lying down helps."
+  advance_until(edit run, it => it.scene.is_about_to_rush())
+  expect caption(run) == "She's about to dive at Duchess! Lie her down."
+  advance_until(edit run, it => it.scene.count_of(:dog_backed_down) == 1)
+  run.advance()
+  expect caption(run) == "She backs away with her tail down."
+}

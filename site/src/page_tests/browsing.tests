@@ -88,8 +88,6 @@ pub fn career_in_book(tab: BrowserTab, name: Str) -> List<Text> {
   lines
 }
 
-pub const white = (255, 255, 255)
-
 // The color of a point on the field's canvas.
 pub fn rgb_at(tab: BrowserTab, point: Vector) -> (Int, Int, Int) {
   color = tab.color_at(css(".field"), point.x, point.y)

@@ -33,7 +33,7 @@ pub fn calling_off_once(run: Run) -> Whistle? {
 
 // Calls her off one standoff in time, and off the next too late. Otherwise it's an attentive
 // handler, who looks up once a second.
-pub fn fumbled_whistle(run: Run) -> Whistle? {
+fn fumbled_whistle(run: Run) -> Whistle? {
   if run.scene.tick % 30 != 0 { return none }
   standoff = run.scene.standoff else return good_whistle(run)
   if run.scene.count_of(:called_off) == 0 { return :left }

@@ -1,6 +1,8 @@
 // The flock book, and the records on each ewe's card.
 import test_tabs { css, role, wait }
 import ../rules/farm { Farm }
+import ../rules/farm_helpers { Memory, dog_of_year, end_year, farm_of }
+import ../rules/memory { Record }
 import ./browsing { book_row, open_farm, press }
 import ./farms { called_off_mabel, last_tick_of_trial }
 
@@ -46,4 +48,21 @@ test "a standoff that's called off is written in that ewe's record with that dog
   press(tab, ["Retire from the trial", "Retire", "Raise a pup of Moss's"])
   tab.click("Keep Jill")
   expect tab.texts(css(".ewe small"))[3] == "No standoffs yet"
+}
+
+test "two dogs of the same name each have their own tab and their own records" {
+  duchess = Memory { ewe: :duchess, year: 1, record: Record { stood_firm: 1, defiance: 87 } }
+  var farm = farm_of([dog_of_year(1)], records: [duchess])
+  while farm.year() < 8 {
+    farm.keep_pup(0)
+    end_year(edit farm)
+  }
+
+  tab = open_farm(farm)
+  expect tab.texts(css(".pup h3")) == ["Fly", "Moss", "Tess"]
+  press(tab, ["Moss", "Keep Moss", "Flock book"])
+  expect tab.texts(role(:tab)) == ["Moss", "Jill", "Floss", "Wren", "Dot", "Midge", "Gyp", "Moss"]
+  expect book_row(tab, :duchess) == ["0", "0", "0", "79"]
+  tab.click(css("[role=tab]:first-child"))
+  expect book_row(tab, :duchess) == ["0", "1", "0", "87"]
 }

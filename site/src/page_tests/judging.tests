@@ -3,7 +3,8 @@ import test_tabs { BrowserTab, css, role, wait }
 import ../rules/dog { Level, Training }
 import ../rules/farm { Farm }
 import ../rules/farm_helpers {
-  Memory, dogs_up_to, farm_of, has_ended, play_to_the_end, play_until, sent,
+  Memory, dog_of_year, dogs_up_to, farm_at_open, farm_of, has_ended, play_to_the_end, play_until,
+  sent,
 }
 import ../rules/memory { Record }
 import ./browsing { career_in_book, open_farm, press, retire_from_trial, saved_run }
@@ -116,4 +117,30 @@ test "Authority names her nerve if the fetch leaves it at 99, and not if it leav
   expect farm.run()?.scene.dog.training.nerve == at_end
     and tab.texts(css(".marks dd"))[3] == "17/20"
   expect tab.texts(css(".work-on")).has("Work on her nerve.") == (at_end == 99)
+}
+
+test "a dog at her last Open still gets advice, though she retires straight after it" {
+  moss = dog_of_year(1, training: Training { ..flawless, balance: 60 })
+  var farm = sent(farm_at_open([moss, dog_of_year(2), dog_of_year(3)]), :open, age: 2)
+  play_to_the_end(edit farm)
+  tab = open_farm(farm)
+  expect tab.texts(css(".marks dd")) == ["20/20", "16/20", "20/20", "20/20", "11/20"]
+  expect tab.texts(css(".marks dt")).map(heading => heading.ends_with("Work on her balance."))
+    == [false, true, false, false, true]
+
+  tab.click("Raise a pup of Floss's")
+  expect career_in_book(tab, "Moss") == [
+    "Moss is retired.",
+    "Moss came 1st in year 1, with 92 points.",
+    "In the Open of year 3 she came 2nd, with 87 points.",
+  ]
+}
+
+test "results with no points speak of her pups after her trial, and not after an Open" {
+  tab = open_farm(farm_of(dogs_up_to(2)))
+  no_points = "The judge gives no points unless every sheep is inside."
+  retire_from_trial(tab, "Jill")
+  expect tab.is_visible("{no_points} The flock will remember Jill, but her pups start afresh.")
+  press(tab, ["On to the Open", "Send Moss", "Retire from the Open", "Retire"])
+  expect tab.texts(css(".sheet > p"))[0] == no_points
 }

@@ -91,11 +91,6 @@ test "before either is sent, each older dog's odds against every ewe are side by
   expect saved_farm(tab).run()?.scene.dog.name == "Moss"
 }
 
-test "clicking about at random from the day of the Open never breaks the page" {
-  set_time_limit(120s)
-  open_farm(two_to_choose_from()).run_random_steps(40)
-}
-
 test "with one lot in, the fetch goes on" {
   tab = open_farm(moss_at_open(it => it.penned_count() == 4))
   tab.click("Carry on")

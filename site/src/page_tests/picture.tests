@@ -4,7 +4,7 @@ import ../paint/camera { whole_field }
 import ../rules/dog { Dog }
 import ../rules/farm_helpers { dog_of_year, farm_of, farm_with_moss, play_to, run_of, sent }
 import ../rules/vector { Vector, at }
-import ./browsing { open_farm, rgb_at, saved_run, white }
+import ./browsing { open_farm, rgb_at, saved_run }
 import ./farms { last_tick_of_trial, moss_at_open }
 
 with test_tabs
@@ -88,6 +88,7 @@ test "the corner map shows the dog, each ewe and the edge of earshot where they 
   expect [at(12.5, 60.0), at(-39.5, 8.0)].all(place => color_on_map(tab, place) == blue)
 }
 
+const white = (255, 255, 255)
 const amber = (255, 176, 48)
 
 test "the corner map has each lot in its own color, in the pen too, on any screen" {

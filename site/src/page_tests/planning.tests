@@ -2,7 +2,7 @@
 import test_tabs { css }
 import ../rules/dog { Dog, Instincts }
 import ../rules/farm_helpers { dogs_up_to, farm_of, farm_with_moss, hard_eyed_moss }
-import ./browsing { gauges, open_farm, press }
+import ./browsing { gauges, open_farm, plan_shown, press, retire_from_trial, send }
 import ./farms { farm_where_thistle_gave_way }
 
 with test_tabs
@@ -70,4 +70,15 @@ test "late in the summer, an older dog's warning is about the Open" {
   expect tab.has_text(css(".caution"), "The trial is near")
   tab.click("Moss")
   expect tab.has_text(css(".caution"), "The Open is near")
+}
+
+test "each month's plan starts with the pup and no ewes, and keeps the field until April" {
+  tab = open_farm(farm_of(dogs_up_to(2), month: :may))
+  send(tab, "Moss", "Tarn")
+  press(tab, ["Call her home", "On to June"])
+  expect plan_shown(tab) == ["June practice", "Send Jill", "Tarn"]
+
+  retire_from_trial(tab, "Jill")
+  press(tab, ["On to the Open", "Pass the Open", "Pass", "Keep Floss"])
+  expect plan_shown(tab) == ["April practice", "Send Floss", "Paddock"]
 }

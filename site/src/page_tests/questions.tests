@@ -1,7 +1,7 @@
 // What the page asks before anything is given up. A yes that comes after another tab has played on
 // is in other_tabs.tests.
 import test_tabs { css, role, wait }
-import ../rules/farm_helpers { farm_with_moss }
+import ../rules/farm_helpers { dogs_up_to, farm_of, farm_with_moss }
 import ./browsing { open_farm, saved_farm, send_moss, today }
 import ./farms { schooled_farm }
 
@@ -45,4 +45,11 @@ test "reading the help pauses the outing, and starting over ends it once it's co
   expect tab.is_visible("Choose your pup") and tab.count(role(:dialog)) == 0
   tab.click("Keep Fly")
   expect tab.count(css(".ewe[aria-pressed=true]")) == 0
+}
+
+test "the question about skipping says who'll miss the summer" {
+  (year, who) = each((1, "She'll"), (2, "Your dogs will"))
+  tab = open_farm(farm_of(dogs_up_to(year)))
+  tab.click("Skip to the trial")
+  expect tab.is_visible("{who} miss the rest of the summer's practice.")
 }

@@ -1,5 +1,7 @@
 import ./dog { Instincts, Level, Training }
 import ./ewe { Ewe }
+import ./farm { Farm }
+import ./farm_helpers { farm_of, give_up, play_until, run_of, sent }
 import ./field { Field, practice_fields }
 import ./helpers { Turn, advance_by, advance_until, left_alone, pup, start }
 import ./run { Run }
@@ -64,11 +66,35 @@ test "whistles teach her less in an outing, the bigger the field is" {
   expect scene.dog.training.steadiness == 10 + most
 }
 
-test "on her own, she sets off on the side that she has been sent to most" {
+test "on her own, she sets off on the side that she leans to" {
   (lean, side) = each((20, Move.flank(:left)), (80, Move.flank(:right)))
   var run = start(:trial, pup(training: Training { lean }), [:clover], seed: each(0..5))
   advance_by(edit run, 40)
   expect run.scene.runner.move == side
+}
+
+// A practice in which this whistle is repeated all the while, so that one counts every two seconds.
+fn practice_sending(edit farm: Farm, whistle: Whistle, counted: Int) {
+  farm = sent(farm, :paddock, [:clover, :button])
+  play_until(
+    edit farm,
+    it => it.scene.tick == 60 * counted,
+    handler: it => if it.scene.tick % 12 == 0 { whistle } else { none },
+  )
+  give_up(edit farm)
+}
+
+test "her lean stops at 0, so 29 rights outweigh the 33 lefts that came before them" {
+  var farm = farm_of([pup()])
+  practice_sending(edit farm, :left, 33)
+  expect farm.pup?.training.lean == 0
+  practice_sending(edit farm, :right, 29)
+  expect farm.pup?.training.lean == 58
+
+  farm.skip_to_trial()
+  var run = run_of(sent(farm, :trial))
+  advance_until(edit run, it => not it.can_hear())
+  expect run.scene.runner.move == :flank(:right)
 }
 
 test "working far out stretches her range, and the paddock doesn't" {
