@@ -131,11 +131,11 @@ button.choice:hover { border-color: var(--leaf); }
 .whistles.deaf { opacity: 0.5; }
 /* This reaches past the whistles, since a phone gives a tap to any button that's near it. */
 .whistle-cover { position: fixed; z-index: 10; box-sizing: content-box; margin: -1rem; padding: 1rem; touch-action: manipulation; }
-.contest {
+.standoff-bars {
   display: grid; grid-template-columns: 1fr 1fr; gap: 1rem; width: min(100%, 27rem); padding: 0.4rem 0.8rem 0.6rem;
   border-radius: var(--radius); background: var(--card-paper); font-size: 0.85rem; font-weight: 600;
 }
-.contest .bar { position: relative; height: 0.7rem; }
+.standoff-bars .bar { position: relative; height: 0.7rem; }
 /* Past this notch, it's too late to call her off. */
 .courage .bar::after { content: ""; position: absolute; inset: 0 auto 0 50%; width: 2px; background: var(--moss); }
 .resolve { text-align: end; }

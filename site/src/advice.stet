@@ -11,7 +11,7 @@ pub data Outlook { dog: Dog, is_pup: Bool = true, flock: Flock, month: Month }
 fn Outlook.odds(self, ewe: Ewe) -> Odds { odds_against(@dog, ewe, @flock.defiance(ewe, @dog)) }
 
 pub fn Outlook.warning(self, field: Field, ewes: [Ewe]) -> Text? {
-  if field.is_trial() { return none }
+  if field.is_contest() { return none }
   if ewes.first_where(ewe => @odds(ewe) == :hopeless) is some(ewe) {
     return "{ewe.label} is likely to see her off, and will remember it."
   }

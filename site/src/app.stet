@@ -74,7 +74,7 @@ view Panel() {
   if session.run is some(run) {
     if run.ending is none {
       <Working run={run}/>
-    } else if run.scene.field.is_trial() {
+    } else if run.scene.field.is_contest() {
       <Results run={run}/>
     } else {
       <Debrief run={run}/>

@@ -21,7 +21,7 @@ pub view Hud(run: Run) {
   </div>
   <div class="handling">
     if run.scene.standoff is some(standoff) {
-      <Contest standoff={standoff} dog={run.scene.dog.name}/>
+      <StandoffBars standoff={standoff} dog={run.scene.dog.name}/>
     }
     <p class="caption" class.urgent={run.can_hear() and run.scene.is_about_to_rush()}>
       {caption(run)}
@@ -59,8 +59,8 @@ pub view Hud(run: Run) {
   }
 }
 
-view Contest(standoff: Standoff, dog: Str) {
-  <div class="contest">
+view StandoffBars(standoff: Standoff, dog: Str) {
+  <div class="standoff-bars">
     <Will owner="{dog}'s courage" amount={standoff.courage} class="courage"/>
     <Will owner="{standoff.ewe.label}'s resolve" amount={standoff.resolve} class="resolve"/>
   </div>

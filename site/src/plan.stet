@@ -16,10 +16,9 @@ pub live dogs = home.farm.dogs_on_offer()
 pub live dog = @dogs.first_where(it => some(it.year) == @chosen_year) else @dogs.first()
 pub live age = @dog.map(it => home.farm.age_of(it)) else 0
 
-// At either trial there's no field to pick, and no sheep.
+// At a contest there's no field to pick, and no sheep.
 pub live field: Field = home.farm.contest() else @practice_field
-pub live is_trial = @field.is_trial()
-pub live ewes = if @is_trial { Set.of(Ewe.all) } else { @practice_ewes }
+pub live ewes = if @field.is_contest() { Set.of(Ewe.all) } else { @practice_ewes }
 
 pub live in_order = Ewe.all.filter(ewe => @ewes.has(ewe))
 pub live is_full = @ewes.size >= most_practice_sheep

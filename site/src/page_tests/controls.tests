@@ -52,7 +52,7 @@ fn open_just_before(field: Field, condition: fn(Run) -> Bool) -> BrowserTab {
 test "a whistle that came too soon to call her off doesn't use up the one after it" {
   tab = open_just_before(:paddock, it => it.scene.standoff?.age == 30)
   tab.press("left")
-  expect tab.count(css(".contest")) == 1
+  expect tab.count(css(".standoff-bars")) == 1
   wait(250ms)
   tab.press("left")
   expect tab.texts(css(".verdicts li")) == ["Moss was called off Duchess in time."]

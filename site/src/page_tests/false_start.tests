@@ -80,9 +80,9 @@ test "the offer ends when a ewe turns on her, and a reload doesn't bring it back
   press(tab, ["Clover", "Duchess", "Send Moss"])
   expect tab.is_visible("False start")
   expect becomes_true(14s, () => not tab.is_visible("False start"))
-  expect tab.count(css(".contest")) == 1
+  expect tab.count(css(".standoff-bars")) == 1
   tab.reload()
-  expect tab.count(css(".contest")) == 1 and not tab.is_visible("False start")
+  expect tab.count(css(".standoff-bars")) == 1 and not tab.is_visible("False start")
 }
 
 test "a practice that has ended can't be made a false start" {

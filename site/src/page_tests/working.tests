@@ -82,7 +82,7 @@ test "nothing at the trial says that a whistle teaches her, or that one has" {
 test "the bars of a standoff show each side's own will" {
   set_time_limit(120s)
   tab = send_moss("Paddock", ["Clover", "Duchess"])
-  expect becomes_true(40s, () => tab.count(css(".contest")) == 1)
+  expect becomes_true(40s, () => tab.count(css(".standoff-bars")) == 1)
   wait(1s)
   tab.press("p")
 

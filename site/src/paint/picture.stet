@@ -99,7 +99,7 @@ fn paint_standing(brush: Brush, thing: Standing, scene: Scene, shot: Shot) {
     }
     :handler =>
       paint_person(brush, post, (scene.runner.position - post).unit(), "#8a4b35", has_crook: true)
-    :yard if scene.field.is_trial() =>
+    :yard if scene.field.is_contest() =>
       paint_crowd(brush, shot.clock, is_cheering: shot.gate_shut > 0.0)
     :yard => paint_farmhouse(brush, yard)
     :gate => paint_gate(brush, shot.gate_shut)

@@ -34,7 +34,7 @@ pub view Planning(dog: Dog) {
     if home.farm.month == :april { <WinterNews/> }
     if plan.dogs.size > 1 { <Kennel chosen={dog}/> }
     <DogCard dog={dog} field={plan.field}/>
-    if not plan.is_trial {
+    if not plan.field.is_contest() {
       <div class="segmented fields" role="group" aria-label="Field">
         for field in practice_fields {
           <button aria-pressed={field == plan.field} on.click={plan.pick_field(field)}>
@@ -45,7 +45,7 @@ pub view Planning(dog: Dog) {
     }
     <p class="hint about-field">{about_field(plan.field)}</p>
     <h3>
-      if plan.is_trial {
+      if plan.field.is_contest() {
         "The flock"
       } else {
         "Pick {fewest_practice_sheep} to {most_practice_sheep} sheep "
@@ -56,7 +56,7 @@ pub view Planning(dog: Dog) {
   </div>
   <footer>
     if plan.warning is some(warning) { <p class="caution" role="status">{warning}</p> }
-    if not plan.is_trial {
+    if not plan.field.is_contest() {
       <button class="ghost" on.click={offer_to_skip()}>"Skip to the trial"</button>
     } else if plan.field == :open {
       <button class="ghost" on.click={offer_to_pass()}>"Pass the Open"</button>
@@ -94,7 +94,7 @@ view Kennel(chosen: Dog) {
 view EweCards(dog: Dog) {
   <div class="choices ewes" role="group" aria-label="Sheep">
     for ewe in Ewe.all {
-      if plan.is_trial {
+      if plan.field.is_contest() {
         <div class="choice ewe"><EweSummary ewe={ewe} dog={dog}/></div>
       } else {
         <button

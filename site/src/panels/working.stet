@@ -16,7 +16,7 @@ fn way_out_of(field: Field) -> Text {
   if field == :open { "Retire from the Open" } else { "Retire from the trial" }
 }
 
-// There's only one run at either trial, so a stray click mustn't end it.
+// There's only one run at a contest, so a stray click mustn't end it.
 action offer_to_retire(field: Field) {
   skip if running
 
@@ -30,8 +30,8 @@ pub view Working(run: Run) {
     <Tips field={run.scene.field}/>
     <Standoffs scene={run.scene}/>
   </div>
-  <footer class.practice={not run.scene.field.is_trial()}>
-    if run.scene.field.is_trial() {
+  <footer class.practice={not run.scene.field.is_contest()}>
+    if run.scene.field.is_contest() {
       <button on.click={offer_to_retire(run.scene.field)}>{way_out_of(run.scene.field)}</button>
     } else {
       <button on.click={session.call_home()}>
@@ -47,7 +47,7 @@ pub view Working(run: Run) {
 }
 
 pub view Tips(field: Field) {
-  (why_circle, why_lie_down) = if field.is_trial() {
+  (why_circle, why_lie_down) = if field.is_contest() {
     ("to put her behind them", "to stop her diving in")
   } else {
     ("to teach her balance", "to teach her steadiness")

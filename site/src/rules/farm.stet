@@ -287,7 +287,7 @@ pub fn Farm.set_out(edit self, field: Field, ewes: Set<Ewe>, age: Int = 0) {
   }
 
   if @outing is not none or not @can_send(age) { return }
-  is_todays = if @contest() is some(contest) { field == contest } else { not field.is_trial() }
+  is_todays = if @contest() is some(contest) { field == contest } else { not field.is_contest() }
   if not is_todays or not is_allowed(field, ewes) { return }
 
   @outing = Outing { field, ewes, seed: @luck(), age }

@@ -29,8 +29,8 @@ pub Field is Json
 
 pub const practice_fields: List<Field> = [:paddock, :orchard, :tarn, :fell]
 
-// The pup's trial, or the Open.
-pub fn Field.is_trial(self) -> Bool { self is :trial | :open }
+// A contest is the pup's trial or the Open. Any other outing is a practice.
+pub fn Field.is_contest(self) -> Bool { self is :trial | :open }
 
 // The sheep that graze together, in the order that they're fetched. Only the Open has a second lot.
 pub table Lot | label: Str {

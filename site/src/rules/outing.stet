@@ -15,9 +15,9 @@ part retelling
 pub const fewest_practice_sheep = 2
 pub const most_practice_sheep = 4
 
-// Practice is with a few sheep, and either trial is with all of them.
+// Practice is with a few sheep, and a contest is with all of them.
 pub fn is_allowed(field: Field, ewes: Set<Ewe>) -> Bool {
-  if field.is_trial() { return Ewe.all.all(ewe => ewes.has(ewe)) }
+  if field.is_contest() { return Ewe.all.all(ewe => ewes.has(ewe)) }
   fewest_practice_sheep <= ewes.size <= most_practice_sheep
 }
 
@@ -56,7 +56,7 @@ pub fn Outing.replay(self, dog: Dog, flock: Flock) -> Run {
   claim is_same_dog(result.scene.dog, dog)
   claim is_alike_for_other_dogs(result.scene.flock, flock, dog.year)
 
-  // Whatever is whistled at either trial, she ends it with the habits that she brought to it.
+  // Whatever is whistled at a contest, she ends it with the habits that she brought to it.
   claim if @field is :trial | :open { has_same_habits(result.scene.dog, dog) }
 
   // The outing adds just its own standoffs to each record, and none for a ewe who stayed at home.

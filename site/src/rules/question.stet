@@ -60,6 +60,6 @@ fn other_than(taken: Seed, seed: Seed) -> Seed {
 
 fn retire(edit farm: Farm) {
   (some(outing), some(run)) = (farm.outing, farm.run()) else return
-  if not outing.field.is_trial() or run.ending is not none { return }
+  if not outing.field.is_contest() or run.ending is not none { return }
   farm.note_progress(Outing { ..outing, is_called_home: true })
 }

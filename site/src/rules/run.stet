@@ -47,7 +47,7 @@ pub fn Run.is_taking_directions(self) -> Bool { @can_hear() and @scene.standoff 
 // A standoff can't be taken back, so the offer ends early if a ewe turns on her.
 pub fn Run.allows_false_start(self) -> Bool {
   @ending is none
-    and not @scene.field.is_trial()
+    and not @scene.field.is_contest()
     and @scene.tick < false_start_seconds * ticks_a_second
     and not @scene.events.any(event => event.what is :challenged(_))
 }

@@ -113,7 +113,7 @@ pub fn Scene.hear(edit self, whistle: Whistle) {
   claim follows(self, old self) and @has_open_mind()
   claim identical(@runner, old @runner) and @tick == old @tick
 
-  // At either trial, all that a whistle can do besides is to call her off. It brings no lesson, and
+  // At a contest, all that a whistle can do besides is to call her off. It brings no lesson, and
   // no news of one.
   claim if @field is (:trial | :open) and identical(@standoff, old @standoff) {
     identical(self, Scene { ..old self, intent: @intent })
@@ -126,7 +126,7 @@ pub fn Scene.hear(edit self, whistle: Whistle) {
     return
   }
 
-  if @field.is_trial() { return }
+  if @field.is_contest() { return }
   if whistle != :lie_down and @tick >= @next_lean_tick {
     @dog.training.lean = level(@dog.training.lean + (if whistle == :left { -2 } else { 2 }))
     @next_lean_tick = @tick + ticks_between_lessons
@@ -220,7 +220,7 @@ fn Scene.hold_standoff(edit self, sight: Sight, is_told_to_lie: Bool) {
   claim @has_open_mind() or identical(@intent, old @intent)
   claim old @standoff is none or @runner.move == if is_told_to_lie { Move.lie_down } else { :face }
 
-  // It's settled on the tick that the contest is decided, and the way that it was decided.
+  // It's settled on the tick that it's decided, and the way that it was decided.
   claim every Standoff.advance(_, _, _) returned outcome {
     if outcome is some(how) {
       ended_in(how, self) == ended_in(how, old self) + 1

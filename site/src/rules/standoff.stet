@@ -1,4 +1,4 @@
-// A standoff is a contest of wills. The ewe's resolve and the dog's courage both drain, and
+// A standoff is a battle of wills. The ewe's resolve and the dog's courage both drain, and
 // whoever runs out first backs down.
 import ./dog { Dog, Level, Training }
 import ./ewe { Ewe }
