@@ -1,7 +1,7 @@
 // A word of warning about a plan, while there's still time to change it.
+import ./rules/calendar { Month }
 import ./rules/dog { Dog }
 import ./rules/ewe { Ewe }
-import ./rules/farm { Month }
 import ./rules/field { Field }
 import ./rules/memory { Flock }
 import ./rules/standoff { Odds, odds_against }

@@ -14,7 +14,8 @@ import ./panels/results { Results }
 import ./panels/working { Debrief, Working }
 import ./plan
 import ./questions
-import ./rules/farm { Farm, Month }
+import ./rules/calendar { Month, has_open }
+import ./rules/farm { Farm }
 import ./rules/question
 import ./session
 import ./sound
@@ -87,7 +88,7 @@ view Panel() {
 }
 
 view Calendar() {
-  is_open = home.farm.contest() == some(:open)
+  is_open = home.farm.phase() == :open
 
   <ol class="calendar" aria-label="Year {home.farm.year()}">
     for month in Month.all {
@@ -98,6 +99,6 @@ view Calendar() {
         if month == :october { "Trial" } else { {month.label[..3]} }
       </li>
     }
-    if home.farm.year() > 1 { <li aria-current={is_open}>"Open"</li> }
+    if has_open(home.farm.year()) { <li aria-current={is_open}>"Open"</li> }
   </ol>
 }

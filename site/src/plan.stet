@@ -17,7 +17,12 @@ pub live dog = @dogs.first_where(it => some(it.year) == @chosen_year) else @dogs
 pub live age = @dog.map(it => home.farm.age_of(it)) else 0
 
 // At a contest there's no field to pick, and no sheep.
-pub live field: Field = home.farm.contest() else @practice_field
+pub live field: Field = match home.farm.phase() {
+  :trial => :trial
+  :open => :open
+  :choosing | :practice => @practice_field
+}
+
 pub live ewes = if @field.is_contest() { Set.of(Ewe.all) } else { @practice_ewes }
 
 pub live in_order = Ewe.all.filter(ewe => @ewes.has(ewe))
@@ -48,7 +53,7 @@ pub fn pick_again(scene: Scene) {
 
 // The ewes that suited her last month may not suit her now, so they're picked afresh.
 task clear_each_month {
-  restart on home.farm.month, home.farm.pup is none
+  restart on home.farm.month, home.farm.phase()
 
   @chosen_year = none
   @practice_ewes = Set<Ewe>()

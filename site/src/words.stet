@@ -1,6 +1,6 @@
 // Puts the game's state into sentences.
+import ./rules/calendar { Month }
 import ./rules/dog { Instincts, Level, Skill }
-import ./rules/farm { Month }
 import ./rules/field { Field }
 import ./rules/memory { Record }
 

@@ -1,7 +1,8 @@
 // The farms that more than one file of the page's tests starts from.
+import ../rules/calendar { Month }
 import ../rules/dog { Dog, Level, Training }
 import ../rules/ewe { Ewe }
-import ../rules/farm { Farm, Month }
+import ../rules/farm { Farm }
 import ../rules/farm_helpers {
   Memory, dog_of_year, dogs_up_to, farm_at_open, farm_of, farm_with_moss, hard_eyed_moss, has_ended,
   play_to, play_until, sent,

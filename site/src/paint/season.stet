@@ -1,5 +1,5 @@
 // The colors of the year.
-import ../rules/farm { Month }
+import ../rules/calendar { Month }
 
 pub table Season | grass: Str | patch: Str | rough: Str | tuft: Str | leaves: Str | light: Str
     | flower: Str {

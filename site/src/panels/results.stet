@@ -1,6 +1,7 @@
 // The judge's card and the placings, after the trial or the Open.
 import extra/data_table
 import ../home
+import ../rules/calendar { has_open }
 import ../rules/judge { Heading, Placing, advice, full_marks, marks, placings, score }
 import ../rules/run { Run }
 import ../session
@@ -48,7 +49,7 @@ pub view Results(run: Run) {
   </div>
   <footer>
     <button class="primary" on.click={session.close()}>
-      if run.scene.field == :trial and home.farm.year() > 1 {
+      if run.scene.field == :trial and has_open(home.farm.year()) {
         "On to the Open"
       } else {
         "Raise a pup of {home.farm.dogs().last()?.name else name}'s"

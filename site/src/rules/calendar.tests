@@ -38,7 +38,7 @@ test "from year 2 the trial leads to the Open, for the older dogs in work and no
   farm.set_out(:open, Set.of(Ewe.all), age: 1)
   farm.pass_open()
   end_trial(edit farm)
-  expect farm.year() == year and farm.contest() == some(:open) and years_on_offer(farm) == offered
+  expect farm.year() == year and farm.phase() == :open and years_on_offer(farm) == offered
   expect farm.standing_of(farm.careers[year - 1].dog) == :pup
 
   for age in [0, min(year, 3)] { farm.set_out(:open, Set.of(Ewe.all), age: age) }

@@ -1,6 +1,7 @@
 // The farm from year to year: a pup, six practices, a trial, and then a litter of her own. She
 // stays in work for two more years, and can run in their Opens. This is all that's saved.
 import json { Json }
+import ./calendar { Month, Phase, has_open, phase_of }
 import ./dog { Dog }
 import ./ewe { Ewe }
 import ./field { Field, is_in_pen }
@@ -11,20 +12,6 @@ import ./memory { Flock, is_alike_for_other_dogs }
 import ./outing { Outing, is_allowed, nothing_is_taken_back }
 import ./run { Run }
 import ./winter { Losses, has_had_one_winter, is_what_she_lost, overwinter }
-
-pub table Month | label: Str {
-  april         | "April"
-  may           | "May"
-  june          | "June"
-  july          | "July"
-  august        | "August"
-  september     | "September"
-  october       | "October"
-}
-
-pub Month is Json
-
-pub fn Month.next(self) -> Month? { Month.all.get(Int(self) + 1) }
 
 pub const years_in_work = 2
 
@@ -63,7 +50,7 @@ pub type Farm {
   pub readonly seed: Seed,
   pub readonly careers: List<Career> = [],
   pub readonly opens: List<Open> = [],
-  // She joins the careers when her trial is closed. If it's then still October, the Open is next.
+  // She joins the careers when her trial is closed.
   pub readonly pup: Dog? = none,
   pub readonly month: Month = :april,
   // The dogs and the flock are kept as they were before this outing, until it's closed.
@@ -168,23 +155,20 @@ pub fn Farm.new(seed: Seed) -> Farm { Farm { seed } }
 
 // The pup's year goes on after her trial, until the Open is over.
 fn year_of(careers: Size, pup: Dog?, month: Month) -> Int {
-  if pup is none and month == :october { careers } else { careers + 1 }
+  if phase_of(pup is not none, month) == :open { careers } else { careers + 1 }
 }
 
 pub fn Farm.year(self) -> Int { year_of(@careers.size, @pup, @month) }
 
-// The trial or the Open, if that's what comes next or is under way.
-pub fn Farm.contest(self) -> Field? {
-  if @month != :october { return none }
-  if @pup is none { :open } else { :trial }
-}
+pub fn Farm.phase(self) -> Phase { phase_of(@pup is not none, @month) }
 
 // Whether this is the farm that a tab showed as `seen`, and still at that practice, trial or Open.
+// Each month is one day, except that October has one for the trial and one for the Open.
 pub fn Farm.is_on_same_day(self, seen: Farm) -> Bool {
   @seed == seen.seed
     and @year() == seen.year()
     and @month == seen.month
-    and @contest() == seen.contest()
+    and (@phase() == :open) == (seen.phase() == :open)
 }
 
 // Every dog that the farm has had, in order of year.
@@ -219,10 +203,11 @@ pub fn Farm.wintered(self) -> List<(Dog, Losses)> {
 // Whether there's a dog of this age who could take the next outing.
 fn Farm.can_send(self, age: Int) -> Bool {
   is_older_dog = 1 <= age <= min(years_in_work, @year() - 1)
-  match @contest() {
-    some(:open) => is_older_dog
-    some(_) => age == 0
-    none => @pup is not none and (age == 0 or is_older_dog)
+  match @phase() {
+    :choosing => false
+    :practice => age == 0 or is_older_dog
+    :trial => age == 0
+    :open => is_older_dog
   }
 }
 
@@ -264,11 +249,11 @@ pub fn Farm.keep_pup(edit self, index: Int) {
     identical(@pup, old @litter().pups.get(index))
   }
 
-  if @pup is none and @month == :april { @pup = @litter().pups.get(index) }
+  if @phase() == :choosing { @pup = @litter().pups.get(index) }
 }
 
 pub fn Farm.skip_to_trial(edit self) {
-  if @pup is not none and @outing is none { @month = :october }
+  if @phase() == :practice and @outing is none { @month = :october }
 }
 
 pub fn Farm.set_out(edit self, field: Field, ewes: Set<Ewe>, age: Int = 0) {
@@ -287,8 +272,7 @@ pub fn Farm.set_out(edit self, field: Field, ewes: Set<Ewe>, age: Int = 0) {
   }
 
   if @outing is not none or not @can_send(age) { return }
-  is_todays = if @contest() is some(contest) { field == contest } else { not field.is_contest() }
-  if not is_todays or not is_allowed(field, ewes) { return }
+  if not @phase().can_be_run_on(field) or not is_allowed(field, ewes) { return }
 
   @outing = Outing { field, ewes, seed: @luck(), age }
 }
@@ -301,7 +285,7 @@ pub fn Farm.pass_open(edit self) {
     identical(self, old self)
   }
 
-  if @contest() != some(:open) or @outing is not none { return }
+  if @phase() != :open or @outing is not none { return }
   overwinter_kennel(edit @careers)
   @month = :april
 }
@@ -414,7 +398,7 @@ pub fn Farm.close_outing(edit self) {
   // the trial.
   claim if old @run() is some(played) and played.ending is not none {
     field = played.scene.field
-    (@contest() == some(:open)) == (field == :trial and old @year() > 1)
+    (@phase() == :open) == (field == :trial and old @year() > 1)
       and (@year() > old @year()) == (field == :open or (field == :trial and old @year() == 1))
       and @opens.size == old @opens.size + (if field == :open { 1 } else { 0 })
   }
@@ -437,8 +421,7 @@ pub fn Farm.close_outing(edit self) {
     @pup = none
   }
 
-  // Year 1 has no older dog, and so no Open.
-  if field == :open or year == 1 {
+  if field == :open or not has_open(year) {
     overwinter_kennel(edit @careers)
     @month = :april
   }

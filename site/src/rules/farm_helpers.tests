@@ -1,9 +1,10 @@
 // Farms for the tests to start from, and outings that are played off the page, which is far
 // quicker.
 import json
+import ./calendar { Month }
 import ./dog { Dog, Training }
 import ./ewe { Ewe }
-import ./farm { Career, Farm, Month }
+import ./farm { Career, Farm }
 import ./field { Field }
 import ./helpers { pup }
 import ./memory { Record }

@@ -11,7 +11,7 @@ pub fn say_yes(edit farm: Farm, question: Question, asked: Farm, new_seed: Seed)
   spec is_same_farm = before.seed == asked.seed
   spec is_same_time = before.year() == asked.year()
     and before.month == asked.month
-    and before.contest() == asked.contest()
+    and (before.phase() == :open) == (asked.phase() == :open)
 
   // It gives up nothing on another farm, and nothing of another year, month or contest.
   claim if not is_same_farm or (question != :start_over and not is_same_time) {
@@ -29,13 +29,11 @@ pub fn say_yes(edit farm: Farm, question: Question, asked: Farm, new_seed: Seed)
   }
 
   claim if is_same_farm and is_same_time and before.outing is none {
-    if question == :skip_to_trial and before.pup is not none { farm.contest() == some(:trial) }
+    if question == :skip_to_trial and before.pup is not none { farm.phase() == :trial }
   }
 
   claim if is_same_farm and is_same_time and before.outing is none {
-    if question == :pass_open and before.contest() == some(:open) {
-      farm.year() == asked.year() + 1
-    }
+    if question == :pass_open and before.phase() == :open { farm.year() == asked.year() + 1 }
   }
 
   claim if is_same_farm and is_same_time and question == :retire and before.run() is some(run) {
