@@ -3,8 +3,8 @@ import test_tabs { BrowserTab, css, role, wait }
 import ../rules/ewe { Ewe }
 import ../rules/farm { Farm }
 import ../rules/farm_helpers {
-  call_home, dog_of_year, dogs_up_to, farm_at_open, farm_of, outing_of, play_to, play_to_the_end,
-  sent,
+  call_home, dog_of_year, dogs_up_to, farm_at_open, farm_of, give_up, outing_of, play_to,
+  play_to_the_end, sent,
 }
 import ../rules/helpers { schooled }
 import ../rules/outing { Call }
@@ -126,6 +126,23 @@ test "a tab that missed the end of the offer can't take a false start, and catch
     :closing => expect plan_shown(tab) == ["June practice", "Send Jill", "High fell"]
     :next_outing => expect tab.is_visible("June practice") and tab.is_visible("Before she goes")
   }
+}
+
+test "a tab that's still in September's practice finds the trial, if another tab has closed it" {
+  var farm = sent(farm_of([dog_of_year(1)], month: :september), :paddock, Ewe.all[..2])
+  is_at_debrief = each(false, true)
+  if is_at_debrief { call_home(edit farm) }
+  tab = open_farm(farm)
+  give_up(edit farm)
+  if each(true, false) {
+    hear_save(tab, farm)
+  } else {
+    miss_save(tab, farm)
+    tab.click(if is_at_debrief { "On to October" } else { "Call her home" })
+  }
+
+  expect tab.is_visible("The autumn trial") and tab.is_visible("Send Moss")
+  expect saved_farm(tab) == farm
 }
 
 test "if two tabs each send a dog, the first who was sent keeps the outing" {

@@ -121,7 +121,7 @@ pub view Debrief(run: Run) {
       autofocus={not late_whistles.may_come_by_key}
       on.click={session.close()}
     >
-      "On to {home.farm.month.next()?.label else "next spring"}"
+      "On to {home.farm.month.next().label}"
     </button>
   </footer>
 }

@@ -15,7 +15,12 @@ pub table Month | label: Str {
 
 pub Month is Json
 
-pub fn Month.next(self) -> Month? { Month.all.get(Int(self) + 1) }
+// The month that follows a practice.
+pub fn Month.next(self) -> Month {
+  require self != :october
+
+  Month.all[Int(self) + 1]
+}
 
 // Where a year stands. A practice or a contest lasts from its plan until its outing is closed.
 pub type Phase = choosing | practice | trial | open
@@ -40,3 +45,7 @@ pub fn Phase.can_be_run_on(self, field: Field) -> Bool {
 
 // Year 1 has no older dog, and so no Open.
 pub fn has_open(year: Int) -> Bool { year > 1 }
+
+pub fn Phase.ends_year(self, year: Int) -> Bool {
+  self == if has_open(year) { Phase.open } else { :trial }
+}

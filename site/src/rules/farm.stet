@@ -1,7 +1,7 @@
 // The farm from year to year: a pup, six practices, a trial, and then a litter of her own. She
 // stays in work for two more years, and can run in their Opens. This is all that's saved.
 import json { Json }
-import ./calendar { Month, Phase, has_open, phase_of }
+import ./calendar { Month, Phase, phase_of }
 import ./dog { Dog }
 import ./ewe { Ewe }
 import ./field { Field, is_in_pen }
@@ -286,8 +286,7 @@ pub fn Farm.pass_open(edit self) {
   }
 
   if @phase() != :open or @outing is not none { return }
-  overwinter_kennel(edit @careers)
-  @month = :april
+  end_year(edit @careers, edit @month)
 }
 
 // Saves how far the outing has got. One that doesn't carry on from what's saved is stale.
@@ -405,26 +404,45 @@ pub fn Farm.close_outing(edit self) {
 
   run = @run() else return
   if run.ending is none { return }
-  (year, field, dog) = (@year(), run.scene.field, run.scene.dog)
+  (year, phase) = (@year(), @phase())
   @outing = none
-  @flock = run.scene.flock
-  if dog.year < year { @careers[dog.year - 1].dog = dog } else { @pup = dog }
-  if @month.next() is some(next) {
-    @month = next
-    return
+  keep_lessons(run, edit @flock, edit @careers, edit @pup)
+  record_result(run, year, edit @careers, edit @opens, edit @pup)
+  if phase == :practice {
+    @month = @month.next()
+  } else if phase.ends_year(year) {
+    end_year(edit @careers, edit @month)
   }
+}
 
-  if field == :open {
-    @opens.push(Open { year, dog_year: dog.year, score: score(run) })
-  } else {
-    @careers.push(Career { dog, score: score(run) })
-    @pup = none
-  }
+// A farm breaks its claims between these steps, so each is given just the fields that it changes.
 
-  if field == :open or not has_open(year) {
-    overwinter_kennel(edit @careers)
-    @month = :april
+fn keep_lessons(run: Run, edit flock: Flock, edit careers: [Career], edit pup: Dog?) {
+  dog = run.scene.dog
+  flock = run.scene.flock
+  if dog.year <= careers.size { careers[dog.year - 1].dog = dog } else { pup = dog }
+}
+
+// With her trial, the pup joins the careers. A practice has no result.
+fn record_result(
+  run: Run,
+  year: Int,
+  edit careers: List<Career>,
+  edit opens: List<Open>,
+  edit pup: Dog?,
+) {
+  dog = run.scene.dog
+  if run.scene.field == :trial {
+    careers.push(Career { dog, score: score(run) })
+    pup = none
+  } else if run.scene.field == :open {
+    opens.push(Open { year, dog_year: dog.year, score: score(run) })
   }
+}
+
+fn end_year(edit careers: [Career], edit month: Month) {
+  overwinter_kennel(edit careers)
+  month = :april
 }
 
 spec fn has_penned_all_eight(run: Run) -> Bool {
