@@ -5,7 +5,7 @@ import ../rules/event { Happening }
 import ../rules/field { earshot, post }
 import ../rules/scene { Scene }
 import ../rules/ticks { tick_seconds }
-import ../rules/vector { at, toward_angle }
+import ../rules/vector { Vector, at, toward_angle }
 import ./brush { Brush, cream }
 import ./camera { Camera }
 import ./guides { far_blue }
@@ -104,14 +104,20 @@ pub fn paint_map(brush: Brush, scene: Scene, camera: Camera) {
   brush.box(corner, size, "#7f93a3")
   brush.pen.clip()
   brush.disc(origin + post * scale, earshot * scale, "#8fb866")
-  if field == :open {
-    brush.pen.restore()
-    paint_lots_on_map(brush, scene, origin, scale)
-    brush.disc(origin + scene.runner.position * scale, 3.0, "#1a191e")
-    return
-  }
 
-  brush.ovals(scene.sheep.map(sheep => origin + sheep.position * scale), 2.2, 2.2, "white")
+  // The map's edge cuts off the animals too, except at the Open, where a lot that's in has to show
+  // in the pen.
+  cuts_off_animals = field != :open
+  if not cuts_off_animals { brush.pen.restore() }
+  paint_sheep_on_map(brush, scene, origin, scale)
   brush.disc(origin + scene.runner.position * scale, 3.0, "#1a191e")
-  brush.pen.restore()
+  if cuts_off_animals { brush.pen.restore() }
+}
+
+fn paint_sheep_on_map(brush: Brush, scene: Scene, origin: Vector, scale: F64) {
+  if scene.field == :open {
+    paint_lots_on_map(brush, scene, origin, scale)
+  } else {
+    brush.ovals(scene.sheep.map(sheep => origin + sheep.position * scale), 2.2, 2.2, "white")
+  }
 }

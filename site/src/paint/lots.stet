@@ -70,7 +70,6 @@ fn paint_tag(brush: Brush, lot: Lot, tag: Tag) {
   brush.print(lot.label, tag.center, 13.0, ink)
 }
 
-// These are drawn past the map's edge too, so that a lot that's in shows in the pen.
 pub fn paint_lots_on_map(brush: Brush, scene: Scene, origin: Vector, scale: F64) {
   for lot in Lot.all {
     dots = places_of(lot, scene.sheep).map(place => origin + place * scale)
