@@ -9,9 +9,10 @@ import ./home
 import ./hud { Hud }
 import ./late_whistles
 import ./panels/choosing { Choosing }
+import ./panels/debrief { Debrief }
 import ./panels/planning { Planning }
 import ./panels/results { Results }
-import ./panels/working { Debrief, Working }
+import ./panels/working { Working }
 import ./plan
 import ./questions
 import ./rules/calendar { Month, has_open }

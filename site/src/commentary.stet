@@ -1,11 +1,11 @@
 // Says what the dog is doing and why, and what came of it.
+import ./numbers { signed }
 import ./rules/event { Verdict }
 import ./rules/mind { favored_side }
 import ./rules/run { Run }
 import ./rules/scene { Scene }
 import ./rules/sight { Side }
 import ./rules/standoff { Standoff }
-import ./rules/ticks { ticks_a_second }
 
 pub fn caption(run: Run) -> Text {
   scene = run.scene
@@ -65,15 +65,3 @@ pub fn about_verdict(verdict: Verdict, dog: Str) -> Text {
     :called_off => "{dog} was called off {ewe} in time."
   }
 }
-
-pub fn signed(amount: Int) -> Text {
-  if amount < 0 { "−{-amount}" } else { "+{amount}" }
-}
-
-// Part of a second counts as a whole one, so that a countdown shows 0:00 only when it's over.
-pub fn minutes(ticks: Int) -> Text {
-  seconds = ticks.ceil_div(ticks_a_second)
-  "{seconds / 60}:{(seconds % 60).zero_pad(2)}"
-}
-
-expect [0, 1, 1_800, 2_250].map(minutes) == ["0:00", "0:01", "1:00", "1:15"]

@@ -4,12 +4,12 @@ import extra/data_table
 import widgets/dialog
 import widgets/tabs
 import ./home
+import ./numbers { ordinal }
 import ./portrait { EwePortrait }
 import ./rules/dog { Dog }
 import ./rules/ewe { Ewe }
 import ./rules/farm { Open }
 import ./session
-import ./words { ordinal }
 
 data Entry { ewe: Ewe, gave_way: Int, stood_firm: Int, called_off: Int, defiance: Int }
 Entry is fields.Fields

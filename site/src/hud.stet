@@ -1,7 +1,8 @@
 // What's laid over the field while the dog is out.
 import icons { Icon }
-import ./commentary { caption, minutes }
-import ./panels/working { Tips }
+import ./commentary { caption }
+import ./numbers { minutes }
+import ./panels/tips { Tips }
 import ./rules/run { Run }
 import ./rules/standoff { Standoff, full_will }
 import ./rules/whistle { Whistle }

@@ -1,11 +1,11 @@
 // The dog, the field and the sheep that are being picked for the next outing.
-import ./advice { Outlook }
 import ./home
 import ./rules/dog { Dog }
 import ./rules/ewe { Ewe }
 import ./rules/field { Field }
 import ./rules/outing { is_allowed, most_practice_sheep }
 import ./rules/scene { Scene }
+import ./warnings { Outlook }
 
 var chosen_year: Int? = none
 var practice_field = Field.paddock

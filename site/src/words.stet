@@ -1,4 +1,4 @@
-// Puts the game's state into sentences.
+// Describes a dog, a field, a skill or a record. What happens in an outing is in commentary.stet.
 import ./rules/calendar { Month }
 import ./rules/dog { Instincts, Level, Skill }
 import ./rules/field { Field }
@@ -55,13 +55,3 @@ pub fn tally(record: Record) -> List<Text> {
 
 expect tally(Record { gave_way: 2, stood_firm: 1, called_off: 3, defiance: 0 })
   == ["Won 2,", "lost 1,", "called off 3"]
-
-// Only six dogs run, so nobody is ever 21st.
-pub fn ordinal(place: Int) -> Text {
-  match place {
-    1 => "1st"
-    2 => "2nd"
-    3 => "3rd"
-    else => "{place}th"
-  }
-}

@@ -1,6 +1,6 @@
 // Words and signs over the animals. They're drawn in pixels, so they can be read at any zoom.
 import browser
-import ../commentary { signed }
+import ../numbers { signed }
 import ../rules/event { Happening }
 import ../rules/field { earshot, post }
 import ../rules/scene { Scene }

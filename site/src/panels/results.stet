@@ -1,12 +1,13 @@
 // The judge's card and the placings, after the trial or the Open.
 import extra/data_table
 import ../home
+import ../numbers { ordinal }
 import ../rules/calendar { has_open }
 import ../rules/judge { Heading, Placing, advice, full_marks, marks, placings, score }
 import ../rules/run { Run }
 import ../session
-import ../words { ordinal }
-import ./working { Outcome, Standoffs }
+import ./fetch_ending { FetchEnding }
+import ./standoffs { Standoffs }
 
 pub view Results(run: Run) {
   name = run.scene.dog.name
@@ -16,7 +17,7 @@ pub view Results(run: Run) {
       place = home.farm.place_in(run.scene.field, home.farm.year(), points)
       <div class="prize">
         <div class="rosette place-{place}"><span>{ordinal(place)}</span></div>
-        <Outcome run={run}/>
+        <FetchEnding run={run}/>
       </div>
       <h3>"The judge's card " <small class="total">"{points} points out of 100"</small></h3>
       <dl class="lessons marks">
@@ -34,7 +35,7 @@ pub view Results(run: Run) {
         }
       </dl>
     } else {
-      <Outcome run={run}/>
+      <FetchEnding run={run}/>
       <p>
         "The judge gives no points unless every sheep is inside."
         if run.scene.field == :trial {

@@ -18,7 +18,9 @@ pub data Training {
   balance: Level = 10,
   steadiness: Level = 10,
   range: Level = 10,
-  // The side that she has been sent to most, where 0 is always left and 100 is always right.
+  // She favors her left at 50 or less, and her right above that. Each whistle that counts moves
+  // this by 2 and it stops at 0 and 100, so it isn't always the side that she has been sent to
+  // most.
   lean: Level = 50,
 }
 

@@ -1,3 +1,4 @@
+// The warnings about a plan, and the odds that they and the ewes' cards go by.
 import ./rules/dog { Instincts, Level, Training }
 import ./rules/field { practice_fields }
 import ./rules/helpers { left_alone, play_out, pup, start }
