@@ -1,3 +1,13 @@
+/* The page has three layouts, and page_tests/screens.tests tries each of them.
+
+   Side by side, on a screen that's over 52rem wide: the field is beside the panel, and only the
+     panel scrolls. Every rule is for this layout, up to the heading "The stacked layout".
+   Stacked, at 52rem or less: the field is above the panel, and the whole page scrolls.
+   Sideways, on a screen that's stacked, landscape and at most 25.5rem high, and only while she's
+     out: the field fills the screen between two thin bars.
+
+   A query that only helps one part to fit is beside that part's own rules. */
+
 @import "stet/look";
 
 @palette { color: #3d6b3a; gray: warm }
@@ -19,9 +29,10 @@
 
 .game { --secondary: #eee4c9; --accent: #e4d8b6; --muted: #f3ebd5; --popover: var(--card-paper); }
 .game { display: grid; grid-template: auto minmax(0, 1fr) / minmax(0, 1fr); height: 100dvh; background: var(--paper); }
-.game > main { display: grid; grid-template-columns: minmax(0, 1fr) 27rem; }
-/* While she's out, the panel gives up some of its width before the field does. */
-.under-way > main { grid-template-columns: minmax(31.25rem, 1fr) minmax(0, 27rem); }
+.game > main { --panel-width: 27rem; display: grid; grid-template-columns: minmax(0, 1fr) var(--panel-width); }
+/* While she's out, the panel gives up some of its width before the field does. The field keeps 500
+   pixels, which is about what it had on a large phone held sideways before the panel could narrow. */
+.under-way > main { --least-field-width: 31.25rem; grid-template-columns: minmax(var(--least-field-width), 1fr) minmax(0, var(--panel-width)); }
 h1, h2, h3 { font-family: var(--font-heading); margin: 0; }
 
 .top { display: flex; flex-wrap: wrap; align-items: center; gap: 0.5rem 1.5rem; min-height: 3.25rem; padding: 0.4rem 1rem; background: var(--moss); color: var(--paper); }
@@ -30,6 +41,10 @@ h1, h2, h3 { font-family: var(--font-heading); margin: 0; }
 .top nav { display: flex; gap: 0.15rem; margin-inline-start: auto; }
 .top nav button { border: 0; background: transparent; color: inherit; box-shadow: none; }
 .top nav button:hover { background: rgb(255 255 255 / 0.14); }
+/* In any layout, a narrow top bar has room for only the buttons' icons. */
+@media (width <= 60rem) {
+  .top nav span { display: none; }
+}
 
 .stage { position: relative; overflow: hidden; background: #6fa257; }
 .stage::after { content: ""; position: absolute; inset: 0; pointer-events: none; box-shadow: inset 0 0 7rem rgb(40 45 10 / 0.28); }
@@ -41,9 +56,10 @@ aside > footer button { flex: 1; min-height: 2.75rem; font-size: 1rem; }
 /* "False start" leaves its column empty when it goes, so that the other buttons stay put. */
 aside > footer.practice { display: grid; grid-template-columns: 5fr 3fr 4fr; }
 aside > footer.practice button { min-width: 0; padding-inline: 0; font-size: min(1rem, 4.4vw); }
-.sheet { display: grid; align-content: start; gap: 0.8rem; padding: 1rem 1.1rem; overflow-y: auto; }
+.sheet { display: grid; grid-template-columns: minmax(0, 1fr); grid-auto-rows: max-content; align-content: start; gap: 0.8rem; padding: 1rem 1.1rem; overflow-y: auto; }
 .sheet h2 { font-size: 1.55rem; }
 .sheet h3 { font-size: 1.1rem; text-wrap: wrap; }
+.sheet h3 small { font: 400 0.8rem var(--font-sans); color: var(--faded); letter-spacing: 0; }
 .sheet p { margin: 0; }
 .sheet hgroup p, .hint { color: var(--faded); }
 .hint { font-size: 0.85rem; }
@@ -83,12 +99,15 @@ button.choice:hover { border-color: var(--leaf); }
 
 /* Planning */
 
-.sheet h3 small { font: 400 0.8rem var(--font-sans); color: var(--faded); letter-spacing: 0; }
 .dog-card { display: flex; align-items: center; gap: 0.5rem; }
 .dog-card > div { flex: 1; }
 .dog-card .portrait { width: 4rem; height: 4rem; }
 .skills { --gauge-label: 4.3rem; grid-template-columns: 1fr 1fr; gap: 0.1rem 0.9rem; margin-top: 0.2rem; }
 .skills .gauge { gap: 0.25rem; font-size: 0.8rem; }
+/* Side by side, a panel that has given up some width may have room for only one column of these. */
+@media (52rem < width <= 60rem) {
+  .skills { grid-template-columns: repeat(auto-fit, minmax(9rem, 1fr)); }
+}
 .fields, .kennel { display: flex; width: 100%; }
 .fields button, .kennel button { flex: 1; }
 .kennel button { padding-inline: 0.3rem; }
@@ -119,6 +138,8 @@ button.choice:hover { border-color: var(--leaf); }
   background: rgb(255 252 240 / 0.92); font-weight: 600; font-variant-numeric: tabular-nums; white-space: nowrap;
 }
 .chip.deaf { background: #35476b; color: white; }
+/* The camera keeps the animals above the whistles and the caption. So if you change how high those
+   are, change room_for_controls in src/stage.stet too. */
 .handling { inset: auto 0.75rem 0.75rem; display: grid; justify-items: center; gap: 0.45rem; }
 .caption { margin: 0; padding: 0.3rem 0.9rem; border-radius: 1rem; background: rgb(28 40 26 / 0.84); color: white; text-align: center; }
 .caption.urgent { background: var(--rust); font-weight: 700; }
@@ -144,6 +165,11 @@ button.choice:hover { border-color: var(--leaf); }
 .paused h2 { color: white; font-size: 2rem; text-align: center; }
 .paused .tips { max-width: 24rem; margin-inline: 0.75rem; background: var(--paper); }
 .paused button { justify-self: center; min-width: 11rem; min-height: 2.75rem; background: var(--gold); color: #2e2508; font-size: 1rem; font-weight: 700; }
+/* These fit any screen that's as low as the sideways layout's, however wide it is. */
+@media (height <= 25.5rem) {
+  .paused h2 { font-size: 1.4rem; }
+  .paused .tips { max-width: 34rem; }
+}
 
 /* Beside the field */
 
@@ -162,7 +188,7 @@ button.choice:hover { border-color: var(--leaf); }
 .lessons .up dd { color: #2f7030; }
 .lessons .down dd { color: var(--rust); }
 
-/* The trial */
+/* A contest's results */
 
 .prize { display: flex; align-items: center; gap: 1rem; }
 .rosette { --ribbon: #7d8a72; position: relative; flex: none; width: 4.6rem; height: 6rem; }
@@ -183,19 +209,21 @@ button.choice:hover { border-color: var(--leaf); }
 .marks small { display: inline; }
 .marks .work-on { color: #8a3a1e; font-weight: 600; white-space: nowrap; }
 .marks dd { color: inherit; font-size: 1.05rem; line-height: 1.5; }
-.sheet { grid-auto-rows: max-content; grid-template-columns: minmax(0, 1fr); }
-.sheet .placings { margin: 0; border-radius: var(--radius); }
-.sheet .placings :is(td, th) { padding: 0.25rem 0.6rem; height: auto; }
-.sheet .prospects { margin: 0; padding: 0; border-radius: var(--radius); }
-.sheet .prospects :is(td, th) { padding: 0.1rem 0.4rem; height: auto; white-space: normal; }
+
+/* The panel's tables: the placings, and each dog's prospects at the Open */
+
 /* A data table sets its own least width, which is more than a phone has. */
 :is(.placings, .prospects) table { min-width: 0 !important; }
+.sheet .placings { margin: 0; border-radius: var(--radius); }
+.sheet .placings :is(td, th) { padding: 0.25rem 0.6rem; height: auto; }
+.placings tr:has(.ours) td { background: #f8e7b4; font-weight: 700; }
+.sheet .prospects { margin: 0; padding: 0; border-radius: var(--radius); }
+.sheet .prospects :is(td, th) { padding: 0.1rem 0.4rem; height: auto; white-space: normal; }
 .prospects th:first-child { width: 6.5rem; }
 .prospects .who { gap: 0.25rem; font-size: 0.85rem; line-height: 1.25; }
 .prospects .who .portrait { width: 2.2rem; height: 2.2rem; }
 .prospect { display: grid; line-height: 1.25; }
 .prospect small { font-size: 0.75rem; color: var(--faded); }
-.placings tr:has(.ours) td { background: #f8e7b4; font-weight: 700; }
 
 /* The flock book and the help */
 
@@ -213,17 +241,13 @@ button.choice:hover { border-color: var(--leaf); }
 .who small { display: block; font-weight: 400; color: var(--faded); white-space: normal; }
 .who .portrait { width: 3rem; height: 3rem; }
 
-@media (52rem < width <= 60rem) {
-  .top nav span { display: none; }
-  .skills { grid-template-columns: repeat(auto-fit, minmax(9rem, 1fr)); }
-}
+/* The stacked layout */
 
-@media (max-width: 52rem) {
+@media (width <= 52rem) {
   .game { display: block; height: auto; min-height: 100dvh; }
   .game > main { display: block; }
   .top { gap: 0 0.5rem; padding: 0.2rem 0.75rem 0.45rem; }
   .top h1 { font-size: 1.15rem; }
-  .top nav span { display: none; }
   .calendar { order: 1; width: 100%; }
   .calendar li { flex: 1; padding-inline: 0; text-align: center; }
   .sheet { padding-inline: 0.75rem; }
@@ -234,30 +258,35 @@ button.choice:hover { border-color: var(--leaf); }
   .placings th:nth-child(2) { width: 5.25rem !important; }
   .chip, .caption { font-size: 0.85rem; }
   .stage { height: 42dvh; }
-  .under-way .stage { height: calc(100dvh - 9.5rem); min-height: 16rem; }
+  /* While she's out, the field takes all but the top bar's two rows and the panel's row of buttons.
+     On a touch screen those are about 4.85rem and 4.2rem high, and a little is left to spare. */
+  .under-way .stage { --room-for-bars: 9.5rem; height: calc(100dvh - var(--room-for-bars)); min-height: 16rem; }
   aside { display: block; border: 0; }
   aside > footer { position: sticky; bottom: 0; }
 }
 
-@media (max-height: 25.5rem) {
-  .paused h2 { font-size: 1.4rem; }
-  .paused .tips { max-width: 34rem; }
-}
+/* The sideways layout, which builds on the stacked one */
 
-/* A phone that's held sideways has room for only one row of buttons besides the whistles. So while
-   she's out, those from the top join the panel's along the bottom, and the field has the rest. */
-@media (max-width: 52rem) and (max-height: 25.5rem) and (orientation: landscape) {
+/* That one needs a height of 25.5rem, which is its field's least 16rem and the 9.5rem for its bars.
+   A lower screen has room for only one row of buttons besides the whistles. So while she's out,
+   those from the top join the panel's along the bottom, and the field has the rest. */
+@media (width <= 52rem) and (height <= 25.5rem) and (orientation: landscape) {
   .under-way { --top-bar: 1.6rem; --bottom-bar: 3.2rem; }
+  /* On a touch screen the three buttons from the top are about 8.5rem wide. They're 0.5rem from the
+     edge, and 0.75rem more keeps the panel's buttons clear of them. */
+  .under-way { --room-for-top-buttons: 9.75rem; }
   .under-way .top { flex-wrap: nowrap; height: var(--top-bar); min-height: 0; padding-block: 0; }
   .under-way .top h1 { font-size: 1rem; }
   .under-way .top nav { position: fixed; z-index: 2; right: 0.5rem; bottom: 0; align-items: center; height: var(--bottom-bar); color: var(--moss); }
   .under-way .stage { height: calc(100dvh - var(--top-bar) - var(--bottom-bar)); min-height: 0; }
-  .under-way aside > footer { align-content: center; height: var(--bottom-bar); padding: 0 9.75rem 0 0.75rem; }
+  .under-way aside > footer { align-content: center; height: var(--bottom-bar); padding: 0 var(--room-for-top-buttons) 0 0.75rem; }
   #notices { top: 0; }
   #notices > * { margin-block: 0.35rem; }
 }
 
-/* High contrast wipes out any background that isn't one of the theme's own colors. */
+/* High contrast */
+
+/* It wipes out any background that isn't one of the theme's own colors. */
 @media (forced-colors: active) {
   .game .bar { forced-color-adjust: none; border: 1px solid CanvasText; background: Canvas; box-shadow: 0 0 0 2px Canvas; }
   .game .bar > span { background: Highlight; }

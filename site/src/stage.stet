@@ -15,7 +15,9 @@ import ./paint/season { season_of }
 import ./rules/run { Run }
 import ./session
 
-// The pixels along the bottom that the whistles and the caption cover.
+// The pixels along the bottom that the whistles and the caption cover. This follows their heights
+// in style.css, under `.handling`, which come to about 100 with a caption of one line and 120 with
+// two. It leaves no room for a standoff's bars.
 const room_for_controls = 135.0
 
 type Occasion = audition | waiting | working | over

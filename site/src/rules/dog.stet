@@ -18,9 +18,8 @@ pub data Training {
   balance: Level = 10,
   steadiness: Level = 10,
   range: Level = 10,
-  // She favors her left at 50 or less, and her right above that. Each whistle that counts moves
-  // this by 2 and it stops at 0 and 100, so it isn't always the side that she has been sent to
-  // most.
+  // She favors her left at 50 or less, and her right above that. Each whistle that counts moves it
+  // by 2, and it stops at 0 and 100, so her favored side may not be the one she was sent to most.
   lean: Level = 50,
 }
 
