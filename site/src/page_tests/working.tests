@@ -2,7 +2,9 @@
 import test_tabs { BrowserTab, becomes_true, css, role, wait }
 import ../rules/farm_helpers { farm_with_moss }
 import ../rules/helpers { good_whistle }
-import ./browsing { gauges, open_farm, press, saved_farm, saved_run, send_moss }
+import ./browsing {
+  gauges, new_tab, open_farm, plan_shown, press, saved_farm, saved_run, send_moss,
+}
 
 with test_tabs
 
@@ -22,6 +24,25 @@ fn handle_to_the_end(tab: BrowserTab) {
     if good_whistle(saved_run(tab)) is some(whistle) { tab.click(whistle.label) }
     wait(1s)
   }
+}
+
+test "the first practice in README.md goes as it says, in a browser that has saved nothing" {
+  set_time_limit(120s)
+  tab = new_tab()
+  expect tab.texts(css(".pup h3")) == ["Fly", "Moss", "Tess"]
+  press(tab, ["Keep Fly", "Clover", "Button"])
+  expect plan_shown(tab) == ["April practice", "Send Fly", "Paddock", "Clover", "Button"]
+  press(tab, ["Send Fly", "Away you go"])
+  expect tab.texts(role(:timer)) == ["1:15"]
+  tab.press("down")
+  expect tab.is_visible("She lies down to your whistle.")
+  tab.press("left")
+  expect tab.is_visible("She goes left to your whistle.")
+
+  handle_to_the_end(tab)
+  expect tab.is_visible("What she learned")
+  tab.click("On to May")
+  expect tab.is_visible("May practice")
 }
 
 test "a practice is played to the end, and what she learned is carried into May" {

@@ -91,6 +91,11 @@ test "the Open has five other rivals, each stronger than the trial's of the same
   }
 }
 
+test "each rival scores within 3 of the figure in README.md" (seed: Int) {
+  (field, usual) = each((Field.trial, [88, 79, 68, 54, 36]), (Field.open, [89, 84, 78, 71, 62]))
+  for i, rival in rivals(field, seed) { expect (rival.score - usual[i]).abs() <= 3 }
+}
+
 expect [89, 88, 87, 0].map(points => place_of(points, usual_rivals)) == [1, 1, 2, 6]
 
 fn order_with(points: Int?) -> Text {
