@@ -332,7 +332,8 @@ A module's own tests are beside it, as rules/judge.tests is, and the rest are fi
 | page_tests/calendar, flock_book, help, controls, picture | The other parts of the page. |
 | page_tests/false_start, kennel, open, questions, late_whistles | How the page carries out those rules. |
 | page_tests/saves, other_tabs | Reloads, and older or damaged saves. Two tabs at once, and every save that a tab misses. |
-| page_tests/screens, random_clicks | What fits on each size of screen, and that no run of clicks breaks the page. |
+| page_tests/screens | What fits on each size of screen. |
+| app.tests | Only that random clicks don't break the page. |
 | rules/helpers, rules/farm_helpers, page_tests/farms, page_tests/browsing | Nothing, since these have the dogs, the farms and the steps that the tests share. |
 
 The page uses Stet's look, icons, dialogs, tabs, tooltips, shortcuts and data table. It leaves out toasts,

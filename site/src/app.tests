@@ -1,8 +1,9 @@
-// Any button at any time, with reloads in between.
+// The page as a whole, with any button pressed at any time. Each of its subjects has a file in
+// page_tests.
 import test_tabs
-import ../rules/farm { Farm }
-import ./browsing { open_farm }
-import ./farms { schooled_farm, two_to_choose_from }
+import ./page_tests/browsing { open_farm }
+import ./page_tests/farms { schooled_farm, two_to_choose_from }
+import ./rules/farm { Farm }
 
 with test_tabs
 
